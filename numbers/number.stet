@@ -1,0 +1,146 @@
+// Exact fractions of any size. Every range, step, error and result in the package is one of these.
+
+import big { Integer }
+
+// A Number is kept in lowest terms, with its sign on top, so `==` compares values.
+pub type Number { top: Integer, bottom: Integer }
+
+pub Number is Equal
+
+// Prints every digit, as in 12.5. A number whose digits never end is printed as a fraction: 1/3.
+pub Number is Shown {
+  fn text(self) -> Text {
+    places = @places() else return "{@top}/{@bottom}"
+    @to_fixed(places, :down)
+  }
+}
+
+pub fn Number.from_int(n: Int) -> Number { Number.whole(Integer.from_int(n)) }
+
+pub fn Number.whole(take n: Integer) -> Number { Number { top: n, bottom: Integer.from_int(1) } }
+
+// Returns one in the last of so many decimal places, which is 0.01 for two.
+pub fn Number.unit(places: Size) -> Number {
+  Number { top: Integer.from_int(1), bottom: power_of_ten(places) }
+}
+
+// Reads a plain decimal, such as "12", "-0.50" or "+3.25". Returns none for anything else.
+pub fn Number.read(text: Str) -> Number? {
+  (whole, after_point) = text.cut('.')
+  fraction = after_point else ""
+  if after_point is not none and fraction.is_empty() { return none }
+  if not (try whole.bytes.last()).is_digit() { return none }
+  digits = try Integer.parse_decimal("{whole}{fraction}", text.size)
+  lowest_terms(digits, power_of_ten(fraction.size))
+}
+
+pub fn Number.sign(self) -> Int { @top.sign() }
+
+pub fn Number.is_zero(self) -> Bool { @top.is_zero() }
+
+pub fn Number.is_at_most(self, other: Number) -> Bool {
+  if @sign() != other.sign() { return @sign() < other.sign() }
+  if @bottom.compare(other.bottom) == 0 { return @top.compare(other.top) <= 0 }
+  @top.mul(other.bottom).compare(other.top.mul(@bottom)) <= 0
+}
+
+pub fn Number.is_below(self, other: Number) -> Bool { not other.is_at_most(self) }
+
+pub fn Number.min(self, other: Number) -> Number {
+  if @is_at_most(other) { self } else { other }
+}
+
+pub fn Number.max(self, other: Number) -> Number {
+  if @is_at_most(other) { other } else { self }
+}
+
+pub fn Number.neg(self) -> Number { Number { top: @top.neg(), bottom: @bottom } }
+
+pub fn Number.abs(self) -> Number { Number { top: @top.abs(), bottom: @bottom } }
+
+pub fn Number.add(self, other: Number) -> Number {
+  if @bottom.compare(other.bottom) == 0 { return lowest_terms(@top.add(other.top), @bottom) }
+  lowest_terms(@top.mul(other.bottom).add(other.top.mul(@bottom)), @bottom.mul(other.bottom))
+}
+
+pub fn Number.sub(self, other: Number) -> Number { @add(other.neg()) }
+
+pub fn Number.mul(self, other: Number) -> Number {
+  lowest_terms(@top.mul(other.top), @bottom.mul(other.bottom))
+}
+
+// Returns none if `other` is zero.
+pub fn Number.div(self, other: Number) -> Number? {
+  if other.is_zero() { none } else { @mul(other.inverse()) }
+}
+
+pub fn Number.inverse(self) -> Number {
+  require not @is_zero()
+
+  Number { top: if @top.negative { @bottom.neg() } else { @bottom }, bottom: @top.abs() }
+}
+
+// Returns how many times `step` goes into this number, rounded as `mode` says.
+pub fn Number.count_of(self, step: Number, mode: Round) -> Integer {
+  require step.sign() > 0
+
+  @top.mul(step.bottom).div_rounded(@bottom.mul(step.top), mode) else panic("the step isn't zero")
+}
+
+// Rounds to a multiple of `step`.
+pub fn Number.round_to(self, step: Number, mode: Round) -> Number {
+  require step.sign() > 0
+
+  Number.whole(@count_of(step, mode)).mul(step)
+}
+
+// Zero is a multiple of everything, and is the only multiple of zero.
+pub fn Number.is_multiple_of(self, step: Number) -> Bool {
+  division = @top.mul(step.bottom).div_rem_floor(@bottom.mul(step.top)) else return @is_zero()
+  division.remainder.is_zero()
+}
+
+// Returns the largest number that both are multiples of.
+pub fn Number.common_step(self, other: Number) -> Number {
+  top = common_factor(@top.mul(other.bottom), other.top.mul(@bottom))
+  lowest_terms(top, @bottom.mul(other.bottom))
+}
+
+// Returns how many decimal places the number has, or none if its digits never end.
+pub fn Number.places(self) -> Size? {
+  twos = @bottom.magnitude.trailing_zeros() else panic("the bottom isn't zero")
+  odd_part = @bottom.shr(twos)
+  var fives = 0, power = Integer.from_int(1)
+  while power.compare(odd_part) < 0 {
+    power = power.mul_int(5)
+    fives += 1
+  }
+
+  if power == odd_part { max(twos, fives) } else { none }
+}
+
+// Prints the number with exactly so many decimal places.
+pub fn Number.to_fixed(self, places: Size, mode: Round) -> Text {
+  count = @count_of(Number.unit(places), mode)
+  sign = if count.negative { "-" } else { "" }
+  digits = count.magnitude.decimal().pad_start(places + 1, '0')
+  point = digits.size - places
+  if places == 0 { "{sign}{digits}" } else { "{sign}{digits[..point]}.{digits[point..]}" }
+}
+
+fn power_of_ten(exponent: Size) -> Integer { Integer.from_int(10).pow(exponent) }
+
+fn lowest_terms(take top: Integer, take bottom: Integer) -> Number {
+  if bottom.to_int() == 1 { return Number { top, bottom } }
+  factor = common_factor(top, bottom)
+  if factor.to_int() == 1 { return Number { top, bottom } }
+  Number { top: exact_quotient(top, factor), bottom: exact_quotient(bottom, factor) }
+}
+
+fn common_factor(a: Integer, b: Integer) -> Integer { a.magnitude.gcd(b.magnitude).to_integer() }
+
+fn exact_quotient(n: Integer, factor: Integer) -> Integer {
+  division = n.div_rem_floor(factor) else panic("a common factor isn't zero")
+  if not division.remainder.is_zero() { panic("a common factor leaves no remainder") }
+  division.quotient
+}
