@@ -119,6 +119,11 @@ pub fn Number.places(self) -> Size? {
   if power == odd_part { max(twos, fives) } else { none }
 }
 
+// Returns how many digits it takes to write the longer half of the fraction, or one fewer.
+pub fn Number.length(self) -> Int {
+  max(@top.magnitude.bit_length(), @bottom.magnitude.bit_length()) * 301 / 1000
+}
+
 // Prints the number with exactly so many decimal places.
 pub fn Number.to_fixed(self, places: Size, mode: Round) -> Text {
   count = @count_of(Number.unit(places), mode)

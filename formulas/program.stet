@@ -1,0 +1,163 @@
+// Formulas as a flat list of operations, and what those give for one set of inputs.
+//
+// Each node reads only earlier ones, so a formula of any length is run or analyzed by one loop.
+
+import ../numbers/field { Field }
+import ../numbers/number { Number }
+
+// A node's position in its program.
+pub type NodeId = Size
+
+pub type Unary = negate | abs | round(Number, Round)  // `round` holds the step to round to.
+pub type Binary = add | subtract | multiply | divide | min | max
+
+// Which orders of its two sides make a comparison true. So `<=` accepts `below` and `equal`.
+pub data Relation { below: Bool = false, equal: Bool = false, above: Bool = false }
+
+pub type Operation =
+  | input(Size)  // a position in the program's inputs
+  | constant(Number)
+  | unary(Unary, NodeId)
+  | binary(Binary, NodeId, NodeId)
+  | compare(Relation, NodeId, NodeId)
+  | opposite(NodeId)
+  | both(NodeId, NodeId)
+  | choose(NodeId, NodeId, NodeId)  // if, then and else
+
+// A node in a branch is worked out only if the branch's condition came out this way.
+pub data Guard { condition: NodeId, is_true: Bool }
+
+pub data Node { operation: Operation, guard: Guard?, line: Int }
+
+pub data Input { name: Text, field: Field }
+
+// What a node gave in one run. Whatever reads a division by zero is a division by zero too.
+pub type Outcome = number(Number) | truth(Bool) | divided_by_zero | skipped
+
+// A few lines that each square the last would fill any memory, so numbers have a longest length.
+pub data TooManyDigits { line: Int, max_digits: Size }
+
+pub TooManyDigits is Shown {
+  fn text(self) -> Text {
+    "line {@line} needs a number longer than max_digits ({@max_digits})"
+  }
+}
+
+pub type Program {
+  pub readonly inputs: List<Input>,
+  pub readonly nodes: List<Node>,
+  pub readonly max_digits: Size,
+}
+
+pub fn Program.new(max_digits: Size) -> Program { Program { inputs: [], nodes: [], max_digits } }
+
+pub fn Program.add_input(edit self, take input: Input, line: Int) -> NodeId {
+  @inputs.push(input)
+  @add(Node { operation: :input(@inputs.size - 1), guard: none, line })
+}
+
+pub fn Program.add(edit self, take node: Node) -> NodeId {
+  require node.sources().all(source => source < @nodes.size)
+
+  @nodes.push(node)
+  @nodes.size - 1
+}
+
+// Returns the nodes that this one reads, including its guard's condition.
+pub fn Node.sources(self) -> List<NodeId> {
+  var sources: List<NodeId> = match @operation {
+    :input(_) | :constant(_) => []
+    :unary(_, a) | :opposite(a) => [a]
+    :binary(_, a, b) | :compare(_, a, b) | :both(a, b) => [a, b]
+    :choose(condition, a, b) => [condition, a, b]
+  }
+
+  if @guard is some(guard) { sources.push(guard.condition) }
+  sources
+}
+
+// Returns each node's outcome, given a value for each input.
+pub fn Program.run(self, inputs: [Number]) -> List<Outcome> fails TooManyDigits {
+  var outcomes = List<Outcome>()
+  for id in 0..@nodes.size { outcomes.push(@outcome_of(id, inputs, outcomes)) }
+  outcomes
+}
+
+// Works out one node. `outcomes` has to hold those of its sources.
+pub fn Program.outcome_of(self, id: NodeId, inputs: [Number], outcomes: [Outcome]) -> Outcome
+    fails TooManyDigits {
+  node = @nodes[id]
+  if node.guard is some(guard) and not guard.is_met(outcomes) { return :skipped }
+  outcome = node.operation.apply(inputs, outcomes) else :divided_by_zero
+  if outcome is :number(value) and @is_too_long(value) { fail @too_many_digits(id) }
+  outcome
+}
+
+pub fn Program.is_too_long(self, value: Number) -> Bool { value.length() > @max_digits }
+
+pub fn Program.too_many_digits(self, id: NodeId) -> TooManyDigits {
+  TooManyDigits { line: @nodes[id].line, max_digits: @max_digits }
+}
+
+fn Guard.is_met(self, outcomes: [Outcome]) -> Bool {
+  outcomes[@condition] is :truth(is_true) and is_true == @is_true
+}
+
+// Returns none for a division by zero.
+fn Operation.apply(self, inputs: [Number], outcomes: [Outcome]) -> Outcome? {
+  match self {
+    :input(position) => :number(inputs[position])
+    :constant(value) => :number(value)
+    :unary(unary, a) => :number(unary.apply(try outcomes[a].as_number()))
+    :binary(binary, a, b) =>
+      :number(try binary.apply(try outcomes[a].as_number(), try outcomes[b].as_number()))
+    :compare(relation, a, b) =>
+      :truth(relation.apply(try outcomes[a].as_number(), try outcomes[b].as_number()))
+    :opposite(a) => :truth(not (try outcomes[a].as_truth()))
+    :both(a, b) => :truth((try outcomes[a].as_truth()) and (try outcomes[b].as_truth()))
+    :choose(condition, a, b) => {
+      chosen = if try outcomes[condition].as_truth() { a } else { b }
+      :number(try outcomes[chosen].as_number())
+    }
+  }
+}
+
+fn Unary.apply(self, x: Number) -> Number {
+  match self {
+    :negate => x.neg()
+    :abs => x.abs()
+    :round(step, mode) => x.round_to(step, mode)
+  }
+}
+
+fn Binary.apply(self, x: Number, y: Number) -> Number? {
+  match self {
+    :add => x.add(y)
+    :subtract => x.sub(y)
+    :multiply => x.mul(y)
+    :divide => x.div(y)
+    :min => x.min(y)
+    :max => x.max(y)
+  }
+}
+
+fn Relation.apply(self, x: Number, y: Number) -> Bool {
+  if x.is_below(y) { @below } else if y.is_below(x) { @above } else { @equal }
+}
+
+// Returns none for a division by zero.
+pub fn Outcome.as_number(self) -> Number? {
+  match self {
+    :number(value) => value
+    :divided_by_zero => none
+    :truth(_) | :skipped => panic("a number is only read from a node that worked one out")
+  }
+}
+
+fn Outcome.as_truth(self) -> Bool? {
+  match self {
+    :truth(is_true) => is_true
+    :divided_by_zero => none
+    :number(_) | :skipped => panic("a truth is only read from a condition that was worked out")
+  }
+}
