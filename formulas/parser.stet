@@ -1,0 +1,294 @@
+// Reads the text of a model. README.md describes the language.
+
+import scan
+
+import ../numbers/field { Field }
+import ../numbers/number { Number }
+import ./program { Binary, Input, Node, NodeId, Operation, Program }
+
+// An input or an intermediate value, as its author wrote it. Only an input, a `let` or a target has
+// a name. A long formula is shortened in the middle.
+pub data Label { name: Text?, formula: Text, line: Int, node: NodeId }
+
+pub data Target { name: Text, field: Field, line: Int, node: NodeId }
+
+pub data Definition { program: Program, labels: List<Label>, targets: List<Target> }
+
+pub data ParseError { line: Int, column: Int, message: Text }
+
+pub ParseError is Shown {
+  fn text(self) -> Text { "line {@line}, column {@column}: {@message}" }
+}
+
+const name_bytes = ascii_set_where(c => c is 'a'..='z' | 'A'..='Z' | '0'..='9' | '_')
+const number_bytes = ascii_set("0123456789.")
+const keywords: List<Text> = ["input", "let", "target", "if", "then", "else", "and", "or", "not"]
+const label_bytes = 72
+
+type Parser {
+  source: scan.Scanner,
+  lines: scan.LineIndex,
+  definition: Definition,
+  names: Map<Text, NodeId> = Map(),
+}
+
+// A part of a formula, and the offset where it starts.
+type Term { node: NodeId, start: Size }
+
+pub fn parse(text: Str, max_digits: Size) -> Definition fails ParseError {
+  // Comments go first, so that they don't turn up in labels.
+  code = text.lines().map(line => line.cut('#').0).join("\n")
+  var parser = Parser {
+    source: scan.new(code),
+    lines: scan.LineIndex.new(code),
+    definition: Definition { program: Program.new(max_digits), labels: [], targets: [] },
+  }
+
+  while parser.source.skip_to_token() is not none {
+    parser.statement() catch TooDeep(_) { fail parser.error("this is nested more than 500 deep") }
+  }
+
+  take parser.definition
+}
+
+fn Parser.statement(edit self) {
+  start = @next_offset()
+  line = @lines.line_at(start)
+  keyword = @source.eat_word(name_bytes)
+  if keyword is not ("input" | "let" | "target") {
+    fail @error_at(start, "expected an operator, or input, let or target")
+  }
+
+  name = @new_name()
+  if keyword == "let" {
+    _ = @named_formula(name, line)
+    return
+  }
+
+  @expect_symbol(":")
+  field = @field()
+  if keyword == "target" {
+    node = @named_formula(name, line)
+    @definition.targets.push(Target { name, field, line, node })
+  } else {
+    node = @definition.program.add_input(Input { name, field }, line)
+    @definition.labels.push(Label { name, formula: name, line, node })
+    @names[name] = node
+  }
+}
+
+fn Parser.new_name(edit self) -> Text {
+  start = @next_offset()
+  name: Text = @source.eat_word(name_bytes)
+  if name.is_empty() or name[0].is_digit() { fail @error_at(start, "expected a name") }
+  if keywords.has(name) {
+    fail @error_at(start, "{name} is a keyword, so it can't be a name")
+  }
+
+  if @names.has(name) { fail @error_at(start, "{name} is already defined") }
+  name
+}
+
+fn Parser.named_formula(edit self, name: Str, line: Int) -> NodeId {
+  @expect_symbol("=")
+  term = @number_term()
+  if @definition.labels.last() is some(last) and last.node == term.node and last.name is none {
+    _ = @definition.labels.pop()
+  }
+
+  @definition.labels.push(Label { name, formula: @text_of(term), line, node: term.node })
+  @names[name] = term.node
+  term.node
+}
+
+fn Parser.field(edit self) -> Field {
+  start = @next_offset()
+  if @eat_keyword("decimal") {
+    @expect_symbol("(")
+    digits = @digit_count()
+    @expect_symbol(",")
+    scale = @digit_count()
+    @expect_symbol(")")
+    if digits < max(scale, 1) {
+      fail @error_at(start, "a decimal needs a digit, and no fewer digits than places")
+    }
+
+    return Field.decimal(digits, scale)
+  }
+
+  low = @literal()
+  @expect_keyword("to")
+  high = @literal()
+  @expect_keyword("scale")
+  scale = @digit_count()
+  if high.is_below(low) { fail @error_at(start, "the range ends before it starts") }
+  Field.between(low, high, scale)
+    else fail @error_at(start, "an end has more places than the scale")
+}
+
+fn Parser.literal(edit self) -> Number {
+  start = @next_offset()
+  is_negative = @source.eat_token("-")
+  digits = @source.eat_word(number_bytes)
+  if digits.size - digits.count(".") > @definition.program.max_digits { fail @too_long(start) }
+  value = Number.read(digits) else fail @error_at(start, "expected a number, such as 12 or 0.5")
+  if is_negative { value.neg() } else { value }
+}
+
+fn Parser.digit_count(edit self) -> Size {
+  start = @next_offset()
+  value = @literal()
+  if value.sign() < 0 or value.places() != 0 {
+    fail @error_at(start, "expected a whole number that isn't negative")
+  }
+
+  count = "{value}".to_int() else fail @too_long(start)
+  if count > @definition.program.max_digits { fail @too_long(start) }
+  count
+}
+
+// Reads a formula that gives a number.
+fn Parser.number_term(edit self) -> Term { @expression(0) }
+
+// Reads operators whose level is at least `level`, and what they join.
+fn Parser.expression(edit self, level: Int) -> Term {
+  max_depth 500
+
+  var left = @operand()
+  while @eat_operator(level) is some(operator) {
+    a = left.node
+    b = @expression(operator.level + 1).node
+    left = @labeled(:binary(operator.binary, a, b), left.start)
+  }
+
+  left
+}
+
+table Operator | symbol: Str | level: Int | binary: Binary {
+  plus         | "+"         | 5          | :add
+  minus        | "-"         | 5          | :subtract
+  times        | "*"         | 6          | :multiply
+  over         | "/"         | 6          | :divide
+}
+
+const sign_level = 7
+
+fn Parser.eat_operator(edit self, level: Int) -> Operator? {
+  for operator in Operator.all {
+    if operator.level >= level and @source.eat_token(operator.symbol) { return operator }
+  }
+
+  none
+}
+
+fn Parser.operand(edit self) -> Term {
+  start = @next_offset()
+  if @source.rest.trim_prefix("-").trim_start().get(0) is some(first) and first.is_digit() {
+    return @emit(:constant(@literal()), start)
+  }
+
+  if @source.eat("-") {
+    return @labeled(:unary(:negate, @expression(sign_level).node), start)
+  }
+
+  if @source.eat("(") {
+    inner = @expression(0)
+    @expect_symbol(")")
+    return Term { node: inner.node, start }
+  }
+
+  word: Text = @source.eat_word(name_bytes)
+  if word.is_empty() or keywords.has(word) { fail @error_at(start, "expected a value") }
+  if @source.eat_token("(") { return @call(word, start) }
+  node = @names.get(word) else fail @error_at(start, "{word} isn't defined above")
+  Term { node, start }
+}
+
+// Reads what follows the opening bracket of a call.
+fn Parser.call(edit self, function: Str, start: Size) -> Term {
+  operation: Operation = match function {
+    "abs" => :unary(:abs, @number_term().node)
+    "min" => :binary(:min, @argument(), @number_term().node)
+    "max" => :binary(:max, @argument(), @number_term().node)
+    "round" => {
+      value = @argument()
+      step = Number.unit(@digit_count())
+      :unary(:round(step, @rounding_mode()), value)
+    }
+    else => fail @error_at(start, "the functions are round, abs, min and max")
+  }
+
+  @expect_symbol(")")
+  @labeled(operation, start)
+}
+
+// Reads an argument that isn't the last, with its comma.
+fn Parser.argument(edit self) -> NodeId {
+  term = @number_term()
+  @expect_symbol(",")
+  term.node
+}
+
+// There's no default, since systems differ in how they round.
+fn Parser.rounding_mode(edit self) -> Round {
+  has_comma = @source.eat_token(",")
+  start = @next_offset()
+  if has_comma and Round.from_name(@source.eat_word(name_bytes)) is some(mode) { return mode }
+  fail @error_at(start, "expected a rounding mode: {Round.all.map(mode => mode.name).join(", ")}")
+}
+
+fn Parser.emit(edit self, take operation: Operation, start: Size) -> Term {
+  node = @definition.program.add(Node { operation, guard: none, line: @lines.line_at(start) })
+  Term { node, start }
+}
+
+// Adds an operation whose result is reported as an intermediate value.
+fn Parser.labeled(edit self, take operation: Operation, start: Size) -> Term {
+  term = @emit(operation, start)
+  label = Label {
+    name: none,
+    formula: @text_of(term),
+    line: @lines.line_at(start),
+    node: term.node,
+  }
+
+  @definition.labels.push(label)
+  term
+}
+
+// Returns the text of the term that was just read, on one line. Keeping all of it would take
+// quadratic space for a long sum, each of whose partial sums has a label.
+fn Parser.text_of(self, term: Term) -> Text {
+  text = @source.text_since(term.start).trim_end()
+  if text.size <= label_bytes { return on_one_line(text) }
+  half = label_bytes / 2
+  "{on_one_line(text.first_bytes(half))} ... {on_one_line(text.last_bytes(half))}"
+}
+
+fn on_one_line(text: Str) -> Text { text.words().list().join(" ") }
+
+fn Parser.next_offset(edit self) -> Size {
+  _ = @source.skip_to_token()
+  @source.offset()
+}
+
+fn Parser.eat_keyword(edit self, keyword: Str) -> Bool { @source.eat_keyword(keyword, name_bytes) }
+
+fn Parser.expect_keyword(edit self, keyword: Str) {
+  if not @eat_keyword(keyword) { fail @error("expected {keyword}") }
+}
+
+fn Parser.expect_symbol(edit self, symbol: Str) {
+  if not @source.eat_token(symbol) { fail @error("expected {symbol}") }
+}
+
+fn Parser.too_long(self, start: Size) -> ParseError {
+  @error_at(start, "this needs more digits than max_digits ({@definition.program.max_digits})")
+}
+
+fn Parser.error(self, message: Str) -> ParseError { @error_at(@source.offset(), message) }
+
+fn Parser.error_at(self, offset: Size, message: Str) -> ParseError {
+  position = @lines.position(offset)
+  ParseError { line: position.line, column: position.column, message }
+}

@@ -1,0 +1,80 @@
+fn value_of(formula: Str) -> Text {
+  definition = parse("let x = {formula}", 100) catch e { return "{e}" }
+  outcomes = definition.program.run([]) catch e { return "{e}" }
+  value = outcomes[definition.labels[definition.labels.size - 1].node].as_number()
+  if value is some(number) { "{number}" } else { "division by zero" }
+}
+
+fn refusal(text: Str) -> Text {
+  _ = parse(text, 100) catch e { return "{e}" }
+  "accepted"
+}
+
+test "operators bind as they do in arithmetic" {
+  expect value_of("1 + 2 * 3") == "7" and value_of("(1 + 2) * 3") == "9"
+  expect value_of("8 - 2 - 1") == "5" and value_of("8 / 2 / 3") == "4/3"
+  expect value_of("-(1 + 2) + 4") == "1" and value_of("2 - -1 -1") == "2"
+  expect value_of("1 / (2 - 2)") == "division by zero"
+}
+
+test "the functions are round, abs, min and max" {
+  expect value_of("round(2.345, 2, half_even)") == "2.34"
+  expect value_of("round(-2.341, 2, floor)") == "-2.35"
+  expect value_of("abs(-2) + min(1, 5) * max(10, 50)") == "52"
+}
+
+test "every input and intermediate value gets a label" {
+  definition = parse(
+    """
+      input price: 0 to 9.99 scale 2  # in euros
+      let same = price
+      target total: decimal(4, 1) = round(price   # before tax
+        * 2, 1, up)
+      """,
+    100,
+  )
+
+  expect definition.labels.map(label => "{label.line} {label.name else "-"}: {label.formula}")
+    == ["1 price: price", "2 same: price", "3 -: price * 2", "3 total: round(price * 2, 1, up)"]
+
+  expect "{definition.program.inputs[0].field}" == "0.00 to 9.99 scale 2"
+  expect definition.targets[0].field == Field.decimal(4, 1)
+}
+
+test "a long formula's label is shortened" {
+  definition = parse("let x = 7{" + 1".repeat(1000)} + 9", 100)
+  expect definition.labels[1000].formula
+    == "7 + 1 + 1 + 1 + 1 + 1 + 1 + 1 + 1 + ... + 1 + 1 + 1 + 1 + 1 + 1 + 1 + 1 + 9"
+}
+
+test "a mistake is reported with its place" {
+  expect refusal("let x = 1\nlet y = x + z") == "line 2, column 13: z isn't defined above"
+  expect refusal("let x = x") == "line 1, column 9: x isn't defined above"
+  expect refusal("let x = 1 let x = 2") == "line 1, column 15: x is already defined"
+  expect refusal("let if = 1") == "line 1, column 5: if is a keyword, so it can't be a name"
+  expect refusal("let x = 1 +\nlet y = 2") == "line 2, column 1: expected a value"
+  expect refusal("let x = 1e3")
+    == "line 1, column 10: expected an operator, or input, let or target"
+  expect refusal("let x = (1") == "line 1, column 11: expected )"
+  expect refusal("let x = sqrt(4)").ends_with("the functions are round, abs, min and max")
+  expect refusal("let x = round(1, 2)").starts_with("line 1, column 19: expected a rounding mode")
+  expect refusal("let x = round(1, -2, up)").ends_with("a whole number that isn't negative")
+}
+
+test "a field that makes no sense is refused" {
+  expect refusal("input x: 0 to 100") == "line 1, column 18: expected scale"
+  expect refusal("input x: 5 to 1 scale 0").ends_with("the range ends before it starts")
+  expect refusal("input x: 0 to 1.25 scale 1").ends_with("an end has more places than the scale")
+  expect refusal("input x: decimal({each("2, 3", "0, 0")})")
+    .ends_with("no fewer digits than places")
+}
+
+test "sizes that would exhaust the memory or the stack are refused" {
+  too_long = "this needs more digits than max_digits (100)"
+  expect refusal("input x: decimal({each("101", "9".repeat(30))}, 0)").ends_with(too_long)
+  expect refusal("let x = {"9".repeat(101)}").ends_with(too_long)
+  expect refusal("let x = {"(".repeat(499)}1{")".repeat(499)}") == "accepted"
+  expect refusal("let x = {each("(", "-", "abs(").repeat(9999)}").ends_with("more than 500 deep")
+}
+
+test "any text is either read or refused" (text: Text) { _ = refusal("let x = {text}") }
