@@ -4,7 +4,7 @@ import scan
 
 import ../numbers/field { Field }
 import ../numbers/number { Number }
-import ./program { Binary, Input, Node, NodeId, Operation, Program }
+import ./program { Binary, Guard, Input, Node, NodeId, Operation, Program, Relation }
 
 // An input or an intermediate value, as its author wrote it. Only an input, a `let` or a target has
 // a name. A long formula is shortened in the middle.
@@ -30,6 +30,7 @@ type Parser {
   lines: scan.LineIndex,
   definition: Definition,
   names: Map<Text, NodeId> = Map(),
+  guard: Guard? = none,  // that of the branch that's being read
 }
 
 // A part of a formula, and the offset where it starts.
@@ -148,37 +149,82 @@ fn Parser.digit_count(edit self) -> Size {
 }
 
 // Reads a formula that gives a number.
-fn Parser.number_term(edit self) -> Term { @expression(0) }
+fn Parser.number_term(edit self) -> Term {
+  term = @expression(0)
+  Term { node: @as_number(term), start: term.start }
+}
+
+type Meaning = either | both | compare(Relation) | binary(Binary)
+
+// An operator of a higher level binds more tightly. The first symbol that matches is taken.
+table Operator | symbol: Str | level: Int | meaning: Meaning {
+  either       | "or"        | 1          | :either
+  both         | "and"       | 2          | :both
+  equal        | "=="        | 4          | :compare(Relation { equal: true })
+  unequal      | "!="        | 4          | :compare(Relation { below: true, above: true })
+  at_most      | "<="        | 4          | :compare(Relation { below: true, equal: true })
+  at_least     | ">="        | 4          | :compare(Relation { above: true, equal: true })
+  below        | "<"         | 4          | :compare(Relation { below: true })
+  above        | ">"         | 4          | :compare(Relation { above: true })
+  plus         | "+"         | 5          | :binary(:add)
+  minus        | "-"         | 5          | :binary(:subtract)
+  times        | "*"         | 6          | :binary(:multiply)
+  over         | "/"         | 6          | :binary(:divide)
+}
+
+const not_level = 3
+const sign_level = 7
 
 // Reads operators whose level is at least `level`, and what they join.
 fn Parser.expression(edit self, level: Int) -> Term {
   max_depth 500
 
   var left = @operand()
-  while @eat_operator(level) is some(operator) {
-    a = left.node
-    b = @expression(operator.level + 1).node
-    left = @labeled(:binary(operator.binary, a, b), left.start)
-  }
-
+  while @eat_operator(level) is some(operator) { left = @joined(left, operator) }
   left
 }
 
-table Operator | symbol: Str | level: Int | binary: Binary {
-  plus         | "+"         | 5          | :add
-  minus        | "-"         | 5          | :subtract
-  times        | "*"         | 6          | :multiply
-  over         | "/"         | 6          | :divide
-}
-
-const sign_level = 7
-
 fn Parser.eat_operator(edit self, level: Int) -> Operator? {
   for operator in Operator.all {
-    if operator.level >= level and @source.eat_token(operator.symbol) { return operator }
+    if operator.level < level { continue }
+    symbol = operator.symbol
+    is_next = if symbol[0].is_letter() { @eat_keyword(symbol) } else { @source.eat_token(symbol) }
+    if is_next { return operator }
   }
 
   none
+}
+
+// Reads an operator's right side, and joins it to the left.
+fn Parser.joined(edit self, left: Term, operator: Operator) -> Term {
+  level = operator.level + 1
+  start = left.start
+  match operator.meaning {
+    :binary(binary) => {
+      @labeled(:binary(binary, @as_number(left), @as_number(@expression(level))), start)
+    }
+    :compare(relation) => {
+      @emit(:compare(relation, @as_number(left), @as_number(@expression(level))), start)
+    }
+    :both => {
+      a = @as_condition(left)
+      b = @as_condition(@branch(Guard { condition: a, is_true: true }, level))
+      @emit(:both(a, b), start)
+    }
+    // `a or b` is `not (not a and not b)`.
+    :either => {
+      not_a = @emit(:opposite(@as_condition(left)), start).node
+      guard = Guard { condition: not_a, is_true: true }
+      b = @as_condition(@branch(guard, level))
+      not_b = @definition.program.add(Node {
+        operation: :opposite(b),
+        guard,
+        line: @lines.line_at(start),
+      })
+
+      @emit(:opposite(@emit(:both(not_a, not_b), start).node), start)
+    }
+  }
 }
 
 fn Parser.operand(edit self) -> Term {
@@ -188,7 +234,7 @@ fn Parser.operand(edit self) -> Term {
   }
 
   if @source.eat("-") {
-    return @labeled(:unary(:negate, @expression(sign_level).node), start)
+    return @labeled(:unary(:negate, @as_number(@expression(sign_level))), start)
   }
 
   if @source.eat("(") {
@@ -197,11 +243,34 @@ fn Parser.operand(edit self) -> Term {
     return Term { node: inner.node, start }
   }
 
+  if @eat_keyword("not") {
+    return @emit(:opposite(@as_condition(@expression(not_level))), start)
+  }
+
+  if @eat_keyword("if") { return @choice(start) }
   word: Text = @source.eat_word(name_bytes)
   if word.is_empty() or keywords.has(word) { fail @error_at(start, "expected a value") }
   if @source.eat_token("(") { return @call(word, start) }
   node = @names.get(word) else fail @error_at(start, "{word} isn't defined above")
   Term { node, start }
+}
+
+// Reads what follows `if`.
+fn Parser.choice(edit self, start: Size) -> Term {
+  condition = @as_condition(@expression(0))
+  @expect_keyword("then")
+  if_true = @as_number(@branch(Guard { condition, is_true: true }, 0))
+  @expect_keyword("else")
+  if_false = @as_number(@branch(Guard { condition, is_true: false }, 0))
+  @labeled(:choose(condition, if_true, if_false), start)
+}
+
+// Reads an expression that's only worked out when the guard is met.
+fn Parser.branch(edit self, guard: Guard, level: Int) -> Term {
+  outer = replace(edit @guard, guard)
+  term = @expression(level)
+  @guard = outer
+  term
 }
 
 // Reads what follows the opening bracket of a call.
@@ -237,8 +306,28 @@ fn Parser.rounding_mode(edit self) -> Round {
   fail @error_at(start, "expected a rounding mode: {Round.all.map(mode => mode.name).join(", ")}")
 }
 
+fn Parser.as_number(self, term: Term) -> NodeId {
+  if @is_condition(term) {
+    fail @error_at(term.start, "expected a number, and not a condition")
+  }
+
+  term.node
+}
+
+fn Parser.as_condition(self, term: Term) -> NodeId {
+  if not @is_condition(term) {
+    fail @error_at(term.start, "expected a condition, such as a < b")
+  }
+
+  term.node
+}
+
+fn Parser.is_condition(self, term: Term) -> Bool {
+  @definition.program.nodes[term.node].operation is :compare(_, _, _) | :opposite(_) | :both(_, _)
+}
+
 fn Parser.emit(edit self, take operation: Operation, start: Size) -> Term {
-  node = @definition.program.add(Node { operation, guard: none, line: @lines.line_at(start) })
+  node = @definition.program.add(Node { operation, guard: @guard, line: @lines.line_at(start) })
   Term { node, start }
 }
 

@@ -23,6 +23,36 @@ test "the functions are round, abs, min and max" {
   expect value_of("abs(-2) + min(1, 5) * max(10, 50)") == "52"
 }
 
+fn is_true(condition: Str) -> Bool { value_of("if {condition} then 1 else 0") == "1" }
+
+test "each comparison accepts the orders that it should" (a: i8, b: i8) {
+  for other in [b, a] {
+    expect is_true("{a} < {other}") == (a < other) and is_true("{a} <= {other}") == (a <= other)
+    expect is_true("{a} > {other}") == (a > other) and is_true("{a} >= {other}") == (a >= other)
+    expect is_true("{a} == {other}") == (a == other) and is_true("{a} != {other}") == (a != other)
+  }
+}
+
+test "not binds before and, which binds before or" {
+  (a, b, c) = (each(0, 1), each(0, 1), each(0, 1))
+  expect is_true("{a} > 0 or not {b} > 0 and {c} > 0") == (a > 0 or (b == 0 and c > 0))
+  expect is_true("not ({a} > 0 or {b} > 0) or {c} > 0") == (a + b == 0 or c > 0)
+}
+
+test "a branch or a side that isn't needed can't divide by zero" {
+  expect value_of("if 1 > 2 then 1 / 0 else if 1 < 2 then 5 else 1 / 0") == "5"
+  expect value_of("if 1 > 2 and 1 / 0 > 0 then 1 else 2") == "2"
+  expect value_of("if 1 < 2 or 1 / 0 > 0 then 1 else 2") == "1"
+  expect value_of("if 1 / 0 > 0 {each("or", "and")} 1 < 2 then 1 else 2") == "division by zero"
+}
+
+test "numbers and conditions can't stand in for each other" {
+  expect refusal("let x = 1 < 2") == "line 1, column 9: expected a number, and not a condition"
+  expect refusal("let x = if 1 < 2 < 3 then 1 else 0").ends_with("and not a condition")
+  expect refusal("let x = if 1 then 1 else 0").ends_with("expected a condition, such as a < b")
+  expect refusal("let x = if 1 < 2 then 1") == "line 1, column 24: expected else"
+}
+
 test "every input and intermediate value gets a label" {
   definition = parse(
     """
@@ -74,7 +104,8 @@ test "sizes that would exhaust the memory or the stack are refused" {
   expect refusal("input x: decimal({each("101", "9".repeat(30))}, 0)").ends_with(too_long)
   expect refusal("let x = {"9".repeat(101)}").ends_with(too_long)
   expect refusal("let x = {"(".repeat(499)}1{")".repeat(499)}") == "accepted"
-  expect refusal("let x = {each("(", "-", "abs(").repeat(9999)}").ends_with("more than 500 deep")
+  expect refusal("let x = {each("(", "-", "abs(", "not ", "if 1 < 2 then 1 else ").repeat(9999)}")
+    .ends_with("more than 500 deep")
 }
 
 test "any text is either read or refused" (text: Text) { _ = refusal("let x = {text}") }
