@@ -1,0 +1,35 @@
+import ./numbers/helpers { number }
+
+const order: Str = """
+  input price: 0 to 999.9999 scale 4
+  input quantity: 0 to 500 scale 0
+  target total: decimal(7, 2) = price * quantity
+  target each: decimal(7, 4) = total / quantity
+  """
+
+fn ordered(price: Str, quantity: Str) -> Results {
+  Model.parse(order).run(Map.of_pairs([("price", number(price)), ("quantity", number(quantity))]))
+}
+
+test "a run gives each value, and says what goes wrong in each target" {
+  expect ordered("2.5", "3").values.map(value => "{value else panic("it has one")}")
+    == ["2.5", "3", "7.5", "2.5"]
+
+  expect ordered("2.5", "3").targets.all(target => target.hazards.is_empty())
+  expect ordered("0.0001", "3").targets[0].hazards == [:rounding]
+  expect ordered("200", "500").targets[0].hazards == [:overflow]
+  expect ordered("999.9999", "499").targets[0].hazards == [:overflow, :rounding]
+  expect ordered("1", "0").targets[1]
+    == Stored { name: "each", value: none, hazards: [:division_by_zero] }
+}
+
+test "a formula reads an earlier target's result, even if that doesn't fit" {
+  expect ordered("999.9999", "499").targets[1].value == number("999.9999")
+}
+
+test "a run refuses inputs that aren't valid" {
+  expect ordered(each("-1", "1000", "0.00001"), "1") fails InvalidInput.outside_its_field("price")
+  model = Model.parse(order)
+  expect model.run(Map.of_pairs([("price", number("1"))])) fails InvalidInput.missing("quantity")
+  expect model.run(Map.of_pairs([("prize", number("1"))])) fails InvalidInput.unknown("prize")
+}
