@@ -3,7 +3,7 @@
 import big { Integer }
 
 // A Number is kept in lowest terms, with its sign on top, so `==` compares values.
-pub type Number { top: Integer, bottom: Integer }
+pub type Number { pub readonly top: Integer, pub readonly bottom: Integer }
 
 pub Number is Equal
 

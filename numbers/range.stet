@@ -1,0 +1,139 @@
+// What's known about a set of numbers, and arithmetic on that knowledge. The result of each
+// operation covers every result that numbers from its operands could give.
+
+import ./field { Field }
+import ./grain { Grain }
+import ./number { Number }
+
+// Both ends are included. An empty set has no Range, and is written as none.
+pub data Range {
+  low: Number,
+  high: Number,
+  grain: Grain?,             // none if it became too long to keep
+  skips_zero: Bool = false,  // true if zero is left out, even though it's between the ends
+}
+
+// A divisor might come so close to zero that no bound on the quotient is known.
+pub data Unbounded {}
+
+pub fn Range.point(value: Number) -> Range {
+  Range { low: value, high: value, grain: Grain.of(value) }
+}
+
+pub fn Range.of_field(field: Field) -> Range {
+  Range { low: field.low, high: field.high, grain: Grain.of(field.step()) }
+}
+
+pub fn Range.is_point(self) -> Bool { @high.is_at_most(@low) }
+
+pub fn Range.may_be_zero(self) -> Bool { not @skips_zero and @low.sign() <= 0 <= @high.sign() }
+
+// Returns what every number is a multiple of, if that's known.
+pub fn Range.step(self) -> Number? { (try @grain).whole_step() }
+
+pub fn Range.is_multiple_of(self, unit: Number) -> Bool {
+  @step() is some(step) and step.is_multiple_of(unit)
+}
+
+// Returns the furthest that a number is from zero.
+pub fn Range.magnitude(self) -> Number { @low.neg().max(@high) }
+
+// A single number is its own step, which may be much coarser than the one that was derived for it.
+pub fn Range.sharpened(take self) -> Range {
+  if @is_point() { Range.point(@low) } else { self }
+}
+
+// Returns a range that covers both.
+pub fn join(take a: Range?, take b: Range?) -> Range? {
+  x = a else return b
+  y = b else return x
+  Range {
+    low: x.low.min(y.low),
+    high: x.high.max(y.high),
+    grain: if x.grain is some(g) and y.grain is some(h) { g.join(h) } else { none },
+    skips_zero: not x.may_be_zero() and not y.may_be_zero(),
+  }
+}
+
+// Returns the part of the range that's `limit` or more.
+pub fn Range.at_least(self, limit: Number) -> Range? {
+  if limit.is_at_most(@low) { return self }
+  low = if @step() is some(step) and step.sign() > 0 {
+    limit.round_to(step, :ceiling)
+  } else {
+    limit
+  }
+
+  if @high.is_below(low) { none } else { Range { ..self, low } }
+}
+
+// Returns the part of the range that's more than `limit`. If there's no step, the result may still
+// start at the limit.
+pub fn Range.above(self, limit: Number) -> Range? {
+  if @high.is_at_most(limit) { return none }
+  part = try @at_least(limit)
+  if limit.is_below(part.low) { return part }
+  if @step() is some(step) { return part.at_least(limit.add(step)) }
+  if not limit.is_zero() { return part }
+  positive = Range { ..part, skips_zero: true }
+  if @grain is some(grain) { positive.at_least(grain.gap()) } else { positive }
+}
+
+pub fn Range.at_most(self, limit: Number) -> Range? {
+  if @high.is_at_most(limit) { self } else { (try @neg().at_least(limit.neg())).neg() }
+}
+
+pub fn Range.below(self, limit: Number) -> Range? { (try @neg().above(limit.neg())).neg() }
+
+pub fn Range.neg(self) -> Range { Range { ..self, low: @high.neg(), high: @low.neg() } }
+
+pub fn Range.abs(self) -> Range {
+  Range { ..self, low: @low.max(@high.neg()).max(Number.from_int(0)), high: @magnitude() }
+}
+
+pub fn Range.add(self, other: Range) -> Range {
+  Range {
+    low: @low.add(other.low),
+    high: @high.add(other.high),
+    grain: if @grain is some(g) and other.grain is some(h) { g.add(h) } else { none },
+  }
+}
+
+pub fn Range.sub(self, other: Range) -> Range { @add(other.neg()) }
+
+pub fn Range.mul(self, other: Range) -> Range {
+  (a, b) = (@low.mul(other.low), @low.mul(other.high))
+  (c, d) = (@high.mul(other.low), @high.mul(other.high))
+  Range {
+    low: a.min(b).min(c.min(d)),
+    high: a.max(b).max(c.max(d)),
+    grain: if @grain is some(g) and other.grain is some(h) { g.mul(h) } else { none },
+    skips_zero: not @may_be_zero() and not other.may_be_zero(),
+  }
+}
+
+// Covers 1/x for each x but zero.
+pub fn Range.inverse(self) -> Range? fails Unbounded {
+  join(@positive_inverse(), @neg().positive_inverse().map(part => part.neg()))
+}
+
+fn Range.positive_inverse(self) -> Range? fails Unbounded {
+  part = try @above(Number.from_int(0))
+  if part.low.sign() <= 0 { fail Unbounded {} }
+  Range {
+    low: part.high.inverse(),
+    high: part.low.inverse(),
+    grain: part.grain.map(grain => grain.inverse(part.high)),
+  }.sharpened()
+}
+
+pub fn Range.min(self, other: Range) -> Range? { join(@at_most(other.high), other.at_most(@high)) }
+
+pub fn Range.max(self, other: Range) -> Range? { join(@at_least(other.low), other.at_least(@low)) }
+
+pub fn Range.round_to(self, step: Number, mode: Round) -> Range {
+  require step.sign() > 0
+
+  if @is_multiple_of(step) { return self }
+  Range { low: @low.round_to(step, mode), high: @high.round_to(step, mode), grain: Grain.of(step) }
+}
