@@ -2,6 +2,7 @@
 
 pub module
 
+import ./analysis/report
 import ./formulas/hazard
 import ./formulas/parser { Definition }
 import ./formulas/program
@@ -11,6 +12,9 @@ import ./numbers/number
 pub type Number = number.Number
 pub type Field = field.Field
 pub type Hazard = hazard.Hazard
+pub type Report = report.Report
+pub type Value = report.Value
+pub type Range = report.Range
 pub type ParseError = parser.ParseError
 pub type TooManyDigits = program.TooManyDigits
 
@@ -24,10 +28,16 @@ pub fn Model.parse(text: Str, max_digits: Size = default_max_digits) -> Model fa
   Model { definition: parser.parse(text, max_digits) }
 }
 
+// Derives what's known about each value, for all valid inputs.
+pub fn Model.analyze(self) -> Report fails TooManyDigits { report.analyze(@definition) }
+
+// Parses a model and analyzes it, with the default limits.
+pub fn analyze(text: Str) -> Report fails ParseError | TooManyDigits { Model.parse(text).analyze() }
+
 // What a model gave for one set of inputs.
 pub data Results {
-  // One for each input and intermediate value. It's none for one that divided by zero, or that's in
-  // a branch that wasn't taken.
+  // One for each of a Report's values. It's none for one that divided by zero, or that's in a
+  // branch that wasn't taken.
   values: List<Number?>,
   targets: List<Stored>,
 }

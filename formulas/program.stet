@@ -14,6 +14,11 @@ pub type Binary = add | subtract | multiply | divide | min | max
 // Which orders of its two sides make a comparison true. So `<=` accepts `below` and `equal`.
 pub data Relation { below: Bool = false, equal: Bool = false, above: Bool = false }
 
+// Returns the relation that's true whenever this one is false.
+pub fn Relation.opposite(self) -> Relation {
+  Relation { below: not @below, equal: not @equal, above: not @above }
+}
+
 pub type Operation =
   | input(Size)  // a position in the program's inputs
   | constant(Number)

@@ -119,6 +119,12 @@ pub fn Number.places(self) -> Size? {
   if power == odd_part { max(twos, fives) } else { none }
 }
 
+// Returns how many digits come before the point, which is none for 0.5.
+pub fn Number.whole_digits(self) -> Size {
+  whole = @count_of(Number.from_int(1), :down)
+  if whole.is_zero() { 0 } else { whole.magnitude.decimal().size }
+}
+
 // Returns how many digits it takes to write the longer half of the fraction, or one fewer.
 pub fn Number.length(self) -> Int {
   max(@top.magnitude.bit_length(), @bottom.magnitude.bit_length()) * 301 / 1000

@@ -1,0 +1,187 @@
+// Small random models, and a plain evaluator for them that's written from README.md. It shares only
+// Number with the package.
+
+import random
+
+import willfit { Number }
+
+pub type Formula =
+  | literal(Text)
+  | name(Text)
+  | call(Text, Formula)           // "-" or "abs"
+  | pair(Text, Formula, Formula)  // an operator, "min" or "max"
+  | rounded(Formula, Size, Round)
+  | choice(Condition, Formula, Formula)
+
+pub type Condition =
+  | compared(Text, Formula, Formula)
+  | negated(Condition)
+  | joined(Text, Condition, Condition)
+
+// A field's ends are counted in its own steps.
+pub data Span { low: Int, high: Int, scale: Size }
+
+// It has the inputs a and b, then `let c`, and then the target t.
+pub data Sample { a: Span, b: Span, c: Formula, t: Formula, field: Span }
+
+pub fn Sample.of(seed: u32) -> Sample {
+  var rng = random.new(seed)
+  Sample {
+    a: any_span(edit rng, 4, 1),
+    b: any_span(edit rng, 4, 1),
+    c: any_formula(edit rng, ["a", "b"], 2),
+    t: any_formula(edit rng, ["a", "b", "c", "c"], 3),
+    field: any_span(edit rng, 400, 2),
+  }
+}
+
+fn any_span(edit rng: random.Rng, reach: Int, max_scale: Size) -> Span {
+  low = rng.between(-reach, reach / 4)
+  Span { low, high: low + rng.below(2 * reach), scale: rng.between(0, max_scale) }
+}
+
+fn any_formula(edit rng: random.Rng, names: [Str], depth: Int) -> Formula {
+  inner = depth - 1
+  match if depth == 0 { rng.below(3) } else { rng.between(2, 11) } {
+    0 => :literal(pick(edit rng, ["0", "1", "2", "3", "-1", "0.1", "0.25", "-0.15"]))
+    1 | 2 => :name(pick(edit rng, names))
+    3 => :call(pick(edit rng, ["-", "abs"]), any_formula(edit rng, names, inner))
+    4 | 5 => :rounded(any_formula(edit rng, names, inner), rng.below(3), pick(edit rng, Round.all))
+    6 | 7 => :choice(
+      any_condition(edit rng, names, inner),
+      any_formula(edit rng, names, inner),
+      any_formula(edit rng, names, inner),
+    )
+    else => :pair(
+      pick(edit rng, ["+", "-", "-", "*", "*", "/", "/", "min", "max"]),
+      any_formula(edit rng, names, inner),
+      any_formula(edit rng, names, inner),
+    )
+  }
+}
+
+fn any_condition(edit rng: random.Rng, names: [Str], depth: Int) -> Condition {
+  match if depth == 0 { 2 } else { rng.below(4) } {
+    0 => :negated(any_condition(edit rng, names, depth - 1))
+    1 => :joined(
+      pick(edit rng, ["and", "or"]),
+      any_condition(edit rng, names, depth - 1),
+      any_condition(edit rng, names, depth - 1),
+    )
+    else => :compared(
+      pick(edit rng, ["<", "<=", "==", "!=", ">=", ">"]),
+      any_formula(edit rng, names, rng.below(2)),
+      any_formula(edit rng, names, 0),
+    )
+  }
+}
+
+fn pick<T: Copy>(edit rng: random.Rng, choices: [T]) -> T { choices[rng.below(choices.size)] }
+
+pub fn Sample.source(self) -> Text {
+  inputs = "input a: {@a.source()}\ninput b: {@b.source()}"
+  "{inputs}\nlet c = {@c.source()}\ntarget t: {@field.source()} = {@t.source()}"
+}
+
+fn Span.source(self) -> Text { "{@at(@low)} to {@at(@high)} scale {@scale}" }
+
+pub fn Span.at(self, count: Int) -> Number { Number.from_int(count).mul(Number.unit(@scale)) }
+
+fn Formula.source(self) -> Text {
+  match self {
+    :literal(text) | :name(text) => text
+    :call(function, a) => "{function}({a.source()})"
+    :pair(function, a, b) if function.size > 1 => "{function}({a.source()}, {b.source()})"
+    :pair(symbol, a, b) => "({a.source()} {symbol} {b.source()})"
+    :rounded(a, places, mode) => "round({a.source()}, {places}, {mode.name})"
+    :choice(condition, a, b) => "(if {condition.source()} then {a.source()} else {b.source()})"
+  }
+}
+
+fn Condition.source(self) -> Text {
+  match self {
+    :compared(symbol, a, b) => "{a.source()} {symbol} {b.source()}"
+    :negated(a) => "not ({a.source()})"
+    :joined(word, a, b) => "({a.source()} {word} {b.source()})"
+  }
+}
+
+pub fn Sample.valid_inputs(self) -> List<Map<Text, Number>> {
+  var all = List<Map<Text, Number>>()
+  for a in @a.low..=@a.high {
+    for b in @b.low..=@b.high { all.push(Map.of_pairs([("a", @a.at(a)), ("b", @b.at(b))])) }
+  }
+
+  all
+}
+
+// A formula's result, and what it would be with no rounding. None is a division by zero.
+pub data Worked { actual: Number?, unrounded: Number? }
+
+pub fn Sample.result(self, inputs: Map<Text, Number>) -> Worked {
+  var known = Map<Text, Worked>()
+  for name, value in inputs { known[name] = Worked { actual: value, unrounded: value } }
+  known["c"] = @c.result(known)
+  @t.result(known)
+}
+
+fn Formula.result(self, known: Map<Text, Worked>) -> Worked {
+  match self {
+    :literal(text) => Worked { actual: Number.read(text), unrounded: Number.read(text) }
+    :name(name) => known.get(name) else panic("it's defined")
+    :call(function, a) => {
+      x = a.result(known)
+      Worked { actual: called(function, x.actual), unrounded: called(function, x.unrounded) }
+    }
+    :pair(symbol, a, b) => {
+      (x, y) = (a.result(known), b.result(known))
+      Worked {
+        actual: paired(symbol, x.actual, y.actual),
+        unrounded: paired(symbol, x.unrounded, y.unrounded),
+      }
+    }
+    :rounded(a, places, mode) => {
+      x = a.result(known)
+      Worked { ..x, actual: x.actual.map(value => value.round_to(Number.unit(places), mode)) }
+    }
+    :choice(condition, a, b) => {
+      is_true = condition.result(known) else return Worked { actual: none, unrounded: none }
+      if is_true { a.result(known) } else { b.result(known) }
+    }
+  }
+}
+
+fn called(function: Str, x: Number?) -> Number? {
+  if function == "-" { (try x).neg() } else { (try x).abs() }
+}
+
+fn paired(symbol: Str, left: Number?, right: Number?) -> Number? {
+  (x, y) = (try left, try right)
+  match symbol {
+    "+" => x.add(y)
+    "-" => x.sub(y)
+    "*" => x.mul(y)
+    "/" => x.div(y)
+    "min" => x.min(y)
+    else => x.max(y)
+  }
+}
+
+fn Condition.result(self, known: Map<Text, Worked>) -> Bool? {
+  match self {
+    :compared(symbol, a, b) => {
+      sign = (try a.result(known).actual).sub(try b.result(known).actual).sign()
+      match symbol {
+        "<" => sign < 0
+        "<=" => sign <= 0
+        "==" => sign == 0
+        "!=" => sign != 0
+        ">=" => sign >= 0
+        else => sign > 0
+      }
+    }
+    :negated(a) => not (try a.result(known))
+    :joined("and", a, b) => (try a.result(known)) and (try b.result(known))
+    :joined(_, a, b) => (try a.result(known)) or (try b.result(known))
+  }
+}

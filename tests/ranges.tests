@@ -1,0 +1,57 @@
+import willfit { Model, Report, TooManyDigits, Value }
+
+const inputs: Str = """
+  input price: 0 to 999.9999 scale 4
+  input quantity: 0 to 500 scale 0
+  input change: -50 to 50 scale 2
+  """
+
+fn value_of(formula: Str) -> Value {
+  willfit.analyze("{inputs}\nlet x = {formula}").value("x") else panic("x is defined")
+}
+
+fn derived(formula: Str) -> Text { shown(value_of(formula)) }
+
+fn shown(value: Value) -> Text {
+  warning = if value.may_divide_by_zero { ", or division by zero" } else { "" }
+  range = value.range else return "no number{warning}"
+  step = if range.step is some(known) { " by {known}" } else { "" }
+  "{range.low} to {range.high}{step}{warning}"
+}
+
+test "ranges and steps are carried through arithmetic" {
+  expect derived("price * quantity") == "0 to 499999.95 by 0.0001"
+  expect derived("quantity * 0.25 - change") == "-50 to 175 by 0.01"
+  expect derived("abs(change) * 12 / 3") == "0 to 200 by 0.04"
+  expect derived("min(max(change, -1), 2.5)") == "-1 to 2.5 by 0.01"
+  expect derived("round(price, 2, half_up)") == "0 to 1000 by 0.01"
+  expect derived("round(price, 2, down)") == "0 to 999.99 by 0.01"
+}
+
+test "a range has digit counts" {
+  range = value_of("change * price").range else panic("it has one")
+  expect range.whole_digits() == 5 and range.places() == 6
+  expect (value_of("quantity / 3").range else panic("it has one")).places() is none
+}
+
+test "a quotient's range leaves out the division by zero, which is flagged" {
+  expect derived("quantity / change") == "-50000 to 50000, or division by zero"
+  expect derived("1 / (quantity + 1)") == "1/501 to 1"
+  expect derived("1 + price / 0") == "no number, or division by zero"
+}
+
+test "a branch that can't be taken counts for nothing" {
+  expect derived("if quantity > 500 then 1 / 0 else 7") == "7 to 7 by 7"
+  expect derived("if quantity == 0.5 then 1 else 2") == "2 to 2 by 2"
+  expect derived("if quantity > 5 then 10 else 25") == "10 to 25 by 5"
+}
+
+fn squared_often(field: Str) -> Report {
+  squarings = List.filled_by(60, n => "let x{n + 1} = x{n} * x{n}\n").join("")
+  Model.parse("input x0: {field}\n{squarings}", max_digits: 100).analyze()
+}
+
+test "a range that's too long is refused, and a step that's too long is dropped" {
+  expect squared_often("0 to 10 scale 0") fails TooManyDigits { line: 8, max_digits: 100 }
+  expect shown(squared_often("0 to 1 scale 1").values[60]) == "0 to 1"
+}
