@@ -1,8 +1,10 @@
 // Derives the bounds of every node in a program.
 
 import ../formulas/program { Guard, NodeId, Program, TooManyDigits }
+import ../numbers/number { Number }
 import ../numbers/range { Range, Unbounded }
-import ./bounds { Bounds }
+import ./bounds { Bounds, related }
+import ./branch { Branch, Fact }
 
 // The bounds of each node, by its id.
 pub data Table { rows: List<Bounds> }
@@ -28,26 +30,65 @@ fn Table.derive(self, program: Program, id: NodeId) -> Bounds fails TooManyDigit
 }
 
 fn Table.apply(self, program: Program, id: NodeId) -> Bounds fails Unbounded {
-  match program.nodes[id].operation {
+  branch = Branch.of(program, program.nodes[id].guard)
+  bounds = match program.nodes[id].operation {
     :input(position) => Bounds { range: Range.of_field(program.inputs[position].field) }
     :constant(value) => Bounds { range: Range.point(value) }
-    :unary(unary, a) => @rows[a].unary(unary)
-    :binary(binary, a, b) => @rows[a].binary(binary, @rows[b])
-    :compare(relation, a, b) => @rows[a].compare(relation, @rows[b])
+    :unary(unary, a) => @read(program, branch, a).unary(unary)
+    :binary(binary, a, b) => @read(program, branch, a).binary(binary, @read(program, branch, b))
+    :compare(relation, a, b) =>
+      @read(program, branch, a).compare(relation, @read(program, branch, b))
     :opposite(a) => @rows[a].opposite()
     :both(a, b) => @rows[a].both(@rows[b])
     :choose(condition, a, b) => {
-      if_true = @branch(Guard { condition, is_true: true }, a)
-      if_false = @branch(Guard { condition, is_true: false }, b)
+      if_true = @read_under(program, Guard { condition, is_true: true }, a)
+      if_false = @read_under(program, Guard { condition, is_true: false }, b)
       if_true
         .join(if_false)
         .join(Bounds { may_divide_by_zero: @rows[condition].may_divide_by_zero })
     }
   }
+
+  @narrowed(program, branch, id, bounds)
 }
 
-fn Table.branch(self, guard: Guard, id: NodeId) -> Bounds {
-  if @may_meet(guard) { @rows[id] } else { Bounds {} }
+fn Table.read_under(self, program: Program, guard: Guard, id: NodeId) -> Bounds {
+  if @may_meet(guard) { @read(program, Branch.of(program, guard), id) } else { Bounds {} }
+}
+
+// Returns a node's bounds, as they are inside a branch.
+fn Table.read(self, program: Program, branch: Branch, id: NodeId) -> Bounds {
+  @narrowed(program, branch, id, @rows[id])
+}
+
+fn Table.narrowed(
+  self,
+  program: Program,
+  branch: Branch,
+  id: NodeId,
+  take bounds: Bounds,
+) -> Bounds {
+  var range = bounds.range else return bounds
+  for fact in branch.facts {
+    range = @given(program, fact, id, range) else return Bounds { ..bounds, range: none }
+  }
+
+  Bounds { ..bounds, range: range.sharpened() }
+}
+
+// Returns the part of a node's range that a fact allows. `a > b` limits `a`, and also `a - b`.
+fn Table.given(self, program: Program, fact: Fact, id: NodeId, take range: Range) -> Range? {
+  if fact.left == id {
+    return related(range, fact.relation, try @rows[fact.right].range)
+  }
+
+  if program.nodes[id].operation is :binary(:subtract, a, b)
+      and a == fact.left
+      and b == fact.right {
+    return related(range, fact.relation, Range.point(Number.from_int(0)))
+  }
+
+  range
 }
 
 fn Table.may_meet(self, guard: Guard) -> Bool { @rows[guard.condition].may_be(guard.is_true) }

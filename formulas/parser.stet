@@ -30,7 +30,11 @@ type Parser {
   lines: scan.LineIndex,
   definition: Definition,
   names: Map<Text, NodeId> = Map(),
-  guard: Guard? = none,  // that of the branch that's being read
+  // A number or a part of a formula that's written twice gets one node, so that what a condition
+  // says about `a * b` applies to the `a * b` in its branch.
+  constants: Map<Number, NodeId> = Map(),
+  parts: Map<(Operation, Guard?), NodeId> = Map(),  // only those of the current formula
+  guard: Guard? = none,                             // that of the branch that's being read
 }
 
 // A part of a formula, and the offset where it starts.
@@ -92,6 +96,7 @@ fn Parser.new_name(edit self) -> Text {
 
 fn Parser.named_formula(edit self, name: Str, line: Int) -> NodeId {
   @expect_symbol("=")
+  @parts.clear()
   term = @number_term()
   if @definition.labels.last() is some(last) and last.node == term.node and last.name is none {
     _ = @definition.labels.pop()
@@ -230,7 +235,7 @@ fn Parser.joined(edit self, left: Term, operator: Operator) -> Term {
 fn Parser.operand(edit self) -> Term {
   start = @next_offset()
   if @source.rest.trim_prefix("-").trim_start().get(0) is some(first) and first.is_digit() {
-    return @emit(:constant(@literal()), start)
+    return @constant(@literal(), start)
   }
 
   if @source.eat("-") {
@@ -333,7 +338,9 @@ fn Parser.emit(edit self, take operation: Operation, start: Size) -> Term {
 
 // Adds an operation whose result is reported as an intermediate value.
 fn Parser.labeled(edit self, take operation: Operation, start: Size) -> Term {
+  if @worked_out(operation) is some(node) { return Term { node, start } }
   term = @emit(operation, start)
+  @parts[(operation, @guard)] = term.node
   label = Label {
     name: none,
     formula: @text_of(term),
@@ -343,6 +350,27 @@ fn Parser.labeled(edit self, take operation: Operation, start: Size) -> Term {
 
   @definition.labels.push(label)
   term
+}
+
+// Finds a node for this operation that has a value wherever the current branch is taken.
+fn Parser.worked_out(self, operation: Operation) -> NodeId? {
+  for guard in @definition.program.implied_guards(@guard) {
+    if @parts.get((operation, guard)) is some(node) { return node }
+  }
+
+  @parts.get((operation, none))
+}
+
+fn Parser.constant(edit self, value: Number, start: Size) -> Term {
+  if @constants.get(value) is some(node) { return Term { node, start } }
+  node = @definition.program.add(Node {
+    operation: :constant(value),
+    guard: none,
+    line: @lines.line_at(start),
+  })
+
+  @constants[value] = node
+  Term { node, start }
 }
 
 // Returns the text of the term that was just read, on one line. Keeping all of it would take

@@ -19,6 +19,11 @@ pub fn Relation.opposite(self) -> Relation {
   Relation { below: not @below, equal: not @equal, above: not @above }
 }
 
+// Returns the same relation, for its two sides swapped.
+pub fn Relation.mirrored(self) -> Relation {
+  Relation { below: @above, equal: @equal, above: @below }
+}
+
 pub type Operation =
   | input(Size)  // a position in the program's inputs
   | constant(Number)
@@ -79,6 +84,33 @@ pub fn Node.sources(self) -> List<NodeId> {
 
   if @guard is some(guard) { sources.push(guard.condition) }
   sources
+}
+
+// Returns the guards that are met whenever this one is: itself, those of the branches around it,
+// and the parts of their conditions. The innermost come first.
+pub fn Program.implied_guards(self, innermost: Guard?) -> List<Guard> {
+  var implied = List<Guard>(), next = innermost
+  while next is some(guard) {
+    @add_with_parts(guard, edit implied)
+    next = @nodes[guard.condition].guard
+  }
+
+  implied
+}
+
+fn Program.add_with_parts(self, whole: Guard, edit implied: List<Guard>) {
+  var pending: List<Guard> = [whole]
+  while pending.pop() is some(guard) {
+    implied.push(guard)
+    match @nodes[guard.condition].operation {
+      :opposite(a) => pending.push(Guard { condition: a, is_true: not guard.is_true })
+      :both(a, b) if guard.is_true => {
+        pending.push(Guard { condition: a, is_true: true })
+        pending.push(Guard { condition: b, is_true: true })
+      }
+      else => {}
+    }
+  }
 }
 
 // Returns each node's outcome, given a value for each input.

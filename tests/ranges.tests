@@ -46,6 +46,34 @@ test "a branch that can't be taken counts for nothing" {
   expect derived("if quantity > 5 then 10 else 25") == "10 to 25 by 5"
 }
 
+test "a condition narrows the values that it compares" {
+  expect derived("if quantity < 100 then quantity * 2 else 0") == "0 to 198 by 2"
+  expect derived("if 10 <= change then 10 else if change < 0 then 0 else change")
+    == "0 to 10 by 0.01"
+  expect derived("if change > 1 and change <= 2 then change else 2") == "1.01 to 2 by 0.01"
+  expect derived("if change < 1 or not change < 2 then 1 else change") == "1 to 1.99 by 0.01"
+  expect derived("if quantity == 100 then price * quantity else 0") == "0 to 99999.99 by 0.01"
+}
+
+test "the usual tests for a zero divisor are understood" {
+  formula = each(
+    "if quantity > 0 then price / quantity else 0",
+    "if change == 0 then 0 else price / (change * 2)",
+    "if change != 5 then price / (change - 5) else 0",
+    "if price > change then 1 / (change - price) else 0",
+    "if quantity > 0 and price * change + 1 != 0 then 1 / (price * change + 1) else 0",
+    "if quantity == 0 or price / quantity > 1 then 1 else 0",
+  )
+
+  expect not value_of(formula).may_divide_by_zero
+}
+
+test "a condition says nothing outside its branch" {
+  expect value_of("(if quantity > 0 then 1 / quantity else 0) + 1 / quantity").may_divide_by_zero
+  expect value_of("if quantity > 0 or price > 0 then 1 / quantity else 0").may_divide_by_zero
+  expect value_of("if quantity > 0 and price > 0 then 0 else 1 / quantity").may_divide_by_zero
+}
+
 fn squared_often(field: Str) -> Report {
   squarings = List.filled_by(60, n => "let x{n + 1} = x{n} * x{n}\n").join("")
   Model.parse("input x0: {field}\n{squarings}", max_digits: 100).analyze()
