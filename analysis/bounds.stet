@@ -2,10 +2,11 @@
 
 import ../formulas/program { Binary, Relation, Unary }
 import ../numbers/range { Range, Unbounded }
+import ./estimate { Estimate }
 
 // The defaults describe a node that's never reached.
 pub data Bounds {
-  range: Range? = none,  // none if it never gives a number
+  number: Estimate? = none,  // none if it never gives a number
   may_be_true: Bool = false,
   may_be_false: Bool = false,
   may_divide_by_zero: Bool = false,
@@ -15,10 +16,15 @@ pub fn Bounds.may_be(self, is_true: Bool) -> Bool {
   if is_true { @may_be_true } else { @may_be_false }
 }
 
+// Whether rounding may have changed the number.
+pub fn Bounds.may_be_rounded(self) -> Bool {
+  @number is some(x) and not (x.error is some(error) and error.is_zero())
+}
+
 // Allows whatever either allows.
 pub fn Bounds.join(self, other: Bounds) -> Bounds {
   Bounds {
-    range: range.join(@range, other.range),
+    number: estimate.join(@number, other.number),
     may_be_true: @may_be_true or other.may_be_true,
     may_be_false: @may_be_false or other.may_be_false,
     may_divide_by_zero: @may_divide_by_zero or other.may_divide_by_zero,
@@ -26,46 +32,27 @@ pub fn Bounds.join(self, other: Bounds) -> Bounds {
 }
 
 pub fn Bounds.unary(self, unary: Unary) -> Bounds {
-  x = @range else return Bounds { may_divide_by_zero: @may_divide_by_zero }
-  Bounds { range: unary_range(unary, x), may_divide_by_zero: @may_divide_by_zero }
-}
-
-fn unary_range(unary: Unary, x: Range) -> Range {
-  match unary {
-    :negate => x.neg()
-    :abs => x.abs()
-    :round(step, mode) => x.round_to(step, mode)
-  }
+  x = @number else return Bounds { may_divide_by_zero: @may_divide_by_zero }
+  Bounds { number: x.unary(unary), may_divide_by_zero: @may_divide_by_zero }
 }
 
 pub fn Bounds.binary(self, binary: Binary, other: Bounds) -> Bounds fails Unbounded {
   may_divide_by_zero = @may_divide_by_zero or other.may_divide_by_zero
-  x = @range else return Bounds { may_divide_by_zero }
-  y = other.range else return Bounds { may_divide_by_zero }
+  x = @number else return Bounds { may_divide_by_zero }
+  y = other.number else return Bounds { may_divide_by_zero }
   Bounds {
-    range: binary_range(binary, x, y),
-    may_divide_by_zero: may_divide_by_zero or (binary is :divide and y.may_be_zero()),
-  }
-}
-
-fn binary_range(binary: Binary, x: Range, y: Range) -> Range? fails Unbounded {
-  match binary {
-    :add => x.add(y)
-    :subtract => x.sub(y)
-    :multiply => x.mul(y)
-    :divide => x.mul(try y.inverse())
-    :min => x.min(y)
-    :max => x.max(y)
+    number: x.binary(binary, y),
+    may_divide_by_zero: may_divide_by_zero or (binary is :divide and y.range.may_be_zero()),
   }
 }
 
 pub fn Bounds.compare(self, relation: Relation, other: Bounds) -> Bounds {
   may_divide_by_zero = @may_divide_by_zero or other.may_divide_by_zero
-  x = @range else return Bounds { may_divide_by_zero }
-  y = other.range else return Bounds { may_divide_by_zero }
+  x = @number else return Bounds { may_divide_by_zero }
+  y = other.number else return Bounds { may_divide_by_zero }
   Bounds {
-    may_be_true: related(x, relation, y) is not none,
-    may_be_false: related(x, relation.opposite(), y) is not none,
+    may_be_true: related(x.range, relation, y.range) is not none,
+    may_be_false: related(x.range, relation.opposite(), y.range) is not none,
     may_divide_by_zero,
   }
 }

@@ -16,6 +16,13 @@ pub data Value {
   formula: Text,  // as written, but shortened in the middle if it's long
   line: Int,
   range: Range?,  // none if it never gives a number
+  // The furthest that a result is from what the formula gives with no rounding, along the same
+  // branches. It's none if no bound is known, as when rounding is all that keeps a divisor from
+  // zero.
+  rounding_error: Number?,
+  // Whether it depends on a condition about a rounded value. Without the rounding another branch
+  // might be taken, which `rounding_error` doesn't count.
+  may_change_branch: Bool,
   may_divide_by_zero: Bool,
 }
 
@@ -39,19 +46,26 @@ pub fn Report.value(self, name: Str) -> read Value? {
 
 pub fn analyze(definition: Definition) -> Report fails TooManyDigits {
   table = Table.of(definition.program)
-  Report { values: definition.labels.map(label => value_of(label, table.rows[label.node])) }
+  tipped = table.tipped_nodes(definition.program)
+  Report {
+    values: definition.labels.map(
+      label => value_of(label, table.rows[label.node], tipped[label.node])
+    ),
+  }
 }
 
-fn value_of(label: Label, bounds: Bounds) -> Value {
+fn value_of(label: Label, bounds: Bounds, may_change_branch: Bool) -> Value {
   Value {
     name: label.name,
     formula: label.formula,
     line: label.line,
-    range: bounds.range.map(known => Range {
-      low: known.low,
-      high: known.high,
-      step: known.step(),
+    range: bounds.number.map(x => Range {
+      low: x.range.low,
+      high: x.range.high,
+      step: x.range.step(),
     }),
+    rounding_error: if bounds.number is some(x) { x.error } else { Number.from_int(0) },
+    may_change_branch,
     may_divide_by_zero: bounds.may_divide_by_zero,
   }
 }

@@ -5,6 +5,7 @@ import ../numbers/number { Number }
 import ../numbers/range { Range, Unbounded }
 import ./bounds { Bounds, related }
 import ./branch { Branch, Fact }
+import ./estimate { Estimate }
 
 // The bounds of each node, by its id.
 pub data Table { rows: List<Bounds> }
@@ -16,14 +17,26 @@ pub fn Table.of(program: Program) -> Table fails TooManyDigits {
   table
 }
 
+// Says for each node whether it depends on a condition that rounding may have decided.
+pub fn Table.tipped_nodes(self, program: Program) -> List<Bool> {
+  var tipped = List<Bool>()
+  for node in program.nodes {
+    is_close_call = node.operation is :compare(_, a, b)
+      and (@rows[a].may_be_rounded() or @rows[b].may_be_rounded())
+    tipped.push(is_close_call or node.sources().any(source => tipped[source]))
+  }
+
+  tipped
+}
+
 // Works out one node's bounds from those of its sources.
 fn Table.derive(self, program: Program, id: NodeId) -> Bounds fails TooManyDigits {
   if program.nodes[id].guard is some(guard) and not @may_meet(guard) { return Bounds {} }
 
   // A quotient is only unbounded once its divisor's grain has been dropped for its length.
   var bounds = @apply(program, id) catch Unbounded(_) { fail program.too_many_digits(id) }
-  if bounds.range is some(range) {
-    bounds.range = shortened(range, program) else fail program.too_many_digits(id)
+  if bounds.number is some(x) {
+    bounds.number = x.shortened(program.max_digits) else fail program.too_many_digits(id)
   }
 
   bounds
@@ -32,8 +45,10 @@ fn Table.derive(self, program: Program, id: NodeId) -> Bounds fails TooManyDigit
 fn Table.apply(self, program: Program, id: NodeId) -> Bounds fails Unbounded {
   branch = Branch.of(program, program.nodes[id].guard)
   bounds = match program.nodes[id].operation {
-    :input(position) => Bounds { range: Range.of_field(program.inputs[position].field) }
-    :constant(value) => Bounds { range: Range.point(value) }
+    :input(position) => Bounds {
+      number: Estimate.exact(Range.of_field(program.inputs[position].field)),
+    }
+    :constant(value) => Bounds { number: Estimate.exact(Range.point(value)) }
     :unary(unary, a) => @read(program, branch, a).unary(unary)
     :binary(binary, a, b) => @read(program, branch, a).binary(binary, @read(program, branch, b))
     :compare(relation, a, b) =>
@@ -68,18 +83,19 @@ fn Table.narrowed(
   id: NodeId,
   take bounds: Bounds,
 ) -> Bounds {
-  var range = bounds.range else return bounds
+  x = bounds.number else return bounds
+  var range = x.range
   for fact in branch.facts {
-    range = @given(program, fact, id, range) else return Bounds { ..bounds, range: none }
+    range = @given(program, fact, id, range) else return Bounds { ..bounds, number: none }
   }
 
-  Bounds { ..bounds, range: range.sharpened() }
+  Bounds { ..bounds, number: Estimate { range: range.sharpened(), error: x.error } }
 }
 
 // Returns the part of a node's range that a fact allows. `a > b` limits `a`, and also `a - b`.
 fn Table.given(self, program: Program, fact: Fact, id: NodeId, take range: Range) -> Range? {
   if fact.left == id {
-    return related(range, fact.relation, try @rows[fact.right].range)
+    return related(range, fact.relation, (try @rows[fact.right].number).range)
   }
 
   if program.nodes[id].operation is :binary(:subtract, a, b)
@@ -92,10 +108,3 @@ fn Table.given(self, program: Program, fact: Fact, id: NodeId, take range: Range
 }
 
 fn Table.may_meet(self, guard: Guard) -> Bool { @rows[guard.condition].may_be(guard.is_true) }
-
-// Drops a grain that's too long to keep. Returns none if the range's ends are too long.
-fn shortened(range: Range, program: Program) -> Range? {
-  if program.is_too_long(range.low) or program.is_too_long(range.high) { return none }
-  is_too_fine = range.grain is some(grain) and grain.length() > program.max_digits
-  (if is_too_fine { Range { ..range, grain: none } } else { range }).sharpened()
-}

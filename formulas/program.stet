@@ -126,11 +126,9 @@ pub fn Program.outcome_of(self, id: NodeId, inputs: [Number], outcomes: [Outcome
   node = @nodes[id]
   if node.guard is some(guard) and not guard.is_met(outcomes) { return :skipped }
   outcome = node.operation.apply(inputs, outcomes) else :divided_by_zero
-  if outcome is :number(value) and @is_too_long(value) { fail @too_many_digits(id) }
+  if outcome is :number(value) and value.length() > @max_digits { fail @too_many_digits(id) }
   outcome
 }
-
-pub fn Program.is_too_long(self, value: Number) -> Bool { value.length() > @max_digits }
 
 pub fn Program.too_many_digits(self, id: NodeId) -> TooManyDigits {
   TooManyDigits { line: @nodes[id].line, max_digits: @max_digits }

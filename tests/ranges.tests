@@ -1,4 +1,6 @@
-import willfit { Model, Report, TooManyDigits, Value }
+import big { Integer }
+
+import willfit { Model, Number, Report, TooManyDigits, Value }
 
 const inputs: Str = """
   input price: 0 to 999.9999 scale 4
@@ -72,6 +74,36 @@ test "a condition says nothing outside its branch" {
   expect value_of("(if quantity > 0 then 1 / quantity else 0) + 1 / quantity").may_divide_by_zero
   expect value_of("if quantity > 0 or price > 0 then 1 / quantity else 0").may_divide_by_zero
   expect value_of("if quantity > 0 and price > 0 then 0 else 1 / quantity").may_divide_by_zero
+}
+
+fn error_of(formula: Str) -> Text { "{value_of(formula).rounding_error else return "unknown"}" }
+
+test "a rounding point's error depends on its mode, and on the places that it drops" {
+  expect error_of("price * quantity / 3") == "0" and error_of("round(change, 2, up)") == "0"
+  expect error_of("round(price, 2, half_even)") == "0.005"
+  expect error_of("round(price, 2, down)") == "0.0099"
+  expect error_of("round(price / (quantity + 1), 2, floor)") == "0.01"
+  expect error_of("round(quantity / 3, 0, half_up)") == "1/3"
+  expect error_of("round(1.26, 1, half_up)") == "0.04"
+}
+
+test "an error is carried through what follows" {
+  expect error_of("round(price, 2, half_up) * quantity") == "2.5"
+  expect error_of("round(price, 2, half_up) - round(change, 0, half_up)") == "0.505"
+  expect error_of("1 / round(price + 1, 0, half_up)") == "1"
+  expect error_of("1 / (round(price, 0, floor) - price)") == "unknown"
+}
+
+test "a condition on a rounded value is flagged, since the error doesn't count the other branch" {
+  cliff = value_of("1 + if round(price, 0, half_up) >= 100 then 0 else 5")
+  expect cliff.may_change_branch and cliff.rounding_error == Number.from_int(0)
+  expect not value_of("if price >= 100 then 0 else round(price, 0, up)").may_change_branch
+}
+
+test "a long error is rounded up" {
+  error = value_of("round(price, 0, half_up){" / 7".repeat(50)}").rounding_error else panic("known")
+  exact = Number.from_int(2).mul(Number.whole(Integer.from_int(7).pow(50))).inverse()
+  expect exact.is_below(error) and error.sub(exact).is_below(exact.mul(Number.unit(25)))
 }
 
 fn squared_often(field: Str) -> Report {

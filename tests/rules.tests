@@ -31,3 +31,14 @@ test "every actual result lies within its derived range" (seed: u32) {
     }
   }
 }
+
+test "no result is further from the unrounded one than its worst rounding error" (seed: u32) {
+  sample = Sample.of(seed)
+  target = willfit.analyze(sample.source()).value("t") else panic("it's defined")
+  error = target.rounding_error else return
+  for inputs in sample.valid_inputs() {
+    worked = sample.result(inputs)
+    actual = worked.actual else continue
+    expect worked.unrounded is some(unrounded) and actual.sub(unrounded).abs().is_at_most(error)
+  }
+}
