@@ -2,6 +2,7 @@
 
 pub module
 
+import ./analysis/finding
 import ./analysis/report
 import ./formulas/hazard
 import ./formulas/parser { Definition }
@@ -15,10 +16,16 @@ pub type Hazard = hazard.Hazard
 pub type Report = report.Report
 pub type Value = report.Value
 pub type Range = report.Range
+pub type Target = report.Target
+pub type Verdict = report.Verdict
+pub type Finding = finding.Finding
+pub type Example = finding.Example
 pub type ParseError = parser.ParseError
+pub type InvalidInput = program.InvalidInput
 pub type TooManyDigits = program.TooManyDigits
 
 pub const default_max_digits = 10_000
+pub const default_effort = 100_000
 
 // Source fields, formulas and target fields, as read from the language that README.md describes.
 pub type Model { definition: Definition }
@@ -28,8 +35,14 @@ pub fn Model.parse(text: Str, max_digits: Size = default_max_digits) -> Model fa
   Model { definition: parser.parse(text, max_digits) }
 }
 
-// Derives what's known about each value, for all valid inputs.
-pub fn Model.analyze(self) -> Report fails TooManyDigits { report.analyze(@definition) }
+// Derives what's known about each value and each target, for all valid inputs.
+//
+// Where ranges alone can't rule out a failure, a search tries to settle it. `effort` is about how
+// many operations that may take, for each target and each way of failing. With more, fewer targets
+// are left as possibly unsafe. The same model and effort always give the same report.
+pub fn Model.analyze(self, effort: Size = default_effort) -> Report fails TooManyDigits {
+  report.analyze(@definition, effort)
+}
 
 // Parses a model and analyzes it, with the default limits.
 pub fn analyze(text: Str) -> Report fails ParseError | TooManyDigits { Model.parse(text).analyze() }
@@ -45,22 +58,9 @@ pub data Results {
 // `value` is the formula's result, whether or not it fits, or none if it divided by zero.
 pub data Stored { name: Text, value: Number?, hazards: List<Hazard> }
 
-// Each case holds the name of the input.
-pub type InvalidInput = missing(Text) | unknown(Text) | outside_its_field(Text)
-
-pub InvalidInput is Shown {
-  fn text(self) -> Text {
-    match self {
-      :missing(name) => "the input {name} has no value"
-      :unknown(name) => "there's no input called {name}"
-      :outside_its_field(name) => "the value of {name} doesn't fit its field"
-    }
-  }
-}
-
 // Works out every formula exactly, given a value for each input.
 pub fn Model.run(self, inputs: Map<Text, Number>) -> Results fails InvalidInput | TooManyDigits {
-  outcomes = @definition.program.run(@in_order(inputs))
+  outcomes = @definition.program.run_on(inputs)
   Results {
     values: @definition.labels.map(label => if outcomes[label.node] is :number(value) {
       value
@@ -69,25 +69,10 @@ pub fn Model.run(self, inputs: Map<Text, Number>) -> Results fails InvalidInput 
     }),
     targets: @definition.targets.map(target => Stored {
       name: target.name,
-      value: outcomes[target.node].as_number(),
-      hazards: Hazard.all.filter(each => hazard.occurs(each, target.field, outcomes[target.node])),
+      value: outcomes[target.label.node].as_number(),
+      hazards: Hazard.all.filter(
+        each => hazard.occurs(each, target.field, outcomes[target.label.node])
+      ),
     }),
   }
-}
-
-fn Model.in_order(self, inputs: Map<Text, Number>) -> List<Number> fails InvalidInput {
-  declared = @definition.program.inputs
-  names = Set.of(declared.map(input => input.name))
-  for name, _ in inputs {
-    if not names.has(name) { fail :unknown(name) }
-  }
-
-  var values = List<Number>()
-  for input in declared {
-    value = inputs.get(input.name) else fail :missing(input.name)
-    if not input.field.holds(value) { fail :outside_its_field(input.name) }
-    values.push(value)
-  }
-
-  values
 }

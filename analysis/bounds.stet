@@ -1,6 +1,8 @@
 // What's known about one node, over all the runs that reach it.
 
+import ../formulas/hazard { Hazard }
 import ../formulas/program { Binary, Relation, Unary }
+import ../numbers/field { Field }
 import ../numbers/range { Range, Unbounded }
 import ./estimate { Estimate }
 
@@ -19,6 +21,24 @@ pub fn Bounds.may_be(self, is_true: Bool) -> Bool {
 // Whether rounding may have changed the number.
 pub fn Bounds.may_be_rounded(self) -> Bool {
   @number is some(x) and not (x.error is some(error) and error.is_zero())
+}
+
+// Whether no outcome within these bounds has the hazard, when it's stored in the field.
+pub fn Bounds.rules_out(self, hazard: Hazard, field: Field) -> Bool {
+  match hazard {
+    :overflow => @number is not some(x) or (field.spans(x.range.low) and field.spans(x.range.high))
+    :rounding => @number is not some(x) or x.range.is_multiple_of(field.step())
+    :division_by_zero => not @may_divide_by_zero
+  }
+}
+
+// Returns about how many digits the node's numbers have.
+pub fn Bounds.length(self) -> Int {
+  x = @number else return 0
+  max(
+    max(x.range.low.length(), x.range.high.length()),
+    x.range.grain.map(grain => grain.length()) else 0,
+  )
 }
 
 // Allows whatever either allows.

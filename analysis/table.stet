@@ -17,6 +17,10 @@ pub fn Table.of(program: Program) -> Table fails TooManyDigits {
   table
 }
 
+pub fn Table.input_range(self, input: NodeId) -> Range {
+  (@rows[input].number else panic("an input has a value")).range
+}
+
 // Says for each node whether it depends on a condition that rounding may have decided.
 pub fn Table.tipped_nodes(self, program: Program) -> List<Bool> {
   var tipped = List<Bool>()

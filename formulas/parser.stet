@@ -10,7 +10,7 @@ import ./program { Binary, Guard, Input, Node, NodeId, Operation, Program, Relat
 // a name. A long formula is shortened in the middle.
 pub data Label { name: Text?, formula: Text, line: Int, node: NodeId }
 
-pub data Target { name: Text, field: Field, line: Int, node: NodeId }
+pub data Target { name: Text, field: Field, label: Label }
 
 pub data Definition { program: Program, labels: List<Label>, targets: List<Target> }
 
@@ -73,8 +73,8 @@ fn Parser.statement(edit self) {
   @expect_symbol(":")
   field = @field()
   if keyword == "target" {
-    node = @named_formula(name, line)
-    @definition.targets.push(Target { name, field, line, node })
+    label = @named_formula(name, line)
+    @definition.targets.push(Target { name, field, label })
   } else {
     node = @definition.program.add_input(Input { name, field }, line)
     @definition.labels.push(Label { name, formula: name, line, node })
@@ -94,7 +94,7 @@ fn Parser.new_name(edit self) -> Text {
   name
 }
 
-fn Parser.named_formula(edit self, name: Str, line: Int) -> NodeId {
+fn Parser.named_formula(edit self, name: Str, line: Int) -> Label {
   @expect_symbol("=")
   @parts.clear()
   term = @number_term()
@@ -102,9 +102,10 @@ fn Parser.named_formula(edit self, name: Str, line: Int) -> NodeId {
     _ = @definition.labels.pop()
   }
 
-  @definition.labels.push(Label { name, formula: @text_of(term), line, node: term.node })
+  label = Label { name, formula: @text_of(term), line, node: term.node }
+  @definition.labels.push(label)
   @names[name] = term.node
-  term.node
+  label
 }
 
 fn Parser.field(edit self) -> Field {

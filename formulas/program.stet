@@ -53,6 +53,19 @@ pub TooManyDigits is Shown {
   }
 }
 
+// Each case holds the name of the input.
+pub type InvalidInput = missing(Text) | unknown(Text) | outside_its_field(Text)
+
+pub InvalidInput is Shown {
+  fn text(self) -> Text {
+    match self {
+      :missing(name) => "the input {name} has no value"
+      :unknown(name) => "there's no input called {name}"
+      :outside_its_field(name) => "the value of {name} doesn't fit its field"
+    }
+  }
+}
+
 pub type Program {
   pub readonly inputs: List<Input>,
   pub readonly nodes: List<Node>,
@@ -111,6 +124,42 @@ fn Program.add_with_parts(self, whole: Guard, edit implied: List<Guard>) {
       else => {}
     }
   }
+}
+
+// Returns the nodes that have to be worked out for this one, in order, ending with itself.
+pub fn Program.needed_for(self, last: NodeId) -> List<NodeId> {
+  var needed = Set.of([last]), pending: List<NodeId> = [last]
+  while pending.pop() is some(id) {
+    for source in @nodes[id].sources() {
+      if needed.has(source) { continue }
+      needed.add(source)
+      pending.push(source)
+    }
+  }
+
+  needed.keys().sorted()
+}
+
+// Returns each node's outcome, given a valid value for each input by its name.
+pub fn Program.run_on(self, inputs: Map<Text, Number>) -> List<Outcome>
+    fails InvalidInput | TooManyDigits {
+  @run(@in_order(inputs))
+}
+
+fn Program.in_order(self, inputs: Map<Text, Number>) -> List<Number> fails InvalidInput {
+  names = Set.of(@inputs.map(input => input.name))
+  for name, _ in inputs {
+    if not names.has(name) { fail :unknown(name) }
+  }
+
+  var values = List<Number>()
+  for input in @inputs {
+    value = inputs.get(input.name) else fail :missing(input.name)
+    if not input.field.holds(value) { fail :outside_its_field(input.name) }
+    values.push(value)
+  }
+
+  values
 }
 
 // Returns each node's outcome, given a value for each input.

@@ -3,7 +3,7 @@
 
 import random
 
-import willfit { Number }
+import willfit { Hazard, Number }
 
 pub type Formula =
   | literal(Text)
@@ -123,6 +123,15 @@ pub fn Sample.result(self, inputs: Map<Text, Number>) -> Worked {
   for name, value in inputs { known[name] = Worked { actual: value, unrounded: value } }
   known["c"] = @c.result(known)
   @t.result(known)
+}
+
+pub fn Sample.suffers(self, hazard: Hazard, inputs: Map<Text, Number>) -> Bool {
+  actual = @result(inputs).actual else return hazard is :division_by_zero
+  match hazard {
+    :overflow => actual.is_below(@field.at(@field.low)) or @field.at(@field.high).is_below(actual)
+    :rounding => actual.round_to(Number.unit(@field.scale), :down) != actual
+    :division_by_zero => false
+  }
 }
 
 fn Formula.result(self, known: Map<Text, Worked>) -> Worked {

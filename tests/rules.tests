@@ -1,6 +1,6 @@
 // Tries the rules in NOTES.md on small random models, with every valid input of each.
 
-import willfit { Model, Number, Value }
+import willfit { Hazard, Model, Number, Value }
 
 import ./plain { Sample }
 
@@ -40,5 +40,33 @@ test "no result is further from the unrounded one than its worst rounding error"
     worked = sample.result(inputs)
     actual = worked.actual else continue
     expect worked.unrounded is some(unrounded) and actual.sub(unrounded).abs().is_at_most(error)
+  }
+}
+
+test "what's ruled out never happens, and an example makes it happen" (seed: u32) {
+  sample = Sample.of(seed)
+  model = Model.parse(sample.source())
+  target = model.analyze().targets[0]
+  valid = sample.valid_inputs()
+  for hazard in Hazard.all {
+    match target.finding(hazard) {
+      :ruled_out => expect not valid.any(inputs => sample.suffers(hazard, inputs))
+      :possible => {}
+      :shown(example) => {
+        expect valid.has(example.inputs) and sample.suffers(hazard, example.inputs)
+        expect example.result == sample.result(example.inputs).actual
+        expect model.run(example.inputs).targets[0].hazards.has(hazard)
+      }
+    }
+  }
+}
+
+test "an exact target stores the unrounded result" (seed: u32) {
+  sample = Sample.of(seed)
+  if not willfit.analyze(sample.source()).targets[0].is_exact() { return }
+  for inputs in sample.valid_inputs() {
+    worked = sample.result(inputs)
+    expect not sample.suffers(:rounding, inputs)
+    expect worked.actual is none or worked.actual == worked.unrounded
   }
 }

@@ -1,0 +1,48 @@
+// Decides whether a target can fail in one way.
+
+import ../formulas/hazard { Hazard, occurs }
+import ../formulas/parser { Target }
+import ../formulas/program { Program }
+import ../numbers/number { Number }
+import ./search { Search }
+import ./table { Table }
+
+pub type Finding =
+  | ruled_out  // No valid inputs cause it.
+  | possible   // It was neither ruled out nor shown, with the effort that was allowed.
+  | shown(Example)
+
+pub data Example {
+  inputs: Map<Text, Number>,  // a value for each of the model's inputs, as `Model.run` takes them
+  result: Number?,            // what the target's formula gives, or none if it divides by zero
+}
+
+pub fn investigate(
+  program: Program,
+  table: Table,
+  target: Target,
+  hazard: Hazard,
+  effort: Size,
+) -> Finding {
+  if table.rows[target.label.node].rules_out(hazard, target.field) { return :ruled_out }
+  var search = Search.new(program, table, target, hazard, effort)
+  search.probe(table)
+  if search.example() is some(values)
+      and confirmed(program, target, hazard, values) is some(example) {
+    return :shown(example)
+  }
+
+  :possible
+}
+
+// Returns an example, if these inputs are valid and a run of the whole program shows the hazard.
+fn confirmed(program: Program, target: Target, hazard: Hazard, values: [Number]) -> Example? {
+  inputs = Map.of_pairs(List.filled_by(values.size, at => (program.inputs[at].name, values[at])))
+  outcomes = program.run_on(inputs) catch _ { return none }
+  outcome = outcomes[target.label.node]
+  if occurs(hazard, target.field, outcome) {
+    Example { inputs, result: outcome.as_number() }
+  } else {
+    none
+  }
+}
