@@ -4,6 +4,7 @@ pub module
 
 import ./analysis/finding
 import ./analysis/report
+import ./analysis/sizing
 import ./formulas/hazard
 import ./formulas/parser { Definition }
 import ./formulas/program
@@ -20,6 +21,7 @@ pub type Target = report.Target
 pub type Verdict = report.Verdict
 pub type Finding = finding.Finding
 pub type Example = finding.Example
+pub type FieldSize = sizing.FieldSize
 pub type ParseError = parser.ParseError
 pub type InvalidInput = program.InvalidInput
 pub type TooManyDigits = program.TooManyDigits

@@ -51,6 +51,16 @@ pub fn Bounds.join(self, other: Bounds) -> Bounds {
   }
 }
 
+// Allows only what both allow.
+pub fn Bounds.meet(self, other: Bounds) -> Bounds {
+  Bounds {
+    number: if @number is some(x) and other.number is some(y) { x.meet(y) } else { none },
+    may_be_true: @may_be_true and other.may_be_true,
+    may_be_false: @may_be_false and other.may_be_false,
+    may_divide_by_zero: @may_divide_by_zero and other.may_divide_by_zero,
+  }
+}
+
 pub fn Bounds.unary(self, unary: Unary) -> Bounds {
   x = @number else return Bounds { may_divide_by_zero: @may_divide_by_zero }
   Bounds { number: x.unary(unary), may_divide_by_zero: @may_divide_by_zero }
@@ -85,7 +95,7 @@ pub fn related(x: Range, relation: Relation, y: Range) -> Range? {
     (true, true, false) => x.at_most(y.high)
     (false, false, true) => x.above(y.low)
     (false, true, true) => x.at_least(y.low)
-    (false, true, false) => (try x.at_least(y.low)).at_most(y.high)
+    (false, true, false) => x.within(y)
     (true, false, true) => range.join(x.below(y.high), x.above(y.low))
     (true, true, true) => x
   }

@@ -22,6 +22,17 @@ pub fn join(take a: Estimate?, take b: Estimate?) -> Estimate? {
   Estimate { range: try range.join(x.range, y.range), error: larger(x.error, y.error) }
 }
 
+// Combines two estimates of the same value.
+pub fn Estimate.meet(self, newer: Estimate) -> Estimate? {
+  error = if @error is some(d) and newer.error is some(e) {
+    d.min(e)
+  } else {
+    @error else newer.error
+  }
+
+  Estimate { range: try @range.meet(newer.range), error }
+}
+
 pub fn Estimate.unary(self, unary: Unary) -> Estimate {
   match unary {
     :negate => Estimate { range: @range.neg(), error: @error }

@@ -5,6 +5,7 @@ import ../formulas/parser { Target }
 import ../formulas/program { Program }
 import ../numbers/number { Number }
 import ./search { Search }
+import ./splitting { tighten }
 import ./table { Table }
 
 pub type Finding =
@@ -17,9 +18,10 @@ pub data Example {
   result: Number?,            // what the target's formula gives, or none if it divides by zero
 }
 
+// What this learns about the target's formulas is kept in the table.
 pub fn investigate(
   program: Program,
-  table: Table,
+  edit table: Table,
   target: Target,
   hazard: Hazard,
   effort: Size,
@@ -27,12 +29,13 @@ pub fn investigate(
   if table.rows[target.label.node].rules_out(hazard, target.field) { return :ruled_out }
   var search = Search.new(program, table, target, hazard, effort)
   search.probe(table)
+  tighten(edit table, program, edit search)
   if search.example() is some(values)
       and confirmed(program, target, hazard, values) is some(example) {
     return :shown(example)
   }
 
-  :possible
+  if table.rows[target.label.node].rules_out(hazard, target.field) { :ruled_out } else { :possible }
 }
 
 // Returns an example, if these inputs are valid and a run of the whole program shows the hazard.

@@ -7,6 +7,7 @@ import ../numbers/field { Field }
 import ../numbers/number { Number }
 import ./bounds { Bounds }
 import ./finding { Finding, investigate }
+import ./sizing { FieldSize }
 import ./table { Table }
 
 pub data Report {
@@ -51,6 +52,11 @@ pub data Target {
   overflow: Finding,
   rounding: Finding,  // whether the store itself has to round, beyond any `round` in the formula
   division_by_zero: Finding,
+  // A field that holds every result as it is, with at least this one's scale. It's none if a
+  // result's digits may never end. No field helps with a division by zero.
+  recommended: FieldSize?,
+  // A field with this one's scale that holds every result, once it's rounded in any mode.
+  recommended_if_rounded: FieldSize,
 }
 
 pub type Verdict = safe | possibly_unsafe | shown_to_fail
@@ -94,20 +100,42 @@ pub fn Report.value(self, name: Str) -> read Value? {
 
 pub fn analyze(definition: Definition, effort: Size) -> Report fails TooManyDigits {
   program = definition.program
-  table = Table.of(program)
+  var table = Table.of(program)
+  var findings = List<(Finding, Finding, Finding)>()
+  for target in definition.targets {
+    findings.push(
+      (
+        investigate(program, edit table, target, :overflow, effort),
+        investigate(program, edit table, target, :rounding, effort),
+        investigate(program, edit table, target, :division_by_zero, effort),
+      )
+    )
+  }
+
+  // What was learned about one value carries over to those that read it.
+  for id in 0..program.nodes.size { table.update(program, id) }
   tipped = table.tipped_nodes(program)
+  var targets = List<Target>()
+  for at, target in definition.targets {
+    (overflow, rounding, division_by_zero) = findings[at]
+    bounds = table.rows[target.label.node]
+    targets.push(Target {
+      name: target.name,
+      field: target.field,
+      value: value_of(target.label, bounds, tipped[target.label.node]),
+      overflow,
+      rounding,
+      division_by_zero,
+      recommended: sizing.exact_size(bounds, target.field.scale),
+      recommended_if_rounded: sizing.rounded_size(bounds, target.field.scale),
+    })
+  }
+
   Report {
     values: definition.labels.map(
       label => value_of(label, table.rows[label.node], tipped[label.node])
     ),
-    targets: definition.targets.map(target => Target {
-      name: target.name,
-      field: target.field,
-      value: value_of(target.label, table.rows[target.label.node], tipped[target.label.node]),
-      overflow: investigate(program, table, target, :overflow, effort),
-      rounding: investigate(program, table, target, :rounding, effort),
-      division_by_zero: investigate(program, table, target, :division_by_zero, effort),
-    }),
+    targets,
   }
 }
 

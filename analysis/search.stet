@@ -1,7 +1,7 @@
-// Looks for inputs that make a target fail in one way.
+// Looks for inputs that make a target fail in one way, and for cuts that would rule that out.
 //
 // All of this is guesswork. A bad guess can only leave a question open, since an example is run
-// before it's reported.
+// before it's reported, and any cut is a valid one.
 
 import random
 
@@ -10,11 +10,16 @@ import ../formulas/parser { Target }
 import ../formulas/program { NodeId, Outcome, Program }
 import ../numbers/number { Number }
 import ../numbers/range { Range }
-import ./table { Table }
+import ./table { Cut, Table }
 
 // However large the formulas are, any effort at all pays for this many trials.
 const min_trials = 12
 const random_trials = 48
+
+// Analyzing a part takes about as long as this many trials.
+const trials_per_part = 4
+const cuts_compared = 4
+const parts_per_dive = 200
 
 pub type Search {
   program: read Program,
@@ -25,6 +30,8 @@ pub type Search {
   values: List<Number>,              // for all of the program's inputs, as in the latest trial
   outcomes: List<Outcome>,
   trials_left: Int,
+  parts_seen: Int = 0,
+  turn: Int = 0,  // which input is the first to be considered for the next cut
   rng: random.Rng = random.new(1),
   pub readonly is_found: Bool = false,  // Once this is true, `values` stays as it is.
 }
@@ -39,6 +46,8 @@ pub fn Search.new(
   hazard: Hazard,
   effort: Size,
 ) -> Search {
+  from program, target
+
   nodes = program.needed_for(target.label.node)
   var inputs = List<Choice>()
   for node in nodes {
@@ -46,7 +55,7 @@ pub fn Search.new(
     inputs.push(Choice { node, position, step: program.inputs[position].field.step() })
   }
 
-  cost = nodes.sum(node => 1 + table.rows[node].length() / 20)
+  cost = nodes.sum(node => 1 + table.rows[node].length() / 20) + table.rows.size / 200
   Search {
     program,
     target,
@@ -74,6 +83,90 @@ pub fn Search.probe(edit self, table: Table) {
   }
 
   for _ in 0..random_trials { @try_all_at(table, none) }
+}
+
+// Chooses which part to look into next. That's usually the more doubtful half of the last cut. Now
+// and then it's the oldest part, so that one hopeless corner doesn't take all the effort.
+pub fn Search.next_part(edit self, pending: [Table]) -> Size {
+  @parts_seen += 1
+  last = pending.size - 1
+  if last == 0 or @is_over() { return last }
+  if @parts_seen % parts_per_dive == 0 { return 0 }
+  if @excess(pending[last]).is_below(@excess(pending[last - 1])) { last - 1 } else { last }
+}
+
+// Chooses how to cut a part. Returns none if it's settled, or there's nothing more to try.
+pub fn Search.next_cut(edit self, part: Table) -> Cut? {
+  if @is_settled(part) { return none }
+  @try_all_at(part, none)
+  if @is_over() { return none }
+
+  // Cutting an input that makes no difference doubles the work, so a few are tried. They take turns
+  // to go first, which decides a tie.
+  var best: (Cut, Doubt)? = none, compared = 0
+  @turn += 1
+  for offset in 0..@inputs.size {
+    input = @inputs[(@turn + offset) % @inputs.size]
+    cut = cut_of(part, input) else continue
+    doubt = @doubt_after(part, cut, input.step)
+    if best is not some((_, least)) or doubt.is_below(least) { best = (cut, doubt) }
+    compared += 1
+    if doubt.open_halves == 0 or compared == cuts_compared { break }
+  }
+
+  @trials_left -= 2 * trials_per_part * (compared + 1)
+  (try best).0
+}
+
+// Zero gets a part of its own, since it's what most conditions and all divisions turn on.
+fn cut_of(part: Table, input: Choice) -> Cut? {
+  range = part.input_range(input.node)
+  if range.is_point() { return none }
+  limit = if not range.may_be_zero() {
+    range.low.add(range.high).mul(Number.from_int(2).inverse())
+  } else if range.low.is_zero() {
+    range.low
+  } else {
+    input.step.neg()
+  }
+
+  Cut { input: input.node, limit }
+}
+
+// What's left to settle after a cut.
+data Doubt { open_halves: Int, distance: Number }
+
+fn Doubt.is_below(self, other: Doubt) -> Bool {
+  if @open_halves != other.open_halves { return @open_halves < other.open_halves }
+  @distance.is_below(other.distance)
+}
+
+fn Search.doubt_after(self, part: Table, cut: Cut, step: Number) -> Doubt {
+  (lower, upper) = part.halves(@program, @nodes, cut)
+  range = part.input_range(cut.input)
+  distance = match @hazard {
+    :overflow => @excess(lower).add(@excess(upper))
+    // A step only improves when an input is down to one value, so the nearest to that goes first.
+    :rounding => range.high.sub(range.low).mul(step.inverse())
+    :division_by_zero => Number.from_int(0)
+  }
+
+  Doubt {
+    open_halves: [@is_settled(lower), @is_settled(upper)].count(is_settled => not is_settled),
+    distance,
+  }
+}
+
+fn Search.is_settled(self, part: Table) -> Bool {
+  part.rows[@target.label.node].rules_out(@hazard, @target.field)
+}
+
+// Returns how far the target's range sticks out of its field, if the search is for an overflow.
+fn Search.excess(self, part: Table) -> Number {
+  zero = Number.from_int(0)
+  if @hazard is not :overflow { return zero }
+  x = part.rows[@target.label.node].number else return zero
+  x.range.high.sub(@target.field.high).max(@target.field.low.sub(x.range.low)).max(zero)
 }
 
 type Spot = high | low | zero | just_above_zero | just_below_zero | anywhere

@@ -7,14 +7,51 @@ import ./bounds { Bounds, related }
 import ./branch { Branch, Fact }
 import ./estimate { Estimate }
 
-// The bounds of each node, by its id.
-pub data Table { rows: List<Bounds> }
+// The bounds of each node, by its id. Copies of a table share the rows that they haven't changed.
+pub data Table { rows: List<Frozen<Bounds>> }
+
+// Divides an input's range into what's at most `limit`, and what's above it.
+pub data Cut { input: NodeId, limit: Number }
 
 // Returns a table that covers every run on valid inputs.
 pub fn Table.of(program: Program) -> Table fails TooManyDigits {
   var table = Table { rows: [] }
-  for id in 0..program.nodes.size { table.rows.push(table.derive(program, id)) }
+  for id in 0..program.nodes.size { table.rows.push(Frozen.of(table.derive(program, id))) }
   table
+}
+
+// Returns a table for each side of a cut. Only the rows of `nodes` are brought up to date.
+pub fn Table.halves(self, program: Program, nodes: [NodeId], cut: Cut) -> (Table, Table) {
+  whole = @input_range(cut.input)
+  (
+    @limited(program, nodes, cut.input, whole.at_most(cut.limit)),
+    @limited(program, nodes, cut.input, whole.above(cut.limit)),
+  )
+}
+
+fn Table.limited(self, program: Program, nodes: [NodeId], input: NodeId, range: Range?) -> Table {
+  var part = copy self
+  part.learn(input, Bounds { number: range.map(known => Estimate.exact(known)) })
+  var changed = Set.of([input])
+  for node in nodes {
+    if not program.nodes[node].sources().any(source => changed.has(source)) { continue }
+    part.update(program, node)
+    changed.add(node)
+  }
+
+  part
+}
+
+// Derives a node's bounds again, now that more may be known about its sources.
+pub fn Table.update(edit self, program: Program, id: NodeId) {
+  // If the new bounds are too long to keep, the old ones still hold.
+  bounds = @derive(program, id) catch TooManyDigits(_) { return }
+  @learn(id, bounds)
+}
+
+// Combines a node's bounds with others that also hold.
+pub fn Table.learn(edit self, id: NodeId, bounds: Bounds) {
+  @rows[id] = Frozen.of(@rows[id].meet(bounds))
 }
 
 pub fn Table.input_range(self, input: NodeId) -> Range {

@@ -55,6 +55,32 @@ pub fn join(take a: Range?, take b: Range?) -> Range? {
   }
 }
 
+// Returns a range that covers what's in both, with the more useful of their grains.
+pub fn Range.meet(self, newer: Range) -> Range? {
+  shared = if newer.has_better_step(self) { newer.within(self) } else { @within(newer) }
+  (try shared).sharpened()
+}
+
+// A step is better if it has fewer places, or else if it's larger.
+fn Range.has_better_step(self, other: Range) -> Bool {
+  step = @step() else return false
+
+  // The quotients 1/1 to 1/99 do have a common step, but one so long is of no use to anyone.
+  other_step = other.step() else return step.length() <= 18 or step.places() is not none
+  if step == other_step { return false }
+  match (step.places(), other_step.places()) {
+    (some(own), some(others)) if own != others => own < others
+    (some(_), none) => true
+    (none, some(_)) => false
+    else => other_step.is_below(step)
+  }
+}
+
+pub fn Range.within(self, other: Range) -> Range? {
+  part = try (try @at_least(other.low)).at_most(other.high)
+  Range { ..part, skips_zero: @skips_zero or other.skips_zero }
+}
+
 // Returns the part of the range that's `limit` or more.
 pub fn Range.at_least(self, limit: Number) -> Range? {
   if limit.is_at_most(@low) { return self }

@@ -42,6 +42,13 @@ test "a division by a difference of quotients is still bounded" {
   expect Range { ..quotient.sub(quotient), grain: none }.inverse() fails Unbounded {}
 }
 
+test "where two ranges meet, the step with fewer places is kept" {
+  (coarse, fine) = (span("0", "9", 1), span("0.25", "20", 2))
+  expect shown(coarse.meet(fine)) == "0.3 to 9 by 0.1"
+    and shown(fine.meet(coarse)) == "0.3 to 9 by 0.1"
+  expect shown(coarse.meet(span("10", "11", 0))) == "empty"
+}
+
 // A few numbers, and the range that was derived for them.
 type Sample { first: Small, others: List<Small>, is_inverted: Bool }
 

@@ -1,6 +1,6 @@
 // Tries the rules in NOTES.md on small random models, with every valid input of each.
 
-import willfit { Hazard, Model, Number, Value }
+import willfit { FieldSize, Hazard, Model, Number, Value }
 
 import ./plain { Sample }
 
@@ -51,7 +51,7 @@ test "what's ruled out never happens, and an example makes it happen" (seed: u32
   for hazard in Hazard.all {
     match target.finding(hazard) {
       :ruled_out => expect not valid.any(inputs => sample.suffers(hazard, inputs))
-      :possible => {}
+      :possible => panic("a model this small is always settled")
       :shown(example) => {
         expect valid.has(example.inputs) and sample.suffers(hazard, example.inputs)
         expect example.result == sample.result(example.inputs).actual
@@ -69,4 +69,24 @@ test "an exact target stores the unrounded result" (seed: u32) {
     expect not sample.suffers(:rounding, inputs)
     expect worked.actual is none or worked.actual == worked.unrounded
   }
+}
+
+test "the recommended fields hold every result" (seed: u32, mode: Round) {
+  sample = Sample.of(seed)
+  target = willfit.analyze(sample.source()).targets[0]
+  for inputs in sample.valid_inputs() {
+    actual = sample.result(inputs).actual else continue
+    expect target.recommended is not some(size) or fits(actual, size)
+    rounded = actual.round_to(Number.unit(sample.field.scale), mode)
+    expect fits(rounded, target.recommended_if_rounded)
+  }
+}
+
+// Counts the digits as they're printed.
+fn fits(result: Number, size: FieldSize) -> Bool {
+  text = "{result.abs()}"
+  (whole, fraction) = text.cut('.')
+  not text.has('/')
+    and whole.trim_prefix("0").size <= size.digits - size.scale
+    and (fraction else "").size <= size.scale
 }

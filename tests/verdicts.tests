@@ -1,4 +1,4 @@
-import willfit { Hazard, Model, Target }
+import willfit { Hazard, Model, Number, Target }
 
 const inputs: Str = """
   input price: 0 to 999.9999 scale 4
@@ -69,4 +69,45 @@ test "an overflow that needs the right end of each of many inputs is found" {
   terms = List.filled_by(40, n => " {if n % 3 == 0 { "-" } else { "+" }} x{n}").join("")
   report = willfit.analyze("{fields}target t: -360 to 359 scale 0 = 0{terms}")
   expect report.targets[0].overflow is :shown(_)
+}
+
+test "a failure that ranges alone suggest is ruled out by cutting them" {
+  net = "0 to 499999.99 scale 4 = price * quantity - round(price * quantity * 0.05, 2, down)"
+  expect hazards_of(net, effort: 0) == "overflow?" and hazards_of(net) == ""
+  expect hazards_of("0 to 2500 scale 4 = change * change") == ""
+  expect hazards_of("decimal(9, 0) = if abs(change) > 1 then round(1 / change, 0, up) else 0") == ""
+  expect hazards_of("decimal(9, 5) = price / (if quantity > 9 then 2 else 1)") == ""
+  expect hazards_of("decimal(9, 4) = price / (quantity + 1) * (quantity + 1)", effort: 900_000)
+    == ""
+}
+
+test "a failure at a single input among billions is found" {
+  expect hazards_of("decimal(20, 0) = round(1 / (price * 3 - 1234.5678), 0, up)")
+    == "division_by_zero"
+  expect hazards_of("decimal(2, 0) = if price == 12.3456 and quantity == 77 then 100 else 0")
+    == "overflow"
+  expect hazards_of("decimal(2, 0) = if price * quantity == 1234.5 then 0.5 else 0") == "rounding"
+}
+
+test "what can't be settled is left as possible" {
+  expect hazards_of("0 to 0 scale 4 = price + change - price - change", effort: 5000) == "overflow?"
+}
+
+test "what's learned about a target tightens the values that read it" {
+  report = willfit.analyze("{inputs}\ntarget t: 0 to 2500 scale 4 = change * change\nlet u = t + 1")
+  expect report.value("u")?.range?.low == Number.from_int(1)
+}
+
+fn sizes_of(line: Str) -> Text {
+  target = target_of(line)
+  exact = if target.recommended is some(size) { "{size}" } else { "none" }
+  "{exact}, or {target.recommended_if_rounded}"
+}
+
+test "a field is recommended for the result as it is, and another for when it's rounded" {
+  expect sizes_of("decimal(7, 2) = price * quantity") == "decimal(10, 4), or decimal(8, 2)"
+  expect sizes_of("decimal(5, 2) = -price") == "decimal(7, 4), or decimal(6, 2)"
+  expect sizes_of("decimal(18, 2) = quantity") == "decimal(5, 2), or decimal(5, 2)"
+  expect sizes_of("decimal(5, 2) = change / 3") == "none, or decimal(4, 2)"
+  expect sizes_of("decimal(5, 0) = 0") == "decimal(1, 0), or decimal(1, 0)"
 }
