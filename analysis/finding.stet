@@ -15,6 +15,7 @@ pub type Finding =
 
 pub data Example {
   inputs: Map<Text, Number>,  // a value for each of the model's inputs, as `Model.run` takes them
+  relevant: List<Text>,       // the names of the inputs that the target depends on
   result: Number?,            // what the target's formula gives, or none if it divides by zero
 }
 
@@ -43,9 +44,7 @@ fn confirmed(program: Program, target: Target, hazard: Hazard, values: [Number])
   inputs = Map.of_pairs(List.filled_by(values.size, at => (program.inputs[at].name, values[at])))
   outcomes = program.run_on(inputs) catch _ { return none }
   outcome = outcomes[target.label.node]
-  if occurs(hazard, target.field, outcome) {
-    Example { inputs, result: outcome.as_number() }
-  } else {
-    none
-  }
+  if not occurs(hazard, target.field, outcome) { return none }
+  relevant = program.needed_for(target.label.node).filter_map(id => program.input_name(id))
+  Example { inputs, relevant, result: outcome.as_number() }
 }

@@ -9,10 +9,15 @@ import ./bounds { Bounds }
 import ./finding { Finding, investigate }
 import ./sizing { FieldSize }
 import ./table { Table }
+import ./wording
 
 pub data Report {
   values: List<Value>,  // each input and intermediate value, in the order that they're worked out
   targets: List<Target>,
+}
+
+pub Report is Shown {
+  fn text(self) -> Text { wording.report_text(self) }
 }
 
 // What's known about one value, for all valid inputs that lead to it.
@@ -57,6 +62,10 @@ pub data Target {
   recommended: FieldSize?,
   // A field with this one's scale that holds every result, once it's rounded in any mode.
   recommended_if_rounded: FieldSize,
+}
+
+pub Target is Shown {
+  fn text(self) -> Text { wording.target_text(self) }
 }
 
 pub type Verdict = safe | possibly_unsafe | shown_to_fail

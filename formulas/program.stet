@@ -126,6 +126,10 @@ fn Program.add_with_parts(self, whole: Guard, edit implied: List<Guard>) {
   }
 }
 
+pub fn Program.input_name(self, id: NodeId) -> Text? {
+  if @nodes[id].operation is :input(position) { @inputs[position].name } else { none }
+}
+
 // Returns the nodes that have to be worked out for this one, in order, ending with itself.
 pub fn Program.needed_for(self, last: NodeId) -> List<NodeId> {
   var needed = Set.of([last]), pending: List<NodeId> = [last]

@@ -1,0 +1,81 @@
+// Writes a report for people to read.
+
+import unicode
+
+import ../formulas/hazard { Hazard }
+import ../numbers/number { Number }
+import ./finding { Example }
+import ./report { Report, Target, Value }
+
+// A number with more places than this is rounded, in whichever direction keeps the report true.
+const shown_places = 12
+
+pub fn report_text(report: Report) -> Text {
+  var rows: List<List<Text>> = [["line", "value", "low", "high", "step", "error"]]
+  for value in report.values { rows.push(row_of(value)) }
+  var text = unicode.format_table(rows, [:right, :left, :right, :right, :right, :right])
+  for target in report.targets { text.add("\n{target_text(target)}") }
+  text
+}
+
+fn row_of(value: Value) -> List<Text> {
+  var row: List<Text> = ["{value.line}", value.name else "  {value.formula}"]
+  if value.range is some(range) {
+    step = if range.step is some(known) and is_short(known) { "{known}" } else { "-" }
+    error = if value.rounding_error is some(known) { bound(known, :ceiling) } else { "unknown" }
+    row.extend([bound(range.low, :floor), bound(range.high, :ceiling), step, error])
+  } else {
+    row.extend(["-", "-", "-", "-"])
+  }
+
+  var notes = List<Text>()
+  if value.range is none and not value.may_divide_by_zero { notes.push("never reached") }
+  if value.may_divide_by_zero { notes.push("may divide by zero") }
+  if value.may_change_branch { notes.push("rounding may change a branch") }
+  if not notes.is_empty() { row.push(notes.join(", ")) }
+  row
+}
+
+fn is_short(number: Number) -> Bool { number.is_multiple_of(Number.unit(shown_places)) }
+
+fn bound(number: Number, mode: Round) -> Text {
+  "{number.round_to(Number.unit(shown_places), mode)}"
+}
+
+table Wording | hazard: Hazard    | shown: Str        | possible: Str {
+  overflow    | :overflow         | "overflows"       | "may overflow"
+  rounding    | :rounding         | "needs rounding"  | "may need rounding"
+  division    | :division_by_zero | "divides by zero" | "may divide by zero"
+}
+
+pub fn target_text(target: Target) -> Text {
+  verdict = match target.verdict() {
+    :safe => if target.is_exact() { "safe and exact" } else { "safe" }
+    :possibly_unsafe => "possibly unsafe"
+    :shown_to_fail => "shown to fail"
+  }
+
+  var text = "{target.name} ({target.field}): {verdict}\n"
+  for wording in Wording.all {
+    match target.finding(wording.hazard) {
+      :ruled_out => {}
+      :possible => text.add("  {wording.possible}, but no example was found\n")
+      :shown(example) => text.add("  {wording.shown}{example_text(example)}\n")
+    }
+  }
+
+  text + "  {advice(target)}\n"
+}
+
+fn example_text(example: Example) -> Text {
+  values = example.relevant.map(name => "{name} = {example.inputs[name]}")
+  causes = if values.is_empty() { "" } else { " when {values.join(", ")}" }
+  if example.result is some(result) { "{causes}, giving {result}" } else { causes }
+}
+
+fn advice(target: Target) -> Text {
+  rounded = target.recommended_if_rounded
+  exact = target.recommended else return "{rounded} holds every result, once it's rounded"
+  if exact == rounded { return "{exact} holds every result" }
+  "{exact} holds every result, or {rounded} once it's rounded"
+}
