@@ -27,7 +27,7 @@ pub type InvalidInput = program.InvalidInput
 pub type TooManyDigits = program.TooManyDigits
 
 pub const default_max_digits = 10_000
-pub const default_effort = 100_000
+pub const default_effort = 1_000_000
 
 // Source fields, formulas and target fields, as read from the language that README.md describes.
 pub type Model { definition: Definition }
@@ -77,4 +77,10 @@ pub fn Model.run(self, inputs: Map<Text, Number>) -> Results fails InvalidInput 
       ),
     }),
   }
+}
+
+// Runs the model on an example's inputs. The inputs that it doesn't list make no difference to its
+// target, and get their lowest values.
+pub fn Model.replay(self, example: Example) -> Results fails InvalidInput | TooManyDigits {
+  @run(@definition.program.completed(example.inputs))
 }

@@ -14,8 +14,7 @@ pub type Finding =
   | shown(Example)
 
 pub data Example {
-  inputs: Map<Text, Number>,  // a value for each of the model's inputs, as `Model.run` takes them
-  relevant: List<Text>,       // the names of the inputs that the target depends on
+  inputs: Map<Text, Number>,  // a valid value for each input that the target depends on
   result: Number?,            // what the target's formula gives, or none if it divides by zero
 }
 
@@ -31,8 +30,8 @@ pub fn investigate(
   var search = Search.new(program, table, target, hazard, effort)
   search.probe(table)
   tighten(edit table, program, edit search)
-  if search.example() is some(values)
-      and confirmed(program, target, hazard, values) is some(example) {
+  if search.example() is some(inputs)
+      and confirmed(program, target, hazard, inputs) is some(example) {
     return :shown(example)
   }
 
@@ -40,11 +39,14 @@ pub fn investigate(
 }
 
 // Returns an example, if these inputs are valid and a run of the whole program shows the hazard.
-fn confirmed(program: Program, target: Target, hazard: Hazard, values: [Number]) -> Example? {
-  inputs = Map.of_pairs(List.filled_by(values.size, at => (program.inputs[at].name, values[at])))
-  outcomes = program.run_on(inputs) catch _ { return none }
+fn confirmed(
+  program: Program,
+  target: Target,
+  hazard: Hazard,
+  take inputs: Map<Text, Number>,
+) -> Example? {
+  outcomes = program.run_on(program.completed(inputs)) catch _ { return none }
   outcome = outcomes[target.label.node]
   if not occurs(hazard, target.field, outcome) { return none }
-  relevant = program.needed_for(target.label.node).filter_map(id => program.input_name(id))
-  Example { inputs, relevant, result: outcome.as_number() }
+  Example { inputs, result: outcome.as_number() }
 }

@@ -62,14 +62,15 @@ pub fn Search.new(
     hazard,
     nodes,
     inputs,
-    values: program.inputs.map(input => clamped(Number.from_int(0), Range.of_field(input.field))),
+    values: program.inputs.map(input => input.field.low),
     outcomes: List.filled(target.label.node + 1, Outcome.skipped),
     trials_left: if effort == 0 { 0 } else { max(effort / cost, min_trials) },
   }
 }
 
-pub fn Search.example(self) -> List<Number>? {
-  if @is_found { @values } else { none }
+pub fn Search.example(self) -> Map<Text, Number>? {
+  if not @is_found { return none }
+  Map.of(@inputs, input => (@program.inputs[input.position].name, @values[input.position]))
 }
 
 fn Search.is_over(self) -> Bool { @is_found or @trials_left <= 0 }
@@ -185,12 +186,13 @@ fn Search.try_all_at(edit self, table: Table, spot: Spot?) {
 fn Search.climb(edit self, table: Table, direction: Int) {
   @try_all_at(table, :anywhere)
   var best = @trial()
-  for _ in 0..2 {
+  for round in 0..3 {
     for at in 0..@inputs.size {
-      for spot in Spot.all {
+      // The ends alone are enough for most formulas, and with many inputs there's time for no more.
+      for spot in if round == 0 { Spot.all[..2] } else { Spot.all } {
         if @is_over() { return }
         position = @inputs[at].position
-        before = @values[position]
+        before = copy @values[position]
         @move(table, at, spot)
         if @values[position] == before { continue }
         if @trial() is some(result)

@@ -68,7 +68,7 @@ pub fn target_text(target: Target) -> Text {
 }
 
 fn example_text(example: Example) -> Text {
-  values = example.relevant.map(name => "{name} = {example.inputs[name]}")
+  values = example.inputs.map((name, value) => "{name} = {value}")
   causes = if values.is_empty() { "" } else { " when {values.join(", ")}" }
   if example.result is some(result) { "{causes}, giving {result}" } else { causes }
 }

@@ -19,7 +19,7 @@ fn main() {
   for at, target in report.targets {
     for hazard in Hazard.all {
       :shown(example) = target.finding(hazard) else continue
-      stored = model.run(example.inputs).targets[at]
+      stored = model.replay(example).targets[at]
       Console.print("Replayed {target.name}: {stored.hazards.map(each => each.name).join(" and ")}")
     }
   }

@@ -126,8 +126,14 @@ fn Program.add_with_parts(self, whole: Guard, edit implied: List<Guard>) {
   }
 }
 
-pub fn Program.input_name(self, id: NodeId) -> Text? {
-  if @nodes[id].operation is :input(position) { @inputs[position].name } else { none }
+// Adds the lowest valid value for each input that has none.
+pub fn Program.completed(self, given: Map<Text, Number>) -> Map<Text, Number> {
+  var all = copy given
+  for input in @inputs {
+    if not all.has(input.name) { all[input.name] = input.field.low }
+  }
+
+  all
 }
 
 // Returns the nodes that have to be worked out for this one, in order, ending with itself.

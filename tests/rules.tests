@@ -53,9 +53,13 @@ test "what's ruled out never happens, and an example makes it happen" (seed: u32
       :ruled_out => expect not valid.any(inputs => sample.suffers(hazard, inputs))
       :possible => panic("a model this small is always settled")
       :shown(example) => {
-        expect valid.has(example.inputs) and sample.suffers(hazard, example.inputs)
-        expect example.result == sample.result(example.inputs).actual
-        expect model.run(example.inputs).targets[0].hazards.has(hazard)
+        // The inputs that the example leaves out may have any value.
+        matching =
+          valid.filter(inputs => example.inputs.all((name, value) => inputs[name] == value))
+        expect not matching.is_empty()
+        expect matching.all(inputs => sample.suffers(hazard, inputs))
+        expect matching.all(inputs => example.result == sample.result(inputs).actual)
+        expect model.replay(example).targets[0].hazards.has(hazard)
       }
     }
   }

@@ -77,8 +77,7 @@ test "a failure that ranges alone suggest is ruled out by cutting them" {
   expect hazards_of("0 to 2500 scale 4 = change * change") == ""
   expect hazards_of("decimal(9, 0) = if abs(change) > 1 then round(1 / change, 0, up) else 0") == ""
   expect hazards_of("decimal(9, 5) = price / (if quantity > 9 then 2 else 1)") == ""
-  expect hazards_of("decimal(9, 4) = price / (quantity + 1) * (quantity + 1)", effort: 900_000)
-    == ""
+  expect hazards_of("decimal(9, 4) = price / (quantity + 1) * (quantity + 1)") == ""
 }
 
 test "a failure at a single input among billions is found" {
