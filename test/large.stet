@@ -1,0 +1,73 @@
+// Analyzes models that are much larger than most real ones, and prints how long each took.
+import willfit { Model, Verdict }
+
+data Mismatch { name: Text, verdict: Verdict }
+
+fn repeated(count: Size, line: fn(Int) -> Text) -> Text { List.filled_by(count, line).join("\n") }
+
+fn check(name: Str, text: Str, expected: Verdict) {
+  start = Clock.monotonic()
+  report = Model.parse(text).analyze()
+  printed = "{report}"
+  Console.print("{name}: {printed.lines().size} lines in {Clock.monotonic() - start}")
+  verdict = report.targets[report.targets.size - 1].verdict()
+  if verdict != expected { fail Mismatch { name, verdict } }
+}
+
+fn long_sum(count: Size, field: Str) -> Text {
+  inputs = repeated(count, n => "input x{n}: -9.99 to 9.99 scale 2")
+  terms = repeated(count, n => "{if n % 3 == 0 { "-" } else { "+" }} x{n}")
+  "{inputs}\ntarget total: {field} = 0 {terms}"
+}
+
+fn many_targets(count: Size) -> Text {
+  repeated(count, n => """
+    input price{n}: 0 to 999.9999 scale 4
+    input quantity{n}: 0 to 500 scale 0
+    target total{n}: decimal(7, 2) = if quantity{n} > 9 then price{n} * quantity{n} else 0
+    """)
+}
+
+const loan: Str = """
+  input balance0: 0 to 1000000 scale 2
+  input rate: 0 to 0.15 scale 5
+  input payment: 0 to 20000 scale 2
+
+  """
+
+fn schedule(months: Size, field: Str) -> Text {
+  loan + repeated(months, n => """
+    let interest{n} = round(balance{n} * rate / 12, 2, half_even)
+    target balance{n + 1}: {field} = max(balance{n} + interest{n} - payment, 0)
+    """)
+}
+
+fn compounding(months: Size) -> Text {
+  steps = repeated(months, n => "let balance{n + 1} = balance{n} * (1 + rate / 12)")
+  "{loan}{steps}\ntarget last: decimal(9, 2) = round(balance{months}, 2, half_even)"
+}
+
+fn brackets(count: Size) -> Text {
+  rows = repeated(count, n => "if income < {n + 1}000 then round(income * 0.{n + 100}, 2, up) else")
+  "input income: 0 to 999999.99 scale 2\ntarget tax: 0 to 400000 scale 2 = {rows} income / 2"
+}
+
+fn main() {
+  check("a sum of 50,000 fields", long_sum(50_000, "decimal(8, 2)"), :safe)
+  check(
+    "a sum of 100 fields, over by one step",
+    long_sum(100, "-999 to 998.99 scale 2"),
+    :shown_to_fail,
+  )
+  check("a sum of 5,000 fields, too large", long_sum(5000, "decimal(6, 2)"), :shown_to_fail)
+  check("1,000 targets that fail", many_targets(1000), :shown_to_fail)
+  check("a 30-year schedule that fits", schedule(360, "decimal(10, 2)"), :safe)
+  check("a 30-year schedule that doesn't", schedule(360, "decimal(9, 2)"), :shown_to_fail)
+  check("30 years with no rounding", compounding(360), :shown_to_fail)
+  check("400 tax brackets", brackets(400), :shown_to_fail)
+  check(
+    "a question that stays open",
+    "{loan}target zero: 0 to 0 scale 2 = balance0 + payment - balance0 - payment",
+    :possibly_unsafe,
+  )
+}
