@@ -10,8 +10,10 @@ import ./formulas/parser { Definition }
 import ./formulas/program
 import ./numbers/field
 import ./numbers/number
+import ./numbers/ratio
 
 pub type Number = number.Number
+pub type Ratio = ratio.Ratio  // a Number's value, for claims only
 pub type Field = field.Field
 pub type Hazard = hazard.Hazard
 pub type Report = report.Report

@@ -1,6 +1,7 @@
 // A place where a number is kept: a range, and a count of decimal places.
 
-import ./number { Number }
+import ./number { Number, unit_of }
+import ./ratio { Ratio }
 
 pub type Field { pub readonly low: Number, pub readonly high: Number, pub readonly scale: Size }
 
@@ -11,6 +12,14 @@ pub Field is Shown {
     "{@low.to_fixed(@scale, :down)} to {@high.to_fixed(@scale, :down)} scale {@scale}"
   }
 }
+
+pub spec fn Field.has_in_range(self, x: Ratio) -> Bool {
+  @low.value().at_most(x) and x.at_most(@high.value())
+}
+
+pub spec fn Field.has_on_scale(self, x: Ratio) -> Bool { x.is_multiple_of(unit_of(@scale)) }
+
+pub spec fn Field.has(self, x: Ratio) -> Bool { @has_in_range(x) and @has_on_scale(x) }
 
 // Returns none if the ends are in the wrong order, or if one has more places than the scale.
 pub fn Field.between(take low: Number, take high: Number, scale: Size) -> Field? {
@@ -25,12 +34,26 @@ pub fn Field.decimal(digits: Size, scale: Size) -> Field {
   Field { low: high.neg(), high, scale }
 }
 
-pub fn Field.step(self) -> Number { Number.unit(@scale) }
+pub fn Field.step(self) -> Number {
+  claim result.value() == unit_of(@scale)
+
+  Number.unit(@scale)
+}
 
 pub fn Field.spans(self, value: Number) -> Bool {
+  claim result == @has_in_range(value.value())
+
   @low.is_at_most(value) and value.is_at_most(@high)
 }
 
-pub fn Field.has_places_for(self, value: Number) -> Bool { value.is_multiple_of(@step()) }
+pub fn Field.has_places_for(self, value: Number) -> Bool {
+  claim result == @has_on_scale(value.value())
 
-pub fn Field.holds(self, value: Number) -> Bool { @spans(value) and @has_places_for(value) }
+  value.is_multiple_of(@step())
+}
+
+pub fn Field.holds(self, value: Number) -> Bool {
+  claim result == @has(value.value())
+
+  @spans(value) and @has_places_for(value)
+}
