@@ -140,6 +140,16 @@ pub proof fn product_follows_sign(a: Ratio, b: Ratio, factor: Ratio) {
   claim if a.at_most(b) and factor.top <= 0 { b.times(factor).at_most(a.times(factor)) }
 }
 
+pub proof fn product_of_positives_grows(a: Ratio, b: Ratio, larger_a: Ratio, larger_b: Ratio) {
+  require a.top >= 0, b.top >= 0, a.at_most(larger_a), b.at_most(larger_b)
+  claim a.times(b).at_most(larger_a.times(larger_b))
+
+  product_follows_sign(a, larger_a, b)
+  product_follows_sign(b, larger_b, larger_a)
+  product_commutes(larger_a, b)
+  product_commutes(larger_a, larger_b)
+}
+
 pub proof fn inverse_reverses(a: Ratio, b: Ratio) {
   claim if a.top > 0 and a.at_most(b) { b.inverse().at_most(a.inverse()) }
 }
@@ -248,6 +258,13 @@ pub proof fn rounding_gives_multiple(x: Ratio, step: Ratio, mode: Round) {
   multiple_by(x.rounded(step, mode), x.count_of(step, mode), step)
 }
 
+pub proof fn count_is_exact(x: Ratio, count: Int, step: Ratio, mode: Round) {
+  require step.top > 0, x.top * step.bottom == count * step.top * x.bottom
+  claim x.count_of(step, mode) == count
+
+  rounded_quotient_is_unique(count, x.top * step.bottom, x.bottom * step.top, mode)
+}
+
 pub proof fn rounding_keeps_multiple(x: Ratio, step: Ratio, mode: Round) {
   require step.top > 0
   claim if x.is_multiple_of(step) { x.rounded(step, mode).equal_to(x) }
@@ -255,7 +272,6 @@ pub proof fn rounding_keeps_multiple(x: Ratio, step: Ratio, mode: Round) {
   prove every count: Whole {
     if is_count_of(x, count, step) { x.rounded(step, mode).equal_to(x) }
   } by {
-    rounded_quotient_is_unique(count.value, x.top * step.bottom, x.bottom * step.top, mode)
-    prove x.count_of(step, mode) == count.value
+    count_is_exact(x, count.value, step, mode)
   }
 }
