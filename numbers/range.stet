@@ -1,9 +1,12 @@
 // What's known about a set of numbers, and arithmetic on that knowledge. The result of each
 // operation covers every result that numbers from its operands could give.
 
+part proofs/range
+
 import ./field { Field }
 import ./grain { Grain }
 import ./number { Number }
+import ./ratio { Ratio }
 
 // Both ends are included. An empty set has no Range, and is written as none.
 pub data Range {
@@ -13,38 +16,101 @@ pub data Range {
   skips_zero: Bool = false,  // true if zero is left out, even though it's between the ends
 }
 
+pub spec fn Range.has(self, x: Ratio) -> Bool {
+  @spans(x) and (@grain is not some(known) or known.has(x)) and not (@skips_zero and x.top == 0)
+}
+
+pub spec fn Range.spans(self, x: Ratio) -> Bool {
+  @low.value().at_most(x) and x.at_most(@high.value())
+}
+
+pub spec fn covers(range: Range?, x: Ratio) -> Bool { range is some(known) and known.has(x) }
+
 // A divisor might come so close to zero that no bound on the quotient is known.
 pub data Unbounded {}
 
 pub fn Range.point(value: Number) -> Range {
+  claim every x: Ratio {
+    if x.equal_to(value.value()) { result.has(x) }
+  } by {
+    ratio.equals_are_multiples(x, value.value())
+  }
+
   Range { low: value, high: value, grain: Grain.of(value) }
 }
 
 pub fn Range.of_field(field: Field) -> Range {
+  claim every x: Ratio {
+    if field.has(x) { result.has(x) }
+  }
+
   Range { low: field.low, high: field.high, grain: Grain.of(field.step()) }
 }
 
-pub fn Range.is_point(self) -> Bool { @high.is_at_most(@low) }
+pub fn Range.is_point(self) -> Bool {
+  claim result == @high.value().at_most(@low.value())
 
-pub fn Range.may_be_zero(self) -> Bool { not @skips_zero and @low.sign() <= 0 <= @high.sign() }
+  @high.is_at_most(@low)
+}
+
+pub fn Range.may_be_zero(self) -> Bool {
+  claim every x: Ratio {
+    if @has(x) and x.top == 0 { result }
+  }
+
+  not @skips_zero and @low.sign() <= 0 <= @high.sign()
+}
 
 // Returns what every number is a multiple of, if that's known.
-pub fn Range.step(self) -> Number? { (try @grain).whole_step() }
+pub fn Range.step(self) -> Number? {
+  claim every x: Ratio {
+    if @has(x) and result is some(step) { x.is_multiple_of(step.value()) }
+  }
+
+  (try @grain).whole_step()
+}
 
 pub fn Range.is_multiple_of(self, unit: Number) -> Bool {
-  @step() is some(step) and step.is_multiple_of(unit)
+  claim every x: Ratio {
+    if result and @has(x) { x.is_multiple_of(unit.value()) }
+  }
+
+  step = @step() else return false
+  prove every x: Ratio {
+    if @has(x) and step.value().is_multiple_of(unit.value()) { x.is_multiple_of(unit.value()) }
+  } by {
+    ratio.multiples_chain(x, step.value(), unit.value())
+  }
+
+  step.is_multiple_of(unit)
 }
 
 // Returns the furthest that a number is from zero.
-pub fn Range.magnitude(self) -> Number { @low.neg().max(@high) }
+pub fn Range.magnitude(self) -> Number {
+  claim every x: Ratio {
+    if @has(x) { x.abs().at_most(result.value()) }
+  } by {
+    ratio.negation_reverses(@low.value(), x)
+  }
+
+  @low.neg().max(@high)
+}
 
 // A single number is its own step, which may be much coarser than the one that was derived for it.
 pub fn Range.sharpened(take self) -> Range {
+  claim every x: Ratio {
+    if (old self).has(x) { result.has(x) }
+  }
+
   if @is_point() { Range.point(@low) } else { self }
 }
 
 // Returns a range that covers both.
 pub fn join(take a: Range?, take b: Range?) -> Range? {
+  claim every n: Ratio {
+    if covers(old a, n) or covers(old b, n) { covers(result, n) }
+  }
+
   x = a else return b
   y = b else return x
   Range {
@@ -57,6 +123,10 @@ pub fn join(take a: Range?, take b: Range?) -> Range? {
 
 // Returns a range that covers what's in both, with the more useful of their grains.
 pub fn Range.meet(self, newer: Range) -> Range? {
+  claim every x: Ratio {
+    if @has(x) and newer.has(x) { covers(result, x) }
+  }
+
   shared = if newer.has_better_step(self) { newer.within(self) } else { @within(newer) }
   (try shared).sharpened()
 }
@@ -77,12 +147,24 @@ fn Range.has_better_step(self, other: Range) -> Bool {
 }
 
 pub fn Range.within(self, other: Range) -> Range? {
+  claim every x: Ratio {
+    if @has(x) and other.has(x) { covers(result, x) }
+  }
+
   part = try (try @at_least(other.low)).at_most(other.high)
   Range { ..part, skips_zero: @skips_zero or other.skips_zero }
 }
 
 // Returns the part of the range that's `limit` or more.
 pub fn Range.at_least(self, limit: Number) -> Range? {
+  claim every x: Ratio {
+    if @has(x) and limit.value().at_most(x) { covers(result, x) }
+  } by {
+    if @step() is some(step) and step.value().top > 0 {
+      ceiling_stays_below(limit.value(), step.value(), x)
+    }
+  }
+
   if limit.is_at_most(@low) { return self }
   low = if @step() is some(step) and step.sign() > 0 {
     limit.round_to(step, :ceiling)
@@ -96,28 +178,74 @@ pub fn Range.at_least(self, limit: Number) -> Range? {
 // Returns the part of the range that's more than `limit`. If there's no step, the result may still
 // start at the limit.
 pub fn Range.above(self, limit: Number) -> Range? {
+  claim every x: Ratio {
+    if @has(x) and limit.value().below(x) { covers(result, x) }
+  } by {
+    if @step() is some(step) { ratio.multiples_are_apart(limit.value(), x, step.value()) }
+  }
+
   if @high.is_at_most(limit) { return none }
   part = try @at_least(limit)
   if limit.is_below(part.low) { return part }
-  if @step() is some(step) { return part.at_least(limit.add(step)) }
+  if @step() is some(step) and limit.is_multiple_of(step) { return part.at_least(limit.add(step)) }
   if not limit.is_zero() { return part }
   positive = Range { ..part, skips_zero: true }
-  if @grain is some(grain) { positive.at_least(grain.gap()) } else { positive }
+  if @grain is some(known) { positive.at_least(known.gap()) } else { positive }
 }
 
 pub fn Range.at_most(self, limit: Number) -> Range? {
+  claim every x: Ratio {
+    if @has(x) and x.at_most(limit.value()) { covers(result, x) }
+  } by {
+    ratio.negation_reverses(x, limit.value())
+    prove x.negated().negated() == x
+  }
+
   if @high.is_at_most(limit) { self } else { (try @neg().at_least(limit.neg())).neg() }
 }
 
-pub fn Range.below(self, limit: Number) -> Range? { (try @neg().above(limit.neg())).neg() }
+pub fn Range.below(self, limit: Number) -> Range? {
+  claim every x: Ratio {
+    if @has(x) and x.below(limit.value()) { covers(result, x) }
+  } by {
+    ratio.negation_reverses(x, limit.value())
+    prove x.negated().negated() == x
+  }
 
-pub fn Range.neg(self) -> Range { Range { ..self, low: @high.neg(), high: @low.neg() } }
+  (try @neg().above(limit.neg())).neg()
+}
+
+pub fn Range.neg(self) -> Range {
+  claim every x: Ratio {
+    if @has(x) { result.has(x.negated()) }
+  } by {
+    ratio.negation_reverses(@low.value(), x)
+    ratio.negation_reverses(x, @high.value())
+    if @grain is some(known) { grain.grain_has_negations(known, x) }
+  }
+
+  Range { ..self, low: @high.neg(), high: @low.neg() }
+}
 
 pub fn Range.abs(self) -> Range {
+  claim every x: Ratio {
+    if @has(x) { result.has(x.abs()) }
+  } by {
+    ratio.negation_reverses(x, @high.value())
+    if @grain is some(known) { grain.grain_has_negations(known, x) }
+  }
+
   Range { ..self, low: @low.max(@high.neg()).max(Number.from_int(0)), high: @magnitude() }
 }
 
 pub fn Range.add(self, other: Range) -> Range {
+  claim every x: Ratio, y: Ratio {
+    if @has(x) and other.has(y) { result.has(x.plus(y)) }
+  } by {
+    ratio.sum_grows(@low.value(), other.low.value(), x, y)
+    ratio.sum_grows(x, y, @high.value(), other.high.value())
+  }
+
   Range {
     low: @low.add(other.low),
     high: @high.add(other.high),
@@ -125,9 +253,21 @@ pub fn Range.add(self, other: Range) -> Range {
   }
 }
 
-pub fn Range.sub(self, other: Range) -> Range { @add(other.neg()) }
+pub fn Range.sub(self, other: Range) -> Range {
+  claim every x: Ratio, y: Ratio {
+    if @has(x) and other.has(y) { result.has(x.minus(y)) }
+  }
+
+  @add(other.neg())
+}
 
 pub fn Range.mul(self, other: Range) -> Range {
+  claim every x: Ratio, y: Ratio {
+    if @has(x) and other.has(y) { result.has(x.times(y)) }
+  } by {
+    product_is_between(self, other, x, y, result.low.value(), result.high.value())
+  }
+
   (a, b) = (@low.mul(other.low), @low.mul(other.high))
   (c, d) = (@high.mul(other.low), @high.mul(other.high))
   Range {
@@ -140,25 +280,65 @@ pub fn Range.mul(self, other: Range) -> Range {
 
 // Covers 1/x for each x but zero.
 pub fn Range.inverse(self) -> Range? fails Unbounded {
+  claim every x: Ratio {
+    if succeeds and @has(x) and x.top != 0 { covers(result, x.inverse()) }
+  } by {
+    prove x.negated().inverse().negated() == x.inverse()
+  }
+
   join(@positive_inverse(), @neg().positive_inverse().map(part => part.neg()))
 }
 
 fn Range.positive_inverse(self) -> Range? fails Unbounded {
+  claim every x: Ratio {
+    if succeeds and @has(x) and x.top > 0 { covers(result, x.inverse()) }
+  }
+
   part = try @above(Number.from_int(0))
   if part.low.sign() <= 0 { fail Unbounded {} }
+  prove every x: Ratio {
+    if part.has(x) {
+      part.high.value().inverse().at_most(x.inverse())
+        and x.inverse().at_most(part.low.value().inverse())
+    }
+  } by {
+    ratio.inverse_reverses(part.low.value(), x)
+    ratio.inverse_reverses(x, part.high.value())
+  }
+
   Range {
     low: part.high.inverse(),
     high: part.low.inverse(),
-    grain: part.grain.map(grain => grain.inverse(part.high)),
+    grain: part.grain.map(known => known.inverse(part.high)),
   }.sharpened()
 }
 
-pub fn Range.min(self, other: Range) -> Range? { join(@at_most(other.high), other.at_most(@high)) }
+pub fn Range.min(self, other: Range) -> Range? {
+  claim every x: Ratio, y: Ratio {
+    if @has(x) and other.has(y) { covers(result, x.min(y)) }
+  }
 
-pub fn Range.max(self, other: Range) -> Range? { join(@at_least(other.low), other.at_least(@low)) }
+  join(@at_most(other.high), other.at_most(@high))
+}
+
+pub fn Range.max(self, other: Range) -> Range? {
+  claim every x: Ratio, y: Ratio {
+    if @has(x) and other.has(y) { covers(result, x.max(y)) }
+  }
+
+  join(@at_least(other.low), other.at_least(@low))
+}
 
 pub fn Range.round_to(self, step: Number, mode: Round) -> Range {
   require step.sign() > 0
+  claim every x: Ratio {
+    if @has(x) { result.has(x.rounded(step.value(), mode)) }
+  } by {
+    ratio.rounding_keeps_multiple(x, step.value(), mode)
+    ratio.rounding_gives_multiple(x, step.value(), mode)
+    ratio.rounding_keeps_order(@low.value(), x, step.value(), mode)
+    ratio.rounding_keeps_order(x, @high.value(), step.value(), mode)
+  }
 
   if @is_multiple_of(step) { return self }
   Range { low: @low.round_to(step, mode), high: @high.round_to(step, mode), grain: Grain.of(step) }

@@ -10,13 +10,13 @@ fn shown(range: Range?) -> Text {
   "{known.low} to {known.high} by {step}"
 }
 
-fn covers(range: Range?, x: Number) -> Bool {
+fn allows(range: Range?, x: Number) -> Bool {
   known = range else return false
   if x.is_zero() { return known.may_be_zero() }
   known.low.is_at_most(x)
     and x.is_at_most(known.high)
     and (known.step() is not some(step) or x.is_multiple_of(step))
-    and (known.grain is not some(grain) or grain.gap().is_at_most(x.abs()))
+    and (known.grain is not some(spacing) or spacing.gap().is_at_most(x.abs()))
 }
 
 test "a product has the places of both factors" {
@@ -63,20 +63,20 @@ fn Sample.made(self) -> (List<Number>, Range?) {
 test "each operation covers every result" (left: Sample, right: Sample, mode: Round) {
   (xs, left_range) = left.made()
   (ys, right_range) = right.made()
-  expect xs.all(x => covers(left_range, x))
+  expect xs.all(x => allows(left_range, x))
   a = left_range else return
   b = right_range else return
   for x in xs {
-    expect covers(a.neg(), x.neg()) and covers(a.abs(), x.abs())
-    expect covers(a.round_to(number("0.1"), mode), x.round_to(number("0.1"), mode))
-    expect x.is_zero() or covers(a.inverse(), x.inverse())
+    expect allows(a.neg(), x.neg()) and allows(a.abs(), x.abs())
+    expect allows(a.round_to(number("0.1"), mode), x.round_to(number("0.1"), mode))
+    expect x.is_zero() or allows(a.inverse(), x.inverse())
     for y in ys {
-      expect covers(a.add(b), x.add(y))
-        and covers(a.sub(b), x.sub(y))
-        and covers(a.mul(b), x.mul(y))
-      expect covers(a.min(b), x.min(y)) and covers(a.max(b), x.max(y))
-      expect covers(if x.is_below(y) { a.below(y) } else { a.at_least(y) }, x)
-      expect covers(if y.is_below(x) { a.above(y) } else { a.at_most(y) }, x)
+      expect allows(a.add(b), x.add(y))
+        and allows(a.sub(b), x.sub(y))
+        and allows(a.mul(b), x.mul(y))
+      expect allows(a.min(b), x.min(y)) and allows(a.max(b), x.max(y))
+      expect allows(if x.is_below(y) { a.below(y) } else { a.at_least(y) }, x)
+      expect allows(if y.is_below(x) { a.above(y) } else { a.at_most(y) }, x)
     }
   }
 }

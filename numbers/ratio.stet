@@ -183,6 +183,27 @@ pub proof fn equals_are_multiples(a: Ratio, b: Ratio) {
   }
 }
 
+// Multiples of a step are at least that step apart.
+pub proof fn multiples_are_apart(a: Ratio, b: Ratio, step: Ratio) {
+  claim if a.is_multiple_of(step) and b.is_multiple_of(step) and a.below(b) {
+    a.plus(step).at_most(b)
+  }
+
+  prove every m: Whole, n: Whole {
+    if is_count_of(a, m, step) and is_count_of(b, n, step) and a.below(b) {
+      a.plus(step).at_most(b)
+    }
+  } by {
+    (near, far) = (whole(m.value).times(step), whole(n.value).times(step))
+    prove a.equal_to(near) and b.equal_to(far)
+    prove near.below(far)
+    prove m.value * step.top < n.value * step.top
+    prove (m.value + 1) * step.top <= n.value * step.top
+    prove near.plus(step).at_most(far)
+    sum_grows(a, step, near, step)
+  }
+}
+
 // The laws of rounding.
 
 proof fn rounded_quotient_grows(low: Int, high: Int, a: Int, b: Int, divisor: Int, mode: Round) {
