@@ -4,6 +4,7 @@
 
 import ../numbers/field { Field }
 import ../numbers/number { Number }
+import ./meaning { are_met, follows, is_met, is_run }
 
 // A node's position in its program.
 pub type NodeId = Size
@@ -71,6 +72,7 @@ pub type Program {
   pub readonly nodes: List<Node>,
   pub readonly max_digits: Size,
 }
+  claim every id, node in @nodes { node.reads_below(id) }
 
 pub fn Program.new(max_digits: Size) -> Program { Program { inputs: [], nodes: [], max_digits } }
 
@@ -80,10 +82,20 @@ pub fn Program.add_input(edit self, take input: Input, line: Int) -> NodeId {
 }
 
 pub fn Program.add(edit self, take node: Node) -> NodeId {
-  require node.sources().all(source => source < @nodes.size)
+  require node.reads_below(@nodes.size)
 
   @nodes.push(node)
   @nodes.size - 1
+}
+
+// Whether all the nodes that this one reads come before `id`.
+pub fn Node.reads_below(self, id: Int) -> Bool {
+  (@guard is not some(guard) or guard.condition < id) and match @operation {
+    :input(_) | :constant(_) => true
+    :unary(_, a) | :opposite(a) => a < id
+    :binary(_, a, b) | :compare(_, a, b) | :both(a, b) => a < id and b < id
+    :choose(condition, a, b) => condition < id and a < id and b < id
+  }
 }
 
 // Returns the nodes that this one reads, including its guard's condition.
@@ -102,8 +114,24 @@ pub fn Node.sources(self) -> List<NodeId> {
 // Returns the guards that are met whenever this one is: itself, those of the branches around it,
 // and the parts of their conditions. The innermost come first.
 pub fn Program.implied_guards(self, innermost: Guard?) -> List<Guard> {
+  claim every run: List<Outcome> {
+    if is_run(self, run) and is_met(innermost, run) { are_met(result, run) }
+  }
+
   var implied = List<Guard>(), next = innermost
   while next is some(guard) {
+    invariant every run: List<Outcome> {
+      if is_run(self, run) and is_met(innermost, run) {
+        is_met(next, run) and are_met(implied, run)
+      }
+    }
+
+    prove every run: List<Outcome> {
+      if is_run(self, run) and is_met(guard, run) { is_met(@nodes[guard.condition].guard, run) }
+    } by {
+      meaning.step_of_run(self, run, guard.condition)
+    }
+
     @add_with_parts(guard, edit implied)
     next = @nodes[guard.condition].guard
   }
@@ -112,8 +140,28 @@ pub fn Program.implied_guards(self, innermost: Guard?) -> List<Guard> {
 }
 
 fn Program.add_with_parts(self, whole: Guard, edit implied: List<Guard>) {
+  claim every run: List<Outcome> {
+    if is_run(self, run) and is_met(whole, run) and are_met(old implied, run) {
+      are_met(implied, run)
+    }
+  }
+
   var pending: List<Guard> = [whole]
   while pending.pop() is some(guard) {
+    invariant every run: List<Outcome> {
+      if is_run(self, run) and is_met(whole, run) and are_met(old implied, run) {
+        are_met(pending, run) and are_met(implied, run)
+      }
+    }
+
+    prove every run: List<Outcome> {
+      if is_run(self, run) and is_met(guard, run) {
+        follows(self, guard.condition, run, meaning.at(run, guard.condition))
+      }
+    } by {
+      meaning.step_of_run(self, run, guard.condition)
+    }
+
     implied.push(guard)
     match @nodes[guard.condition].operation {
       :opposite(a) => pending.push(Guard { condition: a, is_true: not guard.is_true })
@@ -153,17 +201,42 @@ pub fn Program.needed_for(self, last: NodeId) -> List<NodeId> {
 // Returns each node's outcome, given a valid value for each input by its name.
 pub fn Program.run_on(self, inputs: Map<Text, Number>) -> List<Outcome>
     fails InvalidInput | TooManyDigits {
+  claim if succeeds { is_run(self, result) }
+  claim if succeeds {
+    every input in @inputs {
+      inputs.get(input.name) is some(value) and input.field.has(value.value())
+    }
+  }
+
+  claim if succeeds {
+    every id, node in @nodes {
+      if node.operation is :input(position) and result[id] is :number(value) {
+        position < @inputs.size and inputs.get(@inputs[position].name) == value
+      }
+    }
+  }
+
   @run(@in_order(inputs))
 }
 
 fn Program.in_order(self, inputs: Map<Text, Number>) -> List<Number> fails InvalidInput {
+  claim if succeeds {
+    @accepts(result) and every at, input in @inputs { inputs.get(input.name) == result[at] }
+  }
+
   names = Set.of(@inputs.map(input => input.name))
   for name, _ in inputs {
     if not names.has(name) { fail :unknown(name) }
   }
 
   var values = List<Number>()
-  for input in @inputs {
+  for at, input in @inputs {
+    invariant values.size == at
+    invariant every done in 0..at {
+      @inputs[done].field.has(values[done].value())
+        and inputs.get(@inputs[done].name) == values[done]
+    }
+
     value = inputs.get(input.name) else fail :missing(input.name)
     if not input.field.holds(value) { fail :outside_its_field(input.name) }
     values.push(value)
@@ -172,16 +245,52 @@ fn Program.in_order(self, inputs: Map<Text, Number>) -> List<Number> fails Inval
   values
 }
 
+spec fn Program.accepts(self, values: [Number]) -> Bool {
+  values.size == @inputs.size and every at, input in @inputs { input.field.has(values[at].value()) }
+}
+
+// If the node is an input, its number is the one that was given for it.
+spec fn is_fed(node: Node, inputs: [Number], outcome: Outcome) -> Bool {
+  node.operation is not :input(position)
+    or outcome is not :number(value)
+    or inputs.get(position) == value
+}
+
 // Returns each node's outcome, given a value for each input.
 pub fn Program.run(self, inputs: [Number]) -> List<Outcome> fails TooManyDigits {
+  claim if succeeds and @accepts(inputs) { is_run(self, result) }
+  claim if succeeds {
+    result.size == @nodes.size and every id, node in @nodes { is_fed(node, inputs, result[id]) }
+  }
+
   var outcomes = List<Outcome>()
-  for id in 0..@nodes.size { outcomes.push(@outcome_of(id, inputs, outcomes)) }
+  for id in 0..@nodes.size {
+    invariant outcomes.size == id
+    invariant every done in 0..id { is_fed(@nodes[done], inputs, outcomes[done]) }
+    invariant if @accepts(inputs) {
+      every done in 0..id { follows(self, done, outcomes, outcomes[done]) }
+    }
+
+    outcome = @outcome_of(id, inputs, outcomes)
+    spec after = outcomes + [outcome]
+    prove every done in 0..=id {
+      if @accepts(inputs) { follows(self, done, after, after[done]) }
+    } by {
+      meaning.later_outcomes_are_ignored(self, done, outcomes, outcome, after[done])
+    }
+
+    outcomes.push(outcome)
+  }
+
   outcomes
 }
 
 // Works out one node. `outcomes` has to hold those of its sources.
 pub fn Program.outcome_of(self, id: NodeId, inputs: [Number], outcomes: [Outcome]) -> Outcome
     fails TooManyDigits {
+  claim if succeeds and @accepts(inputs) { follows(self, id, outcomes, result) }
+  claim if succeeds { id < @nodes.size and is_fed(@nodes[id], inputs, result) }
+
   node = @nodes[id]
   if node.guard is some(guard) and not guard.is_met(outcomes) { return :skipped }
   outcome = node.operation.apply(inputs, outcomes) else :divided_by_zero
@@ -217,6 +326,8 @@ fn Operation.apply(self, inputs: [Number], outcomes: [Outcome]) -> Outcome? {
 }
 
 fn Unary.apply(self, x: Number) -> Number {
+  claim result.value().equal_to(meaning.unary_value(self, x.value()))
+
   match self {
     :negate => x.neg()
     :abs => x.abs()
@@ -225,6 +336,11 @@ fn Unary.apply(self, x: Number) -> Number {
 }
 
 fn Binary.apply(self, x: Number, y: Number) -> Number? {
+  claim match meaning.binary_value(self, x.value(), y.value()) {
+    some(exact) => result is some(value) and value.value().equal_to(exact)
+    none => result is none
+  }
+
   match self {
     :add => x.add(y)
     :subtract => x.sub(y)
@@ -236,6 +352,8 @@ fn Binary.apply(self, x: Number, y: Number) -> Number? {
 }
 
 fn Relation.apply(self, x: Number, y: Number) -> Bool {
+  claim result == meaning.relates(x.value(), self, y.value())
+
   if x.is_below(y) { @below } else if y.is_below(x) { @above } else { @equal }
 }
 
