@@ -1,9 +1,11 @@
 // What's known about one node, over all the runs that reach it.
 
-import ../formulas/hazard { Hazard }
-import ../formulas/program { Binary, Relation, Unary }
+import ../formulas/hazard { Hazard, suffers }
+import ../formulas/meaning { relates }
+import ../formulas/program { Binary, Outcome, Relation, Unary }
 import ../numbers/field { Field }
 import ../numbers/range { Range, Unbounded }
+import ../numbers/ratio { Ratio }
 import ./estimate { Estimate }
 
 // The defaults describe a node that's never reached.
@@ -12,6 +14,16 @@ pub data Bounds {
   may_be_true: Bool = false,
   may_be_false: Bool = false,
   may_divide_by_zero: Bool = false,
+}
+
+// Whether the bounds are right about an outcome, whose number with no rounding would be `exact`.
+pub spec fn Bounds.allows(self, outcome: Outcome, exact: Ratio?) -> Bool {
+  match outcome {
+    :number(x) => estimate.covers(@number, x.value(), exact)
+    :truth(is_true) => if is_true { @may_be_true } else { @may_be_false }
+    :divided_by_zero => @may_divide_by_zero
+    :skipped => true
+  }
 }
 
 pub fn Bounds.may_be(self, is_true: Bool) -> Bool {
@@ -25,6 +37,10 @@ pub fn Bounds.may_be_rounded(self) -> Bool {
 
 // Whether no outcome within these bounds has the hazard, when it's stored in the field.
 pub fn Bounds.rules_out(self, hazard: Hazard, field: Field) -> Bool {
+  claim every outcome: Outcome, u: Ratio? {
+    if result and @allows(outcome, u) { not suffers(hazard, field, outcome) }
+  }
+
   match hazard {
     :overflow => @number is not some(x) or (field.spans(x.range.low) and field.spans(x.range.high))
     :rounding => @number is not some(x) or x.range.is_multiple_of(field.step())
@@ -43,6 +59,10 @@ pub fn Bounds.length(self) -> Int {
 
 // Allows whatever either allows.
 pub fn Bounds.join(self, other: Bounds) -> Bounds {
+  claim every outcome: Outcome, u: Ratio? {
+    if @allows(outcome, u) or other.allows(outcome, u) { result.allows(outcome, u) }
+  }
+
   Bounds {
     number: estimate.join(@number, other.number),
     may_be_true: @may_be_true or other.may_be_true,
@@ -53,6 +73,10 @@ pub fn Bounds.join(self, other: Bounds) -> Bounds {
 
 // Allows only what both allow.
 pub fn Bounds.meet(self, other: Bounds) -> Bounds {
+  claim every outcome: Outcome, u: Ratio? {
+    if @allows(outcome, u) and other.allows(outcome, u) { result.allows(outcome, u) }
+  }
+
   Bounds {
     number: if @number is some(x) and other.number is some(y) { x.meet(y) } else { none },
     may_be_true: @may_be_true and other.may_be_true,
@@ -62,11 +86,26 @@ pub fn Bounds.meet(self, other: Bounds) -> Bounds {
 }
 
 pub fn Bounds.unary(self, unary: Unary) -> Bounds {
+  claim every a: Outcome, u: Ratio?, outcome: Outcome {
+    if @allows(a, u) and meaning.unary_gives(unary, a, outcome) {
+      result.allows(outcome, meaning.unrounded_unary(unary, u))
+    }
+  }
+
   x = @number else return Bounds { may_divide_by_zero: @may_divide_by_zero }
   Bounds { number: x.unary(unary), may_divide_by_zero: @may_divide_by_zero }
 }
 
 pub fn Bounds.binary(self, binary: Binary, other: Bounds) -> Bounds fails Unbounded {
+  claim every a: Outcome, u: Ratio?, b: Outcome, v: Ratio?, outcome: Outcome {
+    if succeeds
+        and @allows(a, u)
+        and other.allows(b, v)
+        and meaning.binary_gives(binary, a, b, outcome) {
+      result.allows(outcome, meaning.unrounded_binary(binary, u, v))
+    }
+  }
+
   may_divide_by_zero = @may_divide_by_zero or other.may_divide_by_zero
   x = @number else return Bounds { may_divide_by_zero }
   y = other.number else return Bounds { may_divide_by_zero }
@@ -77,6 +116,12 @@ pub fn Bounds.binary(self, binary: Binary, other: Bounds) -> Bounds fails Unboun
 }
 
 pub fn Bounds.compare(self, relation: Relation, other: Bounds) -> Bounds {
+  claim every a: Outcome, u: Ratio?, b: Outcome, v: Ratio?, outcome: Outcome {
+    if @allows(a, u) and other.allows(b, v) and meaning.comparison_gives(relation, a, b, outcome) {
+      result.allows(outcome, none)
+    }
+  }
+
   may_divide_by_zero = @may_divide_by_zero or other.may_divide_by_zero
   x = @number else return Bounds { may_divide_by_zero }
   y = other.number else return Bounds { may_divide_by_zero }
@@ -89,6 +134,10 @@ pub fn Bounds.compare(self, relation: Relation, other: Bounds) -> Bounds {
 
 // Returns the part of `x` that may be in this relation to some number in `y`.
 pub fn related(x: Range, relation: Relation, y: Range) -> Range? {
+  claim every m: Ratio, n: Ratio {
+    if x.has(m) and y.has(n) and relates(m, relation, n) { range.covers(result, m) }
+  }
+
   match (relation.below, relation.equal, relation.above) {
     (false, false, false) => none
     (true, false, false) => x.below(y.high)
@@ -102,6 +151,10 @@ pub fn related(x: Range, relation: Relation, y: Range) -> Range? {
 }
 
 pub fn Bounds.opposite(self) -> Bounds {
+  claim every a: Outcome, u: Ratio?, outcome: Outcome {
+    if @allows(a, u) and meaning.opposite_gives(a, outcome) { result.allows(outcome, none) }
+  }
+
   Bounds {
     may_be_true: @may_be_false,
     may_be_false: @may_be_true,
@@ -111,6 +164,12 @@ pub fn Bounds.opposite(self) -> Bounds {
 
 // `other` is only worked out where this is true.
 pub fn Bounds.both(self, other: Bounds) -> Bounds {
+  claim every a: Outcome, u: Ratio?, b: Outcome, v: Ratio?, outcome: Outcome {
+    if @allows(a, u) and other.allows(b, v) and meaning.both_gives(a, b, outcome) {
+      result.allows(outcome, none)
+    }
+  }
+
   Bounds {
     may_be_true: @may_be_true and other.may_be_true,
     may_be_false: @may_be_false or (@may_be_true and other.may_be_false),

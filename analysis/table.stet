@@ -1,8 +1,10 @@
 // Derives the bounds of every node in a program.
 
-import ../formulas/program { Guard, NodeId, Program, TooManyDigits }
+import ../formulas/meaning { at, is_met, is_run, unrounded }
+import ../formulas/program { Guard, NodeId, Outcome, Program, TooManyDigits }
 import ../numbers/number { Number }
 import ../numbers/range { Range, Unbounded }
+import ../numbers/ratio
 import ./bounds { Bounds, related }
 import ./branch { Branch, Fact }
 import ./estimate { Estimate }
@@ -10,13 +12,34 @@ import ./estimate { Estimate }
 // The bounds of each node, by its id. Copies of a table share the rows that they haven't changed.
 pub data Table { rows: List<Frozen<Bounds>> }
 
+// Whether this is a run of the program, and every row is right about it.
+pub spec fn Table.covers(self, program: Program, run: [Outcome]) -> Bool {
+  is_run(program, run) and every id in 0..@rows.size { is_right(@rows[id], program, run, id) }
+}
+
+pub spec fn is_right(bounds: Bounds, program: Program, run: [Outcome], id: NodeId) -> Bool {
+  bounds.allows(at(run, id), unrounded(program, run, id))
+}
+
 // Divides an input's range into what's at most `limit`, and what's above it.
 pub data Cut { input: NodeId, limit: Number }
 
 // Returns a table that covers every run on valid inputs.
 pub fn Table.of(program: Program) -> Table fails TooManyDigits {
+  claim every run: List<Outcome> {
+    if succeeds and is_run(program, run) { result.covers(program, run) }
+  }
+
   var table = Table { rows: [] }
-  for id in 0..program.nodes.size { table.rows.push(Frozen.of(table.derive(program, id))) }
+  for id in 0..program.nodes.size {
+    invariant table.rows.size == id
+    invariant every run: List<Outcome> {
+      if is_run(program, run) { table.covers(program, run) }
+    }
+
+    table.rows.push(Frozen.of(table.derive(program, id)))
+  }
+
   table
 }
 
@@ -72,6 +95,12 @@ pub fn Table.tipped_nodes(self, program: Program) -> List<Bool> {
 
 // Works out one node's bounds from those of its sources.
 fn Table.derive(self, program: Program, id: NodeId) -> Bounds fails TooManyDigits {
+  claim every run: List<Outcome> {
+    if succeeds and @covers(program, run) { is_right(result, program, run, id) }
+  } by {
+    meaning.step_of_run(program, run, id)
+  }
+
   if program.nodes[id].guard is some(guard) and not @may_meet(guard) { return Bounds {} }
 
   // A quotient is only unbounded once its divisor's grain has been dropped for its length.
@@ -84,6 +113,14 @@ fn Table.derive(self, program: Program, id: NodeId) -> Bounds fails TooManyDigit
 }
 
 fn Table.apply(self, program: Program, id: NodeId) -> Bounds fails Unbounded {
+  claim every run: List<Outcome> {
+    if succeeds and @covers(program, run) { is_right(result, program, run, id) }
+  } by {
+    meaning.step_of_run(program, run, id)
+    unfold meaning.follows(program, id, run, at(run, id))
+    unfold unrounded(program, run, id)
+  }
+
   branch = Branch.of(program, program.nodes[id].guard)
   bounds = match program.nodes[id].operation {
     :input(position) => Bounds {
@@ -109,11 +146,19 @@ fn Table.apply(self, program: Program, id: NodeId) -> Bounds fails Unbounded {
 }
 
 fn Table.read_under(self, program: Program, guard: Guard, id: NodeId) -> Bounds {
+  claim every run: List<Outcome> {
+    if @covers(program, run) and is_met(guard, run) { is_right(result, program, run, id) }
+  }
+
   if @may_meet(guard) { @read(program, Branch.of(program, guard), id) } else { Bounds {} }
 }
 
 // Returns a node's bounds, as they are inside a branch.
 fn Table.read(self, program: Program, branch: Branch, id: NodeId) -> Bounds {
+  claim every run: List<Outcome> {
+    if @covers(program, run) and branch.holds(run) { is_right(result, program, run, id) }
+  }
+
   @narrowed(program, branch, id, @rows[id])
 }
 
@@ -124,9 +169,24 @@ fn Table.narrowed(
   id: NodeId,
   take bounds: Bounds,
 ) -> Bounds {
+  claim every run: List<Outcome> {
+    if @covers(program, run) and branch.holds(run) and is_right(old bounds, program, run, id) {
+      is_right(result, program, run, id)
+    }
+  }
+
   x = bounds.number else return bounds
   var range = x.range
   for fact in branch.facts {
+    invariant every run: List<Outcome> {
+      if @covers(program, run)
+          and branch.holds(run)
+          and at(run, id) is :number(value)
+          and x.range.has(value.value()) {
+        range.has(value.value())
+      }
+    }
+
     range = @given(program, fact, id, range) else return Bounds { ..bounds, number: none }
   }
 
@@ -135,6 +195,15 @@ fn Table.narrowed(
 
 // Returns the part of a node's range that a fact allows. `a > b` limits `a`, and also `a - b`.
 fn Table.given(self, program: Program, fact: Fact, id: NodeId, take range: Range) -> Range? {
+  claim every run: List<Outcome> {
+    if @covers(program, run)
+        and fact.holds(run)
+        and at(run, id) is :number(value)
+        and (old range).has(value.value()) {
+      result is some(part) and part.has(value.value())
+    }
+  }
+
   if fact.left == id {
     return related(range, fact.relation, (try @rows[fact.right].number).range)
   }
@@ -142,10 +211,27 @@ fn Table.given(self, program: Program, fact: Fact, id: NodeId, take range: Range
   if program.nodes[id].operation is :binary(:subtract, a, b)
       and a == fact.left
       and b == fact.right {
+    prove every run: List<Outcome> {
+      if is_run(program, run) and fact.holds(run) and at(run, id) is :number(difference) {
+        meaning.relates(difference.value(), fact.relation, ratio.whole(0))
+      }
+    } by {
+      meaning.step_of_run(program, run, id)
+      if at(run, a) is :number(x) and at(run, b) is :number(y) {
+        ratio.difference_has_sign(x.value(), y.value())
+      }
+    }
+
     return related(range, fact.relation, Range.point(Number.from_int(0)))
   }
 
   range
 }
 
-fn Table.may_meet(self, guard: Guard) -> Bool { @rows[guard.condition].may_be(guard.is_true) }
+fn Table.may_meet(self, guard: Guard) -> Bool {
+  claim every run: List<Outcome>, program: Program {
+    if @covers(program, run) and is_met(guard, run) { result }
+  }
+
+  @rows[guard.condition].may_be(guard.is_true)
+}

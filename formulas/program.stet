@@ -4,7 +4,8 @@
 
 import ../numbers/field { Field }
 import ../numbers/number { Number }
-import ./meaning { are_met, follows, is_met, is_run }
+import ../numbers/ratio { Ratio }
+import ./meaning { are_met, follows, is_met, is_run, relates }
 
 // A node's position in its program.
 pub type NodeId = Size
@@ -17,11 +18,15 @@ pub data Relation { below: Bool = false, equal: Bool = false, above: Bool = fals
 
 // Returns the relation that's true whenever this one is false.
 pub fn Relation.opposite(self) -> Relation {
+  claim every x: Ratio, y: Ratio { relates(x, result, y) == not relates(x, self, y) }
+
   Relation { below: not @below, equal: not @equal, above: not @above }
 }
 
 // Returns the same relation, for its two sides swapped.
 pub fn Relation.mirrored(self) -> Relation {
+  claim every x: Ratio, y: Ratio { relates(y, result, x) == relates(x, self, y) }
+
   Relation { below: @above, equal: @equal, above: @below }
 }
 

@@ -3,6 +3,7 @@
 part of estimate
 
 pub proof fn estimate_has_equals(estimate: Estimate, x: Ratio, y: Ratio, exact: Ratio?) {
+  about estimate.has(x, exact), estimate.has(y, exact)
   claim if estimate.has(x, exact) and x.equal_to(y) { estimate.has(y, exact) }
 
   if exact is some(u) and estimate.error is some(error) {
