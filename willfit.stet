@@ -64,25 +64,27 @@ pub data Stored { name: Text, value: Number?, hazards: List<Hazard> }
 
 // Works out every formula exactly, given a value for each input.
 pub fn Model.run(self, inputs: Map<Text, Number>) -> Results fails InvalidInput | TooManyDigits {
-  outcomes = @definition.program.run_on(inputs)
-  Results {
-    values: @definition.labels.map(label => if outcomes[label.node] is :number(value) {
-      value
-    } else {
-      none
-    }),
-    targets: @definition.targets.map(target => Stored {
-      name: target.name,
-      value: outcomes[target.label.node].as_number(),
-      hazards: Hazard.all.filter(
-        each => hazard.occurs(each, target.field, outcomes[target.label.node])
-      ),
-    }),
-  }
+  @results(@definition.program.run_on(inputs))
 }
 
 // Runs the model on an example's inputs. The inputs that it doesn't list make no difference to its
 // target, and get their lowest values.
 pub fn Model.replay(self, example: Example) -> Results fails InvalidInput | TooManyDigits {
-  @run(@definition.program.completed(example.inputs))
+  @results(@definition.program.run_on_some(example.inputs))
+}
+
+fn Model.results(self, outcomes: [program.Outcome]) -> Results {
+  Results {
+    values: @definition.labels.map(label => number_in(outcomes[label.node])),
+    targets: @definition.targets.map(target => stored(target, outcomes[target.label.node])),
+  }
+}
+
+fn number_in(outcome: program.Outcome) -> Number? {
+  if outcome is :number(value) { value } else { none }
+}
+
+fn stored(target: parser.Target, outcome: program.Outcome) -> Stored {
+  hazards = Hazard.all.filter(each => hazard.occurs(each, target.field, outcome))
+  Stored { name: target.name, value: outcome.as_number(), hazards }
 }

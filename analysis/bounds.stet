@@ -4,6 +4,7 @@ import ../formulas/hazard { Hazard, suffers }
 import ../formulas/meaning { relates }
 import ../formulas/program { Binary, Outcome, Relation, Unary }
 import ../numbers/field { Field }
+import ../numbers/number { Number }
 import ../numbers/range { Range, Unbounded }
 import ../numbers/ratio { Ratio }
 import ./estimate { Estimate }
@@ -83,6 +84,25 @@ pub fn Bounds.meet(self, other: Bounds) -> Bounds {
     may_be_false: @may_be_false and other.may_be_false,
     may_divide_by_zero: @may_divide_by_zero and other.may_divide_by_zero,
   }
+}
+
+// Returns bounds for the numbers that are at most `limit`, and for those above it.
+pub fn Bounds.cut_at(self, limit: Number) -> (Bounds, Bounds) {
+  claim every outcome: Outcome, u: Ratio? {
+    if @allows(outcome, u) { result.0.allows(outcome, u) or result.1.allows(outcome, u) }
+  }
+
+  x = @number else return (self, self)
+  (
+    Bounds {
+      ..self,
+      number: x.range.at_most(limit).map(part => Estimate { range: part, error: x.error }),
+    },
+    Bounds {
+      ..self,
+      number: x.range.above(limit).map(part => Estimate { range: part, error: x.error }),
+    },
+  )
 }
 
 pub fn Bounds.unary(self, unary: Unary) -> Bounds {

@@ -1,8 +1,9 @@
 // Decides whether a target can fail in one way.
 
-import ../formulas/hazard { Hazard, occurs }
+import ../formulas/hazard { Hazard, occurs, suffers }
+import ../formulas/meaning { at }
 import ../formulas/parser { Target }
-import ../formulas/program { Program }
+import ../formulas/program { Outcome, Program }
 import ../numbers/number { Number }
 import ./search { Search }
 import ./splitting { tighten }
@@ -18,6 +19,14 @@ pub data Example {
   result: Number?,            // what the target's formula gives, or none if it divides by zero
 }
 
+// Whether a run on the example's inputs is accepted, and has the hazard and the example's result.
+pub spec fn shows(example: Example, program: Program, target: Target, hazard: Hazard) -> Bool {
+  program.run_on_some(example.inputs) returns run
+    and suffers(hazard, target.field, at(run, target.label.node))
+    and example.result
+      == if at(run, target.label.node) is :number(value) { some(value) } else { none }
+}
+
 // What this learns about the target's formulas is kept in the table.
 pub fn investigate(
   program: Program,
@@ -26,6 +35,18 @@ pub fn investigate(
   hazard: Hazard,
   effort: Size,
 ) -> Finding {
+  claim every run: List<Outcome> {
+    if (old table).covers(program, run) { table.covers(program, run) }
+  }
+
+  claim every run: List<Outcome> {
+    if result is :ruled_out and (old table).covers(program, run) {
+      not suffers(hazard, target.field, at(run, target.label.node))
+    }
+  }
+
+  claim if result is :shown(example) { shows(example, program, target, hazard) }
+
   if table.rows[target.label.node].rules_out(hazard, target.field) { return :ruled_out }
   var search = Search.new(program, table, target, hazard, effort)
   search.probe(table)
@@ -45,7 +66,9 @@ fn confirmed(
   hazard: Hazard,
   take inputs: Map<Text, Number>,
 ) -> Example? {
-  outcomes = program.run_on(program.completed(inputs)) catch _ { return none }
+  claim if result is some(example) { shows(example, program, target, hazard) }
+
+  outcomes = program.run_on_some(inputs) catch _ { return none }
   outcome = outcomes[target.label.node]
   if not occurs(hazard, target.field, outcome) { return none }
   Example { inputs, result: outcome.as_number() }

@@ -4,25 +4,56 @@
 // smaller a part is, the less that matters. A search chooses the cuts, and the result covers every
 // run whichever it chooses.
 
-import ../formulas/program { Program }
+import ../formulas/program { NodeId, Outcome, Program }
 import ./bounds { Bounds }
 import ./search { Search }
-import ./table { Table }
+import ./table { Table, is_right }
 
 pub fn tighten(edit table: Table, program: Program, edit search: Search) {
+  claim every run: List<Outcome> {
+    if (old table).covers(program, run) { table.covers(program, run) }
+  }
+
   nodes = copy search.nodes
   var pending: List<Table> = [table]
   var finished = List.filled(nodes.size, Bounds {})  // each node's bounds over the parts so far
   while not pending.is_empty() {
+    invariant every run: List<Outcome> {
+      if table.covers(program, run) {
+        are_right(finished, nodes, program, run)
+          or any part in pending { part.covers(program, run) }
+      }
+    }
+
     part = pending.remove(search.next_part(pending))
     if search.next_cut(part) is some(cut) {
       (lower, upper) = part.halves(program, nodes, cut)
       pending.push(lower)
       pending.push(upper)
     } else {
-      for at, node in nodes { finished[at] = finished[at].join(part.rows[node]) }
+      finished = joined(finished, nodes, part)
     }
   }
 
-  for at, node in nodes { table.learn(node, finished[at]) }
+  for at, node in nodes {
+    invariant every run: List<Outcome> {
+      if (old table).covers(program, run) { table.covers(program, run) }
+    }
+
+    table.learn(node, finished[at])
+  }
+}
+
+spec fn are_right(bounds: [Bounds], nodes: [NodeId], program: Program, run: [Outcome]) -> Bool {
+  bounds.size == nodes.size and every at, node in nodes { is_right(bounds[at], program, run, node) }
+}
+
+fn joined(bounds: [Bounds], nodes: [NodeId], part: Table) -> List<Bounds> {
+  claim every program: Program, run: List<Outcome> {
+    if are_right(bounds, nodes, program, run) or part.covers(program, run) {
+      are_right(result, nodes, program, run)
+    }
+  }
+
+  List.filled_by(nodes.size, at => bounds[at].join(part.rows[nodes[at]]))
 }

@@ -45,18 +45,33 @@ pub fn Table.of(program: Program) -> Table fails TooManyDigits {
 
 // Returns a table for each side of a cut. Only the rows of `nodes` are brought up to date.
 pub fn Table.halves(self, program: Program, nodes: [NodeId], cut: Cut) -> (Table, Table) {
-  whole = @input_range(cut.input)
-  (
-    @limited(program, nodes, cut.input, whole.at_most(cut.limit)),
-    @limited(program, nodes, cut.input, whole.above(cut.limit)),
-  )
+  claim every run: List<Outcome> {
+    if @covers(program, run) {
+      result.0.covers(program, run) or result.1.covers(program, run)
+    }
+  }
+
+  (lower, upper) = @rows[cut.input].cut_at(cut.limit)
+  (@limited(program, nodes, cut.input, lower), @limited(program, nodes, cut.input, upper))
 }
 
-fn Table.limited(self, program: Program, nodes: [NodeId], input: NodeId, range: Range?) -> Table {
+fn Table.limited(self, program: Program, nodes: [NodeId], input: NodeId, bounds: Bounds) -> Table {
+  claim every run: List<Outcome> {
+    if @covers(program, run) and is_right(bounds, program, run, input) {
+      result.covers(program, run)
+    }
+  }
+
   var part = copy self
-  part.learn(input, Bounds { number: range.map(known => Estimate.exact(known)) })
+  part.learn(input, bounds)
   var changed = Set.of([input])
   for node in nodes {
+    invariant every run: List<Outcome> {
+      if @covers(program, run) and is_right(bounds, program, run, input) {
+        part.covers(program, run)
+      }
+    }
+
     if not program.nodes[node].sources().any(source => changed.has(source)) { continue }
     part.update(program, node)
     changed.add(node)
@@ -67,6 +82,10 @@ fn Table.limited(self, program: Program, nodes: [NodeId], input: NodeId, range: 
 
 // Derives a node's bounds again, now that more may be known about its sources.
 pub fn Table.update(edit self, program: Program, id: NodeId) {
+  claim every run: List<Outcome> {
+    if (old self).covers(program, run) { @covers(program, run) }
+  }
+
   // If the new bounds are too long to keep, the old ones still hold.
   bounds = @derive(program, id) catch TooManyDigits(_) { return }
   @learn(id, bounds)
@@ -74,6 +93,12 @@ pub fn Table.update(edit self, program: Program, id: NodeId) {
 
 // Combines a node's bounds with others that also hold.
 pub fn Table.learn(edit self, id: NodeId, bounds: Bounds) {
+  claim every program: Program, run: List<Outcome> {
+    if (old self).covers(program, run) and is_right(bounds, program, run, id) {
+      @covers(program, run)
+    }
+  }
+
   @rows[id] = Frozen.of(@rows[id].meet(bounds))
 }
 

@@ -179,8 +179,24 @@ fn Program.add_with_parts(self, whole: Guard, edit implied: List<Guard>) {
   }
 }
 
-// Adds the lowest valid value for each input that has none.
-pub fn Program.completed(self, given: Map<Text, Number>) -> Map<Text, Number> {
+// Does what `run_on` does, with the lowest valid value for each input that isn't given.
+pub fn Program.run_on_some(self, given: Map<Text, Number>) -> List<Outcome>
+    fails InvalidInput | TooManyDigits {
+  claim if succeeds { is_run(self, result) }
+  claim if succeeds {
+    every input in @inputs {
+      given.get(input.name) is not some(value) or input.field.has(value.value())
+    }
+  }
+
+  @run_on(@completed(given))
+}
+
+fn Program.completed(self, given: Map<Text, Number>) -> Map<Text, Number> {
+  claim every name: Text {
+    if given.has(name) { result.get(name) == given.get(name) }
+  }
+
   var all = copy given
   for input in @inputs {
     if not all.has(input.name) { all[input.name] = input.field.low }
