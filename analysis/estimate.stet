@@ -337,6 +337,6 @@ fn short_error(error: Number, max_digits: Size) -> Number? {
   leading_zeros = Number.whole(error.bottom).length() - Number.whole(error.top).length()
   last_place = Number.unit(max(leading_zeros + error_digits, 0))
   rounded = error.round_to(last_place, :ceiling)
-  proof ceiling_is_no_less(error.value(), last_place.value())
+  proof ratio.ceiling_is_no_less(error.value(), last_place.value())
   if rounded.length() > max_digits { none } else { rounded }
 }

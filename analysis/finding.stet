@@ -27,8 +27,57 @@ pub spec fn shows(example: Example, program: Program, target: Target, hazard: Ha
       == if at(run, target.label.node) is :number(value) { some(value) } else { none }
 }
 
-// What this learns about the target's formulas is kept in the table.
-pub fn investigate(
+pub data Findings { overflow: Finding, rounding: Finding, division_by_zero: Finding }
+
+pub spec fn Findings.allow(self, target: Target, run: [Outcome]) -> Bool {
+  outcome = at(run, target.label.node)
+  (@overflow is not :ruled_out or not suffers(:overflow, target.field, outcome))
+    and (@rounding is not :ruled_out or not suffers(:rounding, target.field, outcome))
+    and (@division_by_zero is not :ruled_out
+      or not suffers(:division_by_zero, target.field, outcome))
+}
+
+pub spec fn Findings.are_borne_out(self, program: Program, target: Target) -> Bool {
+  (@overflow is not :shown(example) or shows(example, program, target, :overflow))
+    and (@rounding is not :shown(example) or shows(example, program, target, :rounding))
+    and (@division_by_zero is not :shown(example)
+      or shows(example, program, target, :division_by_zero))
+}
+
+// What this learns about the targets' formulas is kept in the table.
+pub fn investigate_all(
+  program: Program,
+  edit table: Table,
+  targets: [Target],
+  effort: Size,
+) -> List<Findings> {
+  claim result.size == targets.size
+    and every i, target in targets { result[i].are_borne_out(program, target) }
+  claim every run: List<Outcome> {
+    if (old table).covers(program, run) {
+      table.covers(program, run) and every i, target in targets { result[i].allow(target, run) }
+    }
+  }
+
+  var all = List<Findings>()
+  for done, target in targets {
+    invariant all.size == done and every i in 0..done { all[i].are_borne_out(program, targets[i]) }
+    invariant every run: List<Outcome> {
+      if (old table).covers(program, run) {
+        table.covers(program, run) and every i in 0..done { all[i].allow(targets[i], run) }
+      }
+    }
+
+    overflow = investigate(program, edit table, target, :overflow, effort)
+    rounding = investigate(program, edit table, target, :rounding, effort)
+    division_by_zero = investigate(program, edit table, target, :division_by_zero, effort)
+    all.push(Findings { overflow, rounding, division_by_zero })
+  }
+
+  all
+}
+
+fn investigate(
   program: Program,
   edit table: Table,
   target: Target,

@@ -1,12 +1,15 @@
 // What the analysis tells its user.
 
 import ../formulas/hazard { Hazard }
+import ../formulas/meaning { at, is_run, unrounded }
 import ../formulas/parser { Definition, Label }
-import ../formulas/program { TooManyDigits }
+import ../formulas/program { Outcome, Program, TooManyDigits }
 import ../numbers/field { Field }
-import ../numbers/number { Number }
+import ../numbers/number { Number, unit_of }
+import ../numbers/ratio { Ratio }
 import ./bounds { Bounds }
-import ./finding { Finding, investigate }
+import ./estimate { is_within }
+import ./finding { Finding, Findings, investigate_all }
 import ./sizing { FieldSize }
 import ./table { Table }
 import ./wording
@@ -41,6 +44,12 @@ pub data Range {
   low: Number,
   high: Number,
   step: Number?,  // Every result is a multiple of this. A quotient may have none.
+}
+
+pub spec fn Range.has(self, x: Ratio) -> Bool {
+  @low.value().at_most(x)
+    and x.at_most(@high.value())
+    and (@step is not some(step) or x.is_multiple_of(step.value()))
 }
 
 // Returns how many digits a result may have before the point.
@@ -107,48 +116,134 @@ pub fn Report.value(self, name: Str) -> read Value? {
   @values.first_where(value => value.name is some(own) and own == name)
 }
 
+// Whether a Value is right about an outcome, whose number with no rounding would be `exact`.
+pub spec fn describes(value: Value, outcome: Outcome, exact: Ratio?) -> Bool {
+  match outcome {
+    :number(x) => value.range is some(range)
+      and range.has(x.value())
+      and is_within(x.value(), exact, value.rounding_error)
+    :divided_by_zero => value.may_divide_by_zero
+    :truth(_) | :skipped => true
+  }
+}
+
+// Whether all that a Target says of every run is true of this one.
+pub spec fn is_true_of(
+  reported: Target,
+  target: parser.Target,
+  program: Program,
+  run: [Outcome],
+) -> Bool {
+  outcome = at(run, target.label.node)
+  describes(reported.value, outcome, unrounded(program, run, target.label.node))
+    and findings_of(reported).allow(target, run)
+    and (outcome is not :number(x) or sizes_suffice(reported, x.value()))
+}
+
+pub spec fn findings_of(reported: Target) -> Findings {
+  Findings {
+    overflow: reported.overflow,
+    rounding: reported.rounding,
+    division_by_zero: reported.division_by_zero,
+  }
+}
+
+pub spec fn sizes_suffice(reported: Target, x: Ratio) -> Bool {
+  (reported.recommended is not some(size) or size.has(x)) and every mode: Round {
+    reported.recommended_if_rounded.has(x.rounded(unit_of(reported.field.scale), mode))
+  }
+}
+
+// Whether a Target is about this target, and each of its examples does what it says.
+pub spec fn is_borne_out(reported: Target, target: parser.Target, program: Program) -> Bool {
+  reported.name == target.name
+    and reported.field == target.field
+    and findings_of(reported).are_borne_out(program, target)
+}
+
 pub fn analyze(definition: Definition, effort: Size) -> Report fails TooManyDigits {
+  claim if succeeds {
+    result.values.size == definition.labels.size and result.targets.size == definition.targets.size
+  }
+
+  claim every run: List<Outcome> {
+    if succeeds and is_run(definition.program, run) {
+      every i, label in definition.labels {
+        describes(
+          result.values[i],
+          at(run, label.node),
+          unrounded(definition.program, run, label.node),
+        )
+      }
+    }
+  }
+
+  claim every run: List<Outcome> {
+    if succeeds and is_run(definition.program, run) {
+      every i, target in definition.targets {
+        is_true_of(result.targets[i], target, definition.program, run)
+      }
+    }
+  }
+
+  claim if succeeds {
+    every i, target in definition.targets {
+      is_borne_out(result.targets[i], target, definition.program)
+    }
+  }
+
   program = definition.program
   var table = Table.of(program)
-  var findings = List<(Finding, Finding, Finding)>()
-  for target in definition.targets {
-    findings.push(
-      (
-        investigate(program, edit table, target, :overflow, effort),
-        investigate(program, edit table, target, :rounding, effort),
-        investigate(program, edit table, target, :division_by_zero, effort),
-      )
-    )
-  }
+  findings = investigate_all(program, edit table, definition.targets, effort)
 
   // What was learned about one value carries over to those that read it.
-  for id in 0..program.nodes.size { table.update(program, id) }
-  tipped = table.tipped_nodes(program)
-  var targets = List<Target>()
-  for at, target in definition.targets {
-    (overflow, rounding, division_by_zero) = findings[at]
-    bounds = table.rows[target.label.node]
-    targets.push(Target {
-      name: target.name,
-      field: target.field,
-      value: value_of(target.label, bounds, tipped[target.label.node]),
-      overflow,
-      rounding,
-      division_by_zero,
-      recommended: sizing.exact_size(bounds, target.field.scale),
-      recommended_if_rounded: sizing.rounded_size(bounds, target.field.scale),
-    })
+  for id in 0..program.nodes.size {
+    invariant every run: List<Outcome> {
+      if is_run(program, run) { table.covers(program, run) }
+    }
+
+    table.update(program, id)
   }
 
+  tipped = table.tipped_nodes(program)
   Report {
     values: definition.labels.map(
       label => value_of(label, table.rows[label.node], tipped[label.node])
     ),
-    targets,
+    targets: List.filled_by(findings.size, i => {
+      target = definition.targets[i]
+      target_of(target, findings[i], table.rows[target.label.node], tipped[target.label.node])
+    }),
+  }
+}
+
+fn target_of(
+  target: parser.Target,
+  findings: Findings,
+  bounds: Bounds,
+  may_change_branch: Bool,
+) -> Target {
+  claim every x: Number, u: Ratio? {
+    if bounds.allows(:number(x), u) { sizes_suffice(result, x.value()) }
+  }
+
+  Target {
+    name: target.name,
+    field: target.field,
+    value: value_of(target.label, bounds, may_change_branch),
+    overflow: findings.overflow,
+    rounding: findings.rounding,
+    division_by_zero: findings.division_by_zero,
+    recommended: sizing.exact_size(bounds, target.field.scale),
+    recommended_if_rounded: sizing.rounded_size(bounds, target.field.scale),
   }
 }
 
 fn value_of(label: Label, bounds: Bounds, may_change_branch: Bool) -> Value {
+  claim every outcome: Outcome, u: Ratio? {
+    if bounds.allows(outcome, u) { describes(result, outcome, u) }
+  }
+
   Value {
     name: label.name,
     formula: label.formula,

@@ -1,9 +1,13 @@
 // Recommends fields that are large enough.
 
+import big
+
 import ../numbers/field { Field }
-import ../numbers/number { Number }
+import ../numbers/number { Number, unit_of }
 import ../numbers/range { Range }
+import ../numbers/ratio { Ratio, whole }
 import ./bounds { Bounds }
+import ./estimate { covers }
 
 // The size of a signed decimal field. As in SQL, its digits include those after the point.
 pub data FieldSize { digits: Size, scale: Size }
@@ -12,18 +16,47 @@ pub FieldSize is Shown {
   fn text(self) -> Text { "decimal({@digits}, {@scale})" }
 }
 
+// Whether x has no more places than the field, and no more digits before the point.
+pub spec fn FieldSize.has(self, x: Ratio) -> Bool {
+  x.is_multiple_of(unit_of(@scale)) and x.abs().below(whole(big.power(10, @digits - @scale)))
+}
+
 pub fn FieldSize.field(self) -> Field { Field.decimal(@digits, @scale) }
 
 // Returns a size that holds every result as it is, and has at least `min_scale` places. Returns
 // none if a result's digits may never end.
 pub fn exact_size(bounds: Bounds, min_scale: Size) -> FieldSize? {
+  claim every n: Ratio, u: Ratio? {
+    if covers(bounds.number, n, u) and result is some(size) { size.has(n) }
+  }
+
+  claim if result is some(size) { size.scale >= min_scale }
+
   x = bounds.number else return smallest_size(min_scale)
-  places = try (try x.range.step()).places()
-  size_for(x.range, max(places, min_scale))
+  scale = max(try (try x.range.step()).places(), min_scale)
+
+  // Counting a step's places isn't proved, so it's checked.
+  if not x.range.is_multiple_of(Number.unit(scale)) {
+    panic("a step is a multiple of its last place")
+  }
+
+  prove every n: Ratio {
+    if x.range.has(n) { n.rounded(unit_of(scale), :floor).equal_to(n) }
+  } by {
+    ratio.rounding_keeps_multiple(n, unit_of(scale), :floor)
+  }
+
+  size_for(x.range, scale)
 }
 
 // Returns a size that holds every result once it's rounded to `scale` places, in any mode.
 pub fn rounded_size(bounds: Bounds, scale: Size) -> FieldSize {
+  claim every n: Ratio, u: Ratio?, mode: Round {
+    if covers(bounds.number, n, u) { result.has(n.rounded(unit_of(scale), mode)) }
+  }
+
+  claim result.scale == scale
+
   x = bounds.number else return smallest_size(scale)
   size_for(x.range, scale)
 }
@@ -31,7 +64,39 @@ pub fn rounded_size(bounds: Bounds, scale: Size) -> FieldSize {
 fn smallest_size(scale: Size) -> FieldSize { FieldSize { digits: max(scale, 1), scale } }
 
 fn size_for(range: Range, scale: Size) -> FieldSize {
+  claim every x: Ratio, mode: Round {
+    if range.has(x) { result.has(x.rounded(unit_of(scale), mode)) }
+  } by {
+    largest = range.magnitude().round_to(Number.unit(scale), :ceiling)
+    ratio.rounding_gives_multiple(x, unit_of(scale), mode)
+    rounding_stays_within(x, range.magnitude().value(), unit_of(scale), mode)
+    prove x.rounded(unit_of(scale), mode).abs().at_most(largest.value())
+    prove largest.value().below(whole(big.power(10, largest.whole_digits())))
+    prove whole(big.power(10, largest.whole_digits()))
+      .at_most(whole(big.power(10, result.digits - scale)))
+  }
+
+  claim result.scale == scale
+
   // Rounding can add a digit, as when 9.999 becomes 10.00.
   largest = range.magnitude().round_to(Number.unit(scale), :ceiling)
   FieldSize { digits: max(largest.whole_digits() + scale, 1), scale }
+}
+
+// No mode takes a number further from zero than its limit's ceiling.
+proof fn rounding_stays_within(x: Ratio, limit: Ratio, step: Ratio, mode: Round) {
+  require step.top > 0, x.abs().at_most(limit)
+  claim x.rounded(step, mode).abs().at_most(limit.rounded(step, :ceiling))
+
+  ceiling = limit.rounded(step, :ceiling)
+  count = limit.count_of(step, :ceiling)
+  ratio.ceiling_is_no_less(limit, step)
+  ratio.multiple_by(ceiling, count, step)
+  ratio.multiple_by(ceiling.negated(), -count, step)
+  ratio.rounding_keeps_multiple(ceiling, step, mode)
+  ratio.rounding_keeps_multiple(ceiling.negated(), step, mode)
+  ratio.negation_reverses(x.negated(), ceiling)
+  ratio.rounding_keeps_order(x, ceiling, step, mode)
+  ratio.rounding_keeps_order(ceiling.negated(), x, step, mode)
+  ratio.negation_reverses(ceiling.negated(), x.rounded(step, mode))
 }

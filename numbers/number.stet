@@ -210,8 +210,20 @@ pub fn Number.places(self) -> Size? {
 
 // Returns how many digits come before the point, which is none for 0.5.
 pub fn Number.whole_digits(self) -> Size {
-  whole = @count_of(Number.from_int(1), :down)
+  claim @value().abs().below(ratio.whole(big.power(10, result)))
+
+  whole = @abs().count_of(Number.from_int(1), :floor)
+  proof ratio.floor_is_within_one(@value().abs())
+  proof digits_are_enough(whole.magnitude.value())
   if whole.is_zero() { 0 } else { whole.magnitude.decimal().size }
+}
+
+proof fn digits_are_enough(n: Int) {
+  require n >= 0
+  decreases n
+  claim n < big.power(10, decimal(n).size)
+
+  if n >= 10 { digits_are_enough(n / 10) }
 }
 
 // Returns how many digits it takes to write the longer half of the fraction, or one fewer.

@@ -279,6 +279,22 @@ pub proof fn rounding_gives_multiple(x: Ratio, step: Ratio, mode: Round) {
   multiple_by(x.rounded(step, mode), x.count_of(step, mode), step)
 }
 
+pub proof fn floor_is_within_one(x: Ratio) {
+  claim x.below(whole(x.count_of(whole(1), :floor) + 1))
+}
+
+pub proof fn ceiling_is_no_less(x: Ratio, step: Ratio) {
+  require step.top > 0
+  claim x.at_most(x.rounded(step, :ceiling))
+
+  prove big.is_rounded_quotient(
+    x.count_of(step, :ceiling),
+    x.top * step.bottom,
+    x.bottom * step.top,
+    :ceiling,
+  )
+}
+
 pub proof fn count_is_exact(x: Ratio, count: Int, step: Ratio, mode: Round) {
   require step.top > 0, x.top * step.bottom == count * step.top * x.bottom
   claim x.count_of(step, mode) == count

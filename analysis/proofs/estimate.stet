@@ -208,15 +208,3 @@ proof fn stays_a_step_below(move: Ratio, step: Ratio, shared: Ratio) {
   ratio.sum_grows(move.plus(shared), shared.negated(), step, shared.negated())
   prove move.plus(shared).minus(shared).equal_to(move)
 }
-
-proof fn ceiling_is_no_less(x: Ratio, step: Ratio) {
-  require step.top > 0
-  claim x.at_most(x.rounded(step, :ceiling))
-
-  prove big.is_rounded_quotient(
-    x.count_of(step, :ceiling),
-    x.top * step.bottom,
-    x.bottom * step.top,
-    :ceiling,
-  )
-}
