@@ -241,6 +241,15 @@ pub fn Program.run_on(self, inputs: Map<Text, Number>) -> List<Outcome>
 }
 
 fn Program.in_order(self, inputs: Map<Text, Number>) -> List<Number> fails InvalidInput {
+  claim if fails {
+    (any name, _ in inputs {
+      not any input in @inputs { input.name == name }
+    })
+      or any input in @inputs {
+        inputs.get(input.name) is not some(value) or not input.field.has(value.value())
+      }
+  }
+
   claim if succeeds {
     @accepts(result) and every at, input in @inputs { inputs.get(input.name) == result[at] }
   }

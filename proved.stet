@@ -1,0 +1,94 @@
+// The package's rules, in terms of what its users call. This file is only here for its proofs.
+//
+// Each is about any model, any effort, and any inputs that `Model.run` accepts. The rule about
+// rounding errors needs the unrounded result, which no call returns, so it's a claim of
+// `report.analyze`.
+
+import ./numbers/number { unit_of }
+import ./willfit { Hazard, Model, Number }
+
+pub proof fn results_lie_in_their_ranges(model: Model, effort: Size, inputs: Map<Text, Number>) {
+  claim if model.analyze(effort) returns report and model.run(inputs) returns results {
+    results.values.size == report.values.size and every at, value in report.values {
+      results.values[at] is not some(x) or (value.range is some(range) and range.has(x.value()))
+    }
+  }
+}
+
+pub proof fn what_is_ruled_out_never_happens(
+  model: Model,
+  effort: Size,
+  inputs: Map<Text, Number>,
+  hazard: Hazard,
+) {
+  claim if model.analyze(effort) returns report and model.run(inputs) returns results {
+    results.targets.size == report.targets.size and every at, target in report.targets {
+      target.finding(hazard) is not :ruled_out or not results.targets[at].hazards.has(hazard)
+    }
+  }
+}
+
+pub proof fn a_safe_target_holds_every_result(
+  model: Model,
+  effort: Size,
+  inputs: Map<Text, Number>,
+) {
+  claim if model.analyze(effort) returns report and model.run(inputs) returns results {
+    every at, target in report.targets {
+      target.verdict() is not :safe
+        or (results.targets[at].value is some(x) and target.field.has(x.value()))
+    }
+  }
+}
+
+pub proof fn an_exact_target_never_needs_rounding(
+  model: Model,
+  effort: Size,
+  inputs: Map<Text, Number>,
+) {
+  claim if model.analyze(effort) returns report and model.run(inputs) returns results {
+    every at, target in report.targets {
+      not target.is_exact()
+        or results.targets[at].value is not some(x)
+        or target.field.has_on_scale(x.value())
+    }
+  }
+}
+
+pub proof fn a_failure_has_an_example(model: Model, effort: Size) {
+  claim if model.analyze(effort) returns report {
+    every target in report.targets {
+      target.verdict() is not :shown_to_fail
+        or target.overflow is :shown(_)
+        or target.rounding is :shown(_)
+        or target.division_by_zero is :shown(_)
+    }
+  }
+}
+
+// That the replay isn't refused is part of `finding.shows`, which `report.analyze` claims.
+pub proof fn an_example_causes_its_failure(model: Model, effort: Size, at: Size, hazard: Hazard) {
+  claim if model.analyze(effort) returns report
+      and at < report.targets.size
+      and report.targets[at].finding(hazard) is :shown(example)
+      and model.replay(example) returns results {
+    results.targets[at].hazards.has(hazard) and results.targets[at].value == example.result
+  }
+}
+
+pub proof fn a_recommended_field_suffices(
+  model: Model,
+  effort: Size,
+  inputs: Map<Text, Number>,
+  mode: Round,
+) {
+  claim if model.analyze(effort) returns report and model.run(inputs) returns results {
+    every at, target in report.targets {
+      results.targets[at].value is not some(x)
+        or ((target.recommended is not some(size) or size.has(x.value()))
+          and target.recommended_if_rounded.has(
+            x.value().rounded(unit_of(target.field.scale), mode)
+          ))
+    }
+  }
+}
