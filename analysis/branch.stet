@@ -25,19 +25,8 @@ pub fn Branch.of(program: Program, innermost: Guard?) -> Branch {
 
   var facts = List<Fact>()
   for guard in program.implied_guards(innermost) {
-    invariant every run: List<Outcome> {
-      if is_run(program, run) and is_met(innermost, run) {
-        every fact in facts { fact.holds(run) }
-      }
-    }
-
     :compare(written, left, right) = program.nodes[guard.condition].operation else continue
     relation = if guard.is_true { written } else { written.opposite() }
-    prove every run: List<Outcome> {
-      if is_run(program, run) and is_met(guard, run) { Fact { left, relation, right }.holds(run) }
-    } by {
-      meaning.step_of_run(program, run, guard.condition)
-    }
 
     facts.push(Fact { left, relation, right })
     facts.push(Fact { left: right, relation: relation.mirrored(), right: left })

@@ -2,8 +2,6 @@
 
 part proofs/estimate
 
-import big
-
 import ../formulas/meaning { binary_value, unary_value, unrounded_binary, unrounded_unary }
 import ../formulas/program { Binary, Unary }
 import ../numbers/number { Number }
@@ -36,8 +34,6 @@ pub spec fn is_near(x: Ratio, u: Ratio, error: Ratio) -> Bool { x.minus(u).abs()
 pub fn Estimate.exact(take range: Range) -> Estimate {
   claim every x: Ratio {
     if (old range).has(x) { result.has(x, x) }
-  } by {
-    ratio.difference_has_sign(x, x)
   }
 
   Estimate { range, error: Number.from_int(0) }
@@ -263,7 +259,6 @@ fn rounding_of(value: Number, step: Number, mode: Round) -> Number {
   } by {
     rounded = x.rounded(step.value(), mode)
     ratio.rounding_keeps_order(x, value.value(), step.value(), mode)
-    ratio.rounding_keeps_order(value.value(), x, step.value(), mode)
     ratio.negation_reverses(x, value.value())
     ratio.sum_grows(
       rounded,

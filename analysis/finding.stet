@@ -62,11 +62,6 @@ pub fn investigate_all(
   var all = List<Findings>()
   for done, target in targets {
     invariant all.size == done and every i in 0..done { all[i].are_borne_out(program, targets[i]) }
-    invariant every run: List<Outcome> {
-      if (old table).covers(program, run) {
-        table.covers(program, run) and every i in 0..done { all[i].allow(targets[i], run) }
-      }
-    }
 
     overflow = investigate(program, edit table, target, :overflow, effort)
     rounding = investigate(program, edit table, target, :rounding, effort)

@@ -70,8 +70,6 @@ fn size_for(range: Range, scale: Size) -> FieldSize {
     largest = range.magnitude().round_to(Number.unit(scale), :ceiling)
     ratio.rounding_gives_multiple(x, unit_of(scale), mode)
     rounding_stays_within(x, range.magnitude().value(), unit_of(scale), mode)
-    prove x.rounded(unit_of(scale), mode).abs().at_most(largest.value())
-    prove largest.value().below(whole(big.power(10, largest.whole_digits())))
     prove whole(big.power(10, largest.whole_digits()))
       .at_most(whole(big.power(10, result.digits - scale)))
   }

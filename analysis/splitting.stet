@@ -35,13 +35,7 @@ pub fn tighten(edit table: Table, program: Program, edit search: Search) {
     }
   }
 
-  for at, node in nodes {
-    invariant every run: List<Outcome> {
-      if (old table).covers(program, run) { table.covers(program, run) }
-    }
-
-    table.learn(node, finished[at])
-  }
+  for at, node in nodes { table.learn(node, finished[at]) }
 }
 
 spec fn are_right(bounds: [Bounds], nodes: [NodeId], program: Program, run: [Outcome]) -> Bool {

@@ -66,12 +66,6 @@ fn Table.limited(self, program: Program, nodes: [NodeId], input: NodeId, bounds:
   part.learn(input, bounds)
   var changed = Set.of([input])
   for node in nodes {
-    invariant every run: List<Outcome> {
-      if @covers(program, run) and is_right(bounds, program, run, input) {
-        part.covers(program, run)
-      }
-    }
-
     if not program.nodes[node].sources().any(source => changed.has(source)) { continue }
     part.update(program, node)
     changed.add(node)
@@ -122,8 +116,6 @@ pub fn Table.tipped_nodes(self, program: Program) -> List<Bool> {
 fn Table.derive(self, program: Program, id: NodeId) -> Bounds fails TooManyDigits {
   claim every run: List<Outcome> {
     if succeeds and @covers(program, run) { is_right(result, program, run, id) }
-  } by {
-    meaning.step_of_run(program, run, id)
   }
 
   if program.nodes[id].guard is some(guard) and not @may_meet(guard) { return Bounds {} }
@@ -142,7 +134,6 @@ fn Table.apply(self, program: Program, id: NodeId) -> Bounds fails Unbounded {
     if succeeds and @covers(program, run) { is_right(result, program, run, id) }
   } by {
     meaning.step_of_run(program, run, id)
-    unfold meaning.follows(program, id, run, at(run, id))
     unfold unrounded(program, run, id)
   }
 
@@ -241,7 +232,6 @@ fn Table.given(self, program: Program, fact: Fact, id: NodeId, take range: Range
         meaning.relates(difference.value(), fact.relation, ratio.whole(0))
       }
     } by {
-      meaning.step_of_run(program, run, id)
       if at(run, a) is :number(x) and at(run, b) is :number(y) {
         ratio.difference_has_sign(x.value(), y.value())
       }

@@ -155,9 +155,6 @@ pub proof fn later_outcomes_are_ignored(
 ) {
   require id <= run.size, follows(program, id, run, outcome)
   claim follows(program, id, run + [next], outcome)
-
-  prove program.nodes[id].reads_below(id)
-  prove every source in 0..id { at(run + [next], source) == at(run, source) }
 }
 
 pub proof fn step_of_run(program: Program, run: [Outcome], id: NodeId) {

@@ -131,12 +131,6 @@ pub fn Program.implied_guards(self, innermost: Guard?) -> List<Guard> {
       }
     }
 
-    prove every run: List<Outcome> {
-      if is_run(self, run) and is_met(guard, run) { is_met(@nodes[guard.condition].guard, run) }
-    } by {
-      meaning.step_of_run(self, run, guard.condition)
-    }
-
     @add_with_parts(guard, edit implied)
     next = @nodes[guard.condition].guard
   }
@@ -157,14 +151,6 @@ fn Program.add_with_parts(self, whole: Guard, edit implied: List<Guard>) {
       if is_run(self, run) and is_met(whole, run) and are_met(old implied, run) {
         are_met(pending, run) and are_met(implied, run)
       }
-    }
-
-    prove every run: List<Outcome> {
-      if is_run(self, run) and is_met(guard, run) {
-        follows(self, guard.condition, run, meaning.at(run, guard.condition))
-      }
-    } by {
-      meaning.step_of_run(self, run, guard.condition)
     }
 
     implied.push(guard)
@@ -295,12 +281,6 @@ pub fn Program.run(self, inputs: [Number]) -> List<Outcome> fails TooManyDigits 
 
   var outcomes = List<Outcome>()
   for id in 0..@nodes.size {
-    invariant outcomes.size == id
-    invariant every done in 0..id { is_fed(@nodes[done], inputs, outcomes[done]) }
-    invariant if @accepts(inputs) {
-      every done in 0..id { follows(self, done, outcomes, outcomes[done]) }
-    }
-
     outcome = @outcome_of(id, inputs, outcomes)
     spec after = outcomes + [outcome]
     prove every done in 0..=id {

@@ -72,7 +72,6 @@ pub fn Grain.join(self, other: Grain) -> Grain {
     if @has(x) or other.has(x) { result.has(x) }
   } by {
     finer_grain_covers(self, result, x)
-    finer_grain_covers(other, result, x)
   }
 
   max_divisor = if @max_divisor.compare(other.max_divisor) < 0 {
@@ -110,7 +109,6 @@ pub fn Grain.inverse(self, high: Number) -> Grain {
   claim every x: Ratio {
     if @has(x) and x.top > 0 and x.at_most(high.value()) { result.has(x.inverse()) }
   } by {
-    grain_of_zero_has_only_zero(self, x)
     inverse_is_in_grain(self, result, x, high.value())
   }
 

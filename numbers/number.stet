@@ -161,7 +161,6 @@ pub fn Number.round_to(self, step: Number, mode: Round) -> Number {
 pub fn Number.is_multiple_of(self, step: Number) -> Bool {
   claim result == @value().is_multiple_of(step.value())
 
-  proof if @value().top == 0 { ratio.multiple_by(@value(), 0, step.value()) }
   division = @top.mul(step.bottom).div_rem_floor(@bottom.mul(step.top)) else return @is_zero()
   proof if division.remainder.value() == 0 {
     ratio.multiple_by(@value(), division.quotient.value(), step.value())

@@ -282,8 +282,6 @@ pub fn Range.mul(self, other: Range) -> Range {
 pub fn Range.inverse(self) -> Range? fails Unbounded {
   claim every x: Ratio {
     if succeeds and @has(x) and x.top != 0 { covers(result, x.inverse()) }
-  } by {
-    prove x.negated().inverse().negated() == x.inverse()
   }
 
   join(@positive_inverse(), @neg().positive_inverse().map(part => part.neg()))
@@ -301,9 +299,6 @@ fn Range.positive_inverse(self) -> Range? fails Unbounded {
       part.high.value().inverse().at_most(x.inverse())
         and x.inverse().at_most(part.low.value().inverse())
     }
-  } by {
-    ratio.inverse_reverses(part.low.value(), x)
-    ratio.inverse_reverses(x, part.high.value())
   }
 
   Range {
@@ -337,7 +332,6 @@ pub fn Range.round_to(self, step: Number, mode: Round) -> Range {
     ratio.rounding_keeps_multiple(x, step.value(), mode)
     ratio.rounding_gives_multiple(x, step.value(), mode)
     ratio.rounding_keeps_order(@low.value(), x, step.value(), mode)
-    ratio.rounding_keeps_order(x, @high.value(), step.value(), mode)
   }
 
   if @is_multiple_of(step) { return self }

@@ -143,11 +143,6 @@ pub proof fn product_follows_sign(a: Ratio, b: Ratio, factor: Ratio) {
 pub proof fn product_of_positives_grows(a: Ratio, b: Ratio, larger_a: Ratio, larger_b: Ratio) {
   require a.top >= 0, b.top >= 0, a.at_most(larger_a), b.at_most(larger_b)
   claim a.times(b).at_most(larger_a.times(larger_b))
-
-  product_follows_sign(a, larger_a, b)
-  product_follows_sign(b, larger_b, larger_a)
-  product_commutes(larger_a, b)
-  product_commutes(larger_a, larger_b)
 }
 
 pub proof fn inverse_reverses(a: Ratio, b: Ratio) {
@@ -169,7 +164,6 @@ pub proof fn multiples_chain(x: Ratio, step: Ratio, unit: Ratio) {
   prove every m: Whole, n: Whole {
     if is_count_of(x, m, step) and is_count_of(step, n, unit) { x.is_multiple_of(unit) }
   } by {
-    prove x.top * unit.bottom * step.bottom == m.value * n.value * unit.top * x.bottom * step.bottom
     multiple_by(x, m.value * n.value, unit)
   }
 }
@@ -177,10 +171,7 @@ pub proof fn multiples_chain(x: Ratio, step: Ratio, unit: Ratio) {
 pub proof fn equals_are_multiples(a: Ratio, b: Ratio) {
   claim if a.equal_to(b) { a.is_multiple_of(b) and b.is_multiple_of(a) }
 
-  if a.equal_to(b) {
-    multiple_by(a, 1, b)
-    multiple_by(b, 1, a)
-  }
+  if a.equal_to(b) { multiple_by(a, 1, b) }
 }
 
 // Multiples of a step are at least that step apart.
@@ -196,8 +187,6 @@ pub proof fn multiples_are_apart(a: Ratio, b: Ratio, step: Ratio) {
   } by {
     (near, far) = (whole(m.value).times(step), whole(n.value).times(step))
     prove a.equal_to(near) and b.equal_to(far)
-    prove near.below(far)
-    prove m.value * step.top < n.value * step.top
     prove (m.value + 1) * step.top <= n.value * step.top
     prove near.plus(step).at_most(far)
     sum_grows(a, step, near, step)
@@ -211,20 +200,11 @@ proof fn rounded_quotient_grows(low: Int, high: Int, a: Int, b: Int, divisor: In
   require big.is_rounded_quotient(low, a, divisor, mode),
     big.is_rounded_quotient(high, b, divisor, mode)
   claim low <= high
-
-  scaling_keeps_order(high, low, divisor)
-  scaling_keeps_order(high + 1, low, divisor)
-  scaling_keeps_order(low, 0, divisor)
-  scaling_keeps_order(high, 0, divisor)
 }
 
 pub proof fn rounded_quotient_is_unique(quotient: Int, dividend: Int, divisor: Int, mode: Round) {
   require divisor > 0, big.is_rounded_quotient(quotient, dividend, divisor, mode)
   claim quotient == rounded_quotient(dividend, divisor, mode)
-
-  other = rounded_quotient(dividend, divisor, mode)
-  rounded_quotient_grows(quotient, other, dividend, dividend, divisor, mode)
-  rounded_quotient_grows(other, quotient, dividend, dividend, divisor, mode)
 }
 
 proof fn rounded_quotient_scales(
@@ -236,14 +216,6 @@ proof fn rounded_quotient_scales(
 ) {
   require divisor > 0, factor > 0, big.is_rounded_quotient(quotient, dividend, divisor, mode)
   claim big.is_rounded_quotient(quotient, dividend * factor, divisor * factor, mode)
-
-  error = quotient * divisor - dividend
-  scaling_keeps_order(dividend, 0, factor)
-  scaling_keeps_order(error, 0, factor)
-  scaling_keeps_order(error, divisor, factor)
-  scaling_keeps_order(error, -divisor, factor)
-  scaling_keeps_order(2 * error, divisor, factor)
-  scaling_keeps_order(2 * error, -divisor, factor)
 }
 
 pub proof fn count_grows(a: Ratio, b: Ratio, step: Ratio, mode: Round) {
@@ -267,10 +239,7 @@ pub proof fn rounding_keeps_order(a: Ratio, b: Ratio, step: Ratio, mode: Round) 
   require step.top > 0
   claim if a.at_most(b) { a.rounded(step, mode).at_most(b.rounded(step, mode)) }
 
-  if a.at_most(b) {
-    count_grows(a, b, step, mode)
-    product_follows_sign(whole(a.count_of(step, mode)), whole(b.count_of(step, mode)), step)
-  }
+  if a.at_most(b) { count_grows(a, b, step, mode) }
 }
 
 pub proof fn rounding_gives_multiple(x: Ratio, step: Ratio, mode: Round) {
@@ -286,29 +255,14 @@ pub proof fn floor_is_within_one(x: Ratio) {
 pub proof fn ceiling_is_no_less(x: Ratio, step: Ratio) {
   require step.top > 0
   claim x.at_most(x.rounded(step, :ceiling))
-
-  prove big.is_rounded_quotient(
-    x.count_of(step, :ceiling),
-    x.top * step.bottom,
-    x.bottom * step.top,
-    :ceiling,
-  )
 }
 
 pub proof fn count_is_exact(x: Ratio, count: Int, step: Ratio, mode: Round) {
   require step.top > 0, x.top * step.bottom == count * step.top * x.bottom
   claim x.count_of(step, mode) == count
-
-  rounded_quotient_is_unique(count, x.top * step.bottom, x.bottom * step.top, mode)
 }
 
 pub proof fn rounding_keeps_multiple(x: Ratio, step: Ratio, mode: Round) {
   require step.top > 0
   claim if x.is_multiple_of(step) { x.rounded(step, mode).equal_to(x) }
-
-  prove every count: Whole {
-    if is_count_of(x, count, step) { x.rounded(step, mode).equal_to(x) }
-  } by {
-    count_is_exact(x, count.value, step, mode)
-  }
 }

@@ -14,8 +14,6 @@ pub proof fn estimate_has_equals(estimate: Estimate, x: Ratio, y: Ratio, exact: 
 proof fn distance_of_equals(x: Ratio, y: Ratio, u: Ratio, error: Ratio) {
   claim if is_near(x, u, error) and x.equal_to(y) { is_near(y, u, error) }
 
-  ratio.sum_grows(x, u.negated(), y, u.negated())
-  ratio.sum_grows(y, u.negated(), x, u.negated())
   size_of_equals(x.minus(u), y.minus(u))
 }
 
@@ -37,24 +35,17 @@ proof fn size_of_product(a: Ratio, b: Ratio, most_a: Ratio, most_b: Ratio) {
   require a.abs().at_most(most_a), b.abs().at_most(most_b)
   claim a.times(b).abs().at_most(most_a.times(most_b))
 
-  prove a.times(b).abs() == a.abs().times(b.abs())
-
   ratio.product_of_positives_grows(a.abs(), b.abs(), most_a, most_b)
 }
 
 proof fn signs_keep_distance(x: Ratio, u: Ratio, error: Ratio) {
   require is_near(x, u, error)
   claim is_near(x.negated(), u.negated(), error) and is_near(x.abs(), u.abs(), error)
-
-  prove x.negated().minus(u.negated()).abs() == x.minus(u).abs()
-  prove x.abs().minus(u.abs()).abs().at_most(x.minus(u).abs())
 }
 
 proof fn distances_add(moved: Ratio, x: Ratio, u: Ratio, d: Ratio, e: Ratio) {
   require is_near(x, u, d), is_near(moved, x, e)
   claim is_near(moved, u, d.plus(e))
-
-  prove moved.minus(u).equal_to(x.minus(u).plus(moved.minus(x)))
 
   size_of_sum(x.minus(u), moved.minus(x), moved.minus(u), d, e)
 }
@@ -76,8 +67,6 @@ proof fn size_between(low: Ratio, middle: Ratio, high: Ratio, most: Ratio) {
       and high.abs().at_most(most) {
     middle.abs().at_most(most)
   }
-
-  ratio.negation_reverses(low, middle)
 }
 
 proof fn distance_of_extremes(x: Ratio, u: Ratio, y: Ratio, v: Ratio, error: Ratio) {
@@ -85,7 +74,6 @@ proof fn distance_of_extremes(x: Ratio, u: Ratio, y: Ratio, v: Ratio, error: Rat
   claim is_near(x.min(y), u.min(v), error) and is_near(x.max(y), u.max(v), error)
 
   if x.at_most(y) and v.at_most(u) { distance_when_crossed(x, u, y, v, error) }
-  if y.at_most(x) and u.at_most(v) { distance_when_crossed(y, v, x, u, error) }
 }
 
 proof fn distance_when_crossed(x: Ratio, u: Ratio, y: Ratio, v: Ratio, error: Ratio) {
@@ -111,7 +99,6 @@ proof fn distance_of_products(x: Ratio, u: Ratio, y: Ratio, v: Ratio, first: Rat
   ratio.product_commutes(v, x)
   ratio.product_commutes(v, u)
   size_of_equals(x.times(y.minus(v)), x.times(y).minus(x.times(v)))
-  size_of_equals(v.times(x.minus(u)), x.times(v).minus(u.times(v)))
   distances_add(x.times(y), x.times(v), u.times(v), second, first)
   prove second.plus(first) == first.plus(second)
 }
@@ -124,8 +111,6 @@ proof fn size_of_unrounded(y: Ratio, v: Ratio, most: Ratio, error: Ratio) {
   require y.abs().at_most(most), is_near(y, v, error)
   claim v.abs().at_most(most.plus(error))
 
-  prove v.equal_to(y.plus(y.minus(v).negated()))
-
   size_of_sum(y, y.minus(v).negated(), v, most, error)
 }
 
@@ -137,7 +122,6 @@ proof fn distance_of_inverses(x: Ratio, u: Ratio, t: Ratio, most: Ratio, rest: R
   claim u.top != 0 and is_near(x.inverse(), u.inverse(), most.times(rest.inverse()))
 
   kept = whole(1).minus(t)
-  prove kept.top > 0
   prove kept.equal_to(u.times(x.inverse()))
   difference = x.inverse().times(t.negated()).times(kept.inverse())
   difference_of_inverses(x, u)
@@ -153,10 +137,8 @@ proof fn distance_of_inverses(x: Ratio, u: Ratio, t: Ratio, most: Ratio, rest: R
 proof fn difference_of_inverses(x: Ratio, u: Ratio) {
   require x.top != 0, u.top != 0
   claim x.inverse()
-      .minus(u.inverse())
-      .equal_to(u.inverse().times(x.minus(u).times(x.inverse()).negated())) by {
-    cases x.top > 0, u.top > 0
-  }
+    .minus(u.inverse())
+    .equal_to(u.inverse().times(x.minus(u).times(x.inverse()).negated()))
 }
 
 proof fn inverse_of_share(x: Ratio, u: Ratio, share: Ratio) {
@@ -173,10 +155,8 @@ proof fn rounding_moves_little(x: Ratio, step: Ratio, mode: Round) {
 
   count = x.count_of(step, mode)
   (dividend, divisor) = (x.top * step.bottom, x.bottom * step.top)
-  prove big.is_rounded_quotient(count, dividend, divisor, mode)
   moved = x.rounded(step, mode).minus(x)
   prove moved == Ratio { top: count * divisor - dividend, bottom: step.bottom * x.bottom }
-  scaling_keeps_order(moved.top.abs(), divisor, step.bottom)
   scaling_keeps_order(2 * moved.top.abs(), divisor, step.bottom)
 }
 
@@ -192,8 +172,6 @@ proof fn move_is_multiple(x: Ratio, step: Ratio, mode: Round, shared: Ratio) {
       rounded.minus(x).abs().is_multiple_of(shared)
     }
   } by {
-    prove rounded.minus(x).top * shared.bottom
-      == (m.value - n.value) * shared.top * rounded.minus(x).bottom
     count = if rounded.minus(x).top < 0 { n.value - m.value } else { m.value - n.value }
     ratio.multiple_by(rounded.minus(x).abs(), count, shared)
   }
@@ -205,6 +183,4 @@ proof fn stays_a_step_below(move: Ratio, step: Ratio, shared: Ratio) {
   claim move.at_most(step.minus(shared))
 
   ratio.multiples_are_apart(move, step, shared)
-  ratio.sum_grows(move.plus(shared), shared.negated(), step, shared.negated())
-  prove move.plus(shared).minus(shared).equal_to(move)
 }

@@ -15,9 +15,6 @@ proof fn share_of_finer_step(x: Ratio, share: Share, step: Ratio, times: Whole, 
   require x.top * step.bottom * share.divisor == share.count * step.top * x.bottom
   require is_count_of(step, times, finer)
   claim x.top * finer.bottom * share.divisor == share.count * times.value * finer.top * x.bottom
-
-  prove x.top * finer.bottom * share.divisor * step.bottom
-    == share.count * times.value * finer.top * x.bottom * step.bottom
 }
 
 proof fn finer_grain_covers(grain: Grain, finer: Grain, x: Ratio) {
@@ -89,7 +86,6 @@ proof fn gap_is_kept(grain: Grain, x: Ratio) {
   } by {
     prove x.top * step.bottom * share.divisor > 0
     prove step.top * x.bottom <= share.count * step.top * x.bottom
-    mul_monotonic(share.divisor, most, x.top * step.bottom)
   }
 }
 
@@ -106,7 +102,6 @@ proof fn sum_is_in_grain(a: Grain, b: Grain, sum: Grain, x: Ratio, y: Ratio) {
   prove every m: Share, n: Share {
     if is_share(x, m, finer_a) and is_share(y, n, finer_b) { sum.has(x.plus(y)) }
   } by {
-    product_grows(m.divisor, n.divisor, a.max_divisor.value(), b.max_divisor.value())
     share_is_in_grain(
       sum,
       x.plus(y),
@@ -126,7 +121,6 @@ proof fn product_is_in_grain(a: Grain, b: Grain, product: Grain, x: Ratio, y: Ra
     if is_share(x, m, a) and is_share(y, n, b) { product.has(x.times(y)) }
   } by {
     share = Share { count: m.count * n.count, divisor: m.divisor * n.divisor }
-    product_grows(m.divisor, n.divisor, a.max_divisor.value(), b.max_divisor.value())
     share_of_finer_step(x.times(y), share, step, Whole { value: 1 }, product.step.value())
     share_is_in_grain(product, x.times(y), share.count, share.divisor)
   }
@@ -145,9 +139,6 @@ proof fn inverse_is_in_grain(grain: Grain, inverse: Grain, x: Ratio, high: Ratio
     if is_share(x, share, grain) { inverse.has(x.inverse()) }
   } by {
     scaled = x.times(whole(share.divisor))
-    prove scaled.top * step.bottom == share.count * step.top * scaled.bottom
-    prove x.top * step.bottom * share.divisor > 0
-    prove share.count >= 1
     ratio.count_is_exact(scaled, share.count, step, :floor)
     ratio.product_of_positives_grows(
       x,
@@ -158,8 +149,4 @@ proof fn inverse_is_in_grain(grain: Grain, inverse: Grain, x: Ratio, high: Ratio
     ratio.count_grows(scaled, largest, step, :floor)
     share_is_in_grain(inverse, x.inverse(), share.divisor, share.count)
   }
-}
-
-pub proof fn grain_of_zero_has_only_zero(grain: Grain, x: Ratio) {
-  claim if grain.has(x) and grain.step.value().top == 0 { x.top == 0 }
 }

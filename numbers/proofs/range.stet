@@ -26,10 +26,9 @@ proof fn product_is_between(a: Range, b: Range, x: Ratio, y: Ratio, low: Ratio, 
   require is_between(a.high.value().times(b.high.value()), low, high)
   claim is_between(x.times(y), low, high)
 
+  // First x varies while y is at either end, and then y varies.
   scaled_is_between(a, x, b.low.value(), low, high)
   scaled_is_between(a, x, b.high.value(), low, high)
-  ratio.product_commutes(x, b.low.value())
-  ratio.product_commutes(x, b.high.value())
   ratio.product_commutes(x, y)
   scaled_is_between(b, y, x, low, high)
 }
