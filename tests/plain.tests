@@ -35,6 +35,17 @@ pub fn Sample.of(seed: u32) -> Sample {
   }
 }
 
+// The same formulas, with far too many inputs to try them all.
+pub fn Sample.wide(seed: u32) -> Sample {
+  var rng = random.new(seed)
+  Sample {
+    ..Sample.of(seed),
+    a: any_span(edit rng, 100_000_000, 4),
+    b: any_span(edit rng, 5000, 2),
+    field: any_span(edit rng, 100_000_000, 4),
+  }
+}
+
 fn any_span(edit rng: random.Rng, reach: Int, max_scale: Size) -> Span {
   low = rng.between(-reach, reach / 4)
   Span { low, high: low + rng.below(2 * reach), scale: rng.between(0, max_scale) }

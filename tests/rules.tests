@@ -94,3 +94,21 @@ fn fits(result: Number, size: FieldSize) -> Bool {
     and whole.trim_prefix("0").size <= size.digits - size.scale
     and (fraction else "").size <= size.scale
 }
+
+test "with wide inputs, examples replay and their runs are in range" (seed: u32) {
+  sample = Sample.wide(seed)
+  model = Model.parse(sample.source())
+  report = model.analyze(effort: 10_000)
+  for hazard in Hazard.all {
+    :shown(example) = report.targets[0].finding(hazard) else continue
+    var inputs = copy example.inputs
+    _ = inputs.get_or_insert("a", sample.a.at(sample.a.high))
+    _ = inputs.get_or_insert("b", sample.b.at(sample.b.high))
+    expect sample.suffers(hazard, inputs)
+    results = model.replay(example)
+    expect results.targets[0].hazards.has(hazard)
+    for at, value in report.values {
+      expect results.values[at] is not some(result) or lies_in(value, result)
+    }
+  }
+}
