@@ -70,7 +70,16 @@ pub fn target_text(target: Target) -> Text {
 fn example_text(example: Example) -> Text {
   values = example.inputs.map((name, value) => "{name} = {value}")
   causes = if values.is_empty() { "" } else { " when {values.join(", ")}" }
-  if example.result is some(result) { "{causes}, giving {result}" } else { causes }
+  if example.result is some(result) { "{causes}, giving {result_text(result)}" } else { causes }
+}
+
+// A chain of products that's never rounded can have thousands of places.
+fn result_text(result: Number) -> Text {
+  if is_short(result) or result.length() <= 30 {
+    "{result}"
+  } else {
+    "about {bound(result, :half_even)}"
+  }
 }
 
 fn advice(target: Target) -> Text {

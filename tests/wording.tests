@@ -45,3 +45,9 @@ test "a target that's left open says so" {
 
     """
 }
+
+test "an example's result is shortened if it has very many places" {
+  report =
+    willfit.analyze("input a: 1 to 1 scale 0\ntarget t: decimal(3, 2) = a{" * 1.01".repeat(50)}")
+  expect "{report.targets[0]}".contains("needs rounding when a = 1, giving about 1.644631821844\n")
+}
