@@ -21,3 +21,22 @@
 7. Nothing is computed in floating point.
 
 ## Other rules
+- Only the branch that's taken is worked out, and `and` and `or` skip a side that they don't need. A
+  value inside a branch is described for the inputs that take that branch.
+- A division by zero spoils only what uses its result, as in a spreadsheet. So a `let` that may
+  divide by zero doesn't fail a target that uses it only when it didn't. The `let` is flagged, and
+  `Report.is_safe()` is false.
+- A formula that names an earlier target reads that target's formula's result, even if it didn't fit.
+  So each target is judged by itself.
+- A result just past a field's end, such as 99.994 in `decimal(4, 2)`, is an overflow, though rounding
+  might bring it back.
+- A range and a recommended size cover the runs that give a number, and leave out divisions by zero.
+- A recommended size is a signed decimal, and never has fewer places than the target's own field.
+- A part that's written twice in one formula is listed once, if it's already been worked out there.
+- A printed report rounds ranges outward and errors upward, to 12 places, and shows `-` for a step
+  that has more. An error of more than about 30 digits is rounded up in the Report itself.
+- A model that needs a number of more than about `max_digits` digits fails with `TooManyDigits`. A
+  step or an error that long is reported as unknown instead.
+- Brackets, calls, signs and `else if` may nest about 500 deep.
+- Names are ASCII letters, digits and `_`, and are case-sensitive. A number needs a digit on both
+  sides of its point, and has no exponent or separators.
