@@ -5,7 +5,7 @@
 // `report.analyze`.
 
 import ./numbers/number { unit_of }
-import ./willfit { Hazard, Model, Number }
+import ./willfit { Field, Hazard, Model, Number, Stored }
 
 pub proof fn results_lie_in_their_ranges(model: Model, effort: Size, inputs: Map<Text, Number>) {
   claim if model.analyze(effort) returns report and model.run(inputs) returns results {
@@ -39,6 +39,43 @@ pub proof fn a_safe_target_holds_every_result(
         or (results.targets[at].value is some(x) and target.field.has(x.value()))
     }
   }
+}
+
+// This is what a program that exits by `is_safe()` relies on.
+pub proof fn nothing_goes_wrong_in_a_safe_report(
+  model: Model,
+  effort: Size,
+  inputs: Map<Text, Number>,
+) {
+  claim if model.analyze(effort) returns report
+      and report.is_safe()
+      and model.run(inputs) returns results {
+    every at, target in report.targets {
+      results.targets[at].hazards.is_empty()
+        and results.targets[at].value is some(x)
+        and target.field.has(x.value())
+    }
+  }
+}
+
+// The rules above would be empty if a run kept quiet about a hazard.
+pub proof fn a_run_lists_just_the_hazards_that_occur(
+  model: Model,
+  effort: Size,
+  inputs: Map<Text, Number>,
+) {
+  claim if model.analyze(effort) returns report and model.run(inputs) returns results {
+    every at, target in report.targets {
+      results.targets[at].name == target.name and lists_hazards(results.targets[at], target.field)
+    }
+  }
+}
+
+spec fn lists_hazards(stored: Stored, field: Field) -> Bool {
+  x = stored.value else return stored.hazards == [:division_by_zero]
+  stored.hazards.has(:overflow) == not field.has_in_range(x.value())
+    and stored.hazards.has(:rounding) == not field.has_on_scale(x.value())
+    and not stored.hazards.has(:division_by_zero)
 }
 
 pub proof fn an_exact_target_never_needs_rounding(

@@ -88,6 +88,11 @@ pub fn Target.finding(self, hazard: Hazard) -> read Finding {
 }
 
 pub fn Target.verdict(self) -> Verdict {
+  claim (result is :safe)
+    == (@overflow is :ruled_out and @rounding is :ruled_out and @division_by_zero is :ruled_out)
+  claim (result is :shown_to_fail)
+    == (@overflow is :shown(_) or @rounding is :shown(_) or @division_by_zero is :shown(_))
+
   if Hazard.all.any(each => @finding(each) is :shown(_)) { return :shown_to_fail }
   if Hazard.all.all(each => @finding(each) is :ruled_out) { :safe } else { :possibly_unsafe }
 }
@@ -103,16 +108,30 @@ pub fn Target.is_exact(self) -> Bool {
 
 // Whether every target is safe, and no value may divide by zero, even one that no target uses.
 pub fn Report.is_safe(self) -> Bool {
+  claim result
+    == ((every target in @targets { target.verdict() is :safe })
+      and every value in @values { not value.may_divide_by_zero })
+
   @targets.all(target => target.verdict() is :safe)
     and not @values.any(value => value.may_divide_by_zero)
 }
 
 pub fn Report.target(self, name: Str) -> read Target? {
+  claim (result is none) == every target in @targets { target.name != name }
+  claim if result is some(found) {
+    found.name == name and any target in @targets { identical(target, found) }
+  }
+
   @targets.first_where(target => target.name == name)
 }
 
 // Finds an input, a `let` or a target's formula by its name.
 pub fn Report.value(self, name: Str) -> read Value? {
+  claim (result is none) == every value in @values { value.name is not some(own) or own != name }
+  claim if result is some(found) {
+    found.name is some(own) and own == name and @values.has(found)
+  }
+
   @values.first_where(value => value.name is some(own) and own == name)
 }
 

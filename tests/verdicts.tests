@@ -64,6 +64,23 @@ test "a report isn't safe if a value that no target needs may divide by zero" {
   expect willfit.analyze("{inputs}\ntarget t: decimal(3, 0) = quantity").is_safe()
 }
 
+test "one target that's possibly unsafe or shown to fail is enough to make a report unsafe" {
+  (fits, overflows) = ("decimal(3, 0) = quantity", "decimal(2, 0) = quantity")
+  (first, second) = each((fits, overflows), (overflows, fits))
+  model = Model.parse("{inputs}\ntarget t: {first}\ntarget u: {second}")
+  (open, settled) = (model.analyze(effort: 0), model.analyze())
+  expect open.targets.count(target => target.verdict() is :possibly_unsafe) == 1
+  expect settled.targets.count(target => target.verdict() is :shown_to_fail) == 1
+  expect not open.is_safe() and not settled.is_safe()
+}
+
+test "a target or a value is found by its name" {
+  report = willfit.analyze("{inputs}\ntarget t: decimal(1, 0) = 1\ntarget u: decimal(1, 0) = 10")
+  expect report.target("t")?.verdict() == :safe and report.target("u")?.verdict() == :shown_to_fail
+  expect report.target("price") is none and report.value("price")?.line == 1
+  expect report.value("Price") is none
+}
+
 test "an overflow that needs the right end of each of many inputs is found" {
   fields = List.filled_by(40, n => "input x{n}: -9 to 9 scale 0\n").join("")
   terms = List.filled_by(40, n => " {if n % 3 == 0 { "-" } else { "+" }} x{n}").join("")
