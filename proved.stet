@@ -4,7 +4,10 @@
 // rounding errors needs the unrounded result, which no call returns, so it's a claim of
 // `report.analyze`.
 
+import big
+
 import ./numbers/number { unit_of }
+import ./numbers/ratio { whole }
 import ./willfit { Field, Hazard, Model, Number, Stored }
 
 pub proof fn results_lie_in_their_ranges(model: Model, effort: Size, inputs: Map<Text, Number>) {
@@ -12,6 +15,22 @@ pub proof fn results_lie_in_their_ranges(model: Model, effort: Size, inputs: Map
     results.values.size == report.values.size and every at, value in report.values {
       results.values[at] is not some(x) or (value.range is some(range) and range.has(x.value()))
     }
+  }
+}
+
+pub proof fn results_have_no_more_digits_than_their_ranges(
+  model: Model,
+  effort: Size,
+  inputs: Map<Text, Number>,
+  at: Size,
+) {
+  claim if model.analyze(effort) returns report
+      and model.run(inputs) returns results
+      and at < report.values.size
+      and results.values[at] is some(x)
+      and report.values[at].range is some(range) {
+    x.value().abs().below(whole(big.power(10, range.whole_digits())))
+      and (range.places() is not some(places) or x.value().is_multiple_of(unit_of(places)))
   }
 }
 

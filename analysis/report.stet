@@ -1,5 +1,7 @@
 // What the analysis tells its user.
 
+import big
+
 import ../formulas/hazard { Hazard }
 import ../formulas/meaning { at, is_run, unrounded }
 import ../formulas/parser { Definition, Label }
@@ -53,10 +55,28 @@ pub spec fn Range.has(self, x: Ratio) -> Bool {
 }
 
 // Returns how many digits a result may have before the point.
-pub fn Range.whole_digits(self) -> Size { max(@low.whole_digits(), @high.whole_digits()) }
+pub fn Range.whole_digits(self) -> Size {
+  claim every x: Ratio {
+    if @has(x) { x.abs().below(ratio.whole(big.power(10, result))) }
+  } by {
+    ratio.negation_reverses(@low.value(), x)
+  }
+
+  @low.abs().max(@high.abs()).whole_digits()
+}
 
 // Returns how many decimal places a result may have, or none if its digits may never end.
-pub fn Range.places(self) -> Size? { (try @step).places() }
+pub fn Range.places(self) -> Size? {
+  claim every x: Ratio {
+    if @has(x) and result is some(places) { x.is_multiple_of(unit_of(places)) }
+  } by {
+    if @step is some(step) and result is some(places) {
+      ratio.multiples_chain(x, step.value(), unit_of(places))
+    }
+  }
+
+  (try @step).places()
+}
 
 // What happens when a formula's result is stored in a field.
 pub data Target {

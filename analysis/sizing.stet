@@ -33,16 +33,16 @@ pub fn exact_size(bounds: Bounds, min_scale: Size) -> FieldSize? {
   claim if result is some(size) { size.scale >= min_scale }
 
   x = bounds.number else return smallest_size(min_scale)
-  scale = max(try (try x.range.step()).places(), min_scale)
-
-  // Counting a step's places isn't proved, so it's checked.
-  if not x.range.is_multiple_of(Number.unit(scale)) {
-    panic("a step is a multiple of its last place")
-  }
-
+  step = try x.range.step()
+  places = try step.places()
+  scale = max(places, min_scale)
   prove every n: Ratio {
-    if x.range.has(n) { n.rounded(unit_of(scale), :floor).equal_to(n) }
+    if x.range.has(n) {
+      n.is_multiple_of(unit_of(scale)) and n.rounded(unit_of(scale), :floor).equal_to(n)
+    }
   } by {
+    ratio.multiples_chain(n, step.value(), unit_of(places))
+    number.more_places_suffice(n, places, scale)
     ratio.rounding_keeps_multiple(n, unit_of(scale), :floor)
   }
 

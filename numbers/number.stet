@@ -196,15 +196,51 @@ pub fn Number.common_step(self, other: Number) -> Number {
 
 // Returns how many decimal places the number has, or none if its digits never end.
 pub fn Number.places(self) -> Size? {
+  claim if result is some(places) { @value().is_multiple_of(unit_of(places)) }
+
   twos = @bottom.magnitude.trailing_zeros() else panic("the bottom isn't zero")
   odd_part = @bottom.shr(twos)
   var fives = 0, power = Integer.from_int(1)
   while power.compare(odd_part) < 0 {
+    invariant power.value() == big.power(5, fives)
+
     power = power.mul_int(5)
     fives += 1
   }
 
-  if power == odd_part { max(twos, fives) } else { none }
+  if power.shl(twos) != @bottom { return none }
+  proof places_are_enough(@value(), twos, fives, max(twos, fives))
+  max(twos, fives)
+}
+
+proof fn places_are_enough(x: Ratio, twos: Int, fives: Int, places: Int) {
+  require 0 <= twos <= places, 0 <= fives <= places
+  require x.bottom == big.power(5, fives) * big.power(2, twos)
+  claim x.is_multiple_of(unit_of(places))
+
+  tens_are_twos_and_fives(places)
+  big.exponents_add(2, twos, places - twos)
+  big.exponents_add(5, fives, places - fives)
+  rest = big.power(2, places - twos) * big.power(5, places - fives)
+  prove big.power(10, places) == rest * x.bottom
+  ratio.multiple_by(x, x.top * rest, unit_of(places))
+}
+
+pub proof fn more_places_suffice(x: Ratio, places: Int, more: Int) {
+  require 0 <= places <= more, x.is_multiple_of(unit_of(places))
+  claim x.is_multiple_of(unit_of(more))
+
+  big.exponents_add(10, places, more - places)
+  ratio.multiple_by(unit_of(places), big.power(10, more - places), unit_of(more))
+  ratio.multiples_chain(x, unit_of(places), unit_of(more))
+}
+
+proof fn tens_are_twos_and_fives(n: Int) {
+  require n >= 0
+  decreases n
+  claim big.power(10, n) == big.power(2, n) * big.power(5, n)
+
+  if n > 0 { tens_are_twos_and_fives(n - 1) }
 }
 
 // Returns how many digits come before the point, which is none for 0.5.

@@ -18,6 +18,12 @@ test "digits that never end are printed as a fraction" {
   expect number("-0.001").to_fixed(2, :down) == "0.00"
 }
 
+test "a number's places are the fewest that hold it" (a: Small) {
+  // A bottom below 256 has at most seven twos or fives.
+  fewest = List.filled_by(8, n => n).find_where(n => a.top * Int(10).pow(n) % a.bottom == 0)
+  expect a.number().places() == fewest
+}
+
 test "numbers may be wider than any machine word" {
   nines = number("9".repeat(40))
   expect "{nines.mul(nines)}" == "{"9".repeat(39)}8{"0".repeat(39)}1"

@@ -36,6 +36,18 @@ test "a range has digit counts" {
   expect (value_of("quantity / 3").range else panic("it has one")).places() is none
 }
 
+test "the whole digits are those of the end that's further from zero" {
+  (formula, digits) = each(
+    ("5 - quantity", 3),
+    ("quantity - 5", 3),
+    ("-quantity - 500", 4),
+    ("change / 51", 0),
+    ("change / 50", 1),
+  )
+
+  expect value_of(formula).range?.whole_digits() == digits
+}
+
 test "a quotient's range leaves out the division by zero, which is flagged" {
   expect derived("quantity / change") == "-50000 to 50000, or division by zero"
   expect derived("1 / (quantity + 1)") == "1/501 to 1"
