@@ -148,3 +148,32 @@ pub proof fn a_recommended_field_suffices(
     }
   }
 }
+
+// The same, of the fields that those sizes stand for.
+pub proof fn a_recommended_field_holds_every_result(
+  model: Model,
+  effort: Size,
+  inputs: Map<Text, Number>,
+  at: Size,
+  mode: Round,
+) {
+  claim if model.analyze(effort) returns report
+      and model.run(inputs) returns results
+      and at < report.targets.size
+      and results.targets[at].value is some(x)
+      and report.targets[at].recommended is some(size)
+      and size.field() returns field {
+    field.has(x.value())
+  }
+
+  claim if model.analyze(effort) returns report
+      and model.run(inputs) returns results
+      and at < report.targets.size
+      and results.targets[at].value is some(x)
+      and report.targets[at].recommended_if_rounded.field() returns field {
+    field.scale == report.targets[at].field.scale
+      and field.has(x.value().rounded(unit_of(field.scale), mode))
+  }
+
+  a_recommended_field_suffices(model, effort, inputs, mode)
+}

@@ -193,6 +193,18 @@ pub spec fn sizes_suffice(reported: Target, x: Ratio) -> Bool {
   }
 }
 
+// Whether the recommended sizes can be declared, and keep the places of the target's own field.
+// One for the result as it is may only be missing if the range doesn't limit the places.
+pub spec fn are_sizes_usable(reported: Target) -> Bool {
+  rounded = reported.recommended_if_rounded
+  rounded.is_well_formed()
+    and rounded.scale == reported.field.scale
+    and match reported.recommended {
+      some(size) => size.is_well_formed() and size.scale >= reported.field.scale
+      none => reported.value.range is some(range) and range.places() is none
+    }
+}
+
 // Whether a Target is about this target, and each of its examples does what it says.
 pub spec fn is_borne_out(reported: Target, target: parser.Target, program: Program) -> Bool {
   reported.name == target.name
@@ -231,6 +243,10 @@ pub fn analyze(definition: Definition, effort: Size) -> Report fails TooManyDigi
     }
   }
 
+  claim if succeeds {
+    every target in result.targets { are_sizes_usable(target) }
+  }
+
   program = definition.program
   var table = Table.of(program)
   findings = investigate_all(program, edit table, definition.targets, effort)
@@ -265,6 +281,8 @@ fn target_of(
   claim every x: Number, u: Ratio? {
     if bounds.allows(:number(x), u) { sizes_suffice(result, x.value()) }
   }
+
+  claim are_sizes_usable(result)
 
   Target {
     name: target.name,

@@ -2,7 +2,7 @@
 
 import big
 
-import ../numbers/field { Field }
+import ../numbers/field { Field, fits_decimal }
 import ../numbers/number { Number, unit_of }
 import ../numbers/range { Range }
 import ../numbers/ratio { Ratio, whole }
@@ -17,11 +17,20 @@ pub FieldSize is Shown {
 }
 
 // Whether x has no more places than the field, and no more digits before the point.
-pub spec fn FieldSize.has(self, x: Ratio) -> Bool {
-  x.is_multiple_of(unit_of(@scale)) and x.abs().below(whole(big.power(10, @digits - @scale)))
-}
+pub spec fn FieldSize.has(self, x: Ratio) -> Bool { fits_decimal(x, @digits, @scale) }
 
-pub fn FieldSize.field(self) -> Field { Field.decimal(@digits, @scale) }
+// Whether a model can declare this size: it has a digit, and no fewer digits than places.
+pub spec fn FieldSize.is_well_formed(self) -> Bool { @digits >= 1 and @digits >= @scale }
+
+// Returns the field that a model gets by declaring this size.
+pub fn FieldSize.field(self) -> Field {
+  claim result.scale == @scale
+  claim every x: Ratio {
+    if @is_well_formed() { result.has(x) == @has(x) }
+  }
+
+  Field.decimal(@digits, @scale)
+}
 
 // Returns a size that holds every result as it is, and has at least `min_scale` places. Returns
 // none if a result's digits may never end.
@@ -30,7 +39,7 @@ pub fn exact_size(bounds: Bounds, min_scale: Size) -> FieldSize? {
     if covers(bounds.number, n, u) and result is some(size) { size.has(n) }
   }
 
-  claim if result is some(size) { size.scale >= min_scale }
+  claim if result is some(size) { size.scale >= min_scale and size.is_well_formed() }
 
   x = bounds.number else return smallest_size(min_scale)
   step = try x.range.step()
@@ -55,7 +64,7 @@ pub fn rounded_size(bounds: Bounds, scale: Size) -> FieldSize {
     if covers(bounds.number, n, u) { result.has(n.rounded(unit_of(scale), mode)) }
   }
 
-  claim result.scale == scale
+  claim result.scale == scale and result.is_well_formed()
 
   x = bounds.number else return smallest_size(scale)
   size_for(x.range, scale)
@@ -74,7 +83,7 @@ fn size_for(range: Range, scale: Size) -> FieldSize {
       .at_most(whole(big.power(10, result.digits - scale)))
   }
 
-  claim result.scale == scale
+  claim result.scale == scale and result.is_well_formed()
 
   // Rounding can add a digit, as when 9.999 becomes 10.00.
   largest = range.magnitude().round_to(Number.unit(scale), :ceiling)

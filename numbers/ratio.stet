@@ -174,6 +174,13 @@ pub proof fn equals_are_multiples(a: Ratio, b: Ratio) {
   if a.equal_to(b) { multiple_by(a, 1, b) }
 }
 
+pub proof fn multiples_have_sizes(x: Ratio, step: Ratio) {
+  claim if x.is_multiple_of(step) { x.abs().is_multiple_of(step) }
+
+  multiple_by(x.abs(), x.top.sign(), x)
+  multiples_chain(x.abs(), x, step)
+}
+
 // Multiples of a step are at least that step apart.
 pub proof fn multiples_are_apart(a: Ratio, b: Ratio, step: Ratio) {
   claim if a.is_multiple_of(step) and b.is_multiple_of(step) and a.below(b) {

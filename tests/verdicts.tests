@@ -120,6 +120,28 @@ fn sizes_of(line: Str) -> Text {
   "{exact}, or {target.recommended_if_rounded}"
 }
 
+test "a recommended size, once it's written in a model, is its field and makes the target safe" {
+  formula = each("price * quantity", "-price", "change / 8", "price / 1000", "quantity * 2", "0")
+  target = target_of("decimal(2, 1) = {formula}")
+  size = target.recommended else panic("its digits end")
+  mended = target_of("{size} = {formula}")
+  expect mended.field == size.field() and mended.verdict() is :safe
+
+  smaller = target.recommended_if_rounded
+  rounded = target_of("{smaller} = round({formula}, 1, {each(Round.all).name})")
+  expect rounded.field == smaller.field() and rounded.verdict() is :safe
+}
+
+test "a declared decimal ends at its nines, whatever its size" {
+  (whole, scale) = (each(0, 1, 2, 19, 40), each(0, 1, 2, 19, 40))
+  if whole + scale == 0 { return }
+  size = willfit.FieldSize { digits: whole + scale, scale }
+  field = target_of("{size} = 0").field
+  nines = Number.read("0{"9".repeat(whole)}.{"9".repeat(scale)}0") else panic("it's a number")
+  expect field.low == nines.neg() and field.high == nines and field.scale == scale
+  expect field == size.field()
+}
+
 test "a field is recommended for the result as it is, and another for when it's rounded" {
   expect sizes_of("decimal(7, 2) = price * quantity") == "decimal(10, 4), or decimal(8, 2)"
   expect sizes_of("decimal(5, 2) = -price") == "decimal(7, 4), or decimal(6, 2)"
