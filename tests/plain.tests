@@ -21,68 +21,111 @@ pub type Condition =
 // A field's ends are counted in its own steps.
 pub data Span { low: Int, high: Int, scale: Size }
 
-// It has the inputs a and b, then `let c`, and then the target t.
-pub data Sample { a: Span, b: Span, c: Formula, t: Formula, field: Span }
+// A `let`, or with a field, a target.
+pub data Statement { name: Text, formula: Formula, field: Span? }
+
+// It has the inputs a and b, and then a few statements, of which the last is a target.
+pub data Sample { a: Span, b: Span, statements: List<Statement> }
 
 pub fn Sample.of(seed: u32) -> Sample {
   var rng = random.new(seed)
   Sample {
     a: any_span(edit rng, 4, 1),
     b: any_span(edit rng, 4, 1),
-    c: any_formula(edit rng, ["a", "b"], 2),
-    t: any_formula(edit rng, ["a", "b", "c", "c"], 3),
-    field: any_span(edit rng, 400, 2),
+    statements: any_statements(edit rng, 400, 2),
   }
 }
 
-// The same formulas, with far too many inputs to try them all.
+// The same kind of formulas, with far too many inputs to try them all.
 pub fn Sample.wide(seed: u32) -> Sample {
   var rng = random.new(seed)
   Sample {
-    ..Sample.of(seed),
     a: any_span(edit rng, 100_000_000, 4),
     b: any_span(edit rng, 5000, 2),
-    field: any_span(edit rng, 100_000_000, 4),
+    statements: any_statements(edit rng, 100_000_000, 4),
   }
 }
+
+pub fn Sample.targets(self) -> List<Statement> {
+  @statements.filter(statement => statement.field is not none)
+}
+
+// These begin like keywords, or are words that the language uses without reserving them.
+const names: List<Text> = ["order", "iffy", "notes", "scale", "min", "letter", "then_2", "A"]
+
+fn any_statements(edit rng: random.Rng, reach: Int, max_scale: Size) -> List<Statement> {
+  var statements = List<Statement>(), unused = copy names
+  var stock = Stock { names: ["a", "b"] }
+  count = rng.between(2, 4)
+  for at in 0..count {
+    is_last = at == count - 1
+    name = unused.remove(rng.below(unused.size))
+    formula = any_formula(edit rng, edit stock, if is_last { 3 } else { 2 })
+    field = if is_last or rng.below(2) == 0 {
+      some(any_span(edit rng, reach, max_scale))
+    } else {
+      none
+    }
+
+    statements.push(Statement { name, formula, field })
+    stock.names.extend([name, name])
+  }
+
+  statements
+}
+
+// What a formula can be made from. A part is often used again, in its own branch or in another,
+// since the parser shares those that it can.
+type Stock { names: List<Text>, parts: List<Formula> = [] }
 
 fn any_span(edit rng: random.Rng, reach: Int, max_scale: Size) -> Span {
   low = rng.between(-reach, reach / 4)
   Span { low, high: low + rng.below(2 * reach), scale: rng.between(0, max_scale) }
 }
 
-fn any_formula(edit rng: random.Rng, names: [Str], depth: Int) -> Formula {
+fn any_formula(edit rng: random.Rng, edit stock: Stock, depth: Int) -> Formula {
+  if not stock.parts.is_empty() and rng.below(5) == 0 {
+    return pick(edit rng, stock.parts.last_items(3))
+  }
+
+  formula = new_formula(edit rng, edit stock, depth)
+  if depth == 1 { stock.parts.push(formula) }
+  formula
+}
+
+fn new_formula(edit rng: random.Rng, edit stock: Stock, depth: Int) -> Formula {
   inner = depth - 1
   match if depth == 0 { rng.below(3) } else { rng.between(2, 11) } {
     0 => :literal(pick(edit rng, ["0", "1", "2", "3", "-1", "0.1", "0.25", "-0.15"]))
-    1 | 2 => :name(pick(edit rng, names))
-    3 => :call(pick(edit rng, ["-", "abs"]), any_formula(edit rng, names, inner))
-    4 | 5 => :rounded(any_formula(edit rng, names, inner), rng.below(3), pick(edit rng, Round.all))
+    1 | 2 => :name(pick(edit rng, stock.names))
+    3 => :call(pick(edit rng, ["-", "abs"]), any_formula(edit rng, edit stock, inner))
+    4 | 5 =>
+      :rounded(any_formula(edit rng, edit stock, inner), rng.below(3), pick(edit rng, Round.all))
     6 | 7 => :choice(
-      any_condition(edit rng, names, inner),
-      any_formula(edit rng, names, inner),
-      any_formula(edit rng, names, inner),
+      any_condition(edit rng, edit stock, inner),
+      any_formula(edit rng, edit stock, inner),
+      any_formula(edit rng, edit stock, inner),
     )
     else => :pair(
       pick(edit rng, ["+", "-", "-", "*", "*", "/", "/", "min", "max"]),
-      any_formula(edit rng, names, inner),
-      any_formula(edit rng, names, inner),
+      any_formula(edit rng, edit stock, inner),
+      any_formula(edit rng, edit stock, inner),
     )
   }
 }
 
-fn any_condition(edit rng: random.Rng, names: [Str], depth: Int) -> Condition {
+fn any_condition(edit rng: random.Rng, edit stock: Stock, depth: Int) -> Condition {
   match if depth == 0 { 2 } else { rng.below(4) } {
-    0 => :negated(any_condition(edit rng, names, depth - 1))
+    0 => :negated(any_condition(edit rng, edit stock, depth - 1))
     1 => :joined(
       pick(edit rng, ["and", "or"]),
-      any_condition(edit rng, names, depth - 1),
-      any_condition(edit rng, names, depth - 1),
+      any_condition(edit rng, edit stock, depth - 1),
+      any_condition(edit rng, edit stock, depth - 1),
     )
     else => :compared(
       pick(edit rng, ["<", "<=", "==", "!=", ">=", ">"]),
-      any_formula(edit rng, names, rng.below(2)),
-      any_formula(edit rng, names, 0),
+      any_formula(edit rng, edit stock, rng.below(2)),
+      any_formula(edit rng, edit stock, rng.below(2)),
     )
   }
 }
@@ -91,7 +134,12 @@ fn pick<T: Copy>(edit rng: random.Rng, choices: [T]) -> T { choices[rng.below(ch
 
 pub fn Sample.source(self) -> Text {
   inputs = "input a: {@a.source()}\ninput b: {@b.source()}"
-  "{inputs}\nlet c = {@c.source()}\ntarget t: {@field.source()} = {@t.source()}"
+  "{inputs}\n{@statements.map(statement => statement.source()).join("\n")}"
+}
+
+fn Statement.source(self) -> Text {
+  field = @field else return "let {@name} = {@formula.source()}"
+  "target {@name}: {field.source()} = {@formula.source()}"
 }
 
 fn Span.source(self) -> Text { "{@at(@low)} to {@at(@high)} scale {@scale}" }
@@ -129,18 +177,24 @@ pub fn Sample.valid_inputs(self) -> List<Map<Text, Number>> {
 // A formula's result, and what it would be with no rounding. None is a division by zero.
 pub data Worked { actual: Number?, unrounded: Number? }
 
-pub fn Sample.result(self, inputs: Map<Text, Number>) -> Worked {
+// Returns the result of each input and statement, by its name.
+pub fn Sample.results(self, inputs: Map<Text, Number>) -> Map<Text, Worked> {
   var known = Map<Text, Worked>()
   for name, value in inputs { known[name] = Worked { actual: value, unrounded: value } }
-  known["c"] = @c.result(known)
-  @t.result(known)
+  for statement in @statements { known[statement.name] = statement.formula.result(known) }
+  known
 }
 
-pub fn Sample.suffers(self, hazard: Hazard, inputs: Map<Text, Number>) -> Bool {
-  actual = @result(inputs).actual else return hazard is :division_by_zero
+pub fn Sample.actual(self, name: Str, inputs: Map<Text, Number>) -> Number? {
+  @results(inputs)[name].actual
+}
+
+pub fn Sample.suffers(self, target: Statement, hazard: Hazard, inputs: Map<Text, Number>) -> Bool {
+  field = target.field else panic("it's a target")
+  actual = @actual(target.name, inputs) else return hazard is :division_by_zero
   match hazard {
-    :overflow => actual.is_below(@field.at(@field.low)) or @field.at(@field.high).is_below(actual)
-    :rounding => actual.round_to(Number.unit(@field.scale), :down) != actual
+    :overflow => actual.is_below(field.at(field.low)) or field.at(field.high).is_below(actual)
+    :rounding => actual.round_to(Number.unit(field.scale), :down) != actual
     :division_by_zero => false
   }
 }

@@ -1,6 +1,6 @@
 // Tries the rules in NOTES.md on small random models, with every valid input of each.
 
-import willfit { FieldSize, Hazard, Model, Number, Value }
+import willfit { FieldSize, Hazard, Model, Number, Stored, Value }
 
 import ./plain { Sample }
 
@@ -14,8 +14,22 @@ fn lies_in(value: Value, result: Number) -> Bool {
 test "a run gives what the plain evaluator gives" (seed: u32) {
   sample = Sample.of(seed)
   model = Model.parse(sample.source())
+  values = model.analyze(effort: 0).values
+  targets = sample.targets()
+  expect values.filter_map(value => value.name)
+    == ["a", "b"] + sample.statements.map(statement => statement.name)
+
   for inputs in sample.valid_inputs() {
-    expect model.run(inputs).targets[0].value == sample.result(inputs).actual
+    (results, expected) = (model.run(inputs), sample.results(inputs))
+    for at, value in values {
+      expect value.name is not some(name) or results.values[at] == expected[name].actual
+    }
+
+    expect results.targets == targets.map(target => Stored {
+      name: target.name,
+      value: expected[target.name].actual,
+      hazards: Hazard.all.filter(hazard => sample.suffers(target, hazard, inputs)),
+    })
   }
 }
 
@@ -34,32 +48,35 @@ test "every actual result lies within its derived range" (seed: u32) {
 
 test "no result is further from the unrounded one than its worst rounding error" (seed: u32) {
   sample = Sample.of(seed)
-  target = willfit.analyze(sample.source()).value("t") else panic("it's defined")
-  error = target.rounding_error else return
+  report = willfit.analyze(sample.source())
   for inputs in sample.valid_inputs() {
-    worked = sample.result(inputs)
-    actual = worked.actual else continue
-    expect worked.unrounded is some(unrounded) and actual.sub(unrounded).abs().is_at_most(error)
+    for name, worked in sample.results(inputs) {
+      error = (report.value(name) else panic("it's defined")).rounding_error else continue
+      actual = worked.actual else continue
+      expect worked.unrounded is some(unrounded) and actual.sub(unrounded).abs().is_at_most(error)
+    }
   }
 }
 
 test "what's ruled out never happens, and an example makes it happen" (seed: u32) {
   sample = Sample.of(seed)
   model = Model.parse(sample.source())
-  target = model.analyze().targets[0]
+  report = model.analyze()
   valid = sample.valid_inputs()
-  for hazard in Hazard.all {
-    match target.finding(hazard) {
-      :ruled_out => expect not valid.any(inputs => sample.suffers(hazard, inputs))
-      :possible => panic("a model this small is always settled")
-      :shown(example) => {
-        // The inputs that the example leaves out may have any value.
-        matching =
-          valid.filter(inputs => example.inputs.all((name, value) => inputs[name] == value))
-        expect not matching.is_empty()
-        expect matching.all(inputs => sample.suffers(hazard, inputs))
-        expect matching.all(inputs => example.result == sample.result(inputs).actual)
-        expect model.replay(example).targets[0].hazards.has(hazard)
+  for at, target in sample.targets() {
+    for hazard in Hazard.all {
+      match report.targets[at].finding(hazard) {
+        :ruled_out => expect not valid.any(inputs => sample.suffers(target, hazard, inputs))
+        :possible => panic("a model this small is always settled")
+        :shown(example) => {
+          // The inputs that the example leaves out may have any value.
+          matching =
+            valid.filter(inputs => example.inputs.all((name, value) => inputs[name] == value))
+          expect not matching.is_empty()
+          expect matching.all(inputs => sample.suffers(target, hazard, inputs))
+          expect matching.all(inputs => example.result == sample.actual(target.name, inputs))
+          expect model.replay(example).targets[at].hazards.has(hazard)
+        }
       }
     }
   }
@@ -67,22 +84,26 @@ test "what's ruled out never happens, and an example makes it happen" (seed: u32
 
 test "an exact target stores the unrounded result" (seed: u32) {
   sample = Sample.of(seed)
-  if not willfit.analyze(sample.source()).targets[0].is_exact() { return }
-  for inputs in sample.valid_inputs() {
-    worked = sample.result(inputs)
-    expect not sample.suffers(:rounding, inputs)
-    expect worked.actual is none or worked.actual == worked.unrounded
+  report = willfit.analyze(sample.source())
+  for at, target in sample.targets() {
+    if not report.targets[at].is_exact() { continue }
+    for inputs in sample.valid_inputs() {
+      worked = sample.results(inputs)[target.name]
+      expect not sample.suffers(target, :rounding, inputs)
+      expect worked.actual is none or worked.actual == worked.unrounded
+    }
   }
 }
 
 test "the recommended fields hold every result" (seed: u32, mode: Round) {
   sample = Sample.of(seed)
-  target = willfit.analyze(sample.source()).targets[0]
-  for inputs in sample.valid_inputs() {
-    actual = sample.result(inputs).actual else continue
-    expect target.recommended is not some(size) or fits(actual, size)
-    rounded = actual.round_to(Number.unit(sample.field.scale), mode)
-    expect fits(rounded, target.recommended_if_rounded)
+  for target in willfit.analyze(sample.source()).targets {
+    for inputs in sample.valid_inputs() {
+      actual = sample.actual(target.name, inputs) else continue
+      expect target.recommended is not some(size) or fits(actual, size)
+      rounded = actual.round_to(Number.unit(target.field.scale), mode)
+      expect fits(rounded, target.recommended_if_rounded)
+    }
   }
 }
 
@@ -99,16 +120,18 @@ test "with wide inputs, examples replay and their runs are in range" (seed: u32)
   sample = Sample.wide(seed)
   model = Model.parse(sample.source())
   report = model.analyze(effort: 10_000)
-  for hazard in Hazard.all {
-    :shown(example) = report.targets[0].finding(hazard) else continue
-    var inputs = copy example.inputs
-    _ = inputs.get_or_insert("a", sample.a.at(sample.a.high))
-    _ = inputs.get_or_insert("b", sample.b.at(sample.b.high))
-    expect sample.suffers(hazard, inputs)
-    results = model.replay(example)
-    expect results.targets[0].hazards.has(hazard)
-    for at, value in report.values {
-      expect results.values[at] is not some(result) or lies_in(value, result)
+  for index, target in sample.targets() {
+    for hazard in Hazard.all {
+      :shown(example) = report.targets[index].finding(hazard) else continue
+      var inputs = copy example.inputs
+      _ = inputs.get_or_insert("a", sample.a.at(sample.a.high))
+      _ = inputs.get_or_insert("b", sample.b.at(sample.b.high))
+      expect sample.suffers(target, hazard, inputs)
+      results = model.replay(example)
+      expect results.targets[index].hazards.has(hazard)
+      for at, value in report.values {
+        expect results.values[at] is not some(result) or lies_in(value, result)
+      }
     }
   }
 }
