@@ -21,6 +21,8 @@
 7. Nothing is computed in floating point.
 
 ## Other rules
+- From the tightest to the loosest, operators bind as: a sign; `*` and `/`; `+` and `-`; comparisons;
+  `not`; `and`; `or`. Equal ones group from the left, and an `else` takes in all that follows it.
 - Only the branch that's taken is worked out, and `and` and `or` skip a side that they don't need. A
   value inside a branch is described for the inputs that take that branch.
 - A division by zero spoils only what uses its result, as in a spreadsheet. So a `let` that may

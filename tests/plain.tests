@@ -25,11 +25,12 @@ pub data Span { low: Int, high: Int, scale: Size }
 pub data Statement { name: Text, formula: Formula, field: Span? }
 
 // It has the inputs a and b, and then a few statements, of which the last is a target.
-pub data Sample { a: Span, b: Span, statements: List<Statement> }
+pub data Sample { seed: u32, a: Span, b: Span, statements: List<Statement> }
 
 pub fn Sample.of(seed: u32) -> Sample {
   var rng = random.new(seed)
   Sample {
+    seed,
     a: any_span(edit rng, 4, 1),
     b: any_span(edit rng, 4, 1),
     statements: any_statements(edit rng, 400, 2),
@@ -40,6 +41,7 @@ pub fn Sample.of(seed: u32) -> Sample {
 pub fn Sample.wide(seed: u32) -> Sample {
   var rng = random.new(seed)
   Sample {
+    seed,
     a: any_span(edit rng, 100_000_000, 4),
     b: any_span(edit rng, 5000, 2),
     statements: any_statements(edit rng, 100_000_000, 4),
@@ -79,8 +81,14 @@ fn any_statements(edit rng: random.Rng, reach: Int, max_scale: Size) -> List<Sta
 type Stock { names: List<Text>, parts: List<Formula> = [] }
 
 fn any_span(edit rng: random.Rng, reach: Int, max_scale: Size) -> Span {
+  scale = rng.between(0, max_scale)
+  if rng.below(8) == 0 {
+    nines = Int(10).pow("{reach}".size) - 1  // This one can be written as a `decimal`.
+    return Span { low: -nines, high: nines, scale }
+  }
+
   low = rng.between(-reach, reach / 4)
-  Span { low, high: low + rng.below(2 * reach), scale: rng.between(0, max_scale) }
+  Span { low, high: low + rng.below(2 * reach), scale }
 }
 
 fn any_formula(edit rng: random.Rng, edit stock: Stock, depth: Int) -> Formula {
@@ -130,8 +138,9 @@ fn any_condition(edit rng: random.Rng, edit stock: Stock, depth: Int) -> Conditi
   }
 }
 
-fn pick<T: Copy>(edit rng: random.Rng, choices: [T]) -> T { choices[rng.below(choices.size)] }
+pub fn pick<T: Copy>(edit rng: random.Rng, choices: [T]) -> T { choices[rng.below(choices.size)] }
 
+// Writes the model with brackets around everything. writer.tests writes it with few.
 pub fn Sample.source(self) -> Text {
   inputs = "input a: {@a.source()}\ninput b: {@b.source()}"
   "{inputs}\n{@statements.map(statement => statement.source()).join("\n")}"
