@@ -48,7 +48,7 @@ demo/main.stet is a longer example, with a condition and a division.
 |-|-|
 | `Model.parse(text, max_digits: 10_000)` | A model, or a `ParseError` with a line and a column |
 | `model.analyze(effort: 1_000_000)` | A `Report`. `willfit.analyze(text)` parses and analyzes |
-| `report.values`, `report.value(name)` | Each `Value`: its `range` (`low`, `high`, `step`, `whole_digits()`, `places()`), `rounding_error`, `may_divide_by_zero` and `may_change_branch` |
+| `report.values`, `report.value(name)` | Each `Value`: its `range` (`low`, `high`, `step`, `whole_digits()`, `places()`), `rounding_error`, `may_divide_by_zero`, `may_change_branch` and `may_zero_a_divisor` |
 | `report.targets`, `report.target(name)` | Each `Target`: its `verdict()`, `is_exact()`, `recommended` and `recommended_if_rounded` |
 | `target.overflow`, `.rounding`, `.division_by_zero` | `:ruled_out`, `:possible` or `:shown(example)` |
 | `report.is_safe()` | Whether every target is safe, and no value may divide by zero |
@@ -83,7 +83,8 @@ divides by zero.
   inputs can stay open, such as `a / (a + b)` in a field that ends at 1. Using each value once, or
   adding a `min`, usually settles it.
 - **Exact,** which is a separate label: no rounding changes the result, either in the formula or
-  when it's stored.
+  when it's stored. That includes rounding that could change which branch is taken
+  (`may_change_branch`), or turn a divisor into zero (`may_zero_a_divisor`).
 
 An open question takes about 0.2 s at the default effort. A sum of 50,000 fields takes about half a
 second.

@@ -31,6 +31,8 @@ pub fn Bounds.may_be(self, is_true: Bool) -> Bool {
   if is_true { @may_be_true } else { @may_be_false }
 }
 
+pub fn Bounds.may_be_zero(self) -> Bool { @number is some(x) and x.range.may_be_zero() }
+
 // Whether rounding may have changed the number.
 pub fn Bounds.may_be_rounded(self) -> Bool {
   @number is some(x) and not (x.error is some(error) and error.is_zero())

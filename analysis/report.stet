@@ -14,6 +14,7 @@ import ./estimate { is_within }
 import ./finding { Finding, Findings, investigate_all }
 import ./sizing { FieldSize }
 import ./table { Table }
+import ./tipping { Tipping, tipped_nodes }
 import ./wording
 
 pub data Report {
@@ -39,6 +40,7 @@ pub data Value {
   // might be taken, which `rounding_error` doesn't count.
   may_change_branch: Bool,
   may_divide_by_zero: Bool,
+  may_zero_a_divisor: Bool,  // whether rounding may be the cause of a division by zero
 }
 
 // Every result is from `low` to `high`, though it needn't reach either.
@@ -118,10 +120,11 @@ pub fn Target.verdict(self) -> Verdict {
 }
 
 // Whether no rounding ever changes the result, either in the formula or when it's stored. An exact
-// target can still overflow or divide by zero.
+// target can still overflow, or divide by zero where it would with no rounding too.
 pub fn Target.is_exact(self) -> Bool {
   @rounding is :ruled_out
     and not @value.may_change_branch
+    and not @value.may_zero_a_divisor
     and @value.rounding_error is some(error)
     and error.is_zero()
 }
@@ -260,7 +263,7 @@ pub fn analyze(definition: Definition, effort: Size) -> Report fails TooManyDigi
     table.update(program, id)
   }
 
-  tipped = table.tipped_nodes(program)
+  tipped = tipped_nodes(table, program)
   Report {
     values: definition.labels.map(
       label => value_of(label, table.rows[label.node], tipped[label.node])
@@ -276,7 +279,7 @@ fn target_of(
   target: parser.Target,
   findings: Findings,
   bounds: Bounds,
-  may_change_branch: Bool,
+  tipping: Tipping,
 ) -> Target {
   claim every x: Number, u: Ratio? {
     if bounds.allows(:number(x), u) { sizes_suffice(result, x.value()) }
@@ -287,7 +290,7 @@ fn target_of(
   Target {
     name: target.name,
     field: target.field,
-    value: value_of(target.label, bounds, may_change_branch),
+    value: value_of(target.label, bounds, tipping),
     overflow: findings.overflow,
     rounding: findings.rounding,
     division_by_zero: findings.division_by_zero,
@@ -296,7 +299,7 @@ fn target_of(
   }
 }
 
-fn value_of(label: Label, bounds: Bounds, may_change_branch: Bool) -> Value {
+fn value_of(label: Label, bounds: Bounds, tipping: Tipping) -> Value {
   claim every outcome: Outcome, u: Ratio? {
     if bounds.allows(outcome, u) { describes(result, outcome, u) }
   }
@@ -311,7 +314,8 @@ fn value_of(label: Label, bounds: Bounds, may_change_branch: Bool) -> Value {
       step: x.range.step(),
     }),
     rounding_error: if bounds.number is some(x) { x.error } else { Number.from_int(0) },
-    may_change_branch,
+    may_change_branch: tipping.branch,
     may_divide_by_zero: bounds.may_divide_by_zero,
+    may_zero_a_divisor: tipping.divisor,
   }
 }

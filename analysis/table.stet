@@ -100,18 +100,6 @@ pub fn Table.input_range(self, input: NodeId) -> Range {
   (@rows[input].number else panic("an input has a value")).range
 }
 
-// Says for each node whether it depends on a condition that rounding may have decided.
-pub fn Table.tipped_nodes(self, program: Program) -> List<Bool> {
-  var tipped = List<Bool>()
-  for node in program.nodes {
-    is_close_call = node.operation is :compare(_, a, b)
-      and (@rows[a].may_be_rounded() or @rows[b].may_be_rounded())
-    tipped.push(is_close_call or node.sources().any(source => tipped[source]))
-  }
-
-  tipped
-}
-
 // Works out one node's bounds from those of its sources.
 fn Table.derive(self, program: Program, id: NodeId) -> Bounds fails TooManyDigits {
   claim every run: List<Outcome> {

@@ -183,7 +183,33 @@ pub fn Sample.valid_inputs(self) -> List<Map<Text, Number>> {
   all
 }
 
-// A formula's result, and what it would be with no rounding. None is a division by zero.
+// The same model with every `round` taken out, even from its conditions.
+pub fn Sample.without_rounding(self) -> Sample {
+  statements = @statements.map(own => Statement { ..own, formula: own.formula.without_rounding() })
+  Sample { ..self, statements }
+}
+
+fn Formula.without_rounding(self) -> Formula {
+  match self {
+    :literal(_) | :name(_) => self
+    :call(function, a) => :call(function, a.without_rounding())
+    :pair(symbol, a, b) => :pair(symbol, a.without_rounding(), b.without_rounding())
+    :rounded(a, _, _) => a.without_rounding()
+    :choice(condition, a, b) =>
+      :choice(condition.without_rounding(), a.without_rounding(), b.without_rounding())
+  }
+}
+
+fn Condition.without_rounding(self) -> Condition {
+  match self {
+    :compared(symbol, a, b) => :compared(symbol, a.without_rounding(), b.without_rounding())
+    :negated(a) => :negated(a.without_rounding())
+    :joined(word, a, b) => :joined(word, a.without_rounding(), b.without_rounding())
+  }
+}
+
+// A formula's result, and what it would be with no rounding along the same branches. None is a
+// division by zero.
 pub data Worked { actual: Number?, unrounded: Number? }
 
 // Returns the result of each input and statement, by its name.

@@ -95,6 +95,37 @@ test "an exact target stores the unrounded result" (seed: u32) {
   }
 }
 
+test "an exact target gives what it would with every round taken out" (seed: u32) {
+  sample = Sample.of(seed)
+  unrounded = sample.without_rounding()
+  for target in willfit.analyze(sample.source()).targets {
+    if not target.is_exact() { continue }
+    for inputs in sample.valid_inputs() {
+      expect sample.actual(target.name, inputs) == unrounded.actual(target.name, inputs)
+    }
+  }
+}
+
+test "unless a value is flagged, its error holds with every round taken out" (seed: u32) {
+  sample = Sample.of(seed)
+  unrounded = sample.without_rounding()
+  report = willfit.analyze(sample.source())
+  for inputs in sample.valid_inputs() {
+    (results, ideals) = (sample.results(inputs), unrounded.results(inputs))
+    for name, worked in results {
+      value = report.value(name) else panic("it's defined")
+      if value.may_change_branch { continue }
+      ideal = ideals[name].actual
+      if worked.actual is some(actual) {
+        error = value.rounding_error else continue
+        expect ideal is some(exact) and actual.sub(exact).abs().is_at_most(error)
+      } else {
+        expect ideal is none or value.may_zero_a_divisor
+      }
+    }
+  }
+}
+
 test "the recommended fields hold every result" (seed: u32, mode: Round) {
   sample = Sample.of(seed)
   for target in willfit.analyze(sample.source()).targets {

@@ -57,6 +57,33 @@ test "a target is exact only if no rounding changes it" {
   expect not target_of("decimal(9, 2) = if round(price, 0, up) > 5 then 1 else 0").is_exact()
 }
 
+test "a rounded value anywhere in a condition stops a target from being exact" {
+  test_of =
+    each("5 < ?", "? > 5", "5 < 1 + ?", "not 5 < ?", "change > 0 and 5 < ?", "change > 0 or 5 < ?")
+  (rounded, plain) = (test_of.replace("?", "round(price, 0, up)"), test_of.replace("?", "price"))
+  expect not target_of("decimal(9, 2) = 2 * (if {rounded} then 1 else 0)").is_exact()
+  expect target_of("decimal(9, 2) = 2 * (if {plain} then 1 else 0)").is_exact()
+}
+
+test "a target isn't exact if rounding can make it divide by zero" {
+  formula = each(
+    "1 / round(0.5 + price / 10000, 0, down)",
+    "0 / round(0.1 + price, 0, half_up)",
+    "if 1 / round(0.5, 0, down) > change then 1 else 0",
+  )
+
+  target = target_of("decimal(9, 2) = {formula}")
+  expect target.division_by_zero is :shown(_) and target.value.may_zero_a_divisor
+  expect not target.is_exact()
+}
+
+test "a division by zero that rounding has no part in leaves a target exact" {
+  formula =
+    each("0 / quantity", "0 / round(quantity, 0, up)", "0 / quantity / round(price + 5, 0, up)")
+  target = target_of("decimal(9, 2) = {formula}")
+  expect target.division_by_zero is :shown(_) and target.is_exact()
+}
+
 test "a report isn't safe if a value that no target needs may divide by zero" {
   report =
     willfit.analyze("{inputs}\nlet each = price / quantity\ntarget t: decimal(3, 0) = quantity")
