@@ -1,11 +1,12 @@
 // The package's rules, in terms of what its users call. This file is only here for its proofs.
 //
 // Each is about any model, any effort, and any inputs that `Model.run` accepts. The rule about
-// rounding errors needs the unrounded result, which no call returns, so it's a claim of
-// `report.analyze`.
+// rounding errors along the same branches needs the whole run, which no call returns, so it's a
+// claim of `report.analyze`.
 
 import big
 
+import ./analysis/estimate { is_within }
 import ./numbers/number { unit_of }
 import ./numbers/ratio { whole }
 import ./willfit { Field, Hazard, Model, Number, Stored }
@@ -107,6 +108,45 @@ pub proof fn an_exact_target_never_needs_rounding(
       not target.is_exact()
         or results.targets[at].value is not some(x)
         or target.field.has_on_scale(x.value())
+    }
+  }
+}
+
+// It gives the same number as the model would with every `round` taken out, and divides by zero for
+// just the same inputs.
+pub proof fn no_rounding_changes_an_exact_target(
+  model: Model,
+  effort: Size,
+  inputs: Map<Text, Number>,
+  at: Size,
+) {
+  claim if model.analyze(effort) returns report
+      and model.run(inputs) returns results
+      and at < report.targets.size
+      and report.targets[at].is_exact() {
+    match results.targets[at].value {
+      some(x) => model.ideal_result(inputs, at) is some(ideal) and ideal.equal_to(x.value())
+      none => model.ideal_result(inputs, at) is none
+    }
+  } by {
+    if model.run(inputs) returns ran
+        and ran.targets[at].value is some(x)
+        and model.ideal_result(inputs, at) is some(ideal) {
+      ratio.difference_has_sign(x.value(), ideal)
+    }
+  }
+}
+
+pub proof fn an_error_is_the_whole_error_unless_a_branch_may_change(
+  model: Model,
+  effort: Size,
+  inputs: Map<Text, Number>,
+) {
+  claim if model.analyze(effort) returns report and model.run(inputs) returns results {
+    every at, value in report.values {
+      value.may_change_branch
+        or results.values[at] is not some(x)
+        or is_within(x.value(), model.ideal_value(inputs, at), value.rounding_error)
     }
   }
 }

@@ -6,6 +6,7 @@ import ./analysis/finding
 import ./analysis/report
 import ./analysis/sizing
 import ./formulas/hazard
+import ./formulas/ideal { ideal_of }
 import ./formulas/parser { Definition }
 import ./formulas/program
 import ./numbers/field
@@ -71,6 +72,17 @@ pub fn Model.run(self, inputs: Map<Text, Number>) -> Results fails InvalidInput 
 // target, and get their lowest values.
 pub fn Model.replay(self, example: Example) -> Results fails InvalidInput | TooManyDigits {
   @results(@definition.program.run_on_some(example.inputs))
+}
+
+// For claims: what one of a Report's values would be with every `round` taken out of the model.
+// It's none for a division by zero.
+pub spec fn Model.ideal_value(self, inputs: Map<Text, Number>, at: Int) -> Ratio? {
+  ideal_of(@definition.program, inputs, (try @definition.labels.get(at)).node).number
+}
+
+// The same, for one of its targets.
+pub spec fn Model.ideal_result(self, inputs: Map<Text, Number>, at: Int) -> Ratio? {
+  ideal_of(@definition.program, inputs, (try @definition.targets.get(at)).label.node).number
 }
 
 fn Model.results(self, outcomes: [program.Outcome]) -> Results {

@@ -3,6 +3,7 @@
 import big
 
 import ../formulas/hazard { Hazard }
+import ../formulas/ideal { ideal_of, starts_from }
 import ../formulas/meaning { at, is_run, unrounded }
 import ../formulas/parser { Definition, Label }
 import ../formulas/program { Outcome, Program, TooManyDigits }
@@ -169,6 +170,16 @@ pub spec fn describes(value: Value, outcome: Outcome, exact: Ratio?) -> Bool {
   }
 }
 
+// Whether a Value is right about an outcome, whose number with every `round` taken out of the model
+// would be `ideal`. What a flag warns of is let off.
+pub spec fn is_near_ideal(value: Value, outcome: Outcome, ideal: Ratio?) -> Bool {
+  value.may_change_branch or match outcome {
+    :number(x) => is_within(x.value(), ideal, value.rounding_error)
+    :divided_by_zero => value.may_zero_a_divisor or ideal is none
+    :truth(_) | :skipped => true
+  }
+}
+
 // Whether all that a Target says of every run is true of this one.
 pub spec fn is_true_of(
   reported: Target,
@@ -237,6 +248,27 @@ pub fn analyze(definition: Definition, effort: Size) -> Report fails TooManyDigi
       every i, target in definition.targets {
         is_true_of(result.targets[i], target, definition.program, run)
       }
+    }
+  }
+
+  claim every inputs: Map<Text, Number>, run: List<Outcome> {
+    if succeeds
+        and is_run(definition.program, run)
+        and starts_from(definition.program, inputs, run) {
+      (every i, label in definition.labels {
+        is_near_ideal(
+          result.values[i],
+          at(run, label.node),
+          ideal_of(definition.program, inputs, label.node).number,
+        )
+      })
+        and every i, target in definition.targets {
+          is_near_ideal(
+            result.targets[i].value,
+            at(run, target.label.node),
+            ideal_of(definition.program, inputs, target.label.node).number,
+          )
+        }
     }
   }
 

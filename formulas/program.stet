@@ -5,6 +5,7 @@
 import ../numbers/field { Field }
 import ../numbers/number { Number }
 import ../numbers/ratio { Ratio }
+import ./ideal { starts_from }
 import ./meaning { are_met, follows, is_met, is_run, relates }
 
 // A node's position in its program.
@@ -208,7 +209,7 @@ pub fn Program.needed_for(self, last: NodeId) -> List<NodeId> {
 // Returns each node's outcome, given a valid value for each input by its name.
 pub fn Program.run_on(self, inputs: Map<Text, Number>) -> List<Outcome>
     fails InvalidInput | TooManyDigits {
-  claim if succeeds { is_run(self, result) }
+  claim if succeeds { is_run(self, result) and starts_from(self, inputs, result) }
   claim if succeeds {
     every input in @inputs {
       inputs.get(input.name) is some(value) and input.field.has(value.value())
@@ -265,11 +266,13 @@ spec fn Program.accepts(self, values: [Number]) -> Bool {
   values.size == @inputs.size and every at, input in @inputs { input.field.has(values[at].value()) }
 }
 
-// If the node is an input, its number is the one that was given for it.
+// If the node is an input or a constant, its number is the one that was given for it.
 spec fn is_fed(node: Node, inputs: [Number], outcome: Outcome) -> Bool {
-  node.operation is not :input(position)
-    or outcome is not :number(value)
-    or inputs.get(position) == value
+  outcome is not :number(value) or match node.operation {
+    :input(position) => inputs.get(position) == value
+    :constant(written) => written == value
+    else => true
+  }
 }
 
 // Returns each node's outcome, given a value for each input.
