@@ -162,7 +162,14 @@ pub proof fn a_failure_has_an_example(model: Model, effort: Size) {
   }
 }
 
-// That the replay isn't refused is part of `finding.shows`, which `report.analyze` claims.
+pub proof fn an_example_is_never_refused(model: Model, effort: Size, at: Size, hazard: Hazard) {
+  claim if model.analyze(effort) returns report
+      and at < report.targets.size
+      and report.targets[at].finding(hazard) is :shown(example) {
+    model.replay(example) never fails
+  }
+}
+
 pub proof fn an_example_causes_its_failure(model: Model, effort: Size, at: Size, hazard: Hazard) {
   claim if model.analyze(effort) returns report
       and at < report.targets.size

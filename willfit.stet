@@ -63,8 +63,15 @@ pub data Results {
 // `value` is the formula's result, whether or not it fits, or none if it divided by zero.
 pub data Stored { name: Text, value: Number?, hazards: List<Hazard> }
 
+// For claims: whether there's a value for each input that its field holds, and for nothing else.
+pub spec fn Model.are_valid(self, inputs: Map<Text, Number>) -> Bool {
+  @definition.program.are_valid(inputs)
+}
+
 // Works out every formula exactly, given a value for each input.
 pub fn Model.run(self, inputs: Map<Text, Number>) -> Results fails InvalidInput | TooManyDigits {
+  claim (fails InvalidInput) == not @are_valid(inputs)
+
   @results(@definition.program.run_on(inputs))
 }
 

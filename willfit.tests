@@ -27,6 +27,22 @@ test "a formula reads an earlier target's result, even if that doesn't fit" {
   expect ordered("999.9999", "499").targets[1].value == number("999.9999")
 }
 
+test "a run accepts each input's ends, and inputs in any order" {
+  (price, quantity) = (number(each("0", "0.0001", "999.9999")), number(each("0", "500")))
+  results = Model.parse(order).run(Map.of_pairs([("quantity", quantity), ("price", price)]))
+  expect results.values[..2] == [some(price), some(quantity)]
+}
+
+test "a replay gives the inputs that aren't listed their lowest values, and checks the others" {
+  model = Model.parse("input a: 3 to 9 scale 0\ninput b: -2 to 9 scale 0")
+  example = Example { inputs: Map.of_pairs([("a", number("7"))]), result: none }
+  expect model.replay(example).values == [some(number("7")), some(number("-2"))]
+  expect model.replay(Example {
+    ..example,
+    inputs: Map.of_pairs([("a", number("2"))]),
+  }) fails InvalidInput.outside_its_field("a")
+}
+
 test "a run refuses inputs that aren't valid" {
   expect ordered(each("-1", "1000", "0.00001"), "1") fails InvalidInput.outside_its_field("price")
   model = Model.parse(order)

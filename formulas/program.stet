@@ -166,6 +166,16 @@ fn Program.add_with_parts(self, whole: Guard, edit implied: List<Guard>) {
   }
 }
 
+// Whether each name is that of an input, and each input has a value that its field holds.
+pub spec fn Program.are_valid(self, inputs: Map<Text, Number>) -> Bool {
+  (every name, _ in inputs {
+    any input in @inputs { input.name == name }
+  })
+    and every input in @inputs {
+      inputs.get(input.name) is some(value) and input.field.has(value.value())
+    }
+}
+
 // Does what `run_on` does, with the lowest valid value for each input that isn't given.
 pub fn Program.run_on_some(self, given: Map<Text, Number>) -> List<Outcome>
     fails InvalidInput | TooManyDigits {
@@ -210,11 +220,7 @@ pub fn Program.needed_for(self, last: NodeId) -> List<NodeId> {
 pub fn Program.run_on(self, inputs: Map<Text, Number>) -> List<Outcome>
     fails InvalidInput | TooManyDigits {
   claim if succeeds { is_run(self, result) and starts_from(self, inputs, result) }
-  claim if succeeds {
-    every input in @inputs {
-      inputs.get(input.name) is some(value) and input.field.has(value.value())
-    }
-  }
+  claim (fails InvalidInput) == not @are_valid(inputs)
 
   claim if succeeds {
     every id, node in @nodes {
@@ -228,15 +234,7 @@ pub fn Program.run_on(self, inputs: Map<Text, Number>) -> List<Outcome>
 }
 
 fn Program.in_order(self, inputs: Map<Text, Number>) -> List<Number> fails InvalidInput {
-  claim if fails {
-    (any name, _ in inputs {
-      not any input in @inputs { input.name == name }
-    })
-      or any input in @inputs {
-        inputs.get(input.name) is not some(value) or not input.field.has(value.value())
-      }
-  }
-
+  claim succeeds == @are_valid(inputs)
   claim if succeeds {
     @accepts(result) and every at, input in @inputs { inputs.get(input.name) == result[at] }
   }
