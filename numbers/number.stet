@@ -1,5 +1,7 @@
 // Exact fractions of any size. Every range, step, error and result in the package is one of these.
 
+part proofs/number
+
 import big { Integer }
 
 import ./ratio { Ratio }
@@ -19,6 +21,9 @@ pub Number is Shown {
 }
 
 pub spec fn Number.value(self) -> Ratio { Ratio { top: @top.value(), bottom: @bottom.value() } }
+
+// The larger half of the fraction, which decides how long the number is.
+pub spec fn Number.height(self) -> Int { max(@top.value().abs(), @bottom.value()) }
 
 // One in the last of so many decimal places.
 pub spec fn unit_of(places: Int) -> Ratio { Ratio { top: 1, bottom: big.power(10, places) } }
@@ -104,6 +109,7 @@ pub fn Number.abs(self) -> Number {
 
 pub fn Number.add(self, other: Number) -> Number {
   claim result.value().equal_to(@value().plus(other.value()))
+  claim result.height() <= 2 * @height() * other.height() by { halves_multiply(self, other) }
 
   if @bottom.compare(other.bottom) == 0 { return lowest_terms(@top.add(other.top), @bottom) }
   lowest_terms(@top.mul(other.bottom).add(other.top.mul(@bottom)), @bottom.mul(other.bottom))
@@ -117,6 +123,7 @@ pub fn Number.sub(self, other: Number) -> Number {
 
 pub fn Number.mul(self, other: Number) -> Number {
   claim result.value().equal_to(@value().times(other.value()))
+  claim result.height() <= @height() * other.height() by { halves_multiply(self, other) }
 
   lowest_terms(@top.mul(other.top), @bottom.mul(other.bottom))
 }
@@ -153,6 +160,9 @@ pub fn Number.count_of(self, step: Number, mode: Round) -> Integer {
 pub fn Number.round_to(self, step: Number, mode: Round) -> Number {
   require step.sign() > 0
   claim result.value().equal_to(@value().rounded(step.value(), mode))
+  claim result.height() <= 2 * @height() * step.height() * step.height() by {
+    count_is_short(self, step, mode)
+  }
 
   Number.whole(@count_of(step, mode)).mul(step)
 }
@@ -213,36 +223,6 @@ pub fn Number.places(self) -> Size? {
   max(twos, fives)
 }
 
-proof fn places_are_enough(x: Ratio, twos: Int, fives: Int, places: Int) {
-  require 0 <= twos <= places, 0 <= fives <= places
-  require x.bottom == big.power(5, fives) * big.power(2, twos)
-  claim x.is_multiple_of(unit_of(places))
-
-  tens_are_twos_and_fives(places)
-  big.exponents_add(2, twos, places - twos)
-  big.exponents_add(5, fives, places - fives)
-  rest = big.power(2, places - twos) * big.power(5, places - fives)
-  prove big.power(10, places) == rest * x.bottom
-  ratio.multiple_by(x, x.top * rest, unit_of(places))
-}
-
-pub proof fn more_places_suffice(x: Ratio, places: Int, more: Int) {
-  require 0 <= places <= more, x.is_multiple_of(unit_of(places))
-  claim x.is_multiple_of(unit_of(more))
-
-  big.exponents_add(10, places, more - places)
-  ratio.multiple_by(unit_of(places), big.power(10, more - places), unit_of(more))
-  ratio.multiples_chain(x, unit_of(places), unit_of(more))
-}
-
-proof fn tens_are_twos_and_fives(n: Int) {
-  require n >= 0
-  decreases n
-  claim big.power(10, n) == big.power(2, n) * big.power(5, n)
-
-  if n > 0 { tens_are_twos_and_fives(n - 1) }
-}
-
 // Returns how many digits come before the point, which is none for 0.5.
 pub fn Number.whole_digits(self) -> Size {
   claim @value().abs().below(ratio.whole(big.power(10, result)))
@@ -253,16 +233,15 @@ pub fn Number.whole_digits(self) -> Size {
   if whole.is_zero() { 0 } else { whole.magnitude.decimal().size }
 }
 
-proof fn digits_are_enough(n: Int) {
-  require n >= 0
-  decreases n
-  claim n < big.power(10, decimal(n).size)
-
-  if n >= 10 { digits_are_enough(n / 10) }
-}
-
 // Returns how many digits it takes to write the longer half of the fraction, or one fewer.
 pub fn Number.length(self) -> Int {
+  claim every digits: Size {
+    if @height() <= big.power(10, digits) { result <= digits }
+  } by {
+    bits_for_digits(@top.magnitude.value(), digits)
+    bits_for_digits(@bottom.magnitude.value(), digits)
+  }
+
   max(@top.magnitude.bit_length(), @bottom.magnitude.bit_length()) * 301 / 1000
 }
 
@@ -284,6 +263,7 @@ fn power_of_ten(exponent: Size) -> Integer {
 fn lowest_terms(take top: Integer, take bottom: Integer) -> Number {
   proved require bottom.value() > 0
   claim result.value().equal_to(Ratio { top: (old top).value(), bottom: (old bottom).value() })
+  claim result.height() <= max((old top).value().abs(), (old bottom).value())
 
   if bottom.to_int() == 1 { return Number { top, bottom } }
   factor = common_factor(top, bottom)
@@ -299,6 +279,7 @@ fn common_factor(a: Integer, b: Integer) -> Integer {
 
 fn exact_quotient(n: Integer, factor: Integer) -> Integer {
   claim result.value() * factor.value() == n.value() and factor.value() != 0
+  claim result.value().abs() <= n.value().abs()
 
   division = n.div_rem_floor(factor) else panic("a common factor isn't zero")
   if not division.remainder.is_zero() { panic("a common factor leaves no remainder") }
