@@ -5,6 +5,7 @@ pub module
 import ./analysis/finding
 import ./analysis/report
 import ./analysis/sizing
+import ./formulas/digits
 import ./formulas/hazard
 import ./formulas/ideal { ideal_of }
 import ./formulas/parser { Definition }
@@ -68,9 +69,22 @@ pub spec fn Model.are_valid(self, inputs: Map<Text, Number>) -> Bool {
   @definition.program.are_valid(inputs)
 }
 
+// For claims: whether the numbers in its formulas have at most so many digits, and no formula is
+// longer than `max_digits` when it's written out in full. formulas/digits.stet says how to count.
+pub spec fn Model.is_modest(self, longest: Size) -> Bool {
+  digits.is_modest(@definition.program, longest)
+}
+
 // Works out every formula exactly, given a value for each input.
 pub fn Model.run(self, inputs: Map<Text, Number>) -> Results fails InvalidInput | TooManyDigits {
   claim (fails InvalidInput) == not @are_valid(inputs)
+  claim every longest: Size {
+    if @are_valid(inputs)
+        and @is_modest(longest)
+        and every _, x in inputs { digits.is_short(x, longest) } {
+      succeeds
+    }
+  }
 
   @results(@definition.program.run_on(inputs))
 }

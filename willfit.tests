@@ -49,3 +49,23 @@ test "a run refuses inputs that aren't valid" {
   expect model.run(Map.of_pairs([("price", number("1"))])) fails InvalidInput.missing("quantity")
   expect model.run(Map.of_pairs([("prize", number("1"))])) fails InvalidInput.unknown("prize")
 }
+
+test "a run is never refused for a number that has just max_digits digits" {
+  digits = each(1..=120)
+  model =
+    Model.parse("input a: decimal({digits}, 0)\nlet b = -a\nlet c = 1 / a", max_digits: digits)
+  inputs: Map<Text, Number> = Map.of_pairs([("a", number("9".repeat(digits)))])
+  expect model.run(inputs).values[2] == number("1/{"9".repeat(digits)}")
+  expect model.analyze() succeeds
+}
+
+test "a number with two digits more than max_digits is refused" {
+  digits = each(2..=120)
+  model = Model.parse("input a: decimal({digits}, 0)\nlet b = a * 10 * 10", max_digits: digits)
+  expect model.run(Map.of_pairs([("a", number("9".repeat(digits)))])) fails TooManyDigits {
+    line: 2,
+    ..,
+  }
+
+  expect model.analyze() fails TooManyDigits { line: 2, .. }
+}

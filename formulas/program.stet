@@ -5,6 +5,7 @@
 import ../numbers/field { Field }
 import ../numbers/number { Number }
 import ../numbers/ratio { Ratio }
+import ./digits { has_written_length, have_written_lengths, is_modest, is_short }
 import ./ideal { starts_from }
 import ./meaning { are_met, follows, is_met, is_run, relates }
 
@@ -221,6 +222,13 @@ pub fn Program.run_on(self, inputs: Map<Text, Number>) -> List<Outcome>
     fails InvalidInput | TooManyDigits {
   claim if succeeds { is_run(self, result) and starts_from(self, inputs, result) }
   claim (fails InvalidInput) == not @are_valid(inputs)
+  claim every longest: Size {
+    if @are_valid(inputs)
+        and is_modest(self, longest)
+        and every _, x in inputs { is_short(x, longest) } {
+      succeeds
+    }
+  }
 
   claim if succeeds {
     every id, node in @nodes {
@@ -280,8 +288,18 @@ pub fn Program.run(self, inputs: [Number]) -> List<Outcome> fails TooManyDigits 
     result.size == @nodes.size and every id, node in @nodes { is_fed(node, inputs, result[id]) }
   }
 
+  claim every longest: Size {
+    if is_modest(self, longest) and every x in inputs { is_short(x, longest) } { succeeds }
+  }
+
   var outcomes = List<Outcome>()
   for id in 0..@nodes.size {
+    invariant every longest: Size {
+      if is_modest(self, longest) and every x in inputs { is_short(x, longest) } {
+        have_written_lengths(self, longest, outcomes)
+      }
+    }
+
     outcome = @outcome_of(id, inputs, outcomes)
     spec after = outcomes + [outcome]
     prove every done in 0..=id {
@@ -301,10 +319,18 @@ pub fn Program.outcome_of(self, id: NodeId, inputs: [Number], outcomes: [Outcome
     fails TooManyDigits {
   claim if succeeds and @accepts(inputs) { follows(self, id, outcomes, result) }
   claim if succeeds { id < @nodes.size and is_fed(@nodes[id], inputs, result) }
+  claim every longest: Size {
+    if is_modest(self, longest)
+        and (every x in inputs { is_short(x, longest) })
+        and have_written_lengths(self, longest, outcomes) {
+      succeeds and has_written_length(self, longest, id, result)
+    }
+  }
 
   node = @nodes[id]
   if node.guard is some(guard) and not guard.is_met(outcomes) { return :skipped }
   outcome = node.operation.apply(inputs, outcomes) else :divided_by_zero
+  proof if outcome is :number(value) { digits.step_is_short(self, id, inputs, outcomes, value) }
   if outcome is :number(value) and value.length() > @max_digits { fail @too_many_digits(id) }
   outcome
 }
@@ -319,6 +345,8 @@ fn Guard.is_met(self, outcomes: [Outcome]) -> Bool {
 
 // Returns none for a division by zero.
 fn Operation.apply(self, inputs: [Number], outcomes: [Outcome]) -> Outcome? {
+  claim if result is some(:number(x)) { digits.is_built_from(self, inputs, outcomes, x) }
+
   match self {
     :input(position) => :number(inputs[position])
     :constant(value) => :number(value)
@@ -351,6 +379,8 @@ fn Binary.apply(self, x: Number, y: Number) -> Number? {
     some(exact) => result is some(value) and value.value().equal_to(exact)
     none => result is none
   }
+
+  claim result is not some(value) or value.height() <= 2 * x.height() * y.height()
 
   match self {
     :add => x.add(y)
