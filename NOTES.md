@@ -20,6 +20,8 @@
 5. A target that's shown to fail comes with valid inputs that make it fail in that way.
 6. The field size that's recommended holds every result.
 7. Nothing is computed in floating point.
+8. A run refuses inputs only if they aren't valid, and nothing is refused for its digits unless a
+   number in the run, or in a derived range, is longer than `max_digits`.
 
 ## Other rules
 - From the tightest to the loosest, operators bind as: a sign; `*` and `/`; `+` and `-`; comparisons;
@@ -39,7 +41,9 @@
 - A printed report rounds ranges outward and errors upward, to 12 places, and shows `-` for a step
   that has more. An error of more than about 30 digits is rounded up in the Report itself.
 - A model that needs a number of more than about `max_digits` digits fails with `TooManyDigits`. A
-  step or an error that long is reported as unknown instead.
+  step or an error that long is reported as unknown instead, unless that step is all that bounds a
+  quotient. It's the derived ranges that count, before any cutting. So a long chain that feeds a
+  value back into itself twice, such as `x * (1 - x)`, can be refused though its results stay small.
 - Brackets, calls, signs and `else if` may nest about 500 deep.
 - Names are ASCII letters, digits and `_`, and are case-sensitive. A number needs a digit on both
   sides of its point, and has no exponent or separators.

@@ -47,6 +47,10 @@ pub fn Model.parse(text: Str, max_digits: Size = default_max_digits) -> Model fa
 // many operations that may take, for each target and each way of failing. With more, fewer targets
 // are left as possibly unsafe. The same model and effort always give the same report.
 pub fn Model.analyze(self, effort: Size = default_effort) -> Report fails TooManyDigits {
+  claim every longest: Size {
+    if digits.is_modest_arithmetic(@definition.program, longest) { succeeds }
+  }
+
   report.analyze(@definition, effort)
 }
 

@@ -23,6 +23,8 @@ pub fn Branch.of(program: Program, innermost: Guard?) -> Branch {
     if is_run(program, run) and is_met(innermost, run) { result.holds(run) }
   }
 
+  claim if innermost is none { result.facts.is_empty() }
+
   var facts = List<Fact>()
   for guard in program.implied_guards(innermost) {
     :compare(written, left, right) = program.nodes[guard.condition].operation else continue

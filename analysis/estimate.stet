@@ -2,6 +2,8 @@
 
 part proofs/estimate
 
+import big
+
 import ../formulas/meaning { binary_value, unary_value, unrounded_binary, unrounded_unary }
 import ../formulas/program { Binary, Unary }
 import ../numbers/number { Number }
@@ -71,6 +73,11 @@ pub fn Estimate.unary(self, unary: Unary) -> Estimate {
     if u is some(exact) and @error is some(d) { signs_keep_distance(x, exact, d.value()) }
   }
 
+  claim match unary {
+    :round(step, _) => result.range.height() <= 2 * @range.height() * step.height() * step.height()
+    else => result.range.height() <= @range.height()
+  }
+
   match unary {
     :negate => Estimate { range: @range.neg(), error: @error }
     :abs => Estimate { range: @range.abs(), error: @error }
@@ -101,6 +108,15 @@ pub fn Estimate.binary(self, binary: Binary, other: Estimate) -> Estimate? fails
     if succeeds and @has(x, u) and other.has(y, v) and binary_value(binary, x, y) is some(z) {
       covers(result, z, unrounded_binary(binary, u, v))
     }
+  }
+
+  claim if binary is :add | :subtract | :multiply
+      or (binary is :divide
+        and other.range.is_just(other.range.low)
+        and other.range.low.value().top != 0) {
+    succeeds
+      and result is some(z)
+      and z.range.height() <= 2 * @range.height() * other.range.height()
   }
 
   match binary {
@@ -312,6 +328,11 @@ fn larger(a: Number?, b: Number?) -> Number? { (try a).max(try b) }
 pub fn Estimate.shortened(take self, max_digits: Size) -> Estimate? {
   claim every x: Ratio, u: Ratio? {
     if (old self).has(x, u) and result is some(short) { short.has(x, u) }
+  }
+
+  claim if (old self).range.height() <= big.power(10, max_digits) { result is not none }
+  claim if result is some(short) {
+    short.range.low == old @range.low and short.range.high == old @range.high
   }
 
   if max(@range.low.length(), @range.high.length()) > max_digits { return none }

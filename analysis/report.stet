@@ -2,6 +2,7 @@
 
 import big
 
+import ../formulas/digits { is_modest_arithmetic }
 import ../formulas/hazard { Hazard }
 import ../formulas/ideal { ideal_of, starts_from }
 import ../formulas/meaning { at, is_run, unrounded }
@@ -280,6 +281,10 @@ pub fn analyze(definition: Definition, effort: Size) -> Report fails TooManyDigi
 
   claim if succeeds {
     every target in result.targets { are_sizes_usable(target) }
+  }
+
+  claim every longest: Size {
+    if is_modest_arithmetic(definition.program, longest) { succeeds }
   }
 
   program = definition.program

@@ -1,5 +1,8 @@
 // Derives the bounds of every node in a program.
 
+part proofs/table
+
+import ../formulas/digits { has_length, is_modest_arithmetic, written_length }
 import ../formulas/meaning { at, is_met, is_run, unrounded }
 import ../formulas/program { Guard, NodeId, Outcome, Program, TooManyDigits }
 import ../numbers/number { Number }
@@ -30,9 +33,17 @@ pub fn Table.of(program: Program) -> Table fails TooManyDigits {
     if succeeds and is_run(program, run) { result.covers(program, run) }
   }
 
+  claim every longest: Size {
+    if is_modest_arithmetic(program, longest) { succeeds }
+  }
+
   var table = Table { rows: [] }
   for id in 0..program.nodes.size {
     invariant table.rows.size == id
+    invariant every longest: Size {
+      if is_modest_arithmetic(program, longest) { table.is_short(program, longest) }
+    }
+
     invariant every run: List<Outcome> {
       if is_run(program, run) { table.covers(program, run) }
     }
@@ -106,6 +117,14 @@ fn Table.derive(self, program: Program, id: NodeId) -> Bounds fails TooManyDigit
     if succeeds and @covers(program, run) { is_right(result, program, run, id) }
   }
 
+  claim every longest: Size {
+    if is_modest_arithmetic(program, longest) and @is_short(program, longest) {
+      succeeds and is_short_row(result, program, longest, id)
+    }
+  } by {
+    digits.longer_is_enough(written_length(program, longest, id), program.max_digits)
+  }
+
   if program.nodes[id].guard is some(guard) and not @may_meet(guard) { return Bounds {} }
 
   // A quotient is only unbounded once its divisor's grain has been dropped for its length.
@@ -123,6 +142,15 @@ fn Table.apply(self, program: Program, id: NodeId) -> Bounds fails Unbounded {
   } by {
     meaning.step_of_run(program, run, id)
     unfold unrounded(program, run, id)
+  }
+
+  claim every longest: Size {
+    if is_modest_arithmetic(program, longest) and @is_short(program, longest) {
+      succeeds and is_short_row(result, program, longest, id)
+    }
+  } by {
+    unfold written_length(program, longest, id)
+    range_stays_short(program, longest, id)
   }
 
   branch = Branch.of(program, program.nodes[id].guard)
@@ -177,6 +205,12 @@ fn Table.narrowed(
     if @covers(program, run) and branch.holds(run) and is_right(old bounds, program, run, id) {
       is_right(result, program, run, id)
     }
+  }
+
+  claim if branch.facts.is_empty() and (old bounds).number is some(x) {
+    result.number is some(y)
+      and y.range.low == x.range.low
+      and (y.range.high == x.range.high or y.range.high == x.range.low)
   }
 
   x = bounds.number else return bounds

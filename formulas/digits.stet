@@ -41,6 +41,29 @@ pub spec fn is_modest(program: Program, digits: Size) -> Bool {
   }
 }
 
+// Whether a modest program's inputs have short ends, and its formulas only add, subtract, multiply,
+// round, change signs and divide by constants other than zero. The ends of its ranges are then as
+// short as its results. Elsewhere an end may come from a step, which can be longer.
+pub spec fn is_modest_arithmetic(program: Program, digits: Size) -> Bool {
+  is_modest(program, digits)
+    and (every input in program.inputs {
+      is_short(input.field.low, digits) and is_short(input.field.high, digits)
+    })
+    and every node in program.nodes {
+      node.guard is none and is_arithmetic(program, node.operation)
+    }
+}
+
+pub spec fn is_arithmetic(program: Program, operation: Operation) -> Bool {
+  match operation {
+    :input(_) | :constant(_) | :unary(_, _) | :binary(:add | :subtract | :multiply, _, _) => true
+    :binary(:divide, _, b) => program.nodes.get(b) is some(divisor)
+      and divisor.operation is :constant(x)
+      and x.value().top != 0
+    else => false
+  }
+}
+
 // A factor of two is kept spare, so that a sum's length is within that of its operands together.
 pub spec fn has_length(height: Int, length: Int) -> Bool { 2 * height <= big.power(10, length) }
 

@@ -125,6 +125,8 @@ pub fn Program.implied_guards(self, innermost: Guard?) -> List<Guard> {
     if is_run(self, run) and is_met(innermost, run) { are_met(result, run) }
   }
 
+  claim if innermost is none { result.is_empty() }
+
   var implied = List<Guard>(), next = innermost
   while next is some(guard) {
     invariant every run: List<Outcome> {

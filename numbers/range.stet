@@ -24,6 +24,11 @@ pub spec fn Range.spans(self, x: Ratio) -> Bool {
   @low.value().at_most(x) and x.at_most(@high.value())
 }
 
+// How long the longer end is.
+pub spec fn Range.height(self) -> Int { max(@low.height(), @high.height()) }
+
+pub spec fn Range.is_just(self, x: Number) -> Bool { @low == x and @high == x }
+
 pub spec fn covers(range: Range?, x: Ratio) -> Bool { range is some(known) and known.has(x) }
 
 // A divisor might come so close to zero that no bound on the quotient is known.
@@ -246,6 +251,8 @@ pub fn Range.add(self, other: Range) -> Range {
     ratio.sum_grows(x, y, @high.value(), other.high.value())
   }
 
+  claim result.height() <= 2 * @height() * other.height() by { ends_multiply(self, other) }
+
   Range {
     low: @low.add(other.low),
     high: @high.add(other.high),
@@ -268,6 +275,8 @@ pub fn Range.mul(self, other: Range) -> Range {
     product_is_between(self, other, x, y, result.low.value(), result.high.value())
   }
 
+  claim result.height() <= @height() * other.height() by { ends_multiply(self, other) }
+
   (a, b) = (@low.mul(other.low), @low.mul(other.high))
   (c, d) = (@high.mul(other.low), @high.mul(other.high))
   Range {
@@ -282,6 +291,10 @@ pub fn Range.mul(self, other: Range) -> Range {
 pub fn Range.inverse(self) -> Range? fails Unbounded {
   claim every x: Ratio {
     if succeeds and @has(x) and x.top != 0 { covers(result, x.inverse()) }
+  }
+
+  claim if @is_just(@low) and @low.value().top != 0 {
+    succeeds and result is some(inverse) and inverse.height() <= @height()
   }
 
   join(@positive_inverse(), @neg().positive_inverse().map(part => part.neg()))
@@ -333,6 +346,8 @@ pub fn Range.round_to(self, step: Number, mode: Round) -> Range {
     ratio.rounding_gives_multiple(x, step.value(), mode)
     ratio.rounding_keeps_order(@low.value(), x, step.value(), mode)
   }
+
+  claim result.height() <= 2 * @height() * step.height() * step.height()
 
   if @is_multiple_of(step) { return self }
   Range { low: @low.round_to(step, mode), high: @high.round_to(step, mode), grain: Grain.of(step) }

@@ -44,3 +44,10 @@ proof fn scaled_is_between(range: Range, x: Ratio, factor: Ratio, low: Ratio, hi
 }
 
 spec fn is_between(x: Ratio, low: Ratio, high: Ratio) -> Bool { low.at_most(x) and x.at_most(high) }
+
+proof fn ends_multiply(a: Range, b: Range) {
+  spec most = a.height() * b.height()
+
+  claim a.low.height() * b.low.height() <= most and a.low.height() * b.high.height() <= most
+  claim a.high.height() * b.low.height() <= most and a.high.height() * b.high.height() <= most
+}
