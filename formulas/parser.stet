@@ -4,7 +4,8 @@ import scan
 
 import ../numbers/field { Field }
 import ../numbers/number { Number }
-import ./program { Binary, Guard, Input, Node, NodeId, Operation, Program, Relation }
+import ./meaning { is_met, is_run }
+import ./program { Outcome, Binary, Guard, Input, Node, NodeId, Operation, Program, Relation }
 
 // An input or an intermediate value, as its author wrote it. Only an input, a `let` or a target has
 // a name. A long formula is shortened in the middle.
@@ -35,6 +36,14 @@ type Parser {
   constants: Map<Number, NodeId> = Map(),
   parts: Map<(Operation, Guard?), NodeId> = Map(),  // only those of the current formula
   guard: Guard? = none,                             // that of the branch that's being read
+}
+  claim every value, id in @constants { has_node(@definition.program, id, :constant(value), none) }
+  claim every part, id in @parts { has_node(@definition.program, id, part.0, part.1) }
+
+spec fn has_node(program: Program, id: NodeId, operation: Operation, guard: Guard?) -> Bool {
+  id < program.nodes.size
+    and program.nodes[id].operation == operation
+    and program.nodes[id].guard == guard
 }
 
 // A part of a formula, and the offset where it starts.
@@ -355,6 +364,15 @@ fn Parser.labeled(edit self, take operation: Operation, start: Size) -> Term {
 
 // Finds a node for this operation that has a value wherever the current branch is taken.
 fn Parser.worked_out(self, operation: Operation) -> NodeId? {
+  spec nodes = @definition.program.nodes
+
+  // A part that's shared does the same operation, and is never one that a run has skipped.
+  claim if result is some(id) {
+    id < nodes.size and nodes[id].operation == operation and every run: List<Outcome> {
+      if is_run(@definition.program, run) and is_met(@guard, run) { is_met(nodes[id].guard, run) }
+    }
+  }
+
   for guard in @definition.program.implied_guards(@guard) {
     if @parts.get((operation, guard)) is some(node) { return node }
   }
@@ -363,6 +381,8 @@ fn Parser.worked_out(self, operation: Operation) -> NodeId? {
 }
 
 fn Parser.constant(edit self, value: Number, start: Size) -> Term {
+  claim has_node(@definition.program, result.node, :constant(value), none)
+
   if @constants.get(value) is some(node) { return Term { node, start } }
   node = @definition.program.add(Node {
     operation: :constant(value),
