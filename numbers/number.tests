@@ -47,3 +47,8 @@ test "rounding agrees with that of Ints" (a: Small, mode: Round) {
   cents = Int(a.top).mul_div(100, a.bottom, mode) else panic("it's small")
   expect a.number().round_to(Number.unit(2), mode) == number("{cents}/100")
 }
+
+test "a printed decimal reads back as the same number" (count: Int, places: u8) {
+  value = Number.from_int(count).mul(Number.unit(places))
+  expect Number.read("{value}") == value and Number.read(value.to_fixed(places, :down)) == value
+}

@@ -1,4 +1,7 @@
-import willfit { Model }
+import willfit { Hazard, Model, Number }
+
+import ../numbers/helpers { number }
+import ./plain { Sample }
 
 test "a report lists each value, and then each target" {
   report = willfit.analyze("""
@@ -50,4 +53,62 @@ test "an example's result is shortened if it has very many places" {
   report =
     willfit.analyze("input a: 1 to 1 scale 0\ntarget t: decimal(3, 2) = a{" * 1.01".repeat(50)}")
   expect "{report.targets[0]}".contains("needs rounding when a = 1, giving about 1.644631821844\n")
+}
+
+test "a printed row is true of every result" (seed: u32) {
+  sample = Sample.of(seed)
+  lines = "{willfit.analyze(sample.source())}".lines().map(line => "{line}")
+  for statement in sample.statements {
+    // The formula in an unnamed row is indented, and may begin with a name too.
+    row = lines.first_where(line => line.get(6) != ' ' and line.words().get(1) == statement.name)
+      else panic("each name has a row")
+    cells = row.words().list()
+    (low, high, step, error) = (cells[2], cells[3], cells[4], cells[5])
+    for inputs in sample.valid_inputs() {
+      worked = sample.results(inputs)[statement.name]
+      expect worked.actual is not none or row.contains("may divide by zero")
+      actual = worked.actual else continue
+      expect number(low).is_at_most(actual) and actual.is_at_most(number(high))
+      expect step == "-" or actual.is_multiple_of(number(step))
+      expect error == "unknown"
+        or (worked.unrounded is some(exact) and actual.sub(exact).abs().is_at_most(number(error)))
+    }
+  }
+}
+
+test "a printed target has its verdict and its sizes, and examples that fail as they say" (
+  seed: u32,
+) {
+  sample = Sample.wide(seed)
+  report = Model.parse(sample.source()).analyze(effort: each(0, 1000))
+  for at, target in report.targets {
+    text = "{target}"
+    verdict = target.verdict().name.replace("_", " ")
+    exact = if target.verdict() is :safe and target.is_exact() { " and exact" } else { "" }
+    expect text.lines()[0].ends_with("): {verdict}{exact}")
+    expect text.contains("  {target.recommended else target.recommended_if_rounded} holds")
+    expect text.contains("once it's rounded")
+      == (target.recommended != target.recommended_if_rounded)
+
+    for hazard in Hazard.all {
+      line = text.lines().first_where(line => line.starts_with(phrase_for(hazard)))
+      expect (line is not none) == (target.finding(hazard) is :shown(_))
+      var inputs: Map<Text, Number> =
+        Map.of_pairs([("a", sample.a.at(sample.a.low)), ("b", sample.b.at(sample.b.low))])
+      causes = (line else continue).cut_text(", giving").0.cut_text(" when ").1 else ""
+      for cause in causes.split(',') {
+        if cause.words().list() is [name, "=", value] { inputs[name] = number(value) }
+      }
+
+      expect sample.suffers(sample.targets()[at], hazard, inputs)
+    }
+  }
+}
+
+fn phrase_for(hazard: Hazard) -> Str {
+  match hazard {
+    :overflow => "  overflows"
+    :rounding => "  needs rounding"
+    :division_by_zero => "  divides by zero"
+  }
 }
