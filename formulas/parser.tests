@@ -1,6 +1,6 @@
 fn value_of(formula: Str) -> Text {
   definition = parse("let x = {formula}", 100) catch e { return "{e}" }
-  outcomes = definition.program.run([]) catch e { return "{e}" }
+  outcomes = definition.program.run_on_some(Map()) catch e { return "{e}" }
   value = outcomes[definition.labels[definition.labels.size - 1].node].as_number()
   if value is some(number) { "{number}" } else { "division by zero" }
 }
@@ -15,6 +15,11 @@ test "operators bind as they do in arithmetic" {
   expect value_of("8 - 2 - 1") == "5" and value_of("8 / 2 / 3") == "4/3"
   expect value_of("-(1 + 2) + 4") == "1" and value_of("2 - -1 -1") == "2"
   expect value_of("1 / (2 - 2)") == "division by zero"
+}
+
+test "a word may follow a number with no space, and may start the next statement" {
+  expect value_of("if 1>0then 1else 0") == "1"
+  expect value_of("if 1>0then 1else 0input a:decimal(2,2)") == "-0.99"  // a, at its lowest
 }
 
 test "the functions are round, abs, min and max" {
