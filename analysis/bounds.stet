@@ -37,8 +37,6 @@ pub fn Bounds.may_be_zero(self) -> Bool { @number is some(x) and x.range.may_be_
 pub fn Bounds.may_be_rounded(self) -> Bool {
   claim every x: Ratio, u: Ratio? {
     if not result and estimate.covers(@number, x, u) { u is some(exact) and exact.equal_to(x) }
-  } by {
-    if u is some(exact) { ratio.difference_has_sign(x, exact) }
   }
 
   @number is some(x) and not (x.error is some(error) and error.is_zero())

@@ -47,16 +47,7 @@ pub fn tipped_nodes(table: Table, program: Program) -> List<Tipping> {
   }
 
   var tipped = List<Tipping>()
-  for id in 0..program.nodes.size {
-    invariant tipped.size == id
-    invariant every inputs: Map<Text, Number>, run: List<Outcome> {
-      if table.covers(program, run) and starts_from(program, inputs, run) {
-        all_allow(tipped, program, inputs, run)
-      }
-    }
-
-    tipped.push(tipping_of(table, program, id, tipped))
-  }
+  for id in 0..program.nodes.size { tipped.push(tipping_of(table, program, id, tipped)) }
 
   tipped
 }
@@ -72,7 +63,6 @@ fn tipping_of(table: Table, program: Program, id: NodeId, earlier: [Tipping]) ->
   } by {
     meaning.step_of_run(program, run, id)
     unfold unrounded(program, run, id)
-    unfold ideal_of(program, inputs, id)
   }
 
   node = program.nodes[id]

@@ -117,7 +117,6 @@ pub proof fn step_is_short(
         and is_short(x, program.max_digits)
     }
   } by {
-    unfold written_length(program, digits, id)
     length = written_length(program, digits, id)
     longer_is_enough(length, program.max_digits)
     match program.nodes[id].operation {
@@ -159,6 +158,4 @@ pub proof fn rounding_adds_two_steps(a: Int, m: Int, step: Number, digits: Int) 
 pub proof fn longer_is_enough(length: Int, longer: Int) {
   require 0 <= length <= longer
   claim big.power(10, length) <= big.power(10, longer)
-
-  big.exponents_add(10, length, longer - length)
 }

@@ -51,8 +51,6 @@ pub fn Field.decimal(digits: Size, scale: Size) -> Field {
 
   nines = Number.unit(digits).inverse().sub(Number.from_int(1))
   high = nines.mul(Number.unit(scale))
-  prove nines.value().equal_to(whole(big.power(10, digits) - 1))
-  prove high.value().equal_to(all_nines(digits, scale))
   Field { low: high.neg(), high, scale }
 }
 

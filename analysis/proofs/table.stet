@@ -47,6 +47,4 @@ proof fn range_stays_short(program: Program, longest: Size, id: NodeId) {
       )
     }
   }
-
-  unfold written_length(program, longest, id)
 }

@@ -11,7 +11,6 @@ proof fn places_are_enough(x: Ratio, twos: Int, fives: Int, places: Int) {
   big.exponents_add(2, twos, places - twos)
   big.exponents_add(5, fives, places - fives)
   rest = big.power(2, places - twos) * big.power(5, places - fives)
-  prove big.power(10, places) == rest * x.bottom
   ratio.multiple_by(x, x.top * rest, unit_of(places))
 }
 
@@ -49,6 +48,7 @@ proof fn halves_multiply(a: Number, b: Number) {
   claim a.bottom.value() * b.bottom.value() <= most
   claim a.height() <= most and b.height() <= most
 
+  // Each half of one, times each half of the other.
   product_is_bounded(a.top.value(), b.top.value(), a.height(), b.height())
   product_is_bounded(a.top.value(), b.bottom.value(), a.height(), b.height())
   product_is_bounded(a.bottom.value(), b.top.value(), a.height(), b.height())
@@ -64,7 +64,6 @@ proof fn count_is_short(x: Number, step: Number, mode: Round) {
   require step.top.value() > 0
   claim max(x.value().count_of(step.value(), mode).abs(), 1) <= 2 * x.height() * step.height()
 
-  halves_multiply(x, step)
   dividend = x.top.value() * step.bottom.value()
   quotient_is_no_larger(
     x.value().count_of(step.value(), mode),
@@ -86,6 +85,8 @@ proof fn bits_for_digits(n: Int, digits: Int) {
   if n > 0 {
     bits = big.bit_size(n) - 1
     big.bit_size_lower_bound(n)
+
+    // The laws below are about `Int.power`, and the claim is about `big.power`.
     powers_agree(2, bits)
     powers_agree(10, digits)
     power_grows_with_base(Int(2).power(bits), Int(10).power(digits), 59)
