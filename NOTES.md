@@ -37,6 +37,7 @@
   might bring it back.
 - A range and a recommended size cover the runs that give a number, and leave out divisions by zero.
 - A recommended size is a signed decimal, and never has fewer places than the target's own field.
+  It can have more digits than `max_digits`, which then has to be raised to declare it.
 - A part that's written twice in one formula is listed once, if it's already been worked out there.
 - A printed report rounds ranges outward and errors upward, to 12 places, and shows `-` for a step
   that has more. An error of more than about 30 digits is rounded up in the Report itself.

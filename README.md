@@ -91,22 +91,48 @@ second.
 
 ## What's proved, and what's tested
 
-These are proved for every parsed model, effort and valid input, whenever the calls return
-(proved.stet, and `analyze` in analysis/report.stet):
+**Proved,** for every parsed model, effort and valid input (proved.stet, willfit.stet, and `analyze`
+in analysis/report.stet):
 
-- Each result of a run lies in its reported range, and is a multiple of its step.
-- It's within its reported rounding error of the unrounded result along the same branches.
-- What's ruled out never happens, so a safe target's field holds every result.
-- A target that's called exact never needs rounding when it's stored.
-- A recommended size has enough digits and places for every result, or for every rounded result.
-- A run follows the rules of exact fractions in formulas/meaning.stet.
+- A run follows the rules of exact fractions in formulas/meaning.stet, and lists just the hazards
+  that occur.
+- Each result lies in its reported range, is a multiple of its step, and has no more digits than
+  the range's `whole_digits()` and `places()`.
+- It's within its reported rounding error of the unrounded result along the same branches. Unless
+  `may_change_branch` is set, that's also the result with every `round` taken out of the model.
+- What's ruled out never happens, so a safe target's field holds every result. If `is_safe()` is
+  true, that goes for every target, and no value divides by zero.
+- A target that's called exact never needs rounding when it's stored. It gives the same number as
+  it would with every `round` taken out, and divides by zero for just the same inputs.
+- A recommended size's `field()` holds every result, or every rounded result. That field holds just
+  the numbers with its places and digits, as `decimal(…)` does in SQL.
+- `run` fails with `InvalidInput` if and only if a name is unknown, or an input is missing or
+  outside its field.
+- `run` doesn't fail with `TooManyDigits` if each formula, with its names written out in full, is no
+  longer than `max_digits`. Count each number as one digit more than the longest, and each `round`
+  as two more numbers. So the default allows any formula of 500 numbers of up to 19 digits.
+- Nor does `analyze`, by the same count, if the model has no `if`, `min` or `max` and divides only
+  by numbers other than zero that are written out.
 
-These are checked on every call: an example is run, on inputs that have passed as valid, before
-it's reported. Greatest common divisors and a recommended size's places are checked too, and a wrong
-one would panic.
+**Where the proofs stop.** They start from the parsed model. Of the parser, it's only proved that a
+number or a part that's written twice is shared safely. They say nothing of a call that panics or
+never ends. They rely on the claims of Stet's `big` library.
 
-These are only tested: reading a model's text, including what `decimal(…)` means; printing;
-`may_change_branch`, which `is_exact()` also relies on; `whole_digits()` and `places()`; that a
-recommended size isn't needlessly large; and how tight the ranges are and how often a question is
-settled. The tests compare random models with a plain evaluator, on every valid input, and expect
-none of those small models to be left open.
+**Checked on every call.** An example is run, on inputs that have passed as valid, before it's
+reported, so `replay` accepts it and gives the same failure. A greatest common divisor is checked to
+divide both numbers, and one that didn't would panic.
+
+**Only tested:**
+
+- Reading a model's text and `Number.read`, including that the text `decimal(8, 2)` gives that
+  size's `field()`. Random models are written with few brackets and any spacing, and are compared
+  with a plain evaluator on every valid input. They have several targets, which read each other.
+- Printing. The rows and examples of random reports are read back and compared in the same way.
+- That no call panics or runs forever, and that ordinary models beyond those above aren't refused
+  for their digits. NOTES.md names a kind that can be.
+- That the answers aren't needlessly cautious: how tight the ranges and recommended sizes are, and
+  that a target is called safe, exact or shown to fail when it should be. None of the small random
+  models may be left open.
+- That an example fails whatever the inputs that it doesn't list are.
+- That Numbers are in lowest terms, which `==` on them relies on.
+- That there's no floating point, by a script that searches the source.

@@ -19,7 +19,7 @@ pub FieldSize is Shown {
 // Whether x has no more places than the field, and no more digits before the point.
 pub spec fn FieldSize.has(self, x: Ratio) -> Bool { fits_decimal(x, @digits, @scale) }
 
-// Whether a model can declare this size: it has a digit, and no fewer digits than places.
+// Whether it has a digit, and no fewer digits than places, as a model's `decimal` must.
 pub spec fn FieldSize.is_well_formed(self) -> Bool { @digits >= 1 and @digits >= @scale }
 
 // Returns the field that a model gets by declaring this size.
