@@ -69,3 +69,8 @@ test "a model that's cut off or has a piece missing is read or refused" (seed: u
 
   _ = "{model.analyze(effort: 1000)}"
 }
+
+test "a comment doesn't hide the lines after it, if they end with a bare CR" {
+  report = willfit.analyze("input a: 0 to 999 scale 0 # amount\rtarget t: decimal(1, 0) = a\r")
+  expect report.target("t")?.verdict() == :shown_to_fail and not report.is_safe()
+}
