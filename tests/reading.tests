@@ -1,8 +1,10 @@
 // Every proof starts from the parsed model, so these try the parser on random ones.
 
+import random
+
 import willfit { Model }
 
-import ./plain { Sample }
+import ./plain { Sample, pick }
 import ./writer { source_of }
 
 test "a model means the same with few brackets, and with any spacing" (seed: u32) {
@@ -73,4 +75,24 @@ test "a model that's cut off or has a piece missing is read or refused" (seed: u
 test "a comment doesn't hide the lines after it, if they end with a bare CR" {
   report = willfit.analyze("input a: 0 to 999 scale 0 # amount\rtarget t: decimal(1, 0) = a\r")
   expect report.target("t")?.verdict() == :shown_to_fail and not report.is_safe()
+}
+
+// What Unicode counts as the end of a line. NEL is what a mainframe's line ends are converted to.
+const line_ends: List<Text> = ["\n", "\r\n", "\r", "\u{85}", "\u{2028}", "\u{2029}"]
+
+test "a report is the same however its model's lines end, and whatever comments they have" (
+  seed: u32,
+  remark: Text,
+) {
+  var comment = "#{remark}"
+  for end in line_ends { comment = comment.replace(end, " ") }
+
+  source = Sample.of(seed).source()
+  var rng = random.new(seed), text = ""
+  for line in source.lines() {
+    text.add("{line}{pick(edit rng, ["", comment])}{pick(edit rng, line_ends)}")
+  }
+
+  (plain, varied) = (Model.parse(source), Model.parse(text))
+  expect "{varied.analyze(effort: 0)}" == "{plain.analyze(effort: 0)}"
 }
