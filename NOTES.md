@@ -48,3 +48,5 @@
 - Brackets, calls, signs and `else if` may nest about 500 deep.
 - Names are ASCII letters, digits and `_`, and are case-sensitive. A number needs a digit on both
   sides of its point, and has no exponent or separators.
+- A comment runs from `#` to the end of its line. A line ends with LF, CR LF or CR, or with Unicode's
+  NEL, line separator or paragraph separator.

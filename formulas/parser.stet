@@ -51,7 +51,7 @@ type Term { node: NodeId, start: Size }
 
 pub fn parse(text: Str, max_digits: Size) -> Definition fails ParseError {
   // Comments go first, so that they don't turn up in labels.
-  code = text.lines().map(line => line.cut('#').0).join("\n")
+  code = with_plain_line_ends(text).lines().map(line => line.cut('#').0).join("\n")
   var parser = Parser {
     source: scan.new(code),
     lines: scan.LineIndex.new(code),
@@ -63,6 +63,15 @@ pub fn parse(text: Str, max_digits: Size) -> Definition fails ParseError {
   }
 
   take parser.definition
+}
+
+// A comment that ran past any of these would hide targets that an editor shows on other lines.
+const other_line_ends: List<Text> = ["\r\n", "\r", "\u{85}", "\u{2028}", "\u{2029}"]
+
+fn with_plain_line_ends(text: Str) -> Text {
+  var plain: Text = text
+  for end in other_line_ends { plain = plain.replace(end, "\n") }
+  plain
 }
 
 fn Parser.statement(edit self) {
