@@ -141,6 +141,20 @@ test "what's learned about a target tightens the values that read it" {
   expect report.value("u")?.range?.low == Number.from_int(1)
 }
 
+test "an overflow isn't left open if a later search shows that the range fits" {
+  report = willfit.analyze("""
+    input a: 0 to 100000 scale 1
+    input b: 0 to 100000 scale 1
+    input c: 0 to 100000 scale 1
+    input n: 20 to 30 scale 0
+    let two = if n > n then a else 2
+    target t: 0 to 100 scale 0 = if b > c then two else two
+    """)
+
+  expect report.value("t")?.range?.high == Number.from_int(2)
+  expect report.targets[0].verdict() == :safe
+}
+
 fn sizes_of(line: Str) -> Text {
   target = target_of(line)
   exact = if target.recommended is some(size) { "{size}" } else { "none" }
