@@ -220,6 +220,19 @@ pub spec fn are_sizes_usable(reported: Target) -> Bool {
     }
 }
 
+// Whether each hazard that's left open is one that the target's own Value leaves room for.
+pub spec fn are_doubts_grounded(reported: Target) -> Bool {
+  (value, field) = (reported.value, reported.field)
+  may_overflow = value.range is some(range)
+    and not (field.has_in_range(range.low.value()) and field.has_in_range(range.high.value()))
+  may_need_rounding = value.range is some(range)
+    and not (range.step is some(step) and field.has_on_scale(step.value()))
+
+  (reported.overflow is not :possible or may_overflow)
+    and (reported.rounding is not :possible or may_need_rounding)
+    and (reported.division_by_zero is not :possible or value.may_divide_by_zero)
+}
+
 // Whether a Target is about this target, and each of its examples does what it says.
 pub spec fn is_borne_out(reported: Target, target: parser.Target, program: Program) -> Bool {
   reported.name == target.name
@@ -280,7 +293,7 @@ pub fn analyze(definition: Definition, effort: Size) -> Report fails TooManyDigi
   }
 
   claim if succeeds {
-    every target in result.targets { are_sizes_usable(target) }
+    every target in result.targets { are_sizes_usable(target) and are_doubts_grounded(target) }
   }
 
   claim every longest: Size {
@@ -323,6 +336,7 @@ fn target_of(
   }
 
   claim are_sizes_usable(result)
+  claim are_doubts_grounded(result)
 
   Target {
     name: target.name,
