@@ -342,12 +342,17 @@ fn target_of(
     name: target.name,
     field: target.field,
     value: value_of(target.label, bounds, tipping),
-    overflow: findings.overflow,
-    rounding: findings.rounding,
-    division_by_zero: findings.division_by_zero,
+    overflow: updated(findings.overflow, bounds, :overflow, target.field),
+    rounding: updated(findings.rounding, bounds, :rounding, target.field),
+    division_by_zero: updated(findings.division_by_zero, bounds, :division_by_zero, target.field),
     recommended: sizing.exact_size(bounds, target.field.scale),
     recommended_if_rounded: sizing.rounded_size(bounds, target.field.scale),
   }
+}
+
+// Bounds go on tightening after a search ends, which may settle what it left open.
+fn updated(finding: Finding, bounds: Bounds, hazard: Hazard, field: Field) -> Finding {
+  if finding is :possible and bounds.rules_out(hazard, field) { :ruled_out } else { finding }
 }
 
 fn value_of(label: Label, bounds: Bounds, tipping: Tipping) -> Value {
