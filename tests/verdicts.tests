@@ -91,6 +91,19 @@ test "a report isn't safe if a value that no target needs may divide by zero" {
   expect willfit.analyze("{inputs}\ntarget t: decimal(3, 0) = quantity").is_safe()
 }
 
+test "a let that never divides by zero doesn't make a report unsafe" {
+  report = willfit.analyze("""
+    input price: 1 to 999.99 scale 2
+    input taxed: 0 to 1 scale 0
+    let net = price - round(price * 0.2, 2, half_up)
+    let markup = price / net
+    target shown: decimal(9, 2) = {each("if taxed == 1 then round(markup, 2, up) else 0", "net")}
+    """)
+
+  expect report.targets[0].verdict() is :safe
+  expect report.value("markup")?.may_divide_by_zero == false and report.is_safe()
+}
+
 test "one target that's possibly unsafe or shown to fail is enough to make a report unsafe" {
   (fits, overflows) = ("decimal(3, 0) = quantity", "decimal(2, 0) = quantity")
   (first, second) = each((fits, overflows), (overflows, fits))
