@@ -2,7 +2,7 @@
 
 import willfit { FieldSize, Hazard, Model, Number, Stored, Value }
 
-import ./plain { Sample }
+import ./plain { Formula, Sample, Statement }
 
 fn lies_in(value: Value, result: Number) -> Bool {
   range = value.range else return false
@@ -80,6 +80,26 @@ test "what's ruled out never happens, and an example makes it happen" (seed: u32
       }
     }
   }
+}
+
+test "a small model is called safe if and only if nothing goes wrong in it" (seed: u32) {
+  // Few random targets are safe, so it's also tried with lets alone, and with lets that divide by
+  // something that's never zero, in a way that ranges alone don't show.
+  whole = Sample.of(seed)
+  lets = whole.statements.map(own => Statement { ..own, field: none })
+  quotients = lets.map(own => Statement { ..own, formula: over_square_plus_one(own.formula) })
+  sample = Sample { ..whole, statements: each(whole.statements, lets, quotients) }
+
+  goes_wrong = sample.valid_inputs().any(inputs => {
+    sample.results(inputs).any((_, worked) => worked.actual is none)
+      or sample.targets().any(target => Hazard.all.any(h => sample.suffers(target, h, inputs)))
+  })
+
+  expect willfit.analyze(sample.source()).is_safe() == not goes_wrong
+}
+
+fn over_square_plus_one(x: Formula) -> Formula {
+  :pair("/", :literal("1"), :pair("+", :pair("*", x, x), :literal("1")))
 }
 
 test "an exact target stores the unrounded result" (seed: u32) {
