@@ -30,7 +30,8 @@
   value inside a branch is described for the inputs that take that branch.
 - A division by zero spoils only what uses its result, as in a spreadsheet. So a `let` that may
   divide by zero doesn't fail a target that uses it only when it didn't. The `let` is flagged, and
-  `Report.is_safe()` is false.
+  `Report.is_safe()` is false. Flagged values are searched in order, like targets, until one stays
+  flagged. So a later flag may be a false alarm, which goes once the first is mended.
 - A formula that names an earlier target reads that target's formula's result, even if it didn't fit.
   So each target is judged by itself.
 - A result just past a field's end, such as 99.994 in `decimal(4, 2)`, is an overflow, though rounding

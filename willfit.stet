@@ -44,8 +44,9 @@ pub fn Model.parse(text: Str, max_digits: Size = default_max_digits) -> Model fa
 // Derives what's known about each value and each target, for all valid inputs.
 //
 // Where ranges alone can't rule out a failure, a search tries to settle it. `effort` is about how
-// many operations that may take, for each target and each way of failing. With more, fewer targets
-// are left as possibly unsafe. The same model and effort always give the same report.
+// many operations that may take, for each target and each way of failing, and for each `let` that
+// may divide by zero. With more, fewer targets are left as possibly unsafe. The same model and
+// effort always give the same report.
 pub fn Model.analyze(self, effort: Size = default_effort) -> Report fails TooManyDigits {
   claim every longest: Size {
     if digits.is_modest_arithmetic(@definition.program, longest) { succeeds }

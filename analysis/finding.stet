@@ -2,8 +2,9 @@
 
 import ../formulas/hazard { Hazard, occurs, suffers }
 import ../formulas/meaning { at }
-import ../formulas/parser { Target }
+import ../formulas/parser { Label, Target }
 import ../formulas/program { Outcome, Program }
+import ../numbers/field { Field }
 import ../numbers/number { Number }
 import ./search { Search }
 import ./splitting { tighten }
@@ -70,6 +71,28 @@ pub fn investigate_all(
   }
 
   all
+}
+
+// Tries to rule out the divisions by zero that the targets' searches left in named values. It stops
+// at the first that stays, which makes the report unsafe whatever the rest do. Going on would
+// repeat that search for each value that reads it.
+pub fn investigate_divisions(program: Program, edit table: Table, labels: [Label], effort: Size) {
+  claim every run: List<Outcome> {
+    if (old table).covers(program, run) { table.covers(program, run) }
+  }
+
+  named = Map.of(labels.filter(label => label.name is not none), label => (label.node, label))
+  for id in 0..program.nodes.size {
+    if not table.rows[id].may_divide_by_zero { continue }
+    table.update(program, id)
+    label = named.get(id) else continue
+
+    // No field makes a difference to a division by zero.
+    stand_in = Target { name: "", field: Field.decimal(1, 0), label }
+    if investigate(program, edit table, stand_in, :division_by_zero, effort) is not :ruled_out {
+      return
+    }
+  }
 }
 
 fn investigate(

@@ -13,7 +13,7 @@ import ../numbers/number { Number, unit_of }
 import ../numbers/ratio { Ratio }
 import ./bounds { Bounds }
 import ./estimate { is_within }
-import ./finding { Finding, Findings, investigate_all }
+import ./finding { Finding, Findings, investigate_all, investigate_divisions }
 import ./sizing { FieldSize }
 import ./table { Table }
 import ./tipping { Tipping, tipped_nodes }
@@ -303,6 +303,7 @@ pub fn analyze(definition: Definition, effort: Size) -> Report fails TooManyDigi
   program = definition.program
   var table = Table.of(program)
   findings = investigate_all(program, edit table, definition.targets, effort)
+  investigate_divisions(program, edit table, definition.labels, effort)
 
   // What was learned about one value carries over to those that read it.
   for id in 0..program.nodes.size {
