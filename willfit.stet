@@ -80,9 +80,21 @@ pub spec fn Model.is_modest(self, longest: Size) -> Bool {
   digits.is_modest(@definition.program, longest)
 }
 
+// Whether a result is the number that was worked out, and is only missing if there wasn't one.
+spec fn is_number_of(given: Number?, outcome: program.Outcome) -> Bool {
+  if outcome is :number(x) { given == x } else { given is none }
+}
+
 // Works out every formula exactly, given a value for each input.
 pub fn Model.run(self, inputs: Map<Text, Number>) -> Results fails InvalidInput | TooManyDigits {
   claim (fails InvalidInput) == not @are_valid(inputs)
+  claim if succeeds and @definition.program.run_on(inputs) returns run {
+    (every i, label in @definition.labels { is_number_of(result.values[i], run[label.node]) })
+      and every i, target in @definition.targets {
+        is_number_of(result.targets[i].value, run[target.label.node])
+      }
+  }
+
   claim every longest: Size {
     if @are_valid(inputs)
         and @is_modest(longest)
