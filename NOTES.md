@@ -11,6 +11,21 @@
   declare that some combinations of inputs never occur. Every combination is valid.
 - **What is the rounding error measured against, when a rounded value decides a condition?** Against
   the same formula with no rounding, along the branches that the real calculation takes.
+- **Should one value with no usable bound stop the whole report?** It does, with `TooManyDigits`,
+  even if every run is short. Two ordinary kinds of model meet this: 15 steps of
+  `round(3.5 * x * (1 - x), 4, down)`, and a division by a present value that's summed over 70
+  periods with no rounding and may be zero. README.md gives ways round both. The alternative is to
+  report such a value as unbounded and go on. Then callers could no longer count on a Range having
+  ends, or on a target having a recommended size.
+- **Does a later formula read a target's result, or what its field would keep?** Its result. So
+  `round(1 / rate, 0, up)` can be safe though the target `rate`, itself shown to fail, would be
+  stored as 0.00. The alternative needs a rounding mode, and a rule for overflow, for each store.
+- **Is a model with no targets safe?** We say yes, unless a value may divide by zero. So an empty
+  file passes a check of `is_safe()`. The alternative is to refuse it.
+- **How large can a model be?** We assume up to a few thousand failing targets. Each example is run
+  through the whole model, so that `replay` can't refuse it, and that takes quadratic time. Running
+  only its target's formulas would be faster, and would give up that promise. We also assume that a
+  table written with `else if` has fewer than 500 rows, and refuse a longer one.
 
 ## Rules that must always hold
 1. For valid inputs, every actual result lies within its derived range, and is a multiple of its step.
@@ -40,12 +55,12 @@
 - A recommended size is a signed decimal, and never has fewer places than the target's own field.
   It can have more digits than `max_digits`, which then has to be raised to declare it.
 - A part that's written twice in one formula is listed once, if it's already been worked out there.
+  An `if` is listed each time.
 - A printed report rounds ranges outward and errors upward, to 12 places, and shows `-` for a step
   that has more. An error of more than about 30 digits is rounded up in the Report itself.
 - A model that needs a number of more than about `max_digits` digits fails with `TooManyDigits`. A
   step or an error that long is reported as unknown instead, unless that step is all that bounds a
-  quotient. It's the derived ranges that count, before any cutting. So a long chain that feeds a
-  value back into itself twice, such as `x * (1 - x)`, can be refused though its results stay small.
+  quotient. It's the derived ranges that count, before any cutting.
 - Brackets, calls, signs and `else if` may nest about 500 deep.
 - Names are ASCII letters, digits and `_`, and are case-sensitive. A number needs a digit on both
   sides of its point, and has no exponent or separators.

@@ -68,7 +68,8 @@ target charged: 0 to 99999.99 scale 2 = round(fee, 2, half_even)
   can run over several lines.
 - Arithmetic is exact. Only `round(x, places, mode)` rounds, and its mode is `half_up`, `half_down`,
   `half_even`, `up` (away from zero), `down` (toward zero), `ceiling` or `floor`. If your system
-  cuts off an intermediate value, write that as a `round`, or as a target of its own.
+  cuts off an intermediate value, write that as a `round`. To check that one needs no cutting, make
+  it a target of its own. Later formulas read its result as it is, even if it didn't fit.
 
 ## What the labels mean
 
@@ -86,22 +87,30 @@ divides by zero.
   when it's stored. That includes rounding that could change which branch is taken
   (`may_change_branch`), or turn a divisor into zero (`may_zero_a_divisor`).
 
-An open question takes about 0.2 s at the default effort. A sum of 50,000 fields takes about half a
-second.
+An open question takes about 0.2 s at the default effort, or a few seconds with very long numbers or
+conditions. A sum of 50,000 fields takes about half a second. Time grows with the square of the
+number of failing targets: 1,000 take a second, and 4,000 take 25 s. So it does with the comparisons
+in one condition, of which 1,000 take 1.5 s.
+
+Ranges can grow far beyond the real results, and then `analyze` fails with `TooManyDigits`. If the
+line that it names divides by a long sum of quotients, `round` that sum first. If it's in a chain
+that feeds a value back into itself, limit each step with `min` and `max`.
 
 ## What's proved, and what's tested
 
 **Proved,** for every parsed model, effort and valid input (proved.stet, willfit.stet, and `analyze`
 in analysis/report.stet):
 
-- A run follows the rules of exact fractions in formulas/meaning.stet, and lists just the hazards
-  that occur.
+- A run follows the rules of exact fractions in formulas/meaning.stet, gives every number that it
+  works out, and lists just the hazards that occur.
 - Each result lies in its reported range, is a multiple of its step, and has no more digits than
   the range's `whole_digits()` and `places()`.
 - It's within its reported rounding error of the unrounded result along the same branches. Unless
   `may_change_branch` is set, that's also the result with every `round` taken out of the model.
 - What's ruled out never happens, so a safe target's field holds every result. If `is_safe()` is
   true, that goes for every target, and no value divides by zero.
+- A hazard isn't left as `:possible` if the target's reported range, step or `may_divide_by_zero`
+  rules it out.
 - A target that's called exact never needs rounding when it's stored. It gives the same number as
   it would with every `round` taken out, and divides by zero for just the same inputs.
 - A recommended size's `field()` holds every result, or every rounded result. That field holds just
@@ -110,9 +119,10 @@ in analysis/report.stet):
   outside its field.
 - `run` doesn't fail with `TooManyDigits` if each formula, with its names written out in full, is no
   longer than `max_digits`. Count each number as one digit more than the longest, and each `round`
-  as two more numbers. So the default allows any formula of 500 numbers of up to 19 digits.
-- Nor does `analyze`, by the same count, if the model has no `if`, `min` or `max` and divides only
-  by numbers other than zero that are written out.
+  as two more numbers. The longest may be an input's value, or the places that a `round` keeps. So
+  the default allows any formula of 500 numbers of up to 19 digits.
+- Nor does `analyze`, by the same count with the ends of the inputs' ranges, if the model has no
+  `if`, `min` or `max` and divides only by numbers other than zero that are written out.
 
 **Where the proofs stop.** They start from the parsed model. Of the parser, it's only proved that a
 number or a part that's written twice is shared safely. They say nothing of a call that panics or
@@ -129,10 +139,10 @@ divide both numbers, and one that didn't would panic.
   with a plain evaluator on every valid input. They have several targets, which read each other.
 - Printing. The rows and examples of random reports are read back and compared in the same way.
 - That no call panics or runs forever, and that ordinary models beyond those above aren't refused
-  for their digits. NOTES.md names a kind that can be.
+  for their digits. NOTES.md names two kinds that can be.
 - That the answers aren't needlessly cautious: how tight the ranges and recommended sizes are, and
   that a target is called safe, exact or shown to fail when it should be. None of the small random
-  models may be left open.
+  models may be left open, and `is_safe()` has to be true of each in which nothing goes wrong.
 - That an example fails whatever the inputs that it doesn't list are.
 - That Numbers are in lowest terms, which `==` on them relies on.
 - That there's no floating point, by a script that searches the source.
