@@ -65,7 +65,9 @@ test "a model that's cut off or has a piece missing is read or refused" (seed: u
   damaged =
     source.first_bytes(start) + source.last_bytes(each(0, max(source.size - start - b % 9, 0)))
   model = Model.parse(damaged) catch e {
-    expect 1 <= e.line <= damaged.count("\n") + 1
+    // A cut may part a CR from its LF, and then it ends a line by itself.
+    bare_returns = damaged.count("\r") - damaged.count("\r\n")
+    expect 1 <= e.line <= damaged.count("\n") + bare_returns + 1
     return
   }
 
