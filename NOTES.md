@@ -1,31 +1,14 @@
 # Notes
 
 ## Open questions about the spec
-- **What does "exact" mean for a formula that rounds on purpose?** `round(x, 2, half_up)` goes into a
-  field of two places as it is, but something was rounded. We take the stricter reading: such a
-  target can be *safe*, but it's *exact* only if no rounding, at the store or before it, changes it.
-  Turning a number into a division by zero, as in `1 / round(0.5, 0, down)`, counts as a change.
-- **Is a store that has to round a failure?** We say yes. Rounding points are explicit, so a result
-  with more places than its field is a failure, like an overflow.
-- **What are "conditions"?** We read them as `if … then … else …` inside formulas. There's no way to
-  declare that some combinations of inputs never occur. Every combination is valid.
-- **What is the rounding error measured against, when a rounded value decides a condition?** Against
-  the same formula with no rounding, along the branches that the real calculation takes.
 - **Should one value with no usable bound stop the whole report?** It does, with `TooManyDigits`,
   even if every run is short. Two ordinary kinds of model meet this: 15 steps of
   `round(3.5 * x * (1 - x), 4, down)`, and a division by a present value that's summed over 70
   periods with no rounding and may be zero. README.md gives ways round both. The alternative is to
   report such a value as unbounded and go on. Then callers could no longer count on a Range having
   ends, or on a target having a recommended size.
-- **Does a later formula read a target's result, or what its field would keep?** Its result. So
-  `round(1 / rate, 0, up)` can be safe though the target `rate`, itself shown to fail, would be
-  stored as 0.00. The alternative needs a rounding mode, and a rule for overflow, for each store.
 - **Is a model with no targets safe?** We say yes, unless a value may divide by zero. So an empty
   file passes a check of `is_safe()`. The alternative is to refuse it.
-- **How large can a model be?** We assume up to a few thousand failing targets. Each example is run
-  through the whole model, so that `replay` can't refuse it, and that takes quadratic time. Running
-  only its target's formulas would be faster, and would give up that promise. We also assume that a
-  table written with `else if` has fewer than 500 rows, and refuse a longer one.
 
 ## Rules that must always hold
 1. For valid inputs, every actual result lies within its derived range, and is a multiple of its step.
@@ -39,6 +22,15 @@
    number in the run, or in a derived range, is longer than `max_digits`.
 
 ## Other rules
+- A target whose formula rounds on purpose can be *safe*, but it's *exact* only if no rounding, at
+  the store or before it, changes it. Turning a number into a division by zero, as in
+  `1 / round(0.5, 0, down)`, counts as a change.
+- Rounding points are explicit, so a result with more places than its field is a failure, like an
+  overflow.
+- The spec's "conditions" are `if … then … else …` inside formulas. Every combination of inputs is
+  valid, and there's no way to declare that some never occur.
+- A rounding error is measured against the same formula with no rounding, along the branches that the
+  real calculation takes.
 - From the tightest to the loosest, operators bind as: a sign; `*` and `/`; `+` and `-`; comparisons;
   `not`; `and`; `or`. Equal ones group from the left, and an `else` takes in all that follows it.
 - Only the branch that's taken is worked out, and `and` and `or` skip a side that they don't need. A
@@ -48,7 +40,8 @@
   `Report.is_safe()` is false. Flagged values are searched in order, like targets, until one stays
   flagged. So a later flag may be a false alarm, which goes once the first is mended.
 - A formula that names an earlier target reads that target's formula's result, even if it didn't fit.
-  So each target is judged by itself.
+  So each target is judged by itself, and `round(1 / rate, 0, up)` can be safe though the target
+  `rate`, itself shown to fail, would be stored as 0.00.
 - A result just past a field's end, such as 99.994 in `decimal(4, 2)`, is an overflow, though rounding
   might bring it back.
 - A range and a recommended size cover the runs that give a number, and leave out divisions by zero.
@@ -61,7 +54,9 @@
 - A model that needs a number of more than about `max_digits` digits fails with `TooManyDigits`. A
   step or an error that long is reported as unknown instead, unless that step is all that bounds a
   quotient. It's the derived ranges that count, before any cutting.
-- Brackets, calls, signs and `else if` may nest about 500 deep.
+- A model may have up to a few thousand failing targets. Each example is run through the whole model,
+  so that `replay` can't refuse it, and that takes quadratic time.
+- Brackets, calls, signs and `else if` may nest about 500 deep, so a longer table is refused.
 - Names are ASCII letters, digits and `_`, and are case-sensitive. A number needs a digit on both
   sides of its point, and has no exponent or separators.
 - A comment runs from `#` to the end of its line. A line ends with LF, CR LF or CR, or with Unicode's
