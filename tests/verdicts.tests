@@ -203,3 +203,18 @@ test "a field is recommended for the result as it is, and another for when it's 
   expect sizes_of("decimal(5, 2) = change / 3") == "none, or decimal(4, 2)"
   expect sizes_of("decimal(5, 0) = 0") == "decimal(1, 0), or decimal(1, 0)"
 }
+
+test "a model with no targets has its values reported, but isn't safe" {
+  last_line = each("", "# target t: decimal(1, 0) = b")
+  report = willfit.analyze("input a: 1 to 9 scale 0\nlet b = a * 2\n{last_line}")
+  expect report.value("b")?.range?.low == Number.from_int(2)
+  expect report.value("b")?.range?.high == Number.from_int(18)
+  expect not report.is_safe()
+  expect "{report}".ends_with("\nno targets to check\n")
+}
+
+test "an empty model has no values, and isn't safe" {
+  report = willfit.analyze("")
+  expect report.values.is_empty() and not report.is_safe()
+  expect "{report}".ends_with("\nno targets to check\n")
+}
