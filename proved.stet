@@ -78,6 +78,13 @@ pub proof fn nothing_goes_wrong_in_a_safe_report(
   }
 }
 
+// That rule says nothing of a model that stores nothing.
+pub proof fn a_safe_report_has_a_target(model: Model, effort: Size) {
+  claim if model.analyze(effort) returns report and report.is_safe() {
+    not report.targets.is_empty()
+  }
+}
+
 // The rules above would be empty if a run kept quiet about a hazard.
 pub proof fn a_run_lists_just_the_hazards_that_occur(
   model: Model,
