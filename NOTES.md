@@ -7,8 +7,6 @@
   periods with no rounding and may be zero. README.md gives ways round both. The alternative is to
   report such a value as unbounded and go on. Then callers could no longer count on a Range having
   ends, or on a target having a recommended size.
-- **Is a model with no targets safe?** We say yes, unless a value may divide by zero. So an empty
-  file passes a check of `is_safe()`. The alternative is to refuse it.
 
 ## Rules that must always hold
 1. For valid inputs, every actual result lies within its derived range, and is a multiple of its step.
@@ -20,6 +18,7 @@
 7. Nothing is computed in floating point.
 8. A run refuses inputs only if they aren't valid, and nothing is refused for its digits unless a
    number in the run, or in a derived range, is longer than `max_digits`.
+9. A report is safe only if it has a target.
 
 ## Other rules
 - A target whose formula rounds on purpose can be *safe*, but it's *exact* only if no rounding, at
@@ -39,6 +38,8 @@
   divide by zero doesn't fail a target that uses it only when it didn't. The `let` is flagged, and
   `Report.is_safe()` is false. Flagged values are searched in order, like targets, until one stays
   flagged. So a later flag may be a false alarm, which goes once the first is mended.
+- A model with no targets is read, and its values are reported. The printed report ends with the line
+  "no targets to check".
 - A formula that names an earlier target reads that target's formula's result, even if it didn't fit.
   So each target is judged by itself, and `round(1 / rate, 0, up)` can be safe though the target
   `rate`, itself shown to fail, would be stored as 0.00.

@@ -51,7 +51,7 @@ demo/main.stet is a longer example, with a condition and a division.
 | `report.values`, `report.value(name)` | Each `Value`: its `range` (`low`, `high`, `step`, `whole_digits()`, `places()`), `rounding_error`, `may_divide_by_zero`, `may_change_branch` and `may_zero_a_divisor` |
 | `report.targets`, `report.target(name)` | Each `Target`: its `verdict()`, `is_exact()`, `recommended` and `recommended_if_rounded` |
 | `target.overflow`, `.rounding`, `.division_by_zero` | `:ruled_out`, `:possible` or `:shown(example)` |
-| `report.is_safe()` | Whether every target is safe, and no value may divide by zero |
+| `report.is_safe()` | Whether there are targets, each is safe, and no value may divide by zero |
 | `model.run(inputs)`, `model.replay(example)` | Every value's exact result, for a Map of names to Numbers such as `Number.read("2.50")` |
 
 ## The language
@@ -108,7 +108,7 @@ in analysis/report.stet):
 - It's within its reported rounding error of the unrounded result along the same branches. Unless
   `may_change_branch` is set, that's also the result with every `round` taken out of the model.
 - What's ruled out never happens, so a safe target's field holds every result. If `is_safe()` is
-  true, that goes for every target, and no value divides by zero.
+  true, there's a target, that goes for every target, and no value divides by zero.
 - A hazard isn't left as `:possible` if the target's reported range, step or `may_divide_by_zero`
   rules it out.
 - A target that's called exact never needs rounding when it's stored. It gives the same number as
@@ -142,7 +142,8 @@ divide both numbers, and one that didn't would panic.
   for their digits. NOTES.md names two kinds that can be.
 - That the answers aren't needlessly cautious: how tight the ranges and recommended sizes are, and
   that a target is called safe, exact or shown to fail when it should be. None of the small random
-  models may be left open, and `is_safe()` has to be true of each in which nothing goes wrong.
+  models may be left open, and `is_safe()` has to be true of each that has a target and in which
+  nothing goes wrong.
 - That an example fails whatever the inputs that it doesn't list are.
 - That Numbers are in lowest terms, which `==` on them relies on.
 - That there's no floating point, by a script that searches the source.

@@ -131,13 +131,16 @@ pub fn Target.is_exact(self) -> Bool {
     and error.is_zero()
 }
 
-// Whether every target is safe, and no value may divide by zero, even one that no target uses.
+// Whether there are targets, each is safe, and no value may divide by zero, even one that no target
+// uses.
 pub fn Report.is_safe(self) -> Bool {
   claim result
-    == ((every target in @targets { target.verdict() is :safe })
+    == (@targets.size > 0
+      and (every target in @targets { target.verdict() is :safe })
       and every value in @values { not value.may_divide_by_zero })
 
-  @targets.all(target => target.verdict() is :safe)
+  not @targets.is_empty()
+    and @targets.all(target => target.verdict() is :safe)
     and not @values.any(value => value.may_divide_by_zero)
 }
 

@@ -15,6 +15,7 @@ pub fn report_text(report: Report) -> Text {
   for value in report.values { rows.push(row_of(value)) }
   var text = unicode.format_table(rows, [:right, :left, :right, :right, :right, :right])
   for target in report.targets { text.add("\n{target_text(target)}") }
+  if report.targets.is_empty() { text.add("\nno targets to check\n") }
   text
 }
 

@@ -83,12 +83,14 @@ test "what's ruled out never happens, and an example makes it happen" (seed: u32
 }
 
 test "a small model is called safe if and only if nothing goes wrong in it" (seed: u32) {
-  // Few random targets are safe, so it's also tried with lets alone, and with lets that divide by
-  // something that's never zero, in a way that ranges alone don't show.
+  // Few random targets are safe, so they're also tried as lets, and as lets that divide by
+  // something that's never zero, in a way that ranges alone don't show. One more target always
+  // fits.
   whole = Sample.of(seed)
   lets = whole.statements.map(own => Statement { ..own, field: none })
   quotients = lets.map(own => Statement { ..own, formula: over_square_plus_one(own.formula) })
-  sample = Sample { ..whole, statements: each(whole.statements, lets, quotients) }
+  fitting = Statement { name: "fitting", formula: :name("a"), field: whole.a }
+  sample = Sample { ..whole, statements: each(whole.statements, lets, quotients) + [fitting] }
 
   goes_wrong = sample.valid_inputs().any(inputs => {
     sample.results(inputs).any((_, worked) => worked.actual is none)
