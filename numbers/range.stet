@@ -132,19 +132,19 @@ pub fn Range.meet(self, newer: Range) -> Range? {
     if @has(x) and newer.has(x) { covers(result, x) }
   }
 
-  shared = if newer.has_better_step(self) { newer.within(self) } else { @within(newer) }
+  shared = if is_better_step(newer.step(), @step()) { newer.within(self) } else { @within(newer) }
   (try shared).sharpened()
 }
 
 // A step is better if it has fewer places, or else if it's larger.
-fn Range.has_better_step(self, other: Range) -> Bool {
-  step = @step() else return false
+pub fn is_better_step(own: Number?, other: Number?) -> Bool {
+  step = own else return false
 
   // The quotients 1/1 to 1/99 do have a common step, but one so long is of no use to anyone.
-  other_step = other.step() else return step.length() <= 18 or step.places() is not none
+  other_step = other else return step.length() <= 18 or step.places() is not none
   if step == other_step { return false }
   match (step.places(), other_step.places()) {
-    (some(own), some(others)) if own != others => own < others
+    (some(places), some(others)) if places != others => places < others
     (some(_), none) => true
     (none, some(_)) => false
     else => other_step.is_below(step)
