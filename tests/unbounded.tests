@@ -1,0 +1,53 @@
+// Models in which some value's range can't be derived within `max_digits`.
+
+import willfit { FieldSize, Model }
+
+import ../numbers/helpers { number }
+
+fn repeated(count: Size, line: fn(Int) -> Text) -> Text { List.filled_by(count, line).join("\n") }
+
+fn present_value(ratio: Str) -> Model {
+  months = repeated(120, n => """
+    let d{n + 1} = d{n} * (1 + rate)
+    let s{n + 1} = s{n} + cash / d{n + 1}
+    """)
+
+  Model.parse("""
+    input rate: 0 to 0.02 scale 4
+    input cash: 0 to 9999.99 scale 2
+    input price: 0 to 999999.99 scale 2
+    let d0 = 1
+    let s0 = 0
+    {months}
+    target pv: decimal(10, 2) = round(s120, 2, half_up)
+    target ratio: decimal(12, 4) = {ratio}
+    """)
+}
+
+test "a division by a long present value is shown to divide by zero" {
+  model = present_value("round(price / s120, 4, half_up)")
+  [pv, ratio] = model.analyze().targets else panic("there are two")
+  expect pv.verdict() == :safe and pv.recommended == FieldSize { digits: 9, scale: 2 }
+  expect ratio.verdict() == :shown_to_fail
+  expect ratio.rounding is :ruled_out and ratio.overflow is not :shown(_)
+
+  :shown(example) = ratio.division_by_zero else panic("it divides by zero")
+  expect example.inputs["cash"] == number("0")
+  expect model.replay(example).targets[1].hazards == [:division_by_zero]
+}
+
+test "a long feedback chain keeps its step, and doesn't cost another target its answer" {
+  steps = repeated(20, n => "let b{n + 1} = round(3.5 * b{n} * (1 - b{n}), 4, down)")
+  report = willfit.analyze("""
+    input b0: 0 to 1 scale 4
+    {steps}
+    target last: 0 to 1 scale 4 = b20
+    target first: 0 to 1 scale 2 = b0
+    """)
+
+  [last, first] = report.targets else panic("there are two")
+  expect last.verdict() is :safe | :possibly_unsafe
+  expect last.rounding is :ruled_out and last.division_by_zero is :ruled_out
+  expect last.value.range?.step == number("0.0001")
+  expect first.rounding is :shown(_) and first.recommended == FieldSize { digits: 5, scale: 4 }
+}
