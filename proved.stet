@@ -11,6 +11,11 @@ import ./numbers/number { unit_of }
 import ./numbers/ratio { whole }
 import ./willfit { Field, Hazard, Model, Number, Stored }
 
+// The other rules would be empty for a model that got no report.
+pub proof fn every_model_gets_a_report(model: Model, effort: Size) {
+  claim model.analyze(effort) never fails
+}
+
 pub proof fn results_lie_in_their_ranges(model: Model, effort: Size, inputs: Map<Text, Number>) {
   claim if model.analyze(effort) returns report and model.run(inputs) returns results {
     results.values.size == report.values.size and every at, value in report.values {

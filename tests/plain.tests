@@ -48,6 +48,29 @@ pub fn Sample.wide(seed: u32) -> Sample {
   }
 }
 
+// Sample.long's models can be read with this `max_digits`, but many of their values are longer.
+pub const few_digits = 3
+
+// A small model whose formulas can also read two long values. One is only short where b is zero,
+// and the other is always short, though its range isn't.
+pub fn Sample.long(seed: u32) -> Sample {
+  var rng = random.new(seed)
+  (a, b, factor) = (Formula.name("a"), Formula.name("b"), Formula.literal("997"))
+  nothing = Formula.pair("-", a, a)
+  given = [("large", b), ("wild", nothing)].map(((name, x)) => Statement {
+    name,
+    formula: :pair("+", :pair("*", :pair("*", x, factor), factor), a),
+    field: none,
+  })
+
+  Sample {
+    seed,
+    a: any_span(edit rng, 4, 1),
+    b: any_span(edit rng, 4, 1),
+    statements: any_statements(edit rng, 400, 2, given),
+  }
+}
+
 pub fn Sample.targets(self) -> List<Statement> {
   @statements.filter(statement => statement.field is not none)
 }
@@ -55,9 +78,14 @@ pub fn Sample.targets(self) -> List<Statement> {
 // These begin like keywords, or are words that the language uses without reserving them.
 const names: List<Text> = ["order", "iffy", "notes", "scale", "min", "letter", "then_2", "A"]
 
-fn any_statements(edit rng: random.Rng, reach: Int, max_scale: Size) -> List<Statement> {
-  var statements = List<Statement>(), unused = copy names
-  var stock = Stock { names: ["a", "b"] }
+fn any_statements(
+  edit rng: random.Rng,
+  reach: Int,
+  max_scale: Size,
+  given: [Statement] = [],
+) -> List<Statement> {
+  var statements = copy given, unused = copy names
+  var stock = Stock { names: ["a", "b"] + given.map(statement => statement.name) }
   count = rng.between(2, 4)
   for at in 0..count {
     is_last = at == count - 1

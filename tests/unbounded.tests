@@ -1,8 +1,9 @@
 // Models in which some value's range can't be derived within `max_digits`.
 
-import willfit { FieldSize, Model }
+import willfit { FieldSize, Hazard, Model }
 
 import ../numbers/helpers { number }
+import ./plain { Sample, few_digits }
 
 fn repeated(count: Size, line: fn(Int) -> Text) -> Text { List.filled_by(count, line).join("\n") }
 
@@ -50,4 +51,21 @@ test "a long feedback chain keeps its step, and doesn't cost another target its 
   expect last.rounding is :ruled_out and last.division_by_zero is :ruled_out
   expect last.value.range?.step == number("0.0001")
   expect first.rounding is :shown(_) and first.recommended == FieldSize { digits: 5, scale: 4 }
+}
+
+test "a model with values that are too long gets a report, whose findings are true" (seed: u32) {
+  sample = Sample.long(seed)
+  model = Model.parse(sample.source(), few_digits)
+  report = model.analyze(effort: each(0, 10_000))
+  valid = sample.valid_inputs()
+  for at, target in sample.targets() {
+    for hazard in Hazard.all {
+      match report.targets[at].finding(hazard) {
+        // The plain evaluator has no limit, so this covers the runs that are refused too.
+        :ruled_out => expect not valid.any(inputs => sample.suffers(target, hazard, inputs))
+        :possible => {}
+        :shown(example) => expect model.replay(example).targets[at].hazards.has(hazard)
+      }
+    }
+  }
 }
