@@ -1,24 +1,22 @@
 # Notes
 
 ## Open questions about the spec
-- **Should one value with no usable bound stop the whole report?** It does, with `TooManyDigits`,
-  even if every run is short. Two ordinary kinds of model meet this: 15 steps of
-  `round(3.5 * x * (1 - x), 4, down)`, and a division by a present value that's summed over 70
-  periods with no rounding and may be zero. README.md gives ways round both. The alternative is to
-  report such a value as unbounded and go on. Then callers could no longer count on a Range having
-  ends, or on a target having a recommended size.
+None.
 
 ## Rules that must always hold
-1. For valid inputs, every actual result lies within its derived range, and is a multiple of its step.
+1. For valid inputs, every actual result lies within any range that's reported for it, and is a
+   multiple of its step.
 2. No result is further from the unrounded one than its worst rounding error says.
 3. A target called safe never overflows, needs rounding or divides by zero.
 4. A target called exact never needs rounding, and gives what it would with every `round` taken out.
 5. A target that's shown to fail comes with valid inputs that make it fail in that way.
-6. The field size that's recommended holds every result.
+6. Any field size that's recommended holds every result.
 7. Nothing is computed in floating point.
-8. A run refuses inputs only if they aren't valid, and nothing is refused for its digits unless a
-   number in the run, or in a derived range, is longer than `max_digits`.
+8. A run refuses inputs only if they aren't valid, or a number in it is longer than `max_digits`. A
+   value is unbounded only if a number in a derived range is.
 9. A report is safe only if it has a target.
+10. Every model that can be read gets a report.
+11. A target whose value is unbounded is never safe, and has no recommended size.
 
 ## Other rules
 - A target whose formula rounds on purpose can be *safe*, but it's *exact* only if no rounding, at
@@ -52,9 +50,13 @@
   An `if` is listed each time.
 - A printed report rounds ranges outward and errors upward, to 12 places, and shows `-` for a step
   that has more. An error of more than about 30 digits is rounded up in the Report itself.
-- A model that needs a number of more than about `max_digits` digits fails with `TooManyDigits`. A
-  step or an error that long is reported as unknown instead, unless that step is all that bounds a
-  quotient. It's the derived ranges that count, before any cutting.
+- A run that needs a number of more than about `max_digits` digits fails with `TooManyDigits`.
+- A value whose range has an end that long is unbounded, and loses both ends. So is a quotient whose
+  divisor comes near zero with a step that's too long to keep. Any other step or error that long is
+  reported as unknown. A search may still find ends for an unbounded value, by cutting the inputs.
+- What reads an unbounded value is usually unbounded too, even through `min` or `max`. Its step, its
+  error and whether it may divide by zero are still derived. Its printed row has `-` for each end,
+  and says "unbounded".
 - A model may have up to a few thousand failing targets. Each example is run through the whole model,
   so that `replay` can't refuse it, and that takes quadratic time.
 - Brackets, calls, signs and `else if` may nest about 500 deep, so a longer table is refused.

@@ -47,8 +47,8 @@ demo/main.stet is a longer example, with a condition and a division.
 | Call | What it gives |
 |-|-|
 | `Model.parse(text, max_digits: 10_000)` | A model, or a `ParseError` with a line and a column |
-| `model.analyze(effort: 1_000_000)` | A `Report`. `willfit.analyze(text)` parses and analyzes |
-| `report.values`, `report.value(name)` | Each `Value`: its `range` (`low`, `high`, `step`, `whole_digits()`, `places()`), `rounding_error`, `may_divide_by_zero`, `may_change_branch` and `may_zero_a_divisor` |
+| `model.analyze(effort: 1_000_000)` | A `Report`, for any model. `willfit.analyze(text)` parses and analyzes |
+| `report.values`, `report.value(name)` | Each `Value`: its `range` (`low`, `high`, `step`, `whole_digits()`, `places()`), `is_unbounded()`, `rounding_error`, `may_divide_by_zero`, `may_change_branch` and `may_zero_a_divisor` |
 | `report.targets`, `report.target(name)` | Each `Target`: its `verdict()`, `is_exact()`, `recommended` and `recommended_if_rounded` |
 | `target.overflow`, `.rounding`, `.division_by_zero` | `:ruled_out`, `:possible` or `:shown(example)` |
 | `report.is_safe()` | Whether there are targets, each is safe, and no value may divide by zero |
@@ -92,23 +92,29 @@ conditions. A sum of 50,000 fields takes about half a second. Time grows with th
 number of failing targets: 1,000 take a second, and 4,000 take 25 s. So it does with the comparisons
 in one condition, of which 1,000 take 1.5 s.
 
-Ranges can grow far beyond the real results, and then `analyze` fails with `TooManyDigits`. If the
-line that it names divides by a long sum of quotients, `round` that sum first. If it's in a chain
-that feeds a value back into itself, limit each step with `min` and `max`.
+Ranges can grow far beyond the real results. A value whose range can't be derived within `max_digits`
+is **unbounded**: its range's `low`, `high` and `whole_digits()` are none, though it may have a
+`step`. (A value that never gives a number has no `range` at all.) A target whose value is unbounded
+is never safe, and both of its recommended sizes are none. More `effort` may find its ends. If it
+divides by a long sum of quotients, you can also `round` that sum first. If it's in a chain that
+feeds a value back into itself, limit each step with `min` and `max`.
 
 ## What's proved, and what's tested
 
 **Proved,** for every parsed model, effort and valid input (proved.stet, willfit.stet, and `analyze`
 in analysis/report.stet):
 
+- `analyze` can't fail, as its type says.
 - A run follows the rules of exact fractions in formulas/meaning.stet, gives every number that it
   works out, and lists just the hazards that occur.
-- Each result lies in its reported range, is a multiple of its step, and has no more digits than
-  the range's `whole_digits()` and `places()`.
+- Each result lies between any ends that are reported for it, is a multiple of its step, and has no
+  more digits than the range's `whole_digits()` and `places()`.
 - It's within its reported rounding error of the unrounded result along the same branches. Unless
   `may_change_branch` is set, that's also the result with every `round` taken out of the model.
 - What's ruled out never happens, so a safe target's field holds every result. If `is_safe()` is
   true, there's a target, that goes for every target, and no value divides by zero.
+- A target whose value is unbounded isn't safe, and has no recommended size. Every other target has
+  a `recommended_if_rounded`.
 - A hazard isn't left as `:possible` if the target's reported range, step or `may_divide_by_zero`
   rules it out.
 - A target that's called exact never needs rounding when it's stored. It gives the same number as
@@ -121,7 +127,7 @@ in analysis/report.stet):
   longer than `max_digits`. Count each number as one digit more than the longest, and each `round`
   as two more numbers. The longest may be an input's value, or the places that a `round` keeps. So
   the default allows any formula of 500 numbers of up to 19 digits.
-- Nor does `analyze`, by the same count with the ends of the inputs' ranges, if the model has no
+- No value is unbounded, by the same count with the ends of the inputs' ranges, if the model has no
   `if`, `min` or `max` and divides only by numbers other than zero that are written out.
 
 **Where the proofs stop.** They start from the parsed model. Of the parser, it's only proved that a
@@ -138,8 +144,8 @@ divide both numbers, and one that didn't would panic.
   size's `field()`. Random models are written with few brackets and any spacing, and are compared
   with a plain evaluator on every valid input. They have several targets, which read each other.
 - Printing. The rows and examples of random reports are read back and compared in the same way.
-- That no call panics or runs forever, and that ordinary models beyond those above aren't refused
-  for their digits. NOTES.md names two kinds that can be.
+- That no call panics or runs forever, and that ordinary models beyond those above have no
+  unbounded value and no run that's refused for its digits.
 - That the answers aren't needlessly cautious: how tight the ranges and recommended sizes are, and
   that a target is called safe, exact or shown to fail when it should be. None of the small random
   models may be left open, and `is_safe()` has to be true of each that has a target and in which

@@ -11,11 +11,6 @@ import ./numbers/number { unit_of }
 import ./numbers/ratio { whole }
 import ./willfit { Field, Hazard, Model, Number, Stored }
 
-// The other rules would be empty for a model that got no report.
-pub proof fn every_model_gets_a_report(model: Model, effort: Size) {
-  claim model.analyze(effort) never fails
-}
-
 pub proof fn results_lie_in_their_ranges(model: Model, effort: Size, inputs: Map<Text, Number>) {
   claim if model.analyze(effort) returns report and model.run(inputs) returns results {
     results.values.size == report.values.size and every at, value in report.values {
@@ -35,7 +30,8 @@ pub proof fn results_have_no_more_digits_than_their_ranges(
       and at < report.values.size
       and results.values[at] is some(x)
       and report.values[at].range is some(range) {
-    x.value().abs().below(whole(big.power(10, range.whole_digits())))
+    (range.whole_digits() is not some(digits)
+        or x.value().abs().below(whole(big.power(10, digits))))
       and (range.places() is not some(places) or x.value().is_multiple_of(unit_of(places)))
   }
 }
@@ -87,6 +83,20 @@ pub proof fn nothing_goes_wrong_in_a_safe_report(
 pub proof fn a_safe_report_has_a_target(model: Model, effort: Size) {
   claim if model.analyze(effort) returns report and report.is_safe() {
     not report.targets.is_empty()
+  }
+}
+
+pub proof fn an_unbounded_target_is_never_safe_and_has_no_size(model: Model, effort: Size) {
+  claim if model.analyze(effort) returns report {
+    every target in report.targets {
+      if target.value.is_unbounded() {
+        target.verdict() is not :safe
+          and target.recommended is none
+          and target.recommended_if_rounded is none
+      } else {
+        target.recommended_if_rounded is not none
+      }
+    }
   }
 }
 
@@ -201,9 +211,8 @@ pub proof fn a_recommended_field_suffices(
     every at, target in report.targets {
       results.targets[at].value is not some(x)
         or ((target.recommended is not some(size) or size.has(x.value()))
-          and target.recommended_if_rounded.has(
-            x.value().rounded(unit_of(target.field.scale), mode)
-          ))
+          and (target.recommended_if_rounded is not some(size)
+            or size.has(x.value().rounded(unit_of(target.field.scale), mode))))
     }
   }
 }
@@ -229,7 +238,8 @@ pub proof fn a_recommended_field_holds_every_result(
       and model.run(inputs) returns results
       and at < report.targets.size
       and results.targets[at].value is some(x)
-      and report.targets[at].recommended_if_rounded.field() returns field {
+      and report.targets[at].recommended_if_rounded is some(size)
+      and size.field() returns field {
     field.scale == report.targets[at].field.scale
       and field.has(x.value().rounded(unit_of(field.scale), mode))
   }

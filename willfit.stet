@@ -41,22 +41,23 @@ pub fn Model.parse(text: Str, max_digits: Size = default_max_digits) -> Model fa
   Model { definition: parser.parse(text, max_digits) }
 }
 
-// Derives what's known about each value and each target, for all valid inputs.
+// Derives what's known about each value and each target, for all valid inputs. A value whose range
+// can't be derived within `max_digits` is reported as unbounded.
 //
 // Where ranges alone can't rule out a failure, a search tries to settle it. `effort` is about how
 // many operations that may take, for each target and each way of failing, and for each `let` that
 // may divide by zero. With more, fewer targets are left as possibly unsafe. The same model and
 // effort always give the same report.
-pub fn Model.analyze(self, effort: Size = default_effort) -> Report fails TooManyDigits {
+pub fn Model.analyze(self, effort: Size = default_effort) -> Report fails nothing {
   claim every longest: Size {
-    if digits.is_modest_arithmetic(@definition.program, longest) { succeeds }
+    if digits.is_modest_arithmetic(@definition.program, longest) { result.is_bounded() }
   }
 
   report.analyze(@definition, effort)
 }
 
 // Parses a model and analyzes it, with the default limits.
-pub fn analyze(text: Str) -> Report fails ParseError | TooManyDigits { Model.parse(text).analyze() }
+pub fn analyze(text: Str) -> Report fails ParseError { Model.parse(text).analyze() }
 
 // What a model gave for one set of inputs.
 pub data Results {

@@ -56,10 +56,10 @@ test "a run is never refused for a number that has just max_digits digits" {
     Model.parse("input a: decimal({digits}, 0)\nlet b = -a\nlet c = 1 / a", max_digits: digits)
   inputs: Map<Text, Number> = Map.of_pairs([("a", number("9".repeat(digits)))])
   expect model.run(inputs).values[2] == number("1/{"9".repeat(digits)}")
-  expect model.analyze() succeeds
+  expect not model.analyze().values.any(value => value.is_unbounded())
 }
 
-test "a number with two digits more than max_digits is refused" {
+test "a number with two digits more than max_digits is refused in a run, and is unbounded" {
   digits = each(2..=120)
   model = Model.parse("input a: decimal({digits}, 0)\nlet b = a * 10 * 10", max_digits: digits)
   expect model.run(Map.of_pairs([("a", number("9".repeat(digits)))])) fails TooManyDigits {
@@ -67,5 +67,5 @@ test "a number with two digits more than max_digits is refused" {
     ..,
   }
 
-  expect model.analyze() fails TooManyDigits { line: 2, .. }
+  expect model.analyze().values.first_where(value => value.is_unbounded())?.line == 2
 }

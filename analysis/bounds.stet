@@ -3,9 +3,10 @@
 import ../formulas/hazard { Hazard, suffers }
 import ../formulas/meaning { relates }
 import ../formulas/program { Binary, Outcome, Relation, Unary }
+import ../numbers/extent { Extent, Spacing }
 import ../numbers/field { Field }
 import ../numbers/number { Number }
-import ../numbers/range { Range, Unbounded }
+import ../numbers/range { Range }
 import ../numbers/ratio { Ratio }
 import ./estimate { Estimate }
 
@@ -31,7 +32,9 @@ pub fn Bounds.may_be(self, is_true: Bool) -> Bool {
   if is_true { @may_be_true } else { @may_be_false }
 }
 
-pub fn Bounds.may_be_zero(self) -> Bool { @number is some(x) and x.range.may_be_zero() }
+pub fn Bounds.may_be_zero(self) -> Bool { @number is some(x) and x.extent.may_be_zero() }
+
+pub fn Bounds.is_unbounded(self) -> Bool { @number is some(x) and x.extent is :unbounded(_) }
 
 // Whether rounding may have changed the number.
 pub fn Bounds.may_be_rounded(self) -> Bool {
@@ -49,8 +52,9 @@ pub fn Bounds.rules_out(self, hazard: Hazard, field: Field) -> Bool {
   }
 
   match hazard {
-    :overflow => @number is not some(x) or (field.spans(x.range.low) and field.spans(x.range.high))
-    :rounding => @number is not some(x) or x.range.is_multiple_of(field.step())
+    :overflow => @number is not some(x)
+      or (x.extent is :bounded(range) and field.spans(range.low) and field.spans(range.high))
+    :rounding => @number is not some(x) or x.extent.is_multiple_of(field.step())
     :division_by_zero => not @may_divide_by_zero
   }
 }
@@ -58,10 +62,7 @@ pub fn Bounds.rules_out(self, hazard: Hazard, field: Field) -> Bool {
 // Returns about how many digits the node's numbers have.
 pub fn Bounds.length(self) -> Int {
   x = @number else return 0
-  max(
-    max(x.range.low.length(), x.range.high.length()),
-    x.range.grain.map(grain => grain.length()) else 0,
-  )
+  x.extent.length()
 }
 
 // Allows whatever either allows.
@@ -84,6 +85,8 @@ pub fn Bounds.meet(self, other: Bounds) -> Bounds {
     if @allows(outcome, u) and other.allows(outcome, u) { result.allows(outcome, u) }
   }
 
+  claim if result.is_unbounded() { @is_unbounded() }
+
   Bounds {
     number: if @number is some(x) and other.number is some(y) { x.meet(y) } else { none },
     may_be_true: @may_be_true and other.may_be_true,
@@ -99,14 +102,15 @@ pub fn Bounds.cut_at(self, limit: Number) -> (Bounds, Bounds) {
   }
 
   x = @number else return (self, self)
+  :bounded(range) = x.extent else return (self, self)
   (
     Bounds {
       ..self,
-      number: x.range.at_most(limit).map(part => Estimate { range: part, error: x.error }),
+      number: range.at_most(limit).map(part => Estimate { extent: :bounded(part), error: x.error }),
     },
     Bounds {
       ..self,
-      number: x.range.above(limit).map(part => Estimate { range: part, error: x.error }),
+      number: range.above(limit).map(part => Estimate { extent: :bounded(part), error: x.error }),
     },
   )
 }
@@ -122,12 +126,9 @@ pub fn Bounds.unary(self, unary: Unary) -> Bounds {
   Bounds { number: x.unary(unary), may_divide_by_zero: @may_divide_by_zero }
 }
 
-pub fn Bounds.binary(self, binary: Binary, other: Bounds) -> Bounds fails Unbounded {
+pub fn Bounds.binary(self, binary: Binary, other: Bounds) -> Bounds {
   claim every a: Outcome, u: Ratio?, b: Outcome, v: Ratio?, outcome: Outcome {
-    if succeeds
-        and @allows(a, u)
-        and other.allows(b, v)
-        and meaning.binary_gives(binary, a, b, outcome) {
+    if @allows(a, u) and other.allows(b, v) and meaning.binary_gives(binary, a, b, outcome) {
       result.allows(outcome, meaning.unrounded_binary(binary, u, v))
     }
   }
@@ -137,7 +138,7 @@ pub fn Bounds.binary(self, binary: Binary, other: Bounds) -> Bounds fails Unboun
   y = other.number else return Bounds { may_divide_by_zero }
   Bounds {
     number: x.binary(binary, y),
-    may_divide_by_zero: may_divide_by_zero or (binary is :divide and y.range.may_be_zero()),
+    may_divide_by_zero: may_divide_by_zero or (binary is :divide and y.extent.may_be_zero()),
   }
 }
 
@@ -152,14 +153,30 @@ pub fn Bounds.compare(self, relation: Relation, other: Bounds) -> Bounds {
   x = @number else return Bounds { may_divide_by_zero }
   y = other.number else return Bounds { may_divide_by_zero }
   Bounds {
-    may_be_true: related(x.range, relation, y.range) is not none,
-    may_be_false: related(x.range, relation.opposite(), y.range) is not none,
+    may_be_true: related(x.extent, relation, y.extent) is not none,
+    may_be_false: related(x.extent, relation.opposite(), y.extent) is not none,
     may_divide_by_zero,
   }
 }
 
 // Returns the part of `x` that may be in this relation to some number in `y`.
-pub fn related(x: Range, relation: Relation, y: Range) -> Range? {
+pub fn related(x: Extent, relation: Relation, y: Extent) -> Extent? {
+  claim every m: Ratio, n: Ratio {
+    if x.has(m) and y.has(n) and relates(m, relation, n) { extent.covers(result, m) }
+  }
+
+  :bounded(limits) = y else return x
+  match x {
+    :bounded(range) => Extent.of(related_range(range, relation, limits))
+    // With no ends to move, all that can be learned is that it isn't zero.
+    :unbounded(spacing) => {
+      zero = related_range(Range.point(Number.from_int(0)), relation, limits)
+      :unbounded(Spacing { ..spacing, skips_zero: spacing.skips_zero or zero is none })
+    }
+  }
+}
+
+fn related_range(x: Range, relation: Relation, y: Range) -> Range? {
   claim every m: Ratio, n: Ratio {
     if x.has(m) and y.has(n) and relates(m, relation, n) { range.covers(result, m) }
   }

@@ -1,4 +1,4 @@
-// A value's range, together with how far rounding may have moved it.
+// A value's extent, together with how far rounding may have moved it.
 
 part proofs/estimate
 
@@ -6,12 +6,13 @@ import big
 
 import ../formulas/meaning { binary_value, unary_value, unrounded_binary, unrounded_unary }
 import ../formulas/program { Binary, Unary }
+import ../numbers/extent { Extent }
 import ../numbers/number { Number }
-import ../numbers/range { Range, Unbounded }
+import ../numbers/range { Range }
 import ../numbers/ratio { Ratio, Whole, is_count_of, whole }
 
 pub data Estimate {
-  range: Range,
+  extent: Extent,
   // The furthest that the value is from what its formula gives with no rounding. It's none if no
   // bound is known, as when the unrounded formula might divide by zero.
   error: Number?,
@@ -19,7 +20,7 @@ pub data Estimate {
 
 // Whether the estimate is right about a value x, which with no rounding would be `exact`.
 pub spec fn Estimate.has(self, x: Ratio, exact: Ratio?) -> Bool {
-  @range.has(x) and is_within(x, exact, @error)
+  @extent.has(x) and is_within(x, exact, @error)
 }
 
 pub spec fn covers(estimate: Estimate?, x: Ratio, exact: Ratio?) -> Bool {
@@ -38,7 +39,7 @@ pub fn Estimate.exact(take range: Range) -> Estimate {
     if (old range).has(x) { result.has(x, x) }
   }
 
-  Estimate { range, error: Number.from_int(0) }
+  Estimate { extent: :bounded(range), error: Number.from_int(0) }
 }
 
 pub fn join(take a: Estimate?, take b: Estimate?) -> Estimate? {
@@ -48,7 +49,7 @@ pub fn join(take a: Estimate?, take b: Estimate?) -> Estimate? {
 
   x = a else return b
   y = b else return x
-  Estimate { range: try range.join(x.range, y.range), error: larger(x.error, y.error) }
+  Estimate { extent: try x.extent.join(y.extent), error: larger(x.error, y.error) }
 }
 
 // Combines two estimates of the same value.
@@ -57,13 +58,15 @@ pub fn Estimate.meet(self, newer: Estimate) -> Estimate? {
     if @has(x, u) and newer.has(x, u) { covers(result, x, u) }
   }
 
+  claim if result is some(both) and both.extent is :unbounded(_) { @extent is :unbounded(_) }
+
   error = if @error is some(d) and newer.error is some(e) {
     d.min(e)
   } else {
     @error else newer.error
   }
 
-  Estimate { range: try @range.meet(newer.range), error }
+  Estimate { extent: try @extent.meet(newer.extent), error }
 }
 
 pub fn Estimate.unary(self, unary: Unary) -> Estimate {
@@ -73,14 +76,16 @@ pub fn Estimate.unary(self, unary: Unary) -> Estimate {
     if u is some(exact) and @error is some(d) { signs_keep_distance(x, exact, d.value()) }
   }
 
-  claim match unary {
-    :round(step, _) => result.range.height() <= 2 * @range.height() * step.height() * step.height()
-    else => result.range.height() <= @range.height()
+  claim if @extent is :bounded(x) {
+    result.extent is :bounded(z) and match unary {
+      :round(step, _) => z.height() <= 2 * x.height() * step.height() * step.height()
+      else => z.height() <= x.height()
+    }
   }
 
   match unary {
-    :negate => Estimate { range: @range.neg(), error: @error }
-    :abs => Estimate { range: @range.abs(), error: @error }
+    :negate => Estimate { extent: @extent.neg(), error: @error }
+    :abs => Estimate { extent: @extent.abs(), error: @error }
     :round(step, mode) => @round_to(step, mode)
   }
 }
@@ -90,33 +95,33 @@ fn Estimate.round_to(self, step: Number, mode: Round) -> Estimate {
     if @has(x, u) { result.has(x.rounded(step.value(), mode), u) }
   }
 
-  added = worst_rounding(@range, step, mode)
+  added = worst_rounding(@extent, step, mode)
   prove every x: Ratio, u: Ratio, d: Ratio {
-    if @range.has(x) and is_near(x, u, d) {
+    if @extent.has(x) and is_near(x, u, d) {
       is_near(x.rounded(step.value(), mode), u, d.plus(added.value()))
     }
   } by {
     distances_add(x.rounded(step.value(), mode), x, u, d, added.value())
   }
 
-  Estimate { range: @range.round_to(step, mode), error: sum(@error, added) }
+  Estimate { extent: @extent.round_to(step, mode), error: sum(@error, added) }
 }
 
 // Returns none if there's no result, because the divisor is always zero.
-pub fn Estimate.binary(self, binary: Binary, other: Estimate) -> Estimate? fails Unbounded {
+pub fn Estimate.binary(self, binary: Binary, other: Estimate) -> Estimate? {
   claim every x: Ratio, u: Ratio?, y: Ratio, v: Ratio? {
-    if succeeds and @has(x, u) and other.has(y, v) and binary_value(binary, x, y) is some(z) {
+    if @has(x, u) and other.has(y, v) and binary_value(binary, x, y) is some(z) {
       covers(result, z, unrounded_binary(binary, u, v))
     }
   }
 
-  claim if binary is :add | :subtract | :multiply
-      or (binary is :divide
-        and other.range.is_just(other.range.low)
-        and other.range.low.value().top != 0) {
-    succeeds
-      and result is some(z)
-      and z.range.height() <= 2 * @range.height() * other.range.height()
+  claim if @extent is :bounded(x)
+      and other.extent is :bounded(y)
+      and (binary is :add | :subtract | :multiply
+        or (binary is :divide and y.is_just(y.low) and y.low.value().top != 0)) {
+    result is some(known)
+      and known.extent is :bounded(z)
+      and z.height() <= 2 * x.height() * y.height()
   }
 
   match binary {
@@ -125,11 +130,11 @@ pub fn Estimate.binary(self, binary: Binary, other: Estimate) -> Estimate? fails
     :multiply => @mul(other)
     :divide => @mul(try other.inverse())
     :min => Estimate {
-      range: try @range.min(other.range),
+      extent: try @extent.min(other.extent),
       error: extreme_error(@error, other.error),
     }
     :max => Estimate {
-      range: try @range.max(other.range),
+      extent: try @extent.max(other.extent),
       error: extreme_error(@error, other.error),
     }
   }
@@ -144,7 +149,7 @@ fn Estimate.add(self, other: Estimate) -> Estimate {
     }
   }
 
-  Estimate { range: @range.add(other.range), error: sum(@error, other.error) }
+  Estimate { extent: @extent.add(other.extent), error: sum(@error, other.error) }
 }
 
 fn Estimate.mul(self, other: Estimate) -> Estimate {
@@ -153,32 +158,51 @@ fn Estimate.mul(self, other: Estimate) -> Estimate {
   }
 
   Estimate {
-    range: @range.mul(other.range),
+    extent: @extent.mul(other.extent),
     error: if @error is some(d) and other.error is some(e) {
-      product_error(@range.magnitude(), d, other.range.magnitude(), e)
+      product_error(@extent.magnitude(), d, other.extent.magnitude(), e)
     } else {
       none
     },
   }
 }
 
+// Whether x is no further from zero than `most`, which is none for no limit.
+spec fn is_limited(x: Ratio, most: Number?) -> Bool {
+  most is not some(limit) or x.abs().at_most(limit.value())
+}
+
 // (x + d)(y + e) is xy + xe + (y + e)d.
-fn product_error(most_x: Number, d: Number, most_y: Number, e: Number) -> Number {
+fn product_error(most_x: Number?, d: Number, most_y: Number?, e: Number) -> Number? {
   claim every x: Ratio, u: Ratio, y: Ratio, v: Ratio {
-    if x.abs().at_most(most_x.value())
+    if is_limited(x, most_x)
         and is_near(x, u, d.value())
-        and y.abs().at_most(most_y.value())
-        and is_near(y, v, e.value()) {
-      is_near(x.times(y), u.times(v), result.value())
+        and is_limited(y, most_y)
+        and is_near(y, v, e.value())
+        and result is some(error) {
+      is_near(x.times(y), u.times(v), error.value())
     }
   } by {
-    size_of_unrounded(y, v, most_y.value(), e.value())
-    size_of_product(x, y.minus(v), most_x.value(), e.value())
-    size_of_product(v, x.minus(u), most_y.add(e).value(), d.value())
-    distance_of_products(x, u, y, v, most_x.mul(e).value(), most_y.add(e).mul(d).value())
+    if most_y is some(most) { size_of_unrounded(y, v, most.value(), e.value()) }
+    if scaled(e, most_x) is some(first) and scaled(d, sum(most_y, e)) is some(second) {
+      distance_of_products(x, u, y, v, first.value(), second.value())
+    }
   }
 
-  most_x.mul(e).add(most_y.add(e).mul(d))
+  sum(scaled(e, most_x), scaled(d, sum(most_y, e)))
+}
+
+// Returns what an error becomes when it's multiplied. No factor makes anything of an error of zero.
+fn scaled(error: Number, most: Number?) -> Number? {
+  claim every factor: Ratio, off: Ratio {
+    if is_limited(factor, most) and off.abs().at_most(error.value()) and result is some(bound) {
+      factor.times(off).abs().at_most(bound.value())
+    }
+  } by {
+    if most is some(limit) { size_of_product(factor, off, limit.value(), error.value()) }
+  }
+
+  if error.is_zero() { error } else { (try most).mul(error) }
 }
 
 // The smaller or the larger of two numbers is off by no more than either may be.
@@ -197,16 +221,19 @@ fn extreme_error(d: Number?, e: Number?) -> Number? {
   larger(d, e)
 }
 
-fn Estimate.inverse(self) -> Estimate? fails Unbounded {
+fn Estimate.inverse(self) -> Estimate? {
   claim every x: Ratio, u: Ratio? {
-    if succeeds and @has(x, u) and x.top != 0 { covers(result, x.inverse(), unrounded_inverse(u)) }
+    if @has(x, u) and x.top != 0 { covers(result, x.inverse(), unrounded_inverse(u)) }
   }
 
-  inverse = try @range.inverse()
-  Estimate {
-    range: inverse,
-    error: if @error is some(e) { inverse_error(inverse.magnitude(), e) } else { none },
+  inverse = try @extent.inverse()
+  error = match (@error, inverse.magnitude()) {
+    (some(e), some(most)) => inverse_error(most, e)
+    (some(e), none) if e.is_zero() => e
+    else => none
   }
+
+  Estimate { extent: inverse, error }
 }
 
 spec fn unrounded_inverse(u: Ratio?) -> Ratio? {
@@ -238,27 +265,27 @@ fn inverse_error(most: Number, error: Number) -> Number? {
   if rest.sign() <= 0 { none } else { most.mul(share).mul(rest.inverse()) }
 }
 
-// Returns the furthest that rounding to `step` moves a number in the range.
-fn worst_rounding(range: Range, step: Number, mode: Round) -> Number {
+// Returns the furthest that rounding to `step` moves a number in the extent.
+fn worst_rounding(extent: Extent, step: Number, mode: Round) -> Number {
   require step.sign() > 0
   claim every x: Ratio {
-    if range.has(x) { is_near(x.rounded(step.value(), mode), x, result.value()) }
+    if extent.has(x) { is_near(x.rounded(step.value(), mode), x, result.value()) }
   } by {
     ratio.rounding_keeps_multiple(x, step.value(), mode)
     ratio.difference_has_sign(x.rounded(step.value(), mode), x)
     rounding_moves_little(x, step.value(), mode)
   }
 
-  if range.is_multiple_of(step) { return Number.from_int(0) }
-  if range.is_point() { return rounding_of(range.low, step, mode) }
+  if extent.is_multiple_of(step) { return Number.from_int(0) }
+  if extent is :bounded(range) and range.is_point() { return rounding_of(range.low, step, mode) }
   is_to_nearest = mode is :half_up | :half_down | :half_even
   half = step.mul(Number.from_int(2).inverse())
-  own_step = range.step() else return if is_to_nearest { half } else { step }
+  own_step = extent.step() else return if is_to_nearest { half } else { step }
 
   // The move is itself a multiple of this, so cutting four places to two loses 0.0099 and not 0.01.
   shared = own_step.common_step(step)
   prove every x: Ratio {
-    if range.has(x) {
+    if extent.has(x) {
       x.rounded(step.value(), mode).minus(x).abs().is_multiple_of(shared.value())
     }
   } by {
@@ -323,22 +350,18 @@ fn sum(a: Number?, b: Number?) -> Number? { (try a).add(try b) }
 
 fn larger(a: Number?, b: Number?) -> Number? { (try a).max(try b) }
 
-// Keeps the estimate's numbers within `max_digits`, by knowing less. Returns none if the range's
-// ends are too long, since those can't be dropped.
-pub fn Estimate.shortened(take self, max_digits: Size) -> Estimate? {
+// Keeps the estimate's numbers within `max_digits`, by knowing less.
+pub fn Estimate.shortened(self, max_digits: Size) -> Estimate {
   claim every x: Ratio, u: Ratio? {
-    if (old self).has(x, u) and result is some(short) { short.has(x, u) }
+    if @has(x, u) { result.has(x, u) }
   }
 
-  claim if (old self).range.height() <= big.power(10, max_digits) { result is not none }
-  claim if result is some(short) {
-    short.range.low == old @range.low and short.range.high == old @range.high
+  claim if @extent is :bounded(range) and range.height() <= big.power(10, max_digits) {
+    result.extent is :bounded(short) and short.low == range.low and short.high == range.high
   }
 
-  if max(@range.low.length(), @range.high.length()) > max_digits { return none }
-  is_too_fine = @range.grain is some(grain) and grain.length() > max_digits
   Estimate {
-    range: if is_too_fine { Range { ..@range, grain: none } } else { @range },
+    extent: @extent.shortened(max_digits),
     error: if @error is some(error) { short_error(error, max_digits) } else { none },
   }
 }

@@ -60,6 +60,11 @@ pub fn investigate_all(
     }
   }
 
+  claim table.keeps_ends_of(old table)
+  claim every i, target in targets {
+    result[i].overflow is not :ruled_out or not table.rows[target.label.node].is_unbounded()
+  }
+
   var all = List<Findings>()
   for done, target in targets {
     invariant all.size == done and every i in 0..done { all[i].are_borne_out(program, targets[i]) }
@@ -80,6 +85,8 @@ pub fn investigate_divisions(program: Program, edit table: Table, labels: [Label
   claim every run: List<Outcome> {
     if (old table).covers(program, run) { table.covers(program, run) }
   }
+
+  claim table.keeps_ends_of(old table)
 
   named = Map.of(labels.filter(label => label.name is not none), label => (label.node, label))
   for id in 0..program.nodes.size {
@@ -113,6 +120,10 @@ fn investigate(
   }
 
   claim if result is :shown(example) { shows(example, program, target, hazard) }
+  claim table.keeps_ends_of(old table)
+  claim if hazard is :overflow and result is :ruled_out {
+    not table.rows[target.label.node].is_unbounded()
+  }
 
   if table.rows[target.label.node].rules_out(hazard, target.field) { return :ruled_out }
   var search = Search.new(program, table, target, hazard, effort)

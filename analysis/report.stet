@@ -7,7 +7,8 @@ import ../formulas/hazard { Hazard }
 import ../formulas/ideal { ideal_of, starts_from }
 import ../formulas/meaning { at, is_run, unrounded }
 import ../formulas/parser { Definition, Label }
-import ../formulas/program { Outcome, Program, TooManyDigits }
+import ../formulas/program { Outcome, Program }
+import ../numbers/extent { Extent }
 import ../numbers/field { Field }
 import ../numbers/number { Number, unit_of }
 import ../numbers/ratio { Ratio }
@@ -45,28 +46,35 @@ pub data Value {
   may_zero_a_divisor: Bool,  // whether rounding may be the cause of a division by zero
 }
 
-// Every result is from `low` to `high`, though it needn't reach either.
+// Whether it may give a number, but no ends for its range could be derived within `max_digits`.
+pub fn Value.is_unbounded(self) -> Bool {
+  @range is some(range) and (range.low is none or range.high is none)
+}
+
+// Every result is from `low` to `high`, though it needn't reach either. Both are none if the value
+// is unbounded.
 pub data Range {
-  low: Number,
-  high: Number,
+  low: Number?,
+  high: Number?,
   step: Number?,  // Every result is a multiple of this. A quotient may have none.
 }
 
 pub spec fn Range.has(self, x: Ratio) -> Bool {
-  @low.value().at_most(x)
-    and x.at_most(@high.value())
+  (@low is not some(low) or low.value().at_most(x))
+    and (@high is not some(high) or x.at_most(high.value()))
     and (@step is not some(step) or x.is_multiple_of(step.value()))
 }
 
-// Returns how many digits a result may have before the point.
-pub fn Range.whole_digits(self) -> Size {
+// Returns how many digits a result may have before the point, or none if it's unbounded.
+pub fn Range.whole_digits(self) -> Size? {
+  claim (result is none) == (@low is none or @high is none)
   claim every x: Ratio {
-    if @has(x) { x.abs().below(ratio.whole(big.power(10, result))) }
+    if @has(x) and result is some(digits) { x.abs().below(ratio.whole(big.power(10, digits))) }
   } by {
-    ratio.negation_reverses(@low.value(), x)
+    if @low is some(low) { ratio.negation_reverses(low.value(), x) }
   }
 
-  @low.abs().max(@high.abs()).whole_digits()
+  (try @low).abs().max((try @high).abs()).whole_digits()
 }
 
 // Returns how many decimal places a result may have, or none if its digits may never end.
@@ -91,10 +99,12 @@ pub data Target {
   rounding: Finding,  // whether the store itself has to round, beyond any `round` in the formula
   division_by_zero: Finding,
   // A field that holds every result as it is, with at least this one's scale. It's none if a
-  // result's digits may never end. No field helps with a division by zero.
+  // result's digits may never end, or the value is unbounded. No field helps with a division by
+  // zero.
   recommended: FieldSize?,
-  // A field with this one's scale that holds every result, once it's rounded in any mode.
-  recommended_if_rounded: FieldSize,
+  // A field with this one's scale that holds every result, once it's rounded in any mode. It's none
+  // if the value is unbounded.
+  recommended_if_rounded: FieldSize?,
 }
 
 pub Target is Shown {
@@ -207,15 +217,21 @@ pub spec fn findings_of(reported: Target) -> Findings {
 
 pub spec fn sizes_suffice(reported: Target, x: Ratio) -> Bool {
   (reported.recommended is not some(size) or size.has(x)) and every mode: Round {
-    reported.recommended_if_rounded.has(x.rounded(unit_of(reported.field.scale), mode))
+    reported.recommended_if_rounded is not some(size)
+      or size.has(x.rounded(unit_of(reported.field.scale), mode))
   }
 }
 
-// Whether the recommended sizes can be declared, and keep the places of the target's own field.
-// One for the result as it is may only be missing if the range doesn't limit the places.
+// Whether the recommended sizes can be declared, and keep the places of the target's own field. An
+// unbounded target has neither. Otherwise only the one for the result as it is may be missing, and
+// only if the range doesn't limit the places.
 pub spec fn are_sizes_usable(reported: Target) -> Bool {
-  rounded = reported.recommended_if_rounded
-  rounded.is_well_formed()
+  if reported.value.is_unbounded() {
+    return reported.recommended is none and reported.recommended_if_rounded is none
+  }
+
+  reported.recommended_if_rounded is some(rounded)
+    and rounded.is_well_formed()
     and rounded.scale == reported.field.scale
     and match reported.recommended {
       some(size) => size.is_well_formed() and size.scale >= reported.field.scale
@@ -227,7 +243,10 @@ pub spec fn are_sizes_usable(reported: Target) -> Bool {
 pub spec fn are_doubts_grounded(reported: Target) -> Bool {
   (value, field) = (reported.value, reported.field)
   may_overflow = value.range is some(range)
-    and not (field.has_in_range(range.low.value()) and field.has_in_range(range.high.value()))
+    and not (range.low is some(low)
+      and field.has_in_range(low.value())
+      and range.high is some(high)
+      and field.has_in_range(high.value()))
   may_need_rounding = value.range is some(range)
     and not (range.step is some(step) and field.has_on_scale(step.value()))
 
@@ -243,13 +262,17 @@ pub spec fn is_borne_out(reported: Target, target: parser.Target, program: Progr
     and findings_of(reported).are_borne_out(program, target)
 }
 
-pub fn analyze(definition: Definition, effort: Size) -> Report fails TooManyDigits {
-  claim if succeeds {
-    result.values.size == definition.labels.size and result.targets.size == definition.targets.size
-  }
+pub spec fn Report.is_bounded(self) -> Bool {
+  (every value in @values { not value.is_unbounded() })
+    and every target in @targets { not target.value.is_unbounded() }
+}
+
+pub fn analyze(definition: Definition, effort: Size) -> Report {
+  claim result.values.size == definition.labels.size
+    and result.targets.size == definition.targets.size
 
   claim every run: List<Outcome> {
-    if succeeds and is_run(definition.program, run) {
+    if is_run(definition.program, run) {
       every i, label in definition.labels {
         describes(
           result.values[i],
@@ -261,7 +284,7 @@ pub fn analyze(definition: Definition, effort: Size) -> Report fails TooManyDigi
   }
 
   claim every run: List<Outcome> {
-    if succeeds and is_run(definition.program, run) {
+    if is_run(definition.program, run) {
       every i, target in definition.targets {
         is_true_of(result.targets[i], target, definition.program, run)
       }
@@ -269,9 +292,7 @@ pub fn analyze(definition: Definition, effort: Size) -> Report fails TooManyDigi
   }
 
   claim every inputs: Map<Text, Number>, run: List<Outcome> {
-    if succeeds
-        and is_run(definition.program, run)
-        and starts_from(definition.program, inputs, run) {
+    if is_run(definition.program, run) and starts_from(definition.program, inputs, run) {
       (every i, label in definition.labels {
         is_near_ideal(
           result.values[i],
@@ -289,18 +310,17 @@ pub fn analyze(definition: Definition, effort: Size) -> Report fails TooManyDigi
     }
   }
 
-  claim if succeeds {
-    every i, target in definition.targets {
-      is_borne_out(result.targets[i], target, definition.program)
-    }
+  claim every i, target in definition.targets {
+    is_borne_out(result.targets[i], target, definition.program)
   }
 
-  claim if succeeds {
-    every target in result.targets { are_sizes_usable(target) and are_doubts_grounded(target) }
+  claim every target in result.targets { are_sizes_usable(target) and are_doubts_grounded(target) }
+  claim every target in result.targets {
+    target.overflow is not :ruled_out or not target.value.is_unbounded()
   }
 
   claim every longest: Size {
-    if is_modest_arithmetic(definition.program, longest) { succeeds }
+    if is_modest_arithmetic(definition.program, longest) { result.is_bounded() }
   }
 
   program = definition.program
@@ -364,18 +384,21 @@ fn value_of(label: Label, bounds: Bounds, tipping: Tipping) -> Value {
     if bounds.allows(outcome, u) { describes(result, outcome, u) }
   }
 
+  claim result.is_unbounded() == bounds.is_unbounded()
+
   Value {
     name: label.name,
     formula: label.formula,
     line: label.line,
-    range: bounds.number.map(x => Range {
-      low: x.range.low,
-      high: x.range.high,
-      step: x.range.step(),
-    }),
+    range: bounds.number.map(x => range_of(x.extent)),
     rounding_error: if bounds.number is some(x) { x.error } else { Number.from_int(0) },
     may_change_branch: tipping.branch,
     may_divide_by_zero: bounds.may_divide_by_zero,
     may_zero_a_divisor: tipping.divisor,
   }
+}
+
+fn range_of(extent: Extent) -> Range {
+  :bounded(range) = extent else return Range { low: none, high: none, step: extent.step() }
+  Range { low: range.low, high: range.high, step: extent.step() }
 }

@@ -79,8 +79,9 @@ fn Search.is_over(self) -> Bool { @is_found or @trials_left <= 0 }
 pub fn Search.probe(edit self, table: Table) {
   for spot in Spot.all { @try_all_at(table, spot) }
   if @hazard is :overflow and table.rows[@target.label.node].number is some(x) {
-    if @target.field.high.is_below(x.range.high) { @climb(table, 1) }
-    if x.range.low.is_below(@target.field.low) { @climb(table, -1) }
+    field = @target.field
+    if x.extent is not :bounded(range) or field.high.is_below(range.high) { @climb(table, 1) }
+    if x.extent is not :bounded(range) or range.low.is_below(field.low) { @climb(table, -1) }
   }
 
   for _ in 0..random_trials { @try_all_at(table, none) }
@@ -93,7 +94,7 @@ pub fn Search.next_part(edit self, pending: [Table]) -> Size {
   last = pending.size - 1
   if last == 0 or @is_over() { return last }
   if @parts_seen % parts_per_dive == 0 { return 0 }
-  if @excess(pending[last]).is_below(@excess(pending[last - 1])) { last - 1 } else { last }
+  if is_nearer(@excess(pending[last]), @excess(pending[last - 1])) { last - 1 } else { last }
 }
 
 // Chooses how to cut a part. Returns none if it's settled, or there's nothing more to try.
@@ -135,18 +136,27 @@ fn cut_of(part: Table, input: Choice) -> Cut? {
 }
 
 // What's left to settle after a cut.
-data Doubt { open_halves: Int, distance: Number }
+data Doubt { open_halves: Int, distance: Number? }
 
 fn Doubt.is_below(self, other: Doubt) -> Bool {
   if @open_halves != other.open_halves { return @open_halves < other.open_halves }
-  @distance.is_below(other.distance)
+  is_nearer(@distance, other.distance)
+}
+
+// A distance of none has no limit.
+fn is_nearer(a: Number?, b: Number?) -> Bool {
+  a is some(own) and (b is not some(other) or own.is_below(other))
 }
 
 fn Search.doubt_after(self, part: Table, cut: Cut, step: Number) -> Doubt {
   (lower, upper) = part.halves(@program, @nodes, cut)
   range = part.input_range(cut.input)
-  distance = match @hazard {
-    :overflow => @excess(lower).add(@excess(upper))
+  distance: Number? = match @hazard {
+    :overflow => if @excess(lower) is some(a) and @excess(upper) is some(b) {
+      a.add(b)
+    } else {
+      none
+    }
     // A step only improves when an input is down to one value, so the nearest to that goes first.
     :rounding => range.high.sub(range.low).mul(step.inverse())
     :division_by_zero => Number.from_int(0)
@@ -163,11 +173,13 @@ fn Search.is_settled(self, part: Table) -> Bool {
 }
 
 // Returns how far the target's range sticks out of its field, if the search is for an overflow.
-fn Search.excess(self, part: Table) -> Number {
+// It's none if the target is unbounded.
+fn Search.excess(self, part: Table) -> Number? {
   zero = Number.from_int(0)
   if @hazard is not :overflow { return zero }
   x = part.rows[@target.label.node].number else return zero
-  x.range.high.sub(@target.field.high).max(@target.field.low.sub(x.range.low)).max(zero)
+  :bounded(range) = x.extent else return none
+  range.high.sub(@target.field.high).max(@target.field.low.sub(range.low)).max(zero)
 }
 
 type Spot = high | low | zero | just_above_zero | just_below_zero | anywhere

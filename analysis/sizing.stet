@@ -33,7 +33,7 @@ pub fn FieldSize.field(self) -> Field {
 }
 
 // Returns a size that holds every result as it is, and has at least `min_scale` places. Returns
-// none if a result's digits may never end.
+// none if a result's digits may never end, or it's unbounded.
 pub fn exact_size(bounds: Bounds, min_scale: Size) -> FieldSize? {
   claim every n: Ratio, u: Ratio? {
     if covers(bounds.number, n, u) and result is some(size) { size.has(n) }
@@ -42,11 +42,12 @@ pub fn exact_size(bounds: Bounds, min_scale: Size) -> FieldSize? {
   claim if result is some(size) { size.scale >= min_scale and size.is_well_formed() }
 
   x = bounds.number else return smallest_size(min_scale)
-  step = try x.range.step()
+  :bounded(range) = x.extent else return none
+  step = try range.step()
   places = try step.places()
   scale = max(places, min_scale)
   prove every n: Ratio {
-    if x.range.has(n) {
+    if range.has(n) {
       n.is_multiple_of(unit_of(scale)) and n.rounded(unit_of(scale), :floor).equal_to(n)
     }
   } by {
@@ -55,19 +56,24 @@ pub fn exact_size(bounds: Bounds, min_scale: Size) -> FieldSize? {
     ratio.rounding_keeps_multiple(n, unit_of(scale), :floor)
   }
 
-  size_for(x.range, scale)
+  size_for(range, scale)
 }
 
-// Returns a size that holds every result once it's rounded to `scale` places, in any mode.
-pub fn rounded_size(bounds: Bounds, scale: Size) -> FieldSize {
+// Returns a size that holds every result once it's rounded to `scale` places, in any mode. Returns
+// none if it's unbounded.
+pub fn rounded_size(bounds: Bounds, scale: Size) -> FieldSize? {
   claim every n: Ratio, u: Ratio?, mode: Round {
-    if covers(bounds.number, n, u) { result.has(n.rounded(unit_of(scale), mode)) }
+    if covers(bounds.number, n, u) and result is some(size) {
+      size.has(n.rounded(unit_of(scale), mode))
+    }
   }
 
-  claim result.scale == scale and result.is_well_formed()
+  claim (result is none) == bounds.is_unbounded()
+  claim if result is some(size) { size.scale == scale and size.is_well_formed() }
 
   x = bounds.number else return smallest_size(scale)
-  size_for(x.range, scale)
+  :bounded(range) = x.extent else return none
+  size_for(range, scale)
 }
 
 fn smallest_size(scale: Size) -> FieldSize { FieldSize { digits: max(scale, 1), scale } }

@@ -14,6 +14,8 @@ pub fn tighten(edit table: Table, program: Program, edit search: Search) {
     if (old table).covers(program, run) { table.covers(program, run) }
   }
 
+  claim table.keeps_ends_of(old table)
+
   nodes = copy search.nodes
   var pending: List<Table> = [table]
   var finished = List.filled(nodes.size, Bounds {})  // each node's bounds over the parts so far

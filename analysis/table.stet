@@ -4,9 +4,10 @@ part proofs/table
 
 import ../formulas/digits { has_length, is_modest_arithmetic, written_length }
 import ../formulas/meaning { at, is_met, is_run, unrounded }
-import ../formulas/program { Guard, NodeId, Outcome, Program, TooManyDigits }
+import ../formulas/program { Guard, NodeId, Outcome, Program }
+import ../numbers/extent { Extent }
 import ../numbers/number { Number }
-import ../numbers/range { Range, Unbounded }
+import ../numbers/range { Range }
 import ../numbers/ratio
 import ./bounds { Bounds, related }
 import ./branch { Branch, Fact }
@@ -24,17 +25,28 @@ pub spec fn is_right(bounds: Bounds, program: Program, run: [Outcome], id: NodeI
   bounds.allows(at(run, id), unrounded(program, run, id))
 }
 
+pub spec fn Table.is_bounded(self) -> Bool {
+  every id in 0..@rows.size { not @rows[id].is_unbounded() }
+}
+
+// Whether each row that's unbounded was so in the earlier table too.
+pub spec fn Table.keeps_ends_of(self, earlier: Table) -> Bool {
+  @rows.size == earlier.rows.size and every id in 0..@rows.size {
+    earlier.rows[id].is_unbounded() or not @rows[id].is_unbounded()
+  }
+}
+
 // Divides an input's range into what's at most `limit`, and what's above it.
 pub data Cut { input: NodeId, limit: Number }
 
 // Returns a table that covers every run on valid inputs.
-pub fn Table.of(program: Program) -> Table fails TooManyDigits {
+pub fn Table.of(program: Program) -> Table {
   claim every run: List<Outcome> {
-    if succeeds and is_run(program, run) { result.covers(program, run) }
+    if is_run(program, run) { result.covers(program, run) }
   }
 
   claim every longest: Size {
-    if is_modest_arithmetic(program, longest) { succeeds }
+    if is_modest_arithmetic(program, longest) { result.is_bounded() }
   }
 
   var table = Table { rows: [] }
@@ -91,8 +103,11 @@ pub fn Table.update(edit self, program: Program, id: NodeId) {
     if (old self).covers(program, run) { @covers(program, run) }
   }
 
-  // If the new bounds are too long to keep, the old ones still hold.
-  bounds = @derive(program, id) catch TooManyDigits(_) { return }
+  claim @keeps_ends_of(old self)
+
+  // If the new ends are too long to keep, the old bounds still hold.
+  bounds = @derive(program, id)
+  if bounds.is_unbounded() and not @rows[id].is_unbounded() { return }
   @learn(id, bounds)
 }
 
@@ -104,22 +119,26 @@ pub fn Table.learn(edit self, id: NodeId, bounds: Bounds) {
     }
   }
 
+  claim @keeps_ends_of(old self)
+
   @rows[id] = Frozen.of(@rows[id].meet(bounds))
 }
 
 pub fn Table.input_range(self, input: NodeId) -> Range {
-  (@rows[input].number else panic("an input has a value")).range
+  x = @rows[input].number else panic("an input has a value")
+  :bounded(range) = x.extent else panic("an input's ends were short enough to be read")
+  range
 }
 
 // Works out one node's bounds from those of its sources.
-fn Table.derive(self, program: Program, id: NodeId) -> Bounds fails TooManyDigits {
+fn Table.derive(self, program: Program, id: NodeId) -> Bounds {
   claim every run: List<Outcome> {
-    if succeeds and @covers(program, run) { is_right(result, program, run, id) }
+    if @covers(program, run) { is_right(result, program, run, id) }
   }
 
   claim every longest: Size {
     if is_modest_arithmetic(program, longest) and @is_short(program, longest) {
-      succeeds and is_short_row(result, program, longest, id)
+      is_short_row(result, program, longest, id)
     }
   } by {
     digits.longer_is_enough(written_length(program, longest, id), program.max_digits)
@@ -127,18 +146,14 @@ fn Table.derive(self, program: Program, id: NodeId) -> Bounds fails TooManyDigit
 
   if program.nodes[id].guard is some(guard) and not @may_meet(guard) { return Bounds {} }
 
-  // A quotient is only unbounded once its divisor's grain has been dropped for its length.
-  var bounds = @apply(program, id) catch Unbounded(_) { fail program.too_many_digits(id) }
-  if bounds.number is some(x) {
-    bounds.number = x.shortened(program.max_digits) else fail program.too_many_digits(id)
-  }
-
+  var bounds = @apply(program, id)
+  if bounds.number is some(x) { bounds.number = x.shortened(program.max_digits) }
   bounds
 }
 
-fn Table.apply(self, program: Program, id: NodeId) -> Bounds fails Unbounded {
+fn Table.apply(self, program: Program, id: NodeId) -> Bounds {
   claim every run: List<Outcome> {
-    if succeeds and @covers(program, run) { is_right(result, program, run, id) }
+    if @covers(program, run) { is_right(result, program, run, id) }
   } by {
     meaning.step_of_run(program, run, id)
     unfold unrounded(program, run, id)
@@ -146,7 +161,7 @@ fn Table.apply(self, program: Program, id: NodeId) -> Bounds fails Unbounded {
 
   claim every longest: Size {
     if is_modest_arithmetic(program, longest) and @is_short(program, longest) {
-      succeeds and is_short_row(result, program, longest, id)
+      is_short_row(result, program, longest, id)
     }
   } by {
     unfold written_length(program, longest, id)
@@ -207,43 +222,44 @@ fn Table.narrowed(
     }
   }
 
-  claim if branch.facts.is_empty() and (old bounds).number is some(x) {
+  claim if branch.facts.is_empty() and (old bounds).number is some(x) and x.extent is :bounded(a) {
     result.number is some(y)
-      and y.range.low == x.range.low
-      and (y.range.high == x.range.high or y.range.high == x.range.low)
+      and y.extent is :bounded(b)
+      and b.low == a.low
+      and (b.high == a.high or b.high == a.low)
   }
 
   x = bounds.number else return bounds
-  var range = x.range
+  var extent = x.extent
   for fact in branch.facts {
     invariant every run: List<Outcome> {
       if @covers(program, run)
           and branch.holds(run)
           and at(run, id) is :number(value)
-          and x.range.has(value.value()) {
-        range.has(value.value())
+          and x.extent.has(value.value()) {
+        extent.has(value.value())
       }
     }
 
-    range = @given(program, fact, id, range) else return Bounds { ..bounds, number: none }
+    extent = @given(program, fact, id, extent) else return Bounds { ..bounds, number: none }
   }
 
-  Bounds { ..bounds, number: Estimate { range: range.sharpened(), error: x.error } }
+  Bounds { ..bounds, number: Estimate { extent: extent.sharpened(), error: x.error } }
 }
 
-// Returns the part of a node's range that a fact allows. `a > b` limits `a`, and also `a - b`.
-fn Table.given(self, program: Program, fact: Fact, id: NodeId, take range: Range) -> Range? {
+// Returns the part of a node's extent that a fact allows. `a > b` limits `a`, and also `a - b`.
+fn Table.given(self, program: Program, fact: Fact, id: NodeId, take extent: Extent) -> Extent? {
   claim every run: List<Outcome> {
     if @covers(program, run)
         and fact.holds(run)
         and at(run, id) is :number(value)
-        and (old range).has(value.value()) {
+        and (old extent).has(value.value()) {
       result is some(part) and part.has(value.value())
     }
   }
 
   if fact.left == id {
-    return related(range, fact.relation, (try @rows[fact.right].number).range)
+    return related(extent, fact.relation, (try @rows[fact.right].number).extent)
   }
 
   if program.nodes[id].operation is :binary(:subtract, a, b)
@@ -259,10 +275,10 @@ fn Table.given(self, program: Program, fact: Fact, id: NodeId, take range: Range
       }
     }
 
-    return related(range, fact.relation, Range.point(Number.from_int(0)))
+    return related(extent, fact.relation, :bounded(Range.point(Number.from_int(0))))
   }
 
-  range
+  extent
 }
 
 fn Table.may_meet(self, guard: Guard) -> Bool {

@@ -24,13 +24,16 @@ fn row_of(value: Value) -> List<Text> {
   if value.range is some(range) {
     step = if range.step is some(known) and is_short(known) { "{known}" } else { "-" }
     error = if value.rounding_error is some(known) { bound(known, :ceiling) } else { "unknown" }
-    row.extend([bound(range.low, :floor), bound(range.high, :ceiling), step, error])
+    low = if range.low is some(known) { bound(known, :floor) } else { "-" }
+    high = if range.high is some(known) { bound(known, :ceiling) } else { "-" }
+    row.extend([low, high, step, error])
   } else {
     row.extend(["-", "-", "-", "-"])
   }
 
   var notes = List<Text>()
   if value.range is none and not value.may_divide_by_zero { notes.push("never reached") }
+  if value.is_unbounded() { notes.push("unbounded") }
   if value.may_divide_by_zero { notes.push("may divide by zero") }
   if value.may_change_branch { notes.push("rounding may change a branch") }
   if not notes.is_empty() { row.push(notes.join(", ")) }
@@ -84,7 +87,7 @@ fn result_text(result: Number) -> Text {
 }
 
 fn advice(target: Target) -> Text {
-  rounded = target.recommended_if_rounded
+  rounded = target.recommended_if_rounded else return "no size can be recommended"
   exact = target.recommended else return "{rounded} holds every result, once it's rounded"
   if exact == rounded { return "{exact} holds every result" }
   "{exact} holds every result, or {rounded} once it's rounded"

@@ -337,7 +337,7 @@ pub fn Program.outcome_of(self, id: NodeId, inputs: [Number], outcomes: [Outcome
   outcome
 }
 
-pub fn Program.too_many_digits(self, id: NodeId) -> TooManyDigits {
+fn Program.too_many_digits(self, id: NodeId) -> TooManyDigits {
   TooManyDigits { line: @nodes[id].line, max_digits: @max_digits }
 }
 

@@ -1,16 +1,20 @@
-// That ordinary models aren't refused for their digits. It's only proved of plain arithmetic, so
-// these have conditions, and divisions by values that vary.
+// That ordinary models stay within their digits. It's only proved of plain arithmetic, so these
+// have conditions, and divisions by values that vary.
 
-import willfit { Model, TooManyDigits }
+import willfit { Model, Report }
 
 import ./plain { Sample }
 
 fn repeated(count: Size, line: fn(Int) -> Text) -> Text { List.filled_by(count, line).join("\n") }
 
+fn unbounded_lines(report: Report) -> List<Int> {
+  report.values.filter(value => value.is_unbounded()).map(value => value.line)
+}
+
 test "a random model needs only a small part of the default digits" (seed: u32) {
   sample = Sample.of(seed)
   model = Model.parse(sample.source(), max_digits: 500)
-  expect model.analyze(effort: 1000) succeeds
+  expect unbounded_lines(model.analyze(effort: 1000)).is_empty()
   expect sample.valid_inputs().all(inputs => model.run(inputs).targets.size > 0)
 }
 
@@ -31,7 +35,8 @@ test "digits don't pile up in a schedule that's rounded at each step" {
     max_digits: 20,
   )
 
-  expect model.analyze().is_safe()
+  report = model.analyze()
+  expect report.is_safe() and unbounded_lines(report).is_empty()
 }
 
 test "the payment on a 30-year loan is analyzed with no rounding on the way" {
@@ -44,13 +49,14 @@ test "the payment on a 30-year loan is analyzed with no rounding on the way" {
     let payment = if rate == 0 then loan / 360 else loan * rate / 12 / (1 - 1 / growth360)
     """)
 
-  expect model.analyze().value("payment")?.range is not none
+  report = model.analyze()
+  expect report.value("payment")?.range is not none and unbounded_lines(report).is_empty()
 }
 
-test "a quotient is bounded by its divisor's step, and is refused if that's too long to keep" {
+test "a quotient is bounded by its divisor's step, and is unbounded if that's too long to keep" {
   shares = repeated(30, n => "input x{n}: 1 to 999 scale 0")
   sum = repeated(30, n => "{if n % 2 == 0 { "+" } else { "-" }} 1 / x{n}")
   text = "{shares}\nlet quotient = 1 / (0 {sum})"
-  expect Model.parse(text, max_digits: 100).analyze() succeeds
-  expect Model.parse(text, max_digits: 50).analyze() fails TooManyDigits { line: 31, .. }
+  expect unbounded_lines(Model.parse(text, max_digits: 100).analyze()).is_empty()
+  expect unbounded_lines(Model.parse(text, max_digits: 50).analyze()) == [31]
 }

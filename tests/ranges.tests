@@ -1,6 +1,6 @@
 import big { Integer }
 
-import willfit { Model, Number, Report, TooManyDigits, Value }
+import willfit { Model, Number, Report, Value }
 
 const inputs: Str = """
   input price: 0 to 999.9999 scale 4
@@ -18,7 +18,13 @@ fn shown(value: Value) -> Text {
   warning = if value.may_divide_by_zero { ", or division by zero" } else { "" }
   range = value.range else return "no number{warning}"
   step = if range.step is some(known) { " by {known}" } else { "" }
-  "{range.low} to {range.high}{step}{warning}"
+  ends = if range.low is some(low) and range.high is some(high) {
+    "{low} to {high}"
+  } else {
+    "unbounded"
+  }
+
+  "{ends}{step}{warning}"
 }
 
 test "ranges and steps are carried through arithmetic" {
@@ -123,7 +129,9 @@ fn squared_often(field: Str) -> Report {
   Model.parse("input x0: {field}\n{squarings}", max_digits: 100).analyze()
 }
 
-test "a range that's too long is refused, and a step that's too long is dropped" {
-  expect squared_often("0 to 10 scale 0") fails TooManyDigits { line: 8, max_digits: 100 }
+test "a range that's too long is unbounded, and a step that's too long is dropped" {
+  values = squared_often("0 to 10 scale 0").values
+  expect values.first_where(value => value.is_unbounded())?.line == 8
+  expect shown(values[60]) == "unbounded by 1"
   expect shown(squared_often("0 to 1 scale 1").values[60]) == "0 to 1"
 }

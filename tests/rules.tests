@@ -6,8 +6,10 @@ import ./plain { Formula, Sample, Statement }
 
 fn lies_in(value: Value, result: Number) -> Bool {
   range = value.range else return false
-  range.low.is_at_most(result)
-    and result.is_at_most(range.high)
+  range.low is some(low)
+    and low.is_at_most(result)
+    and range.high is some(high)
+    and result.is_at_most(high)
     and (range.step is not some(step) or result.is_multiple_of(step))
 }
 
@@ -155,7 +157,7 @@ test "the recommended fields hold every result" (seed: u32, mode: Round) {
       actual = sample.actual(target.name, inputs) else continue
       expect target.recommended is not some(size) or fits(actual, size)
       rounded = actual.round_to(Number.unit(target.field.scale), mode)
-      expect fits(rounded, target.recommended_if_rounded)
+      expect target.recommended_if_rounded is some(size) and fits(rounded, size)
     }
   }
 }

@@ -1,6 +1,6 @@
 // Models in which some value's range can't be derived within `max_digits`.
 
-import willfit { FieldSize, Hazard, Model }
+import willfit { FieldSize, Hazard, Model, TooManyDigits }
 
 import ../numbers/helpers { number }
 import ./plain { Sample, few_digits }
@@ -51,6 +51,30 @@ test "a long feedback chain keeps its step, and doesn't cost another target its 
   expect last.rounding is :ruled_out and last.division_by_zero is :ruled_out
   expect last.value.range?.step == number("0.0001")
   expect first.rounding is :shown(_) and first.recommended == FieldSize { digits: 5, scale: 4 }
+}
+
+fn squarings(field: Str, count: Size, rest: Str) -> Model {
+  steps = repeated(count, n => "let x{n + 1} = x{n} * x{n}")
+  Model.parse("input x0: {field}\n{steps}\n{rest}")
+}
+
+test "a model whose every run is refused is still reported on" {
+  model = squarings(
+    "2 to 3 scale 0",
+    20,
+    "target big: decimal(10, 0) = x20\ntarget small: decimal(1, 0) = x0",
+  )
+  expect model.run(Map.of_pairs([("x0", number(each("2", "3")))])) fails TooManyDigits { .. }
+
+  report = model.analyze()
+  expect report.value("x3")?.range?.low == number("256")
+  expect report.value("x3")?.range?.high == number("6561")
+  expect report.value("x20")?.is_unbounded() == true
+
+  [big, small] = report.targets else panic("there are two")
+  expect big.verdict() == :possibly_unsafe
+  expect big.recommended is none and big.recommended_if_rounded is none
+  expect small.verdict() == :safe and small.is_exact() and not report.is_safe()
 }
 
 test "a model with values that are too long gets a report, whose findings are true" (seed: u32) {

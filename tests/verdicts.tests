@@ -171,7 +171,8 @@ test "an overflow isn't left open if a later search shows that the range fits" {
 fn sizes_of(line: Str) -> Text {
   target = target_of(line)
   exact = if target.recommended is some(size) { "{size}" } else { "none" }
-  "{exact}, or {target.recommended_if_rounded}"
+  rounded = target.recommended_if_rounded else panic("it's bounded")
+  "{exact}, or {rounded}"
 }
 
 test "a recommended size, once it's written in a model, is its field and makes the target safe" {
@@ -181,7 +182,7 @@ test "a recommended size, once it's written in a model, is its field and makes t
   mended = target_of("{size} = {formula}")
   expect mended.field == size.field() and mended.verdict() is :safe
 
-  smaller = target.recommended_if_rounded
+  smaller = target.recommended_if_rounded else panic("it's bounded")
   rounded = target_of("{smaller} = round({formula}, 1, {each(Round.all).name})")
   expect rounded.field == smaller.field() and rounded.verdict() is :safe
 }

@@ -86,7 +86,8 @@ test "a printed target has its verdict and its sizes, and examples that fail as 
     verdict = target.verdict().name.replace("_", " ")
     exact = if target.verdict() is :safe and target.is_exact() { " and exact" } else { "" }
     expect text.lines()[0].ends_with("): {verdict}{exact}")
-    expect text.contains("  {target.recommended else target.recommended_if_rounded} holds")
+    rounded = target.recommended_if_rounded else panic("it's bounded")
+    expect text.contains("  {target.recommended else rounded} holds")
     expect text.contains("once it's rounded")
       == (target.recommended != target.recommended_if_rounded)
 

@@ -9,9 +9,10 @@ spec fn Table.is_short(self, program: Program, longest: Size) -> Bool {
 // A constant's range is just itself, which is what keeps a division by it short.
 spec fn is_short_row(bounds: Bounds, program: Program, longest: Size, id: NodeId) -> Bool {
   bounds.number is some(x)
-    and has_length(x.range.height(), written_length(program, longest, id))
+    and x.extent is :bounded(range)
+    and has_length(range.height(), written_length(program, longest, id))
     and program.nodes.get(id) is some(node)
-    and (node.operation is not :constant(value) or x.range.is_just(value))
+    and (node.operation is not :constant(value) or range.is_just(value))
 }
 
 // Operands within their written lengths give a result within the node's.
