@@ -37,6 +37,47 @@ test "a report lists each value, and then each target" {
     """
 }
 
+test "an unbounded value is told from one that never gives a number" {
+  model = Model.parse(
+    """
+      input a: 1 to 99 scale 0
+      target cube: decimal(3, 0) = a * a * a
+      target z: decimal(3, 0) = a / 0
+      """,
+    max_digits: 4,
+  )
+
+  expect "{model.analyze(effort: 0)}" == """
+    line  value    low  high  step  error
+       1  a          1    99     1      0
+       2    a * a    1  9801     1      0
+       2  cube       -     -     1      0  unbounded
+       3  z          -     -     -      -  may divide by zero
+
+    cube (-999 to 999 scale 0): possibly unsafe
+      may overflow, but no example was found
+      no size can be recommended
+
+    z (-999 to 999 scale 0): possibly unsafe
+      may divide by zero, but no example was found
+      decimal(1, 0) holds every result
+
+    """
+}
+
+test "a target that always divides by zero is printed with its example" {
+  expect "{willfit.analyze("input a: 1 to 9 scale 0\ntarget z: decimal(3, 0) = a / 0")}" == """
+    line  value  low  high  step  error
+       1  a        1     9     1      0
+       2  z        -     -     -      -  may divide by zero
+
+    z (-999 to 999 scale 0): shown to fail
+      divides by zero when a = 9
+      decimal(1, 0) holds every result
+
+    """
+}
+
 test "a target that's left open says so" {
   model = Model.parse("input a: 0 to 9 scale 0\ntarget t: decimal(1, 0) = 10 / a")
   expect "{model.analyze(effort: 0).targets[0]}" == """
