@@ -57,6 +57,11 @@ None.
 - What reads an unbounded value is usually unbounded too, even through `min` or `max`. Its step, its
   error and whether it may divide by zero are still derived. Its printed row has `-` for each end,
   and says "unbounded".
+- An example has to replay through the whole model, with the lowest value for each input that it
+  doesn't list. If an unbounded value makes every such run too long, a failing target is only possibly
+  unsafe, even one that doesn't read that value.
+- An unbounded value that no target depends on doesn't make a report unsafe, unless it may divide by
+  zero.
 - A model may have up to a few thousand failing targets. Each example is run through the whole model,
   so that `replay` can't refuse it, and that takes quadratic time.
 - Brackets, calls, signs and `else if` may nest about 500 deep, so a longer table is refused.

@@ -10,6 +10,7 @@ import ../formulas/parser { Target }
 import ../formulas/program { NodeId, Outcome, Program }
 import ../numbers/number { Number }
 import ../numbers/range { Range }
+import ./bounds { Bounds }
 import ./table { Cut, Table }
 
 // However large the formulas are, any effort at all pays for this many trials.
@@ -30,6 +31,8 @@ pub type Search {
   values: List<Number>,              // for all of the program's inputs, as in the latest trial
   outcomes: List<Outcome>,
   trials_left: Int,
+  // How many trials a run of the whole program is worth. It's none if no value was unbounded.
+  replay_cost: Int?,
   parts_seen: Int = 0,
   turn: Int = 0,  // which input is the first to be considered for the next cut
   rng: random.Rng = random.new(1),
@@ -55,7 +58,7 @@ pub fn Search.new(
     inputs.push(Choice { node, position, step: program.inputs[position].field.step() })
   }
 
-  cost = nodes.sum(node => 1 + table.rows[node].length() / 20) + table.rows.size / 200
+  cost = nodes.sum(node => cost_of(table.rows[node])) + table.rows.size / 200
   Search {
     program,
     target,
@@ -65,8 +68,15 @@ pub fn Search.new(
     values: program.inputs.map(input => input.field.low),
     outcomes: List.filled(target.label.node + 1, Outcome.skipped),
     trials_left: if effort == 0 { 0 } else { max(effort / cost, min_trials) },
+    replay_cost: if table.had_unbounded {
+      table.rows.sum(row => cost_of(row)) / cost
+    } else {
+      none
+    },
   }
 }
+
+fn cost_of(bounds: Bounds) -> Int { 1 + bounds.length() / 20 }
 
 pub fn Search.example(self) -> Map<Text, Number>? {
   if not @is_found { return none }
@@ -245,6 +255,15 @@ fn Search.trial(edit self) -> Number? {
   }
 
   outcome = @outcomes[@target.label.node]
-  @is_found = occurs(@hazard, @target.field, outcome)
+  @is_found = occurs(@hazard, @target.field, outcome) and not @is_refused()
   outcome.as_number()
+}
+
+// An unbounded value may be too long for a run on these inputs, even if the target doesn't read it.
+// The search then has to go on, since its example couldn't be replayed.
+fn Search.is_refused(edit self) -> Bool {
+  cost = @replay_cost else return false
+  @trials_left -= cost
+  _ = @program.run(@values) catch _ { return true }
+  false
 }

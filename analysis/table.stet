@@ -14,7 +14,10 @@ import ./branch { Branch, Fact }
 import ./estimate { Estimate }
 
 // The bounds of each node, by its id. Copies of a table share the rows that they haven't changed.
-pub data Table { rows: List<Frozen<Bounds>> }
+pub data Table {
+  rows: List<Frozen<Bounds>>,
+  had_unbounded: Bool = false,  // whether any row was unbounded, before any search
+}
 
 // Whether this is a run of the program, and every row is right about it.
 pub spec fn Table.covers(self, program: Program, run: [Outcome]) -> Bool {
@@ -63,6 +66,7 @@ pub fn Table.of(program: Program) -> Table {
     table.rows.push(Frozen.of(table.derive(program, id)))
   }
 
+  table.had_unbounded = table.rows.any(row => row.is_unbounded())
   table
 }
 

@@ -52,6 +52,11 @@ fn brackets(count: Size) -> Text {
   "input income: 0 to 999999.99 scale 2\ntarget tax: 0 to 400000 scale 2 = {rows} income / 2"
 }
 
+fn feedback(steps: Size) -> Text {
+  chain = repeated(steps, n => "let b{n + 1} = round(3.5 * b{n} * (1 - b{n}), 4, down)")
+  "input b0: 0 to 1 scale 4\n{chain}\ntarget last: 0 to 1 scale 4 = b{steps}"
+}
+
 fn main() {
   check("a sum of 50,000 fields", long_sum(50_000, "decimal(8, 2)"), :safe)
   check(
@@ -64,6 +69,7 @@ fn main() {
   check("a 30-year schedule that fits", schedule(360, "decimal(10, 2)"), :safe)
   check("a 30-year schedule that doesn't", schedule(360, "decimal(9, 2)"), :shown_to_fail)
   check("30 years with no rounding", compounding(360), :shown_to_fail)
+  check("200 steps of feedback, with no bound", feedback(200), :possibly_unsafe)
   check("400 tax brackets", brackets(400), :shown_to_fail)
   check(
     "a question that stays open",

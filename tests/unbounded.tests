@@ -108,6 +108,18 @@ test "a model whose every run is refused is still reported on" {
   expect small.verdict() == :safe and small.is_exact() and not report.is_safe()
 }
 
+test "an example that can't be replayed is passed over for one that can" {
+  // The first input that's tried is the highest, but only those up to 276 give short enough runs.
+  model = squarings("1 to 1000 scale 0", 12, "target t: decimal(2, 0) = x0")
+  :shown(example) = model.analyze().targets[0].overflow else panic("100 is an example")
+  expect model.replay(example).targets[0].hazards == [:overflow]
+}
+
+test "a failure is left as possible if none of its examples can be replayed" {
+  model = squarings("1 to 3 scale 0", 20, "target t: 0 to 1 scale 0 = x0")
+  expect model.analyze(effort: 10_000).targets[0].overflow == :possible
+}
+
 fn reader_of_x20(formula: Str) -> Value {
   model = squarings("-3 to 3 scale 0", 20, "input y: 0 to 9 scale 1\nlet reader = {formula}")
   model.analyze(effort: 0).value("reader") else panic("it's defined")
