@@ -351,12 +351,12 @@ fn sum(a: Number?, b: Number?) -> Number? { (try a).add(try b) }
 fn larger(a: Number?, b: Number?) -> Number? { (try a).max(try b) }
 
 // Keeps the estimate's numbers within `max_digits`, by knowing less.
-pub fn Estimate.shortened(self, max_digits: Size) -> Estimate {
+pub fn Estimate.shortened(take self, max_digits: Size) -> Estimate {
   claim every x: Ratio, u: Ratio? {
-    if @has(x, u) { result.has(x, u) }
+    if (old self).has(x, u) { result.has(x, u) }
   }
 
-  claim if @extent is :bounded(range) and range.height() <= big.power(10, max_digits) {
+  claim if (old self).extent is :bounded(range) and range.height() <= big.power(10, max_digits) {
     result.extent is :bounded(short) and short.low == range.low and short.high == range.high
   }
 

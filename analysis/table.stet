@@ -151,7 +151,7 @@ fn Table.derive(self, program: Program, id: NodeId) -> Bounds {
   if program.nodes[id].guard is some(guard) and not @may_meet(guard) { return Bounds {} }
 
   var bounds = @apply(program, id)
-  if bounds.number is some(x) { bounds.number = x.shortened(program.max_digits) }
+  if bounds.number.take() is some(x) { bounds.number = x.shortened(program.max_digits) }
   bounds
 }
 
