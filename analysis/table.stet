@@ -59,6 +59,7 @@ pub fn Table.of(program: Program) -> Table {
       if is_modest_arithmetic(program, longest) { table.is_short(program, longest) }
     }
 
+    // Each row is derived from earlier ones, which are already right.
     invariant every run: List<Outcome> {
       if is_run(program, run) { table.covers(program, run) }
     }
@@ -144,8 +145,6 @@ fn Table.derive(self, program: Program, id: NodeId) -> Bounds {
     if is_modest_arithmetic(program, longest) and @is_short(program, longest) {
       is_short_row(result, program, longest, id)
     }
-  } by {
-    digits.longer_is_enough(written_length(program, longest, id), program.max_digits)
   }
 
   if program.nodes[id].guard is some(guard) and not @may_meet(guard) { return Bounds {} }
@@ -168,7 +167,6 @@ fn Table.apply(self, program: Program, id: NodeId) -> Bounds {
       is_short_row(result, program, longest, id)
     }
   } by {
-    unfold written_length(program, longest, id)
     range_stays_short(program, longest, id)
   }
 

@@ -96,6 +96,8 @@ proof fn distance_of_products(x: Ratio, u: Ratio, y: Ratio, v: Ratio, first: Rat
 
   product_distributes(x, y, v)
   product_distributes(v, x, u)
+
+  // The second term is vx - vu, which is xv - uv.
   ratio.product_commutes(v, x)
   ratio.product_commutes(v, u)
   size_of_equals(x.times(y.minus(v)), x.times(y).minus(x.times(v)))

@@ -52,7 +52,7 @@ proof fn halves_multiply(a: Number, b: Number) {
   product_is_bounded(a.top.value(), b.top.value(), a.height(), b.height())
   product_is_bounded(a.top.value(), b.bottom.value(), a.height(), b.height())
   product_is_bounded(a.bottom.value(), b.top.value(), a.height(), b.height())
-  product_is_bounded(a.bottom.value(), b.bottom.value(), a.height(), b.height())
+  product_is_bounded(a.bottom.value(), b.bottom.value(), a.height(), b.height())  // the fourth pair
 }
 
 proof fn product_is_bounded(a: Int, b: Int, most_a: Int, most_b: Int) {

@@ -28,7 +28,7 @@ proof fn product_is_between(a: Range, b: Range, x: Ratio, y: Ratio, low: Ratio, 
 
   // First x varies while y is at either end, and then y varies.
   scaled_is_between(a, x, b.low.value(), low, high)
-  scaled_is_between(a, x, b.high.value(), low, high)
+  scaled_is_between(a, x, b.high.value(), low, high)  // the other end
   ratio.product_commutes(x, y)
   scaled_is_between(b, y, x, low, high)
 }
