@@ -112,7 +112,7 @@ in analysis/report.stet):
 - It's within its reported rounding error of the unrounded result along the same branches. Unless
   `may_change_branch` is set, that's also the result with every `round` taken out of the model.
 - What's ruled out never happens, so a safe target's field holds every result. If `is_safe()` is
-  true, there's a target, that goes for every target, and no value divides by zero.
+  true, there's at least one target, that goes for each, and no value divides by zero.
 - A target whose value is unbounded isn't safe, and has no recommended size. Every other target has
   a `recommended_if_rounded`.
 - A hazard isn't left as `:possible` if the target's reported range, step or `may_divide_by_zero`
@@ -150,6 +150,9 @@ divide both numbers, and one that didn't would panic.
   that a target is called safe, exact or shown to fail when it should be. None of the small random
   models may be left open, and `is_safe()` has to be true of each that has a target and in which
   nothing goes wrong.
+- That an unbounded value keeps what's still known of it, such as the step of a `round`, and isn't
+  flagged for a division that it doesn't have. Random models with a `max_digits` of 3 are compared
+  with the plain evaluator, which has no limit.
 - That an example fails whatever the inputs that it doesn't list are.
 - That Numbers are in lowest terms, which `==` on them relies on.
 - That there's no floating point, by a script that searches the source.
