@@ -4,6 +4,9 @@
 None.
 
 ## Rules that must always hold
+Inputs are valid if each is in its field and every requirement is true, with any rounding done as
+written. A condition that divides by zero isn't true. A report speaks of valid inputs only.
+
 1. For valid inputs, every actual result lies within any range that's reported for it, and is a
    multiple of its step.
 2. No result is further from the unrounded one than its worst rounding error says.
@@ -17,6 +20,9 @@ None.
 9. A report is safe only if it has a target.
 10. Every model that can be read gets a report.
 11. A target whose value is unbounded is never safe, and has no recommended size.
+12. A run refuses all inputs that aren't valid.
+13. Every example that's given meets every requirement.
+14. Nothing is called safe or exact unless some valid inputs are known to exist.
 
 ## Other rules
 - A target whose formula rounds on purpose can be *safe*, but it's *exact* only if no rounding, at
@@ -24,8 +30,18 @@ None.
   `1 / round(0.5, 0, down)`, counts as a change.
 - Rounding points are explicit, so a result with more places than its field is a failure, like an
   overflow.
-- The spec's "conditions" are `if … then … else …` inside formulas. Every combination of inputs is
-  valid, and there's no way to declare that some never occur.
+- The spec's "conditions" are `if … then … else …` inside formulas, and requirements.
+- `require NAME: CONDITION` applies to the whole model, even to lines above it. Its name must be
+  unused, and no formula can read it. `require` isn't reserved, so it can still be a name.
+- A run reports an input that's unknown, missing or outside its field first, then a number that's too
+  long, and then the first requirement that's broken, with its name and line.
+- An example of a failure lists each input that its target or any requirement depends on. The example
+  that meets the requirements lists those that they depend on, and has no result.
+- Unless inputs were found that meet the requirements and replay, every hazard of every target is left
+  as possible. If it's established that there are none, the values are described as if the model had
+  no requirements.
+- The values that a requirement works out, such as `paid + credit`, are listed like any others. Its
+  condition is reported whole, on one line.
 - A rounding error is measured against the same formula with no rounding, along the branches that the
   real calculation takes.
 - From the tightest to the loosest, operators bind as: a sign; `*` and `/`; `+` and `-`; comparisons;
