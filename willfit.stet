@@ -71,6 +71,11 @@ pub data Results {
 pub data Stored { name: Text, value: Number?, hazards: List<Hazard> }
 
 // For claims: whether there's a value for each input that its field holds, and for nothing else.
+pub spec fn Model.are_in_fields(self, inputs: Map<Text, Number>) -> Bool {
+  @definition.program.are_in_fields(inputs)
+}
+
+// For claims: whether the inputs are in their fields, and make every requirement true.
 pub spec fn Model.are_valid(self, inputs: Map<Text, Number>) -> Bool {
   @definition.program.are_valid(inputs)
 }
@@ -86,9 +91,18 @@ spec fn is_number_of(given: Number?, outcome: program.Outcome) -> Bool {
   if outcome is :number(x) { given == x } else { given is none }
 }
 
-// Works out every formula exactly, given a value for each input.
+// Works out every formula exactly, given a value for each input. It refuses inputs that are outside
+// their fields, or that break a requirement.
 pub fn Model.run(self, inputs: Map<Text, Number>) -> Results fails InvalidInput | TooManyDigits {
-  claim (fails InvalidInput) == not @are_valid(inputs)
+  claim (fails TooManyDigits) or (fails InvalidInput) == not @are_valid(inputs)
+  claim (fails InvalidInput.missing(_)
+      | InvalidInput.unknown(_)
+      | InvalidInput.outside_its_field(_))
+    == not @are_in_fields(inputs)
+  claim if fails InvalidInput.breaks_requirement(name, line) {
+    @definition.program.is_first_broken(name, line, inputs)
+  }
+
   claim if succeeds and @definition.program.run_on(inputs) returns run {
     (every i, label in @definition.labels { is_number_of(result.values[i], run[label.node]) })
       and every i, target in @definition.targets {

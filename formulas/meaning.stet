@@ -2,13 +2,23 @@
 // written in these terms. None of this is compiled, and it calls none of the code that it judges.
 
 import ../numbers/ratio { Ratio }
-import ./program { Binary, Guard, NodeId, Outcome, Program, Relation, Unary }
+import ./program { Binary, Guard, NodeId, Outcome, Program, Relation, Requirement, Unary }
 
-// Whether these are the outcomes of the program's nodes, for some valid inputs.
+// Whether these are the outcomes of the program's nodes, for some inputs in their fields.
 pub spec fn is_run(program: Program, run: [Outcome]) -> Bool {
   opaque
 
   run.size == program.nodes.size and every id in 0..run.size { follows(program, id, run, run[id]) }
+}
+
+// The same, for valid inputs.
+pub spec fn is_valid_run(program: Program, run: [Outcome]) -> Bool {
+  is_run(program, run) and every requirement in program.requirements { meets(requirement, run) }
+}
+
+// A condition that divides by zero isn't true.
+pub spec fn meets(requirement: Requirement, run: [Outcome]) -> Bool {
+  is_truth(at(run, requirement.node), true)
 }
 
 // Whether a node gives this outcome, after the earlier ones in `run`.

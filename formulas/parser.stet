@@ -5,7 +5,9 @@ import scan
 import ../numbers/field { Field }
 import ../numbers/number { Number }
 import ./meaning { is_met, is_run }
-import ./program { Outcome, Binary, Guard, Input, Node, NodeId, Operation, Program, Relation }
+import ./program {
+  Outcome, Binary, Guard, Input, Node, NodeId, Operation, Program, Relation, Requirement,
+}
 
 // An input or an intermediate value, as its author wrote it. Only an input, a `let` or a target has
 // a name. A long formula is shortened in the middle.
@@ -23,6 +25,8 @@ pub ParseError is Shown {
 
 const name_bytes = ascii_set_where(c => c is 'a'..='z' | 'A'..='Z' | '0'..='9' | '_')
 const number_bytes = ascii_set("0123456789.")
+
+// `require` isn't among these, so that it can still be a name.
 const keywords: List<Text> = ["input", "let", "target", "if", "then", "else", "and", "or", "not"]
 const label_bytes = 72
 
@@ -78,7 +82,7 @@ fn Parser.statement(edit self) {
   start = @next_offset()
   line = @lines.line_at(start)
   keyword = @source.eat_word(name_bytes)
-  if keyword is not ("input" | "let" | "target") {
+  if keyword is not ("input" | "let" | "target" | "require") {
     fail @error_at(start, "expected an operator, or input, let or target")
   }
 
@@ -89,6 +93,11 @@ fn Parser.statement(edit self) {
   }
 
   @expect_symbol(":")
+  if keyword == "require" {
+    @requirement(name, line)
+    return
+  }
+
   field = @field()
   if keyword == "target" {
     label = @named_formula(name, line)
@@ -124,6 +133,15 @@ fn Parser.named_formula(edit self, name: Str, line: Int) -> Label {
   @definition.labels.push(label)
   @names[name] = term.node
   label
+}
+
+fn Parser.requirement(edit self, name: Str, line: Int) {
+  @parts.clear()
+  term = @expression(0)
+  node = @as_condition(term)
+  condition = on_one_line(@source.text_since(term.start))
+  @definition.program.add_requirement(Requirement { name, line, condition, node })
+  @names[name] = node
 }
 
 fn Parser.field(edit self) -> Field {
@@ -276,7 +294,12 @@ fn Parser.operand(edit self) -> Term {
   if word.is_empty() or keywords.has(word) { fail @error_at(start, "expected a value") }
   if @source.eat_token("(") { return @call(word, start) }
   node = @names.get(word) else fail @error_at(start, "{word} isn't defined above")
-  Term { node, start }
+  term = Term { node, start }
+  if @is_condition(term) {
+    fail @error_at(start, "{word} is a requirement, so a formula can't read it")
+  }
+
+  term
 }
 
 // Reads what follows `if`.

@@ -96,6 +96,35 @@ test "a mistake is reported with its place" {
   expect refusal("let x = round(1, -2, up)").ends_with("a whole number that isn't negative")
 }
 
+test "a requirement is a condition, with a name of its own that nothing reads" {
+  a = "input a: 1 to 9 scale 0\n"
+  unread = "r is a requirement, so a formula can't read it"
+  expect refusal("{a}require r: a + 1") == "line 2, column 12: expected a condition, such as a < b"
+  expect refusal("{a}require a: a > 1") == "line 2, column 9: a is already defined"
+  expect refusal("{a}require r: b > 1") == "line 2, column 12: b isn't defined above"
+  expect refusal("{a}require r a > 1") == "line 2, column 11: expected :"
+  expect refusal("{a}require r: a > 1\nlet c = r") == "line 3, column 9: {unread}"
+  expect refusal("{a}require r: a > 1\n{each("let c = if r then 1 else 0", "require s: not r")}")
+    .ends_with(unread)
+  expect refusal("{a}require r: a > 1\n{each("let r = 1", "require r: a > 2", "input r: 1")}")
+    .ends_with("r is already defined")
+}
+
+test "require can still be a name" {
+  definition = parse("input require: 1 to 2 scale 0\nlet x = require + 1\nlet y = require", 100)
+  expect definition.labels.map(label => label.formula) == ["require", "require + 1", "require"]
+  expect definition.program.requirements.is_empty()
+  expect refusal("let require = 1 let x = require require r: require > 0") == "accepted"
+  expect refusal("require require: 1 > 0") == "accepted"
+}
+
+test "a requirement's condition is kept whole, on one line" {
+  long = "(1 < 2){" and 1 < 2".repeat(20)}"
+  definition = parse("\nrequire r: {long}  # why\n  or 2 < 1\n\nlet x = 1", 100)
+  expect definition.program.requirements.map(own => "{own.line} {own.name}: {own.condition}")
+    == ["2 r: {long} or 2 < 1"]
+}
+
 test "a field that makes no sense is refused" {
   expect refusal("input x: 0 to 100") == "line 1, column 18: expected scale"
   expect refusal("input x: 5 to 1 scale 0").ends_with("the range ends before it starts")

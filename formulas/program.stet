@@ -7,7 +7,7 @@ import ../numbers/number { Number }
 import ../numbers/ratio { Ratio }
 import ./digits { has_written_length, have_written_lengths, is_modest, is_short }
 import ./ideal { starts_from }
-import ./meaning { are_met, follows, is_met, is_run, relates }
+import ./meaning { are_met, follows, is_met, is_run, is_valid_run, meets, relates }
 
 // A node's position in its program.
 pub type NodeId = Size
@@ -49,6 +49,9 @@ pub data Node { operation: Operation, guard: Guard?, line: Int }
 
 pub data Input { name: Text, field: Field }
 
+// Inputs are only valid if the node, which is in no branch, comes out true.
+pub data Requirement { name: Text, line: Int, condition: Text, node: NodeId }
+
 // What a node gave in one run. Whatever reads a division by zero is a division by zero too.
 pub type Outcome = number(Number) | truth(Bool) | divided_by_zero | skipped
 
@@ -61,8 +64,12 @@ pub TooManyDigits is Shown {
   }
 }
 
-// Each case holds the name of the input.
-pub type InvalidInput = missing(Text) | unknown(Text) | outside_its_field(Text)
+// The first three hold the name of the input, and the last a requirement's name and line.
+pub type InvalidInput =
+  | missing(Text)
+  | unknown(Text)
+  | outside_its_field(Text)
+  | breaks_requirement(Text, Int)
 
 pub InvalidInput is Shown {
   fn text(self) -> Text {
@@ -70,6 +77,7 @@ pub InvalidInput is Shown {
       :missing(name) => "the input {name} has no value"
       :unknown(name) => "there's no input called {name}"
       :outside_its_field(name) => "the value of {name} doesn't fit its field"
+      :breaks_requirement(name, line) => "the inputs break the requirement {name} on line {line}"
     }
   }
 }
@@ -77,15 +85,22 @@ pub InvalidInput is Shown {
 pub type Program {
   pub readonly inputs: List<Input>,
   pub readonly nodes: List<Node>,
+  pub readonly requirements: List<Requirement>,
   pub readonly max_digits: Size,
 }
   claim every id, node in @nodes { node.reads_below(id) }
 
-pub fn Program.new(max_digits: Size) -> Program { Program { inputs: [], nodes: [], max_digits } }
+pub fn Program.new(max_digits: Size) -> Program {
+  Program { inputs: [], nodes: [], requirements: [], max_digits }
+}
 
 pub fn Program.add_input(edit self, take input: Input, line: Int) -> NodeId {
   @inputs.push(input)
   @add(Node { operation: :input(@inputs.size - 1), guard: none, line })
+}
+
+pub fn Program.add_requirement(edit self, take requirement: Requirement) {
+  @requirements.push(requirement)
 }
 
 pub fn Program.add(edit self, take node: Node) -> NodeId {
@@ -170,7 +185,7 @@ fn Program.add_with_parts(self, whole: Guard, edit implied: List<Guard>) {
 }
 
 // Whether each name is that of an input, and each input has a value that its field holds.
-pub spec fn Program.are_valid(self, inputs: Map<Text, Number>) -> Bool {
+pub spec fn Program.are_in_fields(self, inputs: Map<Text, Number>) -> Bool {
   (every name, _ in inputs {
     any input in @inputs { input.name == name }
   })
@@ -179,10 +194,38 @@ pub spec fn Program.are_valid(self, inputs: Map<Text, Number>) -> Bool {
     }
 }
 
-// Does what `run_on` does, with the lowest valid value for each input that isn't given.
+// Whether the inputs are in their fields, and make every requirement true.
+pub spec fn Program.are_valid(self, inputs: Map<Text, Number>) -> Bool {
+  @are_in_fields(inputs) and every at in 0..@requirements.size { @is_met_by(at, inputs) }
+}
+
+// Whether the requirement at this position is true, when the program is run on these inputs.
+pub spec fn Program.is_met_by(self, at: Int, inputs: Map<Text, Number>) -> Bool {
+  requirement = @requirements.get(at) else return true
+  every run: List<Outcome> {
+    if is_run(self, run) and starts_from(self, inputs, run) { meets(requirement, run) }
+  }
+}
+
+// Whether this is the name and line of the first requirement that the inputs break.
+pub spec fn Program.is_first_broken(
+  self,
+  name: Text,
+  line: Int,
+  inputs: Map<Text, Number>,
+) -> Bool {
+  any at, requirement in @requirements {
+    requirement.name == name
+      and requirement.line == line
+      and not @is_met_by(at, inputs)
+      and every earlier in 0..at { @is_met_by(earlier, inputs) }
+  }
+}
+
+// Does what `run_on` does, with its field's lowest value for each input that isn't given.
 pub fn Program.run_on_some(self, given: Map<Text, Number>) -> List<Outcome>
     fails InvalidInput | TooManyDigits {
-  claim if succeeds { is_run(self, result) }
+  claim if succeeds { is_valid_run(self, result) }
   claim if succeeds {
     every input in @inputs {
       given.get(input.name) is not some(value) or input.field.has(value.value())
@@ -219,16 +262,25 @@ pub fn Program.needed_for(self, last: NodeId) -> List<NodeId> {
   needed.keys().sorted()
 }
 
-// Returns each node's outcome, given a valid value for each input by its name.
+// Returns each node's outcome, given valid inputs by their names.
 pub fn Program.run_on(self, inputs: Map<Text, Number>) -> List<Outcome>
     fails InvalidInput | TooManyDigits {
-  claim if succeeds { is_run(self, result) and starts_from(self, inputs, result) }
-  claim (fails InvalidInput) == not @are_valid(inputs)
+  claim if succeeds {
+    is_valid_run(self, result) and starts_from(self, inputs, result)
+  }
+
+  claim (fails TooManyDigits) or (fails InvalidInput) == not @are_valid(inputs)
+  claim (fails InvalidInput.missing(_)
+      | InvalidInput.unknown(_)
+      | InvalidInput.outside_its_field(_))
+    == not @are_in_fields(inputs)
+  claim if fails InvalidInput.breaks_requirement(name, line) {
+    @is_first_broken(name, line, inputs)
+  }
+
   claim every longest: Size {
-    if @are_valid(inputs)
-        and is_modest(self, longest)
-        and every _, x in inputs { is_short(x, longest) } {
-      succeeds
+    if is_modest(self, longest) and every _, x in inputs { is_short(x, longest) } {
+      never fails TooManyDigits
     }
   }
 
@@ -240,11 +292,20 @@ pub fn Program.run_on(self, inputs: Map<Text, Number>) -> List<Outcome>
     }
   }
 
-  @run(@in_order(inputs))
+  outcomes = @run(@in_order(inputs))
+  for requirement in @requirements {
+    if not requirement.is_met(outcomes) {
+      fail InvalidInput.breaks_requirement(requirement.name, requirement.line)
+    }
+  }
+
+  outcomes
 }
 
+pub fn Requirement.is_met(self, outcomes: [Outcome]) -> Bool { outcomes[@node] is :truth(true) }
+
 fn Program.in_order(self, inputs: Map<Text, Number>) -> List<Number> fails InvalidInput {
-  claim succeeds == @are_valid(inputs)
+  claim succeeds == @are_in_fields(inputs)
   claim if succeeds {
     @accepts(result) and every at, input in @inputs { inputs.get(input.name) == result[at] }
   }
