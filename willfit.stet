@@ -2,6 +2,7 @@
 
 pub module
 
+import ./analysis/feasibility
 import ./analysis/finding
 import ./analysis/report
 import ./analysis/sizing
@@ -23,6 +24,8 @@ pub type Value = report.Value
 pub type Range = report.Range
 pub type Target = report.Target
 pub type Verdict = report.Verdict
+pub type Requirement = report.Requirement
+pub type Feasibility = feasibility.Feasibility
 pub type Finding = finding.Finding
 pub type Example = finding.Example
 pub type FieldSize = sizing.FieldSize
@@ -45,9 +48,9 @@ pub fn Model.parse(text: Str, max_digits: Size = default_max_digits) -> Model fa
 // can't be derived within `max_digits` is reported as unbounded.
 //
 // Where ranges alone can't rule out a failure, a search tries to settle it. `effort` is about how
-// many operations that may take, for each target and each way of failing, and for each `let` that
-// may divide by zero. With more, fewer targets are left as possibly unsafe. The same model and
-// effort always give the same report.
+// many operations that may take, for each target and each way of failing, for each `let` that may
+// divide by zero, and for each group of requirements that share inputs. With more, fewer targets
+// are left as possibly unsafe. The same model and effort always give the same report.
 pub fn Model.analyze(self, effort: Size = default_effort) -> Report fails nothing {
   claim every longest: Size {
     if digits.is_modest_arithmetic(@definition.program, longest) { result.is_bounded() }
@@ -122,7 +125,7 @@ pub fn Model.run(self, inputs: Map<Text, Number>) -> Results fails InvalidInput 
 }
 
 // Runs the model on an example's inputs. The inputs that it doesn't list make no difference to its
-// target, and get their lowest values.
+// target or to any requirement, and get their lowest values.
 pub fn Model.replay(self, example: Example) -> Results fails InvalidInput | TooManyDigits {
   @results(@definition.program.run_on_some(example.inputs))
 }

@@ -6,7 +6,8 @@ import ../formulas/parser { Label, Target }
 import ../formulas/program { Outcome, Program }
 import ../numbers/field { Field }
 import ../numbers/number { Number }
-import ./search { Search }
+import ./scope { Links }
+import ./search { Goal, Search }
 import ./splitting { tighten }
 import ./table { Table }
 
@@ -16,7 +17,7 @@ pub type Finding =
   | shown(Example)
 
 pub data Example {
-  inputs: Map<Text, Number>,  // a valid value for each input that the target depends on
+  inputs: Map<Text, Number>,  // a value for each input that the target or a requirement depends on
   result: Number?,            // what the target's formula gives, or none if it divides by zero
 }
 
@@ -45,9 +46,16 @@ pub spec fn Findings.are_borne_out(self, program: Program, target: Target) -> Bo
       or shows(example, program, target, :division_by_zero))
 }
 
+// What every search for a failure starts from.
+pub data Start {
+  links: Links,
+  inputs: Map<Text, Number>,  // values that meet the requirements, for the inputs that they read
+}
+
 // What this learns about the targets' formulas is kept in the table.
 pub fn investigate_all(
   program: Program,
+  start: Start,
   edit table: Table,
   targets: [Target],
   effort: Size,
@@ -69,9 +77,9 @@ pub fn investigate_all(
   for done, target in targets {
     invariant all.size == done and every i in 0..done { all[i].are_borne_out(program, targets[i]) }
 
-    overflow = investigate(program, edit table, target, :overflow, effort)
-    rounding = investigate(program, edit table, target, :rounding, effort)
-    division_by_zero = investigate(program, edit table, target, :division_by_zero, effort)
+    overflow = investigate(program, start, edit table, target, :overflow, effort)
+    rounding = investigate(program, start, edit table, target, :rounding, effort)
+    division_by_zero = investigate(program, start, edit table, target, :division_by_zero, effort)
     all.push(Findings { overflow, rounding, division_by_zero })
   }
 
@@ -81,7 +89,13 @@ pub fn investigate_all(
 // Tries to rule out the divisions by zero that the targets' searches left in named values. It stops
 // at the first that stays, which makes the report unsafe whatever the rest do. Going on would
 // repeat that search for each value that reads it.
-pub fn investigate_divisions(program: Program, edit table: Table, labels: [Label], effort: Size) {
+pub fn investigate_divisions(
+  program: Program,
+  start: Start,
+  edit table: Table,
+  labels: [Label],
+  effort: Size,
+) {
   claim every run: List<Outcome> {
     if (old table).covers(program, run) { table.covers(program, run) }
   }
@@ -96,7 +110,8 @@ pub fn investigate_divisions(program: Program, edit table: Table, labels: [Label
 
     // No field makes a difference to a division by zero.
     stand_in = Target { name: "", field: Field.decimal(1, 0), label }
-    if investigate(program, edit table, stand_in, :division_by_zero, effort) is not :ruled_out {
+    if investigate(program, start, edit table, stand_in, :division_by_zero, effort)
+        is not :ruled_out {
       return
     }
   }
@@ -104,6 +119,7 @@ pub fn investigate_divisions(program: Program, edit table: Table, labels: [Label
 
 fn investigate(
   program: Program,
+  start: Start,
   edit table: Table,
   target: Target,
   hazard: Hazard,
@@ -126,15 +142,34 @@ fn investigate(
   }
 
   if table.rows[target.label.node].rules_out(hazard, target.field) { return :ruled_out }
-  var search = Search.new(program, table, target, hazard, effort)
+  goal = Goal { node: target.label.node, field: target.field, hazard }
+  scope = start.links.scope_of(program, [goal.node])
+  var search = Search.new(program, table, scope, goal, start.inputs, effort)
   search.probe(table)
   tighten(edit table, program, edit search)
-  if search.example() is some(inputs)
-      and confirmed(program, target, hazard, inputs) is some(example) {
-    return :shown(example)
+  if search.is_found {
+    inputs = listed(program, search.latest_inputs(), start.inputs)
+    if confirmed(program, target, hazard, inputs) is some(example) { return :shown(example) }
   }
 
   if table.rows[target.label.node].rules_out(hazard, target.field) { :ruled_out } else { :possible }
+}
+
+// Returns the values that were found, and those that were known for any other inputs, in the order
+// that the model declares them.
+pub fn listed(
+  program: Program,
+  found: Map<Text, Number>,
+  known: Map<Text, Number>,
+) -> Map<Text, Number> {
+  var inputs = Map<Text, Number>()
+  for input in program.inputs {
+    if (found.get(input.name) else known.get(input.name)) is some(value) {
+      inputs[input.name] = value
+    }
+  }
+
+  inputs
 }
 
 // Returns an example, if these inputs are valid and a run of the whole program shows the hazard.

@@ -5,7 +5,7 @@ import big
 import ../formulas/digits { is_modest_arithmetic }
 import ../formulas/hazard { Hazard }
 import ../formulas/ideal { ideal_of, starts_from }
-import ../formulas/meaning { at, is_run, unrounded }
+import ../formulas/meaning { at, is_valid_run, unrounded }
 import ../formulas/parser { Definition, Label }
 import ../formulas/program { Outcome, Program }
 import ../numbers/extent { Extent }
@@ -14,7 +14,9 @@ import ../numbers/number { Number, unit_of }
 import ../numbers/ratio { Ratio }
 import ./bounds { Bounds }
 import ./estimate { is_within }
-import ./finding { Finding, Findings, investigate_all, investigate_divisions }
+import ./feasibility { Feasibility, investigate_requirements }
+import ./finding { Finding, Findings, Start, investigate_all, investigate_divisions }
+import ./scope { Links }
 import ./sizing { FieldSize }
 import ./table { Table }
 import ./tipping { Tipping, tipped_nodes }
@@ -23,7 +25,16 @@ import ./wording
 pub data Report {
   values: List<Value>,  // each input and intermediate value, in the order that they're worked out
   targets: List<Target>,
+  requirements: List<Requirement> = [],
+  // Whether any inputs meet the requirements, or none if the model has none. Unless they're met,
+  // every hazard of every target is left as possible.
+  feasibility: Feasibility? = none,
 }
+
+pub data Requirement { name: Text, line: Int, condition: Text }
+
+// Whether valid inputs are known to exist. With no requirements they do, as no field is empty.
+pub spec fn Report.has_valid_inputs(self) -> Bool { @feasibility is none | some(:met(_)) }
 
 pub Report is Shown {
   fn text(self) -> Text { wording.report_text(self) }
@@ -255,6 +266,12 @@ pub spec fn are_doubts_grounded(reported: Target) -> Bool {
     and (reported.division_by_zero is not :possible or value.may_divide_by_zero)
 }
 
+pub spec fn is_undecided(reported: Target) -> Bool {
+  reported.overflow is :possible
+    and reported.rounding is :possible
+    and reported.division_by_zero is :possible
+}
+
 // Whether a Target is about this target, and each of its examples does what it says.
 pub spec fn is_borne_out(reported: Target, target: parser.Target, program: Program) -> Bool {
   reported.name == target.name
@@ -272,7 +289,7 @@ pub fn analyze(definition: Definition, effort: Size) -> Report {
     and result.targets.size == definition.targets.size
 
   claim every run: List<Outcome> {
-    if is_run(definition.program, run) {
+    if is_valid_run(definition.program, run) {
       every i, label in definition.labels {
         describes(
           result.values[i],
@@ -284,7 +301,7 @@ pub fn analyze(definition: Definition, effort: Size) -> Report {
   }
 
   claim every run: List<Outcome> {
-    if is_run(definition.program, run) {
+    if is_valid_run(definition.program, run) {
       every i, target in definition.targets {
         is_true_of(result.targets[i], target, definition.program, run)
       }
@@ -292,7 +309,7 @@ pub fn analyze(definition: Definition, effort: Size) -> Report {
   }
 
   claim every inputs: Map<Text, Number>, run: List<Outcome> {
-    if is_run(definition.program, run) and starts_from(definition.program, inputs, run) {
+    if is_valid_run(definition.program, run) and starts_from(definition.program, inputs, run) {
       (every i, label in definition.labels {
         is_near_ideal(
           result.values[i],
@@ -314,7 +331,20 @@ pub fn analyze(definition: Definition, effort: Size) -> Report {
     is_borne_out(result.targets[i], target, definition.program)
   }
 
-  claim every target in result.targets { are_sizes_usable(target) and are_doubts_grounded(target) }
+  claim (result.feasibility is none) == definition.program.requirements.is_empty()
+  claim if result.feasibility is some(:met(example)) {
+    definition.program.run_on_some(example.inputs) returns _
+  }
+
+  claim every run: List<Outcome> {
+    if is_valid_run(definition.program, run) { result.feasibility is not some(:impossible) }
+  }
+
+  claim every target in result.targets { are_sizes_usable(target) }
+  claim every target in result.targets {
+    if result.has_valid_inputs() { are_doubts_grounded(target) } else { is_undecided(target) }
+  }
+
   claim every target in result.targets {
     target.overflow is not :ruled_out or not target.value.is_unbounded()
   }
@@ -325,13 +355,25 @@ pub fn analyze(definition: Definition, effort: Size) -> Report {
 
   program = definition.program
   var table = Table.of(program)
-  findings = investigate_all(program, edit table, definition.targets, effort)
-  investigate_divisions(program, edit table, definition.labels, effort)
+  var start = Start { links: Links.of(program), inputs: Map() }
+  feasibility = if program.requirements.is_empty() {
+    none
+  } else {
+    some(investigate_requirements(program, start.links, edit table, effort))
+  }
+
+  // Anything would be true of no inputs at all, so nothing is looked into until some are known.
+  if feasibility is some(:met(example)) { start.inputs = example.inputs }
+  var findings: List<Findings>? = none
+  if feasibility is none | some(:met(_)) {
+    findings = investigate_all(program, start, edit table, definition.targets, effort)
+    investigate_divisions(program, start, edit table, definition.labels, effort)
+  }
 
   // What was learned about one value carries over to those that read it.
   for id in 0..program.nodes.size {
     invariant every run: List<Outcome> {
-      if is_run(program, run) { table.covers(program, run) }
+      if is_valid_run(program, run) { table.covers(program, run) }
     }
 
     table.update(program, id)
@@ -342,16 +384,24 @@ pub fn analyze(definition: Definition, effort: Size) -> Report {
     values: definition.labels.map(
       label => value_of(label, table.rows[label.node], tipped[label.node])
     ),
-    targets: List.filled_by(findings.size, i => {
+    targets: List.filled_by(definition.targets.size, i => {
       target = definition.targets[i]
-      target_of(target, findings[i], table.rows[target.label.node], tipped[target.label.node])
+      found = findings.map(all => all[i])
+      target_of(target, found, table.rows[target.label.node], tipped[target.label.node])
     }),
+    requirements: program.requirements.map(own => Requirement {
+      name: own.name,
+      line: own.line,
+      condition: own.condition,
+    }),
+    feasibility,
   }
 }
 
+// `findings` is none if the target wasn't looked into.
 fn target_of(
   target: parser.Target,
-  findings: Findings,
+  findings: Findings?,
   bounds: Bounds,
   tipping: Tipping,
 ) -> Target {
@@ -360,22 +410,23 @@ fn target_of(
   }
 
   claim are_sizes_usable(result)
-  claim are_doubts_grounded(result)
+  claim if findings is none { is_undecided(result) } else { are_doubts_grounded(result) }
 
   Target {
     name: target.name,
     field: target.field,
     value: value_of(target.label, bounds, tipping),
-    overflow: updated(findings.overflow, bounds, :overflow, target.field),
-    rounding: updated(findings.rounding, bounds, :rounding, target.field),
-    division_by_zero: updated(findings.division_by_zero, bounds, :division_by_zero, target.field),
+    overflow: updated(findings?.overflow, bounds, :overflow, target.field),
+    rounding: updated(findings?.rounding, bounds, :rounding, target.field),
+    division_by_zero: updated(findings?.division_by_zero, bounds, :division_by_zero, target.field),
     recommended: sizing.exact_size(bounds, target.field.scale),
     recommended_if_rounded: sizing.rounded_size(bounds, target.field.scale),
   }
 }
 
 // Bounds go on tightening after a search ends, which may settle what it left open.
-fn updated(finding: Finding, bounds: Bounds, hazard: Hazard, field: Field) -> Finding {
+fn updated(found: Finding?, bounds: Bounds, hazard: Hazard, field: Field) -> Finding {
+  finding = found else return :possible
   if finding is :possible and bounds.rules_out(hazard, field) { :ruled_out } else { finding }
 }
 

@@ -1,4 +1,5 @@
-// Looks for inputs that make a target fail in one way, and for cuts that would rule that out.
+// Looks for valid inputs that make a target fail in one way, and for cuts that would rule that out.
+// With no such goal, any valid inputs will do.
 //
 // All of this is guesswork. A bad guess can only leave a question open, since an example is run
 // before it's reported, and any cut is a valid one.
@@ -6,11 +7,12 @@
 import random
 
 import ../formulas/hazard { Hazard, occurs }
-import ../formulas/parser { Target }
 import ../formulas/program { NodeId, Outcome, Program }
+import ../numbers/field { Field }
 import ../numbers/number { Number }
 import ../numbers/range { Range }
 import ./bounds { Bounds }
+import ./scope { Scope }
 import ./table { Cut, Table }
 
 // However large the formulas are, any effort at all pays for this many trials.
@@ -22,13 +24,15 @@ const trials_per_part = 4
 const cuts_compared = 4
 const parts_per_dive = 200
 
+// That storing a node's result in a field goes wrong in one way.
+pub data Goal { node: NodeId, field: Field, hazard: Hazard }
+
 pub type Search {
   program: read Program,
-  target: read Target,
-  hazard: Hazard,
-  pub readonly nodes: List<NodeId>,  // those that the target depends on, in order
-  inputs: List<Choice>,              // the inputs among them
-  values: List<Number>,              // for all of the program's inputs, as in the latest trial
+  goal: Goal?,
+  pub readonly scope: Scope,
+  inputs: List<Choice>,  // those in the scope
+  values: List<Number>,  // for all of the program's inputs, as in the latest trial
   outcomes: List<Outcome>,
   trials_left: Int,
   // How many trials a run of the whole program is worth. It's none if no value was unbounded.
@@ -41,17 +45,19 @@ pub type Search {
 
 data Choice { node: NodeId, position: Size, step: Number }
 
-// `effort` is about how many operations on short numbers the search may do.
+// `effort` is about how many operations on short numbers the search may do. It starts from the
+// inputs in `known`, and the lowest values of the others.
 pub fn Search.new(
   program: Program,
   table: Table,
-  target: Target,
-  hazard: Hazard,
+  take scope: Scope,
+  take goal: Goal?,
+  known: Map<Text, Number>,
   effort: Size,
 ) -> Search {
-  from program, target
+  from program
 
-  nodes = program.needed_for(target.label.node)
+  nodes = scope.nodes
   var inputs = List<Choice>()
   for node in nodes {
     :input(position) = program.nodes[node].operation else continue
@@ -61,12 +67,11 @@ pub fn Search.new(
   cost = nodes.sum(node => cost_of(table.rows[node])) + table.rows.size / 200
   Search {
     program,
-    target,
-    hazard,
-    nodes,
+    goal,
+    outcomes: List.filled(nodes[nodes.size - 1] + 1, Outcome.skipped),
+    scope,
     inputs,
-    values: program.inputs.map(input => input.field.low),
-    outcomes: List.filled(target.label.node + 1, Outcome.skipped),
+    values: program.inputs.map(input => known.get(input.name) else input.field.low),
     trials_left: if effort == 0 { 0 } else { max(effort / cost, min_trials) },
     replay_cost: if table.had_unbounded {
       table.rows.sum(row => cost_of(row)) / cost
@@ -78,8 +83,8 @@ pub fn Search.new(
 
 fn cost_of(bounds: Bounds) -> Int { 1 + bounds.length() / 20 }
 
-pub fn Search.example(self) -> Map<Text, Number>? {
-  if not @is_found { return none }
+// Returns the scope's inputs as they were last tried, which is an example if one was found.
+pub fn Search.latest_inputs(self) -> Map<Text, Number> {
   Map.of(@inputs, input => (@program.inputs[input.position].name, @values[input.position]))
 }
 
@@ -88,8 +93,8 @@ fn Search.is_over(self) -> Bool { @is_found or @trials_left <= 0 }
 // Tries the likeliest inputs: the ends of their ranges, what's near zero, and some at random.
 pub fn Search.probe(edit self, table: Table) {
   for spot in Spot.all { @try_all_at(table, spot) }
-  if @hazard is :overflow and table.rows[@target.label.node].number is some(x) {
-    field = @target.field
+  if @goal is some(goal) and goal.hazard is :overflow and table.rows[goal.node].number is some(x) {
+    field = goal.field
     if x.extent is not :bounded(range) or field.high.is_below(range.high) { @climb(table, 1) }
     if x.extent is not :bounded(range) or range.low.is_below(field.low) { @climb(table, -1) }
   }
@@ -159,37 +164,41 @@ fn is_nearer(a: Number?, b: Number?) -> Bool {
 }
 
 fn Search.doubt_after(self, part: Table, cut: Cut, step: Number) -> Doubt {
-  (lower, upper) = part.halves(@program, @nodes, cut)
+  (lower, upper) = part.halves(@program, @scope, cut)
   range = part.input_range(cut.input)
-  distance: Number? = match @hazard {
-    :overflow => if @excess(lower) is some(a) and @excess(upper) is some(b) {
+  distance: Number? = match @goal?.hazard {
+    some(:overflow) => if @excess_in(lower) is some(a) and @excess_in(upper) is some(b) {
       a.add(b)
     } else {
       none
     }
     // A step only improves when an input is down to one value, so the nearest to that goes first.
-    :rounding => range.high.sub(range.low).mul(step.inverse())
-    :division_by_zero => Number.from_int(0)
+    some(:rounding) => range.high.sub(range.low).mul(step.inverse())
+    some(:division_by_zero) | none => Number.from_int(0)
   }
 
-  Doubt {
-    open_halves: [@is_settled(lower), @is_settled(upper)].count(is_settled => not is_settled),
-    distance,
-  }
+  Doubt { open_halves: [@is_open(lower), @is_open(upper)].count(is_open => is_open), distance }
 }
 
 fn Search.is_settled(self, part: Table) -> Bool {
-  part.rows[@target.label.node].rules_out(@hazard, @target.field)
+  @goal is some(goal) and part.rows[goal.node].rules_out(goal.hazard, goal.field)
+}
+
+fn Search.is_open(self, half: Table?) -> Bool { half is some(part) and not @is_settled(part) }
+
+fn Search.excess_in(self, half: Table?) -> Number? {
+  if half is some(part) { @excess(part) } else { Number.from_int(0) }
 }
 
 // Returns how far the target's range sticks out of its field, if the search is for an overflow.
 // It's none if the target is unbounded.
 fn Search.excess(self, part: Table) -> Number? {
   zero = Number.from_int(0)
-  if @hazard is not :overflow { return zero }
-  x = part.rows[@target.label.node].number else return zero
+  goal = @goal else return zero
+  if goal.hazard is not :overflow { return zero }
+  x = part.rows[goal.node].number else return zero
   :bounded(range) = x.extent else return none
-  range.high.sub(@target.field.high).max(@target.field.low.sub(range.low)).max(zero)
+  range.high.sub(goal.field.high).max(goal.field.low.sub(range.low)).max(zero)
 }
 
 type Spot = high | low | zero | just_above_zero | just_below_zero | anywhere
@@ -246,17 +255,19 @@ fn Search.move(edit self, table: Table, at: Size, spot: Spot) {
 
 fn clamped(value: Number, range: Range) -> Number { value.max(range.low).min(range.high) }
 
-// Runs the target's formulas on `values`, and returns the result if there is one.
+// Runs the scope's formulas on `values`, and returns the goal's result if they're valid and give
+// one.
 fn Search.trial(edit self) -> Number? {
   @trials_left -= 1
-  for node in @nodes {
+  for node in @scope.nodes {
     // Inputs that lead to too many digits can't serve as an example.
     @outcomes[node] = @program.outcome_of(node, @values, @outcomes) catch _ { return none }
   }
 
-  outcome = @outcomes[@target.label.node]
-  @is_found = occurs(@hazard, @target.field, outcome) and not @is_refused()
-  outcome.as_number()
+  if not @scope.requirements.all(at => @program.requirements[at].is_met(@outcomes)) { return none }
+  @is_found = (@goal is not some(goal) or occurs(goal.hazard, goal.field, @outcomes[goal.node]))
+    and not @is_refused()
+  @outcomes[try @goal?.node].as_number()
 }
 
 // An unbounded value may be too long for a run on these inputs, even if the target doesn't read it.

@@ -16,7 +16,7 @@ pub fn tighten(edit table: Table, program: Program, edit search: Search) {
 
   claim table.keeps_ends_of(old table)
 
-  nodes = copy search.nodes
+  nodes = copy search.scope.nodes
   var pending: List<Table> = [table]
   var finished = List.filled(nodes.size, Bounds {})  // each node's bounds over the parts so far
   while not pending.is_empty() {
@@ -29,9 +29,9 @@ pub fn tighten(edit table: Table, program: Program, edit search: Search) {
 
     part = pending.remove(search.next_part(pending))
     if search.next_cut(part) is some(cut) {
-      (lower, upper) = part.halves(program, nodes, cut)
-      pending.push(lower)
-      pending.push(upper)
+      (lower, upper) = part.halves(program, search.scope, cut)
+      if lower is some(half) { pending.push(half) }
+      if upper is some(half) { pending.push(half) }
     } else {
       finished = joined(finished, nodes, part)
     }

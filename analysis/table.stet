@@ -3,7 +3,7 @@
 part proofs/table
 
 import ../formulas/digits { has_length, is_modest_arithmetic, written_length }
-import ../formulas/meaning { at, is_met, is_run, unrounded }
+import ../formulas/meaning { at, is_met, is_run, is_valid_run, unrounded }
 import ../formulas/program { Guard, NodeId, Outcome, Program }
 import ../numbers/extent { Extent }
 import ../numbers/number { Number }
@@ -12,6 +12,7 @@ import ../numbers/ratio
 import ./bounds { Bounds, related }
 import ./branch { Branch, Fact }
 import ./estimate { Estimate }
+import ./scope { Scope }
 
 // The bounds of each node, by its id. Copies of a table share the rows that they haven't changed.
 pub data Table {
@@ -19,9 +20,13 @@ pub data Table {
   had_unbounded: Bool = false,  // whether any row was unbounded, before any search
 }
 
-// Whether this is a run of the program, and every row is right about it.
+// Whether this is a run of the program on valid inputs, and every row is right about it.
 pub spec fn Table.covers(self, program: Program, run: [Outcome]) -> Bool {
-  is_run(program, run) and every id in 0..@rows.size { is_right(@rows[id], program, run, id) }
+  is_valid_run(program, run) and every id in 0..@rows.size { is_right(@rows[id], program, run, id) }
+}
+
+pub spec fn is_covered(table: Table?, program: Program, run: [Outcome]) -> Bool {
+  table is some(known) and known.covers(program, run)
 }
 
 pub spec fn is_right(bounds: Bounds, program: Program, run: [Outcome], id: NodeId) -> Bool {
@@ -45,7 +50,7 @@ pub data Cut { input: NodeId, limit: Number }
 // Returns a table that covers every run on valid inputs.
 pub fn Table.of(program: Program) -> Table {
   claim every run: List<Outcome> {
-    if is_run(program, run) { result.covers(program, run) }
+    if is_valid_run(program, run) { result.covers(program, run) }
   }
 
   claim every longest: Size {
@@ -61,7 +66,7 @@ pub fn Table.of(program: Program) -> Table {
 
     // Each row is derived from earlier ones, which are already right.
     invariant every run: List<Outcome> {
-      if is_run(program, run) { table.covers(program, run) }
+      if is_valid_run(program, run) { table.covers(program, run) }
     }
 
     table.rows.push(Frozen.of(table.derive(program, id)))
@@ -71,35 +76,45 @@ pub fn Table.of(program: Program) -> Table {
   table
 }
 
-// Returns a table for each side of a cut. Only the rows of `nodes` are brought up to date.
-pub fn Table.halves(self, program: Program, nodes: [NodeId], cut: Cut) -> (Table, Table) {
+// Returns a table for each side of a cut. Only the scope's rows are brought up to date. A side is
+// none if it's seen to have no valid inputs.
+pub fn Table.halves(self, program: Program, scope: Scope, cut: Cut) -> (Table?, Table?) {
   claim every run: List<Outcome> {
     if @covers(program, run) {
-      result.0.covers(program, run) or result.1.covers(program, run)
+      is_covered(result.0, program, run) or is_covered(result.1, program, run)
     }
   }
 
   (lower, upper) = @rows[cut.input].cut_at(cut.limit)
-  (@limited(program, nodes, cut.input, lower), @limited(program, nodes, cut.input, upper))
+  (@limited(program, scope, cut.input, lower), @limited(program, scope, cut.input, upper))
 }
 
-fn Table.limited(self, program: Program, nodes: [NodeId], input: NodeId, bounds: Bounds) -> Table {
+fn Table.limited(self, program: Program, scope: Scope, input: NodeId, bounds: Bounds) -> Table? {
   claim every run: List<Outcome> {
     if @covers(program, run) and is_right(bounds, program, run, input) {
-      result.covers(program, run)
+      is_covered(result, program, run)
     }
   }
 
   var part = copy self
   part.learn(input, bounds)
   var changed = Set.of([input])
-  for node in nodes {
+  for node in scope.nodes {
     if not program.nodes[node].sources().any(source => changed.has(source)) { continue }
     part.update(program, node)
     changed.add(node)
   }
 
-  part
+  if part.is_void(program, scope) { none } else { part }
+}
+
+// Whether the rows show that no inputs meet the scope's requirements.
+pub fn Table.is_void(self, program: Program, scope: Scope) -> Bool {
+  claim every run: List<Outcome> {
+    if @covers(program, run) { not result }
+  }
+
+  scope.requirements.any(at => not @rows[program.requirements[at].node].may_be_true)
 }
 
 // Derives a node's bounds again, now that more may be known about its sources.

@@ -4,8 +4,9 @@ import unicode
 
 import ../formulas/hazard { Hazard }
 import ../numbers/number { Number }
+import ./feasibility { Feasibility }
 import ./finding { Example }
-import ./report { Report, Target, Value }
+import ./report { Report, Requirement, Target, Value }
 
 // A number with more places than this is rounded, in whichever direction keeps the report true.
 const shown_places = 12
@@ -14,9 +15,23 @@ pub fn report_text(report: Report) -> Text {
   var rows: List<List<Text>> = [["line", "value", "low", "high", "step", "error"]]
   for value in report.values { rows.push(row_of(value)) }
   var text = unicode.format_table(rows, [:right, :left, :right, :right, :right, :right])
+  if report.feasibility is some(found) {
+    text.add("\n{requirements_text(report.requirements, found)}")
+  }
+
   for target in report.targets { text.add("\n{target_text(target)}") }
   if report.targets.is_empty() { text.add("\nno targets to check\n") }
   text
+}
+
+fn requirements_text(requirements: [Requirement], feasibility: Feasibility) -> Text {
+  found: Text = match feasibility {
+    :met(example) => "met{example_text(example)}"
+    :impossible => "no inputs meet the requirements"
+    :open => "no inputs were found that meet the requirements"
+  }
+
+  "{requirements.map(own => "requires {own.name}: {own.condition}\n").join("")}{found}\n"
 }
 
 fn row_of(value: Value) -> List<Text> {

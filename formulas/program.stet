@@ -248,20 +248,6 @@ fn Program.completed(self, given: Map<Text, Number>) -> Map<Text, Number> {
   all
 }
 
-// Returns the nodes that have to be worked out for this one, in order, ending with itself.
-pub fn Program.needed_for(self, last: NodeId) -> List<NodeId> {
-  var needed = Set.of([last]), pending: List<NodeId> = [last]
-  while pending.pop() is some(id) {
-    for source in @nodes[id].sources() {
-      if needed.has(source) { continue }
-      needed.add(source)
-      pending.push(source)
-    }
-  }
-
-  needed.keys().sorted()
-}
-
 // Returns each node's outcome, given valid inputs by their names.
 pub fn Program.run_on(self, inputs: Map<Text, Number>) -> List<Outcome>
     fails InvalidInput | TooManyDigits {

@@ -1,6 +1,6 @@
 // The cases of the ticket that added requirements.
 
-import willfit { InvalidInput, Model, Number }
+import willfit { InvalidInput, Model, Number, Requirement }
 
 import ../numbers/helpers { number }
 
@@ -99,4 +99,86 @@ test "a requirement rounds as it's written" {
   text = "input a: MONEY; target t: MONEY = a; require small: round(a, 0, down) <= 5"
   expect stored(text, "a = 5.99") == "5.99"
   expect stored(text, "a = 6") fails InvalidInput.breaks_requirement("small", 3)
+}
+
+const cycle: Str = """
+  input a: 1 to 9 scale 0; input b: 1 to 9 scale 0
+  require rising: a < b
+  require falling: b < a
+  target t: decimal(1, 0) = a
+  """
+
+test "a report lists the requirements between its values and its targets" {
+  report = model_of("""
+    input a: 1 to 2 scale 0; input unused: 1 to 2 scale 0; input b: 1 to 2 scale 0
+    target t: decimal(1, 0) = 10 * unused
+    require odd: a + b == 3; require rising: a < b
+    """)
+    .analyze()
+
+  expect report.requirements == [
+    Requirement { name: "odd", line: 5, condition: "a + b == 3" },
+    Requirement { name: "rising", line: 6, condition: "a < b" },
+  ]
+
+  expect "{report}".cut_text("\n\n").1 == """
+    requires odd: a + b == 3
+    requires rising: a < b
+    met when a = 1, b = 2
+
+    t (-9 to 9 scale 0): shown to fail
+      overflows when a = 1, unused = 2, b = 2, giving 20
+      decimal(2, 0) holds every result
+
+    """
+}
+
+test "requirements that nothing meets don't pass as a clean result" {
+  report = model_of(cycle).analyze()
+  expect "{report}".contains("\nrequires falling: b < a\nno inputs meet the requirements\n")
+  expect report.feasibility == :impossible and not report.is_safe()
+  expect report.targets[0].verdict() is :possibly_unsafe and not report.targets[0].is_exact()
+  expect report.targets[0].value.range?.high == number("9")
+}
+
+test "nor do requirements for which no inputs were found" {
+  report = model_of("""
+    input a: 2 to 9999999 scale 0; input b: 2 to 9999999 scale 0
+    require factors: a * b == 1000003 * 1000033
+    target t: decimal(7, 0) = a
+    """)
+    .analyze(effort: each(0, 1000))
+
+  expect "{report}".contains("\nno inputs were found that meet the requirements\n")
+  expect report.feasibility == :open and not report.is_safe()
+  expect report.targets[0].verdict() is :possibly_unsafe and not report.targets[0].is_exact()
+}
+
+test "requirements that depend on no input are met or not, with nothing to list" {
+  text = "input a: 1 to 9 scale 0; require sure: 1 < 2"
+  expect "{model_of(text).analyze()}".ends_with(
+    "\nrequires sure: 1 < 2\nmet\n\nno targets to check\n"
+  )
+  expect model_of("{text}; require never: {each("2 < 1", "1 / 0 > 0")}").analyze().feasibility
+    == :impossible
+}
+
+test "an example of a failure lists what any requirement depends on, and meets them all" {
+  model = model_of(refund)
+  :shown(example) = model.analyze(effort: 10_000).targets[2].overflow else panic("it overflows")
+  expect example.inputs.keys() == ["billed", "paid", "credit", "refunded"]
+  expect model.replay(example).targets[2].hazards == [:overflow]
+}
+
+test "a model with no requirements has nothing new in its report" {
+  report = model_of("input require: 1 to 2 scale 0; let x = require + 1").analyze()
+  expect report.requirements.is_empty() and report.feasibility is none
+  expect "{report}" == """
+    line  value    low  high  step  error
+       1  require    1     2     1      0
+       2  x          2     3     1      0
+
+    no targets to check
+
+    """
 }

@@ -1,0 +1,48 @@
+// Decides whether any inputs meet a model's requirements.
+
+import ../formulas/program { Outcome, Program }
+import ../numbers/number { Number }
+import ./finding { Example, listed }
+import ./scope { Links }
+import ./search { Search }
+import ./splitting { tighten }
+import ./table { Table }
+
+pub type Feasibility =
+  | met(Example)  // It lists each input that a requirement depends on, and has no result.
+  | impossible    // No inputs meet the requirements.
+  | open          // None were found that do, with the effort that was allowed.
+
+// What this learns about the values is kept in the table, unless there are no valid inputs.
+pub fn investigate_requirements(
+  program: Program,
+  links: Links,
+  edit table: Table,
+  effort: Size,
+) -> Feasibility {
+  claim every run: List<Outcome> {
+    if (old table).covers(program, run) { table.covers(program, run) and result is not :impossible }
+  }
+
+  claim if result is :met(example) { program.run_on_some(example.inputs) returns _ }
+  claim table.keeps_ends_of(old table)
+
+  // With an unbounded value, one group's inputs may decide whether another's can be replayed.
+  whole = links.scope_of(program, program.requirements.map(requirement => requirement.node))
+  groups = if table.had_unbounded { [whole] } else { links.groups(program) }
+
+  var narrowed = copy table
+  var found = Map<Text, Number>()
+  for group in groups {
+    var search = Search.new(program, narrowed, group, none, Map(), effort)
+    search.probe(narrowed)
+    if not search.is_found { tighten(edit narrowed, program, edit search) }
+    if narrowed.is_void(program, group) { return :impossible }
+    for name, value in search.latest_inputs() { found[name] = value }
+  }
+
+  table = narrowed
+  inputs = listed(program, found, Map())
+  _ = program.run_on_some(inputs) catch _ { return :open }
+  :met(Example { inputs, result: none })
+}
