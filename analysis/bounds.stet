@@ -32,6 +32,10 @@ pub fn Bounds.may_be(self, is_true: Bool) -> Bool {
   if is_true { @may_be_true } else { @may_be_false }
 }
 
+pub fn Bounds.is_surely(self, is_true: Bool) -> Bool {
+  not @may_be(not is_true) and not @may_divide_by_zero
+}
+
 pub fn Bounds.may_be_zero(self) -> Bool { @number is some(x) and x.extent.may_be_zero() }
 
 pub fn Bounds.is_unbounded(self) -> Bool { @number is some(x) and x.extent is :unbounded(_) }
@@ -93,6 +97,19 @@ pub fn Bounds.meet(self, other: Bounds) -> Bounds {
     may_be_false: @may_be_false and other.may_be_false,
     may_divide_by_zero: @may_divide_by_zero and other.may_divide_by_zero,
   }
+}
+
+pub fn Bounds.without_zero(self) -> Bounds {
+  claim every outcome: Outcome, u: Ratio? {
+    if @allows(outcome, u) and (outcome is not :number(x) or x.value().top != 0) {
+      result.allows(outcome, u)
+    }
+  }
+
+  x = @number else return self
+  zero = Extent.bounded(Range.point(Number.from_int(0)))
+  others = related(x.extent, Relation { below: true, above: true }, zero)
+  Bounds { ..self, number: others.map(part => Estimate { extent: part, error: x.error }) }
 }
 
 // Returns bounds for the numbers that are at most `limit`, and for those above it.

@@ -25,14 +25,30 @@ pub fn Branch.of(program: Program, innermost: Guard?) -> Branch {
 
   claim if innermost is none { result.facts.is_empty() }
 
-  var facts = List<Fact>()
-  for guard in program.implied_guards(innermost) {
-    :compare(written, left, right) = program.nodes[guard.condition].operation else continue
-    relation = if guard.is_true { written } else { written.opposite() }
+  var branch = Branch { facts: [] }
+  for guard in program.implied_guards(innermost) { branch.add(program, guard) }
+  branch
+}
 
-    facts.push(Fact { left, relation, right })
-    facts.push(Fact { left: right, relation: relation.mirrored(), right: left })
+// Returns just what one condition says, which is nothing unless it's a comparison.
+pub fn Branch.of_comparison(program: Program, guard: Guard) -> Branch {
+  claim every run: List<Outcome> {
+    if is_run(program, run) and is_met(guard, run) { result.holds(run) }
   }
 
-  Branch { facts }
+  var branch = Branch { facts: [] }
+  branch.add(program, guard)
+  branch
+}
+
+fn Branch.add(edit self, program: Program, guard: Guard) {
+  claim every run: List<Outcome> {
+    if is_run(program, run) and is_met(guard, run) and (old self).holds(run) { @holds(run) }
+  }
+
+  :compare(written, left, right) = program.nodes[guard.condition].operation else return
+  relation = if guard.is_true { written } else { written.opposite() }
+
+  @facts.push(Fact { left, relation, right })
+  @facts.push(Fact { left: right, relation: relation.mirrored(), right: left })
 }

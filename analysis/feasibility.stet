@@ -2,8 +2,9 @@
 
 import ../formulas/program { Outcome, Program }
 import ../numbers/number { Number }
+import ./assuming { given_requirements }
 import ./finding { Example, listed }
-import ./scope { Links }
+import ./scope { Links, Scope }
 import ./search { Search }
 import ./splitting { tighten }
 import ./table { Table }
@@ -28,10 +29,13 @@ pub fn investigate_requirements(
   claim table.keeps_ends_of(old table)
 
   // With an unbounded value, one group's inputs may decide whether another's can be replayed.
-  whole = links.scope_of(program, program.requirements.map(requirement => requirement.node))
-  groups = if table.had_unbounded { [whole] } else { links.groups(program) }
+  groups: List<Scope> = if table.had_unbounded {
+    [links.scope_of(program, program.requirements.map(requirement => requirement.node))]
+  } else {
+    links.groups(program)
+  }
 
-  var narrowed = copy table
+  var narrowed = given_requirements(table, program, Scope.whole(program)) else return :impossible
   var found = Map<Text, Number>()
   for group in groups {
     var search = Search.new(program, narrowed, group, none, Map(), effort)

@@ -11,6 +11,13 @@ pub data Scope {
   requirements: List<Size>,  // positions in the program's requirements, in order
 }
 
+pub fn Scope.whole(program: Program) -> Scope {
+  Scope {
+    nodes: List.filled_by(program.nodes.size, id => id),
+    requirements: List.filled_by(program.requirements.size, at => at),
+  }
+}
+
 pub type Links {
   readers: Map<NodeId, List<NodeId>>,  // only among the nodes that a requirement depends on
   positions: Map<NodeId, Size>,        // of the requirement whose condition each node is

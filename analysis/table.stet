@@ -4,11 +4,12 @@ part proofs/table
 
 import ../formulas/digits { has_length, is_modest_arithmetic, written_length }
 import ../formulas/meaning { at, is_met, is_run, is_valid_run, unrounded }
-import ../formulas/program { Guard, NodeId, Outcome, Program }
+import ../formulas/program { Guard, Node, NodeId, Outcome, Program }
 import ../numbers/extent { Extent }
 import ../numbers/number { Number }
 import ../numbers/range { Range }
 import ../numbers/ratio
+import ./assuming { given_requirements }
 import ./bounds { Bounds, related }
 import ./branch { Branch, Fact }
 import ./estimate { Estimate }
@@ -98,14 +99,28 @@ fn Table.limited(self, program: Program, scope: Scope, input: NodeId, bounds: Bo
 
   var part = copy self
   part.learn(input, bounds)
-  var changed = Set.of([input])
-  for node in scope.nodes {
-    if not program.nodes[node].sources().any(source => changed.has(source)) { continue }
-    part.update(program, node)
-    changed.add(node)
+  part.update_readers(program, scope.nodes, Set.of([input]))
+  given_requirements(part, program, scope)
+}
+
+// Updates those of `nodes` that depend on one that has changed.
+pub fn Table.update_readers(
+  edit self,
+  program: Program,
+  nodes: [NodeId],
+  take changed: Set<NodeId>,
+) {
+  claim every run: List<Outcome> {
+    if (old self).covers(program, run) { @covers(program, run) }
   }
 
-  if part.is_void(program, scope) { none } else { part }
+  claim @keeps_ends_of(old self)
+
+  for node in nodes {
+    if not program.nodes[node].sources().any(source => changed.has(source)) { continue }
+    @update(program, node)
+    changed.add(node)
+  }
 }
 
 // Whether the rows show that no inputs meet the scope's requirements.
@@ -115,6 +130,10 @@ pub fn Table.is_void(self, program: Program, scope: Scope) -> Bool {
   }
 
   scope.requirements.any(at => not @rows[program.requirements[at].node].may_be_true)
+    or scope.nodes.any(
+      id => @rows[id].number is none
+        and program.nodes[id] is Node { operation: :input(_), guard: none, .. }
+    )
 }
 
 // Derives a node's bounds again, now that more may be known about its sources.
@@ -218,7 +237,7 @@ fn Table.read_under(self, program: Program, guard: Guard, id: NodeId) -> Bounds 
 }
 
 // Returns a node's bounds, as they are inside a branch.
-fn Table.read(self, program: Program, branch: Branch, id: NodeId) -> Bounds {
+pub fn Table.read(self, program: Program, branch: Branch, id: NodeId) -> Bounds {
   claim every run: List<Outcome> {
     if @covers(program, run) and branch.holds(run) { is_right(result, program, run, id) }
   }

@@ -24,8 +24,11 @@ pub data Span { low: Int, high: Int, scale: Size }
 // A `let`, or with a field, a target.
 pub data Statement { name: Text, formula: Formula, field: Span? }
 
+// A requirement, which is written after so many statements.
+pub data Rule { name: Text, condition: Condition, after: Size }
+
 // It has the inputs a and b, and then a few statements, of which the last is a target.
-pub data Sample { seed: u32, a: Span, b: Span, statements: List<Statement> }
+pub data Sample { seed: u32, a: Span, b: Span, statements: List<Statement>, rules: List<Rule> = [] }
 
 pub fn Sample.of(seed: u32) -> Sample {
   var rng = random.new(seed)
@@ -69,6 +72,34 @@ pub fn Sample.long(seed: u32) -> Sample {
     b: any_span(edit rng, 4, 1),
     statements: any_statements(edit rng, 400, 2, given),
   }
+}
+
+// The same model with a few requirements, which may leave it no valid inputs.
+pub fn Sample.with_rules(self) -> Sample {
+  var rng = random.stream(@seed, 1), rules = List<Rule>(), after = 0
+  for at in 0..rng.between(1, 3) {
+    after = rng.between(after, @statements.size)
+    above = @statements[..after].map(statement => statement.name)
+
+    // A requirement often repeats a formula, from above it or below.
+    var stock = Stock { names: ["a", "b"] + above }
+    stock.parts.extend(@statements.first_items(after + 1).map(statement => statement.formula))
+    condition = any_condition(edit rng, edit stock, rng.below(3))
+    rules.push(Rule { name: "rule{at}", condition, after })
+  }
+
+  Sample { ..self, rules }
+}
+
+// A small model, with those of its requirements that leave it some valid inputs.
+pub fn Sample.feasible(seed: u32) -> Sample {
+  var sample = Sample.of(seed)
+  for rule in sample.with_rules().rules {
+    sample.rules.push(rule)
+    if sample.valid_inputs().is_empty() { _ = sample.rules.pop() }
+  }
+
+  sample
 }
 
 pub fn Sample.targets(self) -> List<Statement> {
@@ -170,8 +201,17 @@ pub fn pick<T: Copy>(edit rng: random.Rng, choices: [T]) -> T { choices[rng.belo
 
 // Writes the model with brackets around everything. writer.tests writes it with few.
 pub fn Sample.source(self) -> Text {
-  inputs = "input a: {@a.source()}\ninput b: {@b.source()}"
-  "{inputs}\n{@statements.map(statement => statement.source()).join("\n")}"
+  var lines: List<Text> = ["input a: {@a.source()}", "input b: {@b.source()}"]
+  for at in 0..=@statements.size {
+    for rule in @rules_after(at) { lines.push("require {rule.name}: {rule.condition.source()}") }
+    if @statements.get(at) is some(statement) { lines.push(statement.source()) }
+  }
+
+  lines.join("\n")
+}
+
+pub fn Sample.rules_after(self, count: Size) -> List<Rule> {
+  @rules.filter(rule => rule.after == count)
 }
 
 fn Statement.source(self) -> Text {
@@ -203,6 +243,16 @@ fn Condition.source(self) -> Text {
 }
 
 pub fn Sample.valid_inputs(self) -> List<Map<Text, Number>> {
+  @inputs_in_fields().filter(inputs => @rules.is_empty() or @first_broken(inputs) is none)
+}
+
+// Returns the position of the first requirement that isn't true.
+pub fn Sample.first_broken(self, inputs: Map<Text, Number>) -> Size? {
+  known = @results(inputs)
+  @rules.find_where(rule => rule.condition.result(known) != true)
+}
+
+pub fn Sample.inputs_in_fields(self) -> List<Map<Text, Number>> {
   var all = List<Map<Text, Number>>()
   for a in @a.low..=@a.high {
     for b in @b.low..=@b.high { all.push(Map.of_pairs([("a", @a.at(a)), ("b", @b.at(b))])) }

@@ -8,7 +8,7 @@ import ./plain { Sample, pick }
 import ./writer { source_of }
 
 test "a model means the same with few brackets, and with any spacing" (seed: u32) {
-  sample = Sample.of(seed)
+  sample = each(Sample.of(seed), Sample.feasible(seed))
   model = Model.parse(source_of(sample))
   report = model.analyze(effort: 0)
   for inputs in sample.valid_inputs() {
@@ -60,7 +60,7 @@ test "an intermediate value is the one that its label spells" (seed: u32) {
 }
 
 test "a model that's cut off or has a piece missing is read or refused" (seed: u32, a: u16, b: u8) {
-  source = source_of(Sample.of(seed))
+  source = source_of(each(Sample.of(seed), Sample.of(seed).with_rules()))
   start = a % source.size
   damaged =
     source.first_bytes(start) + source.last_bytes(each(0, max(source.size - start - b % 9, 0)))

@@ -1,6 +1,6 @@
 // The cases of the ticket that added requirements.
 
-import willfit { InvalidInput, Model, Number, Requirement }
+import willfit { InvalidInput, Model, Number, Requirement, Value }
 
 import ../numbers/helpers { number }
 
@@ -181,4 +181,50 @@ test "a model with no requirements has nothing new in its report" {
     no targets to check
 
     """
+}
+
+// Returns how a report labels each target, and the ends of its range.
+pub fn summary(text: Str) -> Text {
+  targets = model_of(text).analyze().targets
+  targets
+    .map(target => "{"{target}".lines()[0].cut_text("): ").1 else ""}, {ends(target.value)}")
+    .join("; ")
+}
+
+pub fn ends(value: Value) -> Text {
+  range = value.range else return "no number"
+  "{range.low else panic("it's bounded")} to {range.high else panic("it's bounded")}"
+}
+
+test "a comparison limits both of its sides, even on the lines above it" {
+  text = cycle.replace("require falling: b < a", "")
+  expect summary(text) == "safe and exact, 1 to 8"
+  expect summary("input a: MONEY; target t: decimal(9, 2) = 2 * a; require r: a < 5 and a >= 1")
+    == "safe and exact, 2 to 9.98"
+}
+
+test "a value that a requirement needs doesn't divide by zero" {
+  report = model_of(quotient).analyze()
+  expect report.value("r")?.may_divide_by_zero == false and report.is_safe()
+  expect summary(quotient) == "safe, 0 to 2"
+  expect summary("{quotient}; target u: 0 to 9 scale 0 = round(9 / b, 0, up)")
+    .ends_with("safe, 1 to 9")
+}
+
+test "nor does a part of a requirement, even one that's only worked out for some records" {
+  condition = each("a / b <= 2", "a < 5 or a / b <= 2", "(if a < 5 then 1 else 1 / (b - a)) > 0")
+  text = "input a: MONEY; input b: MONEY; require r: {condition}; target t: MONEY = a"
+  expect model_of(text).analyze().is_safe()
+}
+
+test "a value that a requirement only needs for some records may divide by zero for the others" {
+  report = model_of(quotient.replace("r <= 2", "b == 0 or r <= 2")).analyze()
+  expect report.value("r")?.may_divide_by_zero == true
+  expect report.targets[0].division_by_zero is :shown(_)
+}
+
+test "a limit that applies to some records is used for those" {
+  report = model_of(capped).analyze()
+  expect report.is_safe()
+  expect report.targets[0].value.range?.high == number("75000")
 }

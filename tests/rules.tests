@@ -1,8 +1,11 @@
 // Tries the rules in NOTES.md on small random models, with every valid input of each.
 
-import willfit { FieldSize, Hazard, Model, Number, Stored, Value }
+import willfit { Example, FieldSize, Hazard, InvalidInput, Model, Number, Stored, Value }
 
 import ./plain { Formula, Sample, Statement }
+import ./writer { source_of }
+
+fn small(seed: u32) -> Sample { each(Sample.of(seed), Sample.feasible(seed)) }
 
 fn lies_in(value: Value, result: Number) -> Bool {
   range = value.range else return false
@@ -14,7 +17,7 @@ fn lies_in(value: Value, result: Number) -> Bool {
 }
 
 test "a run gives what the plain evaluator gives" (seed: u32) {
-  sample = Sample.of(seed)
+  sample = small(seed)
   model = Model.parse(sample.source())
   values = model.analyze(effort: 0).values
   targets = sample.targets()
@@ -36,7 +39,7 @@ test "a run gives what the plain evaluator gives" (seed: u32) {
 }
 
 test "every actual result lies within its derived range" (seed: u32) {
-  sample = Sample.of(seed)
+  sample = small(seed)
   model = Model.parse(sample.source())
   report = model.analyze()
   for inputs in sample.valid_inputs() {
@@ -49,7 +52,7 @@ test "every actual result lies within its derived range" (seed: u32) {
 }
 
 test "no result is further from the unrounded one than its worst rounding error" (seed: u32) {
-  sample = Sample.of(seed)
+  sample = small(seed)
   report = willfit.analyze(sample.source())
   for inputs in sample.valid_inputs() {
     for name, worked in sample.results(inputs) {
@@ -60,11 +63,48 @@ test "no result is further from the unrounded one than its worst rounding error"
   }
 }
 
-test "what's ruled out never happens, and an example makes it happen" (seed: u32) {
-  sample = Sample.of(seed)
+fn agree(example: Example, inputs: Map<Text, Number>) -> Bool {
+  example.inputs.all((name, value) => inputs[name] == value)
+}
+
+test "a run refuses just the inputs that break a requirement, and names the first" (seed: u32) {
+  sample = Sample.of(seed).with_rules()
+  model = Model.parse(each(sample.source(), source_of(sample)))
+  requirements = model.analyze(effort: 0).requirements
+  for inputs in sample.inputs_in_fields() {
+    at = sample.first_broken(inputs) else {
+      _ = model.run(inputs)
+      continue
+    }
+
+    (name, line) = (sample.rules[at].name, requirements[at].line)
+    expect model.run(inputs) fails InvalidInput.breaks_requirement(name, line)
+  }
+}
+
+test "a small model's requirements are met, or else it's established that they can't be" (
+  seed: u32,
+) {
+  sample = Sample.of(seed).with_rules()
   model = Model.parse(sample.source())
   report = model.analyze()
-  valid = sample.valid_inputs()
+  if sample.valid_inputs().is_empty() {
+    expect report.feasibility == :impossible and not report.is_safe()
+    expect report.targets.all(own => own.verdict() is :possibly_unsafe and not own.is_exact())
+    return
+  }
+
+  some(:met(example)) = report.feasibility else panic("a model this small is always settled")
+  _ = model.replay(example)
+  matching = sample.inputs_in_fields().filter(inputs => agree(example, inputs))
+  expect not matching.is_empty() and matching.all(inputs => sample.first_broken(inputs) is none)
+}
+
+test "what's ruled out never happens, and an example makes it happen" (seed: u32) {
+  sample = small(seed)
+  model = Model.parse(sample.source())
+  report = model.analyze()
+  (valid, in_fields) = (sample.valid_inputs(), sample.inputs_in_fields())
   for at, target in sample.targets() {
     for hazard in Hazard.all {
       match report.targets[at].finding(hazard) {
@@ -72,9 +112,9 @@ test "what's ruled out never happens, and an example makes it happen" (seed: u32
         :possible => panic("a model this small is always settled")
         :shown(example) => {
           // The inputs that the example leaves out may have any value.
-          matching =
-            valid.filter(inputs => example.inputs.all((name, value) => inputs[name] == value))
+          matching = valid.filter(inputs => agree(example, inputs))
           expect not matching.is_empty()
+          expect matching.size == in_fields.count(inputs => agree(example, inputs))
           expect matching.all(inputs => sample.suffers(target, hazard, inputs))
           expect matching.all(inputs => example.result == sample.actual(target.name, inputs))
           expect model.replay(example).targets[at].hazards.has(hazard)
@@ -88,18 +128,19 @@ test "a small model is called safe if and only if nothing goes wrong in it" (see
   // Few random targets are safe, so they're also tried as lets, and as lets that divide by
   // something that's never zero, in a way that ranges alone don't show. One more target always
   // fits.
-  whole = Sample.of(seed)
+  whole = small(seed)
   lets = whole.statements.map(own => Statement { ..own, field: none })
   quotients = lets.map(own => Statement { ..own, formula: over_square_plus_one(own.formula) })
   fitting = Statement { name: "fitting", formula: :name("a"), field: whole.a }
   sample = Sample { ..whole, statements: each(whole.statements, lets, quotients) + [fitting] }
 
-  goes_wrong = sample.valid_inputs().any(inputs => {
+  valid = sample.valid_inputs()
+  goes_wrong = valid.any(inputs => {
     sample.results(inputs).any((_, worked) => worked.actual is none)
       or sample.targets().any(target => Hazard.all.any(h => sample.suffers(target, h, inputs)))
   })
 
-  expect willfit.analyze(sample.source()).is_safe() == not goes_wrong
+  expect willfit.analyze(sample.source()).is_safe() == (not goes_wrong and not valid.is_empty())
 }
 
 fn over_square_plus_one(x: Formula) -> Formula {
@@ -107,7 +148,7 @@ fn over_square_plus_one(x: Formula) -> Formula {
 }
 
 test "an exact target stores the unrounded result" (seed: u32) {
-  sample = Sample.of(seed)
+  sample = small(seed)
   report = willfit.analyze(sample.source())
   for at, target in sample.targets() {
     if not report.targets[at].is_exact() { continue }
@@ -120,7 +161,7 @@ test "an exact target stores the unrounded result" (seed: u32) {
 }
 
 test "an exact target gives what it would with every round taken out" (seed: u32) {
-  sample = Sample.of(seed)
+  sample = small(seed)
   unrounded = sample.without_rounding()
   for target in willfit.analyze(sample.source()).targets {
     if not target.is_exact() { continue }
@@ -131,7 +172,7 @@ test "an exact target gives what it would with every round taken out" (seed: u32
 }
 
 test "unless a value is flagged, its error holds with every round taken out" (seed: u32) {
-  sample = Sample.of(seed)
+  sample = small(seed)
   unrounded = sample.without_rounding()
   report = willfit.analyze(sample.source())
   for inputs in sample.valid_inputs() {
@@ -151,7 +192,7 @@ test "unless a value is flagged, its error holds with every round taken out" (se
 }
 
 test "the recommended fields hold every result" (seed: u32, mode: Round) {
-  sample = Sample.of(seed)
+  sample = small(seed)
   for target in willfit.analyze(sample.source()).targets {
     for inputs in sample.valid_inputs() {
       actual = sample.actual(target.name, inputs) else continue
@@ -172,7 +213,7 @@ fn fits(result: Number, size: FieldSize) -> Bool {
 }
 
 test "with wide inputs, examples replay and their runs are in range" (seed: u32) {
-  sample = Sample.wide(seed)
+  sample = each(Sample.wide(seed), Sample.wide(seed).with_rules())
   model = Model.parse(sample.source())
   report = model.analyze(effort: 10_000)
   for index, target in sample.targets() {
@@ -181,7 +222,7 @@ test "with wide inputs, examples replay and their runs are in range" (seed: u32)
       var inputs = copy example.inputs
       _ = inputs.get_or_insert("a", sample.a.at(sample.a.high))
       _ = inputs.get_or_insert("b", sample.b.at(sample.b.high))
-      expect sample.suffers(target, hazard, inputs)
+      expect sample.suffers(target, hazard, inputs) and sample.first_broken(inputs) is none
       results = model.replay(example)
       expect results.targets[index].hazards.has(hazard)
       for at, value in report.values {

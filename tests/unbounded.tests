@@ -165,7 +165,7 @@ test "a rounded value keeps its places, even if it's one number that's too long"
 }
 
 test "a model with values that are too long gets a report, whose findings are true" (seed: u32) {
-  sample = Sample.long(seed)
+  sample = each(Sample.long(seed), Sample.long(seed).with_rules())
   model = Model.parse(sample.source(), few_digits)
   report = model.analyze(effort: each(0, 10_000))
   valid = sample.valid_inputs()
@@ -184,7 +184,7 @@ test "a model with values that are too long gets a report, whose findings are tr
 test "what's reported of a model with values that are too long is true of every result" (
   seed: u32,
 ) {
-  sample = Sample.long(seed)
+  sample = each(Sample.long(seed), Sample.long(seed).with_rules())
   report = Model.parse(sample.source(), few_digits).analyze(effort: each(0, 10_000))
   for inputs in sample.valid_inputs() {
     for name, worked in sample.results(inputs) {

@@ -12,7 +12,13 @@ pub fn source_of(sample: Sample) -> Text {
     writer.field(field)
   }
 
-  for statement in sample.statements {
+  for at in 0..=sample.statements.size {
+    for rule in sample.rules_after(at) {
+      writer.tokens(["require", rule.name, ":"])
+      writer.condition(rule.condition, :either, true)
+    }
+
+    statement = sample.statements.get(at) else break
     if statement.field is some(field) {
       writer.tokens(["target", statement.name, ":"])
       writer.field(field)

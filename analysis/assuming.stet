@@ -1,0 +1,158 @@
+// Narrows a table by conditions that are known to hold, such as a model's requirements.
+
+import ../formulas/meaning { at, is_met, is_run }
+import ../formulas/program { Guard, NodeId, Outcome, Program }
+import ./bounds { Bounds }
+import ./branch { Branch }
+import ./scope { Scope }
+import ./table { Table, is_covered }
+
+// One requirement's limit can settle an `or` in another. Longer chains are left to the search.
+const max_rounds = 8
+
+// Returns what's known of the scope, given its requirements. It's none if nothing can meet them.
+pub fn given_requirements(take table: Table, program: Program, scope: Scope) -> Table? {
+  claim every run: List<Outcome> {
+    if (old table).covers(program, run) { is_covered(result, program, run) }
+  }
+
+  claim if result is some(narrowed) { narrowed.keeps_ends_of(old table) }
+
+  if scope.requirements.is_empty() { return table }
+  required =
+    scope.requirements.map(at => Guard { condition: program.requirements[at].node, is_true: true })
+
+  // What's learned late in a round may bear on an earlier node, so news is worth two rounds.
+  var had_news = false
+  for _ in 0..max_rounds {
+    met = consequences(table, program, required)
+    has_news = met.any(guard => not table.rows[guard.condition].is_surely(guard.is_true))
+    changed = learn_conditions(edit table, program, met)
+    if not has_news and not had_news {
+      table.update_readers(program, scope.nodes, changed)
+      break
+    }
+
+    for id in reverse scope.nodes { clear_divisions(edit table, program, id, met) }
+    for id in scope.nodes { table.update(program, id) }
+    had_news = has_news
+  }
+
+  if table.is_void(program, scope) { none } else { table }
+}
+
+spec fn are_all_met(guards: Set<Guard>, run: [Outcome]) -> Bool {
+  every guard in guards { is_met(guard, run) }
+}
+
+// Returns the guards that are met whenever these are. Unlike a program's `implied_guards`, it finds
+// the side of an `or` that has to be true because the table says that the other isn't.
+fn consequences(table: Table, program: Program, given: [Guard]) -> Set<Guard> {
+  claim every run: List<Outcome> {
+    if table.covers(program, run) and meaning.are_met(given, run) { are_all_met(result, run) }
+  }
+
+  var met = Set<Guard>(), pending = copy given
+  while pending.pop() is some(guard) {
+    invariant every run: List<Outcome> {
+      if table.covers(program, run) and meaning.are_met(given, run) {
+        are_all_met(met, run) and meaning.are_met(pending, run)
+      }
+    }
+
+    met.add(guard)
+    pending.extend(parts_of(table, program, guard))
+  }
+
+  met
+}
+
+fn parts_of(table: Table, program: Program, guard: Guard) -> List<Guard> {
+  claim every run: List<Outcome> {
+    if table.covers(program, run) and is_met(guard, run) { meaning.are_met(result, run) }
+  }
+
+  match program.nodes[guard.condition].operation {
+    :opposite(a) => [Guard { condition: a, is_true: not guard.is_true }]
+    :both(a, b) if guard.is_true or not table.rows[a].may_be_false => [
+      Guard { condition: a, is_true: true },
+      Guard { condition: b, is_true: guard.is_true },
+    ]
+    :both(a, b) if not table.rows[b].may_be_false => [Guard { condition: a, is_true: false }]
+    else => []
+  }
+}
+
+// Learns how each condition came out, and what that says of the values that it compares. Returns
+// the nodes whose rows changed.
+fn learn_conditions(edit table: Table, program: Program, met: Set<Guard>) -> Set<NodeId> {
+  claim every run: List<Outcome> {
+    if (old table).covers(program, run) and are_all_met(met, run) { table.covers(program, run) }
+  }
+
+  claim table.keeps_ends_of(old table)
+
+  var changed = Set<NodeId>()
+  for guard in met {
+    table.learn(guard.condition, Bounds {
+      may_be_true: guard.is_true,
+      may_be_false: not guard.is_true,
+    })
+
+    branch = Branch.of_comparison(program, guard)
+    for fact in branch.facts {
+      bounds = table.read(program, branch, fact.left)
+      if table.rows[fact.left].number == bounds.number { continue }
+      table.learn(fact.left, bounds)
+      changed.add(fact.left)
+    }
+  }
+
+  changed
+}
+
+// If a node can't divide by zero, then nor can what it's sure to use, and its divisor isn't zero.
+fn clear_divisions(edit table: Table, program: Program, id: NodeId, met: Set<Guard>) {
+  claim every run: List<Outcome> {
+    if (old table).covers(program, run) and are_all_met(met, run) { table.covers(program, run) }
+  }
+
+  claim table.keeps_ends_of(old table)
+
+  if table.rows[id].may_divide_by_zero { return }
+  for source in program.nodes[id].sources() {
+    if not is_sure_to_use(program, id, source, met) { continue }
+    bounds = Bounds { ..table.rows[source], may_divide_by_zero: false }
+    is_divisor = program.nodes[id].operation is :binary(:divide, _, b) and b == source
+    table.learn(source, if is_divisor { bounds.without_zero() } else { bounds })
+  }
+}
+
+// Whether a node uses a source's outcome in every run that works the source out.
+fn is_sure_to_use(program: Program, id: NodeId, source: NodeId, met: Set<Guard>) -> Bool {
+  claim every run: List<Outcome> {
+    if result and is_run(program, run) and are_all_met(met, run) {
+      (at(run, source) is not :divided_by_zero or at(run, id) is :divided_by_zero)
+        and (at(run, source) is :skipped or at(run, id) is not :skipped)
+    }
+  }
+
+  node = program.nodes[id]
+  used_under: Guard? = match node.operation {
+    :unary(_, a) | :opposite(a) | :both(a, _) | :choose(a, _, _) if source == a => node.guard
+    :binary(_, a, b) | :compare(_, a, b) if source == a or source == b => node.guard
+    :both(condition, a) | :choose(condition, a, _)
+      if source == a and program.nodes[condition].guard == node.guard => Guard {
+        condition,
+        is_true: true,
+      }
+    :choose(condition, _, b)
+      if source == b and program.nodes[condition].guard == node.guard => Guard {
+        condition,
+        is_true: false,
+      }
+    else => return false
+  }
+
+  used_under is not some(guard) or met.has(guard) or program.nodes[source].guard == guard
+}
