@@ -4,6 +4,8 @@
 // All of this is guesswork. A bad guess can only leave a question open, since an example is run
 // before it's reported, and any cut is a valid one.
 
+part mending
+
 import random
 
 import ../formulas/hazard { Hazard, occurs }
@@ -12,6 +14,7 @@ import ../numbers/field { Field }
 import ../numbers/number { Number }
 import ../numbers/range { Range }
 import ./bounds { Bounds }
+import ./branch { Fact }
 import ./scope { Scope }
 import ./table { Cut, Table }
 
@@ -37,6 +40,11 @@ pub type Search {
   trials_left: Int,
   // How many trials a run of the whole program is worth. It's none if no value was unbounded.
   replay_cost: Int?,
+  // How many nodes mending may still work out. It has its own allowance, since requirements that
+  // can't be mended would otherwise leave none for the cuts that show it.
+  mending_left: Int,
+  readers: Map<NodeId, Int>,
+  mended: List<(Size, Number)> = [],  // each input that mending moved in this trial, and from where
   parts_seen: Int = 0,
   turn: Int = 0,  // which input is the first to be considered for the next cut
   rng: random.Rng = random.new(1),
@@ -65,14 +73,17 @@ pub fn Search.new(
   }
 
   cost = nodes.sum(node => cost_of(table.rows[node])) + table.rows.size / 200
+  trials = if effort == 0 { 0 } else { max(effort / cost, min_trials) }
   Search {
     program,
     goal,
     outcomes: List.filled(nodes[nodes.size - 1] + 1, Outcome.skipped),
+    mending_left: trials * nodes.size,
+    readers: readers_in(program, scope),
     scope,
     inputs,
     values: program.inputs.map(input => known.get(input.name) else input.field.low),
-    trials_left: if effort == 0 { 0 } else { max(effort / cost, min_trials) },
+    trials_left: trials,
     replay_cost: if table.had_unbounded {
       table.rows.sum(row => cost_of(row)) / cost
     } else {
@@ -210,13 +221,13 @@ fn Search.try_all_at(edit self, table: Table, spot: Spot?) {
     @move(table, at, spot else Spot.all[@rng.below(Spot.all.size)])
   }
 
-  _ = @trial()
+  _ = @trial(table, none)
 }
 
 // Moves one input at a time, and keeps each move that takes the result further in this direction.
 fn Search.climb(edit self, table: Table, direction: Int) {
   @try_all_at(table, :anywhere)
-  var best = @trial()
+  var best = @trial(table, none)
   for round in 0..3 {
     for at in 0..@inputs.size {
       // The ends alone are enough for most formulas, and with many inputs there's time for no more.
@@ -226,10 +237,11 @@ fn Search.climb(edit self, table: Table, direction: Int) {
         before = copy @values[position]
         @move(table, at, spot)
         if @values[position] == before { continue }
-        if @trial() is some(result)
+        if @trial(table, at) is some(result)
             and (best is not some(other) or result.sub(other).sign() == direction) {
           best = result
         } else if not @is_found {
+          @undo_mending()
           @values[position] = before
         }
       }
@@ -255,16 +267,17 @@ fn Search.move(edit self, table: Table, at: Size, spot: Spot) {
 
 fn clamped(value: Number, range: Range) -> Number { value.max(range.low).min(range.high) }
 
-// Runs the scope's formulas on `values`, and returns the goal's result if they're valid and give
-// one.
-fn Search.trial(edit self) -> Number? {
+// Runs the scope's formulas on `values`, which it mends if they break a requirement. Returns the
+// goal's result, if they're then valid and give one.
+fn Search.trial(edit self, table: Table, held: Size?) -> Number? {
+  @mended.clear()
   @trials_left -= 1
   for node in @scope.nodes {
     // Inputs that lead to too many digits can't serve as an example.
     @outcomes[node] = @program.outcome_of(node, @values, @outcomes) catch _ { return none }
   }
 
-  if not @scope.requirements.all(at => @program.requirements[at].is_met(@outcomes)) { return none }
+  if not (@meet_requirements(table, held) catch _ { false }) { return none }
   @is_found = (@goal is not some(goal) or occurs(goal.hazard, goal.field, @outcomes[goal.node]))
     and not @is_refused()
   @outcomes[try @goal?.node].as_number()

@@ -248,6 +248,20 @@ fn Program.completed(self, given: Map<Text, Number>) -> Map<Text, Number> {
   all
 }
 
+// Returns the nodes that have to be worked out for these, in order, and including them.
+pub fn Program.needed_for(self, wanted: [NodeId]) -> List<NodeId> {
+  var needed = Set.of(wanted), pending = copy wanted
+  while pending.pop() is some(id) {
+    for source in @nodes[id].sources() {
+      if needed.has(source) { continue }
+      needed.add(source)
+      pending.push(source)
+    }
+  }
+
+  needed.keys().sorted()
+}
+
 // Returns each node's outcome, given valid inputs by their names.
 pub fn Program.run_on(self, inputs: Map<Text, Number>) -> List<Outcome>
     fails InvalidInput | TooManyDigits {
@@ -441,7 +455,7 @@ fn Binary.apply(self, x: Number, y: Number) -> Number? {
   }
 }
 
-fn Relation.apply(self, x: Number, y: Number) -> Bool {
+pub fn Relation.apply(self, x: Number, y: Number) -> Bool {
   claim result == meaning.relates(x.value(), self, y.value())
 
   if x.is_below(y) { @below } else if y.is_below(x) { @above } else { @equal }

@@ -1,6 +1,6 @@
 // The cases of the ticket that added requirements.
 
-import willfit { InvalidInput, Model, Number, Requirement, Value }
+import willfit { Hazard, InvalidInput, Model, Number, Requirement, Value }
 
 import ../numbers/helpers { number }
 
@@ -165,7 +165,7 @@ test "requirements that depend on no input are met or not, with nothing to list"
 
 test "an example of a failure lists what any requirement depends on, and meets them all" {
   model = model_of(refund)
-  :shown(example) = model.analyze(effort: 10_000).targets[2].overflow else panic("it overflows")
+  :shown(example) = model.analyze().targets[2].overflow else panic("it overflows")
   expect example.inputs.keys() == ["billed", "paid", "credit", "refunded"]
   expect model.replay(example).targets[2].hazards == [:overflow]
 }
@@ -227,4 +227,46 @@ test "a limit that applies to some records is used for those" {
   report = model_of(capped).analyze()
   expect report.is_safe()
   expect report.targets[0].value.range?.high == number("75000")
+}
+
+const invoice: Str = """
+  input net: 100 to 99999.99 scale 2; input tax: 1 to 99999.99 scale 2; input gross: MONEY
+  require adds_up: gross == net + tax
+  target back: MONEY = gross - tax
+  target small: decimal(6, 2) = net
+  """
+
+// Returns the inputs of the example of the last target's failure, once that has been replayed.
+pub fn example_of(text: Str, hazard: Hazard) -> Map<Text, Number> {
+  model = model_of(text)
+  targets = model.analyze().targets
+  :shown(example) = targets[targets.size - 1].finding(hazard) else panic("it isn't shown: {text}")
+  if not model.replay(example).targets[targets.size - 1].hazards.has(hazard) { panic("it fails") }
+  example.inputs
+}
+
+test "an example meets an equation between fields, however that's written" {
+  equation = each("gross == net + tax", "net + tax == gross", "gross - net - tax == 0")
+  inputs = example_of(invoice.replace("gross == net + tax", equation), :overflow)
+  expect number("10000").is_at_most(inputs["net"])
+  expect inputs["gross"] == inputs["net"].add(inputs["tax"])
+}
+
+test "an example meets several equations, and ones that multiply or round" {
+  more = each(
+    "require rated: tax == round(net * 0.175, 2, half_up)",
+    "input price: 0.01 to 999.99 scale 2; input count: 3 to 500 scale 0; require priced: net == price * count",
+    "input fee: 7 to 50 scale 2; input total: MONEY; require billed: total == gross + fee and fee != 7",
+    "require doubled: net == 2 * tax + 0.03",
+  )
+
+  inputs = example_of("{invoice}; {more}", :overflow)
+  expect number("10000").is_at_most(inputs["net"])
+}
+
+test "an example is found on the very limit that a requirement sets" {
+  odds = "target odds: decimal(12, 2) = round(paid / (billed - paid), 2, half_up)"
+  paid = each("paid: MONEY", "paid: 3 to 777.77 scale 2")
+  inputs = example_of("{payment.replace("paid: MONEY", paid)}; {odds}", :division_by_zero)
+  expect inputs["paid"] == inputs["billed"]
 }
