@@ -3,15 +3,24 @@
 import ../formulas/meaning { at, is_met, is_run }
 import ../formulas/program { Guard, NodeId, Outcome, Program }
 import ./bounds { Bounds }
-import ./branch { Branch }
+import ./branch { Branch, Fact }
+import ./limits { Limits }
 import ./scope { Scope }
 import ./table { Table, is_covered }
 
 // One requirement's limit can settle an `or` in another. Longer chains are left to the search.
 const max_rounds = 8
 
+// The nodes share the effort, but however many there are, each can draw on a few short comparisons.
+const min_work = 400
+
 // Returns what's known of the scope, given its requirements. It's none if nothing can meet them.
-pub fn given_requirements(take table: Table, program: Program, scope: Scope) -> Table? {
+pub fn given_requirements(
+  take table: Table,
+  program: Program,
+  scope: Scope,
+  effort: Size,
+) -> Table? {
   claim every run: List<Outcome> {
     if (old table).covers(program, run) { is_covered(result, program, run) }
   }
@@ -34,7 +43,13 @@ pub fn given_requirements(take table: Table, program: Program, scope: Scope) -> 
     }
 
     for id in reverse scope.nodes { clear_divisions(edit table, program, id, met) }
-    for id in scope.nodes { table.update(program, id) }
+    work = max(effort / scope.nodes.size, min_work)
+    limits = try Limits.of(table, program, facts_of(program, met), work)
+    for id in scope.nodes {
+      table.update(program, id)
+      table.learn(id, limits.narrowed(table, program, id))
+    }
+
     had_news = has_news
   }
 
@@ -81,6 +96,21 @@ fn parts_of(table: Table, program: Program, guard: Guard) -> List<Guard> {
     :both(a, b) if not table.rows[b].may_be_false => [Guard { condition: a, is_true: false }]
     else => []
   }
+}
+
+fn facts_of(program: Program, met: Set<Guard>) -> List<Fact> {
+  claim every run: List<Outcome> {
+    if is_run(program, run) and are_all_met(met, run) {
+      every fact in result { fact.holds(run) }
+    }
+  }
+
+  var facts = List<Fact>()
+  for guard in met {
+    if Branch.of_comparison(program, guard).facts.first() is some(fact) { facts.push(fact) }
+  }
+
+  facts
 }
 
 // Learns how each condition came out, and what that says of the values that it compares. Returns

@@ -38,6 +38,16 @@ pub fn Bounds.is_surely(self, is_true: Bool) -> Bool {
 
 pub fn Bounds.may_be_zero(self) -> Bool { @number is some(x) and x.extent.may_be_zero() }
 
+// Returns the node's number, if it can only give one.
+pub fn Bounds.only_number(self) -> Number? {
+  claim every x: Ratio, u: Ratio? {
+    if estimate.covers(@number, x, u) and result is some(only) { x.equal_to(only.value()) }
+  }
+
+  :bounded(range) = (try @number).extent else return none
+  if range.is_point() { range.low } else { none }
+}
+
 pub fn Bounds.is_unbounded(self) -> Bool { @number is some(x) and x.extent is :unbounded(_) }
 
 // Whether rounding may have changed the number.
@@ -108,8 +118,19 @@ pub fn Bounds.without_zero(self) -> Bounds {
 
   x = @number else return self
   zero = Extent.bounded(Range.point(Number.from_int(0)))
-  others = related(x.extent, Relation { below: true, above: true }, zero)
-  Bounds { ..self, number: others.map(part => Estimate { extent: part, error: x.error }) }
+  @with_extent(related(x.extent, Relation { below: true, above: true }, zero))
+}
+
+// Returns the same bounds, with another extent that holds every number.
+pub fn Bounds.with_extent(self, take other: Extent?) -> Bounds {
+  claim every outcome: Outcome, u: Ratio? {
+    if @allows(outcome, u) and (outcome is not :number(x) or extent.covers(old other, x.value())) {
+      result.allows(outcome, u)
+    }
+  }
+
+  x = @number else return self
+  Bounds { ..self, number: other.map(part => Estimate { extent: part, error: x.error }) }
 }
 
 // Returns bounds for the numbers that are at most `limit`, and for those above it.

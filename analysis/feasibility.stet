@@ -35,7 +35,8 @@ pub fn investigate_requirements(
     links.groups(program)
   }
 
-  var narrowed = given_requirements(table, program, Scope.whole(program)) else return :impossible
+  var narrowed =
+    given_requirements(table, program, Scope.whole(program), effort) else return :impossible
   var found = Map<Text, Number>()
   for group in groups {
     var search = Search.new(program, narrowed, group, none, Map(), effort)

@@ -100,7 +100,7 @@ fn Table.limited(self, program: Program, scope: Scope, input: NodeId, bounds: Bo
   var part = copy self
   part.learn(input, bounds)
   part.update_readers(program, scope.nodes, Set.of([input]))
-  given_requirements(part, program, scope)
+  given_requirements(part, program, scope, 0)
 }
 
 // Updates those of `nodes` that depend on one that has changed.

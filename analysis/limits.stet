@@ -1,0 +1,139 @@
+// Narrows values by what comparisons say about sums. If `paid + credit - billed` is at most zero,
+// then `billed - paid` is `credit` less that sum, and so it's no less than `credit`.
+
+import ../formulas/meaning { at }
+import ../formulas/program { NodeId, Outcome, Program, Relation }
+import ../numbers/extent { Extent }
+import ../numbers/number { Number }
+import ../numbers/range { Range }
+import ./bounds { Bounds, related }
+import ./branch { Fact }
+import ./sum { Sum, total }
+import ./table { Table, is_right }
+import ./weighing { Weight, cancellations }
+
+// That a sum's value is in an extent.
+pub data Limit { sum: Sum, extent: Extent }
+
+pub type Limits {
+  all: List<Limit>,
+  by_node: Map<NodeId, List<Size>>,  // the limits that each node is in, unless it can't vary
+  work: Int,                         // about how many terms one question may go through
+}
+
+// Returns none if one of the facts is seen to be impossible.
+pub fn Limits.of(table: Table, program: Program, facts: [Fact], work: Int) -> Limits? {
+  var limits = Limits { all: [], by_node: Map(), work }
+  for fact in facts {
+    (sum, gap) = try limits.difference(table, program, fact.left, fact.right)
+    for term in sum.terms {
+      if table.rows[term.node].only_number() is not none { continue }
+      limits.by_node.get_or_insert(term.node, []).push(limits.all.size)
+    }
+
+    limits.all.push(Limit { sum, extent: try related(gap, fact.relation, zero()) })
+  }
+
+  limits
+}
+
+fn zero() -> Extent { :bounded(Range.point(Number.from_int(0))) }
+
+// Returns one node less another as a sum, and as an extent. It's none if either is never a number.
+fn Limits.difference(self, table: Table, program: Program, a: NodeId, b: NodeId) -> (Sum, Extent)? {
+  gap = (try table.rows[a].number).extent.add((try table.rows[b].number).extent.neg())
+  (@expanded(table, program, Sum.of(a).plus(Number.from_int(-1), Sum.of(b))), gap)
+}
+
+fn Limits.expanded(self, table: Table, program: Program, take sum: Sum) -> Sum {
+  sum.expanded(table, program, @work)
+}
+
+// Returns a node's bounds, with what the limits add to them.
+pub fn Limits.narrowed(self, table: Table, program: Program, id: NodeId) -> Bounds {
+  bounds = table.rows[id].value
+  if program.nodes[id].operation is :compare(relation, a, b) {
+    (sum, gap) = @difference(table, program, a, b) else return bounds
+    narrow = @extent_of(table, sum, gap)
+    return Bounds {
+      ..bounds,
+      may_be_true: may_relate(narrow, relation),
+      may_be_false: may_relate(narrow, relation.opposite()),
+    }
+  }
+
+  x = bounds.number else return bounds
+  narrow = @extent_of(table, @expanded(table, program, Sum.of(id)), x.extent)
+  bounds.with_extent(narrow.map(part => part.shortened(program.max_digits)))
+}
+
+// Whether a number in the extent may be in this relation to zero.
+fn may_relate(gap: Extent?, relation: Relation) -> Bool {
+  known = gap else return false
+  (relation.equal and known.may_be_zero())
+    or related(known, Relation { ..relation, equal: false }, zero()) is not none
+}
+
+// Returns the part of an extent that the limits leave to a sum.
+fn Limits.extent_of(self, table: Table, sum: Sum, take known: Extent) -> Extent? {
+  near = @near(sum)
+  for weights in cancellations(table, @all, near, sum, @work) {
+    known = try known.meet(try @weighed(table, sum, weights))
+  }
+
+  known
+}
+
+// Returns a sum's extent, by writing it as multiples of some limits and whatever is left over. Any
+// weights give a true answer, and good ones give a tight one.
+fn Limits.weighed(self, table: Table, sum: Sum, weights: [Weight]) -> Extent? {
+  var rest = copy sum, found = zero()
+  for weight in weights {
+    limit = @all[weight.limit]
+    rest.add(weight.factor.neg(), limit.sum)
+    found = with_multiple(found, weight.factor, limit.extent)
+  }
+
+  for term in rest.terms {
+    found = with_multiple(found, term.factor, (try table.rows[term.node].number).extent)
+  }
+
+  found
+}
+
+fn with_multiple(so_far: Extent, factor: Number, more: Extent) -> Extent {
+  multiple = more.mul(:bounded(Range.point(factor)))
+
+  // Adding zero would forget that the multiple skips zero.
+  is_zero = so_far is :bounded(range) and range.low.is_zero() and range.high.is_zero()
+  if is_zero { multiple } else { so_far.add(multiple) }
+}
+
+// Lists the limits that share a node with a sum, those that share one with them, and so on. There
+// may not be time for all, so a node that's in few goes first.
+fn Limits.near(self, sum: Sum) -> List<Size> {
+  var near = Set<Size>(), seen = Set<NodeId>(), pending = Heap<(Size, NodeId)>(), left = @work
+  @add_nodes(sum, edit seen, edit pending)
+  while pending.pop((a, b) => a < b) is some((_, node)) {
+    for at in @by_node[node] {
+      if left <= 0 { return near.keys() }
+      if near.has(at) { continue }
+      near.add(at)
+      left -= passes_per_limit * @all[at].sum.cost()
+      @add_nodes(@all[at].sum, edit seen, edit pending)
+    }
+  }
+
+  near.keys()
+}
+
+const passes_per_limit = 8
+
+fn Limits.add_nodes(self, sum: Sum, edit seen: Set<NodeId>, edit pending: Heap<(Size, NodeId)>) {
+  for term in sum.terms {
+    limits = @by_node.get(term.node) else continue
+    if seen.has(term.node) { continue }
+    seen.add(term.node)
+    pending.push((limits.size, term.node), (a, b) => a < b)
+  }
+}
