@@ -10,7 +10,7 @@ import ./bounds { Bounds, related }
 import ./branch { Fact }
 import ./sum { Sum, total }
 import ./table { Table, is_right }
-import ./weighing { Weight, cancellations }
+import ./weighing { Weight, cancellations, maximize }
 
 // That a sum's value is in an extent.
 pub data Limit { sum: Sum, extent: Extent }
@@ -77,11 +77,27 @@ fn may_relate(gap: Extent?, relation: Relation) -> Bool {
 // Returns the part of an extent that the limits leave to a sum.
 fn Limits.extent_of(self, table: Table, sum: Sum, take known: Extent) -> Extent? {
   near = @near(sum)
+  if near.is_empty() { return known }
   for weights in cancellations(table, @all, near, sum, @work) {
     known = try known.meet(try @weighed(table, sum, weights))
   }
 
-  known
+  known = try known.meet(try @capped(table, near, sum, known))
+  lowest = try @capped(table, near, Sum {}.plus(Number.from_int(-1), sum), known.neg())
+  known.meet(lowest.neg())
+}
+
+// Returns an extent for a sum whose high end is as low as the `near` limits together can make it.
+fn Limits.capped(self, table: Table, near: [Size], sum: Sum, known: Extent) -> Extent? {
+  guess = maximize(table, @all, near, sum, @work) else return known
+  match guess {
+    :highest(weights) => @weighed(table, sum, weights)
+    :contradiction(weights) => if (try @weighed(table, Sum {}, weights)).may_be_zero() {
+      known
+    } else {
+      none
+    }
+  }
 }
 
 // Returns a sum's extent, by writing it as multiples of some limits and whatever is left over. Any

@@ -2,8 +2,9 @@
 // about it. None of this needs a proof, since any multiples give a true answer.
 
 import ../numbers/number { Number }
+import ../numbers/range { Range }
 import ./limits { Limit }
-import ./sum { Sum }
+import ./sum { Sum, Term }
 import ./table { Table }
 
 pub data Weight { limit: Size, factor: Number }
@@ -29,4 +30,118 @@ pub fn cancellations(
   }
 
   found
+}
+
+pub type Guess =
+  | highest(List<Weight>)        // These bound the sum from above.
+  | contradiction(List<Weight>)  // These show that the limits can't all hold.
+
+// Returns the weights that give a sum its lowest upper bound, or the best that were found before
+// `work` ran out. It's none if one of the sum's nodes has no ends.
+//
+// This is the dual simplex method. It starts with each node at the end of its range that favors the
+// sum, and brings one broken limit at a time back to its own end, at the least loss.
+pub fn maximize(table: Table, limits: [Limit], near: [Size], sum: Sum, work: Int) -> Guess? {
+  var tableau = Tableau { first_limit: table.rows.size, goal: sum }
+  if not tableau.add_variables(table, sum) { return none }
+  for at in near {
+    :bounded(range) = limits[at].extent else continue
+    if not tableau.add_variables(table, limits[at].sum) { continue }
+    tableau.variables[tableau.first_limit + at] = Variable { range, is_high: false }
+    tableau.rows.push(Row { variable: tableau.first_limit + at, sum: limits[at].sum })
+  }
+
+  var left = work
+  while left > 0 {
+    left -= tableau.goal.cost() + tableau.rows.sum(row => row.sum.cost())
+    (at, is_high) = tableau.broken_row() else break
+    entering = tableau.cheapest_term(at, is_high)
+      else return :contradiction(tableau.weights_in(tableau.rows[at].as_zero()))
+
+    tableau.exchange(at, is_high, entering)
+  }
+
+  :highest(tableau.weights_in(tableau.goal))
+}
+
+// A variable is a node, or the sum of a limit. Those that have no row are at an end of their range,
+// and the goal and the rows are written in terms of them.
+type Tableau {
+  first_limit: Size,  // the variable for the first limit, which is past all the nodes
+  goal: Sum,
+  rows: List<Row> = [],
+  variables: Map<Size, Variable> = Map(),
+}
+
+data Variable { range: Range, is_high: Bool }
+
+data Row { variable: Size, sum: Sum }
+
+fn Row.as_zero(self) -> Sum { @sum.plus(Number.from_int(-1), Sum.of(@variable)) }
+
+// Returns false if one of the sum's nodes has no ends.
+fn Tableau.add_variables(edit self, table: Table, sum: Sum) -> Bool {
+  for term in sum.terms {
+    if @variables.has(term.node) { continue }
+    some(:bounded(range)) = table.rows[term.node].number?.extent else return false
+    is_high = @goal.factor_of(term.node) is some(factor) and factor.sign() > 0
+    @variables[term.node] = Variable { range, is_high }
+  }
+
+  true
+}
+
+fn Tableau.value_of(self, sum: Sum) -> Number {
+  var value = Number.from_int(0)
+  for term in sum.terms {
+    variable = @variables[term.node]
+    end = if variable.is_high { variable.range.high } else { variable.range.low }
+    value = value.add(term.factor.mul(end))
+  }
+
+  value
+}
+
+// Finds a row whose value is outside its variable's range, and says whether it's too high.
+fn Tableau.broken_row(self) -> (Size, Bool)? {
+  for at, row in @rows {
+    (value, range) = (@value_of(row.sum), @variables[row.variable].range)
+    if range.high.is_below(value) { return (at, true) }
+    if value.is_below(range.low) { return (at, false) }
+  }
+
+  none
+}
+
+// Of the terms that can move a row back toward its range, returns the one that costs the goal
+// least.
+fn Tableau.cheapest_term(self, at: Size, is_high: Bool) -> Term? {
+  var best: (Term, Number)? = none
+  for term in @rows[at].sum.terms {
+    variable = @variables[term.node]
+    can_lower_row = variable.is_high == (term.factor.sign() > 0)
+    if variable.range.is_point() or can_lower_row != is_high { continue }
+    loss = (@goal.factor_of(term.node) else return term).mul(term.factor.inverse()).abs()
+    if best is not some((_, least)) or loss.is_below(least) { best = (term, loss) }
+  }
+
+  (try best).0
+}
+
+// Holds a row's variable at the end that it passed, and gives the row to one of its terms.
+fn Tableau.exchange(edit self, at: Size, is_high: Bool, entering: Term) {
+  // This is zero, and has the entering variable with a factor of -1.
+  swap = Sum {}.plus(entering.factor.inverse().neg(), @rows[at].as_zero())
+  @variables[@rows[at].variable].is_high = is_high
+  @rows[at] = Row { variable: entering.node, sum: Sum.of(entering.node) }
+  if @goal.factor_of(entering.node) is some(factor) { @goal.add(factor, swap) }
+  for edit row in @rows {
+    if row.sum.factor_of(entering.node) is some(factor) { row.sum.add(factor, swap) }
+  }
+}
+
+fn Tableau.weights_in(self, sum: Sum) -> List<Weight> {
+  sum.terms
+    .filter(term => term.node >= @first_limit)
+    .map(term => Weight { limit: term.node - @first_limit, factor: term.factor })
 }

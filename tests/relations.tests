@@ -1,6 +1,11 @@
 // The kinds of requirement that README.md says are put to use, with fields too wide to settle by
 // cutting them.
 
+import random
+
+import willfit { InvalidInput, Number }
+
+import ./plain { pick }
 import ./requirements { model_of, summary }
 
 // Sums up the targets of a model whose inputs are a, b, c and d, from 0 to 99999.99.
@@ -49,4 +54,77 @@ test "a comparison that a requirement settles takes one branch" {
 test "it's established that two wide fields can't each be below the other" {
   text = "input a: MONEY; input b: MONEY; require r: a < b; require s: {each("b < a", "b <= a", "a == b")}"
   expect model_of(text).analyze().feasibility == :impossible
+}
+
+test "what follows from comparisons in a chain is used" {
+  expect given("a <= b & b <= c", "target t: MONEY = c - a") == all_money
+  expect given("c > b and b > a", "target t: MONEY = c - a") == "safe and exact, 0.02 to 99999.99"
+  expect given("c <= d & a <= b & b == c", "target t: MONEY = d - a") == all_money
+  expect given("a + b <= c & d <= a", "target t: MONEY = c - d - b") == all_money
+  expect given("a <= b & c <= d", "target t: 0 to 199999.98 scale 2 = b + d - a - c")
+    == "safe and exact, 0 to 199999.98"
+}
+
+test "so is a chain that comes back on itself" {
+  text =
+    "input a: MONEY; input b: MONEY; input c: MONEY; require r: a <= b and b <= c; require s: c < a"
+  expect model_of(text).analyze().feasibility == :impossible
+}
+
+const names: List<Text> = ["a", "b", "c", "d"]
+
+fn any_sum(edit rng: random.Rng) -> Text {
+  var text = pick(edit rng, names)
+  for _ in 0..rng.below(3) {
+    times = pick(edit rng, ["", "", "", "2 * ", "0.5 * "])
+    text.add(" {pick(edit rng, ["+", "-"])} {times}{pick(edit rng, names + ["1"])}")
+  }
+
+  text
+}
+
+fn any_comparison(edit rng: random.Rng) -> Text {
+  "{any_sum(edit rng)} {pick(edit rng, ["<", "<=", "<=", "==", "!=", ">=", ">"])} {any_sum(edit rng)}"
+}
+
+// The small models elsewhere have too few inputs for a chain.
+test "what's derived from random sums of four inputs is true of every valid run" (seed: u32) {
+  var rng = random.new(seed)
+  var lines = names.map(name => "input {name}: {rng.between(-2, 0)} to {rng.between(1, 3)} scale 0")
+  for at in 0..rng.between(1, 4) {
+    other = pick(edit rng, ["", "", "", " or {any_comparison(edit rng)}"])
+    lines.push("require r{at}: {any_comparison(edit rng)}{other}")
+  }
+
+  (x, y) = (any_sum(edit rng), any_sum(edit rng))
+  for at, formula in ["{x}", "{x} - ({y})"] {
+    lines.push("target t{at}: -3 to 3 scale 1 = {formula}")
+  }
+
+  model = model_of(lines.join("; "))
+  report = model.analyze(effort: each(0, 10_000))
+  for count in 0..6 * 6 * 6 * 6 {
+    inputs = Map.of_pairs(
+      List.filled_by(4, at => (names[at], Number.from_int(count / Int(6).pow(at) % 6 - 2)))
+    )
+    results = model.run(inputs) catch InvalidInput(_) { continue }
+    expect report.feasibility != :impossible
+    for at, value in report.values {
+      result = results.values[at] else {
+        expect value.name is none or value.may_divide_by_zero
+        continue
+      }
+
+      expect value.range is some(range)
+        and range.low is some(low)
+        and low.is_at_most(result)
+        and range.high is some(high)
+        and result.is_at_most(high)
+        and (range.step is not some(step) or result.is_multiple_of(step))
+    }
+
+    for at, target in report.targets {
+      expect results.targets[at].hazards.all(hazard => target.finding(hazard) is not :ruled_out)
+    }
+  }
 }

@@ -270,3 +270,8 @@ test "an example is found on the very limit that a requirement sets" {
   inputs = example_of("{payment.replace("paid: MONEY", paid)}; {odds}", :division_by_zero)
   expect inputs["paid"] == inputs["billed"]
 }
+
+test "amounts that requirements keep from going below zero are safe and exact" {
+  expect summary(refund).starts_with("{"safe and exact, 0 to 99999.99; ".repeat(2)}shown to fail")
+  expect summary(invoice) == "safe and exact, 100 to 99998.99; shown to fail, 100 to 99998.99"
+}
