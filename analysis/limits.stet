@@ -10,7 +10,7 @@ import ./bounds { Bounds, related }
 import ./branch { Fact }
 import ./sum { Sum, total }
 import ./table { Table, is_right }
-import ./weighing { Weight, cancellations, maximize }
+import ./weighing { Weight, cancellations, extreme_quotient, maximize }
 
 // That a sum's value is in an extent.
 pub data Limit { sum: Sum, extent: Extent }
@@ -63,8 +63,61 @@ pub fn Limits.narrowed(self, table: Table, program: Program, id: NodeId) -> Boun
   }
 
   x = bounds.number else return bounds
-  narrow = @extent_of(table, @expanded(table, program, Sum.of(id)), x.extent)
+  var narrow = @extent_of(table, @expanded(table, program, Sum.of(id)), x.extent)
+  if narrow is some(known) { narrow = @as_quotient(table, program, id, known) }
   bounds.with_extent(narrow.map(part => part.shortened(program.max_digits)))
+}
+
+// Returns the part of a node's extent that's left, if it's a quotient or a multiple of one.
+fn Limits.as_quotient(
+  self,
+  table: Table,
+  program: Program,
+  id: NodeId,
+  take known: Extent,
+) -> Extent? {
+  if program.nodes[id].operation is :binary(:divide, a, b) {
+    known = try known.meet(try @share(table, program, a, b))
+  }
+
+  (a, b, divisor) = product_over(program, id) else return known
+  for (factor, part) in [(a, b), (b, a)] {
+    whole = (try table.rows[factor].number).extent
+    known = try known.meet(whole.mul(try @share(table, program, part, divisor)))
+  }
+
+  known
+}
+
+// Returns a, b and c, if a node is `a * b / c`, `a * (b / c)` or `b / c * a`.
+fn product_over(program: Program, id: NodeId) -> (NodeId, NodeId, NodeId)? {
+  :binary(binary, x, y) = program.nodes[id].operation else return none
+  match (binary, program.nodes[x].operation, program.nodes[y].operation) {
+    (:divide, :binary(:multiply, a, b), _) => (a, b, y)
+    (:multiply, _, :binary(:divide, b, c)) => (x, b, c)
+    (:multiply, :binary(:divide, b, c), _) => (y, b, c)
+    else => none
+  }
+}
+
+// Returns an extent for one node divided by another. That's k + (a - k * b) / b for any k, and if k
+// is the quotient's extreme, the limits show that the second part has only one sign.
+fn Limits.share(self, table: Table, program: Program, a: NodeId, b: NodeId) -> Extent? {
+  (x, y) = ((try table.rows[a].number).extent, (try table.rows[b].number).extent)
+  inverse = try y.inverse()
+  var known = x.mul(inverse)
+  if table.rows[b].only_number() is not none { return known }
+
+  (top, bottom) = (@expanded(table, program, Sum.of(a)), @expanded(table, program, Sum.of(b)))
+  near = @near([top, bottom])
+  if near.is_empty() { return known }
+  for direction in [1, -1] {
+    k = extreme_quotient(table, @all, near, top, bottom, direction, @work)
+    rest = try @extent_of(table, top.plus(k.neg(), bottom), with_multiple(x, k.neg(), y))
+    known = try known.meet(rest.mul(inverse).add(:bounded(Range.point(k))))
+  }
+
+  known
 }
 
 // Whether a number in the extent may be in this relation to zero.
@@ -76,7 +129,7 @@ fn may_relate(gap: Extent?, relation: Relation) -> Bool {
 
 // Returns the part of an extent that the limits leave to a sum.
 fn Limits.extent_of(self, table: Table, sum: Sum, take known: Extent) -> Extent? {
-  near = @near(sum)
+  near = @near([sum])
   if near.is_empty() { return known }
   for weights in cancellations(table, @all, near, sum, @work) {
     known = try known.meet(try @weighed(table, sum, weights))
@@ -125,11 +178,11 @@ fn with_multiple(so_far: Extent, factor: Number, more: Extent) -> Extent {
   if is_zero { multiple } else { so_far.add(multiple) }
 }
 
-// Lists the limits that share a node with a sum, those that share one with them, and so on. There
-// may not be time for all, so a node that's in few goes first.
-fn Limits.near(self, sum: Sum) -> List<Size> {
+// Lists the limits that share a node with the sums, those that share one with them, and so on.
+// There may not be time for all, so a node that's in few goes first.
+fn Limits.near(self, sums: [Sum]) -> List<Size> {
   var near = Set<Size>(), seen = Set<NodeId>(), pending = Heap<(Size, NodeId)>(), left = @work
-  @add_nodes(sum, edit seen, edit pending)
+  for sum in sums { @add_nodes(sum, edit seen, edit pending) }
   while pending.pop((a, b) => a < b) is some((_, node)) {
     for at in @by_node[node] {
       if left <= 0 { return near.keys() }

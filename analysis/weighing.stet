@@ -38,30 +38,37 @@ pub type Guess =
 
 // Returns the weights that give a sum its lowest upper bound, or the best that were found before
 // `work` ran out. It's none if one of the sum's nodes has no ends.
-//
-// This is the dual simplex method. It starts with each node at the end of its range that favors the
-// sum, and brings one broken limit at a time back to its own end, at the least loss.
 pub fn maximize(table: Table, limits: [Limit], near: [Size], sum: Sum, work: Int) -> Guess? {
-  var tableau = Tableau { first_limit: table.rows.size, goal: sum }
-  if not tableau.add_variables(table, sum) { return none }
-  for at in near {
-    :bounded(range) = limits[at].extent else continue
-    if not tableau.add_variables(table, limits[at].sum) { continue }
-    tableau.variables[tableau.first_limit + at] = Variable { range, is_high: false }
-    tableau.rows.push(Row { variable: tableau.first_limit + at, sum: limits[at].sum })
-  }
-
-  var left = work
-  while left > 0 {
-    left -= tableau.goal.cost() + tableau.rows.sum(row => row.sum.cost())
-    (at, is_high) = tableau.broken_row() else break
-    entering = tableau.cheapest_term(at, is_high)
-      else return :contradiction(tableau.weights_in(tableau.rows[at].as_zero()))
-
-    tableau.exchange(at, is_high, entering)
-  }
-
+  var tableau = try Tableau.of(table, limits, near, sum)
+  if tableau.solve(work) is some(row) { return :contradiction(tableau.weights_in(row.as_zero())) }
   :highest(tableau.weights_in(tableau.goal))
+}
+
+const max_refinements = 6
+
+// Guesses one extreme of `top / bottom`, and with the other `direction`, the other. Each guess is
+// the quotient at the point that's furthest beyond the last guess, which is Dinkelbach's method.
+pub fn extreme_quotient(
+  table: Table,
+  limits: [Limit],
+  near: [Size],
+  top: Sum,
+  bottom: Sum,
+  direction: Int,
+  work: Int,
+) -> Number {
+  var guess = Number.from_int(0)
+  for _ in 0..max_refinements {
+    beyond = Sum {}.plus(Number.from_int(direction), top.plus(guess.neg(), bottom))
+    var tableau = Tableau.of(table, limits, near, beyond) else break
+    if not tableau.add_variables(table, top) or not tableau.add_variables(table, bottom) { break }
+    if tableau.solve(work) is not none { break }
+    next = tableau.solved_value(top).div(tableau.solved_value(bottom)) else break
+    if next == guess { break }
+    guess = next
+  }
+
+  guess
 }
 
 // A variable is a node, or the sum of a limit. Those that have no row are at an end of their range,
@@ -78,6 +85,35 @@ data Variable { range: Range, is_high: Bool }
 data Row { variable: Size, sum: Sum }
 
 fn Row.as_zero(self) -> Sum { @sum.plus(Number.from_int(-1), Sum.of(@variable)) }
+
+// Returns none if one of the goal's nodes has no ends.
+fn Tableau.of(table: Table, limits: [Limit], near: [Size], goal: Sum) -> Tableau? {
+  var tableau = Tableau { first_limit: table.rows.size, goal }
+  if not tableau.add_variables(table, goal) { return none }
+  for at in near {
+    :bounded(range) = limits[at].extent else continue
+    if not tableau.add_variables(table, limits[at].sum) { continue }
+    tableau.variables[tableau.first_limit + at] = Variable { range, is_high: false }
+    tableau.rows.push(Row { variable: tableau.first_limit + at, sum: limits[at].sum })
+  }
+
+  tableau
+}
+
+// This is the dual simplex method. It starts with each node at the end of its range that favors the
+// goal, and brings one row at a time back into its range, at the least loss. If that can't be done,
+// it returns the row.
+fn Tableau.solve(edit self, work: Int) -> Row? {
+  var left = work
+  while left > 0 {
+    left -= @goal.cost() + @rows.sum(row => row.sum.cost())
+    (at, is_high) = try @broken_row()
+    entering = @cheapest_term(at, is_high) else return @rows[at]
+    @exchange(at, is_high, entering)
+  }
+
+  none
+}
 
 // Returns false if one of the sum's nodes has no ends.
 fn Tableau.add_variables(edit self, table: Table, sum: Sum) -> Bool {
@@ -100,6 +136,16 @@ fn Tableau.value_of(self, sum: Sum) -> Number {
   }
 
   value
+}
+
+// The same, of a sum that may have variables with rows of their own.
+fn Tableau.solved_value(self, sum: Sum) -> Number {
+  var written = copy sum
+  for row in @rows {
+    if sum.factor_of(row.variable) is some(factor) { written.add(factor, row.as_zero()) }
+  }
+
+  @value_of(written)
 }
 
 // Finds a row whose value is outside its variable's range, and says whether it's too high.

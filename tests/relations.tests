@@ -71,6 +71,38 @@ test "so is a chain that comes back on itself" {
   expect model_of(text).analyze().feasibility == :impossible
 }
 
+// Sums up a percentage, whose field is far wider than it needs.
+fn percentage(conditions: Str, formula: Str) -> Text {
+  given(conditions, "target t: decimal(12, 1) = round({formula}, 1, half_up)")
+}
+
+test "one value is no more than the whole of another that it's at most" {
+  formula = each(
+    "100 * a / b",
+    "a * 100 / b",
+    "a / b * 100",
+    "100 * (a / b)",
+    "a / (b / 100)",
+    "100 / b * a",
+    "100 * (b - a) / b",
+    "100 - 100 * a / b",
+    "100 * -a / -b",
+  )
+
+  conditions = each("a <= b & b > 0", "a < b", "a <= c & c < b", "a + c <= b & c > 0")
+  expect percentage(conditions, formula) == "safe, 0 to 100"
+}
+
+test "a share follows the limit that's set, and scales what it's a share of" {
+  expect percentage("a <= 0.35 * b & b > 0", "100 * a / b") == "safe, 0 to 35"
+  expect percentage("a >= b / 8 & a <= 2 * b & a > 0", "100 * a / b") == "safe, 12.5 to 200"
+  expect percentage("a < b & c <= 700", each("c * a / b", "a / b * c")) == "safe, 0 to 700"
+}
+
+test "a share of what may be zero is limited, and is shown to divide by it" {
+  expect percentage("a <= b", "100 * a / b") == "shown to fail, 0 to 100"
+}
+
 const names: List<Text> = ["a", "b", "c", "d"]
 
 fn any_sum(edit rng: random.Rng) -> Text {
@@ -97,7 +129,7 @@ test "what's derived from random sums of four inputs is true of every valid run"
   }
 
   (x, y) = (any_sum(edit rng), any_sum(edit rng))
-  for at, formula in ["{x}", "{x} - ({y})"] {
+  for at, formula in ["{x}", "{x} - ({y})", "({x}) / ({y})", "a * ({x}) / ({y})"] {
     lines.push("target t{at}: -3 to 3 scale 1 = {formula}")
   }
 

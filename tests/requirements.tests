@@ -1,6 +1,6 @@
 // The cases of the ticket that added requirements.
 
-import willfit { Hazard, InvalidInput, Model, Number, Requirement, Value }
+import willfit { FieldSize, Hazard, InvalidInput, Model, Number, Requirement, Value }
 
 import ../numbers/helpers { number }
 
@@ -274,4 +274,18 @@ test "an example is found on the very limit that a requirement sets" {
 test "amounts that requirements keep from going below zero are safe and exact" {
   expect summary(refund).starts_with("{"safe and exact, 0 to 99999.99; ".repeat(2)}shown to fail")
   expect summary(invoice) == "safe and exact, 100 to 99998.99; shown to fail, 100 to 99998.99"
+}
+
+test "a payment that's never above its bill leaves a due amount and a percentage that fit" {
+  requirement = "require covered: paid <= billed"
+  text = each("{payment}", "{payment.replace(requirement, "")}; {requirement}")
+  expect summary(text) == "safe and exact, 0 to 99999.99; safe, 0 to 100"
+  report = model_of(text).analyze()
+  expect report.is_safe() and report.targets[1].recommended == FieldSize { digits: 4, scale: 1 }
+  expect "{report}".contains("\nrequires covered: paid <= billed\nmet when billed = ")
+}
+
+test "a division by their difference is safe if they can't be equal" {
+  odds = "target odds: decimal(12, 2) = round(paid / (billed - paid), 2, half_up)"
+  expect model_of("{payment.replace("<=", "<")}; {odds}").analyze().is_safe()
 }
