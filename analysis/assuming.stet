@@ -45,7 +45,7 @@ pub fn given_requirements(
     for id in reverse scope.nodes { clear_divisions(edit table, program, id, met) }
     work = max(effort / scope.nodes.size, min_work)
     limits = try Limits.of(table, program, facts_of(program, met), work)
-    for id in scope.nodes {
+    for id in affected(program, scope, met) {
       table.update(program, id)
       table.learn(id, limits.narrowed(table, program, id))
     }
@@ -96,6 +96,17 @@ fn parts_of(table: Table, program: Program, guard: Guard) -> List<Guard> {
     :both(a, b) if not table.rows[b].may_be_false => [Guard { condition: a, is_true: false }]
     else => []
   }
+}
+
+// Lists the nodes that the conditions depend on, and those that depend on any of them.
+fn affected(program: Program, scope: Scope, met: Set<Guard>) -> List<NodeId> {
+  var found = Set.of(program.needed_for(met.map(guard => guard.condition)))
+  found.retain(id => program.nodes[id].operation is not :constant(_))
+  for id in scope.nodes {
+    if program.nodes[id].sources().any(source => found.has(source)) { found.add(id) }
+  }
+
+  found.keys().sorted()
 }
 
 fn facts_of(program: Program, met: Set<Guard>) -> List<Fact> {

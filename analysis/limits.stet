@@ -8,6 +8,7 @@ import ../numbers/number { Number }
 import ../numbers/range { Range }
 import ./bounds { Bounds, related }
 import ./branch { Fact }
+import ./likeness { are_alike }
 import ./sum { Sum, total }
 import ./table { Table, is_right }
 import ./weighing { Weight, cancellations, extreme_quotient, maximize }
@@ -18,15 +19,17 @@ pub data Limit { sum: Sum, extent: Extent }
 pub type Limits {
   all: List<Limit>,
   by_node: Map<NodeId, List<Size>>,  // the limits that each node is in, unless it can't vary
+  formulas: Set<NodeId>,             // the limits' nodes that aren't inputs or constants
   work: Int,                         // about how many terms one question may go through
 }
 
 // Returns none if one of the facts is seen to be impossible.
 pub fn Limits.of(table: Table, program: Program, facts: [Fact], work: Int) -> Limits? {
-  var limits = Limits { all: [], by_node: Map(), work }
+  var limits = Limits { all: [], by_node: Map(), formulas: Set(), work }
   for fact in facts {
     (sum, gap) = try limits.difference(table, program, fact.left, fact.right)
     for term in sum.terms {
+      if is_formula(program, term.node) { limits.formulas.add(term.node) }
       if table.rows[term.node].only_number() is not none { continue }
       limits.by_node.get_or_insert(term.node, []).push(limits.all.size)
     }
@@ -45,8 +48,27 @@ fn Limits.difference(self, table: Table, program: Program, a: NodeId, b: NodeId)
   (@expanded(table, program, Sum.of(a).plus(Number.from_int(-1), Sum.of(b))), gap)
 }
 
+// Writes a sum out, in terms of the limits' own nodes where it has the same formulas.
 fn Limits.expanded(self, table: Table, program: Program, take sum: Sum) -> Sum {
-  sum.expanded(table, program, @work)
+  var same = Sum {}
+  for term in sum.expanded(table, program, @work).terms {
+    same.add_term(@own_node(program, term.node), term.factor)
+  }
+
+  same
+}
+
+fn Limits.own_node(self, program: Program, id: NodeId) -> NodeId {
+  if @formulas.has(id) or not is_formula(program, id) { return id }
+  for own in @formulas {
+    if are_alike(program, own, id) { return own }
+  }
+
+  id
+}
+
+fn is_formula(program: Program, id: NodeId) -> Bool {
+  program.nodes[id].operation is not (:input(_) | :constant(_))
 }
 
 // Returns a node's bounds, with what the limits add to them.
@@ -130,7 +152,7 @@ fn may_relate(gap: Extent?, relation: Relation) -> Bool {
 // Returns the part of an extent that the limits leave to a sum.
 fn Limits.extent_of(self, table: Table, sum: Sum, take known: Extent) -> Extent? {
   near = @near([sum])
-  if near.is_empty() { return known }
+  if near.is_empty() { return known.meet(try @weighed(table, sum, [])) }
   for weights in cancellations(table, @all, near, sum, @work) {
     known = try known.meet(try @weighed(table, sum, weights))
   }

@@ -8,9 +8,11 @@ import willfit { InvalidInput, Number }
 import ./plain { pick }
 import ./requirements { model_of, summary }
 
+const money_inputs: Str = "input a: MONEY; input b: MONEY; input c: MONEY; input d: MONEY"
+
 // Sums up the targets of a model whose inputs are a, b, c and d, from 0 to 99999.99.
 fn given(conditions: Str, targets: Str) -> Text {
-  var text = "input a: MONEY; input b: MONEY; input c: MONEY; input d: MONEY"
+  var text: Text = money_inputs
   for at, condition in conditions.split('&').list() { text.add("; require r{at}: {condition}") }
   summary("{text}; {targets}")
 }
@@ -101,6 +103,34 @@ test "a share follows the limit that's set, and scales what it's a share of" {
 
 test "a share of what may be zero is limited, and is shown to divide by it" {
   expect percentage("a <= b", "100 * a / b") == "shown to fail, 0 to 100"
+}
+
+test "a limit on a formula applies wherever that's written" {
+  formula = each(
+    "a * b",
+    "round(a * b / 7, 2, up)",
+    "max(a, b * c)",
+    "(if a < 5 or b < 5 then c else a * d)",
+  )
+  expect given("{formula} <= 500", "target t: decimal(20, 4) = {formula}").ends_with(", 0 to 500")
+  expect given("a * b <= c", "target t: 0 to 99999.99 scale 4 = c - b * a") == all_money
+  expect given("a * b == 12", "target t: MONEY = a * b") == "safe and exact, 12 to 12"
+}
+
+test "but not to one that only looks like it" {
+  (limited, other) = each(
+    ("a * b", "a * c"),
+    ("a / (b + 1)", "(b + 1) / a"),
+    ("round(a, 0, down)", "round(a, 0, up)"),
+    ("min(a, b)", "max(a, b)"),
+    ("(if a < b then c else d)", "(if a <= b then c else d)"),
+    ("(if a < b then c else d)", "(if a < b then d else c)"),
+  )
+
+  report = model_of(
+    "{money_inputs}; require r: {limited} <= 500; target t: 0 to 500 scale 4 = {other}"
+  ).analyze()
+  expect report.targets[0].overflow is :shown(_)
 }
 
 const names: List<Text> = ["a", "b", "c", "d"]
