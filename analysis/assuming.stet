@@ -5,8 +5,8 @@ import ../formulas/program { Guard, NodeId, Outcome, Program }
 import ./bounds { Bounds }
 import ./branch { Branch, Fact }
 import ./limits { Limits }
-import ./scope { Scope }
-import ./table { Table, is_covered }
+import ./scope { Links, Scope }
+import ./table { Table, is_covered, is_right }
 
 // One requirement's limit can settle an `or` in another. Longer chains are left to the search.
 const max_rounds = 8
@@ -14,22 +14,28 @@ const max_rounds = 8
 // The nodes share the effort, but however many there are, each can draw on a few short comparisons.
 const min_work = 400
 
-// Returns what's known of the scope, given its requirements. It's none if nothing can meet them.
+// Returns what's known of the scope, given its requirements and that a guard is met. It's none if
+// no inputs can meet them all.
 pub fn given_requirements(
   take table: Table,
   program: Program,
   scope: Scope,
   effort: Size,
+  assumed: Guard? = none,
 ) -> Table? {
   claim every run: List<Outcome> {
-    if (old table).covers(program, run) { is_covered(result, program, run) }
+    if (old table).covers(program, run) and is_met(assumed, run) {
+      is_covered(result, program, run)
+    }
   }
 
   claim if result is some(narrowed) { narrowed.keeps_ends_of(old table) }
 
   if scope.requirements.is_empty() { return table }
-  required =
-    scope.requirements.map(at => Guard { condition: program.requirements[at].node, is_true: true })
+  required = program.implied_guards(assumed) + scope.requirements.map(at => Guard {
+    condition: program.requirements[at].node,
+    is_true: true,
+  })
 
   // What's learned late in a round may bear on an earlier node, so news is worth two rounds.
   var had_news = false
@@ -56,6 +62,65 @@ pub fn given_requirements(
   if table.is_void(program, scope) { none } else { table }
 }
 
+// Looking into an `if` takes about this many operations for each node in its scope. Each `if` may
+// have a small scope for free, so that a model can have any number of those.
+const cost_per_node = 100
+const free_nodes = 50
+
+// Narrows each `if` by taking its branches in turn, since a requirement may only apply to one.
+pub fn narrow_branches(edit table: Table, program: Program, links: Links, effort: Size) {
+  claim every run: List<Outcome> {
+    if (old table).covers(program, run) { table.covers(program, run) }
+  }
+
+  claim table.keeps_ends_of(old table)
+
+  var nodes_left = effort / cost_per_node
+  for id, node in program.nodes {
+    table.update(program, id)
+    :choose(condition, _, _) = node.operation else continue
+    nodes_left += free_nodes
+    if nodes_left <= 0 { continue }
+    scope = links.scope_of(program, [id])
+    nodes_left -= scope.nodes.size
+    if scope.requirements.is_empty() { continue }
+
+    if_true = narrow_branch(edit table, program, scope, id, Guard { condition, is_true: true })
+    if_false = narrow_branch(edit table, program, scope, id, Guard { condition, is_true: false })
+    spoiled = Bounds { may_divide_by_zero: table.rows[condition].may_divide_by_zero }
+    table.learn(id, if_true.join(if_false).join(spoiled))
+  }
+}
+
+// Narrows the nodes in one branch, and returns the bounds of its `if` for the runs that take it.
+fn narrow_branch(
+  edit table: Table,
+  program: Program,
+  scope: Scope,
+  choice: NodeId,
+  guard: Guard,
+) -> Bounds {
+  claim every run: List<Outcome> {
+    if (old table).covers(program, run) {
+      table.covers(program, run)
+        and (not is_met(guard, run) or is_right(result, program, run, choice))
+    }
+  }
+
+  claim table.keeps_ends_of(old table)
+
+  inside = given_requirements(table, program, scope, 0, guard)
+  for id in scope.nodes {
+    if program.nodes[id].guard == guard { table.learn(id, row_of(inside, id)) }
+  }
+
+  row_of(inside, choice)
+}
+
+fn row_of(table: Table?, id: NodeId) -> Bounds {
+  if table is some(known) { known.rows[id].value } else { Bounds {} }
+}
+
 spec fn are_all_met(guards: Set<Guard>, run: [Outcome]) -> Bool {
   every guard in guards { is_met(guard, run) }
 }
@@ -75,6 +140,7 @@ fn consequences(table: Table, program: Program, given: [Guard]) -> Set<Guard> {
       }
     }
 
+    if met.has(guard) { continue }
     met.add(guard)
     pending.extend(parts_of(table, program, guard))
   }

@@ -2,7 +2,7 @@
 
 import ../formulas/program { Outcome, Program }
 import ../numbers/number { Number }
-import ./assuming { given_requirements }
+import ./assuming { given_requirements, narrow_branches }
 import ./finding { Example, listed }
 import ./scope { Links, Scope }
 import ./search { Search }
@@ -37,6 +37,7 @@ pub fn investigate_requirements(
 
   var narrowed =
     given_requirements(table, program, Scope.whole(program), effort) else return :impossible
+  narrow_branches(edit narrowed, program, links, effort)
   var found = Map<Text, Number>()
   for group in groups {
     var search = Search.new(program, narrowed, group, none, Map(), effort)

@@ -133,6 +133,51 @@ test "but not to one that only looks like it" {
   expect report.targets[0].overflow is :shown(_)
 }
 
+test "a limit that applies to some records narrows the branch that they take" {
+  (condition, branch) = each(
+    ("a != 7 or d <= 500", "a == 7"),
+    ("d <= 500 or not a == 7", "7 == a"),
+    ("a == 7 or d <= 500", "a != 7"),
+    ("not (a > b and d > 500)", "b < a"),
+    ("a != 7 or b < 7 or d <= 500", "a == 7 and b > 9"),
+    ("(a == 1 and d <= 500) or (a == 2 and d <= 900)", "a == 1"),
+    ("d <= (if a < 7 then 500 else 900)", "a < 7"),
+    ("a < 7 or b > 7 & b <= 7 or d <= 500", "a >= 7"),
+  )
+
+  expect given(condition, "target t: decimal(12, 2) = if {branch} then d * 150 else 0")
+    == "safe and exact, 0 to 75000"
+}
+
+test "so does a comparison that applies to some, and it says nothing of the others" {
+  formula = "if c == 1 then b - a else 0"
+  expect given("c != 1 or a <= b", "target t: MONEY = {formula}") == all_money
+  expect given("c == 1 or a <= b", "target t: MONEY = {formula}").starts_with("shown to fail")
+}
+
+test "such a limit also settles a target that has no branch of its own" {
+  text = """
+    input kind: 1 to 3 scale 0; input price: MONEY; input count: 0 to 9999 scale 0
+    require small: kind != 2 or price * count <= 500
+    let rate = if kind == 1 then 0 else if kind == 2 then 150 else 0
+    target fee: 0 to 75000 scale 2 = price * count * rate
+    """
+
+  expect summary(text) == "safe and exact, 0 to 75000"
+}
+
+test "many such limits are used together" {
+  records = List.filled_by(40, n => """
+    input kind{n}: 1 to 2 scale 0; input amount{n}: MONEY
+    require capped{n}: kind{n} != 1 or amount{n} <= 5
+    let fee{n} = if kind{n} == 1 then amount{n} else 1
+    """)
+
+  total = List.filled_by(40, n => "fee{n}").join(" + ")
+  expect summary("{records.join("; ")}; target t: 0 to 200 scale 2 = {total}")
+    == "safe and exact, 0 to 200"
+}
+
 const names: List<Text> = ["a", "b", "c", "d"]
 
 fn any_sum(edit rng: random.Rng) -> Text {
@@ -159,7 +204,8 @@ test "what's derived from random sums of four inputs is true of every valid run"
   }
 
   (x, y) = (any_sum(edit rng), any_sum(edit rng))
-  for at, formula in ["{x}", "{x} - ({y})", "({x}) / ({y})", "a * ({x}) / ({y})"] {
+  choice = "if {any_comparison(edit rng)} then {x} else 1 / ({y})"
+  for at, formula in [choice, "{x}", "{x} - ({y})", "({x}) / ({y})", "a * ({x}) / ({y})"] {
     lines.push("target t{at}: -3 to 3 scale 1 = {formula}")
   }
 
