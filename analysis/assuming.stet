@@ -50,7 +50,7 @@ pub fn given_requirements(
 
     for id in reverse scope.nodes { clear_divisions(edit table, program, id, met) }
     work = max(effort / scope.nodes.size, min_work)
-    limits = try Limits.of(table, program, facts_of(program, met), work)
+    limits = try Limits.of(table, program, scope, facts_of(program, met), work)
     for id in affected(program, scope, met) {
       table.update(program, id)
       table.learn(id, limits.narrowed(table, program, id))

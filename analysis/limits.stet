@@ -9,7 +9,8 @@ import ../numbers/range { Range }
 import ./bounds { Bounds, related }
 import ./branch { Fact }
 import ./likeness { are_alike }
-import ./sum { Sum, total }
+import ./scope { Scope }
+import ./sum { Sum, as_sum, total }
 import ./table { Table, is_right }
 import ./weighing { Weight, cancellations, extreme_quotient, maximize }
 
@@ -17,41 +18,74 @@ import ./weighing { Weight, cancellations, extreme_quotient, maximize }
 pub data Limit { sum: Sum, extent: Extent }
 
 pub type Limits {
-  all: List<Limit>,
-  by_node: Map<NodeId, List<Size>>,  // the limits that each node is in, unless it can't vary
-  formulas: Set<NodeId>,             // the limits' nodes that aren't inputs or constants
-  work: Int,                         // about how many terms one question may go through
+  all: List<Limit> = [],
+  // the limits that each node is in, unless it can't vary
+  by_node: Map<NodeId, List<Size>> = Map(),
+  formulas: Set<NodeId> = Set(),  // the limits' nodes that aren't inputs or constants
+  // Sums that aren't written out, since several nodes read them. Each has a limit of its own that
+  // says what it is, so that the limits on a running balance stay short.
+  kept: Set<NodeId>,
+  work: Int,  // about how many terms one question may go through
 }
 
 // Returns none if one of the facts is seen to be impossible.
-pub fn Limits.of(table: Table, program: Program, facts: [Fact], work: Int) -> Limits? {
-  var limits = Limits { all: [], by_node: Map(), formulas: Set(), work }
-  for fact in facts {
-    (sum, gap) = try limits.difference(table, program, fact.left, fact.right)
-    for term in sum.terms {
-      if is_formula(program, term.node) { limits.formulas.add(term.node) }
-      if table.rows[term.node].only_number() is not none { continue }
-      limits.by_node.get_or_insert(term.node, []).push(limits.all.size)
-    }
-
-    limits.all.push(Limit { sum, extent: try related(gap, fact.relation, zero()) })
+pub fn Limits.of(
+  table: Table,
+  program: Program,
+  scope: Scope,
+  facts: [Fact],
+  work: Int,
+) -> Limits? {
+  shared = scope.readers(program).filter_map((id, count) => if count > 1 { some(id) } else { none })
+  var limits = Limits { kept: Set.of(shared), work }
+  var pending = List<Limit>()
+  var defined = Set<NodeId>()
+  for fact in reverse facts {
+    extent = try related(try gap_of(table, fact.left, fact.right), fact.relation, zero())
+    pending.push(Limit { sum: Sum.difference(fact.left, fact.right), extent })
   }
 
+  while pending.pop() is some(limit) {
+    sum = limits.expanded(table, program, limit.sum) else continue
+    for term in sum.terms {
+      if defined.has(term.node) { continue }
+      parts = as_sum(table, program, term.node) else continue
+      defined.add(term.node)
+      pending.push(Limit {
+        sum: parts.plus(Number.from_int(-1), Sum.of(term.node)),
+        extent: zero(),
+      })
+    }
+
+    limits.add(table, program, Limit { sum, extent: limit.extent })
+  }
+
+  limits.kept = defined
   limits
+}
+
+fn Limits.add(edit self, table: Table, program: Program, take limit: Limit) {
+  for term in limit.sum.terms {
+    if is_formula(program, term.node) { @formulas.add(term.node) }
+    if table.rows[term.node].only_number() is not none { continue }
+    @by_node.get_or_insert(term.node, []).push(@all.size)
+  }
+
+  @all.push(limit)
 }
 
 fn zero() -> Extent { :bounded(Range.point(Number.from_int(0))) }
 
-// Returns one node less another as a sum, and as an extent. It's none if either is never a number.
-fn Limits.difference(self, table: Table, program: Program, a: NodeId, b: NodeId) -> (Sum, Extent)? {
-  gap = (try table.rows[a].number).extent.add((try table.rows[b].number).extent.neg())
-  (@expanded(table, program, Sum.of(a).plus(Number.from_int(-1), Sum.of(b))), gap)
+// Returns an extent for one node less another, or none if either never gives a number.
+fn gap_of(table: Table, a: NodeId, b: NodeId) -> Extent? {
+  (try table.rows[a].number).extent.add((try table.rows[b].number).extent.neg())
 }
 
-// Writes a sum out, in terms of the limits' own nodes where it has the same formulas.
-fn Limits.expanded(self, table: Table, program: Program, take sum: Sum) -> Sum {
+// Writes a sum out, in terms of the limits' own nodes where it has the same formulas. It's none if
+// that's too much work.
+fn Limits.expanded(self, table: Table, program: Program, take sum: Sum) -> Sum? {
   var same = Sum {}
-  for term in sum.expanded(table, program, @work).terms {
+  for term in (try sum.expanded(table, program, @kept, @work)).terms {
     same.add_term(@own_node(program, term.node), term.factor)
   }
 
@@ -75,7 +109,8 @@ fn is_formula(program: Program, id: NodeId) -> Bool {
 pub fn Limits.narrowed(self, table: Table, program: Program, id: NodeId) -> Bounds {
   bounds = table.rows[id].value
   if program.nodes[id].operation is :compare(relation, a, b) {
-    (sum, gap) = @difference(table, program, a, b) else return bounds
+    gap = gap_of(table, a, b) else return bounds
+    sum = @expanded(table, program, Sum.difference(a, b)) else return bounds
     narrow = @extent_of(table, sum, gap)
     return Bounds {
       ..bounds,
@@ -85,7 +120,8 @@ pub fn Limits.narrowed(self, table: Table, program: Program, id: NodeId) -> Boun
   }
 
   x = bounds.number else return bounds
-  var narrow = @extent_of(table, @expanded(table, program, Sum.of(id)), x.extent)
+  sum = @expanded(table, program, as_sum(table, program, id) else Sum.of(id)) else return bounds
+  var narrow = @extent_of(table, sum, x.extent)
   if narrow is some(known) { narrow = @as_quotient(table, program, id, known) }
   bounds.with_extent(narrow.map(part => part.shortened(program.max_digits)))
 }
@@ -130,7 +166,8 @@ fn Limits.share(self, table: Table, program: Program, a: NodeId, b: NodeId) -> E
   var known = x.mul(inverse)
   if table.rows[b].only_number() is not none { return known }
 
-  (top, bottom) = (@expanded(table, program, Sum.of(a)), @expanded(table, program, Sum.of(b)))
+  top = @expanded(table, program, Sum.of(a)) else return known
+  bottom = @expanded(table, program, Sum.of(b)) else return known
   near = @near([top, bottom])
   if near.is_empty() { return known }
   for direction in [1, -1] {

@@ -140,14 +140,3 @@ fn Search.redo(edit self, nodes: [NodeId]) {
 fn Search.undo_mending(edit self) {
   while @mended.pop() is some((position, value)) { @values[position] = value }
 }
-
-// Returns how many of the scope's nodes read each node, if there's anything to mend.
-fn readers_in(program: Program, scope: Scope) -> Map<NodeId, Int> {
-  var readers = Map<NodeId, Int>()
-  if scope.requirements.is_empty() { return readers }
-  for node in scope.nodes {
-    for source in program.nodes[node].sources() { readers.increment(source) }
-  }
-
-  readers
-}

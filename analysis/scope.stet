@@ -18,6 +18,16 @@ pub fn Scope.whole(program: Program) -> Scope {
   }
 }
 
+// Returns how many of the scope's nodes read each node.
+pub fn Scope.readers(self, program: Program) -> Map<NodeId, Int> {
+  var readers = Map<NodeId, Int>()
+  for node in @nodes {
+    for source in program.nodes[node].sources() { readers.increment(source) }
+  }
+
+  readers
+}
+
 pub type Links {
   readers: Map<NodeId, List<NodeId>>,  // only among the nodes that a requirement depends on
   positions: Map<NodeId, Size>,        // of the requirement whose condition each node is

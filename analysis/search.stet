@@ -79,7 +79,7 @@ pub fn Search.new(
     goal,
     outcomes: List.filled(nodes[nodes.size - 1] + 1, Outcome.skipped),
     mending_left: trials * nodes.size,
-    readers: readers_in(program, scope),
+    readers: if scope.requirements.is_empty() { Map() } else { scope.readers(program) },
     scope,
     inputs,
     values: program.inputs.map(input => known.get(input.name) else input.field.low),

@@ -32,6 +32,10 @@ pub spec fn number_at(run: [Outcome], id: NodeId) -> Ratio {
 
 pub fn Sum.of(node: NodeId) -> Sum { Sum { terms: [Term { node, factor: Number.from_int(1) }] } }
 
+pub fn Sum.difference(a: NodeId, b: NodeId) -> Sum {
+  Sum.of(a).plus(Number.from_int(-1), Sum.of(b))
+}
+
 pub fn Sum.factor_of(self, node: NodeId) -> Number? {
   term = try @terms.get(@terms.partition_point(term => term.node < node))
   if term.node == node { term.factor } else { none }
@@ -61,29 +65,35 @@ pub fn Sum.plus(take self, factor: Number, other: Sum) -> Sum {
 // Returns about how many operations on short numbers it takes to go through the terms.
 pub fn Sum.cost(self) -> Int { @terms.sum(term => 1 + term.factor.length() / 20) }
 
-// Writes out each node that's itself a sum, for as long as `work` lasts.
-pub fn Sum.expanded(take self, table: Table, program: Program, work: Int) -> Sum {
+// Writes out each node that's itself a sum, unless it's to be kept. It's none if `work` runs out.
+pub fn Sum.expanded(
+  take self,
+  table: Table,
+  program: Program,
+  kept: Set<NodeId>,
+  work: Int,
+) -> Sum? {
   var done = Sum {}, left = work
-  while left > 0 {
-    term = @terms.pop() else break
+  while @terms.pop() is some(term) {
     left -= 1 + term.factor.length() / 20
-    if as_sum(table, program, term.node) is some(parts) {
+    if left < 0 { return none }
+    if not kept.has(term.node) and as_sum(table, program, term.node) is some(parts) {
       @add(term.factor, parts)
     } else {
       done.add_term(term.node, term.factor)
     }
   }
 
-  @plus(Number.from_int(1), done)
+  done
 }
 
 // Returns a node as a sum of its operands, if it's one.
-fn as_sum(table: Table, program: Program, id: NodeId) -> Sum? {
+pub fn as_sum(table: Table, program: Program, id: NodeId) -> Sum? {
   one = Number.from_int(1)
   match program.nodes[id].operation {
     :unary(:negate, a) => Sum {}.plus(one.neg(), Sum.of(a))
     :binary(:add, a, b) => Sum.of(a).plus(one, Sum.of(b))
-    :binary(:subtract, a, b) => Sum.of(a).plus(one.neg(), Sum.of(b))
+    :binary(:subtract, a, b) => Sum.difference(a, b)
     :binary(:multiply, a, b) => if table.rows[a].only_number() is some(factor) {
       Sum {}.plus(factor, Sum.of(b))
     } else {

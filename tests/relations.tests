@@ -178,13 +178,36 @@ test "many such limits are used together" {
     == "safe and exact, 0 to 200"
 }
 
+test "a running balance that covers each withdrawal never goes below zero" {
+  months = List.filled_by(120, n => """
+    input in{n}: 0 to 500 scale 2; input out{n}: MONEY; input fee{n}: MONEY
+    require covered{n}: out{n} + fee{n} <= balance{n}
+    target balance{n + 1}: MONEY = balance{n} + in{n} - out{n} - fee{n}
+    """)
+
+  expect model_of("input balance0: 0 to 500 scale 2; {months.join("; ")}").analyze().is_safe()
+}
+
+test "a name that stands for a sum is seen through" {
+  text = "{money_inputs}; let e = a + b; let f = e + e; let g = f / 2; require r: g <= c and e > 0"
+  expect given(
+    "a != b",
+    "let e = a - b; require near: e < 5; target t: decimal(3, 0) = round(1 / e, 0, up)",
+  ) == "safe, -100 to 100"
+  expect summary("{text}; target t: MONEY = c - a - b") == "safe and exact, 0 to 99999.98"
+  expect summary("{text}; target t: decimal(9, 1) = round(100 * e / c, 1, up)")
+    == "safe, 0.1 to 100"
+}
+
 const names: List<Text> = ["a", "b", "c", "d"]
 
-fn any_sum(edit rng: random.Rng) -> Text {
-  var text = pick(edit rng, names)
+const with_let: List<Text> = ["a", "b", "c", "d", "e"]
+
+fn any_sum(edit rng: random.Rng, known: [Text] = with_let) -> Text {
+  var text = pick(edit rng, known)
   for _ in 0..rng.below(3) {
     times = pick(edit rng, ["", "", "", "2 * ", "0.5 * "])
-    text.add(" {pick(edit rng, ["+", "-"])} {times}{pick(edit rng, names + ["1"])}")
+    text.add(" {pick(edit rng, ["+", "-"])} {times}{pick(edit rng, known + ["1"])}")
   }
 
   text
@@ -198,6 +221,7 @@ fn any_comparison(edit rng: random.Rng) -> Text {
 test "what's derived from random sums of four inputs is true of every valid run" (seed: u32) {
   var rng = random.new(seed)
   var lines = names.map(name => "input {name}: {rng.between(-2, 0)} to {rng.between(1, 3)} scale 0")
+  lines.push("let e = {any_sum(edit rng, names)}")
   for at in 0..rng.between(1, 4) {
     other = pick(edit rng, ["", "", "", " or {any_comparison(edit rng)}"])
     lines.push("require r{at}: {any_comparison(edit rng)}{other}")
