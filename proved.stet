@@ -86,6 +86,33 @@ pub proof fn a_safe_report_has_a_target(model: Model, effort: Size) {
   }
 }
 
+// Nor does any rule say anything of a model whose requirements no inputs meet.
+pub proof fn nothing_is_safe_or_exact_without_valid_inputs(model: Model, effort: Size) {
+  claim if model.analyze(effort) returns report
+      and model.has_requirements()
+      and report.feasibility is not some(:met(_)) {
+    not report.is_safe() and every target in report.targets {
+      target.verdict() is :possibly_unsafe and not target.is_exact()
+    }
+  }
+}
+
+pub proof fn inputs_that_meet_the_requirements_are_never_refused(model: Model, effort: Size) {
+  claim if model.analyze(effort) returns report and report.feasibility is some(:met(example)) {
+    model.replay(example) never fails
+  }
+}
+
+pub proof fn no_run_meets_impossible_requirements(
+  model: Model,
+  effort: Size,
+  inputs: Map<Text, Number>,
+) {
+  claim if model.analyze(effort) returns report and model.run(inputs) returns _ {
+    report.feasibility is not some(:impossible)
+  }
+}
+
 pub proof fn an_unbounded_target_is_never_safe_and_has_no_size(model: Model, effort: Size) {
   claim if model.analyze(effort) returns report {
     every target in report.targets {

@@ -83,6 +83,8 @@ pub spec fn Model.are_valid(self, inputs: Map<Text, Number>) -> Bool {
   @definition.program.are_valid(inputs)
 }
 
+pub spec fn Model.has_requirements(self) -> Bool { not @definition.program.requirements.is_empty() }
+
 // For claims: whether the numbers in its formulas have at most so many digits, and no formula is
 // longer than `max_digits` when it's written out in full. formulas/digits.stet says how to count.
 pub spec fn Model.is_modest(self, longest: Size) -> Bool {
@@ -127,6 +129,8 @@ pub fn Model.run(self, inputs: Map<Text, Number>) -> Results fails InvalidInput 
 // Runs the model on an example's inputs. The inputs that it doesn't list make no difference to its
 // target or to any requirement, and get their lowest values.
 pub fn Model.replay(self, example: Example) -> Results fails InvalidInput | TooManyDigits {
+  claim if succeeds { @definition.program.is_part_of_valid(example.inputs) }
+
   @results(@definition.program.run_on_some(example.inputs))
 }
 

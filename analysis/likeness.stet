@@ -1,8 +1,9 @@
 // Recognizes a formula that's written twice, as in a requirement on `price * quantity` and a target
 // that works it out again. The parser only shares the parts of one formula.
 
-import ../formulas/meaning { at, is_run }
-import ../formulas/program { NodeId, Outcome, Program }
+import ../formulas/meaning { at, binary_value, is_run, number_at }
+import ../formulas/program { Binary, NodeId, Outcome, Program }
+import ../numbers/ratio { Ratio }
 
 // Two long chains of names can be alike in far more ways than they have nodes.
 const max_steps = 200
@@ -22,9 +23,27 @@ pub spec fn agree(a: Outcome, b: Outcome) -> Bool {
     and (a is not :truth(p) or b is not :truth(q) or p == q)
 }
 
+// allow(may-not-terminate): each call takes one of the steps.
 fn compare(program: Program, one: NodeId, other: NodeId, edit steps: Int) -> Bool {
   claim every run: List<Outcome> {
     if result and is_run(program, run) { agree(at(run, one), at(run, other)) }
+  } by {
+    if one < program.nodes.size { meaning.step_of_run(program, run, one) }
+    if other < program.nodes.size { meaning.step_of_run(program, run, other) }
+    if one != other {
+      match (program.nodes[one].operation, program.nodes[other].operation) {
+        (:unary(f, a), :unary(_, x)) =>
+          meaning.unary_keeps_equals(f, number_at(run, a), number_at(run, x))
+        (:binary(f, a, b), :binary(_, x, y)) => operands_swap(
+          f,
+          number_at(run, a),
+          number_at(run, b),
+          number_at(run, x),
+          number_at(run, y),
+        )
+        else => {}
+      }
+    }
   }
 
   if one == other { return true }
@@ -59,4 +78,19 @@ fn compare_pairs(
   }
 
   compare(program, one.0, other.0, edit steps) and compare(program, one.1, other.1, edit steps)
+}
+
+proof fn operands_swap(binary: Binary, a: Ratio, b: Ratio, x: Ratio, y: Ratio) {
+  spec may_swap = binary is :add | :multiply | :min | :max
+
+  claim if (a.equal_to(x) and b.equal_to(y)) or (may_swap and a.equal_to(y) and b.equal_to(x)) {
+    binary_value(binary, a, b) is not some(one)
+      or binary_value(binary, x, y) is not some(other)
+      or one.equal_to(other)
+  }
+
+  meaning.binary_keeps_equals(binary, a, b, x, y)
+  meaning.binary_keeps_equals(binary, a, b, y, x)
+  ratio.sum_commutes(x, y)
+  ratio.product_commutes(x, y)
 }

@@ -1,21 +1,55 @@
 // Narrows values by what comparisons say about sums. If `paid + credit - billed` is at most zero,
 // then `billed - paid` is `credit` less that sum, and so it's no less than `credit`.
 
-import ../formulas/meaning { at }
+part proofs/limits
+
+import ../formulas/meaning { at, is_run, number_at, relates }
 import ../formulas/program { NodeId, Outcome, Program, Relation }
-import ../numbers/extent { Extent }
+import ../numbers/extent { Extent, covers }
 import ../numbers/number { Number }
 import ../numbers/range { Range }
+import ../numbers/ratio { Ratio, whole }
 import ./bounds { Bounds, related }
 import ./branch { Fact }
 import ./likeness { are_alike }
 import ./scope { Scope }
-import ./sum { Sum, as_sum, total }
+import ./sum { Sum, as_sum, next_term_adds, total }
 import ./table { Table, is_right }
 import ./weighing { Weight, cancellations, extreme_quotient, maximize }
 
 // That a sum's value is in an extent.
 pub data Limit { sum: Sum, extent: Extent }
+
+spec fn Limit.holds(self, run: [Outcome]) -> Bool {
+  @sum.is_defined(run) and @extent.has(@sum.value(run))
+}
+
+// Returns none if the fact is seen to be impossible.
+fn Limit.of(table: Table, fact: Fact) -> Limit? {
+  claim every program: Program, run: List<Outcome> {
+    if table.covers(program, run) and fact.holds(run) { result is some(limit) and limit.holds(run) }
+  } by {
+    (x, y) = (number_at(run, fact.left), number_at(run, fact.right))
+    ratio.difference_has_sign(x, y)
+    prove relates(x.minus(y), fact.relation, whole(0)) == relates(x, fact.relation, y)
+  }
+
+  extent = try related(try gap_of(table, fact.left, fact.right), fact.relation, zero())
+  Limit { sum: Sum.difference(fact.left, fact.right), extent }
+}
+
+// Says that a node is the sum of its operands, if it is.
+fn Limit.defining(table: Table, program: Program, id: NodeId) -> Limit? {
+  claim every run: List<Outcome> {
+    if table.covers(program, run) and at(run, id) is :number(_) and result is some(limit) {
+      limit.holds(run)
+    }
+  } by {
+    ratio.difference_has_sign(number_at(run, id), number_at(run, id))
+  }
+
+  Limit { sum: (try as_sum(table, program, id)).minus_node(id), extent: zero() }
+}
 
 pub type Limits {
   all: List<Limit> = [],
@@ -28,6 +62,12 @@ pub type Limits {
   work: Int,  // about how many terms one question may go through
 }
 
+pub spec fn Limits.hold(self, run: [Outcome]) -> Bool {
+  opaque
+
+  (every limit in @all { limit.holds(run) }) and every id in @formulas { at(run, id) is :number(_) }
+}
+
 // Returns none if one of the facts is seen to be impossible.
 pub fn Limits.of(
   table: Table,
@@ -36,25 +76,30 @@ pub fn Limits.of(
   facts: [Fact],
   work: Int,
 ) -> Limits? {
+  claim every run: List<Outcome> {
+    if table.covers(program, run) and every fact in facts { fact.holds(run) } {
+      result is some(limits) and limits.hold(run)
+    }
+  }
+
   shared = scope.readers(program).filter_map((id, count) => if count > 1 { some(id) } else { none })
   var limits = Limits { kept: Set.of(shared), work }
   var pending = List<Limit>()
   var defined = Set<NodeId>()
-  for fact in reverse facts {
-    extent = try related(try gap_of(table, fact.left, fact.right), fact.relation, zero())
-    pending.push(Limit { sum: Sum.difference(fact.left, fact.right), extent })
-  }
+  for fact in reverse facts { pending.push(try Limit.of(table, fact)) }
 
   while pending.pop() is some(limit) {
+    invariant every run: List<Outcome> {
+      if table.covers(program, run) and every fact in facts { fact.holds(run) } {
+        limits.hold(run) and every own in pending { own.holds(run) }
+      }
+    }
+
     sum = limits.expanded(table, program, limit.sum) else continue
     for term in sum.terms {
       if defined.has(term.node) { continue }
-      parts = as_sum(table, program, term.node) else continue
+      pending.push(Limit.defining(table, program, term.node) else continue)
       defined.add(term.node)
-      pending.push(Limit {
-        sum: parts.plus(Number.from_int(-1), Sum.of(term.node)),
-        extent: zero(),
-      })
     }
 
     limits.add(table, program, Limit { sum, extent: limit.extent })
@@ -65,6 +110,10 @@ pub fn Limits.of(
 }
 
 fn Limits.add(edit self, table: Table, program: Program, take limit: Limit) {
+  claim every run: List<Outcome> {
+    if (old self).hold(run) and (old limit).holds(run) { @hold(run) }
+  }
+
   for term in limit.sum.terms {
     if is_formula(program, term.node) { @formulas.add(term.node) }
     if table.rows[term.node].only_number() is not none { continue }
@@ -74,25 +123,89 @@ fn Limits.add(edit self, table: Table, program: Program, take limit: Limit) {
   @all.push(limit)
 }
 
-fn zero() -> Extent { :bounded(Range.point(Number.from_int(0))) }
+fn zero() -> Extent {
+  claim every x: Ratio {
+    if x.top == 0 { result.has(x) }
+  }
+
+  :bounded(Range.point(Number.from_int(0)))
+}
 
 // Returns an extent for one node less another, or none if either never gives a number.
 fn gap_of(table: Table, a: NodeId, b: NodeId) -> Extent? {
+  claim every program: Program, run: List<Outcome> {
+    if table.covers(program, run) and at(run, a) is :number(x) and at(run, b) is :number(y) {
+      covers(result, x.value().minus(y.value()))
+    }
+  }
+
   (try table.rows[a].number).extent.add((try table.rows[b].number).extent.neg())
 }
 
 // Writes a sum out, in terms of the limits' own nodes where it has the same formulas. It's none if
 // that's too much work.
 fn Limits.expanded(self, table: Table, program: Program, take sum: Sum) -> Sum? {
-  var same = Sum {}
-  for term in (try sum.expanded(table, program, @kept, @work)).terms {
-    same.add_term(@own_node(program, term.node), term.factor)
+  claim every run: List<Outcome> {
+    if table.covers(program, run)
+        and @hold(run)
+        and (old sum).is_defined(run)
+        and result is some(same) {
+      same.gives(run, (old sum).value(run))
+    }
+  }
+
+  @in_own_nodes(program, try sum.expanded(table, program, @kept, @work))
+}
+
+fn Limits.in_own_nodes(self, program: Program, written: Sum) -> Sum {
+  claim every run: List<Outcome> {
+    if is_run(program, run) and @hold(run) and written.is_defined(run) {
+      result.gives(run, written.value(run))
+    }
+  } by {
+    prove written.terms[..written.terms.size] == written.terms
+  }
+
+  var same = Sum.zero()
+  for done, term in written.terms {
+    invariant every run: List<Outcome> {
+      if is_run(program, run) and @hold(run) and written.is_defined(run) {
+        same.gives(run, total(written.terms[..done], run))
+      }
+    }
+
+    node = @own_node(program, term.node)
+    prove every run: List<Outcome> {
+      if is_run(program, run) and @hold(run) and written.is_defined(run) {
+        same.value(run)
+          .plus(term.factor.value().times(number_at(run, node)))
+          .equal_to(total(written.terms[..done + 1], run))
+      }
+    } by {
+      (k, x) = (term.factor.value(), number_at(run, node))
+      next_term_adds(written.terms, done, run)
+      ratio.products_are_equal(k, x, k, number_at(run, term.node))
+      ratio.sums_are_equal(
+        same.value(run),
+        k.times(x),
+        total(written.terms[..done], run),
+        term.value(run),
+      )
+    }
+
+    same.add_term(node, term.factor)
   }
 
   same
 }
 
 fn Limits.own_node(self, program: Program, id: NodeId) -> NodeId {
+  claim every run: List<Outcome> {
+    if is_run(program, run) and @hold(run) and at(run, id) is :number(x) {
+      meaning.is_number(at(run, result), x.value())
+    }
+  }
+
   if @formulas.has(id) or not is_formula(program, id) { return id }
   for own in @formulas {
     if are_alike(program, own, id) { return own }
@@ -107,48 +220,145 @@ fn is_formula(program: Program, id: NodeId) -> Bool {
 
 // Returns a node's bounds, with what the limits add to them.
 pub fn Limits.narrowed(self, table: Table, program: Program, id: NodeId) -> Bounds {
+  claim every run: List<Outcome> {
+    if table.covers(program, run) and @hold(run) { is_right(result, program, run, id) }
+  } by {
+    meaning.step_of_run(program, run, id)
+  }
+
   bounds = table.rows[id].value
   if program.nodes[id].operation is :compare(relation, a, b) {
-    gap = gap_of(table, a, b) else return bounds
-    sum = @expanded(table, program, Sum.difference(a, b)) else return bounds
-    narrow = @extent_of(table, sum, gap)
+    gap = @gap_between(table, program, a, b)
     return Bounds {
       ..bounds,
-      may_be_true: may_relate(narrow, relation),
-      may_be_false: may_relate(narrow, relation.opposite()),
+      may_be_true: may_relate(gap, relation),
+      may_be_false: may_relate(gap, relation.opposite()),
     }
   }
 
   x = bounds.number else return bounds
-  sum = @expanded(table, program, as_sum(table, program, id) else Sum.of(id)) else return bounds
-  var narrow = @extent_of(table, sum, x.extent)
-  if narrow is some(known) { narrow = @as_quotient(table, program, id, known) }
+  narrow = @node_within(table, program, id, x.extent)
   bounds.with_extent(narrow.map(part => part.shortened(program.max_digits)))
 }
 
-// Returns the part of a node's extent that's left, if it's a quotient or a multiple of one.
-fn Limits.as_quotient(
+fn Limits.gap_between(self, table: Table, program: Program, a: NodeId, b: NodeId) -> Extent? {
+  claim every run: List<Outcome> {
+    if table.covers(program, run)
+        and @hold(run)
+        and at(run, a) is :number(x)
+        and at(run, b) is :number(y) {
+      covers(result, x.value().minus(y.value()))
+    }
+  }
+
+  gap = try gap_of(table, a, b)
+  @sum_within(table, @expanded(table, program, Sum.difference(a, b)) else return gap, gap)
+}
+
+// Whether two numbers with this gap between them may be in the relation.
+fn may_relate(gap: Extent?, relation: Relation) -> Bool {
+  claim every x: Ratio, y: Ratio {
+    if covers(gap, x.minus(y)) and relates(x, relation, y) { result }
+  } by {
+    ratio.difference_has_sign(x, y)
+    prove x.equal_to(y) or relates(x.minus(y), Relation { ..relation, equal: false }, whole(0))
+  }
+
+  known = gap else return false
+  (relation.equal and known.may_be_zero())
+    or related(known, Relation { ..relation, equal: false }, zero()) is not none
+}
+
+// Returns the part of an extent that the limits leave to a node.
+fn Limits.node_within(self, table: Table, program: Program, id: NodeId, known: Extent) -> Extent? {
+  claim every run: List<Outcome> {
+    if table.covers(program, run)
+        and @hold(run)
+        and at(run, id) is :number(x)
+        and known.has(x.value()) {
+      covers(result, x.value())
+    }
+  }
+
+  sum = @expanded(table, program, as_sum(table, program, id) else Sum.of(id)) else return known
+  prove every run: List<Outcome> {
+    if table.covers(program, run) and @hold(run) and at(run, id) is :number(x) {
+      sum.gives(run, x.value())
+    }
+  }
+
+  @quotient_within(table, program, id, try @sum_within(table, sum, known))
+}
+
+// The same, by what they say of the node as a quotient, or as a multiple of one.
+fn Limits.quotient_within(
   self,
   table: Table,
   program: Program,
   id: NodeId,
-  take known: Extent,
+  known: Extent,
 ) -> Extent? {
-  if program.nodes[id].operation is :binary(:divide, a, b) {
-    known = try known.meet(try @share(table, program, a, b))
+  claim every run: List<Outcome> {
+    if table.covers(program, run)
+        and @hold(run)
+        and at(run, id) is :number(x)
+        and known.has(x.value()) {
+      covers(result, x.value())
+    }
   }
 
-  (a, b, divisor) = product_over(program, id) else return known
-  for (factor, part) in [(a, b), (b, a)] {
-    whole = (try table.rows[factor].number).extent
-    known = try known.meet(whole.mul(try @share(table, program, part, divisor)))
+  narrow = if program.nodes[id].operation is :binary(:divide, a, b) {
+    share = @share(table, program, a, b)
+    prove every run: List<Outcome> {
+      if table.covers(program, run) and @hold(run) and at(run, id) is :number(x) {
+        covers(share, x.value())
+      }
+    } by {
+      meaning.step_of_run(program, run, id)
+      prove meaning.binary_gives(:divide, at(run, a), at(run, b), at(run, id))
+    }
+
+    try known.meet(try share)
+  } else {
+    known
   }
 
-  known
+  (a, b, divisor) = product_over(program, id) else return narrow
+  by_a = try @share_of(table, program, a, b, divisor)
+  by_b = try @share_of(table, program, b, a, divisor)
+  narrow.meet(try by_a.meet(by_b))
+}
+
+// Whether x is `a * (b / c)`, and all three are numbers.
+spec fn is_share_of(x: Ratio, a: NodeId, b: NodeId, c: NodeId, run: [Outcome]) -> Bool {
+  at(run, a) is :number(p)
+    and at(run, b) is :number(q)
+    and at(run, c) is :number(r)
+    and r.value().top != 0
+    and x.equal_to(p.value().times(q.value().times(r.value().inverse())))
 }
 
 // Returns a, b and c, if a node is `a * b / c`, `a * (b / c)` or `b / c * a`.
 fn product_over(program: Program, id: NodeId) -> (NodeId, NodeId, NodeId)? {
+  claim every run: List<Outcome> {
+    if is_run(program, run) and at(run, id) is :number(x) and result is some((a, b, c)) {
+      is_share_of(x.value(), a, b, c, run) and is_share_of(x.value(), b, a, c, run)
+    }
+  } by {
+    meaning.step_of_run(program, run, id)
+    if program.nodes[id].operation is :binary(_, left, right) and result is some((a, b, c)) {
+      meaning.step_of_run(program, run, left)
+      meaning.step_of_run(program, run, right)
+      factors_move(
+        number_at(run, a),
+        number_at(run, b),
+        number_at(run, c).inverse(),
+        number_at(run, left),
+        number_at(run, right),
+      )
+    }
+  }
+
   :binary(binary, x, y) = program.nodes[id].operation else return none
   match (binary, program.nodes[x].operation, program.nodes[y].operation) {
     (:divide, :binary(:multiply, a, b), _) => (a, b, y)
@@ -158,79 +368,236 @@ fn product_over(program: Program, id: NodeId) -> (NodeId, NodeId, NodeId)? {
   }
 }
 
-// Returns an extent for one node divided by another. That's k + (a - k * b) / b for any k, and if k
-// is the quotient's extreme, the limits show that the second part has only one sign.
-fn Limits.share(self, table: Table, program: Program, a: NodeId, b: NodeId) -> Extent? {
-  (x, y) = ((try table.rows[a].number).extent, (try table.rows[b].number).extent)
-  inverse = try y.inverse()
-  var known = x.mul(inverse)
-  if table.rows[b].only_number() is not none { return known }
-
-  top = @expanded(table, program, Sum.of(a)) else return known
-  bottom = @expanded(table, program, Sum.of(b)) else return known
-  near = @near([top, bottom])
-  if near.is_empty() { return known }
-  for direction in [1, -1] {
-    k = extreme_quotient(table, @all, near, top, bottom, direction, @work)
-    rest = try @extent_of(table, top.plus(k.neg(), bottom), with_multiple(x, k.neg(), y))
-    known = try known.meet(rest.mul(inverse).add(:bounded(Range.point(k))))
+// Returns an extent for `a * (b / c)`.
+fn Limits.share_of(
+  self,
+  table: Table,
+  program: Program,
+  a: NodeId,
+  b: NodeId,
+  c: NodeId,
+) -> Extent? {
+  claim every run: List<Outcome>, x: Ratio {
+    if table.covers(program, run) and @hold(run) and is_share_of(x, a, b, c, run) {
+      covers(result, x)
+    }
   }
 
-  known
+  (try table.rows[a].number).extent.mul(try @share(table, program, b, c))
 }
 
-// Whether a number in the extent may be in this relation to zero.
-fn may_relate(gap: Extent?, relation: Relation) -> Bool {
-  known = gap else return false
-  (relation.equal and known.may_be_zero())
-    or related(known, Relation { ..relation, equal: false }, zero()) is not none
+// Returns an extent for one node divided by another.
+fn Limits.share(self, table: Table, program: Program, a: NodeId, b: NodeId) -> Extent? {
+  claim every run: List<Outcome> {
+    if table.covers(program, run)
+        and @hold(run)
+        and at(run, a) is :number(x)
+        and at(run, b) is :number(y)
+        and y.value().top != 0 {
+      covers(result, x.value().times(y.value().inverse()))
+    }
+  }
+
+  (x, y) = ((try table.rows[a].number).extent, (try table.rows[b].number).extent)
+  plain = x.mul(try y.inverse())
+  if table.rows[b].only_number() is not none { return plain }
+
+  top = Limit { sum: @expanded(table, program, Sum.of(a)) else return plain, extent: x }
+  bottom = Limit { sum: @expanded(table, program, Sum.of(b)) else return plain, extent: y }
+  near = @near([top.sum, bottom.sum])
+  if near.is_empty() { return plain }
+  one_end = extreme_quotient(table, @all, near, top.sum, bottom.sum, 1, @work)
+  other_end = extreme_quotient(table, @all, near, top.sum, bottom.sum, -1, @work)
+  both = (try @around(table, top, bottom, one_end)).meet(try @around(table, top, bottom, other_end))
+  plain.meet(try both)
+}
+
+// Returns an extent for a / b, by writing it as k + (a - k * b) / b. If k is an extreme of the
+// quotient, the limits show that the second part has only one sign.
+fn Limits.around(self, table: Table, a: Limit, b: Limit, k: Number) -> Extent? {
+  claim every program: Program, run: List<Outcome>, x: Ratio, y: Ratio {
+    if table.covers(program, run)
+        and @hold(run)
+        and a.sum.gives(run, x)
+        and a.extent.has(x)
+        and b.sum.gives(run, y)
+        and b.extent.has(y)
+        and y.top != 0 {
+      covers(result, x.times(y.inverse()))
+    }
+  }
+
+  (sum, known) = (a.sum.plus(k.neg(), b.sum), with_multiple(a.extent, k.neg(), b.extent))
+  rest = @sum_within(table, sum, known)
+  prove every program: Program, run: List<Outcome>, x: Ratio, y: Ratio {
+    if table.covers(program, run)
+        and @hold(run)
+        and a.sum.gives(run, x)
+        and a.extent.has(x)
+        and b.sum.gives(run, y)
+        and b.extent.has(y) {
+      covers(rest, x.plus(k.value().negated().times(y)))
+    }
+  } by {
+    prove sum.gives(run, x.plus(k.value().negated().times(y)))
+    prove known.has(x.plus(k.value().negated().times(y)))
+    prove known.has(sum.value(run))
+  }
+
+  quotient_from(try rest, b.extent, k)
+}
+
+// Returns an extent for a / b, given those of a - k * b and b.
+fn quotient_from(rest: Extent, divisor: Extent, k: Number) -> Extent? {
+  claim every x: Ratio, y: Ratio {
+    if rest.has(x.plus(k.value().negated().times(y))) and divisor.has(y) and y.top != 0 {
+      covers(result, x.times(y.inverse()))
+    }
+  } by {
+    quotient_around(x, y, k.value())
+    prove covers(result, x.plus(k.value().negated().times(y)).times(y.inverse()).plus(k.value()))
+  }
+
+  rest.mul(try divisor.inverse()).add(:bounded(Range.point(k)))
 }
 
 // Returns the part of an extent that the limits leave to a sum.
-fn Limits.extent_of(self, table: Table, sum: Sum, take known: Extent) -> Extent? {
-  near = @near([sum])
-  if near.is_empty() { return known.meet(try @weighed(table, sum, [])) }
-  for weights in cancellations(table, @all, near, sum, @work) {
-    known = try known.meet(try @weighed(table, sum, weights))
-  }
-
-  known = try known.meet(try @capped(table, near, sum, known))
-  lowest = try @capped(table, near, Sum {}.plus(Number.from_int(-1), sum), known.neg())
-  known.meet(lowest.neg())
-}
-
-// Returns an extent for a sum whose high end is as low as the `near` limits together can make it.
-fn Limits.capped(self, table: Table, near: [Size], sum: Sum, known: Extent) -> Extent? {
-  guess = maximize(table, @all, near, sum, @work) else return known
-  match guess {
-    :highest(weights) => @weighed(table, sum, weights)
-    :contradiction(weights) => if (try @weighed(table, Sum {}, weights)).may_be_zero() {
-      known
-    } else {
-      none
+fn Limits.sum_within(self, table: Table, sum: Sum, known: Extent) -> Extent? {
+  claim every program: Program, run: List<Outcome> {
+    if table.covers(program, run)
+        and @hold(run)
+        and sum.is_defined(run)
+        and known.has(sum.value(run)) {
+      covers(result, sum.value(run))
     }
   }
+
+  near = @near([sum])
+  if near.is_empty() { return known.meet(try @weighed(table, sum, [])) }
+  var guesses = cancellations(table, @all, near, sum, @work)
+  for direction in [1, -1] {
+    match maximize(table, @all, near, sum, direction, @work) {
+      :bounding(weights) => guesses.push(weights)
+      :contradiction(weights) => if not (try @weighed(table, Sum.zero(), weights)).may_be_zero() {
+        return none
+      }
+    }
+  }
+
+  var narrow = copy known
+  for weights in guesses {
+    invariant every program: Program, run: List<Outcome> {
+      if table.covers(program, run)
+          and @hold(run)
+          and sum.is_defined(run)
+          and known.has(sum.value(run)) {
+        narrow.has(sum.value(run))
+      }
+    }
+
+    narrow = try narrow.meet(try @weighed(table, sum, weights))
+  }
+
+  narrow
 }
 
 // Returns a sum's extent, by writing it as multiples of some limits and whatever is left over. Any
 // weights give a true answer, and good ones give a tight one.
 fn Limits.weighed(self, table: Table, sum: Sum, weights: [Weight]) -> Extent? {
-  var rest = copy sum, found = zero()
-  for weight in weights {
-    limit = @all[weight.limit]
-    rest.add(weight.factor.neg(), limit.sum)
-    found = with_multiple(found, weight.factor, limit.extent)
+  claim every program: Program, run: List<Outcome> {
+    if table.covers(program, run) and @hold(run) and sum.is_defined(run) {
+      covers(result, sum.value(run))
+    }
   }
 
-  for term in rest.terms {
+  var rest = copy sum, found = zero()
+  for done, weight in weights {
+    invariant every run: List<Outcome> {
+      if @hold(run) and sum.is_defined(run) {
+        rest.is_defined(run)
+          and found.has(@weight_of(weights[..done], run))
+          and @weight_of(weights[..done], run).plus(rest.value(run)).equal_to(sum.value(run))
+      }
+    } by {
+      ratio.zero_adds_nothing(sum.value(run))
+    }
+
+    limit = @all[weight.limit]
+    spec before = rest
+    rest.add(weight.factor.neg(), limit.sum)
+    found = with_multiple(found, weight.factor, limit.extent)
+    prove every run: List<Outcome> {
+      if @hold(run) and sum.is_defined(run) {
+        found.has(@weight_of(weights[..done + 1], run))
+          and @weight_of(weights[..done + 1], run).plus(rest.value(run)).equal_to(sum.value(run))
+      }
+    } by {
+      prove weights[..done + 1][..done] == weights[..done]
+      unfold @weight_of(weights[..done + 1], run)
+      multiple_moves(
+        before.value(run),
+        rest.value(run),
+        @weight_of(weights[..done], run),
+        weight.factor.value(),
+        limit.sum.value(run),
+      )
+    }
+  }
+
+  with_terms(found, table, rest)
+}
+
+// The total of some multiples of the limits' sums.
+spec fn Limits.weight_of(self, weights: [Weight], run: [Outcome]) -> Ratio {
+  opaque
+
+  last = weights.last() else return whole(0)
+  limit = @all.get(last.limit) else return whole(0)
+  @weight_of(weights[..weights.size - 1], run).plus(last.factor.value().times(limit.sum.value(run)))
+}
+
+// Adds a sum to an extent, by the extents of its nodes.
+fn with_terms(start: Extent, table: Table, sum: Sum) -> Extent? {
+  claim every program: Program, run: List<Outcome>, x: Ratio {
+    if table.covers(program, run) and sum.is_defined(run) and start.has(x) {
+      covers(result, x.plus(sum.value(run)))
+    }
+  } by {
+    prove sum.terms[..sum.terms.size] == sum.terms
+  }
+
+  var found = copy start
+  for done, term in sum.terms {
+    invariant every program: Program, run: List<Outcome>, x: Ratio {
+      if table.covers(program, run) and sum.is_defined(run) and start.has(x) {
+        found.has(x.plus(total(sum.terms[..done], run)))
+      }
+    } by {
+      ratio.zero_adds_nothing(x)
+    }
+
     found = with_multiple(found, term.factor, (try table.rows[term.node].number).extent)
+    prove every program: Program, run: List<Outcome>, x: Ratio {
+      if table.covers(program, run) and sum.is_defined(run) and start.has(x) {
+        found.has(x.plus(total(sum.terms[..done + 1], run)))
+      }
+    } by {
+      next_term_adds(sum.terms, done, run)
+      ratio.sums_regroup(x, total(sum.terms[..done], run), term.value(run))
+    }
   }
 
   found
 }
 
 fn with_multiple(so_far: Extent, factor: Number, more: Extent) -> Extent {
-  multiple = more.mul(:bounded(Range.point(factor)))
+  claim every x: Ratio, y: Ratio {
+    if so_far.has(x) and more.has(y) { result.has(x.plus(factor.value().times(y))) }
+  } by {
+    ratio.adding_zero(factor.value().times(y), x)
+  }
+
+  multiple = Extent.bounded(Range.point(factor)).mul(more)
 
   // Adding zero would forget that the multiple skips zero.
   is_zero = so_far is :bounded(range) and range.low.is_zero() and range.high.is_zero()

@@ -33,15 +33,23 @@ pub fn cancellations(
 }
 
 pub type Guess =
-  | highest(List<Weight>)        // These bound the sum from above.
+  | bounding(List<Weight>)       // These give the sum one of its ends.
   | contradiction(List<Weight>)  // These show that the limits can't all hold.
 
-// Returns the weights that give a sum its lowest upper bound, or the best that were found before
-// `work` ran out. It's none if one of the sum's nodes has no ends.
-pub fn maximize(table: Table, limits: [Limit], near: [Size], sum: Sum, work: Int) -> Guess? {
-  var tableau = try Tableau.of(table, limits, near, sum)
+// Returns the weights that best bound a sum from above, or with a `direction` of -1, from below. If
+// `work` runs out, they're the best so far.
+pub fn maximize(
+  table: Table,
+  limits: [Limit],
+  near: [Size],
+  sum: Sum,
+  direction: Int,
+  work: Int,
+) -> Guess {
+  sign = Number.from_int(direction)
+  var tableau = Tableau.of(table, limits, near, sum.times(sign)) else return :bounding([])
   if tableau.solve(work) is some(row) { return :contradiction(tableau.weights_in(row.as_zero())) }
-  :highest(tableau.weights_in(tableau.goal))
+  :bounding(tableau.weights_in(tableau.goal.times(sign)))
 }
 
 const max_refinements = 6
@@ -59,7 +67,7 @@ pub fn extreme_quotient(
 ) -> Number {
   var guess = Number.from_int(0)
   for _ in 0..max_refinements {
-    beyond = Sum {}.plus(Number.from_int(direction), top.plus(guess.neg(), bottom))
+    beyond = (copy top).plus(guess.neg(), bottom).times(Number.from_int(direction))
     var tableau = Tableau.of(table, limits, near, beyond) else break
     if not tableau.add_variables(table, top) or not tableau.add_variables(table, bottom) { break }
     if tableau.solve(work) is not none { break }
@@ -84,7 +92,7 @@ data Variable { range: Range, is_high: Bool }
 
 data Row { variable: Size, sum: Sum }
 
-fn Row.as_zero(self) -> Sum { @sum.plus(Number.from_int(-1), Sum.of(@variable)) }
+fn Row.as_zero(self) -> Sum { @sum.minus_node(@variable) }
 
 // Returns none if one of the goal's nodes has no ends.
 fn Tableau.of(table: Table, limits: [Limit], near: [Size], goal: Sum) -> Tableau? {
@@ -177,7 +185,7 @@ fn Tableau.cheapest_term(self, at: Size, is_high: Bool) -> Term? {
 // Holds a row's variable at the end that it passed, and gives the row to one of its terms.
 fn Tableau.exchange(edit self, at: Size, is_high: Bool, entering: Term) {
   // This is zero, and has the entering variable with a factor of -1.
-  swap = Sum {}.plus(entering.factor.inverse().neg(), @rows[at].as_zero())
+  swap = @rows[at].as_zero().times(entering.factor.inverse().neg())
   @variables[@rows[at].variable].is_high = is_high
   @rows[at] = Row { variable: entering.node, sum: Sum.of(entering.node) }
   if @goal.factor_of(entering.node) is some(factor) { @goal.add(factor, swap) }

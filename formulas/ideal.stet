@@ -6,7 +6,7 @@
 
 import ../numbers/number { Number }
 import ../numbers/ratio { Ratio }
-import ./meaning { at, relates, unrounded_binary, unrounded_unary }
+import ./meaning { at, is_run, number_at, relates, unrounded_binary, unrounded_unary }
 import ./program { NodeId, Outcome, Program, Relation }
 
 // Both are none for a division by zero.
@@ -77,4 +77,55 @@ pub spec fn starts_from(program: Program, inputs: Map<Text, Number>, run: [Outco
       else => true
     }
   }
+}
+
+// Two runs from the same inputs give the same outcomes, though a number may be spelled differently.
+pub proof fn runs_agree(
+  program: Program,
+  inputs: Map<Text, Number>,
+  one: [Outcome],
+  other: [Outcome],
+  id: NodeId,
+) {
+  require is_run(program, one), starts_from(program, inputs, one)
+  require is_run(program, other), starts_from(program, inputs, other)
+  decreases id
+  claim is_same(at(one, id), at(other, id))
+
+  node = program.nodes.get(id) else return
+  meaning.step_of_run(program, one, id)
+  meaning.step_of_run(program, other, id)
+  if node.guard is some(guard) { runs_agree(program, inputs, one, other, guard.condition) }
+  match node.operation {
+    :input(_) | :constant(_) => {}
+    :opposite(a) => runs_agree(program, inputs, one, other, a)
+    :unary(unary, a) => {
+      runs_agree(program, inputs, one, other, a)
+      meaning.unary_keeps_equals(unary, number_at(one, a), number_at(other, a))
+    }
+    :binary(binary, a, b) => {
+      runs_agree(program, inputs, one, other, a)
+      runs_agree(program, inputs, one, other, b)
+      meaning.binary_keeps_equals(
+        binary,
+        number_at(one, a),
+        number_at(one, b),
+        number_at(other, a),
+        number_at(other, b),
+      )
+    }
+    :compare(_, a, b) | :both(a, b) => {
+      runs_agree(program, inputs, one, other, a)
+      runs_agree(program, inputs, one, other, b)
+    }
+    :choose(condition, a, b) => {
+      runs_agree(program, inputs, one, other, condition)
+      runs_agree(program, inputs, one, other, a)
+      runs_agree(program, inputs, one, other, b)
+    }
+  }
+}
+
+pub spec fn is_same(a: Outcome, b: Outcome) -> Bool {
+  if a is :number(x) { meaning.is_number(b, x.value()) } else { a == b }
 }

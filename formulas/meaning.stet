@@ -1,7 +1,7 @@
 // What a program means, in exact fractions. The claims about runs and about the analysis are all
 // written in these terms. None of this is compiled, and it calls none of the code that it judges.
 
-import ../numbers/ratio { Ratio }
+import ../numbers/ratio { Ratio, whole }
 import ./program { Binary, Guard, NodeId, Outcome, Program, Relation, Requirement, Unary }
 
 // Whether these are the outcomes of the program's nodes, for some inputs in their fields.
@@ -42,6 +42,11 @@ pub spec fn follows(program: Program, id: NodeId, run: [Outcome], outcome: Outco
 }
 
 pub spec fn at(run: [Outcome], id: NodeId) -> Outcome { run.get(id) else :skipped }
+
+// It's zero for a node that gave no number.
+pub spec fn number_at(run: [Outcome], id: NodeId) -> Ratio {
+  if at(run, id) is :number(x) { x.value() } else { whole(0) }
+}
 
 pub spec fn is_met(guard: Guard?, run: [Outcome]) -> Bool {
   guard is not some(known) or is_truth(at(run, known.condition), known.is_true)
@@ -170,4 +175,35 @@ pub proof fn later_outcomes_are_ignored(
 pub proof fn step_of_run(program: Program, run: [Outcome], id: NodeId) {
   require is_run(program, run), id < program.nodes.size
   claim run.size == program.nodes.size and follows(program, id, run, at(run, id))
+}
+
+// An operation gives equal results for equal numbers.
+pub proof fn unary_keeps_equals(unary: Unary, x: Ratio, y: Ratio) {
+  claim if x.equal_to(y) { unary_value(unary, x).equal_to(unary_value(unary, y)) }
+
+  ratio.negation_reverses(x, y)
+  if unary is :round(step, mode) {
+    if step.value().top > 0 {
+      ratio.rounding_keeps_order(x, y, step.value(), mode)
+      ratio.rounding_keeps_order(y, x, step.value(), mode)
+    } else {
+      prove x.count_of(step.value(), mode) == y.count_of(step.value(), mode)
+    }
+  }
+}
+
+pub proof fn binary_keeps_equals(binary: Binary, a: Ratio, b: Ratio, x: Ratio, y: Ratio) {
+  claim if a.equal_to(x) and b.equal_to(y) {
+    match binary_value(binary, a, b) {
+      some(one) => binary_value(binary, x, y) is some(other) and one.equal_to(other)
+      none => binary_value(binary, x, y) is none
+    }
+  }
+
+  ratio.sums_are_equal(a, b, x, y)
+  ratio.negation_reverses(b, y)
+  ratio.sums_are_equal(a, b.negated(), x, y.negated())
+  ratio.products_are_equal(a, b, x, y)
+  ratio.inverses_are_equal(b, y)
+  ratio.products_are_equal(a, b.inverse(), x, y.inverse())
 }

@@ -222,10 +222,18 @@ pub spec fn Program.is_first_broken(
   }
 }
 
+// Whether some valid inputs have these values among them.
+pub spec fn Program.is_part_of_valid(self, given: Map<Text, Number>) -> Bool {
+  any inputs: Map<Text, Number> {
+    @are_valid(inputs)
+      and every name: Text { not given.has(name) or inputs.get(name) == given.get(name) }
+  }
+}
+
 // Does what `run_on` does, with its field's lowest value for each input that isn't given.
 pub fn Program.run_on_some(self, given: Map<Text, Number>) -> List<Outcome>
     fails InvalidInput | TooManyDigits {
-  claim if succeeds { is_valid_run(self, result) }
+  claim if succeeds { is_valid_run(self, result) and @is_part_of_valid(given) }
   claim if succeeds {
     every input in @inputs {
       given.get(input.name) is not some(value) or input.field.has(value.value())
@@ -293,6 +301,18 @@ pub fn Program.run_on(self, inputs: Map<Text, Number>) -> List<Outcome>
   }
 
   outcomes = @run(@in_order(inputs))
+  prove every at, requirement in @requirements {
+    @is_met_by(at, inputs) == meets(requirement, outcomes)
+  } by {
+    prove every run: List<Outcome> {
+      if is_run(self, run) and starts_from(self, inputs, run) {
+        meets(requirement, run) == meets(requirement, outcomes)
+      }
+    } by {
+      ideal.runs_agree(self, inputs, run, outcomes, requirement.node)
+    }
+  }
+
   for requirement in @requirements {
     if not requirement.is_met(outcomes) {
       fail InvalidInput.breaks_requirement(requirement.name, requirement.line)

@@ -149,6 +149,54 @@ pub proof fn inverse_reverses(a: Ratio, b: Ratio) {
   claim if a.top > 0 and a.at_most(b) { b.inverse().at_most(a.inverse()) }
 }
 
+// The laws of algebra.
+
+pub proof fn sums_are_equal(a: Ratio, b: Ratio, x: Ratio, y: Ratio) {
+  claim if a.equal_to(x) and b.equal_to(y) { a.plus(b).equal_to(x.plus(y)) }
+
+  sum_grows(a, b, x, y)
+  sum_grows(x, y, a, b)
+}
+
+pub proof fn products_are_equal(a: Ratio, b: Ratio, x: Ratio, y: Ratio) {
+  claim if a.equal_to(x) and b.equal_to(y) { a.times(b).equal_to(x.times(y)) }
+
+  product_follows_sign(a, x, b)
+  product_follows_sign(x, a, b)
+  product_follows_sign(b, y, x)
+  product_follows_sign(y, b, x)
+  product_commutes(x, b)
+  product_commutes(x, y)
+}
+
+pub proof fn inverses_are_equal(a: Ratio, x: Ratio) {
+  claim if a.equal_to(x) { a.inverse().equal_to(x.inverse()) }
+}
+
+pub proof fn sum_commutes(a: Ratio, b: Ratio) { claim a.plus(b) == b.plus(a) }
+
+pub proof fn sums_regroup(a: Ratio, b: Ratio, c: Ratio) {
+  claim a.plus(b).plus(c) == a.plus(b.plus(c)) and a.plus(b).plus(c) == a.plus(c).plus(b)
+}
+
+pub proof fn products_regroup(a: Ratio, b: Ratio, c: Ratio) {
+  claim a.times(b).times(c) == a.times(b.times(c)) and a.times(b).times(c) == a.times(c).times(b)
+}
+
+pub proof fn product_distributes(factor: Ratio, a: Ratio, b: Ratio) {
+  claim factor.times(a.plus(b)).equal_to(factor.times(a).plus(factor.times(b)))
+}
+
+pub proof fn zero_adds_nothing(a: Ratio) { claim a.plus(whole(0)) == a and whole(0).plus(a) == a }
+
+pub proof fn adding_zero(a: Ratio, zero: Ratio) {
+  claim if zero.top == 0 { a.plus(zero).equal_to(a) and zero.plus(a).equal_to(a) }
+}
+
+pub proof fn one_changes_nothing(a: Ratio) {
+  claim whole(1).times(a) == a and whole(-1).times(a) == a.negated()
+}
+
 // The laws of multiples.
 
 pub proof fn multiple_by(x: Ratio, count: Int, step: Ratio) {

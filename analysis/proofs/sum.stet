@@ -1,0 +1,86 @@
+// Why moving and combining terms leaves a sum's value as it is.
+
+part of sum
+
+proof fn totals_add(a: [Term], b: [Term], run: [Outcome]) {
+  claim total(a + b, run) == total(a, run).plus(total(b, run))
+
+  if b.last() is some(last) {
+    rest = b[..b.size - 1]
+    totals_add(a, rest, run)
+    prove (a + b)[..a.size + rest.size] == a + rest
+    ratio.sums_regroup(total(a, run), total(rest, run), last.value(run))
+  } else {
+    ratio.zero_adds_nothing(total(a, run))
+  }
+}
+
+// A term adds the same wherever it's put.
+proof fn term_adds(before: [Term], term: Term, after: [Term], run: [Outcome]) {
+  claim total(before + [term] + after, run) == total(before + after, run).plus(term.value(run))
+
+  totals_add(before + [term], after, run)
+  totals_add(before, after, run)
+  last_term_adds(before, term, run)
+  ratio.sums_regroup(total(before, run), term.value(run), total(after, run))
+}
+
+pub proof fn last_term_adds(before: [Term], term: Term, run: [Outcome]) {
+  claim total(before + [term], run) == total(before, run).plus(term.value(run))
+
+  prove (before + [term])[..before.size] == before
+}
+
+pub proof fn next_term_adds(terms: [Term], done: Size, run: [Outcome]) {
+  require done < terms.size
+  claim total(terms[..done + 1], run) == total(terms[..done], run).plus(terms[done].value(run))
+
+  last_term_adds(terms[..done], terms[done], run)
+  prove terms[..done + 1] == terms[..done] + [terms[done]]
+}
+
+// If a running total is `start + k * done`, then adding `k * next` makes it
+// `start + k * (done + next)`.
+proof fn multiples_add(
+  start: Ratio,
+  k: Ratio,
+  done: Ratio,
+  next: Ratio,
+  before: Ratio,
+  added: Ratio,
+) {
+  require before.equal_to(start.plus(k.times(done))), added.equal_to(k.times(next))
+  claim before.plus(added).equal_to(start.plus(k.times(done.plus(next))))
+
+  ratio.sums_are_equal(before, added, start.plus(k.times(done)), k.times(next))
+  ratio.sums_regroup(start, k.times(done), k.times(next))
+  ratio.product_distributes(k, done, next)
+  ratio.sums_are_equal(start, k.times(done).plus(k.times(next)), start, k.times(done.plus(next)))
+}
+
+proof fn like_terms_combine(rest: Ratio, a: Ratio, b: Ratio, both: Ratio, x: Ratio) {
+  require both.equal_to(a.plus(b))
+  claim rest.plus(both.times(x)).equal_to(rest.plus(a.times(x)).plus(b.times(x)))
+
+  ratio.products_are_equal(both, x, a.plus(b), x)
+  ratio.product_commutes(x, a.plus(b))
+  ratio.product_commutes(x, a)
+  ratio.product_commutes(x, b)
+  ratio.product_distributes(x, a, b)
+  ratio.sums_regroup(rest, a.times(x), b.times(x))
+  ratio.sums_are_equal(rest, both.times(x), rest, a.times(x).plus(b.times(x)))
+}
+
+proof fn fixed_factor(k: Ratio, fixed: Ratio, x: Ratio) {
+  claim if k.equal_to(fixed) {
+    k.times(x).equal_to(fixed.times(x))
+      and k.times(x).equal_to(x.times(fixed))
+      and k.inverse().times(x).equal_to(x.times(fixed.inverse()))
+  }
+
+  ratio.products_are_equal(k, x, fixed, x)
+  ratio.product_commutes(x, fixed)
+  ratio.inverses_are_equal(k, fixed)
+  ratio.products_are_equal(k.inverse(), x, fixed.inverse(), x)
+  ratio.product_commutes(x, fixed.inverse())
+}
