@@ -90,6 +90,9 @@ pub fn narrow_branches(edit table: Table, program: Program, links: Links, effort
     spoiled = Bounds { may_divide_by_zero: table.rows[condition].may_divide_by_zero }
     table.learn(id, if_true.join(if_false).join(spoiled))
   }
+
+  // An `if` that no longer divides by zero mustn't leave a flag on a part that's nested in it.
+  for id in reverse 0..program.nodes.size { clear_divisions(edit table, program, id, Set()) }
 }
 
 // Narrows the nodes in one branch, and returns the bounds of its `if` for the runs that take it.

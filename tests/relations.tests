@@ -166,6 +166,16 @@ test "such a limit also settles a target that has no branch of its own" {
   expect summary(text) == "safe and exact, 0 to 75000"
 }
 
+test "a division deep in a branch isn't flagged, if the branch's requirement rules it out" {
+  report = model_of("""
+    {money_inputs}; require r: c != 1 or b > 0
+    target t: MONEY = if c == 1 then (if d > 0 and a / b > 1 then 1 else 0) else 0
+    """)
+    .analyze()
+
+  expect report.is_safe()
+}
+
 test "many such limits are used together" {
   records = List.filled_by(40, n => """
     input kind{n}: 1 to 2 scale 0; input amount{n}: MONEY
