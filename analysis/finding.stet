@@ -148,7 +148,8 @@ fn investigate(
   search.probe(table)
   tighten(edit table, program, edit search)
   if search.is_found {
-    inputs = listed(program, search.latest_inputs(), start.inputs)
+    var inputs = search.latest_inputs()
+    if not start.inputs.is_empty() { inputs = listed(program, inputs, start.inputs) }
     if confirmed(program, target, hazard, inputs) is some(example) { return :shown(example) }
   }
 
