@@ -82,7 +82,13 @@ pub fn Search.new(
     readers: if scope.requirements.is_empty() { Map() } else { scope.readers(program) },
     scope,
     inputs,
-    values: program.inputs.map(input => known.get(input.name) else input.field.low),
+    values: program.inputs.map(input => {
+      if not known.is_empty() and known.get(input.name) is some(value) {
+        value
+      } else {
+        input.field.low
+      }
+    }),
     trials_left: trials,
     replay_cost: if table.had_unbounded {
       table.rows.sum(row => cost_of(row)) / cost

@@ -57,6 +57,35 @@ fn feedback(steps: Size) -> Text {
   "input b0: 0 to 1 scale 4\n{chain}\ntarget last: 0 to 1 scale 4 = b{steps}"
 }
 
+fn covered_sum(count: Size) -> Text {
+  inputs = repeated(count, n => "input x{n}: 0 to 99999.99 scale 2")
+  """
+    {inputs}
+    input total: 0 to 99999.99 scale 2
+    require covered: 0 {repeated(count, n => "+ x{n}")} <= total
+    target rest: 0 to 99999.99 scale 2 = total {repeated(count, n => "- x{n}")}
+    """
+}
+
+fn many_payments(count: Size) -> Text {
+  repeated(count, n => """
+    input billed{n}: 0.01 to 99999.99 scale 2
+    input paid{n}: 0 to 99999.99 scale 2
+    require covered{n}: paid{n} <= billed{n}
+    target share{n}: decimal(4, 1) = round(100 * paid{n} / billed{n}, 1, half_up)
+    """)
+}
+
+fn many_equations(count: Size) -> Text {
+  repeated(count, n => """
+    input net{n}: 100 to 99999.99 scale 2
+    input tax{n}: 1 to 99999.99 scale 2
+    input gross{n}: 0 to 99999.99 scale 2
+    require adds_up{n}: gross{n} == net{n} + tax{n}
+    target small{n}: decimal(6, 2) = net{n}
+    """)
+}
+
 fn main() {
   check("a sum of 50,000 fields", long_sum(50_000, "decimal(8, 2)"), :safe)
   check(
@@ -75,5 +104,19 @@ fn main() {
     "a question that stays open",
     "{loan}target zero: 0 to 0 scale 2 = balance0 + payment - balance0 - payment",
     :possibly_unsafe,
+  )
+
+  check("a requirement on a sum of 300 fields", covered_sum(300), :safe)
+  check("5,000 requirements", many_payments(5000), :safe)
+  check("300 equations, each with a failure", many_equations(300), :shown_to_fail)
+  check(
+    "a requirement on a 30-year schedule",
+    "{schedule(360, "decimal(10, 2)")}\nrequire paid_off: balance360 == 0",
+    :safe,
+  )
+  check(
+    "a sum of 5,000 fields, two of which are compared",
+    "{long_sum(5000, "decimal(8, 2)")}\nrequire ordered: x0 <= x1",
+    :safe,
   )
 }
