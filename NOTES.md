@@ -33,13 +33,13 @@ written. A condition that divides by zero isn't true. A report speaks of valid i
 - The spec's "conditions" are `if … then … else …` inside formulas, and requirements.
 - `require NAME: CONDITION` applies to the whole model, even to lines above it. Its name must be
   unused, and no formula can read it. `require` isn't reserved, so it can still be a name.
-- A run reports an input that's unknown, missing or outside its field first, then a number that's too
-  long, and then the first requirement that's broken, with its name and line.
-- An example of a failure lists each input that its target or any requirement depends on. The example
-  that meets the requirements lists those that they depend on, and has no result.
-- Unless inputs were found that meet the requirements and replay, every hazard of every target is left
-  as possible. If it's established that there are none, the values are described as if the model had
-  no requirements.
+- A run reports an input that's unknown, missing or outside its field first, then a number that's
+  too long, and then the first requirement that's broken, with its name and line.
+- An example of a failure lists each input that its target or any requirement depends on. The
+  example that meets the requirements lists those that they depend on, and has no result.
+- Unless inputs were found that meet the requirements and replay, every hazard of every target is
+  left as possible. If it's established that there are none, the values are described from the
+  inputs' fields alone.
 - The values that a requirement works out, such as `paid + credit`, are listed like any others. Its
   condition is reported whole, on one line.
 - A rounding error is measured against the same formula with no rounding, along the branches that the

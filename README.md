@@ -51,8 +51,10 @@ demo/main.stet is a longer example, with a condition and a division.
 | `report.values`, `report.value(name)` | Each `Value`: its `range` (`low`, `high`, `step`, `whole_digits()`, `places()`), `is_unbounded()`, `rounding_error`, `may_divide_by_zero`, `may_change_branch` and `may_zero_a_divisor` |
 | `report.targets`, `report.target(name)` | Each `Target`: its `verdict()`, `is_exact()`, `recommended` and `recommended_if_rounded` |
 | `target.overflow`, `.rounding`, `.division_by_zero` | `:ruled_out`, `:possible` or `:shown(example)` |
+| `report.requirements` | Each `Requirement`: its `name`, `line` and `condition` |
+| `report.feasibility` | `:met(example)`, `:impossible` or `:open`, or none if there are no requirements |
 | `report.is_safe()` | Whether there are targets, each is safe, and no value may divide by zero |
-| `model.run(inputs)`, `model.replay(example)` | Every value's exact result, for a Map of names to Numbers such as `Number.read("2.50")` |
+| `model.run(inputs)`, `model.replay(example)` | Every value's exact result, for a Map of names to Numbers such as `Number.read("2.50")`. Inputs that aren't valid are refused with an `InvalidInput`, such as `:breaks_requirement(name, line)` |
 
 ## The language
 
@@ -70,6 +72,49 @@ target charged: 0 to 99999.99 scale 2 = round(fee, 2, half_even)
   `half_even`, `up` (away from zero), `down` (toward zero), `ceiling` or `floor`. If your system
   cuts off an intermediate value, write that as a `round`. To check that one needs no cutting, make
   it a target of its own. Later formulas read its result as it is, even if it didn't fit.
+
+## Requirements
+
+```text
+input billed: 0.01 to 99999.99 scale 2
+input paid: 0 to 99999.99 scale 2
+require covered: paid <= billed
+target due: 0 to 99999.99 scale 2 = billed - paid
+```
+
+`require NAME: CONDITION` says how fields are related. The condition is any that an `if` takes, and
+it applies to the whole model, even to the lines above it. Inputs are **valid** if each is in its
+field and every requirement is true. A condition that divides by zero isn't true. A report speaks of
+valid inputs only, every example meets every requirement, and a run refuses all other inputs.
+
+**A requirement is taken on trust.** Nothing here checks that your records meet it, and a report
+says nothing of a record that doesn't.
+
+A printed report lists the requirements, and then one of these:
+
+- `met when billed = 99999.99, paid = 99999.99`: valid inputs were found, and they replay.
+- `no inputs meet the requirements`: that's been established, as for `a < b` with `b < a`.
+- `no inputs were found that meet the requirements`: it's still open, and more `effort` may settle
+  it.
+
+Unless valid inputs were found, every target is possibly unsafe, and none is exact.
+
+These kinds are put to use, however wide the fields are:
+
+- A limit on a value or a formula, such as `price * count <= 5000`. It may apply to only some
+  records, as in `kind != 1 or amount <= 500`.
+- A comparison of two values. It limits their difference, and one as a share or a percentage of the
+  other, as in `100 * paid / billed`.
+- Comparisons of sums, with their terms in any order and on either side, and what follows from
+  several together. So `paid + credit <= billed` and `refunded <= paid` limit `billed - refunded`.
+  The default effort is enough for sums of about 300 terms, or chains of about 20 comparisons.
+- An equation, such as `gross == net + tax`, which examples are made to meet.
+- A division that a requirement needs, whose divisor then isn't zero.
+
+Other kinds are left to the search, and may leave a target possibly unsafe. A comparison isn't
+followed into `round`, `abs`, `min` or `max`, so write `paid <= billed and paid <= cap` rather than
+`paid <= min(billed, cap)`. A requirement on a formula doesn't always reach another that's equal to
+it but is written differently, so give that formula a name.
 
 ## What the labels mean
 
@@ -90,7 +135,8 @@ divides by zero.
 An open question takes about 0.2 s at the default effort, or a few seconds with very long numbers or
 conditions. A sum of 50,000 fields takes about half a second. Time grows with the square of the
 number of failing targets: 1,000 take a second, and 4,000 take 25 s. So it does with the comparisons
-in one condition, of which 1,000 take 1.5 s.
+in one condition, of which 1,000 take 1.5 s. Requirements add to that: 5,000 simple ones take 2 s,
+and one that touches a sum of 50,000 fields takes about 13 s.
 
 Ranges can grow far beyond the real results. A value whose range can't be derived within `max_digits`
 is **unbounded**: its range's `low`, `high` and `whole_digits()` are none, though it may have a
@@ -115,14 +161,18 @@ in analysis/report.stet):
   true, there's at least one target, that goes for each, and no value divides by zero.
 - A target whose value is unbounded isn't safe, and has no recommended size. Every other target has
   a `recommended_if_rounded`.
-- A hazard isn't left as `:possible` if the target's reported range, step or `may_divide_by_zero`
-  rules it out.
+- If a model has requirements and they aren't reported as met, every target is possibly unsafe, none
+  is exact, and the report isn't safe. They're only called impossible if no run is accepted.
+- Otherwise, a hazard isn't left as `:possible` if the target's reported range, step or
+  `may_divide_by_zero` rules it out.
 - A target that's called exact never needs rounding when it's stored. It gives the same number as
   it would with every `round` taken out, and divides by zero for just the same inputs.
 - A recommended size's `field()` holds every result, or every rounded result. That field holds just
   the numbers with its places and digits, as `decimal(…)` does in SQL.
-- `run` fails with `InvalidInput` if and only if a name is unknown, or an input is missing or
-  outside its field.
+- `run` reports an unknown name, a missing input or one outside its field if and only if there is
+  one. Unless it fails with `TooManyDigits`, it refuses other inputs if and only if they break a
+  requirement, and gives the name and line of the first. `replay` only accepts inputs that are
+  valid, together with some values for those that aren't listed.
 - `run` doesn't fail with `TooManyDigits` if each formula, with its names written out in full, is no
   longer than `max_digits`. Count each number as one digit more than the longest, and each `round`
   as two more numbers. The longest may be an input's value, or the places that a `round` keeps. So
@@ -135,14 +185,16 @@ number or a part that's written twice is shared safely. They say nothing of a ca
 never ends. They rely on the claims of Stet's `big` library.
 
 **Checked on every call.** An example is run, on inputs that have passed as valid, before it's
-reported, so `replay` accepts it and gives the same failure. A greatest common divisor is checked to
+reported, so `replay` accepts it and gives the same failure. So are the inputs that are said to meet
+the requirements. A greatest common divisor is checked to
 divide both numbers, and one that didn't would panic.
 
 **Only tested:**
 
 - Reading a model's text and `Number.read`, including that the text `decimal(8, 2)` gives that
   size's `field()`. Random models are written with few brackets and any spacing, and are compared
-  with a plain evaluator on every valid input. They have several targets, which read each other.
+  with a plain evaluator on every valid input. They have several targets, which read each other,
+  and some have requirements.
 - Printing. The rows and examples of random reports are read back and compared in the same way.
 - That no call panics or runs forever, and that ordinary models beyond those above have no
   unbounded value and no run that's refused for its digits.
@@ -153,6 +205,8 @@ divide both numbers, and one that didn't would panic.
 - That an unbounded value keeps what's still known of it, such as the step of a `round`, and isn't
   flagged for a division that it doesn't have. Random models with a `max_digits` of 3 are compared
   with the plain evaluator, which has no limit.
-- That an example fails whatever the inputs that it doesn't list are.
+- That an example fails, and meets the requirements, whatever the inputs that it doesn't list are.
+- That the kinds of requirement above are put to use, that valid inputs are found or ruled out when
+  they should be, and that `report.requirements` is as the model wrote them.
 - That Numbers are in lowest terms, which `==` on them relies on.
 - That there's no floating point, by a script that searches the source.
