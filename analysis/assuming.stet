@@ -78,21 +78,32 @@ pub fn narrow_branches(edit table: Table, program: Program, links: Links, effort
   var nodes_left = effort / cost_per_node
   for id, node in program.nodes {
     table.update(program, id)
-    :choose(condition, _, _) = node.operation else continue
+    if node.operation is not :choose(_, _, _) { continue }
     nodes_left += free_nodes
     if nodes_left <= 0 { continue }
     scope = links.scope_of(program, [id])
     nodes_left -= scope.nodes.size
-    if scope.requirements.is_empty() { continue }
-
-    if_true = narrow_branch(edit table, program, scope, id, Guard { condition, is_true: true })
-    if_false = narrow_branch(edit table, program, scope, id, Guard { condition, is_true: false })
-    spoiled = Bounds { may_divide_by_zero: table.rows[condition].may_divide_by_zero }
-    table.learn(id, if_true.join(if_false).join(spoiled))
+    if not scope.requirements.is_empty() { narrow_choice(edit table, program, scope, id) }
   }
 
   // An `if` that no longer divides by zero mustn't leave a flag on a part that's nested in it.
   for id in reverse 0..program.nodes.size { clear_divisions(edit table, program, id, Set()) }
+}
+
+fn narrow_choice(edit table: Table, program: Program, scope: Scope, id: NodeId) {
+  claim every run: List<Outcome> {
+    if (old table).covers(program, run) { table.covers(program, run) }
+  } by {
+    if id < program.nodes.size { meaning.step_of_run(program, run, id) }  // One branch is taken.
+  }
+
+  claim table.keeps_ends_of(old table)
+
+  :choose(condition, _, _) = program.nodes[id].operation else return
+  spoiled = Bounds { may_divide_by_zero: table.rows[condition].may_divide_by_zero }
+  if_true = narrow_branch(edit table, program, scope, id, Guard { condition, is_true: true })
+  if_false = narrow_branch(edit table, program, scope, id, Guard { condition, is_true: false })
+  table.learn(id, if_true.join(if_false).join(spoiled))
 }
 
 // Narrows the nodes in one branch, and returns the bounds of its `if` for the runs that take it.

@@ -29,7 +29,6 @@ fn compare(program: Program, one: NodeId, other: NodeId, edit steps: Int) -> Boo
     if result and is_run(program, run) { agree(at(run, one), at(run, other)) }
   } by {
     if one < program.nodes.size { meaning.step_of_run(program, run, one) }
-    if other < program.nodes.size { meaning.step_of_run(program, run, other) }
     if one != other {
       match (program.nodes[one].operation, program.nodes[other].operation) {
         (:unary(f, a), :unary(_, x)) =>
@@ -92,5 +91,4 @@ proof fn operands_swap(binary: Binary, a: Ratio, b: Ratio, x: Ratio, y: Ratio) {
   meaning.binary_keeps_equals(binary, a, b, x, y)
   meaning.binary_keeps_equals(binary, a, b, y, x)
   ratio.sum_commutes(x, y)
-  ratio.product_commutes(x, y)
 }

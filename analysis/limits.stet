@@ -162,8 +162,6 @@ fn Limits.in_own_nodes(self, program: Program, written: Sum) -> Sum {
     if is_run(program, run) and @hold(run) and written.is_defined(run) {
       result.gives(run, written.value(run))
     }
-  } by {
-    prove written.terms[..written.terms.size] == written.terms
   }
 
   var same = Sum.zero()
@@ -281,12 +279,6 @@ fn Limits.node_within(self, table: Table, program: Program, id: NodeId, known: E
   }
 
   sum = @expanded(table, program, as_sum(table, program, id) else Sum.of(id)) else return known
-  prove every run: List<Outcome> {
-    if table.covers(program, run) and @hold(run) and at(run, id) is :number(x) {
-      sum.gives(run, x.value())
-    }
-  }
-
   @quotient_within(table, program, id, try @sum_within(table, sum, known))
 }
 
@@ -347,8 +339,6 @@ fn Limits.weighed(self, table: Table, sum: Sum, weights: [Weight]) -> Extent? {
           and found.has(@weight_of(weights[..done], run))
           and @weight_of(weights[..done], run).plus(rest.value(run)).equal_to(sum.value(run))
       }
-    } by {
-      ratio.zero_adds_nothing(sum.value(run))
     }
 
     limit = @all[weight.limit]
@@ -362,7 +352,6 @@ fn Limits.weighed(self, table: Table, sum: Sum, weights: [Weight]) -> Extent? {
       }
     } by {
       prove weights[..done + 1][..done] == weights[..done]
-      unfold @weight_of(weights[..done + 1], run)
       multiple_moves(
         before.value(run),
         rest.value(run),
@@ -391,18 +380,17 @@ fn with_terms(start: Extent, table: Table, sum: Sum) -> Extent? {
     if table.covers(program, run) and sum.is_defined(run) and start.has(x) {
       covers(result, x.plus(sum.value(run)))
     }
-  } by {
-    prove sum.terms[..sum.terms.size] == sum.terms
   }
 
   var found = copy start
   for done, term in sum.terms {
+    // The extent covers the start and the terms so far.
     invariant every program: Program, run: List<Outcome>, x: Ratio {
       if table.covers(program, run) and sum.is_defined(run) and start.has(x) {
         found.has(x.plus(total(sum.terms[..done], run)))
       }
     } by {
-      ratio.zero_adds_nothing(x)
+      ratio.zero_adds_nothing(x)  // There are no terms at first.
     }
 
     found = with_multiple(found, term.factor, (try table.rows[term.node].number).extent)

@@ -376,6 +376,19 @@ pub fn analyze(definition: Definition, effort: Size) -> Report {
       if is_valid_run(program, run) { table.covers(program, run) }
     }
 
+    // Modest arithmetic started with ends for every row, and keeps them.
+    invariant every longest: Size {
+      if is_modest_arithmetic(program, longest) { table.is_bounded() }
+    }
+
+    // A target whose overflow was ruled out has ends, and keeps them.
+    invariant every i, target in definition.targets {
+      findings is not some(all)
+        or all[i].overflow is not :ruled_out
+        or target.label.node >= table.rows.size
+        or not table.rows[target.label.node].is_unbounded()
+    }
+
     table.update(program, id)
   }
 

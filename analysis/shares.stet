@@ -28,7 +28,6 @@ fn Limits.quotient_within(
       }
     } by {
       meaning.step_of_run(program, run, id)
-      prove meaning.binary_gives(:divide, at(run, a), at(run, b), at(run, id))
     }
 
     try known.meet(try share)
@@ -58,7 +57,6 @@ fn product_over(program: Program, id: NodeId) -> (NodeId, NodeId, NodeId)? {
       is_share_of(x.value(), a, b, c, run) and is_share_of(x.value(), b, a, c, run)
     }
   } by {
-    meaning.step_of_run(program, run, id)
     if program.nodes[id].operation is :binary(_, left, right) and result is some((a, b, c)) {
       meaning.step_of_run(program, run, left)
       meaning.step_of_run(program, run, right)
@@ -151,10 +149,6 @@ fn Limits.around(self, table: Table, a: Limit, b: Limit, k: Number) -> Extent? {
         and b.extent.has(y) {
       covers(rest, x.plus(k.value().negated().times(y)))
     }
-  } by {
-    prove sum.gives(run, x.plus(k.value().negated().times(y)))
-    prove known.has(x.plus(k.value().negated().times(y)))
-    prove known.has(sum.value(run))
   }
 
   quotient_from(try rest, b.extent, k)

@@ -48,9 +48,7 @@ pub fn Sum.of(node: NodeId) -> Sum {
   claim every run: List<Outcome> {
     if at(run, node) is :number(x) { result.gives(run, x.value()) }
   } by {
-    last_term_adds([], result.terms[0], run)
     ratio.one_changes_nothing(number_at(run, node))
-    ratio.zero_adds_nothing(number_at(run, node))
   }
 
   Sum { terms: [Term { node, factor: Number.from_int(1) }] }
@@ -72,7 +70,6 @@ fn Sum.plus_node(take self, node: NodeId) -> Sum {
       result.gives(run, x.plus(y.value()))
     }
   } by {
-    ratio.one_changes_nothing(number_at(run, node))
     ratio.sums_are_equal((old self).value(run), number_at(run, node), x, number_at(run, node))
   }
 
@@ -86,7 +83,6 @@ pub fn Sum.minus_node(take self, node: NodeId) -> Sum {
       result.gives(run, x.minus(y.value()))
     }
   } by {
-    ratio.one_changes_nothing(number_at(run, node))
     ratio.sums_are_equal(
       (old self).value(run),
       number_at(run, node).negated(),
@@ -118,9 +114,7 @@ pub fn Sum.add_term(edit self, node: NodeId, factor: Number) {
   }
 
   spec (before, after) = (@terms[..place], @terms[place + 1..])
-  prove @terms == before + [@terms[place]] + after
   own = @terms.remove(place)
-  prove @terms == before + after
   combined = own.factor.add(factor)
   prove every run: List<Outcome> {
     @value(run)
@@ -147,7 +141,6 @@ fn Sum.insert(edit self, place: Size, take term: Term) {
     }
   } by {
     term_adds((old @terms)[..place], old term, (old @terms)[place..], run)
-    prove (old @terms)[..place] + (old @terms)[place..] == old @terms
     ratio.adding_zero((old self).value(run), (old term).value(run))
   }
 
@@ -162,14 +155,10 @@ pub fn Sum.add(edit self, factor: Number, other: Sum) {
     if (old self).is_defined(run) and other.is_defined(run) {
       @gives(run, (old self).value(run).plus(factor.value().times(other.value(run))))
     }
-  } by {
-    prove other.terms[..other.terms.size] == other.terms
   }
 
   prove every run: List<Outcome> {
     @value(run).equal_to(@value(run).plus(factor.value().times(total(other.terms[..0], run))))
-  } by {
-    ratio.adding_zero(@value(run), factor.value().times(total(other.terms[..0], run)))
   }
 
   for done, term in other.terms {
@@ -254,15 +243,9 @@ pub fn Sum.expanded(
     if table.covers(program, run) and (old self).is_defined(run) and result is some(sum) {
       sum.gives(run, (old self).value(run))
     }
-  } by {
-    if result is some(sum) { ratio.zero_adds_nothing(sum.value(run)) }
   }
 
   var done = Sum.zero(), left = work
-  prove every run: List<Outcome> { @value(run).plus(done.value(run)) == @value(run) } by {
-    ratio.zero_adds_nothing(@value(run))
-  }
-
   while not @terms.is_empty() {
     invariant every run: List<Outcome> {
       if table.covers(program, run) and (old self).is_defined(run) {
@@ -277,9 +260,6 @@ pub fn Sum.expanded(
     spec rest = self
     prove every run: List<Outcome> {
       whole_before.value(run) == rest.value(run).plus(term.value(run))
-    } by {
-      prove whole_before.terms == rest.terms + [term]
-      last_term_adds(rest.terms, term, run)
     }
 
     left -= 1 + term.factor.length() / 20

@@ -181,14 +181,8 @@ pub proof fn step_of_run(program: Program, run: [Outcome], id: NodeId) {
 pub proof fn unary_keeps_equals(unary: Unary, x: Ratio, y: Ratio) {
   claim if x.equal_to(y) { unary_value(unary, x).equal_to(unary_value(unary, y)) }
 
-  ratio.negation_reverses(x, y)
   if unary is :round(step, mode) {
-    if step.value().top > 0 {
-      ratio.rounding_keeps_order(x, y, step.value(), mode)
-      ratio.rounding_keeps_order(y, x, step.value(), mode)
-    } else {
-      prove x.count_of(step.value(), mode) == y.count_of(step.value(), mode)
-    }
+    if step.value().top > 0 { ratio.rounding_keeps_order(x, y, step.value(), mode) }
   }
 }
 

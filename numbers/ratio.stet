@@ -153,20 +153,10 @@ pub proof fn inverse_reverses(a: Ratio, b: Ratio) {
 
 pub proof fn sums_are_equal(a: Ratio, b: Ratio, x: Ratio, y: Ratio) {
   claim if a.equal_to(x) and b.equal_to(y) { a.plus(b).equal_to(x.plus(y)) }
-
-  sum_grows(a, b, x, y)
-  sum_grows(x, y, a, b)
 }
 
 pub proof fn products_are_equal(a: Ratio, b: Ratio, x: Ratio, y: Ratio) {
   claim if a.equal_to(x) and b.equal_to(y) { a.times(b).equal_to(x.times(y)) }
-
-  product_follows_sign(a, x, b)
-  product_follows_sign(x, a, b)
-  product_follows_sign(b, y, x)
-  product_follows_sign(y, b, x)
-  product_commutes(x, b)
-  product_commutes(x, y)
 }
 
 pub proof fn inverses_are_equal(a: Ratio, x: Ratio) {

@@ -8,7 +8,6 @@ proof fn multiple_moves(rest: Ratio, less: Ratio, taken: Ratio, k: Ratio, x: Rat
   claim taken.plus(k.times(x)).plus(less).equal_to(taken.plus(rest))
 
   opposite = k.negated().times(x)
-  prove k.times(x).plus(opposite).top == 0
   ratio.sums_are_equal(taken.plus(k.times(x)), less, taken.plus(k.times(x)), rest.plus(opposite))
   ratio.sums_regroup(taken.plus(k.times(x)), rest, opposite)
   ratio.sums_regroup(taken, k.times(x), rest)
@@ -29,11 +28,5 @@ proof fn factors_move(a: Ratio, b: Ratio, over: Ratio, left: Ratio, right: Ratio
   claim if right.equal_to(b.times(over)) { a.times(right).equal_to(product) }
   claim if left.equal_to(b.times(over)) { left.times(a).equal_to(product) }
 
-  ratio.products_regroup(a, b, over)
-  ratio.products_regroup(b, a, over)
-  ratio.product_commutes(a, b)
-  ratio.product_commutes(a, left)
-  ratio.products_are_equal(left, over, a.times(b), over)
   ratio.products_are_equal(a, right, a, b.times(over))
-  ratio.products_are_equal(a, left, a, b.times(over))
 }

@@ -8,10 +8,7 @@ proof fn totals_add(a: [Term], b: [Term], run: [Outcome]) {
   if b.last() is some(last) {
     rest = b[..b.size - 1]
     totals_add(a, rest, run)
-    prove (a + b)[..a.size + rest.size] == a + rest
     ratio.sums_regroup(total(a, run), total(rest, run), last.value(run))
-  } else {
-    ratio.zero_adds_nothing(total(a, run))
   }
 }
 
@@ -22,21 +19,15 @@ proof fn term_adds(before: [Term], term: Term, after: [Term], run: [Outcome]) {
   totals_add(before + [term], after, run)
   totals_add(before, after, run)
   last_term_adds(before, term, run)
-  ratio.sums_regroup(total(before, run), term.value(run), total(after, run))
 }
 
 pub proof fn last_term_adds(before: [Term], term: Term, run: [Outcome]) {
   claim total(before + [term], run) == total(before, run).plus(term.value(run))
-
-  prove (before + [term])[..before.size] == before
 }
 
 pub proof fn next_term_adds(terms: [Term], done: Size, run: [Outcome]) {
   require done < terms.size
   claim total(terms[..done + 1], run) == total(terms[..done], run).plus(terms[done].value(run))
-
-  last_term_adds(terms[..done], terms[done], run)
-  prove terms[..done + 1] == terms[..done] + [terms[done]]
 }
 
 // If a running total is `start + k * done`, then adding `k * next` makes it
@@ -52,9 +43,6 @@ proof fn multiples_add(
   require before.equal_to(start.plus(k.times(done))), added.equal_to(k.times(next))
   claim before.plus(added).equal_to(start.plus(k.times(done.plus(next))))
 
-  ratio.sums_are_equal(before, added, start.plus(k.times(done)), k.times(next))
-  ratio.sums_regroup(start, k.times(done), k.times(next))
-  ratio.product_distributes(k, done, next)
   ratio.sums_are_equal(start, k.times(done).plus(k.times(next)), start, k.times(done.plus(next)))
 }
 
@@ -63,7 +51,6 @@ proof fn like_terms_combine(rest: Ratio, a: Ratio, b: Ratio, both: Ratio, x: Rat
   claim rest.plus(both.times(x)).equal_to(rest.plus(a.times(x)).plus(b.times(x)))
 
   ratio.products_are_equal(both, x, a.plus(b), x)
-  ratio.product_commutes(x, a.plus(b))
   ratio.product_commutes(x, a)
   ratio.product_commutes(x, b)
   ratio.product_distributes(x, a, b)
@@ -81,6 +68,4 @@ proof fn fixed_factor(k: Ratio, fixed: Ratio, x: Ratio) {
   ratio.products_are_equal(k, x, fixed, x)
   ratio.product_commutes(x, fixed)
   ratio.inverses_are_equal(k, fixed)
-  ratio.products_are_equal(k.inverse(), x, fixed.inverse(), x)
-  ratio.product_commutes(x, fixed.inverse())
 }
