@@ -136,7 +136,7 @@ An open question takes about 0.2 s at the default effort, or a few seconds with 
 conditions. A sum of 50,000 fields takes about half a second. Time grows with the square of the
 number of failing targets: 1,000 take a second, and 4,000 take 25 s. So it does with the comparisons
 in one condition, of which 1,000 take 1.5 s. Requirements add to that: 5,000 simple ones take 2 s,
-and one that touches a sum of 50,000 fields takes about 13 s.
+and one that touches a sum of 50,000 fields takes about 10 s.
 
 Ranges can grow far beyond the real results. A value whose range can't be derived within `max_digits`
 is **unbounded**: its range's `low`, `high` and `whole_digits()` are none, though it may have a
