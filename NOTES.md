@@ -23,6 +23,8 @@ written. A condition that divides by zero isn't true. A report speaks of valid i
 12. A run refuses all inputs that aren't valid.
 13. Every example that's given meets every requirement.
 14. Nothing is called safe or exact unless some valid inputs are known to exist.
+15. An example lists every input that its target depends on, and none that has no bearing on its
+    failure.
 
 ## Other rules
 - A target whose formula rounds on purpose can be *safe*, but it's *exact* only if no rounding, at
@@ -33,10 +35,18 @@ written. A condition that divides by zero isn't true. A report speaks of valid i
 - The spec's "conditions" are `if … then … else …` inside formulas, and requirements.
 - `require NAME: CONDITION` applies to the whole model, even to lines above it. Its name must be
   unused, and no formula can read it. `require` isn't reserved, so it can still be a name.
+- The error for an unknown statement offers `input`, `let`, `require` and `target`, in every model.
 - A run reports an input that's unknown, missing or outside its field first, then a number that's
   too long, and then the first requirement that's broken, with its name and line.
-- An example of a failure lists each input that its target or any requirement depends on. The
-  example that meets the requirements lists those that they depend on, and has no result.
+- An example of a failure lists each input that its target depends on, and each that's tied to one
+  of those, in the order that they're declared. Two inputs are tied if one requirement depends on
+  both, and ties carry along a chain. Sharing a value that reads no input, such as
+  `let cap = 12 * 500`, ties nothing. What a formula depends on goes by how it's written, so `0 * a`
+  depends on `a`.
+- An example of a failure still meets the requirements on the inputs that it leaves out, which their
+  lowest values might break. It keeps values for them that only `replay` reads. So an Example that a
+  caller builds from the listed inputs alone may be refused.
+- The example that meets the requirements lists the inputs that they depend on, and has no result.
 - Unless inputs were found that meet the requirements and replay, every hazard of every target is
   left as possible. If it's established that there are none, the values are described from the
   inputs' fields alone.
@@ -73,9 +83,9 @@ written. A condition that divides by zero isn't true. A report speaks of valid i
 - What reads an unbounded value is usually unbounded too, even through `min` or `max`. Its step, its
   error and whether it may divide by zero are still derived. Its printed row has `-` for each end,
   and says "unbounded".
-- An example has to replay through the whole model, with the lowest value for each input that it
-  doesn't list. If an unbounded value makes every such run too long, a failing target is only possibly
-  unsafe, even one that doesn't read that value.
+- An example has to replay through the whole model, with the lowest value for each input that
+  neither its target nor a requirement depends on. If an unbounded value makes every such run too
+  long, a failing target is only possibly unsafe, even one that doesn't read that value.
 - An unbounded value that no target depends on doesn't make a report unsafe, unless it may divide by
   zero.
 - A model may have up to a few thousand failing targets. Each example is run through the whole model,
