@@ -83,7 +83,7 @@ fn Parser.statement(edit self) {
   line = @lines.line_at(start)
   keyword = @source.eat_word(name_bytes)
   if keyword is not ("input" | "let" | "target" | "require") {
-    fail @error_at(start, "expected an operator, or input, let or target")
+    fail @error_at(start, "expected an operator, or input, let, require or target")
   }
 
   name = @new_name()

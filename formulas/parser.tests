@@ -89,11 +89,16 @@ test "a mistake is reported with its place" {
   expect refusal("let if = 1") == "line 1, column 5: if is a keyword, so it can't be a name"
   expect refusal("let x = 1 +\nlet y = 2") == "line 2, column 1: expected a value"
   expect refusal("let x = 1e3")
-    == "line 1, column 10: expected an operator, or input, let or target"
+    == "line 1, column 10: expected an operator, or input, let, require or target"
   expect refusal("let x = (1") == "line 1, column 11: expected )"
   expect refusal("let x = sqrt(4)").ends_with("the functions are round, abs, min and max")
   expect refusal("let x = round(1, 2)").starts_with("line 1, column 19: expected a rounding mode")
   expect refusal("let x = round(1, -2, up)").ends_with("a whole number that isn't negative")
+}
+
+test "the error for an unknown statement offers each kind" {
+  expect refusal("input a: 1 to 9 scale 0\nrequires r: a > 1")
+    == "line 2, column 1: expected an operator, or input, let, require or target"
 }
 
 test "a requirement is a condition, with a name of its own that nothing reads" {
