@@ -28,6 +28,7 @@ pub type Requirement = report.Requirement
 pub type Feasibility = feasibility.Feasibility
 pub type Finding = finding.Finding
 pub type Example = finding.Example
+pub type Unlisted = finding.Unlisted
 pub type FieldSize = sizing.FieldSize
 pub type ParseError = parser.ParseError
 pub type InvalidInput = program.InvalidInput
@@ -127,11 +128,12 @@ pub fn Model.run(self, inputs: Map<Text, Number>) -> Results fails InvalidInput 
 }
 
 // Runs the model on an example's inputs. The inputs that it doesn't list make no difference to its
-// target or to any requirement, and get their lowest values.
+// target. In a report's example, those that a requirement depends on get values that meet it. All
+// others get their lowest values.
 pub fn Model.replay(self, example: Example) -> Results fails InvalidInput | TooManyDigits {
   claim if succeeds { @definition.program.is_part_of_valid(example.inputs) }
 
-  @results(@definition.program.run_on_some(example.inputs))
+  @results(finding.replay(example, @definition.program))
 }
 
 // For claims: what one of a Report's values would be with every `round` taken out of the model.

@@ -3,7 +3,7 @@
 import ../formulas/program { Outcome, Program }
 import ../numbers/number { Number }
 import ./assuming { given_requirements, narrow_branches }
-import ./finding { Example, listed }
+import ./finding { Example, replay }
 import ./scope { Links, Scope }
 import ./search { Search }
 import ./splitting { tighten }
@@ -25,7 +25,7 @@ pub fn investigate_requirements(
     if (old table).covers(program, run) { table.covers(program, run) and result is not :impossible }
   }
 
-  claim if result is :met(example) { program.run_on_some(example.inputs) returns _ }
+  claim if result is :met(example) { replay(example, program) returns _ }
   claim table.keeps_ends_of(old table)
 
   // With an unbounded value, one group's inputs may decide whether another's can be replayed.
@@ -48,7 +48,17 @@ pub fn investigate_requirements(
   }
 
   table = narrowed
-  inputs = listed(program, found, Map())
-  _ = program.run_on_some(inputs) catch _ { return :open }
-  :met(Example { inputs, result: none })
+  example = Example { inputs: as_declared(program, found), result: none }
+  _ = replay(example, program) catch _ { return :open }
+  :met(example)
+}
+
+// Puts values in the order that the model declares their inputs.
+fn as_declared(program: Program, found: Map<Text, Number>) -> Map<Text, Number> {
+  var inputs = Map<Text, Number>()
+  for input in program.inputs {
+    if found.get(input.name) is some(value) { inputs[input.name] = value }
+  }
+
+  inputs
 }

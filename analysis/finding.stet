@@ -3,7 +3,7 @@
 import ../formulas/hazard { Hazard, occurs, suffers }
 import ../formulas/meaning { at }
 import ../formulas/parser { Label, Target }
-import ../formulas/program { Outcome, Program }
+import ../formulas/program { NodeId, Outcome, Program }
 import ../numbers/field { Field }
 import ../numbers/number { Number }
 import ./scope { Links }
@@ -17,13 +17,30 @@ pub type Finding =
   | shown(Example)
 
 pub data Example {
-  inputs: Map<Text, Number>,  // a value for each input that the target or a requirement depends on
-  result: Number?,            // what the target's formula gives, or none if it divides by zero
+  // A value for each input that the target depends on, and each that's tied to one of those.
+  inputs: Map<Text, Number>,
+  result: Number?,  // what the target's formula gives, or none if it divides by zero
+  unlisted: Unlisted = Unlisted {},
+}
+
+// Values that meet the requirements on the inputs that an example leaves out, as their lowest
+// values might not. Only a replay reads them.
+pub type Unlisted { values: Map<Text, Number> = Map() }
+
+pub Unlisted is Equal
+
+// A printed Example only says how many there are.
+pub Unlisted is Shown {
+  fn text(self) -> Text { "{@values.size}" }
+}
+
+pub fn replay(example: Example, program: Program) -> List<Outcome> {
+  program.run_on_some(example.inputs, example.unlisted.values)
 }
 
 // Whether a run on the example's inputs is accepted, and has the hazard and the example's result.
 pub spec fn shows(example: Example, program: Program, target: Target, hazard: Hazard) -> Bool {
-  program.run_on_some(example.inputs) returns run
+  replay(example, program) returns run
     and suffers(hazard, target.field, at(run, target.label.node))
     and example.result
       == if at(run, target.label.node) is :number(value) { some(value) } else { none }
@@ -148,42 +165,40 @@ fn investigate(
   search.probe(table)
   tighten(edit table, program, edit search)
   if search.is_found {
-    var inputs = search.latest_inputs()
-    if not start.inputs.is_empty() { inputs = listed(program, inputs, start.inputs) }
-    if confirmed(program, target, hazard, inputs) is some(example) { return :shown(example) }
+    tied = start.links.tied_to(program, goal.node)
+    guess = example_of(program, tied, search.latest_inputs(), start.inputs)
+    if confirmed(program, target, hazard, guess) is some(example) { return :shown(example) }
   }
 
   if table.rows[target.label.node].rules_out(hazard, target.field) { :ruled_out } else { :possible }
 }
 
-// Returns the values that were found, and those that were known for any other inputs, in the order
-// that the model declares them.
-pub fn listed(
+// Returns an example with no result yet, which lists what was found for the inputs among these
+// nodes. It keeps the rest of what was found unlisted, with what was known for any other inputs.
+fn example_of(
   program: Program,
+  nodes: [NodeId],
   found: Map<Text, Number>,
   known: Map<Text, Number>,
-) -> Map<Text, Number> {
-  var inputs = Map<Text, Number>()
-  for input in program.inputs {
-    if (found.get(input.name) else known.get(input.name)) is some(value) {
-      inputs[input.name] = value
-    }
+) -> Example {
+  var inputs = Map<Text, Number>(), values = copy known
+  for name, value in found { values[name] = value }
+  for id in nodes {
+    :input(position) = program.nodes[id].operation else continue
+    name = program.inputs[position].name
+    inputs[name] = values.swap_remove(name) else panic("a search has each input in its scope")
   }
 
-  inputs
+  Example { inputs, result: none, unlisted: Unlisted { values } }
 }
 
-// Returns an example, if these inputs are valid and a run of the whole program shows the hazard.
-fn confirmed(
-  program: Program,
-  target: Target,
-  hazard: Hazard,
-  take inputs: Map<Text, Number>,
-) -> Example? {
+// Gives an example its result, if its inputs are valid and a run of the whole program shows the
+// hazard.
+fn confirmed(program: Program, target: Target, hazard: Hazard, take guess: Example) -> Example? {
   claim if result is some(example) { shows(example, program, target, hazard) }
 
-  outcomes = program.run_on_some(inputs) catch _ { return none }
+  outcomes = replay(guess, program) catch _ { return none }
   outcome = outcomes[target.label.node]
   if not occurs(hazard, target.field, outcome) { return none }
-  Example { inputs, result: outcome.as_number() }
+  Example { ..guess, result: outcome.as_number() }
 }

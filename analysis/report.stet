@@ -15,7 +15,7 @@ import ../numbers/ratio { Ratio }
 import ./bounds { Bounds }
 import ./estimate { is_within }
 import ./feasibility { Feasibility, investigate_requirements }
-import ./finding { Finding, Findings, Start, investigate_all, investigate_divisions }
+import ./finding { Finding, Findings, Start, investigate_all, investigate_divisions, replay }
 import ./scope { Links }
 import ./sizing { FieldSize }
 import ./table { Table }
@@ -333,7 +333,7 @@ pub fn analyze(definition: Definition, effort: Size) -> Report {
 
   claim (result.feasibility is none) == definition.program.requirements.is_empty()
   claim if result.feasibility is some(:met(example)) {
-    definition.program.run_on_some(example.inputs) returns _
+    replay(example, definition.program) returns _
   }
 
   claim every run: List<Outcome> {

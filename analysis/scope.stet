@@ -1,7 +1,8 @@
 // Finds the requirements that bear on a value: those that share an input with it, those that share
 // one with them, and so on. The others can be met whatever its inputs are.
 //
-// This needs no proof, since leaving a requirement out can only leave a question open.
+// Which requirements are found needs no proof, since leaving one out can only leave a question
+// open.
 
 import ../formulas/program { NodeId, Program }
 
@@ -31,6 +32,7 @@ pub fn Scope.readers(self, program: Program) -> Map<NodeId, Int> {
 pub type Links {
   readers: Map<NodeId, List<NodeId>>,  // only among the nodes that a requirement depends on
   positions: Map<NodeId, Size>,        // of the requirement whose condition each node is
+  fixed: Set<NodeId> = Set(),          // those of the nodes with readers that no input affects
 }
 
 pub fn Links.of(program: Program) -> Links {
@@ -45,15 +47,36 @@ pub fn Links.of(program: Program) -> Links {
     }
   }
 
+  for id in links.readers.keys().sorted() {
+    node = program.nodes[id]
+    is_fixed = node.operation is not :input(_) and node.sources().all(source => {
+      links.fixed.has(source) or program.nodes[source].operation is :constant(_)
+    })
+
+    if is_fixed { links.fixed.add(id) }
+  }
+
   links
 }
 
 pub fn Links.scope_of(self, program: Program, nodes: [NodeId]) -> Scope {
+  @reached_from(program, nodes, Set())
+}
+
+// Returns, in order, the nodes that this one depends on, and those of the requirements that tie
+// other inputs to its own. Its scope can be larger, since that also takes in a requirement that
+// only shares a value such as `let cap = 12 * 500`.
+pub fn Links.tied_to(self, program: Program, node: NodeId) -> List<NodeId> {
+  @reached_from(program, [node], @fixed).nodes
+}
+
+// Goes from each node to its sources, and to its readers unless it's among the `dead_ends`.
+fn Links.reached_from(self, program: Program, nodes: [NodeId], dead_ends: Set<NodeId>) -> Scope {
   var found = Set.of(nodes), pending = copy nodes, requirements = List<Size>()
   while pending.pop() is some(id) {
     if @positions.get(id) is some(at) { requirements.push(at) }
     var neighbors = program.nodes[id].sources()
-    if @readers.get(id) is some(readers) { neighbors.extend(readers) }
+    if @readers.get(id) is some(readers) and not dead_ends.has(id) { neighbors.extend(readers) }
     for neighbor in neighbors {
       if found.has(neighbor) { continue }
       found.add(neighbor)

@@ -1,6 +1,6 @@
 fn value_of(formula: Str) -> Text {
   definition = parse("let x = {formula}", 100) catch e { return "{e}" }
-  outcomes = definition.program.run_on_some(Map()) catch e { return "{e}" }
+  outcomes = definition.program.run_on_some(Map(), Map()) catch e { return "{e}" }
   value = outcomes[definition.labels[definition.labels.size - 1].node].as_number()
   if value is some(number) { "{number}" } else { "division by zero" }
 }

@@ -230,9 +230,13 @@ pub spec fn Program.is_part_of_valid(self, given: Map<Text, Number>) -> Bool {
   }
 }
 
-// Does what `run_on` does, with its field's lowest value for each input that isn't given.
-pub fn Program.run_on_some(self, given: Map<Text, Number>) -> List<Outcome>
-    fails InvalidInput | TooManyDigits {
+// Does what `run_on` does. An input that isn't given has its value in `spare`, or else its field's
+// lowest.
+pub fn Program.run_on_some(
+  self,
+  given: Map<Text, Number>,
+  spare: Map<Text, Number>,
+) -> List<Outcome> fails InvalidInput | TooManyDigits {
   claim if succeeds { is_valid_run(self, result) and @is_part_of_valid(given) }
   claim if succeeds {
     every input in @inputs {
@@ -240,17 +244,21 @@ pub fn Program.run_on_some(self, given: Map<Text, Number>) -> List<Outcome>
     }
   }
 
-  @run_on(@completed(given))
+  @run_on(@completed(given, spare))
 }
 
-fn Program.completed(self, given: Map<Text, Number>) -> Map<Text, Number> {
+fn Program.completed(
+  self,
+  given: Map<Text, Number>,
+  spare: Map<Text, Number>,
+) -> Map<Text, Number> {
   claim every name: Text {
     if given.has(name) { result.get(name) == given.get(name) }
   }
 
   var all = copy given
   for input in @inputs {
-    if not all.has(input.name) { all[input.name] = input.field.low }
+    if not all.has(input.name) { all[input.name] = spare.get(input.name) else input.field.low }
   }
 
   all

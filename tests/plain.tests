@@ -252,6 +252,35 @@ pub fn Sample.first_broken(self, inputs: Map<Text, Number>) -> Size? {
   @rules.find_where(rule => rule.condition.result(known) != true)
 }
 
+// The same model with just the requirements that depend on one of these inputs.
+pub fn Sample.with_rules_on(self, inputs: [Text]) -> Sample {
+  var readers = Set.of(inputs)
+  for statement in @statements {
+    if statement.formula.names_any(readers) { readers.add(statement.name) }
+  }
+
+  Sample { ..self, rules: @rules.filter(rule => rule.condition.names_any(readers)) }
+}
+
+fn Formula.names_any(self, wanted: Set<Text>) -> Bool {
+  match self {
+    :literal(_) => false
+    :name(name) => wanted.has(name)
+    :call(_, a) | :rounded(a, _, _) => a.names_any(wanted)
+    :pair(_, a, b) => a.names_any(wanted) or b.names_any(wanted)
+    :choice(condition, a, b) =>
+      condition.names_any(wanted) or a.names_any(wanted) or b.names_any(wanted)
+  }
+}
+
+fn Condition.names_any(self, wanted: Set<Text>) -> Bool {
+  match self {
+    :compared(_, a, b) => a.names_any(wanted) or b.names_any(wanted)
+    :negated(a) => a.names_any(wanted)
+    :joined(_, a, b) => a.names_any(wanted) or b.names_any(wanted)
+  }
+}
+
 pub fn Sample.inputs_in_fields(self) -> List<Map<Text, Number>> {
   var all = List<Map<Text, Number>>()
   for a in @a.low..=@a.high {

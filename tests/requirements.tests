@@ -127,7 +127,7 @@ test "a report lists the requirements between its values and its targets" {
     met when a = 1, b = 2
 
     t (-9 to 9 scale 0): shown to fail
-      overflows when a = 1, unused = 2, b = 2, giving 20
+      overflows when unused = 2, giving 20
       decimal(2, 0) holds every result
 
     """
@@ -163,7 +163,7 @@ test "requirements that depend on no input are met or not, with nothing to list"
     == :impossible
 }
 
-test "an example of a failure lists what any requirement depends on, and meets them all" {
+test "an example of a failure lists what the requirements tie to it, and meets them all" {
   model = model_of(refund)
   :shown(example) = model.analyze().targets[2].overflow else panic("it overflows")
   expect example.inputs.keys() == ["billed", "paid", "credit", "refunded"]

@@ -111,10 +111,12 @@ test "what's ruled out never happens, and an example makes it happen" (seed: u32
         :ruled_out => expect not valid.any(inputs => sample.suffers(target, hazard, inputs))
         :possible => panic("a model this small is always settled")
         :shown(example) => {
-          // The inputs that the example leaves out may have any value.
-          matching = valid.filter(inputs => agree(example, inputs))
-          expect not matching.is_empty()
-          expect matching.size == in_fields.count(inputs => agree(example, inputs))
+          // The inputs that the example leaves out may have any value, and can then only break a
+          // requirement that depends on nothing that's listed.
+          matching = in_fields.filter(inputs => agree(example, inputs))
+          own = sample.with_rules_on(example.inputs.keys())
+          expect valid.any(inputs => agree(example, inputs))
+          expect matching.all(inputs => own.first_broken(inputs) is none)
           expect matching.all(inputs => sample.suffers(target, hazard, inputs))
           expect matching.all(inputs => example.result == sample.actual(target.name, inputs))
           expect model.replay(example).targets[at].hazards.has(hazard)
@@ -222,8 +224,11 @@ test "with wide inputs, examples replay and their runs are in range" (seed: u32)
       var inputs = copy example.inputs
       _ = inputs.get_or_insert("a", sample.a.at(sample.a.high))
       _ = inputs.get_or_insert("b", sample.b.at(sample.b.high))
-      expect sample.suffers(target, hazard, inputs) and sample.first_broken(inputs) is none
+      expect sample.suffers(target, hazard, inputs)
+      expect sample.with_rules_on(example.inputs.keys()).first_broken(inputs) is none
       results = model.replay(example)
+      [some(a), some(b), ..] = results.values else panic("the inputs come first")
+      expect sample.first_broken(Map.of_pairs([("a", a), ("b", b)])) is none
       expect results.targets[index].hazards.has(hazard)
       for at, value in report.values {
         expect results.values[at] is not some(result) or lies_in(value, result)
