@@ -228,6 +228,23 @@ pub proof fn an_example_causes_its_failure(model: Model, effort: Size, at: Size,
   }
 }
 
+// It's the listed inputs that cause it, and not what an example keeps for the others.
+pub proof fn the_inputs_that_an_example_leaves_out_make_no_difference(
+  model: Model,
+  effort: Size,
+  at: Size,
+  hazard: Hazard,
+  inputs: Map<Text, Number>,
+) {
+  claim if model.analyze(effort) returns report
+      and at < report.targets.size
+      and report.targets[at].finding(hazard) is :shown(example)
+      and (every name, value in example.inputs { inputs.get(name) == value })
+      and model.run(inputs) returns results {
+    results.targets[at].hazards.has(hazard)
+  }
+}
+
 pub proof fn a_recommended_field_suffices(
   model: Model,
   effort: Size,

@@ -1,7 +1,8 @@
 // Decides whether a target can fail in one way.
 
 import ../formulas/hazard { Hazard, occurs, suffers }
-import ../formulas/meaning { at }
+import ../formulas/ideal { includes, starts_from }
+import ../formulas/meaning { at, is_run }
 import ../formulas/parser { Label, Target }
 import ../formulas/program { NodeId, Outcome, Program }
 import ../numbers/field { Field }
@@ -44,6 +45,23 @@ pub spec fn shows(example: Example, program: Program, target: Target, hazard: Ha
     and suffers(hazard, target.field, at(run, target.label.node))
     and example.result
       == if at(run, target.label.node) is :number(value) { some(value) } else { none }
+    and is_caused_by(example.inputs, program, target, hazard)
+}
+
+// Whether every run from these values has the hazard, whatever the other inputs are.
+pub spec fn is_caused_by(
+  given: Map<Text, Number>,
+  program: Program,
+  target: Target,
+  hazard: Hazard,
+) -> Bool {
+  opaque
+
+  every inputs: Map<Text, Number>, run: List<Outcome> {
+    if is_run(program, run) and starts_from(program, inputs, run) and includes(inputs, given) {
+      suffers(hazard, target.field, at(run, target.label.node))
+    }
+  }
 }
 
 pub data Findings { overflow: Finding, rounding: Finding, division_by_zero: Finding }
@@ -167,7 +185,7 @@ fn investigate(
   if search.is_found {
     tied = start.links.tied_to(program, goal.node)
     guess = example_of(program, tied, search.latest_inputs(), start.inputs)
-    if confirmed(program, target, hazard, guess) is some(example) { return :shown(example) }
+    if confirmed(program, target, hazard, tied, guess) is some(example) { return :shown(example) }
   }
 
   if table.rows[target.label.node].rules_out(hazard, target.field) { :ruled_out } else { :possible }
@@ -181,6 +199,8 @@ fn example_of(
   found: Map<Text, Number>,
   known: Map<Text, Number>,
 ) -> Example {
+  claim program.has_inputs_of(result.inputs, nodes)
+
   var inputs = Map<Text, Number>(), values = copy known
   for name, value in found { values[name] = value }
   for id in nodes {
@@ -194,11 +214,31 @@ fn example_of(
 
 // Gives an example its result, if its inputs are valid and a run of the whole program shows the
 // hazard.
-fn confirmed(program: Program, target: Target, hazard: Hazard, take guess: Example) -> Example? {
+fn confirmed(
+  program: Program,
+  target: Target,
+  hazard: Hazard,
+  tied: [NodeId],
+  take guess: Example,
+) -> Example? {
+  proved require tied.has(target.label.node) and program.is_self_contained(tied)
+  proved require program.has_inputs_of(guess.inputs, tied)
   claim if result is some(example) { shows(example, program, target, hazard) }
 
   outcomes = replay(guess, program) catch _ { return none }
   outcome = outcomes[target.label.node]
   if not occurs(hazard, target.field, outcome) { return none }
+  prove every inputs: Map<Text, Number>, own: Map<Text, Number>, run: List<Outcome> {
+    if is_run(program, run)
+        and starts_from(program, inputs, run)
+        and includes(inputs, guess.inputs)
+        and starts_from(program, own, outcomes)
+        and includes(own, guess.inputs) {
+      suffers(hazard, target.field, at(run, target.label.node))
+    }
+  } by {
+    ideal.parts_agree(program, tied, guess.inputs, own, outcomes, inputs, run, target.label.node)
+  }
+
   Example { ..guess, result: outcome.as_number() }
 }

@@ -1,8 +1,8 @@
 // Finds the requirements that bear on a value: those that share an input with it, those that share
 // one with them, and so on. The others can be met whatever its inputs are.
 //
-// Which requirements are found needs no proof, since leaving one out can only leave a question
-// open.
+// It's only proved that nothing a value depends on is missed. Missing a requirement can only leave
+// a question open, or an input out of an example that's run before it's reported.
 
 import ../formulas/program { NodeId, Program }
 
@@ -67,17 +67,37 @@ pub fn Links.scope_of(self, program: Program, nodes: [NodeId]) -> Scope {
 // other inputs to its own. Its scope can be larger, since that also takes in a requirement that
 // only shares a value such as `let cap = 12 * 500`.
 pub fn Links.tied_to(self, program: Program, node: NodeId) -> List<NodeId> {
+  claim result.has(node) and program.is_self_contained(result)
+
   @reached_from(program, [node], @fixed).nodes
 }
 
 // Goes from each node to its sources, and to its readers unless it's among the `dead_ends`.
 fn Links.reached_from(self, program: Program, nodes: [NodeId], dead_ends: Set<NodeId>) -> Scope {
+  claim every id in nodes { result.nodes.has(id) }
+  claim program.is_self_contained(result.nodes)
+
   var found = Set.of(nodes), pending = copy nodes, requirements = List<Size>()
   while pending.pop() is some(id) {
+    invariant every start in nodes { found.has(start) }
+    invariant every done: NodeId, source: NodeId {
+      if found.has(done) and program.nodes.get(done) is some(node) and node.reads(source) {
+        pending.has(done) or found.has(source)
+      }
+    }
+
     if @positions.get(id) is some(at) { requirements.push(at) }
     var neighbors = program.nodes[id].sources()
     if @readers.get(id) is some(readers) and not dead_ends.has(id) { neighbors.extend(readers) }
-    for neighbor in neighbors {
+    for next, neighbor in neighbors {
+      invariant every other in neighbors[..next] { found.has(other) }
+      invariant every start in nodes { found.has(start) }
+      invariant every done: NodeId, source: NodeId {
+        if found.has(done) and program.nodes.get(done) is some(node) and node.reads(source) {
+          done == id or pending.has(done) or found.has(source)
+        }
+      }
+
       if found.has(neighbor) { continue }
       found.add(neighbor)
       pending.push(neighbor)

@@ -93,36 +93,83 @@ pub proof fn runs_agree(
   claim is_same(at(one, id), at(other, id))
 
   node = program.nodes.get(id) else return
+  prove every source: NodeId {
+    if node.reads(source) { is_same(at(one, source), at(other, source)) }
+  } by {
+    if node.reads(source) { runs_agree(program, inputs, one, other, source) }
+  }
+
+  step_agrees(program, inputs, one, inputs, other, id)
+}
+
+// So do two runs from different inputs, for a part of the program whose own inputs are the same.
+pub proof fn parts_agree(
+  program: Program,
+  part: [NodeId],
+  given: Map<Text, Number>,
+  inputs: Map<Text, Number>,
+  one: [Outcome],
+  other_inputs: Map<Text, Number>,
+  other: [Outcome],
+  id: NodeId,
+) {
+  require is_run(program, one), starts_from(program, inputs, one), includes(inputs, given)
+  require is_run(program, other),
+    starts_from(program, other_inputs, other),
+    includes(other_inputs, given)
+  require program.is_self_contained(part), program.has_inputs_of(given, part), part.has(id)
+  decreases id
+  claim is_same(at(one, id), at(other, id))
+
+  node = program.nodes.get(id) else return
+  prove every source: NodeId {
+    if node.reads(source) { is_same(at(one, source), at(other, source)) }
+  } by {
+    if node.reads(source) {
+      parts_agree(program, part, given, inputs, one, other_inputs, other, source)
+    }
+  }
+
+  step_agrees(program, inputs, one, other_inputs, other, id)
+}
+
+// Whether the inputs have these values among them.
+pub spec fn includes(inputs: Map<Text, Number>, given: Map<Text, Number>) -> Bool {
+  every name: Text { not given.has(name) or inputs.get(name) == given.get(name) }
+}
+
+// A node has the same outcome in two runs, if all that it reads does.
+proof fn step_agrees(
+  program: Program,
+  inputs: Map<Text, Number>,
+  one: [Outcome],
+  other_inputs: Map<Text, Number>,
+  other: [Outcome],
+  id: NodeId,
+) {
+  require is_run(program, one), starts_from(program, inputs, one)
+  require is_run(program, other), starts_from(program, other_inputs, other)
+  require id < program.nodes.size
+  require program.nodes[id].operation is not :input(position)
+    or input_value(program, inputs, position) == input_value(program, other_inputs, position)
+  require every source: NodeId {
+    if program.nodes[id].reads(source) { is_same(at(one, source), at(other, source)) }
+  }
+
+  claim is_same(at(one, id), at(other, id))
+
   meaning.step_of_run(program, one, id)
   meaning.step_of_run(program, other, id)
-  if node.guard is some(guard) { runs_agree(program, inputs, one, other, guard.condition) }
-  match node.operation {
-    :input(_) | :constant(_) => {}
-    :opposite(a) => runs_agree(program, inputs, one, other, a)
-    :unary(unary, a) => {
-      runs_agree(program, inputs, one, other, a)
-      meaning.unary_keeps_equals(unary, number_at(one, a), number_at(other, a))
-    }
-    :binary(binary, a, b) => {
-      runs_agree(program, inputs, one, other, a)
-      runs_agree(program, inputs, one, other, b)
-      meaning.binary_keeps_equals(
-        binary,
-        number_at(one, a),
-        number_at(one, b),
-        number_at(other, a),
-        number_at(other, b),
-      )
-    }
-    :compare(_, a, b) | :both(a, b) => {
-      runs_agree(program, inputs, one, other, a)
-      runs_agree(program, inputs, one, other, b)
-    }
-    :choose(condition, a, b) => {
-      runs_agree(program, inputs, one, other, condition)
-      runs_agree(program, inputs, one, other, a)
-      runs_agree(program, inputs, one, other, b)
-    }
+  match program.nodes[id].operation {
+    :unary(unary, a) => meaning.unary_keeps_equals(unary, number_at(one, a), number_at(other, a))
+    :binary(binary, a, b) => meaning.binary_keeps_equals(
+      binary,
+      number_at(one, a),
+      number_at(one, b),
+      number_at(other, a),
+      number_at(other, b),
+    )
+    else => {}
   }
 }
 

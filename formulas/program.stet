@@ -6,7 +6,7 @@ import ../numbers/field { Field }
 import ../numbers/number { Number }
 import ../numbers/ratio { Ratio }
 import ./digits { has_written_length, have_written_lengths, is_modest, is_short }
-import ./ideal { starts_from }
+import ./ideal { includes, starts_from }
 import ./meaning { are_met, follows, is_met, is_run, is_valid_run, meets, relates }
 
 // A node's position in its program.
@@ -120,8 +120,35 @@ pub fn Node.reads_below(self, id: Int) -> Bool {
   }
 }
 
+pub spec fn Node.reads(self, id: NodeId) -> Bool {
+  (@guard is some(guard) and guard.condition == id) or match @operation {
+    :input(_) | :constant(_) => false
+    :unary(_, a) | :opposite(a) => a == id
+    :binary(_, a, b) | :compare(_, a, b) | :both(a, b) => a == id or b == id
+    :choose(condition, a, b) => condition == id or a == id or b == id
+  }
+}
+
+// Whether these nodes read only each other.
+pub spec fn Program.is_self_contained(self, part: [NodeId]) -> Bool {
+  every id: NodeId, source: NodeId {
+    if part.has(id) and @nodes.get(id) is some(node) and node.reads(source) { part.has(source) }
+  }
+}
+
+// Whether a value is given for each input among these nodes.
+pub spec fn Program.has_inputs_of(self, given: Map<Text, Number>, part: [NodeId]) -> Bool {
+  every id in part {
+    if @nodes.get(id) is some(node) and node.operation is :input(position) {
+      @inputs.get(position) is some(input) and given.has(input.name)
+    }
+  }
+}
+
 // Returns the nodes that this one reads, including its guard's condition.
 pub fn Node.sources(self) -> List<NodeId> {
+  claim every id: NodeId { result.has(id) == @reads(id) }
+
   var sources: List<NodeId> = match @operation {
     :input(_) | :constant(_) => []
     :unary(_, a) | :opposite(a) => [a]
@@ -224,10 +251,7 @@ pub spec fn Program.is_first_broken(
 
 // Whether some valid inputs have these values among them.
 pub spec fn Program.is_part_of_valid(self, given: Map<Text, Number>) -> Bool {
-  any inputs: Map<Text, Number> {
-    @are_valid(inputs)
-      and every name: Text { not given.has(name) or inputs.get(name) == given.get(name) }
-  }
+  any inputs: Map<Text, Number> { @are_valid(inputs) and includes(inputs, given) }
 }
 
 // Does what `run_on` does. An input that isn't given has its value in `spare`, or else its field's
@@ -238,6 +262,12 @@ pub fn Program.run_on_some(
   spare: Map<Text, Number>,
 ) -> List<Outcome> fails InvalidInput | TooManyDigits {
   claim if succeeds { is_valid_run(self, result) and @is_part_of_valid(given) }
+  claim if succeeds {
+    any inputs: Map<Text, Number> {
+      includes(inputs, given) and starts_from(self, inputs, result)
+    }
+  }
+
   claim if succeeds {
     every input in @inputs {
       given.get(input.name) is not some(value) or input.field.has(value.value())
