@@ -183,7 +183,13 @@ fn investigate(
   search.probe(table)
   tighten(edit table, program, edit search)
   if search.is_found {
-    tied = start.links.tied_to(program, goal.node)
+    // A scope with no requirements is just what the target depends on.
+    tied = if search.scope.requirements.is_empty() {
+      search.scope.nodes
+    } else {
+      start.links.tied_to(program, goal.node)
+    }
+
     guess = example_of(program, tied, search.latest_inputs(), start.inputs)
     if confirmed(program, target, hazard, tied, guess) is some(example) { return :shown(example) }
   }
