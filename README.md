@@ -99,6 +99,13 @@ A printed report lists the requirements, and then one of these:
 
 Unless valid inputs were found, every target is possibly unsafe, and none is exact.
 
+An example of a failure lists each input that its target depends on, and each that's **tied** to one
+of those. Two inputs are tied if one requirement depends on both, even through other values, and
+ties carry along a chain. So an overflow of `paid` above would list `billed` too, and one of
+`price * quantity` would list neither. The other inputs make no difference to the failure, though
+they still have to meet their own requirements. The example keeps values that do in `unlisted`,
+which only `replay` can read. To try other values, replay `Example { ..example, inputs }`.
+
 These kinds are put to use, however wide the fields are:
 
 - A limit on a value or a formula, such as `price * count <= 5000`. It may apply to only some
@@ -159,6 +166,8 @@ in analysis/report.stet):
   `may_change_branch` is set, that's also the result with every `round` taken out of the model.
 - What's ruled out never happens, so a safe target's field holds every result. If `is_safe()` is
   true, there's at least one target, that goes for each, and no value divides by zero.
+- The inputs that an example lists are enough to cause its failure. Every run that's accepted with
+  those values fails in that way, whatever the other inputs are.
 - A target whose value is unbounded isn't safe, and has no recommended size. Every other target has
   a `recommended_if_rounded`.
 - If a model has requirements and they aren't reported as met, every target is possibly unsafe, none
@@ -205,7 +214,9 @@ divide both numbers, and one that didn't would panic.
 - That an unbounded value keeps what's still known of it, such as the step of a `round`, and isn't
   flagged for a division that it doesn't have. Random models with a `max_digits` of 3 are compared
   with the plain evaluator, which has no limit.
-- That an example fails, and meets the requirements, whatever the inputs that it doesn't list are.
+- That an example lists just its target's inputs and those tied to them, in the model's order. Random
+  models are compared with a plain account of ties. Also that the inputs it leaves out can't change
+  its result, or break a requirement that depends on one that it lists.
 - That the kinds of requirement above are put to use, that valid inputs are found or ruled out when
   they should be, and that `report.requirements` is as the model wrote them.
 - That Numbers are in lowest terms, which `==` on them relies on.
