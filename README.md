@@ -157,46 +157,51 @@ feeds a value back into itself, limit each step with `min` and `max`.
 **Proved,** for every parsed model, effort and valid input (proved.stet, willfit.stet, and `analyze`
 in analysis/report.stet):
 
-- `analyze` can't fail, as its type says.
+- `model.analyze` can't fail, as its type says.
 - A run follows the rules of exact fractions in formulas/meaning.stet, gives every number that it
   works out, and lists just the hazards that occur.
 - Each result lies between any ends that are reported for it, is a multiple of its step, and has no
   more digits than the range's `whole_digits()` and `places()`.
-- It's within its reported rounding error of the unrounded result along the same branches. Unless
-  `may_change_branch` is set, that's also the result with every `round` taken out of the model.
+- If a value has a `rounding_error`, each result is that close to what the same branches would give
+  with no rounding. Unless `may_change_branch` is set, it's as close to what the model would give
+  with every `round` taken out.
 - What's ruled out never happens, so a safe target's field holds every result. If `is_safe()` is
-  true, there's at least one target, that goes for each, and no value divides by zero.
+  true, there's at least one target, every target is safe, and no value divides by zero.
 - The inputs that an example lists are enough to cause its failure. Every run that's accepted with
   those values fails in that way, whatever the other inputs are.
 - A target whose value is unbounded isn't safe, and has no recommended size. Every other target has
   a `recommended_if_rounded`.
 - If a model has requirements and they aren't reported as met, every target is possibly unsafe, none
-  is exact, and the report isn't safe. They're only called impossible if no run is accepted.
-- Otherwise, a hazard isn't left as `:possible` if the target's reported range, step or
-  `may_divide_by_zero` rules it out.
+  is exact, and the report isn't safe. They're only called impossible if no inputs meet them.
+- If they're met, or there are none, a hazard isn't left as `:possible` when the target's reported
+  range, step or `may_divide_by_zero` rules it out.
 - A target that's called exact never needs rounding when it's stored. It gives the same number as
   it would with every `round` taken out, and divides by zero for just the same inputs.
-- A recommended size's `field()` holds every result, or every rounded result. That field holds just
-  the numbers with its places and digits, as `decimal(…)` does in SQL.
+- The `field()` of `recommended` holds every result. That of `recommended_if_rounded` holds every
+  result once it's rounded to the target's places, in any mode. Each holds just the numbers with its
+  places and digits, as `decimal(…)` does in SQL.
 - `run` reports an unknown name, a missing input or one outside its field if and only if there is
   one. Unless it fails with `TooManyDigits`, it refuses other inputs if and only if they break a
-  requirement, and gives the name and line of the first. `replay` only accepts inputs that are
-  valid, together with some values for those that aren't listed.
-- `run` doesn't fail with `TooManyDigits` if each formula, with its names written out in full, is no
-  longer than `max_digits`. Count each number as one digit more than the longest, and each `round`
-  as two more numbers. The longest may be an input's value, or the places that a `round` keeps. So
-  the default allows any formula of 500 numbers of up to 19 digits.
-- No value is unbounded, by the same count with the ends of the inputs' ranges, if the model has no
-  `if`, `min` or `max` and divides only by numbers other than zero that are written out.
+  requirement, and gives the name and line of the first.
+- `replay` only accepts an example whose listed inputs are part of some valid inputs.
+- `run` doesn't fail with `TooManyDigits` if every formula is short, including those in
+  requirements. To tell, write a formula's names out in full, and count its numbers and inputs, with
+  two more for each `round`. Multiply that by one more than the digits of the longest number, input
+  value or rounding step. It's short if that's at most `max_digits`. So the default allows 500
+  numbers of up to 19 digits.
+- No value is unbounded if every formula is short, taking each input at the ends of its range. This
+  is only for a model that has no `require`, `if`, `min` or `max`, and divides only by numbers other
+  than zero that are written out.
 
 **Where the proofs stop.** They start from the parsed model. Of the parser, it's only proved that a
-number or a part that's written twice is shared safely. They say nothing of a call that panics or
-never ends. They rely on the claims of Stet's `big` library.
+number or a part that's written twice is shared safely. They match a value to its results by its
+place in `report.values`, and not by its name. They say nothing of a call that panics or never ends.
+They rely on the claims of Stet's `big` library.
 
 **Checked on every call.** An example is run, on inputs that have passed as valid, before it's
-reported, so `replay` accepts it and gives the same failure. So are the inputs that are said to meet
-the requirements. A greatest common divisor is checked to
-divide both numbers, and one that didn't would panic.
+reported, so `replay` accepts it and gives the same failure. The inputs that are said to meet the
+requirements are run first too. A greatest common divisor is checked to divide both numbers, and one
+that didn't would panic.
 
 **Only tested:**
 
