@@ -88,3 +88,92 @@ These are documented, or may be meant. Each was tried.
   caller that reads `rounding_error` alone is misled.
 - **A value that's too long hides a failure that doesn't read it.** Beside 16 squarings of an input
   from 2 to 9, `target t: decimal(1, 0) = 10` is only possibly unsafe.
+
+## 2027-01-09, at de43f40
+
+This review looked where the one above didn't: at rounding errors, recommended sizes, parts of a
+model that should have no effect on each other, and the size of a printed report. The code is the
+same, so bugs 1 to 3 above are still open.
+
+No wrong range, error, size, "safe" or "exact" was found, and no panic. The first two bugs below
+turn safe targets into possibly unsafe ones. MONEY and the defaults are as above.
+
+### What was tried
+- About 116,000 random models, against a separate evaluator: 106,000 small ones on every input, and
+  10,000 wide ones on sampled inputs. Each target's rounding error, both sizes and "exact" were
+  right. No failure that the evaluator met was left open. Declaring a recommended size always ruled
+  out overflow and rounding, and the default effort left nothing open that a tenth of it settled.
+- About 700 sets of unrelated random models with requirements, each alone, then joined, and then
+  beside a value with no bound. Joining them lost no answer. The unbounded value led to bug 1.
+- By hand: failures planted behind exact codes and narrow bands; sums of up to 3,000 quotients;
+  daily indexes, moving averages, average costs and Newton's method; open questions under 400
+  brackets or codes; slips in a model's text; and `max_digits` and efforts from 0 to 2^56.
+
+### Bugs, worst first
+Bugs 1 and 2 start from this model. As it stands, `t` is safe and exact, and so is the report.
+
+```text
+input net0: 10.01 to 9999.99 scale 2
+input gross0: 0 to 99999.99 scale 2
+require taxed0: gross0 == net0 * 1.0825
+input net1: 10.01 to 9999.99 scale 2
+input gross1: 0 to 99999.99 scale 2
+require taxed1: gross1 == net1 * 1.0825
+target t: decimal(7, 2) = net0
+```
+
+**1. An unbounded value that nothing reads can cost every target its verdict.** Add
+`input b0: 0 to 1 scale 4`, then `let b1 = round(3.5 * b0 * (1 - b0), 4, down)` and so on up to `b20`.
+
+- Right: as before. NOTES.md says that "an unbounded value that no target depends on doesn't make a
+  report unsafe, unless it may divide by zero". These lines have no division, no requirement reads
+  them, and each is rounded to four places, so no run is too long.
+- Got: "no inputs were found that meet the requirements". `t` is possibly unsafe in all three ways,
+  and `is_safe()` is false. Ten times the effort gives the same.
+- The 120-month present value model (case 1 of the ticket at 7a003e8) does it too. By itself it's
+  safe, and its report has no unbounded value. Put the two safe models in one text, and all three
+  targets are possibly unsafe. With 70 months, or with just one of the requirements, all are safe.
+
+**2. Naming a rate that's worked out from plain numbers turns safe targets into open ones.** Add
+`let rate = 1 + 8.25 / 100` at the top, and write `rate` for each 1.0825.
+
+- Right: as before, since it's the same number. The comment on `Model.analyze` gives the effort to
+  "each group of requirements that share inputs", and these two share none. NOTES.md says that a
+  value that reads no input "ties nothing".
+- Got: "no inputs were found that meet the requirements", and `t` is possibly unsafe. It takes 100
+  times the effort, and 36 s, to get the answer back. With `let rate = 1.0825`, or with
+  `(1 + 8.25 / 100)` written out in both places, it's safe in 0.1 s.
+- It also happens when the requirements are met. Take `let vat = 21 / 100`, and four copies of
+  `input net: 1 to 99999.99 scale 2`, `input tax: MONEY`,
+  `require taxed: tax == round(net * vat, 2, half_up)` and `target rest: MONEY = net - tax`, each
+  with its own names. All four targets are possibly unsafe. With 300 copies all are, after 57 s, and
+  1,000 were stopped after 200 s. With `let vat = 0.21`, all are safe: 300 in 0.7 s, 1,000 in 10 s.
+
+**3. A few long ranges make the whole printed table unreadable.** Take the lines `b0` to `b20` of
+bug 1, with `target last: 0 to 1 scale 4 = b20`. That's from case 4 of the ticket at 7a003e8.
+
+- Right: a table that a person can read. Printing already shortens long formulas, places and steps.
+- Got: 1.3 MB for a model of 22 lines. Every row is over 16,000 characters wide, and that of `b0`
+  has about 5,400 spaces before each of its low, its high and its error. Beside a sum of 5,000
+  fields, the report is 254 MB. The Report that a caller reads is right.
+
+### For the owner to decide
+These are cautious answers, and may be meant. Each was tried.
+
+- **An ordinary division by a rounded value can have no rounding error.** With
+  `input weight: 0.01 to 9999.99 scale 2`, `input capacity: 1 to 500 scale 0` and
+  `let boxes = round(weight / capacity, 0, up)`, the error of `amount / boxes` is "unknown", even at
+  100 times the effort. The unrounded divisor is reported as at least 0.00002, so a bound exists.
+  SPEC.md asks for one for every value, and NOTES.md gives only length as a reason for "unknown".
+- **A field that would hold every result isn't always recommended.** With MONEY for `amount` and
+  `input n: 1 to 2 scale 0`, `decimal(7, 2) = amount / n` has no `recommended`, and is only told to
+  round. Yet `decimal(8, 3)` is safe and exact once it's declared. Dividing by 1, 10 or 100 according
+  to a unit code is the same.
+- **A plain overflow of a long sum is missed, with no requirement.** Sum 300 lines of
+  `round(price * quantity * (1 - discount), 2, half_up)` into `decimal(9, 2)`, with their own prices
+  from 0 to 999.99, quantities from 1 to 100 and discounts from 0 to 1. It can reach three times the
+  field's end, and each input is used once, but it's only possibly unsafe. It's shown to fail with
+  250 lines, or with ten times the effort.
+- **Some everyday formulas stay open on MONEY inputs,** though they can't fail:
+  `MONEY = a - min(a, b)`, even at 100 times the effort; `decimal(2, 2) = a - round(a, 0, down)`;
+  `MONEY = if a >= b + c then a - b - c else 0`; and a division by `a - b` under `if abs(a - b) > 0`.
