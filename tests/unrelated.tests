@@ -1,7 +1,10 @@
 // Parts of a model that share no input have no effect on each other's verdicts.
 
+import random
+
 import willfit { Report }
 
+import ./plain { pick }
 import ./requirements { example_of, model_of }
 
 fn repeated(count: Size, line: fn(Int) -> Text) -> Text { List.filled_by(count, line).join("\n") }
@@ -39,4 +42,43 @@ test "many records can read one such rate" {
     """)
 
   expect model_of("let vat = 21 / 100; {records}").analyze().is_safe()
+}
+
+// Each of these takes some effort to settle. `#` stands for a record's number.
+const kinds_of_record: List<Text> = [
+  "require r#: b# == a# * rate; target t#: decimal(7, 2) = a#",
+  "require r#: b# == round(a# * rate, 2, half_up); target t#: decimal(6, 2) = b# - a#",
+  "require r#: b# + c# <= a# * rate; target t#: 0 to 300000 scale 6 = a# * rate - c# - b#",
+  "require r#: c# > 7 or b# <= rate; target t#: 0 to 9 scale 2 = if c# <= 7 then b# else 0",
+  "require r#: rate > 5 or b# < c#; target t#: decimal(9, 2) = round(rate / (c# - b#), 2, up)",
+  "target t#: 0 to 99999 scale 6 = a# * rate - a#",
+]
+
+// Returns a few lines that share nothing with other records but `rate`.
+fn any_record(edit rng: random.Rng, n: Int) -> Text {
+  inputs = "input a#: 10.01 to 9999.99 scale 2; input b#: MONEY; input c#: MONEY"
+  "{inputs}; {pick(edit rng, kinds_of_record)}".replace("#", "{n}")
+}
+
+// Returns lines that work out `rate`, which is a little over 1, from plain numbers.
+fn any_rate(edit rng: random.Rng) -> Text {
+  count = pick(edit rng, [1, 3, 200])
+  step = pick(edit rng, ["# + 1 / 2000", "# * 1.001", "if # < 1.05 then # + 0.0025 else abs(#)"])
+  steps = repeated(count, n => "let step{n + 1} = {step.replace("#", "step{n}")}")
+  "let step0 = 1.04; {steps}; let rate = round(step{count}, 4, half_up)"
+}
+
+test "a value that reads no input gives the verdicts that its number does" (seed: u32) {
+  var rng = random.new(seed)
+  named = any_rate(edit rng)
+  some(some(rate)) = model_of(named).run(Map()).values.last() else panic("it's a number")
+  var records = List<Text>()
+  for n in 0..rng.between(1, 4) { records.push(any_record(edit rng, n)) }
+
+  verdicts = [named, "let rate = {rate}"].map(first => {
+    report = model_of("{first}; {records.join("; ")}").analyze(effort: 50_000)
+    report.targets.map(target => target.verdict())
+  })
+
+  expect verdicts[0] == verdicts[1]
 }
