@@ -178,23 +178,44 @@ fn investigate(
 
   if table.rows[target.label.node].rules_out(hazard, target.field) { return :ruled_out }
   goal = Goal { node: target.label.node, field: target.field, hazard }
-  scope = start.links.scope_of(program, [goal.node])
-  var search = Search.new(program, table, scope, goal, start.inputs, effort)
-  search.probe(table)
-  tighten(edit table, program, edit search)
-  if search.is_found {
-    // A scope with no requirements is just what the target depends on.
-    tied = if search.scope.requirements.is_empty() {
-      search.scope.nodes
-    } else {
-      start.links.tied_to(program, goal.node)
-    }
-
-    guess = example_of(program, tied, search.latest_inputs(), start.inputs)
+  if inputs_for(program, start, edit table, goal, effort) is some(found) {
+    tied = start.links.tied_to(program, goal.node)
+    guess = example_of(program, tied, found, start.inputs)
     if confirmed(program, target, hazard, tied, guess) is some(example) { return :shown(example) }
   }
 
   if table.rows[target.label.node].rules_out(hazard, target.field) { :ruled_out } else { :possible }
+}
+
+// Searches for inputs that reach a goal, and keeps what that shows in the table.
+fn inputs_for(
+  program: Program,
+  start: Start,
+  edit table: Table,
+  goal: Goal,
+  effort: Size,
+) -> Map<Text, Number>? {
+  claim every run: List<Outcome> {
+    if (old table).covers(program, run) { table.covers(program, run) }
+  }
+
+  claim table.keeps_ends_of(old table)
+
+  var scope = start.links.scope_of(program, [goal.node])
+  loop {
+    var search = Search.new(program, table, scope, goal, start.inputs, effort)
+    search.probe(table)
+    tighten(edit table, program, edit search)
+    if search.is_found { return search.latest_inputs() }
+
+    // The values that were kept for other requirements may be what made those runs too long.
+    section = start.links.section_of(goal.node)
+    if not search.was_refused or search.scope.requirements.size >= section.requirements.size {
+      return none
+    }
+
+    scope = start.links.scope_of(program, [goal.node] + section.conditions(program))
+  }
 }
 
 // Returns an example with no result yet, which lists what was found for the inputs among these

@@ -4,6 +4,8 @@
 // It's only proved that nothing a value depends on is missed. Missing a requirement can only leave
 // a question open, or an input out of an example that's run before it's reported.
 
+import graph { UnionFind }
+
 import ../formulas/program { NodeId, Program }
 
 // The part of a program that one question is about.
@@ -19,6 +21,11 @@ pub fn Scope.whole(program: Program) -> Scope {
   }
 }
 
+// Returns the nodes that have to be true.
+pub fn Scope.conditions(self, program: Program) -> List<NodeId> {
+  @requirements.map(at => program.requirements[at].node)
+}
+
 // Returns how many of the scope's nodes read each node.
 pub fn Scope.readers(self, program: Program) -> Map<NodeId, Int> {
   var readers = Map<NodeId, Int>()
@@ -30,13 +37,23 @@ pub fn Scope.readers(self, program: Program) -> Map<NodeId, Int> {
 }
 
 pub type Links {
-  readers: Map<NodeId, List<NodeId>>,  // only among the nodes that a requirement depends on
-  positions: Map<NodeId, Size>,        // of the requirement whose condition each node is
-  fixed: Set<NodeId> = Set(),          // those of the nodes with readers that no input affects
+  readers: Map<NodeId, List<NodeId>>,         // only among the nodes that a requirement depends on
+  positions: Map<NodeId, Size>,               // of the requirement whose condition each node is
+  // The model's sections, which have no input in common. A line that reads two inputs puts them in
+  // the same one. Each fixed node has its own, and is also listed in those that read it.
+  pub readonly sections: Map<NodeId, Scope>,  // by their first nodes
+  section_starts: List<NodeId>,               // the first node of each node's section
 }
 
 pub fn Links.of(program: Program) -> Links {
-  var links = Links { readers: Map(), positions: Map() }
+  section_starts = section_starts_of(program)
+  var links = Links {
+    readers: Map(),
+    positions: Map(),
+    sections: sections_of(program, section_starts),
+    section_starts,
+  }
+
   for at, requirement in program.requirements { links.positions[requirement.node] = at }
   for id in reverse 0..program.nodes.size {
     if not links.positions.has(id) and not links.readers.has(id) { continue }
@@ -47,20 +64,42 @@ pub fn Links.of(program: Program) -> Links {
     }
   }
 
-  for id in links.readers.keys().sorted() {
-    node = program.nodes[id]
-    is_fixed = node.operation is not :input(_) and node.sources().all(source => {
-      links.fixed.has(source) or program.nodes[source].operation is :constant(_)
-    })
-
-    if is_fixed { links.fixed.add(id) }
-  }
-
   links
 }
 
+fn section_starts_of(program: Program) -> List<NodeId> {
+  var joined = UnionFind.new()
+  for id, node in program.nodes {
+    for source in node.sources() {
+      if not program.is_fixed(source) { _ = joined.union(source, id) }
+    }
+  }
+
+  joined.labels(program.nodes.size)
+}
+
+fn sections_of(program: Program, starts: [NodeId]) -> Map<NodeId, Scope> {
+  var sections = Map<NodeId, Scope>()
+  for id, node in program.nodes {
+    edit section = sections.get_or_insert(starts[id], Scope { nodes: [], requirements: [] })
+    section.nodes.push(id)
+    if program.is_fixed(id) { continue }
+    section.nodes.extend(node.sources().filter(source => program.is_fixed(source)))
+  }
+
+  for at, own in program.requirements { sections[starts[own.node]].requirements.push(at) }
+  for _, edit section in sections {
+    section.nodes.sort()
+    section.nodes.dedup()
+  }
+
+  sections
+}
+
+pub fn Links.section_of(self, id: NodeId) -> read Scope { @sections[@section_starts[id]] }
+
 pub fn Links.scope_of(self, program: Program, nodes: [NodeId]) -> Scope {
-  @reached_from(program, nodes, Set())
+  @reached_from(program, nodes, false)
 }
 
 // Returns, in order, the nodes that this one depends on, and those of the requirements that tie
@@ -69,11 +108,11 @@ pub fn Links.scope_of(self, program: Program, nodes: [NodeId]) -> Scope {
 pub fn Links.tied_to(self, program: Program, node: NodeId) -> List<NodeId> {
   claim result.has(node) and program.is_self_contained(result)
 
-  @reached_from(program, [node], @fixed).nodes
+  @reached_from(program, [node], true).nodes
 }
 
-// Goes from each node to its sources, and to its readers unless it's among the `dead_ends`.
-fn Links.reached_from(self, program: Program, nodes: [NodeId], dead_ends: Set<NodeId>) -> Scope {
+// Goes from each node to its sources, and to its readers unless it's fixed and `only_ties` is set.
+fn Links.reached_from(self, program: Program, nodes: [NodeId], only_ties: Bool) -> Scope {
   claim every id in nodes { result.nodes.has(id) }
   claim program.is_self_contained(result.nodes)
 
@@ -88,7 +127,10 @@ fn Links.reached_from(self, program: Program, nodes: [NodeId], dead_ends: Set<No
 
     if @positions.get(id) is some(at) { requirements.push(at) }
     var neighbors = program.nodes[id].sources()
-    if @readers.get(id) is some(readers) and not dead_ends.has(id) { neighbors.extend(readers) }
+    if @readers.get(id) is some(readers) and not (only_ties and program.is_fixed(id)) {
+      neighbors.extend(readers)
+    }
+
     for next, neighbor in neighbors {
       invariant every other in neighbors[..next] { found.has(other) }
       invariant every start in nodes { found.has(start) }

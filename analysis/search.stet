@@ -48,7 +48,8 @@ pub type Search {
   parts_seen: Int = 0,
   turn: Int = 0,  // which input is the first to be considered for the next cut
   rng: random.Rng = random.new(1),
-  pub readonly is_found: Bool = false,  // Once this is true, `values` stays as it is.
+  pub readonly is_found: Bool = false,     // Once this is true, `values` stays as it is.
+  pub readonly was_refused: Bool = false,  // whether it passed over inputs for a run's length
 }
 
 data Choice { node: NodeId, position: Size, step: Number }
@@ -294,6 +295,10 @@ fn Search.trial(edit self, table: Table, held: Size?) -> Number? {
 fn Search.is_refused(edit self) -> Bool {
   cost = @replay_cost else return false
   @trials_left -= cost
-  _ = @program.run(@values) catch _ { return true }
+  _ = @program.run(@values) catch _ {
+    @was_refused = true
+    return true
+  }
+
   false
 }

@@ -87,6 +87,7 @@ pub type Program {
   pub readonly nodes: List<Node>,
   pub readonly requirements: List<Requirement>,
   pub readonly max_digits: Size,
+  fixed: List<Bool> = [],  // for each node
 }
   claim every id, node in @nodes { node.reads_below(id) }
 
@@ -106,9 +107,13 @@ pub fn Program.add_requirement(edit self, take requirement: Requirement) {
 pub fn Program.add(edit self, take node: Node) -> NodeId {
   require node.reads_below(@nodes.size)
 
+  @fixed.push(node.operation is not :input(_) and node.sources().all(source => @fixed[source]))
   @nodes.push(node)
   @nodes.size - 1
 }
+
+// Whether a node depends on no input, as with a number or `let cap = 12 * 500`.
+pub fn Program.is_fixed(self, id: NodeId) -> Bool { @fixed[id] }
 
 // Whether all the nodes that this one reads come before `id`.
 pub fn Node.reads_below(self, id: Int) -> Bool {

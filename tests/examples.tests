@@ -115,7 +115,7 @@ test "an example replays even if what it leaves out decides whether a run is too
     """
       input x: 0 to 9 scale 0
       input y: 0 to 9 scale 0
-      let cap = 3 * 3
+      let cap = {each("3 * 3", "9")}
       require one: x <= cap
       require other: y <= cap
       let long = (y - x - 3) * 9999 * 9999 * 9999
