@@ -40,7 +40,7 @@ pub fn investigate_requirements(
   narrow_branches(edit narrowed, program, links, effort)
   var found = Map<Text, Number>()
   for group in groups {
-    var search = Search.new(program, narrowed, group, none, Map(), effort)
+    var search = Search.new(program, links, narrowed, group, none, Map(), effort)
     search.probe(narrowed)
     if not search.is_found { tighten(edit narrowed, program, edit search) }
     if narrowed.is_void(program, group) { return :impossible }

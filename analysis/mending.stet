@@ -131,9 +131,7 @@ fn Search.is_true(self, fact: Fact) -> Bool {
 // Works out some of the scope's nodes again.
 fn Search.redo(edit self, nodes: [NodeId]) {
   @mending_left -= nodes.size
-  for node in nodes {
-    @outcomes[node] = @program.outcome_of(node, @values, @outcomes)
-  }
+  for node in nodes { @outcomes[node] = @outcome_of(node) }
 }
 
 // Puts back what was moved to mend the latest trial.

@@ -6,11 +6,13 @@
 
 import graph { UnionFind }
 
-import ../formulas/program { NodeId, Program }
+import ../formulas/program { NodeId, Outcome, Program }
 
 // The part of a program that one question is about.
 pub data Scope {
-  nodes: List<NodeId>,       // in order, and with all that they read
+  // In order, and with all that they read. A fixed node stands for its outcome, like a number
+  // that's written out, so what it reads may be left out.
+  nodes: List<NodeId>,
   requirements: List<Size>,  // positions in the program's requirements, in order
 }
 
@@ -37,8 +39,9 @@ pub fn Scope.readers(self, program: Program) -> Map<NodeId, Int> {
 }
 
 pub type Links {
-  readers: Map<NodeId, List<NodeId>>,         // only among the nodes that a requirement depends on
-  positions: Map<NodeId, Size>,               // of the requirement whose condition each node is
+  readers: Map<NodeId, List<NodeId>>,  // only among the nodes that a requirement depends on
+  positions: Map<NodeId, Size>,        // of the requirement whose condition each node is
+  fixed_outcomes: Map<NodeId, Outcome>,
   // The model's sections, which have no input in common. A line that reads two inputs puts them in
   // the same one. Each fixed node has its own, and is also listed in those that read it.
   pub readonly sections: Map<NodeId, Scope>,  // by their first nodes
@@ -50,6 +53,7 @@ pub fn Links.of(program: Program) -> Links {
   var links = Links {
     readers: Map(),
     positions: Map(),
+    fixed_outcomes: fixed_outcomes_of(program),
     sections: sections_of(program, section_starts),
     section_starts,
   }
@@ -59,13 +63,28 @@ pub fn Links.of(program: Program) -> Links {
     if not links.positions.has(id) and not links.readers.has(id) { continue }
     for source in program.nodes[id].sources() {
       // Two formulas aren't related by having the same number in them.
-      if program.nodes[source].operation is :constant(_) { continue }
+      if program.is_fixed(source) { continue }
       links.readers.get_or_insert(source, []).push(id)
     }
   }
 
   links
 }
+
+// It stops at one that's too long, since every run would.
+fn fixed_outcomes_of(program: Program) -> Map<NodeId, Outcome> {
+  var found = Map<NodeId, Outcome>(), outcomes = List.filled(program.nodes.size, Outcome.skipped)
+  for id in 0..program.nodes.size {
+    if not program.is_fixed(id) { continue }
+    outcomes[id] = program.outcome_of(id, [], outcomes) catch _ { break }
+    found[id] = outcomes[id]
+  }
+
+  found
+}
+
+// Returns what a fixed node gives in every run, or none if they're all too long.
+pub fn Links.fixed_outcome(self, id: NodeId) -> Outcome? { @fixed_outcomes.get(id) }
 
 fn section_starts_of(program: Program) -> List<NodeId> {
   var joined = UnionFind.new()
@@ -103,39 +122,43 @@ pub fn Links.scope_of(self, program: Program, nodes: [NodeId]) -> Scope {
 }
 
 // Returns, in order, the nodes that this one depends on, and those of the requirements that tie
-// other inputs to its own. Its scope can be larger, since that also takes in a requirement that
-// only shares a value such as `let cap = 12 * 500`.
+// other inputs to its own. That's its scope, with what the fixed nodes there read.
 pub fn Links.tied_to(self, program: Program, node: NodeId) -> List<NodeId> {
   claim result.has(node) and program.is_self_contained(result)
 
   @reached_from(program, [node], true).nodes
 }
 
-// Goes from each node to its sources, and to its readers unless it's fixed and `only_ties` is set.
-fn Links.reached_from(self, program: Program, nodes: [NodeId], only_ties: Bool) -> Scope {
+// Goes from each node to its readers and its sources.
+fn Links.reached_from(self, program: Program, nodes: [NodeId], enters_fixed: Bool) -> Scope {
   claim every id in nodes { result.nodes.has(id) }
-  claim program.is_self_contained(result.nodes)
+  claim if enters_fixed { program.is_self_contained(result.nodes) }
 
   var found = Set.of(nodes), pending = copy nodes, requirements = List<Size>()
   while pending.pop() is some(id) {
     invariant every start in nodes { found.has(start) }
     invariant every done: NodeId, source: NodeId {
-      if found.has(done) and program.nodes.get(done) is some(node) and node.reads(source) {
+      if enters_fixed
+          and found.has(done)
+          and program.nodes.get(done) is some(node)
+          and node.reads(source) {
         pending.has(done) or found.has(source)
       }
     }
 
     if @positions.get(id) is some(at) { requirements.push(at) }
+    if program.is_fixed(id) and not enters_fixed { continue }
     var neighbors = program.nodes[id].sources()
-    if @readers.get(id) is some(readers) and not (only_ties and program.is_fixed(id)) {
-      neighbors.extend(readers)
-    }
+    if @readers.get(id) is some(readers) { neighbors.extend(readers) }
 
     for next, neighbor in neighbors {
       invariant every other in neighbors[..next] { found.has(other) }
       invariant every start in nodes { found.has(start) }
       invariant every done: NodeId, source: NodeId {
-        if found.has(done) and program.nodes.get(done) is some(node) and node.reads(source) {
+        if enters_fixed
+            and found.has(done)
+            and program.nodes.get(done) is some(node)
+            and node.reads(source) {
           done == id or pending.has(done) or found.has(source)
         }
       }

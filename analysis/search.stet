@@ -15,7 +15,7 @@ import ../numbers/number { Number }
 import ../numbers/range { Range }
 import ./bounds { Bounds }
 import ./branch { Fact }
-import ./scope { Scope }
+import ./scope { Links, Scope }
 import ./table { Cut, Table }
 
 // However large the formulas are, any effort at all pays for this many trials.
@@ -32,6 +32,7 @@ pub data Goal { node: NodeId, field: Field, hazard: Hazard }
 
 pub type Search {
   program: read Program,
+  links: read Links,
   goal: Goal?,
   pub readonly scope: Scope,
   inputs: List<Choice>,  // those in the scope
@@ -58,13 +59,14 @@ data Choice { node: NodeId, position: Size, step: Number }
 // inputs in `known`, and the lowest values of the others.
 pub fn Search.new(
   program: Program,
+  links: Links,
   table: Table,
   take scope: Scope,
   take goal: Goal?,
   known: Map<Text, Number>,
   effort: Size,
 ) -> Search {
-  from program
+  from program, links
 
   nodes = scope.nodes
   var inputs = List<Choice>()
@@ -77,6 +79,7 @@ pub fn Search.new(
   trials = if effort == 0 { 0 } else { max(effort / cost, min_trials) }
   Search {
     program,
+    links,
     goal,
     outcomes: List.filled(nodes[nodes.size - 1] + 1, Outcome.skipped),
     mending_left: trials * nodes.size,
@@ -279,15 +282,23 @@ fn clamped(value: Number, range: Range) -> Number { value.max(range.low).min(ran
 fn Search.trial(edit self, table: Table, held: Size?) -> Number? {
   @mended.clear()
   @trials_left -= 1
+
+  // Inputs that lead to too many digits can't serve as an example.
   for node in @scope.nodes {
-    // Inputs that lead to too many digits can't serve as an example.
-    @outcomes[node] = @program.outcome_of(node, @values, @outcomes) catch _ { return none }
+    @outcomes[node] = @outcome_of(node) catch _ { return none }
   }
 
   if not (@meet_requirements(table, held) catch _ { false }) { return none }
   @is_found = (@goal is not some(goal) or occurs(goal.hazard, goal.field, @outcomes[goal.node]))
     and not @is_refused()
   @outcomes[try @goal?.node].as_number()
+}
+
+type TooLong {}
+
+fn Search.outcome_of(self, node: NodeId) -> Outcome {
+  if @program.is_fixed(node) { return @links.fixed_outcome(node) else fail TooLong {} }
+  @program.outcome_of(node, @values, @outcomes)
 }
 
 // An unbounded value may be too long for a run on these inputs, even if the target doesn't read it.

@@ -308,7 +308,7 @@ pub fn Sum.expanded(
   done
 }
 
-// Returns a node as a sum of its operands, if it's one.
+// Returns a node as a sum of its operands, if it's one. A fixed node is left whole, like a number.
 pub fn as_sum(table: Table, program: Program, id: NodeId) -> Sum? {
   claim every run: List<Outcome> {
     if table.covers(program, run) and at(run, id) is :number(x) and result is some(sum) {
@@ -319,6 +319,7 @@ pub fn as_sum(table: Table, program: Program, id: NodeId) -> Sum? {
     if program.nodes[id].operation is :unary(_, a) { ratio.one_changes_nothing(number_at(run, a)) }
   }
 
+  if program.is_fixed(id) { return none }
   match program.nodes[id].operation {
     :unary(:negate, a) => Sum.of(a).times(Number.from_int(-1))
     :binary(:add, a, b) => Sum.of(a).plus_node(b)

@@ -299,10 +299,12 @@ fn Program.completed(
   all
 }
 
-// Returns the nodes that have to be worked out for these, in order, and including them.
+// Returns the nodes that have to be worked out for these, in order, and including them. It
+// doesn't go into what a fixed node reads.
 pub fn Program.needed_for(self, wanted: [NodeId]) -> List<NodeId> {
   var needed = Set.of(wanted), pending = copy wanted
   while pending.pop() is some(id) {
+    if @is_fixed(id) { continue }
     for source in @nodes[id].sources() {
       if needed.has(source) { continue }
       needed.add(source)
