@@ -82,3 +82,37 @@ test "a value that reads no input gives the verdicts that its number does" (seed
 
   expect verdicts[0] == verdicts[1]
 }
+
+// Its range can't be derived, though no run of it is too long.
+fn feedback(start: Str) -> Text {
+  steps = repeated(20, n => "let x{n + 1} = round(3.5 * x{n} * (1 - x{n}), 4, down)")
+  "{start}; {steps}"
+}
+
+test "an unbounded value that nothing reads costs no verdict" {
+  start = each("input x0: 0 to 1 scale 4", "let x0 = (net0 + net1) / 20000")
+  text = "{taxed("1.0825")}; {feedback(start)}"
+  report = model_of(text).analyze()
+  expect report.feasibility is some(:met(_)) and report.is_safe()
+  expect labels(report) == ["safe and exact"]
+  expect example_of("{text}; {small}", :overflow).keys() == ["net0", "gross0"]
+}
+
+test "two safe models are safe in one text" {
+  months = repeated(120, n => """
+    let d{n + 1} = d{n} * (1 + rate)
+    let s{n + 1} = s{n} + cash / d{n + 1}
+    """)
+
+  report = model_of("""
+    {taxed("1.0825")}
+    input rate: 0 to 0.02 scale 4; input cash: 0 to 9999.99 scale 2
+    input price: 0 to 999999.99 scale 2
+    let d0 = 1; let s0 = 0; {months}
+    target pv: decimal(10, 2) = round(s120, 2, half_up)
+    target ratio: decimal(12, 4) = if cash == 0 then 0 else round(price / s120, 4, half_up)
+    """)
+    .analyze()
+
+  expect labels(report) == ["safe and exact", "safe", "safe"] and report.is_safe()
+}
