@@ -4,7 +4,7 @@ import random
 
 import willfit { Report }
 
-import ./plain { pick }
+import ./plain { Sample, pick }
 import ./requirements { example_of, model_of }
 
 fn repeated(count: Size, line: fn(Int) -> Text) -> Text { List.filled_by(count, line).join("\n") }
@@ -115,4 +115,48 @@ test "two safe models are safe in one text" {
     .analyze()
 
   expect labels(report) == ["safe and exact", "safe", "safe"] and report.is_safe()
+}
+
+// Returns a model whose verdicts take much of a small effort, in one of the ways that it's spent.
+fn any_model(edit rng: random.Rng) -> Text {
+  inputs = repeated(13, n => "input v{n}: MONEY")
+  sum = List.filled_by(8, n => "v{n}").join(" + ")
+  match rng.below(6) {
+    0 => Sample.wide(u32(rng.below(1_000_000))).with_rules().source()
+    1 => """
+      {inputs}; {repeated(12, n => "require r{n}: v{n} <= v{n + 1}")}
+      target t: MONEY = v12 - v0
+      """
+    2 => """
+      {inputs}; {repeated(8, n => "require r{n}: v12 != 1 or v{n} <= 5")}
+      target t: 0 to 40 scale 2 = if v12 == 1 then {sum} else 0
+      """
+    3 => """
+      {inputs}; input price: 1 to 999.99 scale 2
+      let markup = price / (price - round(price * 0.9, 2, half_up))
+      target t: decimal(12, 2) = round(markup + {sum}, 2, up)
+      """
+    else => "let rate = 1.08; {any_record(edit rng, 0)}; {any_record(edit rng, 1)}"
+  }
+}
+
+// Returns lines whose requirements are easily met, and whose runs are short enough.
+fn any_other_lines(edit rng: random.Rng) -> Text {
+  match rng.below(4) {
+    0 => feedback("input x0: 0 to 1 scale 4")
+    1 => "input x: MONEY; let long = x{" + x".repeat(2000)}"
+    2 => """
+      input x0: MONEY; input y: 0 to 99 scale 0; require ordered: y <= x0
+      {repeated(40, n => "let x{n + 1} = if y > {n} then x{n} + 1 else x{n}")}
+      """
+    else => "input x: 0 to 9 scale 0; let flagged = 1 / x"
+  }
+}
+
+test "a model has the same verdicts beside lines that share no input with it" (seed: u32) {
+  var rng = random.new(seed)
+  (own, other) = (any_model(edit rng), any_other_lines(edit rng))
+  joined = pick(edit rng, ["{other}; {own}", "{own}; {other}"])
+  effort = pick(edit rng, [2000, 50_000])
+  expect labels(model_of(joined).analyze(effort)) == labels(model_of(own).analyze(effort))
 }
