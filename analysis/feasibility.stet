@@ -1,6 +1,6 @@
 // Decides whether any inputs meet a model's requirements.
 
-import ../formulas/program { Outcome, Program }
+import ../formulas/program { Outcome, Program, TooManyDigits }
 import ../numbers/number { Number }
 import ./assuming { given_requirements, narrow_branches }
 import ./finding { Example, replay }
@@ -28,29 +28,55 @@ pub fn investigate_requirements(
   claim if result is :met(example) { replay(example, program) returns _ }
   claim table.keeps_ends_of(old table)
 
-  // With an unbounded value, one group's inputs may decide whether another's can be replayed.
-  groups: List<Scope> = if table.had_unbounded {
-    [links.scope_of(program, program.requirements.map(requirement => requirement.node))]
-  } else {
-    links.groups(program)
-  }
-
   var narrowed =
     given_requirements(table, program, Scope.whole(program), effort) else return :impossible
   narrow_branches(edit narrowed, program, links, effort)
   var found = Map<Text, Number>()
-  for group in groups {
-    var search = Search.new(program, links, narrowed, group, none, Map(), effort)
-    search.probe(narrowed)
-    if not search.is_found { tighten(edit narrowed, program, edit search) }
-    if narrowed.is_void(program, group) { return :impossible }
-    for name, value in search.latest_inputs() { found[name] = value }
+  for group in links.groups(program) {
+    search = Search.new(program, links, narrowed, group, none, Map(), effort, checks_length: false)
+    if not look_into(program, edit narrowed, search, edit found) { return :impossible }
+  }
+
+  // One group's inputs may decide whether a run on another's is too long.
+  if is_too_long(program, found) {
+    for _, section in links.sections {
+      if section.requirements.is_empty() { continue }
+      groups = links.scope_of(program, section.conditions(program))
+      var search =
+        Search.new(program, links, narrowed, groups, none, found, effort, checks_length: true)
+      search.try_known(narrowed)
+      if not look_into(program, edit narrowed, search, edit found) { return :impossible }
+    }
   }
 
   table = narrowed
   example = Example { inputs: as_declared(program, found), result: none }
   _ = replay(example, program) catch _ { return :open }
   :met(example)
+}
+
+// Adds a search's last inputs to `found`. Returns false if none can meet its requirements.
+fn look_into(
+  program: Program,
+  edit table: Table,
+  take search: Search,
+  edit found: Map<Text, Number>,
+) -> Bool {
+  claim every run: List<Outcome> {
+    if (old table).covers(program, run) { table.covers(program, run) and result }
+  }
+
+  claim table.keeps_ends_of(old table)
+
+  search.probe(table)
+  if not search.is_found { tighten(edit table, program, edit search) }
+  for name, value in search.latest_inputs() { found[name] = value }
+  not table.is_void(program, search.scope)
+}
+
+fn is_too_long(program: Program, inputs: Map<Text, Number>) -> Bool {
+  _ = program.run_on_some(inputs, Map()) catch e { return e is TooManyDigits(_) }
+  false
 }
 
 // Puts values in the order that the model declares their inputs.

@@ -203,7 +203,9 @@ fn inputs_for(
 
   var scope = start.links.scope_of(program, [goal.node])
   loop {
-    var search = Search.new(program, start.links, table, scope, goal, start.inputs, effort)
+    var search = Search.new(
+      program, start.links, table, scope, goal, start.inputs, effort, table.had_unbounded,
+    )
     search.probe(table)
     tighten(edit table, program, edit search)
     if search.is_found { return search.latest_inputs() }

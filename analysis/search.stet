@@ -39,7 +39,8 @@ pub type Search {
   values: List<Number>,  // for all of the program's inputs, as in the latest trial
   outcomes: List<Outcome>,
   trials_left: Int,
-  // How many trials a run of the whole program is worth. It's none if no value was unbounded.
+  section: read Scope,  // the one that the scope is in
+  // How many trials a run of the section is worth. It's none if its length isn't to be checked.
   replay_cost: Int?,
   // How many nodes mending may still work out. It has its own allowance, since requirements that
   // can't be mended would otherwise leave none for the cuts that show it.
@@ -56,7 +57,8 @@ pub type Search {
 data Choice { node: NodeId, position: Size, step: Number }
 
 // `effort` is about how many operations on short numbers the search may do. It starts from the
-// inputs in `known`, and the lowest values of the others.
+// inputs in `known`, and the lowest values of the others. If it `checks_length`, it passes over
+// inputs that make a run of its section too long.
 pub fn Search.new(
   program: Program,
   links: Links,
@@ -65,10 +67,13 @@ pub fn Search.new(
   take goal: Goal?,
   known: Map<Text, Number>,
   effort: Size,
+  checks_length: Bool,
 ) -> Search {
   from program, links
 
   nodes = scope.nodes
+  section = links.section_of(nodes[nodes.size - 1])
+  worked_out = if checks_length { section.nodes[..] } else { nodes[..] }
   var inputs = List<Choice>()
   for node in nodes {
     :input(position) = program.nodes[node].operation else continue
@@ -81,7 +86,7 @@ pub fn Search.new(
     program,
     links,
     goal,
-    outcomes: List.filled(nodes[nodes.size - 1] + 1, Outcome.skipped),
+    outcomes: List.filled(worked_out[worked_out.size - 1] + 1, Outcome.skipped),
     mending_left: trials * nodes.size,
     readers: if scope.requirements.is_empty() { Map() } else { scope.readers(program) },
     scope,
@@ -94,8 +99,9 @@ pub fn Search.new(
       }
     }),
     trials_left: trials,
-    replay_cost: if table.had_unbounded {
-      table.rows.sum(row => cost_of(row)) / cost
+    section,
+    replay_cost: if checks_length {
+      section.nodes.sum(node => cost_of(table.rows[node])) / cost
     } else {
       none
     },
@@ -110,6 +116,9 @@ pub fn Search.latest_inputs(self) -> Map<Text, Number> {
 }
 
 fn Search.is_over(self) -> Bool { @is_found or @trials_left <= 0 }
+
+// Tries the inputs that the search started from.
+pub fn Search.try_known(edit self, table: Table) { _ = @trial(table, none) }
 
 // Tries the likeliest inputs: the ends of their ranges, what's near zero, and some at random.
 pub fn Search.probe(edit self, table: Table) {
@@ -306,9 +315,11 @@ fn Search.outcome_of(self, node: NodeId) -> Outcome {
 fn Search.is_refused(edit self) -> Bool {
   cost = @replay_cost else return false
   @trials_left -= cost
-  _ = @program.run(@values) catch _ {
-    @was_refused = true
-    return true
+  for node in @section.nodes {
+    @outcomes[node] = @outcome_of(node) catch _ {
+      @was_refused = true
+      return true
+    }
   }
 
   false

@@ -98,6 +98,13 @@ test "an unbounded value that nothing reads costs no verdict" {
   expect example_of("{text}; {small}", :overflow).keys() == ["net0", "gross0"]
 }
 
+test "inputs that make a run too long are passed over, without upsetting other requirements" {
+  // The first inputs that meet it are the highest, but only those up to 276 give short enough runs.
+  squares = repeated(12, n => "let x{n + 1} = x{n} * x{n}")
+  other = "input x0: 1 to 1000 scale 0; require some: x0 > 9; {squares}"
+  expect model_of("{taxed("1.0825")}; {other}").analyze().is_safe()
+}
+
 test "two safe models are safe in one text" {
   months = repeated(120, n => """
     let d{n + 1} = d{n} * (1 + rate)
