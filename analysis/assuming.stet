@@ -11,8 +11,31 @@ import ./table { Table, is_covered, is_right }
 // One requirement's limit can settle an `or` in another. Longer chains are left to the search.
 const max_rounds = 8
 
-// The nodes share the effort, but however many there are, each can draw on a few short comparisons.
+// A scope's nodes share the effort, but however many there are, each can draw on a few short
+// comparisons.
 const min_work = 400
+
+// Returns all that a scope's requirements say of its nodes, or none if no inputs can meet them.
+// Requirements that the table already has as true are skipped, unless this `is_repeat`.
+pub fn narrowed_by(
+  take table: Table,
+  program: Program,
+  links: Links,
+  scope: Scope,
+  effort: Size,
+  is_repeat: Bool = false,
+) -> Table? {
+  claim every run: List<Outcome> {
+    if (old table).covers(program, run) { is_covered(result, program, run) }
+  }
+
+  claim if result is some(narrowed) { narrowed.keeps_ends_of(old table) }
+
+  if scope.requirements.is_empty() { return table }
+  var narrowed = try given_requirements(table, program, scope, effort, none, is_repeat)
+  narrow_branches(edit narrowed, program, links, scope.nodes, effort)
+  narrowed
+}
 
 // Returns what's known of the scope, given its requirements and that a guard is met. It's none if
 // no inputs can meet them all.
@@ -22,6 +45,7 @@ pub fn given_requirements(
   scope: Scope,
   effort: Size,
   assumed: Guard? = none,
+  is_repeat: Bool = false,
 ) -> Table? {
   claim every run: List<Outcome> {
     if (old table).covers(program, run) and is_met(assumed, run) {
@@ -38,7 +62,7 @@ pub fn given_requirements(
   })
 
   // What's learned late in a round may bear on an earlier node, so news is worth two rounds.
-  var had_news = false
+  var had_news = is_repeat
   for _ in 0..max_rounds {
     met = consequences(table, program, required)
     has_news = met.any(guard => not table.rows[guard.condition].is_surely(guard.is_true))
@@ -68,7 +92,13 @@ const cost_per_node = 100
 const free_nodes = 50
 
 // Narrows each `if` by taking its branches in turn, since a requirement may only apply to one.
-pub fn narrow_branches(edit table: Table, program: Program, links: Links, effort: Size) {
+fn narrow_branches(
+  edit table: Table,
+  program: Program,
+  links: Links,
+  nodes: [NodeId],
+  effort: Size,
+) {
   claim every run: List<Outcome> {
     if (old table).covers(program, run) { table.covers(program, run) }
   }
@@ -76,9 +106,9 @@ pub fn narrow_branches(edit table: Table, program: Program, links: Links, effort
   claim table.keeps_ends_of(old table)
 
   var nodes_left = effort / cost_per_node
-  for id, node in program.nodes {
+  for id in nodes {
     table.update(program, id)
-    if node.operation is not :choose(_, _, _) { continue }
+    if program.nodes[id].operation is not :choose(_, _, _) { continue }
     nodes_left += free_nodes
     if nodes_left <= 0 { continue }
     scope = links.scope_of(program, [id])
@@ -87,7 +117,7 @@ pub fn narrow_branches(edit table: Table, program: Program, links: Links, effort
   }
 
   // An `if` that no longer divides by zero mustn't leave a flag on a part that's nested in it.
-  for id in reverse 0..program.nodes.size { clear_divisions(edit table, program, id, Set()) }
+  for id in reverse nodes { clear_divisions(edit table, program, id, Set()) }
 }
 
 fn narrow_choice(edit table: Table, program: Program, scope: Scope, id: NodeId) {

@@ -2,9 +2,9 @@
 
 import ../formulas/program { Outcome, Program, TooManyDigits }
 import ../numbers/number { Number }
-import ./assuming { given_requirements, narrow_branches }
+import ./assuming { narrowed_by }
 import ./finding { Example, replay }
-import ./scope { Links, Scope }
+import ./scope { Links }
 import ./search { Search }
 import ./splitting { tighten }
 import ./table { Table }
@@ -28,9 +28,11 @@ pub fn investigate_requirements(
   claim if result is :met(example) { replay(example, program) returns _ }
   claim table.keeps_ends_of(old table)
 
-  var narrowed =
-    given_requirements(table, program, Scope.whole(program), effort) else return :impossible
-  narrow_branches(edit narrowed, program, links, effort)
+  var narrowed = copy table
+  for _, section in links.sections {
+    narrowed = narrowed_by(narrowed, program, links, section, effort) else return :impossible
+  }
+
   var found = Map<Text, Number>()
   for group in links.groups(program) {
     search = Search.new(program, links, narrowed, group, none, Map(), effort, checks_length: false)

@@ -7,6 +7,7 @@ import ../formulas/parser { Label, Target }
 import ../formulas/program { NodeId, Outcome, Program }
 import ../numbers/field { Field }
 import ../numbers/number { Number }
+import ./assuming { narrowed_by }
 import ./scope { Links }
 import ./search { Goal, Search }
 import ./splitting { tighten }
@@ -184,7 +185,24 @@ fn investigate(
     if confirmed(program, target, hazard, tied, guess) is some(example) { return :shown(example) }
   }
 
+  if table.rows[target.label.node].rules_out(hazard, target.field) { return :ruled_out }
+  narrow_alone(program, start.links, edit table, goal.node, effort)
   if table.rows[target.label.node].rules_out(hazard, target.field) { :ruled_out } else { :possible }
+}
+
+// A section's nodes were narrowed with one effort between them. If most have no bearing on this
+// one, its own scope gets another.
+fn narrow_alone(program: Program, links: Links, edit table: Table, node: NodeId, effort: Size) {
+  claim every run: List<Outcome> {
+    if (old table).covers(program, run) { table.covers(program, run) }
+  }
+
+  claim table.keeps_ends_of(old table)
+
+  scope = links.scope_of(program, [node])
+  is_minor = 2 * scope.nodes.size <= links.section_of(node).nodes.size
+  if scope.requirements.is_empty() or not is_minor { return }
+  table = narrowed_by(table, program, links, scope, effort, is_repeat: true) else return
 }
 
 // Searches for inputs that reach a goal, and keeps what that shows in the table.

@@ -16,13 +16,6 @@ pub data Scope {
   requirements: List<Size>,  // positions in the program's requirements, in order
 }
 
-pub fn Scope.whole(program: Program) -> Scope {
-  Scope {
-    nodes: List.filled_by(program.nodes.size, id => id),
-    requirements: List.filled_by(program.requirements.size, at => at),
-  }
-}
-
 // Returns the nodes that have to be true.
 pub fn Scope.conditions(self, program: Program) -> List<NodeId> {
   @requirements.map(at => program.requirements[at].node)

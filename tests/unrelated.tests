@@ -130,10 +130,7 @@ fn any_model(edit rng: random.Rng) -> Text {
   sum = List.filled_by(8, n => "v{n}").join(" + ")
   match rng.below(6) {
     0 => Sample.wide(u32(rng.below(1_000_000))).with_rules().source()
-    1 => """
-      {inputs}; {repeated(12, n => "require r{n}: v{n} <= v{n + 1}")}
-      target t: MONEY = v12 - v0
-      """
+    1 => chain(12)
     2 => """
       {inputs}; {repeated(8, n => "require r{n}: v12 != 1 or v{n} <= 5")}
       target t: 0 to 40 scale 2 = if v12 == 1 then {sum} else 0
@@ -166,4 +163,17 @@ test "a model has the same verdicts beside lines that share no input with it" (s
   joined = pick(edit rng, ["{other}; {own}", "{own}; {other}"])
   effort = pick(edit rng, [2000, 50_000])
   expect labels(model_of(joined).analyze(effort)) == labels(model_of(own).analyze(effort))
+}
+
+fn chain(count: Size) -> Text {
+  """
+    {repeated(count + 1, n => "input v{n}: MONEY")}
+    {repeated(count, n => "require r{n}: v{n} <= v{n + 1}")}
+    target t: MONEY = v{count} - v0
+    """
+}
+
+test "so it does if a third line reads the inputs of both" {
+  other = "input x: MONEY; let long = x{" + x".repeat(5000)}"
+  expect model_of("{chain(20)}; {other}; let both = v0 + x").analyze().is_safe()
 }
