@@ -210,13 +210,7 @@ fn parts_of(table: Table, program: Program, guard: Guard) -> List<Guard> {
 
 // Lists the nodes that the conditions depend on, and those that depend on any of them.
 fn affected(program: Program, scope: Scope, met: Set<Guard>) -> List<NodeId> {
-  var found = Set.of(program.needed_for(met.map(guard => guard.condition)))
-  found.retain(id => not program.is_fixed(id))
-  for id in scope.nodes {
-    if program.nodes[id].sources().any(source => found.has(source)) { found.add(id) }
-  }
-
-  found.keys().sorted()
+  program.with_readers(program.needed_for(met.map(guard => guard.condition)), scope.nodes)
 }
 
 fn facts_of(program: Program, met: Set<Guard>) -> List<Fact> {

@@ -67,6 +67,10 @@ pub spec fn is_caused_by(
 
 pub data Findings { overflow: Finding, rounding: Finding, division_by_zero: Finding }
 
+pub fn Findings.are_open(self) -> Bool {
+  @overflow is :possible or @rounding is :possible or @division_by_zero is :possible
+}
+
 pub spec fn Findings.allow(self, target: Target, run: [Outcome]) -> Bool {
   outcome = at(run, target.label.node)
   (@overflow is not :ruled_out or not suffers(:overflow, target.field, outcome))
@@ -122,14 +126,15 @@ pub fn investigate_all(
   all
 }
 
-// Tries to rule out the divisions by zero that the targets' searches left in named values. It stops
-// at the first that stays, which makes the report unsafe whatever the rest do. Going on would
-// repeat that search for each value that reads it.
+// Tries to rule out the divisions by zero that the targets' searches left in named values. One that
+// stays makes the report unsafe whatever the rest do. But the rest may still settle an open target,
+// so those that share an input with one get a turn of their own.
 pub fn investigate_divisions(
   program: Program,
   start: Start,
   edit table: Table,
   labels: [Label],
+  open: [NodeId],
   effort: Size,
 ) {
   claim every run: List<Outcome> {
@@ -139,7 +144,35 @@ pub fn investigate_divisions(
   claim table.keeps_ends_of(old table)
 
   named = Map.of(labels.filter(label => label.name is not none), label => (label.node, label))
-  for id in 0..program.nodes.size {
+  var stayed = Set<NodeId>()
+  all: List<NodeId> = List.filled_by(program.nodes.size, id => id)
+  clear_flags(program, start, edit table, named, all, edit stayed, effort)
+  if stayed.is_empty() { return }
+  for node in open {
+    near = start.links.sharing_inputs_with(program, node)
+    clear_flags(program, start, edit table, named, near, edit stayed, effort)
+  }
+}
+
+// It stops at the first flag that stays, since going on would repeat that search for each value
+// that reads it.
+fn clear_flags(
+  program: Program,
+  start: Start,
+  edit table: Table,
+  named: Map<NodeId, Label>,
+  nodes: [NodeId],
+  edit stayed: Set<NodeId>,
+  effort: Size,
+) {
+  claim every run: List<Outcome> {
+    if (old table).covers(program, run) { table.covers(program, run) }
+  }
+
+  claim table.keeps_ends_of(old table)
+
+  for id in nodes {
+    if stayed.has(id) { return }
     if not table.rows[id].may_divide_by_zero { continue }
     table.update(program, id)
     label = named.get(id) else continue
@@ -148,6 +181,7 @@ pub fn investigate_divisions(
     stand_in = Target { name: "", field: Field.decimal(1, 0), label }
     if investigate(program, start, edit table, stand_in, :division_by_zero, effort)
         is not :ruled_out {
+      stayed.add(id)
       return
     }
   }

@@ -7,7 +7,7 @@ import ../formulas/hazard { Hazard }
 import ../formulas/ideal { ideal_of, starts_from }
 import ../formulas/meaning { at, is_valid_run, unrounded }
 import ../formulas/parser { Definition, Label }
-import ../formulas/program { Outcome, Program }
+import ../formulas/program { NodeId, Outcome, Program }
 import ../numbers/extent { Extent }
 import ../numbers/field { Field }
 import ../numbers/number { Number, unit_of }
@@ -366,8 +366,10 @@ pub fn analyze(definition: Definition, effort: Size) -> Report {
   if feasibility is some(:met(example)) { start.inputs = example.inputs }
   var findings: List<Findings>? = none
   if feasibility is none | some(:met(_)) {
-    findings = investigate_all(program, start, edit table, definition.targets, effort)
-    investigate_divisions(program, start, edit table, definition.labels, effort)
+    all = investigate_all(program, start, edit table, definition.targets, effort)
+    open = open_nodes(definition.targets, all)
+    investigate_divisions(program, start, edit table, definition.labels, open, effort)
+    findings = all
   }
 
   // What was learned about one value carries over to those that read it.
@@ -409,6 +411,15 @@ pub fn analyze(definition: Definition, effort: Size) -> Report {
     }),
     feasibility,
   }
+}
+
+fn open_nodes(targets: [parser.Target], findings: [Findings]) -> List<NodeId> {
+  var open = List<NodeId>()
+  for i, target in targets {
+    if findings[i].are_open() { open.push(target.label.node) }
+  }
+
+  open
 }
 
 // `findings` is none if the target wasn't looked into.

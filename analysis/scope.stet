@@ -114,6 +114,11 @@ pub fn Links.scope_of(self, program: Program, nodes: [NodeId]) -> Scope {
   @reached_from(program, nodes, false)
 }
 
+// Lists, in order, the nodes that depend on an input in this one's scope.
+pub fn Links.sharing_inputs_with(self, program: Program, node: NodeId) -> List<NodeId> {
+  program.with_readers(@scope_of(program, [node]).nodes, @section_of(node).nodes)
+}
+
 // Returns, in order, the nodes that this one depends on, and those of the requirements that tie
 // other inputs to its own. That's its scope, with what the fixed nodes there read.
 pub fn Links.tied_to(self, program: Program, node: NodeId) -> List<NodeId> {

@@ -315,6 +315,18 @@ pub fn Program.needed_for(self, wanted: [NodeId]) -> List<NodeId> {
   needed.keys().sorted()
 }
 
+// Returns, in order, the nodes in `first` that aren't fixed, and those of `nodes` that depend on
+// one.
+pub fn Program.with_readers(self, first: [NodeId], nodes: [NodeId]) -> List<NodeId> {
+  var found = Set.of(first)
+  found.retain(id => not @is_fixed(id))
+  for id in nodes {
+    if @nodes[id].sources().any(source => found.has(source)) { found.add(id) }
+  }
+
+  found.keys().sorted()
+}
+
 // Returns each node's outcome, given valid inputs by their names.
 pub fn Program.run_on(self, inputs: Map<Text, Number>) -> List<Outcome>
     fails InvalidInput | TooManyDigits {

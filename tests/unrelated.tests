@@ -177,3 +177,15 @@ test "so it does if a third line reads the inputs of both" {
   other = "input x: MONEY; let long = x{" + x".repeat(5000)}"
   expect model_of("{chain(20)}; {other}; let both = v0 + x").analyze().is_safe()
 }
+
+test "a value that stays flagged doesn't stop the search that settles another's division" {
+  report = model_of("""
+    input x: 0 to 9 scale 0; let flagged = 1 / x
+    {repeated(30, n => "input v{n}: 0 to 9 scale 2")}; input price: 1 to 999.99 scale 2
+    let markup = price / (price - round(price * 0.9, 2, half_up))
+    target t: decimal(12, 2) = round(markup {repeated(30, n => "+ v{n}")}, 2, up)
+    """)
+    .analyze()
+
+  expect labels(report) == ["safe"] and not report.is_safe()
+}
