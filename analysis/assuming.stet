@@ -153,7 +153,7 @@ fn narrow_branch(
 
   claim table.keeps_ends_of(old table)
 
-  inside = given_requirements(table, program, scope, 0, guard)
+  inside = given_requirements(table.within(program, scope), program, scope, 0, guard)
   for id in scope.nodes {
     if program.nodes[id].guard == guard { table.learn(id, row_of(inside, id)) }
   }

@@ -110,7 +110,7 @@ pub fn investigate_all(
 
   claim table.keeps_ends_of(old table)
   claim every i, target in targets {
-    result[i].overflow is not :ruled_out or not table.rows[target.label.node].is_unbounded()
+    result[i].overflow is not :ruled_out or not table.is_unbounded_at(target.label.node)
   }
 
   var all = List<Findings>()
@@ -208,7 +208,7 @@ fn investigate(
   claim if result is :shown(example) { shows(example, program, target, hazard) }
   claim table.keeps_ends_of(old table)
   claim if hazard is :overflow and result is :ruled_out {
-    not table.rows[target.label.node].is_unbounded()
+    not table.is_unbounded_at(target.label.node)
   }
 
   if table.rows[target.label.node].rules_out(hazard, target.field) { return :ruled_out }

@@ -387,8 +387,7 @@ pub fn analyze(definition: Definition, effort: Size) -> Report {
     invariant every i, target in definition.targets {
       findings is not some(all)
         or all[i].overflow is not :ruled_out
-        or target.label.node >= table.rows.size
-        or not table.rows[target.label.node].is_unbounded()
+        or not table.is_unbounded_at(target.label.node)
     }
 
     table.update(program, id)

@@ -80,7 +80,7 @@ pub fn Search.new(
     inputs.push(Choice { node, position, step: program.inputs[position].field.step() })
   }
 
-  cost = nodes.sum(node => cost_of(table.rows[node])) + table.rows.size / 200
+  cost = nodes.sum(node => cost_of(table.rows[node]))
   trials = if effort == 0 { 0 } else { max(effort / cost, min_trials) }
   Search {
     program,

@@ -17,7 +17,7 @@ pub fn tighten(edit table: Table, program: Program, edit search: Search) {
   claim table.keeps_ends_of(old table)
 
   nodes = copy search.scope.nodes
-  var pending: List<Table> = [table]
+  var pending: List<Table> = [table.within(program, search.scope)]
   var finished = List.filled(nodes.size, Bounds {})  // each node's bounds over the parts so far
   while not pending.is_empty() {
     invariant every run: List<Outcome> {

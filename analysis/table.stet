@@ -15,15 +15,16 @@ import ./branch { Branch, Fact }
 import ./estimate { Estimate }
 import ./scope { Scope }
 
-// The bounds of each node, by its id. Copies of a table share the rows that they haven't changed.
+// The bounds of each node, or of each in one scope. Copies of a table share the rows that they
+// haven't changed.
 pub data Table {
-  rows: List<Frozen<Bounds>>,
+  rows: Map<NodeId, Frozen<Bounds>>,
   had_unbounded: Bool = false,  // whether any row was unbounded, before any search
 }
 
 // Whether this is a run of the program on valid inputs, and every row is right about it.
 pub spec fn Table.covers(self, program: Program, run: [Outcome]) -> Bool {
-  is_valid_run(program, run) and every id in 0..@rows.size { is_right(@rows[id], program, run, id) }
+  is_valid_run(program, run) and every id, row in @rows { is_right(row, program, run, id) }
 }
 
 pub spec fn is_covered(table: Table?, program: Program, run: [Outcome]) -> Bool {
@@ -34,15 +35,17 @@ pub spec fn is_right(bounds: Bounds, program: Program, run: [Outcome], id: NodeI
   bounds.allows(at(run, id), unrounded(program, run, id))
 }
 
+pub spec fn Table.is_unbounded_at(self, id: NodeId) -> Bool {
+  @rows.get(id) is some(row) and row.is_unbounded()
+}
+
 pub spec fn Table.is_bounded(self) -> Bool {
-  every id in 0..@rows.size { not @rows[id].is_unbounded() }
+  every id: NodeId { not @is_unbounded_at(id) }
 }
 
 // Whether each row that's unbounded was so in the earlier table too.
 pub spec fn Table.keeps_ends_of(self, earlier: Table) -> Bool {
-  @rows.size == earlier.rows.size and every id in 0..@rows.size {
-    earlier.rows[id].is_unbounded() or not @rows[id].is_unbounded()
-  }
+  every id: NodeId { earlier.is_unbounded_at(id) or not @is_unbounded_at(id) }
 }
 
 // Divides an input's range into what's at most `limit`, and what's above it.
@@ -58,9 +61,8 @@ pub fn Table.of(program: Program) -> Table {
     if is_modest_arithmetic(program, longest) { result.is_bounded() }
   }
 
-  var table = Table { rows: [] }
+  var table = Table { rows: Map() }
   for id in 0..program.nodes.size {
-    invariant table.rows.size == id
     invariant every longest: Size {
       if is_modest_arithmetic(program, longest) { table.is_short(program, longest) }
     }
@@ -70,11 +72,32 @@ pub fn Table.of(program: Program) -> Table {
       if is_valid_run(program, run) { table.covers(program, run) }
     }
 
-    table.rows.push(Frozen.of(table.derive(program, id)))
+    table.rows[id] = Frozen.of(table.derive(program, id))
   }
 
-  table.had_unbounded = table.rows.any(row => row.is_unbounded())
+  table.had_unbounded = table.rows.any((_, row) => row.is_unbounded())
   table
+}
+
+// Returns just the rows that a scope needs. A search makes many copies, and the rest of a large
+// model mustn't add to their cost.
+pub fn Table.within(self, program: Program, scope: Scope) -> Table {
+  claim every run: List<Outcome> {
+    if @covers(program, run) { result.covers(program, run) }
+  }
+
+  var part = Table { rows: Map(), had_unbounded: @had_unbounded }, pending = copy scope.nodes
+  while pending.pop() is some(id) {
+    invariant every run: List<Outcome> {
+      if @covers(program, run) { part.covers(program, run) }
+    }
+
+    if part.rows.has(id) { continue }
+    part.rows[id] = @rows[id]
+    if program.is_fixed(id) { pending.extend(program.nodes[id].sources()) }
+  }
+
+  part
 }
 
 // Returns a table for each side of a cut. Only the scope's rows are brought up to date. A side is

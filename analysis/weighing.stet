@@ -79,14 +79,12 @@ pub fn extreme_quotient(
   guess
 }
 
+// The variable for the first limit is past all the nodes, as no list is this long.
+const first_limit = 1 << 48
+
 // A variable is a node, or the sum of a limit. Those that have no row are at an end of their range,
 // and the goal and the rows are written in terms of them.
-type Tableau {
-  first_limit: Size,  // the variable for the first limit, which is past all the nodes
-  goal: Sum,
-  rows: List<Row> = [],
-  variables: Map<Size, Variable> = Map(),
-}
+type Tableau { goal: Sum, rows: List<Row> = [], variables: Map<Size, Variable> = Map() }
 
 data Variable { range: Range, is_high: Bool }
 
@@ -96,13 +94,13 @@ fn Row.as_zero(self) -> Sum { @sum.minus_node(@variable) }
 
 // Returns none if one of the goal's nodes has no ends.
 fn Tableau.of(table: Table, limits: [Limit], near: [Size], goal: Sum) -> Tableau? {
-  var tableau = Tableau { first_limit: table.rows.size, goal }
+  var tableau = Tableau { goal }
   if not tableau.add_variables(table, goal) { return none }
   for at in near {
     :bounded(range) = limits[at].extent else continue
     if not tableau.add_variables(table, limits[at].sum) { continue }
-    tableau.variables[tableau.first_limit + at] = Variable { range, is_high: false }
-    tableau.rows.push(Row { variable: tableau.first_limit + at, sum: limits[at].sum })
+    tableau.variables[first_limit + at] = Variable { range, is_high: false }
+    tableau.rows.push(Row { variable: first_limit + at, sum: limits[at].sum })
   }
 
   tableau
@@ -196,6 +194,6 @@ fn Tableau.exchange(edit self, at: Size, is_high: Bool, entering: Term) {
 
 fn Tableau.weights_in(self, sum: Sum) -> List<Weight> {
   sum.terms
-    .filter(term => term.node >= @first_limit)
-    .map(term => Weight { limit: term.node - @first_limit, factor: term.factor })
+    .filter(term => term.node >= first_limit)
+    .map(term => Weight { limit: term.node - first_limit, factor: term.factor })
 }

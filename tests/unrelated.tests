@@ -173,7 +173,12 @@ fn chain(count: Size) -> Text {
     """
 }
 
-test "so it does if a third line reads the inputs of both" {
+test "a search has as many trials beside a very long formula" {
+  other = "input x: MONEY; let long = x{" + x".repeat(100_000)}"
+  expect model_of("{taxed("1.0825")}; {other}").analyze().is_safe()
+}
+
+test "a long formula costs a chain of comparisons no verdict, even if a third line reads both" {
   other = "input x: MONEY; let long = x{" + x".repeat(5000)}"
   expect model_of("{chain(20)}; {other}; let both = v0 + x").analyze().is_safe()
 }

@@ -3,7 +3,7 @@
 part of table
 
 spec fn Table.is_short(self, program: Program, longest: Size) -> Bool {
-  every id in 0..@rows.size { is_short_row(@rows[id], program, longest, id) }
+  every id, row in @rows { is_short_row(row, program, longest, id) }
 }
 
 // A constant's range is just itself, which is what keeps a division by it short.
