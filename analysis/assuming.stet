@@ -1,5 +1,6 @@
 // Narrows a table by conditions that are known to hold, such as a model's requirements.
 
+import ../formulas/likeness { form_of }
 import ../formulas/meaning { at, is_met, is_run }
 import ../formulas/program { Guard, NodeId, Outcome, Program }
 import ./bounds { Bounds }
@@ -73,6 +74,7 @@ pub fn given_requirements(
     }
 
     for id in reverse scope.nodes { clear_divisions(edit table, program, id, met) }
+    clear_lookalikes(edit table, program, scope, met)
     work = max(effort / scope.nodes.size, min_work)
     limits = try Limits.of(table, program, scope, facts_of(program, met), work)
     for id in affected(program, scope, met) {
@@ -271,6 +273,53 @@ fn clear_divisions(edit table: Table, program: Program, id: NodeId, met: Set<Gua
     is_divisor = program.nodes[id].operation is :binary(:divide, _, b) and b == source
     table.learn(source, if is_divisor { bounds.without_zero() } else { bounds })
   }
+}
+
+// If a formula is sure to be worked out without dividing by zero, then it doesn't do so wherever
+// else it's written. If it isn't zero, then nor is it there.
+fn clear_lookalikes(edit table: Table, program: Program, scope: Scope, met: Set<Guard>) {
+  claim every run: List<Outcome> {
+    if (old table).covers(program, run) and are_all_met(met, run) { table.covers(program, run) }
+  }
+
+  claim table.keeps_ends_of(old table)
+
+  if not scope.nodes.any(id => table.rows[id].may_divide_by_zero) { return }
+  worked_out = surely_worked_out(table, program, scope, met)
+  var best = Map<NodeId, NodeId>()  // of each form, the node that the most is known of
+  for id in worked_out {
+    if table.rows[id].may_divide_by_zero { continue }
+    edit known = best.get_or_insert(form_of(program, id), id)
+    if table.rows[known].may_be_zero() { known = id }
+  }
+
+  for id in scope.nodes {
+    known = best.get(form_of(program, id)) else continue
+    if known == id { continue }
+    bounds = Bounds { ..table.rows[id], may_divide_by_zero: false }
+    table.learn(id, if table.rows[known].may_be_zero() { bounds } else { bounds.without_zero() })
+  }
+}
+
+fn surely_worked_out(table: Table, program: Program, scope: Scope, met: Set<Guard>) -> Set<NodeId> {
+  claim every run: List<Outcome> {
+    if table.covers(program, run) and are_all_met(met, run) {
+      every id in result { at(run, id) is not :skipped }
+    }
+  }
+
+  var found = Set<NodeId>()
+  for id in scope.nodes {
+    if program.nodes[id].guard is some(guard) and not met.has(guard) {
+      condition = table.rows[guard.condition]
+      is_sure = condition.number is none and condition.is_surely(guard.is_true)
+      if not is_sure or not found.has(guard.condition) { continue }
+    }
+
+    found.add(id)
+  }
+
+  found
 }
 
 // Whether a node uses a source's outcome in every run that works the source out.

@@ -3,6 +3,7 @@
 
 part shares, proofs/limits
 
+import ../formulas/likeness { are_alike }
 import ../formulas/meaning { at, is_run, number_at, relates }
 import ../formulas/program { NodeId, Outcome, Program, Relation }
 import ../numbers/extent { Extent, covers }
@@ -11,7 +12,6 @@ import ../numbers/range { Range }
 import ../numbers/ratio { Ratio, whole }
 import ./bounds { Bounds, related }
 import ./branch { Fact }
-import ./likeness { are_alike }
 import ./scope { Scope }
 import ./sum { Sum, as_sum, next_term_adds, total }
 import ./table { Table, is_right }
@@ -206,7 +206,7 @@ fn Limits.own_node(self, program: Program, id: NodeId) -> NodeId {
 
   if @formulas.has(id) or not is_formula(program, id) { return id }
   for own in @formulas {
-    if are_alike(program, own, id) { return own }
+    if are_alike(program, id, own) { return own }
   }
 
   id

@@ -7,6 +7,7 @@ import ../numbers/number { Number }
 import ../numbers/ratio { Ratio }
 import ./digits { has_written_length, have_written_lengths, is_modest, is_short }
 import ./ideal { includes, starts_from }
+import ./likeness { Forms }
 import ./meaning { are_met, follows, is_met, is_run, is_valid_run, meets, relates }
 
 // A node's position in its program.
@@ -87,9 +88,11 @@ pub type Program {
   pub readonly nodes: List<Node>,
   pub readonly requirements: List<Requirement>,
   pub readonly max_digits: Size,
+  pub readonly forms: Forms = Forms {},
   fixed: List<Bool> = [],  // for each node
 }
   claim every id, node in @nodes { node.reads_below(id) }
+  claim @forms.are_of(@nodes)
 
 pub fn Program.new(max_digits: Size) -> Program {
   Program { inputs: [], nodes: [], requirements: [], max_digits }
@@ -108,6 +111,7 @@ pub fn Program.add(edit self, take node: Node) -> NodeId {
   require node.reads_below(@nodes.size)
 
   @fixed.push(node.operation is not :input(_) and node.sources().all(source => @fixed[source]))
+  @forms.add(node)
   @nodes.push(node)
   @nodes.size - 1
 }

@@ -70,17 +70,16 @@ test "no formula is flagged as a divisor that a requirement keeps from zero" (se
   tail = " - c + b".repeat(pick(edit rng, [0, 0, 0, 150]))
   divisor = "({any_formula(edit rng, rng.between(1, 4))} - a{tail})"
   (condition, formula) = pick(edit rng, uses)
-  var lines: List<Text> = ["require r: {condition}", "target t: MONEY = {formula}"]
+  var lines: List<Text> = ["require r: {condition}", "let quotient = {formula}"]
   rng.shuffle(edit lines)
   report = model_of("""
     input a: MONEY; input b: decimal(12, 4); input c: MONEY; input kind: 1 to 3 scale 0
     let named = b - c
     {lines.join("; ").replace("D", divisor)}
     """)
-    .analyze(effort: 1000)
+    .analyze()
 
   // A formula such as `a - a` leaves no valid inputs.
   if report.feasibility is not some(:met(_)) { return }
-  expect report.targets[0].division_by_zero is :ruled_out
   expect not report.values.any(value => value.may_divide_by_zero)
 }
