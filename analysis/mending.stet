@@ -6,9 +6,9 @@ part of search
 // Mending one requirement may break another, so they're gone through up to this many times.
 const max_passes = 6
 
-// Mends each of the scope's requirements that the latest outcomes break. The input at `held` is the
-// last to be moved. Returns whether all are met, and the outcomes are then those of `values`.
-fn Search.meet_requirements(edit self, table: Table, held: Size?) -> Bool {
+// Mends each of the scope's requirements that the latest outcomes break. The inputs in `held` are
+// the last to be moved. Returns whether all are met, and the outcomes are then those of `values`.
+fn Search.meet_requirements(edit self, table: Table, held: [Size]) -> Bool {
   for pass in 0..=max_passes {
     broken = @scope.requirements.filter(at => not @program.requirements[at].is_met(@outcomes))
     if broken.is_empty() { return true }
@@ -20,7 +20,7 @@ fn Search.meet_requirements(edit self, table: Table, held: Size?) -> Bool {
   false
 }
 
-fn Search.mend(edit self, table: Table, at: Size, held: Size?, pass: Int) {
+fn Search.mend(edit self, table: Table, at: Size, held: [Size], pass: Int) {
   requirement = @program.requirements[at]
   nodes = @program.needed_for([requirement.node])
   @redo(nodes)
@@ -66,19 +66,62 @@ fn Search.missing_fact(edit self, table: Table, condition: NodeId) -> Fact {
 }
 
 // Lists the inputs that a comparison depends on, by their places in `inputs`. Those that the fewest
-// nodes read come first, as they upset the least, but each pass leaves more to chance.
-fn Search.movable(edit self, table: Table, fact: Fact, held: Size?, pass: Int) -> List<Size> {
-  var ranked = List<(Bool, Int, Size)>()
-  for node in @program.needed_for([fact.left, fact.right]) {
-    if @program.nodes[node].operation is not :input(_) or table.input_range(node).is_point() {
-      continue
-    }
-
-    at = @inputs.partition_point(input => input.node < node)
-    ranked.push((held == at, 100 * @readers[node] + @rng.below(100 * (pass + 1)), at))
+// nodes read come first, as they upset the least, but each pass leaves more to chance. If there are
+// many, those that seem to be of no help come last.
+fn Search.movable(edit self, table: Table, fact: Fact, held: [Size], pass: Int) -> List<Size> {
+  nodes = @program.needed_for([fact.left, fact.right])
+  places = @inputs_among(nodes)
+  pulls = if places.size > few_inputs { @pulls(nodes, fact) } else { none }
+  kept = Set.of(held)
+  var ranked = List<(Bool, Bool, Int, Size)>()
+  for at in places {
+    input = @inputs[at]
+    range = table.input_range(input.node)
+    if range.is_point() { continue }
+    is_stuck = pulls is some(all) and not can_go(@values[input.position], all[input.node], range)
+    chance = @rng.below(100 * (pass + 1))
+    ranked.push((is_stuck, kept.has(at), 100 * @readers[input.node] + chance, at))
   }
 
-  ranked.sorted().map(entry => entry.2)
+  ranked.sorted().map(entry => entry.3)
+}
+
+fn can_go(value: Number, pull: Int, range: Range) -> Bool {
+  (pull > 0 and value != range.high) or (pull < 0 and value != range.low)
+}
+
+// Guesses which way each of a comparison's nodes should go to make it true: up for a positive
+// number, and down for a negative one. It's none if the sides aren't both numbers, or are equal.
+fn Search.pulls(self, nodes: [NodeId], fact: Fact) -> Map<NodeId, Int>? {
+  side = (try @gap(fact)).sign()
+  if side == 0 { return none }
+  var pulls = Map.of(nodes, node => (node, 0))
+  pulls[fact.left] -= side
+  pulls[fact.right] += side
+  for node in reverse nodes {
+    if @program.is_fixed(node) { continue }
+    for (source, slope) in @slopes(node) { pulls[source] += pulls[node].sign() * slope }
+  }
+
+  pulls
+}
+
+// Returns a node's operands, each with the sign of what raising it would do in the latest trial.
+fn Search.slopes(self, node: NodeId) -> List<(NodeId, Int)> {
+  match @program.nodes[node].operation {
+    :unary(:negate, a) => [(a, -1)]
+    :unary(:abs, a) => [(a, if @sign_of(a) < 0 { -1 } else { 1 })]
+    :unary(:round(_, _), a) => [(a, 1)]
+    :binary(:add | :min | :max, a, b) | :choose(_, a, b) => [(a, 1), (b, 1)]
+    :binary(:subtract, a, b) => [(a, 1), (b, -1)]
+    :binary(:multiply, a, b) => [(a, @sign_of(b)), (b, @sign_of(a))]
+    :binary(:divide, a, b) => [(a, @sign_of(b)), (b, -@sign_of(a))]
+    else => []
+  }
+}
+
+fn Search.sign_of(self, node: NodeId) -> Int {
+  if @outcomes[node] is :number(x) { x.sign() } else { 0 }
 }
 
 // Moves one input just far enough to make a comparison true, supposing that the gap between its

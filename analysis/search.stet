@@ -22,6 +22,9 @@ import ./table { Cut, Table }
 const min_trials = 12
 const random_trials = 48
 
+// With more inputs than this, there may not be time to mend a trial by trying each of them.
+const few_inputs = 10
+
 // Analyzing a part takes about as long as this many trials.
 const trials_per_part = 4
 const cuts_compared = 4
@@ -118,10 +121,14 @@ pub fn Search.latest_inputs(self) -> Map<Text, Number> {
 fn Search.is_over(self) -> Bool { @is_found or @trials_left <= 0 }
 
 // Tries the inputs that the search started from.
-pub fn Search.try_known(edit self, table: Table) { _ = @trial(table, none) }
+pub fn Search.try_known(edit self, table: Table) { _ = @trial(table, []) }
 
 // Tries the likeliest inputs: the ends of their ranges, what's near zero, and some at random.
 pub fn Search.probe(edit self, table: Table) {
+  if @goal is some(goal) and @inputs.size > few_inputs and not @scope.requirements.is_empty() {
+    @probe_own_inputs(table, goal)
+  }
+
   for spot in Spot.all { @try_all_at(table, spot) }
   if @goal is some(goal) and goal.hazard is :overflow and table.rows[goal.node].number is some(x) {
     field = goal.field
@@ -130,6 +137,33 @@ pub fn Search.probe(edit self, table: Table) {
   }
 
   for _ in 0..random_trials { @try_all_at(table, none) }
+}
+
+// Moves just the inputs that the goal depends on, together and then one by one. Those that are only
+// tied to them start nearest to zero, where a long sum needs the least mending. This has an
+// allowance of its own.
+fn Search.probe_own_inputs(edit self, table: Table, goal: Goal) {
+  own = @inputs_among(@program.needed_for([goal.node]))
+  if own.size == @inputs.size { return }
+  (trials, mending) = (@trials_left, @mending_left)
+  for moved in [own] + own.map(at => List.filled(1, at)) {
+    for spot in Spot.all {
+      if @is_over() { break }
+      for at in 0..@inputs.size { @move(table, at, :zero) }
+      for at in moved { @move(table, at, spot) }
+      _ = @trial(table, moved)
+    }
+  }
+
+  @trials_left = trials
+  @mending_left = mending
+}
+
+// Returns the places in `inputs` of those of these nodes that are inputs.
+fn Search.inputs_among(self, nodes: [NodeId]) -> List<Size> {
+  nodes
+    .filter(node => @program.nodes[node].operation is :input(_))
+    .map(node => @inputs.partition_point(input => input.node < node))
 }
 
 // Chooses which part to look into next. That's usually the more doubtful half of the last cut. Now
@@ -240,13 +274,13 @@ fn Search.try_all_at(edit self, table: Table, spot: Spot?) {
     @move(table, at, spot else Spot.all[@rng.below(Spot.all.size)])
   }
 
-  _ = @trial(table, none)
+  _ = @trial(table, [])
 }
 
 // Moves one input at a time, and keeps each move that takes the result further in this direction.
 fn Search.climb(edit self, table: Table, direction: Int) {
   @try_all_at(table, :anywhere)
-  var best = @trial(table, none)
+  var best = @trial(table, [])
   for round in 0..3 {
     for at in 0..@inputs.size {
       // The ends alone are enough for most formulas, and with many inputs there's time for no more.
@@ -256,7 +290,7 @@ fn Search.climb(edit self, table: Table, direction: Int) {
         before = copy @values[position]
         @move(table, at, spot)
         if @values[position] == before { continue }
-        if @trial(table, at) is some(result)
+        if @trial(table, [at]) is some(result)
             and (best is not some(other) or result.sub(other).sign() == direction) {
           best = result
         } else if not @is_found {
@@ -288,7 +322,7 @@ fn clamped(value: Number, range: Range) -> Number { value.max(range.low).min(ran
 
 // Runs the scope's formulas on `values`, which it mends if they break a requirement. Returns the
 // goal's result, if they're then valid and give one.
-fn Search.trial(edit self, table: Table, held: Size?) -> Number? {
+fn Search.trial(edit self, table: Table, held: [Size]) -> Number? {
   @mended.clear()
   @trials_left -= 1
 
