@@ -96,6 +96,27 @@ test "an example's result is shortened if it has very many places" {
   expect "{report.targets[0]}".contains("needs rounding when a = 1, giving about 1.644631821844\n")
 }
 
+test "a shortened result keeps the places that make it fail" {
+  tiny = "0.000000000000000001"
+  fee = willfit.analyze("""
+    input amount: 0 to 999 scale 18
+    input rate: 0 to 1 scale 18
+    target fee: decimal(38, 18) = amount * rate
+    """)
+
+  expect "{fee}".contains(
+    "needs rounding when amount = {tiny}, rate = {tiny}, giving 0.{"0".repeat(35)}1\n"
+  )
+
+  sum = willfit.analyze("""
+    input a: 0 to 1 scale 2
+    input tiny: 0 to {tiny} scale 18
+    target t: 0 to 1 scale 36 = a + tiny * tiny
+    """)
+
+  expect "{sum}".contains("overflows when a = 1, tiny = {tiny}, giving 1.{"0".repeat(35)}1\n")
+}
+
 test "a printed row is true of every result" (seed: u32) {
   sample = Sample.of(seed)
   lines = "{willfit.analyze(sample.source())}".lines().map(line => "{line}")
