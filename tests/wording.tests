@@ -1,7 +1,9 @@
-import willfit { Hazard, Model, Number }
+import random
+
+import willfit { Example, Hazard, Model, Number }
 
 import ../numbers/helpers { number }
-import ./plain { Sample }
+import ./plain { Sample, pick }
 
 test "a report lists each value, and then each target" {
   report = willfit.analyze("""
@@ -174,4 +176,44 @@ fn phrase_for(hazard: Hazard) -> Str {
     :rounding => "  needs rounding"
     :division_by_zero => "  divides by zero"
   }
+}
+
+// Returns so many decimal places, with long runs of the digits that rounding turns on.
+fn any_places(edit rng: random.Rng, count: Size) -> Text {
+  var digits = ""
+  while digits.size < count {
+    digits.add(pick(edit rng, ["0", "0", "9", "4", "5", "7"]).repeat(pick(edit rng, [1, 1, 5, 20])))
+  }
+
+  digits[..count]
+}
+
+test "a printed result fails as its line says, with no more places than that takes" (seed: u32) {
+  var rng = random.new(seed)
+  scale = rng.between(1, 40)
+  end = number("1.{any_places(edit rng, scale)}")
+  beyond = "0.{"0".repeat(rng.below(50))}{any_places(edit rng, rng.below(40))}1"
+  sign = pick(edit rng, ["", "-"])
+  formula = "{sign}({end} + {beyond} / {pick(edit rng, [1, 3])})"
+  target = willfit.analyze("target t: -{end} to {end} scale {scale} = {formula}").targets[0]
+  for hazard in Hazard.all {
+    :shown(Example { result: some(result), .. }) = target.finding(hazard) else continue
+    var expected = copy result
+    if result.length() > 30 {
+      var places = 12
+      while not is_failing(result.round_to(Number.unit(places), :half_even), hazard, end, scale) {
+        places += 1
+      }
+
+      expected = result.round_to(Number.unit(places), :half_even)
+    }
+
+    about = if expected == result { "" } else { "about " }
+    expect "{target}".contains("{phrase_for(hazard)}, giving {about}{expected}\n")
+  }
+}
+
+// The field is from -end to end.
+fn is_failing(x: Number, hazard: Hazard, end: Number, scale: Size) -> Bool {
+  if hazard is :overflow { end.is_below(x.abs()) } else { ("{x}".cut('.').1 else "").size > scale }
 }
