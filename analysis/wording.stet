@@ -2,7 +2,8 @@
 
 import unicode
 
-import ../formulas/hazard { Hazard }
+import ../formulas/hazard { Hazard, occurs, suffers }
+import ../numbers/field { Field }
 import ../numbers/number { Number }
 import ./feasibility { Feasibility }
 import ./finding { Example }
@@ -26,7 +27,7 @@ pub fn report_text(report: Report) -> Text {
 
 fn requirements_text(requirements: [Requirement], feasibility: Feasibility) -> Text {
   found: Text = match feasibility {
-    :met(example) => "met{example_text(example)}"
+    :met(example) => "met{causes_text(example)}"
     :impossible => "no inputs meet the requirements"
     :open => "no inputs were found that meet the requirements"
   }
@@ -79,25 +80,42 @@ pub fn target_text(target: Target) -> Text {
     match target.finding(wording.hazard) {
       :ruled_out => {}
       :possible => text.add("  {wording.possible}, but no example was found\n")
-      :shown(example) => text.add("  {wording.shown}{example_text(example)}\n")
+      :shown(example) => {
+        giving = example.result.map(x => ", giving {result_text(x, wording.hazard, target.field)}")
+        text.add("  {wording.shown}{causes_text(example)}{giving else ""}\n")
+      }
     }
   }
 
   text + "  {advice(target)}\n"
 }
 
-fn example_text(example: Example) -> Text {
+fn causes_text(example: Example) -> Text {
   values = example.inputs.map((name, value) => "{name} = {value}")
-  causes = if values.is_empty() { "" } else { " when {values.join(", ")}" }
-  if example.result is some(result) { "{causes}, giving {result_text(result)}" } else { causes }
+  if values.is_empty() { "" } else { " when {values.join(", ")}" }
 }
 
 // A chain of products that's never rounded can have thousands of places.
-fn result_text(result: Number) -> Text {
-  if is_short(result) or result.length() <= 30 {
-    "{result}"
-  } else {
-    "about {bound(result, :half_even)}"
+fn result_text(result: Number, hazard: Hazard, field: Field) -> Text {
+  if is_short(result) or result.length() <= 30 { return "{result}" }
+  shown = shortened(result, hazard, field)
+  if shown == result { "{shown}" } else { "about {shown}" }
+}
+
+// Rounds a result to `shown_places`, or to as many more as it takes to keep its failure.
+fn shortened(exact: Number, hazard: Hazard, field: Field) -> Number {
+  claim if suffers(hazard, field, :number(exact)) { suffers(hazard, field, :number(result)) }
+
+  // A caller can build a Target whose example doesn't fail.
+  has_hazard = occurs(hazard, field, :number(exact))
+  var places = shown_places
+  if has_hazard and hazard is :rounding { places = max(places, field.scale + 1) }
+  loop {
+    rounded = exact.round_to(Number.unit(places), :half_even)
+    if not has_hazard or occurs(hazard, field, :number(rounded)) { return rounded }
+
+    // The places before the first digit of what was lost would give the same number.
+    places = max(places + 1, exact.sub(rounded).inverse().whole_digits() - 1)
   }
 }
 
