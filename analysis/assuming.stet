@@ -1,6 +1,6 @@
 // Narrows a table by conditions that are known to hold, such as a model's requirements.
 
-import ../formulas/likeness { form_of }
+import ../formulas/likeness { are_alike, form_of }
 import ../formulas/meaning { at, is_met, is_run }
 import ../formulas/program { Guard, NodeId, Outcome, Program }
 import ./bounds { Bounds }
@@ -65,6 +65,12 @@ pub fn given_requirements(
   // What's learned late in a round may bear on an earlier node, so news is worth two rounds.
   var had_news = is_repeat
   for _ in 0..max_rounds {
+    invariant every run: List<Outcome> {
+      if (old table).covers(program, run) and is_met(assumed, run) {
+        table.covers(program, run) and meaning.are_met(required, run)
+      }
+    }
+
     met = consequences(table, program, required)
     has_news = met.any(guard => not table.rows[guard.condition].is_surely(guard.is_true))
     changed = learn_conditions(edit table, program, met)
@@ -288,17 +294,37 @@ fn clear_lookalikes(edit table: Table, program: Program, scope: Scope, met: Set<
   worked_out = surely_worked_out(table, program, scope, met)
   var best = Map<NodeId, NodeId>()  // of each form, the node that the most is known of
   for id in worked_out {
+    invariant every _, own in best { worked_out.has(own) }
+
     if table.rows[id].may_divide_by_zero { continue }
     edit known = best.get_or_insert(form_of(program, id), id)
     if table.rows[known].may_be_zero() { known = id }
   }
 
   for id in scope.nodes {
+    invariant every run: List<Outcome> {
+      if (old table).covers(program, run) and are_all_met(met, run) { table.covers(program, run) }
+    }
+
     known = best.get(form_of(program, id)) else continue
-    if known == id { continue }
-    bounds = Bounds { ..table.rows[id], may_divide_by_zero: false }
-    table.learn(id, if table.rows[known].may_be_zero() { bounds } else { bounds.without_zero() })
+    if known != id { table.learn(id, cleared_by(table, program, id, known)) }
   }
+}
+
+// Returns a node's bounds, with what's known of divisions from another that's worked out.
+fn cleared_by(table: Table, program: Program, id: NodeId, known: NodeId) -> Bounds {
+  claim every run: List<Outcome> {
+    if table.covers(program, run) and at(run, known) is not :skipped {
+      is_right(result, program, run, id)
+    }
+  }
+
+  if table.rows[known].may_divide_by_zero or not are_alike(program, known, id) {
+    return table.rows[id]
+  }
+
+  bounds = Bounds { ..table.rows[id], may_divide_by_zero: false }
+  if table.rows[known].may_be_zero() { bounds } else { bounds.without_zero() }
 }
 
 fn surely_worked_out(table: Table, program: Program, scope: Scope, met: Set<Guard>) -> Set<NodeId> {
