@@ -66,15 +66,13 @@ fn Search.missing_fact(edit self, table: Table, condition: NodeId) -> Fact {
 }
 
 // Lists the inputs that a comparison depends on, by their places in `inputs`. Those that the fewest
-// nodes read come first, as they upset the least, but each pass leaves more to chance. If there are
-// many, those that seem to be of no help come last.
+// nodes read come first, as they upset the least, but each pass leaves more to chance.
 fn Search.movable(edit self, table: Table, fact: Fact, held: [Size], pass: Int) -> List<Size> {
   nodes = @program.needed_for([fact.left, fact.right])
-  places = @inputs_among(nodes)
-  pulls = if places.size > few_inputs { @pulls(nodes, fact) } else { none }
+  pulls = if @follows_pulls { @pulls(nodes, fact) } else { none }
   kept = Set.of(held)
   var ranked = List<(Bool, Bool, Int, Size)>()
-  for at in places {
+  for at in @inputs_among(nodes) {
     input = @inputs[at]
     range = table.input_range(input.node)
     if range.is_point() { continue }

@@ -50,6 +50,7 @@ pub type Search {
   mending_left: Int,
   readers: Map<NodeId, Int>,
   mended: List<(Size, Number)> = [],  // each input that mending moved in this trial, and from where
+  follows_pulls: Bool = false,        // whether mending starts with the inputs that seem to help
   parts_seen: Int = 0,
   turn: Int = 0,  // which input is the first to be considered for the next cut
   rng: random.Rng = random.new(1),
@@ -140,23 +141,23 @@ pub fn Search.probe(edit self, table: Table) {
 }
 
 // Moves just the inputs that the goal depends on, together and then one by one. Those that are only
-// tied to them start nearest to zero, where a long sum needs the least mending. This has an
-// allowance of its own.
+// tied to them start nearest to zero, where a long sum needs the least mending.
 fn Search.probe_own_inputs(edit self, table: Table, goal: Goal) {
   own = @inputs_among(@program.needed_for([goal.node]))
   if own.size == @inputs.size { return }
-  (trials, mending) = (@trials_left, @mending_left)
+
+  // It works on a copy, so that it takes nothing from the trials that follow.
+  var attempt = Search { ..self, follows_pulls: true }
   for moved in [own] + own.map(at => List.filled(1, at)) {
     for spot in Spot.all {
-      if @is_over() { break }
-      for at in 0..@inputs.size { @move(table, at, :zero) }
-      for at in moved { @move(table, at, spot) }
-      _ = @trial(table, moved)
+      if attempt.is_over() { break }
+      for at in 0..@inputs.size { attempt.move(table, at, :zero) }
+      for at in moved { attempt.move(table, at, spot) }
+      _ = attempt.trial(table, moved)
     }
   }
 
-  @trials_left = trials
-  @mending_left = mending
+  if attempt.is_found { self = attempt }
 }
 
 // Returns the places in `inputs` of those of these nodes that are inputs.
