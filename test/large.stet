@@ -86,6 +86,24 @@ fn many_equations(count: Size) -> Text {
     """)
 }
 
+fn failing_terms(count: Size) -> Text {
+  """
+    {repeated(count, n => "input x{n}: 0 to 99999.99 scale 2")}
+    input total: 0 to 99999.99 scale 2
+    require adds_up: total == 0 {repeated(count, n => "+ x{n}")}
+    {repeated(count, n => "target t{n}: decimal(6, 2) = x{n}")}
+    """
+}
+
+fn shared_rate(count: Size) -> Text {
+  "let vat = 21 / 100\n" + repeated(count, n => """
+    input net{n}: 1 to 99999.99 scale 2
+    input tax{n}: 0 to 99999.99 scale 2
+    require taxed{n}: tax{n} == round(net{n} * vat, 2, half_up)
+    target rest{n}: 0 to 99999.99 scale 2 = net{n} - tax{n}
+    """)
+}
+
 fn main() {
   check("a sum of 50,000 fields", long_sum(50_000, "decimal(8, 2)"), :safe)
   check(
@@ -107,6 +125,13 @@ fn main() {
   )
 
   check("a requirement on a sum of 300 fields", covered_sum(300), :safe)
+  check(
+    "the same, beside a sum of 50,000",
+    "{long_sum(50_000, "decimal(8, 2)").replace("x", "y").replace("total", "all")}\n{covered_sum(300)}",
+    :safe,
+  )
+  check("300 terms of a required sum, each too large", failing_terms(300), :shown_to_fail)
+  check("1,000 records that read one rate", shared_rate(1000), :safe)
   check("5,000 requirements", many_payments(5000), :safe)
   check("300 equations, each with a failure", many_equations(300), :shown_to_fail)
   check(
