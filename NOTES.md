@@ -25,6 +25,9 @@ written. A condition that divides by zero isn't true. A report speaks of valid i
 14. Nothing is called safe or exact unless some valid inputs are known to exist.
 15. An example lists every input that its target depends on, and none that has no bearing on its
     failure.
+16. Lines that share no input with a target or its requirements don't cost it its verdict, so long as
+    their own requirements are met and a run isn't too long.
+17. A printed result fails in the way that its line says.
 
 ## Other rules
 - A target whose formula rounds on purpose can be *safe*, but it's *exact* only if no rounding, at
@@ -61,7 +64,8 @@ written. A condition that divides by zero isn't true. A report speaks of valid i
 - A division by zero spoils only what uses its result, as in a spreadsheet. So a `let` that may
   divide by zero doesn't fail a target that uses it only when it didn't. The `let` is flagged, and
   `Report.is_safe()` is false. Flagged values are searched in order, like targets, until one stays
-  flagged. So a later flag may be a false alarm, which goes once the first is mended.
+  flagged, and then likewise those that share an input with each open target. So a later flag may be
+  a false alarm, which goes once the first is mended.
 - A model with no targets is read, and its values are reported. The printed report ends with the line
   "no targets to check".
 - A formula that names an earlier target reads that target's formula's result, even if it didn't fit.
@@ -76,6 +80,9 @@ written. A condition that divides by zero isn't true. A report speaks of valid i
   An `if` is listed each time.
 - A printed report rounds ranges outward and errors upward, to 12 places, and shows `-` for a step
   that has more. An error of more than about 30 digits is rounded up in the Report itself.
+- An example's result is printed in full up to about 30 digits. A longer one is rounded to the nearest
+  at 12 places, or at the fewest beyond that with which it still fails. It's called "about" unless
+  nothing was lost.
 - A run that needs a number of more than about `max_digits` digits fails with `TooManyDigits`.
 - A value whose range has an end that long is unbounded, and loses both ends. So is a quotient whose
   divisor comes near zero with a step that's too long to keep. Any other step or error that long is

@@ -114,14 +114,20 @@ These kinds are put to use, however wide the fields are:
   other, as in `100 * paid / billed`.
 - Comparisons of sums, with their terms in any order and on either side, and what follows from
   several together. So `paid + credit <= billed` and `refunded <= paid` limit `billed - refunded`.
-  The default effort is enough for sums of about 300 terms, or chains of about 20 comparisons.
+  The default effort is enough for sums of about 300 terms, or chains of about 20 comparisons. It
+  also shows that a term of such a sum overflows, wherever the term stands.
 - An equation, such as `gross == net + tax`, which examples are made to meet.
-- A division that a requirement needs, whose divisor then isn't zero.
+- A divisor that's kept from zero, by `end - start != 0` or by a division that a requirement needs.
+  It's known not to be zero wherever it's written in the same way, whatever its formula.
 
 Other kinds are left to the search, and may leave a target possibly unsafe. A comparison isn't
 followed into `round`, `abs`, `min` or `max`, so write `paid <= billed and paid <= cap` rather than
 `paid <= min(billed, cap)`. A requirement on a formula doesn't always reach another that's equal to
 it but is written differently, so give that formula a name.
+
+A value that reads no input, such as `let vat = 21 / 100`, counts as its number would, however many
+records read it. Lines that share no input with a target or its requirements don't cost it its
+verdict, so long as their own requirements are met and a run isn't too long.
 
 ## What the labels mean
 
@@ -139,10 +145,14 @@ divides by zero.
   when it's stored. That includes rounding that could change which branch is taken
   (`may_change_branch`), or turn a divisor into zero (`may_zero_a_divisor`).
 
-An open question takes about 0.2 s at the default effort, or a few seconds with very long numbers or
-conditions. A sum of 50,000 fields takes about half a second. Time grows with the square of the
+A value's rounding error can be "unknown" (`rounding_error` is none) after a division by a rounded
+value, as in `amount / round(weight / capacity, 0, up)`.
+
+Effort is for each question, and nothing limits a whole report, so one with many open questions can
+take minutes. Each takes about 0.2 s at the default effort, or a few seconds with very long numbers
+or conditions. A sum of 50,000 fields takes about half a second. Time grows with the square of the
 number of failing targets: 1,000 take a second, and 4,000 take 25 s. So it does with the comparisons
-in one condition, of which 1,000 take 1.5 s. Requirements add to that: 5,000 simple ones take 2 s,
+in one condition, of which 1,000 take 1.5 s. Requirements add to that: 5,000 simple ones take 3 s,
 and one that touches a sum of 50,000 fields takes about 10 s.
 
 Ranges can grow far beyond the real results. A value whose range can't be derived within `max_digits`
@@ -209,7 +219,9 @@ that didn't would panic.
   size's `field()`. Random models are written with few brackets and any spacing, and are compared
   with a plain evaluator on every valid input. They have several targets, which read each other,
   and some have requirements.
-- Printing. The rows and examples of random reports are read back and compared in the same way.
+- Printing. The rows and examples of random reports are read back and compared in the same way. It's
+  proved that the number which a long result is shortened to still fails in the same way, but writing
+  that number on the right line is only tested.
 - That no call panics or runs forever, and that ordinary models beyond those above have no
   unbounded value and no run that's refused for its digits.
 - That the answers aren't needlessly cautious: how tight the ranges and recommended sizes are, and
@@ -224,5 +236,7 @@ that didn't would panic.
   its result, or break a requirement that depends on one that it lists.
 - That the kinds of requirement above are put to use, that valid inputs are found or ruled out when
   they should be, and that `report.requirements` is as the model wrote them.
+- That unrelated lines, or naming a value that reads no input, cost no verdict. Random models are
+  compared with and without them.
 - That Numbers are in lowest terms, which `==` on them relies on.
 - That there's no floating point, by a script that searches the source.

@@ -50,8 +50,9 @@ pub fn Model.parse(text: Str, max_digits: Size = default_max_digits) -> Model fa
 //
 // Where ranges alone can't rule out a failure, a search tries to settle it. `effort` is about how
 // many operations that may take, for each target and each way of failing, for each `let` that may
-// divide by zero, and for each group of requirements that share inputs. With more, fewer targets
-// are left as possibly unsafe. The same model and effort always give the same report.
+// divide by zero, and for each group of requirements that share inputs. Nothing limits their total.
+// With more, fewer targets are left as possibly unsafe. The same model and effort always give the
+// same report.
 pub fn Model.analyze(self, effort: Size = default_effort) -> Report fails nothing {
   claim every longest: Size {
     if digits.is_modest_arithmetic(@definition.program, longest) { result.is_bounded() }
