@@ -47,8 +47,6 @@ pub fn Sum.zero() -> Sum {
 pub fn Sum.of(node: NodeId) -> Sum {
   claim every run: List<Outcome> {
     if at(run, node) is :number(x) { result.gives(run, x.value()) }
-  } by {
-    ratio.one_changes_nothing(number_at(run, node))
   }
 
   Sum { terms: [Term { node, factor: Number.from_int(1) }] }

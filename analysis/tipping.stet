@@ -62,7 +62,6 @@ fn tipping_of(table: Table, program: Program, id: NodeId, earlier: [Tipping]) ->
     }
   } by {
     meaning.step_of_run(program, run, id)
-    unfold unrounded(program, run, id)
   }
 
   node = program.nodes[id]

@@ -27,6 +27,4 @@ proof fn factors_move(a: Ratio, b: Ratio, over: Ratio, left: Ratio, right: Ratio
   claim if left.equal_to(a.times(b)) { left.times(over).equal_to(product) }
   claim if right.equal_to(b.times(over)) { a.times(right).equal_to(product) }
   claim if left.equal_to(b.times(over)) { left.times(a).equal_to(product) }
-
-  ratio.products_are_equal(a, right, a, b.times(over))
 }

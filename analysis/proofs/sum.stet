@@ -42,8 +42,6 @@ proof fn multiples_add(
 ) {
   require before.equal_to(start.plus(k.times(done))), added.equal_to(k.times(next))
   claim before.plus(added).equal_to(start.plus(k.times(done.plus(next))))
-
-  ratio.sums_are_equal(start, k.times(done).plus(k.times(next)), start, k.times(done.plus(next)))
 }
 
 proof fn like_terms_combine(rest: Ratio, a: Ratio, b: Ratio, both: Ratio, x: Ratio) {
@@ -51,7 +49,6 @@ proof fn like_terms_combine(rest: Ratio, a: Ratio, b: Ratio, both: Ratio, x: Rat
   claim rest.plus(both.times(x)).equal_to(rest.plus(a.times(x)).plus(b.times(x)))
 
   ratio.products_are_equal(both, x, a.plus(b), x)
-  ratio.product_commutes(x, a)
   ratio.product_commutes(x, b)
   ratio.product_distributes(x, a, b)
   ratio.sums_regroup(rest, a.times(x), b.times(x))
@@ -65,7 +62,6 @@ proof fn fixed_factor(k: Ratio, fixed: Ratio, x: Ratio) {
       and k.inverse().times(x).equal_to(x.times(fixed.inverse()))
   }
 
-  ratio.products_are_equal(k, x, fixed, x)
   ratio.product_commutes(x, fixed)
   ratio.inverses_are_equal(k, fixed)
 }
