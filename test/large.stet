@@ -1,9 +1,9 @@
 // Analyzes models that are much larger than most real ones, and prints how long each took.
 import willfit { Model, Verdict }
 
-data Mismatch { name: Text, verdict: Verdict }
+import ./lines { repeated }
 
-fn repeated(count: Size, line: fn(Int) -> Text) -> Text { List.filled_by(count, line).join("\n") }
+data Mismatch { name: Text, verdict: Verdict }
 
 fn check(name: Str, text: Str, expected: Verdict) {
   start = Clock.monotonic()

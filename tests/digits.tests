@@ -3,9 +3,8 @@
 
 import willfit { Model, Report }
 
+import ../test/lines { repeated }
 import ./plain { Sample }
-
-fn repeated(count: Size, line: fn(Int) -> Text) -> Text { List.filled_by(count, line).join("\n") }
 
 fn unbounded_lines(report: Report) -> List<Int> {
   report.values.filter(value => value.is_unbounded()).map(value => value.line)

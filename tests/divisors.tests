@@ -3,8 +3,8 @@
 import random
 
 import ../numbers/helpers { number }
+import ./common { failing_inputs, model_of }
 import ./plain { pick }
-import ./requirements { example_of, model_of }
 
 test "a difference that a requirement keeps from zero can be divided by" {
   report = model_of("""
@@ -25,7 +25,7 @@ test "so it can with wide fields, but not another that's close to it" {
     """
 
   expect model_of(text).analyze().targets[0].verdict() is :safe
-  inputs = example_of(text, :division_by_zero)
+  inputs = failing_inputs(text, "u", :division_by_zero)
   expect inputs["a"] == inputs["b"].add(number("1"))
 }
 

@@ -3,17 +3,11 @@
 import willfit { Example, Hazard, InvalidInput, Model, Number, TooManyDigits }
 
 import ../numbers/helpers { number }
-import ./requirements { model_of }
+import ./common { failing_inputs, model_of }
 
 // Returns the names that an example lists, once it has been replayed to its failure.
 fn listed(text: Str, name: Str, hazard: Hazard = :overflow) -> Text {
-  model = model_of(text)
-  targets = model.analyze().targets
-  at = targets.find_where(target => target.name == name) else panic("it's a target")
-  :shown(example) = targets[at].finding(hazard) else panic("it isn't shown: {text}")
-  stored = model.replay(example).targets[at]
-  if not stored.hazards.has(hazard) or stored.value != example.result { panic("it doesn't replay") }
-  example.inputs.keys().join(", ")
+  failing_inputs(text, name, hazard).keys().join(", ")
 }
 
 const order: Str = """

@@ -5,8 +5,9 @@ import random
 
 import willfit { InvalidInput, Number }
 
+import ../test/lines { repeated }
+import ./common { has_ends_around, model_of, summary }
 import ./plain { pick }
-import ./requirements { model_of, summary }
 
 const money_inputs: Str = "input a: MONEY; input b: MONEY; input c: MONEY; input d: MONEY"
 
@@ -177,25 +178,24 @@ test "a division deep in a branch isn't flagged, if the branch's requirement rul
 }
 
 test "many such limits are used together" {
-  records = List.filled_by(40, n => """
+  records = repeated(40, n => """
     input kind{n}: 1 to 2 scale 0; input amount{n}: MONEY
     require capped{n}: kind{n} != 1 or amount{n} <= 5
     let fee{n} = if kind{n} == 1 then amount{n} else 1
     """)
 
-  total = List.filled_by(40, n => "fee{n}").join(" + ")
-  expect summary("{records.join("; ")}; target t: 0 to 200 scale 2 = {total}")
-    == "safe and exact, 0 to 200"
+  total = repeated(40, n => "fee{n}", " + ")
+  expect summary("{records}; target t: 0 to 200 scale 2 = {total}") == "safe and exact, 0 to 200"
 }
 
 test "a running balance that covers each withdrawal never goes below zero" {
-  months = List.filled_by(120, n => """
+  months = repeated(120, n => """
     input in{n}: 0 to 500 scale 2; input out{n}: MONEY; input fee{n}: MONEY
     require covered{n}: out{n} + fee{n} <= balance{n}
     target balance{n + 1}: MONEY = balance{n} + in{n} - out{n} - fee{n}
     """)
 
-  expect model_of("input balance0: 0 to 500 scale 2; {months.join("; ")}").analyze().is_safe()
+  expect model_of("input balance0: 0 to 500 scale 2; {months}").analyze().is_safe()
 }
 
 test "a name that stands for a sum is seen through" {
@@ -257,12 +257,7 @@ test "what's derived from random sums of four inputs is true of every valid run"
         continue
       }
 
-      expect value.range is some(range)
-        and range.low is some(low)
-        and low.is_at_most(result)
-        and range.high is some(high)
-        and result.is_at_most(high)
-        and (range.step is not some(step) or result.is_multiple_of(step))
+      expect has_ends_around(value, result)
     }
 
     for at, target in report.targets {

@@ -1,13 +1,9 @@
-// The cases of the ticket that added requirements.
+// What requirements do to a run, to a report and to its examples.
 
-import willfit { FieldSize, Hazard, InvalidInput, Model, Number, Requirement, Value }
+import willfit { FieldSize, InvalidInput, Number, Requirement }
 
 import ../numbers/helpers { number }
-
-// Reads a model in which MONEY stands for a field, and `;` for the end of a line.
-pub fn model_of(text: Str) -> Model {
-  Model.parse(text.replace("MONEY", "0 to 99999.99 scale 2").replace("; ", "\n"))
-}
+import ./common { failing_inputs, model_of, summary }
 
 // Returns what a run stores in each target, given inputs such as "a = 1, b = 2".
 fn stored(text: Str, values: Str) -> Text {
@@ -183,19 +179,6 @@ test "a model with no requirements has nothing new in its report" {
     """
 }
 
-// Returns how a report labels each target, and the ends of its range.
-pub fn summary(text: Str) -> Text {
-  targets = model_of(text).analyze().targets
-  targets
-    .map(target => "{"{target}".lines()[0].cut_text("): ").1 else ""}, {ends(target.value)}")
-    .join("; ")
-}
-
-pub fn ends(value: Value) -> Text {
-  range = value.range else return "no number"
-  "{range.low else panic("it's bounded")} to {range.high else panic("it's bounded")}"
-}
-
 test "a comparison limits both of its sides, even on the lines above it" {
   text = cycle.replace("require falling: b < a", "")
   expect summary(text) == "safe and exact, 1 to 8"
@@ -236,18 +219,9 @@ const invoice: Str = """
   target small: decimal(6, 2) = net
   """
 
-// Returns the inputs of the example of the last target's failure, once that has been replayed.
-pub fn example_of(text: Str, hazard: Hazard) -> Map<Text, Number> {
-  model = model_of(text)
-  targets = model.analyze().targets
-  :shown(example) = targets[targets.size - 1].finding(hazard) else panic("it isn't shown: {text}")
-  if not model.replay(example).targets[targets.size - 1].hazards.has(hazard) { panic("it fails") }
-  example.inputs
-}
-
 test "an example meets an equation between fields, however that's written" {
   equation = each("gross == net + tax", "net + tax == gross", "gross - net - tax == 0")
-  inputs = example_of(invoice.replace("gross == net + tax", equation), :overflow)
+  inputs = failing_inputs(invoice.replace("gross == net + tax", equation), "small", :overflow)
   expect number("10000").is_at_most(inputs["net"])
   expect inputs["gross"] == inputs["net"].add(inputs["tax"])
 }
@@ -260,14 +234,15 @@ test "an example meets several equations, and ones that multiply or round" {
     "require doubled: net == 2 * tax + 0.03",
   )
 
-  inputs = example_of("{invoice}; {more}", :overflow)
+  inputs = failing_inputs("{invoice}; {more}", "small", :overflow)
   expect number("10000").is_at_most(inputs["net"])
 }
 
 test "an example is found on the very limit that a requirement sets" {
   odds = "target odds: decimal(12, 2) = round(paid / (billed - paid), 2, half_up)"
   paid = each("paid: MONEY", "paid: 3 to 777.77 scale 2")
-  inputs = example_of("{payment.replace("paid: MONEY", paid)}; {odds}", :division_by_zero)
+  inputs =
+    failing_inputs("{payment.replace("paid: MONEY", paid)}; {odds}", "odds", :division_by_zero)
   expect inputs["paid"] == inputs["billed"]
 }
 

@@ -1,20 +1,12 @@
 // Tries the rules in NOTES.md on small random models, with every valid input of each.
 
-import willfit { Example, FieldSize, Hazard, InvalidInput, Model, Number, Stored, Value }
+import willfit { Example, FieldSize, Hazard, InvalidInput, Model, Number, Stored }
 
+import ./common { has_ends_around }
 import ./plain { Formula, Sample, Statement }
 import ./writer { source_of }
 
 fn small(seed: u32) -> Sample { each(Sample.of(seed), Sample.feasible(seed)) }
-
-fn lies_in(value: Value, result: Number) -> Bool {
-  range = value.range else return false
-  range.low is some(low)
-    and low.is_at_most(result)
-    and range.high is some(high)
-    and result.is_at_most(high)
-    and (range.step is not some(step) or result.is_multiple_of(step))
-}
 
 test "a run gives what the plain evaluator gives" (seed: u32) {
   sample = small(seed)
@@ -45,7 +37,7 @@ test "every actual result lies within its derived range" (seed: u32) {
   for inputs in sample.valid_inputs() {
     results = model.run(inputs)
     for at, value in report.values {
-      expect results.values[at] is not some(result) or lies_in(value, result)
+      expect results.values[at] is not some(result) or has_ends_around(value, result)
       expect results.values[at] is not none or value.name is none or value.may_divide_by_zero
     }
   }
@@ -231,7 +223,7 @@ test "with wide inputs, examples replay and their runs are in range" (seed: u32)
       expect sample.first_broken(Map.of_pairs([("a", a), ("b", b)])) is none
       expect results.targets[index].hazards.has(hazard)
       for at, value in report.values {
-        expect results.values[at] is not some(result) or lies_in(value, result)
+        expect results.values[at] is not some(result) or has_ends_around(value, result)
       }
     }
   }

@@ -4,20 +4,17 @@ import random
 
 import willfit { Hazard }
 
+import ../test/lines { repeated }
+import ./common { model_of, replayed_example }
 import ./plain { pick }
-import ./requirements { model_of }
-
-fn listed(count: Size, separator: Str, item: fn(Int) -> Text) -> Text {
-  List.filled_by(count, item).join(separator)
-}
 
 // Returns how many of a model's targets are shown to overflow, by examples that replay.
 fn overflows(text: Str) -> Int {
   model = model_of(text)
+  report = model.analyze()
   var count = 0
-  for at, target in model.analyze().targets {
-    :shown(example) = target.overflow else continue
-    if model.replay(example).targets[at].hazards.has(:overflow) { count += 1 }
+  for at in 0..report.targets.size {
+    if replayed_example(model, report, at, :overflow) is not none { count += 1 }
   }
 
   count
@@ -25,13 +22,13 @@ fn overflows(text: Str) -> Int {
 
 fn required_sum(count: Size, relation: Str) -> Text {
   """
-    {listed(count, "; ", n => "input x{n}: MONEY")}; input total: MONEY
-    require adds_up: total {relation} {listed(count, " + ", n => "x{n}")}
+    {repeated(count, n => "input x{n}: MONEY")}; input total: MONEY
+    require adds_up: total {relation} {repeated(count, n => "x{n}", " + ")}
     """
 }
 
 test "each of 100 terms is shown to overflow" {
-  targets = listed(100, "; ", n => "target t{n}: decimal(6, 2) = x{n}")
+  targets = repeated(100, n => "target t{n}: decimal(6, 2) = x{n}")
   expect overflows("{required_sum(100, each("==", ">="))}; {targets}") == 100
 }
 
@@ -46,7 +43,7 @@ test "a term's failure is shown wherever it stands, and however its sum is writt
   count = rng.between(20, 60)
   field = pick(edit rng, ["MONEY", "1 to 99999.99 scale 2", "decimal(7, 2)"])
   term = pick(edit rng, ["x#", "x#", "2 * x#", "round(0.8 * x#, 2, half_up)", "x# * count#"])
-  sum = listed(count, " + ", n => term.replace("#", "{n}"))
+  sum = repeated(count, n => term.replace("#", "{n}"), " + ")
   condition = pick(edit rng, ["total == #", "total >= #", "# <= total", "0 == total - (#)"])
   (one, other) = (rng.below(count), rng.below(count))
   (target, hazard) = pick(edit rng, [
@@ -56,13 +53,12 @@ test "a term's failure is shown wherever it stands, and however its sum is writt
   ])
 
   model = model_of("""
-    {listed(count, "; ", n => "input x{n}: {field}; input count{n}: 1 to 3 scale 0")}
+    {repeated(count, n => "input x{n}: {field}; input count{n}: 1 to 3 scale 0")}
     input total: MONEY; require adds_up: {condition.replace("#", sum)}
     target t: {target}
     """)
 
   // The default effort is for 300 terms, and what a sum needs grows with the square of its length.
   report = model.analyze(effort: willfit.default_effort * count * count / (300 * 300))
-  expect report.targets[0].finding(hazard) is :shown(example)
-    and model.replay(example).targets[0].hazards.has(hazard)
+  expect replayed_example(model, report, 0, hazard) is not none
 }

@@ -5,8 +5,8 @@ import random
 
 import willfit { Hazard }
 
+import ./common { model_of }
 import ./plain { pick }
-import ./requirements { model_of }
 
 const declared: List<Text> = ["u", "d", "x", "a", "m", "c", "k", "b"]
 

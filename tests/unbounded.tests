@@ -3,16 +3,9 @@
 import willfit { FieldSize, Hazard, Model, Number, TooManyDigits, Value }
 
 import ../numbers/helpers { number }
+import ../test/lines { repeated }
+import ./common { allows }
 import ./plain { Sample, Span, Statement, few_digits }
-
-fn repeated(count: Size, line: fn(Int) -> Text) -> Text { List.filled_by(count, line).join("\n") }
-
-fn allows(value: Value, result: Number) -> Bool {
-  range = value.range else return false
-  (range.low is not some(low) or low.is_at_most(result))
-    and (range.high is not some(high) or result.is_at_most(high))
-    and (range.step is not some(step) or result.is_multiple_of(step))
-}
 
 fn present_value(ratio: Str) -> Model {
   months = repeated(120, n => """

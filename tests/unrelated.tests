@@ -2,17 +2,9 @@
 
 import random
 
-import willfit { Report }
-
+import ../test/lines { repeated }
+import ./common { failing_inputs, labels, model_of }
 import ./plain { Sample, pick }
-import ./requirements { example_of, model_of }
-
-fn repeated(count: Size, line: fn(Int) -> Text) -> Text { List.filled_by(count, line).join("\n") }
-
-// Returns how a report labels each target.
-fn labels(report: Report) -> List<Text> {
-  report.targets.map(target => "{"{target}".lines()[0].cut_text("): ").1 else ""}")
-}
 
 // Few values of net give a gross of whole cents.
 fn taxed(rate: Str) -> Text {
@@ -31,7 +23,7 @@ test "a rate that's worked out from plain numbers can be named" {
   report = model_of(text).analyze()
   expect report.feasibility is some(:met(_)) and report.is_safe()
   expect labels(report) == ["safe and exact"]
-  expect example_of("{text}; {small}", :overflow).keys() == ["net0", "gross0"]
+  expect failing_inputs("{text}; {small}", "small", :overflow).keys() == ["net0", "gross0"]
 }
 
 test "many records can read one such rate" {
@@ -95,7 +87,7 @@ test "an unbounded value that nothing reads costs no verdict" {
   report = model_of(text).analyze()
   expect report.feasibility is some(:met(_)) and report.is_safe()
   expect labels(report) == ["safe and exact"]
-  expect example_of("{text}; {small}", :overflow).keys() == ["net0", "gross0"]
+  expect failing_inputs("{text}; {small}", "small", :overflow).keys() == ["net0", "gross0"]
 }
 
 test "inputs that make a run too long are passed over, without upsetting other requirements" {
@@ -127,7 +119,7 @@ test "two safe models are safe in one text" {
 // Returns a model whose verdicts take much of a small effort, in one of the ways that it's spent.
 fn any_model(edit rng: random.Rng) -> Text {
   inputs = repeated(13, n => "input v{n}: MONEY")
-  sum = List.filled_by(8, n => "v{n}").join(" + ")
+  sum = repeated(8, n => "v{n}", " + ")
   match rng.below(6) {
     0 => Sample.wide(u32(rng.below(1_000_000))).with_rules().source()
     1 => chain(12)
