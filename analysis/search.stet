@@ -15,6 +15,7 @@ import ../numbers/number { Number }
 import ../numbers/range { Range }
 import ./bounds { Bounds }
 import ./branch { Fact }
+import ./effort { cost_of_length }
 import ./scope { Links, Scope }
 import ./table { Cut, Table }
 
@@ -112,7 +113,7 @@ pub fn Search.new(
   }
 }
 
-fn cost_of(bounds: Bounds) -> Int { 1 + bounds.length() / 20 }
+fn cost_of(bounds: Bounds) -> Int { cost_of_length(bounds.length()) }
 
 // Returns the scope's inputs as they were last tried, which is an example if one was found.
 pub fn Search.latest_inputs(self) -> Map<Text, Number> {

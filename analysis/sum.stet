@@ -8,6 +8,7 @@ import ../formulas/program { Binary, NodeId, Outcome, Program }
 import ../numbers/number { Number }
 import ../numbers/ratio { Ratio, whole }
 import ./bounds { Bounds }
+import ./effort { cost_of_length }
 import ./estimate
 import ./table { Table }
 
@@ -227,7 +228,7 @@ pub fn Sum.times(self, factor: Number) -> Sum {
 }
 
 // Returns about how many operations on short numbers it takes to go through the terms.
-pub fn Sum.cost(self) -> Int { @terms.sum(term => 1 + term.factor.length() / 20) }
+pub fn Sum.cost(self) -> Int { @terms.sum(term => cost_of_length(term.factor.length())) }
 
 // Writes out each node that's itself a sum, unless it's to be kept. It's none if `work` runs out.
 pub fn Sum.expanded(
@@ -260,7 +261,7 @@ pub fn Sum.expanded(
       whole_before.value(run) == rest.value(run).plus(term.value(run))
     }
 
-    left -= 1 + term.factor.length() / 20
+    left -= cost_of_length(term.factor.length())
     if left < 0 { return none }
     if not kept.has(term.node) and as_sum(table, program, term.node) is some(parts) {
       @add(term.factor, parts)

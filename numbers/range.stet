@@ -260,14 +260,6 @@ pub fn Range.add(self, other: Range) -> Range {
   }
 }
 
-pub fn Range.sub(self, other: Range) -> Range {
-  claim every x: Ratio, y: Ratio {
-    if @has(x) and other.has(y) { result.has(x.minus(y)) }
-  }
-
-  @add(other.neg())
-}
-
 pub fn Range.mul(self, other: Range) -> Range {
   claim every x: Ratio, y: Ratio {
     if @has(x) and other.has(y) { result.has(x.times(y)) }

@@ -38,8 +38,9 @@ test "a divisor is never closer to zero than its step" {
 
 test "a division by a difference of quotients is still bounded" {
   quotient = span("1", "10", 0).inverse() else panic("it isn't empty")
-  expect shown(quotient.sub(quotient).inverse()) == "-100 to 100"
-  expect Range { ..quotient.sub(quotient), grain: none }.inverse() fails Unbounded {}
+  difference = quotient.add(quotient.neg())
+  expect shown(difference.inverse()) == "-100 to 100"
+  expect Range { ..difference, grain: none }.inverse() fails Unbounded {}
 }
 
 test "where two ranges meet, the step with fewer places is kept" {
@@ -72,7 +73,7 @@ test "each operation covers every result" (left: Sample, right: Sample, mode: Ro
     expect x.is_zero() or allows(a.inverse(), x.inverse())
     for y in ys {
       expect allows(a.add(b), x.add(y))
-        and allows(a.sub(b), x.sub(y))
+        and allows(a.add(b.neg()), x.sub(y))
         and allows(a.mul(b), x.mul(y))
       expect allows(a.min(b), x.min(y)) and allows(a.max(b), x.max(y))
       expect allows(if x.is_below(y) { a.below(y) } else { a.at_least(y) }, x)
