@@ -41,7 +41,7 @@ fn Extent.spacing(self) -> Spacing {
   }
 
   match self {
-    :bounded(range) => Spacing { grain: range.grain, skips_zero: not range.may_be_zero() }
+    :bounded(range) => Spacing { grain: copy range.grain, skips_zero: not range.may_be_zero() }
     :unbounded(spacing) => spacing
   }
 }
@@ -168,10 +168,11 @@ pub fn Extent.meet(self, newer: Extent) -> Extent? {
 
   match (self, newer) {
     (:bounded(a), :bounded(b)) => Extent.of(a.meet(b))
-    (:bounded(range), :unbounded(spacing)) | (:unbounded(spacing), :bounded(range)) =>
-      Extent.of(range.meet(Range { ..range, grain: spacing.grain, skips_zero: spacing.skips_zero }))
+    (:bounded(range), :unbounded(spacing)) | (:unbounded(spacing), :bounded(range)) => Extent.of(
+      range.meet(Range { ..copy range, grain: copy spacing.grain, skips_zero: spacing.skips_zero })
+    )
     (:unbounded(a), :unbounded(b)) => :unbounded(Spacing {
-      grain: if is_better_step(newer.step(), @step()) { b.grain } else { a.grain },
+      grain: if is_better_step(newer.step(), @step()) { copy b.grain } else { copy a.grain },
       skips_zero: a.skips_zero or b.skips_zero,
     })
   }

@@ -98,20 +98,20 @@ pub fn Number.max(self, other: Number) -> Number {
 pub fn Number.neg(self) -> Number {
   claim result.value() == @value().negated()
 
-  Number { top: @top.neg(), bottom: @bottom }
+  Number { top: @top.neg(), bottom: copy @bottom }
 }
 
 pub fn Number.abs(self) -> Number {
   claim result.value() == @value().abs()
 
-  Number { top: @top.abs(), bottom: @bottom }
+  Number { top: @top.abs(), bottom: copy @bottom }
 }
 
 pub fn Number.add(self, other: Number) -> Number {
   claim result.value().equal_to(@value().plus(other.value()))
   claim result.height() <= 2 * @height() * other.height() by { halves_multiply(self, other) }
 
-  if @bottom.compare(other.bottom) == 0 { return lowest_terms(@top.add(other.top), @bottom) }
+  if @bottom.compare(other.bottom) == 0 { return lowest_terms(@top.add(other.top), copy @bottom) }
   lowest_terms(@top.mul(other.bottom).add(other.top.mul(@bottom)), @bottom.mul(other.bottom))
 }
 

@@ -177,7 +177,7 @@ pub fn Range.at_least(self, limit: Number) -> Range? {
     limit
   }
 
-  if @high.is_below(low) { none } else { Range { ..self, low } }
+  if @high.is_below(low) { none } else { Range { ..copy self, low: copy low } }
 }
 
 // Returns the part of the range that's more than `limit`. If there's no step, the result may still
