@@ -5,6 +5,7 @@ import ../formulas/meaning { at, is_met, is_run }
 import ../formulas/program { Guard, NodeId, Outcome, Program }
 import ./bounds { Bounds }
 import ./branch { Branch, Fact }
+import ./fixed { needed_for, with_readers }
 import ./limits { Limits }
 import ./scope { Links, Scope }
 import ./table { Table, is_covered, is_right }
@@ -218,7 +219,7 @@ fn parts_of(table: Table, program: Program, guard: Guard) -> List<Guard> {
 
 // Lists the nodes that the conditions depend on, and those that depend on any of them.
 fn affected(program: Program, scope: Scope, met: Set<Guard>) -> List<NodeId> {
-  program.with_readers(program.needed_for(met.map(guard => guard.condition)), scope.nodes)
+  with_readers(program, needed_for(program, met.map(guard => guard.condition)), scope.nodes)
 }
 
 fn facts_of(program: Program, met: Set<Guard>) -> List<Fact> {

@@ -22,7 +22,7 @@ fn Search.meet_requirements(edit self, table: Table, held: [Size]) -> Bool {
 
 fn Search.mend(edit self, table: Table, at: Size, held: [Size], pass: Int) {
   requirement = @program.requirements[at]
-  nodes = @program.needed_for([requirement.node])
+  nodes = needed_for(@program, [requirement.node])
   @redo(nodes)
   for _ in 0..nodes.count(node => @program.nodes[node].operation is :compare(_, _, _)) {
     if requirement.is_met(@outcomes) { return }
@@ -68,7 +68,7 @@ fn Search.missing_fact(edit self, table: Table, condition: NodeId) -> Fact {
 // Lists the inputs that a comparison depends on, by their places in `inputs`. Those that the fewest
 // nodes read come first, as they upset the least, but each pass leaves more to chance.
 fn Search.movable(edit self, table: Table, fact: Fact, held: [Size], pass: Int) -> List<Size> {
-  nodes = @program.needed_for([fact.left, fact.right])
+  nodes = needed_for(@program, [fact.left, fact.right])
   pulls = if @follows_pulls { @pulls(nodes, fact) } else { none }
   kept = Set.of(held)
   var ranked = List<(Bool, Bool, Int, Size)>()
@@ -96,8 +96,7 @@ fn Search.pulls(self, nodes: [NodeId], fact: Fact) -> Map<NodeId, Int>? {
   var pulls = Map.of(nodes, node => (node, 0))
   pulls[fact.left] -= side
   pulls[fact.right] += side
-  for node in reverse nodes {
-    if @program.is_fixed(node) { continue }
+  for node in reverse varying(@program, nodes) {
     for (source, slope) in @slopes(node) { pulls[source] += pulls[node].sign() * slope }
   }
 

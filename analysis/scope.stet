@@ -7,6 +7,7 @@
 import graph { UnionFind }
 
 import ../formulas/program { NodeId, Outcome, Program }
+import ./fixed { needed_sources, varying, with_all_sources, with_readers }
 
 // The part of a program that one question is about.
 pub data Scope {
@@ -54,9 +55,7 @@ pub fn Links.of(program: Program) -> Links {
   for at, requirement in program.requirements { links.positions[requirement.node] = at }
   for id in reverse 0..program.nodes.size {
     if not links.positions.has(id) and not links.readers.has(id) { continue }
-    for source in program.nodes[id].sources() {
-      // Two formulas aren't related by having the same number in them.
-      if program.is_fixed(source) { continue }
+    for source in varying(program, program.nodes[id].sources()) {
       links.readers.get_or_insert(source, []).push(id)
     }
   }
@@ -82,9 +81,7 @@ pub fn Links.fixed_outcome(self, id: NodeId) -> Outcome? { @fixed_outcomes.get(i
 fn section_starts_of(program: Program) -> List<NodeId> {
   var joined = UnionFind.new()
   for id, node in program.nodes {
-    for source in node.sources() {
-      if not program.is_fixed(source) { _ = joined.union(source, id) }
-    }
+    for source in varying(program, node.sources()) { _ = joined.union(source, id) }
   }
 
   joined.labels(program.nodes.size)
@@ -92,11 +89,10 @@ fn section_starts_of(program: Program) -> List<NodeId> {
 
 fn sections_of(program: Program, starts: [NodeId]) -> Map<NodeId, Scope> {
   var sections = Map<NodeId, Scope>()
-  for id, node in program.nodes {
+  for id in 0..program.nodes.size {
     edit section = sections.get_or_insert(starts[id], Scope { nodes: [], requirements: [] })
+    section.nodes.extend(needed_sources(program, id))
     section.nodes.push(id)
-    if program.is_fixed(id) { continue }
-    section.nodes.extend(node.sources().filter(source => program.is_fixed(source)))
   }
 
   for at, own in program.requirements { sections[starts[own.node]].requirements.push(at) }
@@ -110,57 +106,16 @@ fn sections_of(program: Program, starts: [NodeId]) -> Map<NodeId, Scope> {
 
 pub fn Links.section_of(self, id: NodeId) -> read Scope { @sections[@section_starts[id]] }
 
+// Goes from each node to its sources, and to the parts of requirements that read it.
 pub fn Links.scope_of(self, program: Program, nodes: [NodeId]) -> Scope {
-  @reached_from(program, nodes, false)
-}
-
-// Lists, in order, the nodes that depend on an input in this one's scope.
-pub fn Links.sharing_inputs_with(self, program: Program, node: NodeId) -> List<NodeId> {
-  program.with_readers(@scope_of(program, [node]).nodes, @section_of(node).nodes)
-}
-
-// Returns, in order, the nodes that this one depends on, and those of the requirements that tie
-// other inputs to its own. That's its scope, with what the fixed nodes there read.
-pub fn Links.tied_to(self, program: Program, node: NodeId) -> List<NodeId> {
-  claim result.has(node) and program.is_self_contained(result)
-
-  @reached_from(program, [node], true).nodes
-}
-
-// Goes from each node to its readers and its sources.
-fn Links.reached_from(self, program: Program, nodes: [NodeId], enters_fixed: Bool) -> Scope {
   claim every id in nodes { result.nodes.has(id) }
-  claim if enters_fixed { program.is_self_contained(result.nodes) }
 
   var found = Set.of(nodes), pending = copy nodes, requirements = List<Size>()
   while pending.pop() is some(id) {
-    invariant every start in nodes { found.has(start) }
-    invariant every done: NodeId, source: NodeId {
-      if enters_fixed
-          and found.has(done)
-          and program.nodes.get(done) is some(node)
-          and node.reads(source) {
-        pending.has(done) or found.has(source)
-      }
-    }
-
     if @positions.get(id) is some(at) { requirements.push(at) }
-    if program.is_fixed(id) and not enters_fixed { continue }
-    var neighbors = program.nodes[id].sources()
+    var neighbors = needed_sources(program, id)
     if @readers.get(id) is some(readers) { neighbors.extend(readers) }
-
-    for next, neighbor in neighbors {
-      invariant every other in neighbors[..next] { found.has(other) }
-      invariant every start in nodes { found.has(start) }
-      invariant every done: NodeId, source: NodeId {
-        if enters_fixed
-            and found.has(done)
-            and program.nodes.get(done) is some(node)
-            and node.reads(source) {
-          done == id or pending.has(done) or found.has(source)
-        }
-      }
-
+    for neighbor in neighbors {
       if found.has(neighbor) { continue }
       found.add(neighbor)
       pending.push(neighbor)
@@ -168,6 +123,19 @@ fn Links.reached_from(self, program: Program, nodes: [NodeId], enters_fixed: Boo
   }
 
   Scope { nodes: found.keys().sorted(), requirements: requirements.sorted() }
+}
+
+// Lists, in order, the nodes that depend on an input in this one's scope.
+pub fn Links.sharing_inputs_with(self, program: Program, node: NodeId) -> List<NodeId> {
+  with_readers(program, @scope_of(program, [node]).nodes, @section_of(node).nodes)
+}
+
+// Returns, in order, the nodes that this one depends on, and those of the requirements that tie
+// other inputs to its own. That's its scope, with what the fixed nodes there read.
+pub fn Links.tied_to(self, program: Program, node: NodeId) -> List<NodeId> {
+  claim result.has(node) and program.is_self_contained(result)
+
+  with_all_sources(program, @scope_of(program, [node]).nodes)
 }
 
 // Divides the requirements into groups that share no input.

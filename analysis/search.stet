@@ -16,6 +16,7 @@ import ../numbers/range { Range }
 import ./bounds { Bounds }
 import ./branch { Fact }
 import ./effort { cost_of_length }
+import ./fixed { needed_for, varying }
 import ./scope { Links, Scope }
 import ./table { Cut, Table }
 
@@ -144,7 +145,7 @@ pub fn Search.probe(edit self, table: Table) {
 // Moves just the inputs that the goal depends on, together and then one by one. Those that are only
 // tied to them start nearest to zero, where a long sum needs the least mending.
 fn Search.probe_own_inputs(edit self, table: Table, goal: Goal) {
-  own = @inputs_among(@program.needed_for([goal.node]))
+  own = @inputs_among(needed_for(@program, [goal.node]))
   if own.size == @inputs.size { return }
 
   // It works on a copy, so that it takes nothing from the trials that follow.

@@ -307,7 +307,8 @@ pub fn Sum.expanded(
   done
 }
 
-// Returns a node as a sum of its operands, if it's one. A fixed node is left whole, like a number.
+// Returns a node as a sum of its operands, if it's one. A fixed node is left whole, like a number,
+// since writing a sum out is a walk toward the inputs.
 pub fn as_sum(table: Table, program: Program, id: NodeId) -> Sum? {
   claim every run: List<Outcome> {
     if table.covers(program, run) and at(run, id) is :number(x) and result is some(sum) {

@@ -13,6 +13,7 @@ import ./assuming { given_requirements }
 import ./bounds { Bounds, related }
 import ./branch { Branch, Fact }
 import ./estimate { Estimate }
+import ./fixed { hidden_sources }
 import ./scope { Scope }
 
 // The bounds of each node, or of each in one scope. Copies of a table share the rows that they
@@ -81,6 +82,9 @@ pub fn Table.of(program: Program) -> Table {
 
 // Returns just the rows that a scope needs. A search makes many copies, and the rest of a large
 // model mustn't add to their cost.
+//
+// It also has the rows behind the scope's fixed nodes. Narrowing reads the rows of a node's
+// operands even if it's fixed, as it does those of `rate` and 5 for a requirement's `rate > 5`.
 pub fn Table.within(self, program: Program, scope: Scope) -> Table {
   claim every run: List<Outcome> {
     if @covers(program, run) { result.covers(program, run) }
@@ -94,7 +98,7 @@ pub fn Table.within(self, program: Program, scope: Scope) -> Table {
 
     if part.rows.has(id) { continue }
     part.rows[id] = @rows[id]
-    if program.is_fixed(id) { pending.extend(program.nodes[id].sources()) }
+    pending.extend(hidden_sources(program, id))
   }
 
   part

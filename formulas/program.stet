@@ -117,6 +117,7 @@ pub fn Program.add(edit self, take node: Node) -> NodeId {
 }
 
 // Whether a node depends on no input, as with a number or `let cap = 12 * 500`.
+// analysis/fixed.stet says what follows from that.
 pub fn Program.is_fixed(self, id: NodeId) -> Bool { @fixed[id] }
 
 // Whether all the nodes that this one reads come before `id`.
@@ -301,34 +302,6 @@ fn Program.completed(
   }
 
   all
-}
-
-// Returns the nodes that have to be worked out for these, in order, and including them. It
-// doesn't go into what a fixed node reads.
-pub fn Program.needed_for(self, wanted: [NodeId]) -> List<NodeId> {
-  var needed = Set.of(wanted), pending = copy wanted
-  while pending.pop() is some(id) {
-    if @is_fixed(id) { continue }
-    for source in @nodes[id].sources() {
-      if needed.has(source) { continue }
-      needed.add(source)
-      pending.push(source)
-    }
-  }
-
-  needed.keys().sorted()
-}
-
-// Returns, in order, the nodes in `first` that aren't fixed, and those of `nodes` that depend on
-// one.
-pub fn Program.with_readers(self, first: [NodeId], nodes: [NodeId]) -> List<NodeId> {
-  var found = Set.of(first)
-  found.retain(id => not @is_fixed(id))
-  for id in nodes {
-    if @nodes[id].sources().any(source => found.has(source)) { found.add(id) }
-  }
-
-  found.keys().sorted()
 }
 
 // Returns each node's outcome, given valid inputs by their names.
