@@ -5,9 +5,10 @@ import ../formulas/meaning { at, is_met, is_run }
 import ../formulas/program { Guard, NodeId, Outcome, Program }
 import ./bounds { Bounds }
 import ./branch { Branch, Fact }
+import ./context { Context }
 import ./fixed { needed_for, with_readers }
 import ./limits { Limits }
-import ./scope { Links, Scope }
+import ./scope { Scope }
 import ./table { Table, is_covered, is_right }
 
 // One requirement's limit can settle an `or` in another. Longer chains are left to the search.
@@ -21,21 +22,20 @@ const min_work = 400
 // Requirements that the table already has as true are skipped, unless this `is_repeat`.
 pub fn narrowed_by(
   take table: Table,
-  program: Program,
-  links: Links,
+  context: Context,
   scope: Scope,
-  effort: Size,
   is_repeat: Bool = false,
 ) -> Table? {
   claim every run: List<Outcome> {
-    if (old table).covers(program, run) { is_covered(result, program, run) }
+    if (old table).covers(context.program, run) { is_covered(result, context.program, run) }
   }
 
   claim if result is some(narrowed) { narrowed.keeps_ends_of(old table) }
 
   if scope.requirements.is_empty() { return table }
-  var narrowed = try given_requirements(table, program, scope, effort, none, is_repeat)
-  narrow_branches(edit narrowed, program, links, scope.nodes, effort)
+  var narrowed =
+    try given_requirements(table, context.program, scope, context.effort, none, is_repeat)
+  narrow_branches(edit narrowed, context, scope.nodes)
   narrowed
 }
 
@@ -101,32 +101,26 @@ const cost_per_node = 100
 const free_nodes = 50
 
 // Narrows each `if` by taking its branches in turn, since a requirement may only apply to one.
-fn narrow_branches(
-  edit table: Table,
-  program: Program,
-  links: Links,
-  nodes: [NodeId],
-  effort: Size,
-) {
+fn narrow_branches(edit table: Table, context: Context, nodes: [NodeId]) {
   claim every run: List<Outcome> {
-    if (old table).covers(program, run) { table.covers(program, run) }
+    if (old table).covers(context.program, run) { table.covers(context.program, run) }
   }
 
   claim table.keeps_ends_of(old table)
 
-  var nodes_left = effort / cost_per_node
+  var nodes_left = context.effort / cost_per_node
   for id in nodes {
-    table.update(program, id)
-    if program.nodes[id].operation is not :choose(_, _, _) { continue }
+    table.update(context.program, id)
+    if context.program.nodes[id].operation is not :choose(_, _, _) { continue }
     nodes_left += free_nodes
     if nodes_left <= 0 { continue }
-    scope = links.scope_of(program, [id])
+    scope = context.scope_of([id])
     nodes_left -= scope.nodes.size
-    if not scope.requirements.is_empty() { narrow_choice(edit table, program, scope, id) }
+    if not scope.requirements.is_empty() { narrow_choice(edit table, context.program, scope, id) }
   }
 
   // An `if` that no longer divides by zero mustn't leave a flag on a part that's nested in it.
-  for id in reverse nodes { clear_divisions(edit table, program, id, Set()) }
+  for id in reverse nodes { clear_divisions(edit table, context.program, id, Set()) }
 }
 
 fn narrow_choice(edit table: Table, program: Program, scope: Scope, id: NodeId) {

@@ -3,8 +3,8 @@
 import ../formulas/program { Outcome, Program, TooManyDigits }
 import ../numbers/number { Number }
 import ./assuming { narrowed_by }
+import ./context { Context }
 import ./finding { Example, replay }
-import ./scope { Links }
 import ./search { Search }
 import ./splitting { tighten }
 import ./table { Table }
@@ -15,45 +15,42 @@ pub type Feasibility =
   | open          // None were found that do, with the effort that was allowed.
 
 // What this learns about the values is kept in the table, unless there are no valid inputs.
-pub fn investigate_requirements(
-  program: Program,
-  links: Links,
-  edit table: Table,
-  effort: Size,
-) -> Feasibility {
+pub fn investigate_requirements(context: Context, edit table: Table) -> Feasibility {
   claim every run: List<Outcome> {
-    if (old table).covers(program, run) { table.covers(program, run) and result is not :impossible }
+    if (old table).covers(context.program, run) {
+      table.covers(context.program, run) and result is not :impossible
+    }
   }
 
-  claim if result is :met(example) { replay(example, program) returns _ }
+  claim if result is :met(example) { replay(example, context.program) returns _ }
   claim table.keeps_ends_of(old table)
 
   var narrowed = copy table
-  for _, section in links.sections {
-    narrowed = narrowed_by(narrowed, program, links, section, effort) else return :impossible
+  for _, section in context.sections.by_first_node {
+    if section.requirements.is_empty() { continue }
+    narrowed = narrowed_by(narrowed, context, section.as_scope()) else return :impossible
   }
 
   var found = Map<Text, Number>()
-  for group in links.groups(program) {
-    search = Search.new(program, links, narrowed, group, none, Map(), effort, checks_length: false)
-    if not look_into(program, edit narrowed, search, edit found) { return :impossible }
+  for scope in context.links.requirement_scopes(context.program) {
+    search = Search.new(context, narrowed, scope, none, Map(), checks_length: false)
+    if not look_into(context.program, edit narrowed, search, edit found) { return :impossible }
   }
 
-  // One group's inputs may decide whether a run on another's is too long.
-  if is_too_long(program, found) {
-    for _, section in links.sections {
+  // One scope's inputs may decide whether a run on another's is too long.
+  if is_too_long(context.program, found) {
+    for _, section in context.sections.by_first_node {
       if section.requirements.is_empty() { continue }
-      groups = links.scope_of(program, section.conditions(program))
-      var search =
-        Search.new(program, links, narrowed, groups, none, found, effort, checks_length: true)
+      scope = context.scope_of(section.conditions(context.program))
+      var search = Search.new(context, narrowed, scope, none, found, checks_length: true)
       search.try_known(narrowed)
-      if not look_into(program, edit narrowed, search, edit found) { return :impossible }
+      if not look_into(context.program, edit narrowed, search, edit found) { return :impossible }
     }
   }
 
   table = narrowed
-  example = Example { inputs: as_declared(program, found), result: none }
-  _ = replay(example, program) catch _ { return :open }
+  example = Example { inputs: as_declared(context.program, found), result: none }
+  _ = replay(example, context.program) catch _ { return :open }
   :met(example)
 }
 

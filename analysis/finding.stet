@@ -8,7 +8,8 @@ import ../formulas/program { NodeId, Outcome, Program }
 import ../numbers/field { Field }
 import ../numbers/number { Number }
 import ./assuming { narrowed_by }
-import ./scope { Links }
+import ./context { Context }
+import ./fixed { with_all_sources, with_readers }
 import ./search { Goal, Search }
 import ./splitting { tighten }
 import ./table { Table }
@@ -86,25 +87,20 @@ pub spec fn Findings.are_borne_out(self, program: Program, target: Target) -> Bo
       or shows(example, program, target, :division_by_zero))
 }
 
-// What every search for a failure starts from.
-pub data Start {
-  links: Links,
-  inputs: Map<Text, Number>,  // values that meet the requirements, for the inputs that they read
-}
-
-// What this learns about the targets' formulas is kept in the table.
+// What this learns about the targets' formulas is kept in the table. Each search starts from
+// `known`, which meets the requirements.
 pub fn investigate_all(
-  program: Program,
-  start: Start,
+  context: Context,
+  known: Map<Text, Number>,
   edit table: Table,
   targets: [Target],
-  effort: Size,
 ) -> List<Findings> {
   claim result.size == targets.size
-    and every i, target in targets { result[i].are_borne_out(program, target) }
+    and every i, target in targets { result[i].are_borne_out(context.program, target) }
   claim every run: List<Outcome> {
-    if (old table).covers(program, run) {
-      table.covers(program, run) and every i, target in targets { result[i].allow(target, run) }
+    if (old table).covers(context.program, run) {
+      table.covers(context.program, run)
+        and every i, target in targets { result[i].allow(target, run) }
     }
   }
 
@@ -115,11 +111,12 @@ pub fn investigate_all(
 
   var all = List<Findings>()
   for done, target in targets {
-    invariant all.size == done and every i in 0..done { all[i].are_borne_out(program, targets[i]) }
+    invariant all.size == done
+      and every i in 0..done { all[i].are_borne_out(context.program, targets[i]) }
 
-    overflow = investigate(program, start, edit table, target, :overflow, effort)
-    rounding = investigate(program, start, edit table, target, :rounding, effort)
-    division_by_zero = investigate(program, start, edit table, target, :division_by_zero, effort)
+    overflow = investigate(context, known, edit table, target, :overflow)
+    rounding = investigate(context, known, edit table, target, :rounding)
+    division_by_zero = investigate(context, known, edit table, target, :division_by_zero)
     all.push(Findings { overflow, rounding, division_by_zero })
   }
 
@@ -130,43 +127,45 @@ pub fn investigate_all(
 // stays makes the report unsafe whatever the rest do. But the rest may still settle an open target,
 // so those that share an input with one get a turn of their own.
 pub fn investigate_divisions(
-  program: Program,
-  start: Start,
+  context: Context,
+  known: Map<Text, Number>,
   edit table: Table,
   labels: [Label],
   open: [NodeId],
-  effort: Size,
 ) {
   claim every run: List<Outcome> {
-    if (old table).covers(program, run) { table.covers(program, run) }
+    if (old table).covers(context.program, run) { table.covers(context.program, run) }
   }
 
   claim table.keeps_ends_of(old table)
 
   named = Map.of(labels.filter(label => label.name is not none), label => (label.node, label))
   var stayed = Set<NodeId>()
-  all: List<NodeId> = List.filled_by(program.nodes.size, id => id)
-  clear_flags(program, start, edit table, named, all, edit stayed, effort)
+  all: List<NodeId> = List.filled_by(context.program.nodes.size, id => id)
+  clear_flags(context, known, edit table, named, all, edit stayed)
   if stayed.is_empty() { return }
   for node in open {
-    near = start.links.sharing_inputs_with(program, node)
-    clear_flags(program, start, edit table, named, near, edit stayed, effort)
+    near = with_readers(
+      context.program,
+      context.scope_of([node]).nodes,
+      context.sections.around(node).nodes,
+    )
+    clear_flags(context, known, edit table, named, near, edit stayed)
   }
 }
 
 // It stops at the first flag that stays, since going on would repeat that search for each value
 // that reads it.
 fn clear_flags(
-  program: Program,
-  start: Start,
+  context: Context,
+  known: Map<Text, Number>,
   edit table: Table,
   named: Map<NodeId, Label>,
   nodes: [NodeId],
   edit stayed: Set<NodeId>,
-  effort: Size,
 ) {
   claim every run: List<Outcome> {
-    if (old table).covers(program, run) { table.covers(program, run) }
+    if (old table).covers(context.program, run) { table.covers(context.program, run) }
   }
 
   claim table.keeps_ends_of(old table)
@@ -174,13 +173,12 @@ fn clear_flags(
   for id in nodes {
     if stayed.has(id) { return }
     if not table.rows[id].may_divide_by_zero { continue }
-    table.update(program, id)
+    table.update(context.program, id)
     label = named.get(id) else continue
 
     // No field makes a difference to a division by zero.
     stand_in = Target { name: "", field: Field.decimal(1, 0), label }
-    if investigate(program, start, edit table, stand_in, :division_by_zero, effort)
-        is not :ruled_out {
+    if investigate(context, known, edit table, stand_in, :division_by_zero) is not :ruled_out {
       stayed.add(id)
       return
     }
@@ -188,24 +186,23 @@ fn clear_flags(
 }
 
 fn investigate(
-  program: Program,
-  start: Start,
+  context: Context,
+  known: Map<Text, Number>,
   edit table: Table,
   target: Target,
   hazard: Hazard,
-  effort: Size,
 ) -> Finding {
   claim every run: List<Outcome> {
-    if (old table).covers(program, run) { table.covers(program, run) }
+    if (old table).covers(context.program, run) { table.covers(context.program, run) }
   }
 
   claim every run: List<Outcome> {
-    if result is :ruled_out and (old table).covers(program, run) {
+    if result is :ruled_out and (old table).covers(context.program, run) {
       not suffers(hazard, target.field, at(run, target.label.node))
     }
   }
 
-  claim if result is :shown(example) { shows(example, program, target, hazard) }
+  claim if result is :shown(example) { shows(example, context.program, target, hazard) }
   claim table.keeps_ends_of(old table)
   claim if hazard is :overflow and result is :ruled_out {
     not table.is_unbounded_at(target.label.node)
@@ -213,62 +210,61 @@ fn investigate(
 
   if table.rows[target.label.node].rules_out(hazard, target.field) { return :ruled_out }
   goal = Goal { node: target.label.node, field: target.field, hazard }
-  if inputs_for(program, start, edit table, goal, effort) is some(found) {
-    tied = start.links.tied_to(program, goal.node)
-    guess = example_of(program, tied, found, start.inputs)
-    if confirmed(program, target, hazard, tied, guess) is some(example) { return :shown(example) }
+  if inputs_for(context, known, edit table, goal) is some(found) {
+    tied = with_all_sources(context.program, context.scope_of([goal.node]).nodes)
+    guess = example_of(context.program, tied, found, known)
+    if confirmed(context.program, target, hazard, tied, guess) is some(example) {
+      return :shown(example)
+    }
   }
 
   if table.rows[target.label.node].rules_out(hazard, target.field) { return :ruled_out }
-  narrow_alone(program, start.links, edit table, goal.node, effort)
+  narrow_alone(context, edit table, goal.node)
   if table.rows[target.label.node].rules_out(hazard, target.field) { :ruled_out } else { :possible }
 }
 
 // A section's nodes were narrowed with one effort between them. If most have no bearing on this
 // one, its own scope gets another.
-fn narrow_alone(program: Program, links: Links, edit table: Table, node: NodeId, effort: Size) {
+fn narrow_alone(context: Context, edit table: Table, node: NodeId) {
   claim every run: List<Outcome> {
-    if (old table).covers(program, run) { table.covers(program, run) }
+    if (old table).covers(context.program, run) { table.covers(context.program, run) }
   }
 
   claim table.keeps_ends_of(old table)
 
-  scope = links.scope_of(program, [node])
-  is_minor = 2 * scope.nodes.size <= links.section_of(node).nodes.size
+  scope = context.scope_of([node])
+  is_minor = 2 * scope.nodes.size <= context.sections.around(node).nodes.size
   if scope.requirements.is_empty() or not is_minor { return }
-  table = narrowed_by(table, program, links, scope, effort, is_repeat: true) else return
+  table = narrowed_by(table, context, scope, is_repeat: true) else return
 }
 
 // Searches for inputs that reach a goal, and keeps what that shows in the table.
 fn inputs_for(
-  program: Program,
-  start: Start,
+  context: Context,
+  known: Map<Text, Number>,
   edit table: Table,
   goal: Goal,
-  effort: Size,
 ) -> Map<Text, Number>? {
   claim every run: List<Outcome> {
-    if (old table).covers(program, run) { table.covers(program, run) }
+    if (old table).covers(context.program, run) { table.covers(context.program, run) }
   }
 
   claim table.keeps_ends_of(old table)
 
-  var scope = start.links.scope_of(program, [goal.node])
+  var scope = context.scope_of([goal.node])
   loop {
-    var search = Search.new(
-      program, start.links, table, scope, goal, start.inputs, effort, table.had_unbounded,
-    )
+    var search = Search.new(context, table, scope, goal, known, context.expects_long_runs)
     search.probe(table)
-    tighten(edit table, program, edit search)
+    tighten(edit table, context.program, edit search)
     if search.is_found { return search.latest_inputs() }
 
     // The values that were kept for other requirements may be what made those runs too long.
-    section = start.links.section_of(goal.node)
+    section = context.sections.around(goal.node)
     if not search.was_refused or search.scope.requirements.size >= section.requirements.size {
       return none
     }
 
-    scope = start.links.scope_of(program, [goal.node] + section.conditions(program))
+    scope = context.scope_of([goal.node] + section.conditions(context.program))
   }
 }
 

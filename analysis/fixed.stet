@@ -8,7 +8,8 @@
 // What a fixed node reads is hidden from those walks. Only `Table.within` and `with_all_sources`
 // look behind one, and each says why.
 
-import ../formulas/program { NodeId, Program }
+import ../formulas/program { NodeId, Outcome, Program }
+import ../numbers/number { Number }
 
 // Returns the sources that a walk toward the inputs goes on to.
 pub fn needed_sources(program: Program, id: NodeId) -> List<NodeId> {
@@ -82,4 +83,34 @@ pub fn with_all_sources(program: Program, nodes: [NodeId]) -> List<NodeId> {
   }
 
   found.keys().sorted()
+}
+
+// What each fixed node gives in every run. A search looks that up, as it doesn't work out the nodes
+// that are hidden.
+pub type FixedOutcomes { by_node: Map<NodeId, Outcome> }
+
+// It stops at one that's too long, since every run would.
+pub fn FixedOutcomes.of(program: Program) -> FixedOutcomes {
+  var by_node = Map<NodeId, Outcome>(), outcomes = List.filled(program.nodes.size, Outcome.skipped)
+  for id in 0..program.nodes.size {
+    if not program.is_fixed(id) { continue }
+    outcomes[id] = program.outcome_of(id, [], outcomes) catch _ { break }
+    by_node[id] = outcomes[id]
+  }
+
+  FixedOutcomes { by_node }
+}
+
+pub data AlwaysTooLong {}
+
+// Does what `Program.outcome_of` does, but only needs the outcomes of the needed sources.
+pub fn FixedOutcomes.outcome_of(
+  self,
+  program: Program,
+  id: NodeId,
+  inputs: [Number],
+  outcomes: [Outcome],
+) -> Outcome {
+  if program.is_fixed(id) { return @by_node.get(id) else fail AlwaysTooLong {} }
+  program.outcome_of(id, inputs, outcomes)
 }

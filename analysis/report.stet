@@ -13,10 +13,10 @@ import ../numbers/field { Field }
 import ../numbers/number { Number, unit_of }
 import ../numbers/ratio { Ratio }
 import ./bounds { Bounds }
+import ./context { Context }
 import ./estimate { is_within }
 import ./feasibility { Feasibility, investigate_requirements }
-import ./finding { Finding, Findings, Start, investigate_all, investigate_divisions, replay }
-import ./scope { Links }
+import ./finding { Finding, Findings, investigate_all, investigate_divisions, replay }
 import ./sizing { FieldSize }
 import ./table { Table }
 import ./tipping { Tipping, tipped_nodes }
@@ -355,20 +355,21 @@ pub fn analyze(definition: Definition, effort: Size) -> Report {
 
   program = definition.program
   var table = Table.of(program)
-  var start = Start { links: Links.of(program), inputs: Map() }
+  context = Context.of(program, table, effort)
+  var known = Map<Text, Number>()
   feasibility = if program.requirements.is_empty() {
     none
   } else {
-    some(investigate_requirements(program, start.links, edit table, effort))
+    some(investigate_requirements(context, edit table))
   }
 
   // Anything would be true of no inputs at all, so nothing is looked into until some are known.
-  if feasibility is some(:met(example)) { start.inputs = example.inputs }
+  if feasibility is some(:met(example)) { known = example.inputs }
   var findings: List<Findings>? = none
   if feasibility is none | some(:met(_)) {
-    all = investigate_all(program, start, edit table, definition.targets, effort)
+    all = investigate_all(context, known, edit table, definition.targets)
     open = open_nodes(definition.targets, all)
-    investigate_divisions(program, start, edit table, definition.labels, open, effort)
+    investigate_divisions(context, known, edit table, definition.labels, open)
     findings = all
   }
 

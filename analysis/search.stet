@@ -15,9 +15,11 @@ import ../numbers/number { Number }
 import ../numbers/range { Range }
 import ./bounds { Bounds }
 import ./branch { Fact }
+import ./context { Context }
 import ./effort { cost_of_length }
 import ./fixed { needed_for, varying }
-import ./scope { Links, Scope }
+import ./scope { Scope }
+import ./sections { Section }
 import ./table { Cut, Table }
 
 // However large the formulas are, any effort at all pays for this many trials.
@@ -37,14 +39,14 @@ pub data Goal { node: NodeId, field: Field, hazard: Hazard }
 
 pub type Search {
   program: read Program,
-  links: read Links,
+  context: read Context,
   goal: Goal?,
   pub readonly scope: Scope,
   inputs: List<Choice>,  // those in the scope
   values: List<Number>,  // for all of the program's inputs, as in the latest trial
   outcomes: List<Outcome>,
   trials_left: Int,
-  section: read Scope,  // the one that the scope is in
+  section: read Section,  // the one that the scope is in
   // How many trials a run of the section is worth. It's none if its length isn't to be checked.
   replay_cost: Int?,
   // How many nodes mending may still work out. It has its own allowance, since requirements that
@@ -62,23 +64,23 @@ pub type Search {
 
 data Choice { node: NodeId, position: Size, step: Number }
 
-// `effort` is about how many operations on short numbers the search may do. It starts from the
+// The effort is about how many operations on short numbers the search may do. It starts from the
 // inputs in `known`, and the lowest values of the others. If it `checks_length`, it passes over
 // inputs that make a run of its section too long.
 pub fn Search.new(
-  program: Program,
-  links: Links,
+  context: Context,
   table: Table,
   take scope: Scope,
   take goal: Goal?,
   known: Map<Text, Number>,
-  effort: Size,
   checks_length: Bool,
 ) -> Search {
-  from program, links
+  from context
 
+  program = context.program
+  effort = context.effort
   nodes = scope.nodes
-  section = links.section_of(nodes[nodes.size - 1])
+  section = context.sections.around(nodes[nodes.size - 1])
   worked_out = if checks_length { section.nodes[..] } else { nodes[..] }
   var inputs = List<Choice>()
   for node in nodes {
@@ -90,7 +92,7 @@ pub fn Search.new(
   trials = if effort == 0 { 0 } else { max(effort / cost, min_trials) }
   Search {
     program,
-    links,
+    context,
     goal,
     outcomes: List.filled(worked_out[worked_out.size - 1] + 1, Outcome.skipped),
     mending_left: trials * nodes.size,
@@ -340,11 +342,8 @@ fn Search.trial(edit self, table: Table, held: [Size]) -> Number? {
   @outcomes[try @goal?.node].as_number()
 }
 
-type TooLong {}
-
 fn Search.outcome_of(self, node: NodeId) -> Outcome {
-  if @program.is_fixed(node) { return @links.fixed_outcome(node) else fail TooLong {} }
-  @program.outcome_of(node, @values, @outcomes)
+  @context.fixed_outcomes.outcome_of(@program, node, @values, @outcomes)
 }
 
 // An unbounded value may be too long for a run on these inputs, even if the target doesn't read it.

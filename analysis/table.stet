@@ -18,10 +18,7 @@ import ./scope { Scope }
 
 // The bounds of each node, or of each in one scope. Copies of a table share the rows that they
 // haven't changed.
-pub data Table {
-  rows: Map<NodeId, Frozen<Bounds>>,
-  had_unbounded: Bool = false,  // whether any row was unbounded, before any search
-}
+pub data Table { rows: Map<NodeId, Frozen<Bounds>> }
 
 // Whether this is a run of the program on valid inputs, and every row is right about it.
 pub spec fn Table.covers(self, program: Program, run: [Outcome]) -> Bool {
@@ -76,7 +73,6 @@ pub fn Table.of(program: Program) -> Table {
     table.rows[id] = Frozen.of(table.derive(program, id))
   }
 
-  table.had_unbounded = table.rows.any((_, row) => row.is_unbounded())
   table
 }
 
@@ -90,7 +86,7 @@ pub fn Table.within(self, program: Program, scope: Scope) -> Table {
     if @covers(program, run) { result.covers(program, run) }
   }
 
-  var part = Table { rows: Map(), had_unbounded: @had_unbounded }, pending = copy scope.nodes
+  var part = Table { rows: Map() }, pending = copy scope.nodes
   while pending.pop() is some(id) {
     invariant every run: List<Outcome> {
       if @covers(program, run) { part.covers(program, run) }
