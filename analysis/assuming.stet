@@ -1,15 +1,16 @@
 // Narrows a table by conditions that are known to hold, such as a model's requirements.
 
-import ../formulas/likeness { are_alike, form_of }
-import ../formulas/meaning { at, is_met, is_run }
+import ../formulas/meaning { are_all_met, is_met, is_run }
 import ../formulas/program { Guard, NodeId, Outcome, Program }
 import ./bounds { Bounds }
 import ./branch { Branch, Fact }
+import ./choices { narrow_every_if }
 import ./context { Context }
+import ./divisions { clear_lookalikes, clear_operands }
 import ./fixed { needed_for, with_readers }
 import ./limits { Limits }
 import ./scope { Scope }
-import ./table { Table, is_covered, is_right }
+import ./table { Table, is_covered }
 
 // One requirement's limit can settle an `or` in another. Longer chains are left to the search.
 const max_rounds = 8
@@ -35,7 +36,7 @@ pub fn narrowed_by(
   if scope.requirements.is_empty() { return table }
   var narrowed =
     try given_requirements(table, context.program, scope, context.effort, none, is_repeat)
-  narrow_branches(edit narrowed, context, scope.nodes)
+  narrow_every_if(edit narrowed, context, scope.nodes)
   narrowed
 }
 
@@ -80,7 +81,7 @@ pub fn given_requirements(
       break
     }
 
-    for id in reverse scope.nodes { clear_divisions(edit table, program, id, met) }
+    for id in reverse scope.nodes { clear_operands(edit table, program, id, met) }
     clear_lookalikes(edit table, program, scope, met)
     work = max(effort / scope.nodes.size, min_work)
     limits = try Limits.of(table, program, scope, facts_of(program, met), work)
@@ -93,83 +94,6 @@ pub fn given_requirements(
   }
 
   if table.is_void(program, scope) { none } else { table }
-}
-
-// Looking into an `if` takes about this many operations for each node in its scope. Each `if` may
-// have a small scope for free, so that a model can have any number of those.
-const cost_per_node = 100
-const free_nodes = 50
-
-// Narrows each `if` by taking its branches in turn, since a requirement may only apply to one.
-fn narrow_branches(edit table: Table, context: Context, nodes: [NodeId]) {
-  claim every run: List<Outcome> {
-    if (old table).covers(context.program, run) { table.covers(context.program, run) }
-  }
-
-  claim table.keeps_ends_of(old table)
-
-  var nodes_left = context.effort / cost_per_node
-  for id in nodes {
-    table.update(context.program, id)
-    if context.program.nodes[id].operation is not :choose(_, _, _) { continue }
-    nodes_left += free_nodes
-    if nodes_left <= 0 { continue }
-    scope = context.scope_of([id])
-    nodes_left -= scope.nodes.size
-    if not scope.requirements.is_empty() { narrow_choice(edit table, context.program, scope, id) }
-  }
-
-  // An `if` that no longer divides by zero mustn't leave a flag on a part that's nested in it.
-  for id in reverse nodes { clear_divisions(edit table, context.program, id, Set()) }
-}
-
-fn narrow_choice(edit table: Table, program: Program, scope: Scope, id: NodeId) {
-  claim every run: List<Outcome> {
-    if (old table).covers(program, run) { table.covers(program, run) }
-  } by {
-    if id < program.nodes.size { meaning.step_of_run(program, run, id) }  // One branch is taken.
-  }
-
-  claim table.keeps_ends_of(old table)
-
-  :choose(condition, _, _) = program.nodes[id].operation else return
-  spoiled = Bounds { may_divide_by_zero: table.rows[condition].may_divide_by_zero }
-  if_true = narrow_branch(edit table, program, scope, id, Guard { condition, is_true: true })
-  if_false = narrow_branch(edit table, program, scope, id, Guard { condition, is_true: false })
-  table.learn(id, if_true.join(if_false).join(spoiled))
-}
-
-// Narrows the nodes in one branch, and returns the bounds of its `if` for the runs that take it.
-fn narrow_branch(
-  edit table: Table,
-  program: Program,
-  scope: Scope,
-  choice: NodeId,
-  guard: Guard,
-) -> Bounds {
-  claim every run: List<Outcome> {
-    if (old table).covers(program, run) {
-      table.covers(program, run)
-        and (not is_met(guard, run) or is_right(result, program, run, choice))
-    }
-  }
-
-  claim table.keeps_ends_of(old table)
-
-  inside = given_requirements(table.within(program, scope), program, scope, 0, guard)
-  for id in scope.nodes {
-    if program.nodes[id].guard == guard { table.learn(id, row_of(inside, id)) }
-  }
-
-  row_of(inside, choice)
-}
-
-fn row_of(table: Table?, id: NodeId) -> Bounds {
-  if table is some(known) { known.rows[id].value } else { Bounds {} }
-}
-
-spec fn are_all_met(guards: Set<Guard>, run: [Outcome]) -> Bool {
-  every guard in guards { is_met(guard, run) }
 }
 
 // Returns the guards that are met whenever these are. Unlike a program's `implied_guards`, it finds
@@ -257,117 +181,4 @@ fn learn_conditions(edit table: Table, program: Program, met: Set<Guard>) -> Set
   }
 
   changed
-}
-
-// If a node can't divide by zero, then nor can what it's sure to use, and its divisor isn't zero.
-fn clear_divisions(edit table: Table, program: Program, id: NodeId, met: Set<Guard>) {
-  claim every run: List<Outcome> {
-    if (old table).covers(program, run) and are_all_met(met, run) { table.covers(program, run) }
-  }
-
-  claim table.keeps_ends_of(old table)
-
-  if table.rows[id].may_divide_by_zero { return }
-  for source in program.nodes[id].sources() {
-    if not is_sure_to_use(program, id, source, met) { continue }
-    bounds = Bounds { ..table.rows[source], may_divide_by_zero: false }
-    is_divisor = program.nodes[id].operation is :binary(:divide, _, b) and b == source
-    table.learn(source, if is_divisor { bounds.without_zero() } else { bounds })
-  }
-}
-
-// If a formula is sure to be worked out without dividing by zero, then it doesn't do so wherever
-// else it's written. If it isn't zero, then nor is it there.
-fn clear_lookalikes(edit table: Table, program: Program, scope: Scope, met: Set<Guard>) {
-  claim every run: List<Outcome> {
-    if (old table).covers(program, run) and are_all_met(met, run) { table.covers(program, run) }
-  }
-
-  claim table.keeps_ends_of(old table)
-
-  if not scope.nodes.any(id => table.rows[id].may_divide_by_zero) { return }
-  worked_out = surely_worked_out(table, program, scope, met)
-  var best = Map<NodeId, NodeId>()  // of each form, the node that the most is known of
-  for id in worked_out {
-    invariant every _, own in best { worked_out.has(own) }
-
-    if table.rows[id].may_divide_by_zero { continue }
-    edit known = best.get_or_insert(form_of(program, id), id)
-    if table.rows[known].may_be_zero() { known = id }
-  }
-
-  for id in scope.nodes {
-    invariant every run: List<Outcome> {
-      if (old table).covers(program, run) and are_all_met(met, run) { table.covers(program, run) }
-    }
-
-    known = best.get(form_of(program, id)) else continue
-    if known != id { table.learn(id, cleared_by(table, program, id, known)) }
-  }
-}
-
-// Returns a node's bounds, with what's known of divisions from another that's worked out.
-fn cleared_by(table: Table, program: Program, id: NodeId, known: NodeId) -> Bounds {
-  claim every run: List<Outcome> {
-    if table.covers(program, run) and at(run, known) is not :skipped {
-      is_right(result, program, run, id)
-    }
-  }
-
-  if table.rows[known].may_divide_by_zero or not are_alike(program, known, id) {
-    return table.rows[id]
-  }
-
-  bounds = Bounds { ..table.rows[id], may_divide_by_zero: false }
-  if table.rows[known].may_be_zero() { bounds } else { bounds.without_zero() }
-}
-
-fn surely_worked_out(table: Table, program: Program, scope: Scope, met: Set<Guard>) -> Set<NodeId> {
-  claim every run: List<Outcome> {
-    if table.covers(program, run) and are_all_met(met, run) {
-      every id in result { at(run, id) is not :skipped }
-    }
-  }
-
-  var found = Set<NodeId>()
-  for id in scope.nodes {
-    if program.nodes[id].guard is some(guard) and not met.has(guard) {
-      condition = table.rows[guard.condition]
-      is_sure = condition.number is none and condition.is_surely(guard.is_true)
-      if not is_sure or not found.has(guard.condition) { continue }
-    }
-
-    found.add(id)
-  }
-
-  found
-}
-
-// Whether a node uses a source's outcome in every run that works the source out.
-fn is_sure_to_use(program: Program, id: NodeId, source: NodeId, met: Set<Guard>) -> Bool {
-  claim every run: List<Outcome> {
-    if result and is_run(program, run) and are_all_met(met, run) {
-      (at(run, source) is not :divided_by_zero or at(run, id) is :divided_by_zero)
-        and (at(run, source) is :skipped or at(run, id) is not :skipped)
-    }
-  }
-
-  node = program.nodes[id]
-  used_under: Guard? = match node.operation {
-    :unary(_, a) | :opposite(a) | :both(a, _) | :choose(a, _, _) if source == a => node.guard
-    :binary(_, a, b) | :compare(_, a, b) if source == a or source == b => node.guard
-    :both(condition, a) | :choose(condition, a, _)
-      if source == a and program.nodes[condition].guard == node.guard => Guard {
-        condition,
-        is_true: true,
-      }
-    :choose(condition, _, b)
-      if source == b and program.nodes[condition].guard == node.guard => Guard {
-        condition,
-        is_true: false,
-      }
-    else => return false
-  }
-
-  used_under is not some(guard) or met.has(guard) or program.nodes[source].guard == guard
 }

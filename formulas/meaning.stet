@@ -56,6 +56,10 @@ pub spec fn are_met(guards: [Guard], run: [Outcome]) -> Bool {
   every guard in guards { is_met(guard, run) }
 }
 
+pub spec fn are_all_met(guards: Set<Guard>, run: [Outcome]) -> Bool {
+  every guard in guards { is_met(guard, run) }
+}
+
 pub spec fn is_number(outcome: Outcome, x: Ratio) -> Bool {
   outcome is :number(own) and own.value().equal_to(x)
 }
