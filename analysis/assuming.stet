@@ -4,68 +4,64 @@ import ../formulas/meaning { are_all_met, is_met, is_run }
 import ../formulas/program { Guard, NodeId, Outcome, Program }
 import ./bounds { Bounds }
 import ./branch { Branch, Fact }
-import ./choices { narrow_every_if }
-import ./context { Context }
 import ./divisions { clear_lookalikes, clear_operands }
 import ./fixed { needed_for, with_readers }
 import ./limits { Limits }
 import ./scope { Scope }
-import ./table { Table, is_covered }
+import ./table { Table }
 
 // One requirement's limit can settle an `or` in another. Longer chains are left to the search.
 const max_rounds = 8
+
+// What's learned late in a round may bear on an earlier node, so a condition that's news to the
+// table is worth a second round.
+const rounds_after_news = 2
 
 // A scope's nodes share the effort, but however many there are, each can draw on a few short
 // comparisons.
 const min_work = 400
 
-// Returns all that a scope's requirements say of its nodes, or none if no inputs can meet them.
-// Requirements that the table already has as true are skipped, unless this `is_repeat`.
-pub fn narrowed_by(
-  take table: Table,
-  context: Context,
-  scope: Scope,
-  is_repeat: Bool = false,
-) -> Table? {
-  claim every run: List<Outcome> {
-    if (old table).covers(context.program, run) { is_covered(result, context.program, run) }
+// How hard to work at a scope's requirements.
+pub type Pass =
+  // For the parts of a search and the branches of an `if`, of which there are many. Each node gets
+  // the least work.
+  | quick
+  // The scope's nodes share this effort.
+  | thorough(Size)
+  // The same, for requirements that the table already has as true, which the others skip.
+  | repeated(Size)
+
+fn Pass.work_per_node(self, scope: Scope) -> Int {
+  match self {
+    :quick => min_work
+    :thorough(effort) | :repeated(effort) => max(effort / scope.nodes.size, min_work)
   }
-
-  claim if result is some(narrowed) { narrowed.keeps_ends_of(old table) }
-
-  if scope.requirements.is_empty() { return table }
-  var narrowed =
-    try given_requirements(table, context.program, scope, context.effort, none, is_repeat)
-  narrow_every_if(edit narrowed, context, scope.nodes)
-  narrowed
 }
 
-// Returns what's known of the scope, given its requirements and that a guard is met. It's none if
-// no inputs can meet them all.
-pub fn given_requirements(
-  take table: Table,
+// Narrows a scope's rows to the runs that meet its requirements, and a guard if there is one.
+// Returns false if no inputs can meet them all, and the table is then of no more use.
+pub fn assume_requirements(
+  edit table: Table,
   program: Program,
   scope: Scope,
-  effort: Size,
+  pass: Pass,
   assumed: Guard? = none,
-  is_repeat: Bool = false,
-) -> Table? {
+) -> Bool {
   claim every run: List<Outcome> {
     if (old table).covers(program, run) and is_met(assumed, run) {
-      is_covered(result, program, run)
+      table.covers(program, run) and result
     }
   }
 
-  claim if result is some(narrowed) { narrowed.keeps_ends_of(old table) }
+  claim table.keeps_ends_of(old table)
 
-  if scope.requirements.is_empty() { return table }
+  if scope.requirements.is_empty() { return true }
   required = program.implied_guards(assumed) + scope.requirements.map(at => Guard {
     condition: program.requirements[at].node,
     is_true: true,
   })
 
-  // What's learned late in a round may bear on an earlier node, so news is worth two rounds.
-  var had_news = is_repeat
+  var rounds_due = if pass is :repeated(_) { 1 } else { 0 }
   for _ in 0..max_rounds {
     invariant every run: List<Outcome> {
       if (old table).covers(program, run) and is_met(assumed, run) {
@@ -74,26 +70,29 @@ pub fn given_requirements(
     }
 
     met = consequences(table, program, required)
-    has_news = met.any(guard => not table.rows[guard.condition].is_surely(guard.is_true))
+    if met.any(guard => not table.rows[guard.condition].is_surely(guard.is_true)) {
+      rounds_due = rounds_after_news
+    }
+
     changed = learn_conditions(edit table, program, met)
-    if not has_news and not had_news {
+    if rounds_due == 0 {
       table.update_readers(program, scope.nodes, changed)
       break
     }
 
     for id in reverse scope.nodes { clear_operands(edit table, program, id, met) }
     clear_lookalikes(edit table, program, scope, met)
-    work = max(effort / scope.nodes.size, min_work)
-    limits = try Limits.of(table, program, scope, facts_of(program, met), work)
+    work = pass.work_per_node(scope)
+    limits = Limits.of(table, program, scope, facts_of(program, met), work) else return false
     for id in affected(program, scope, met) {
       table.update(program, id)
       table.learn(id, limits.narrowed(table, program, id))
     }
 
-    had_news = has_news
+    rounds_due -= 1
   }
 
-  if table.is_void(program, scope) { none } else { table }
+  not table.is_void(program, scope)
 }
 
 // Returns the guards that are met whenever these are. Unlike a program's `implied_guards`, it finds

@@ -2,7 +2,7 @@
 
 import ../formulas/meaning { is_met }
 import ../formulas/program { Guard, NodeId, Outcome, Program }
-import ./assuming { given_requirements }
+import ./assuming { assume_requirements }
 import ./bounds { Bounds }
 import ./context { Context }
 import ./divisions { clear_operands }
@@ -71,14 +71,12 @@ fn assume_branch(
 
   claim table.keeps_ends_of(old table)
 
-  inside = given_requirements(table.within(program, scope), program, scope, 0, guard)
+  var inside = table.within(program, scope)
+  is_taken = assume_requirements(edit inside, program, scope, :quick, guard)
   for id in scope.nodes {
-    if program.nodes[id].guard == guard { table.learn(id, row_of(inside, id)) }
+    if program.nodes[id].guard != guard { continue }
+    table.learn(id, if is_taken { inside.rows[id].value } else { Bounds {} })
   }
 
-  row_of(inside, choice)
-}
-
-fn row_of(table: Table?, id: NodeId) -> Bounds {
-  if table is some(known) { known.rows[id].value } else { Bounds {} }
+  if is_taken { inside.rows[choice].value } else { Bounds {} }
 }

@@ -2,7 +2,8 @@
 
 import ../formulas/program { Outcome, Program, TooManyDigits }
 import ../numbers/number { Number }
-import ./assuming { narrowed_by }
+import ./assuming { Pass, assume_requirements }
+import ./choices { narrow_every_if }
 import ./context { Context }
 import ./finding { Example, replay }
 import ./search { Search }
@@ -28,7 +29,12 @@ pub fn investigate_requirements(context: Context, edit table: Table) -> Feasibil
   var narrowed = copy table
   for _, section in context.sections.by_first_node {
     if section.requirements.is_empty() { continue }
-    narrowed = narrowed_by(narrowed, context, section.as_scope()) else return :impossible
+    pass = Pass.thorough(context.effort)
+    if not assume_requirements(edit narrowed, context.program, section.as_scope(), pass) {
+      return :impossible
+    }
+
+    narrow_every_if(edit narrowed, context, section.nodes)
   }
 
   var found = Map<Text, Number>()

@@ -7,7 +7,8 @@ import ../formulas/parser { Label, Target }
 import ../formulas/program { NodeId, Outcome, Program }
 import ../numbers/field { Field }
 import ../numbers/number { Number }
-import ./assuming { narrowed_by }
+import ./assuming { assume_requirements }
+import ./choices { narrow_every_if }
 import ./context { Context }
 import ./fixed { with_all_sources, with_readers }
 import ./search { Goal, Search }
@@ -235,7 +236,9 @@ fn narrow_alone(context: Context, edit table: Table, node: NodeId) {
   scope = context.scope_of([node])
   is_minor = 2 * scope.nodes.size <= context.sections.around(node).nodes.size
   if scope.requirements.is_empty() or not is_minor { return }
-  table = narrowed_by(table, context, scope, is_repeat: true) else return
+  if assume_requirements(edit table, context.program, scope, :repeated(context.effort)) {
+    narrow_every_if(edit table, context, scope.nodes)
+  }
 }
 
 // Searches for inputs that reach a goal, and keeps what that shows in the table.

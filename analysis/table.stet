@@ -9,7 +9,7 @@ import ../numbers/extent { Extent }
 import ../numbers/number { Number }
 import ../numbers/range { Range }
 import ../numbers/ratio
-import ./assuming { given_requirements }
+import ./assuming { assume_requirements }
 import ./bounds { Bounds, related }
 import ./branch { Branch, Fact }
 import ./estimate { Estimate }
@@ -123,7 +123,7 @@ fn Table.limited(self, program: Program, scope: Scope, input: NodeId, bounds: Bo
   var part = copy self
   part.learn(input, bounds)
   part.update_readers(program, scope.nodes, Set.of([input]))
-  given_requirements(part, program, scope, 0)
+  if assume_requirements(edit part, program, scope, :quick) { part } else { none }
 }
 
 // Updates those of `nodes` that depend on one that has changed.
