@@ -2,6 +2,7 @@
 
 pub module
 
+import ./analysis/example as examples
 import ./analysis/feasibility
 import ./analysis/finding
 import ./analysis/report
@@ -27,8 +28,8 @@ pub type Verdict = report.Verdict
 pub type Requirement = report.Requirement
 pub type Feasibility = feasibility.Feasibility
 pub type Finding = finding.Finding
-pub type Example = finding.Example
-pub type Unlisted = finding.Unlisted
+pub type Example = examples.Example
+pub type Unlisted = examples.Unlisted
 pub type FieldSize = sizing.FieldSize
 pub type ParseError = parser.ParseError
 pub type InvalidInput = program.InvalidInput
@@ -134,7 +135,7 @@ pub fn Model.run(self, inputs: Map<Text, Number>) -> Results fails InvalidInput 
 pub fn Model.replay(self, example: Example) -> Results fails InvalidInput | TooManyDigits {
   claim if succeeds { @definition.program.is_part_of_valid(example.inputs) }
 
-  @results(finding.replay(example, @definition.program))
+  @results(examples.replay(example, @definition.program))
 }
 
 // For claims: what one of a Report's values would be with every `round` taken out of the model.

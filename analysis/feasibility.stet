@@ -5,7 +5,7 @@ import ../numbers/number { Number }
 import ./assuming { Pass, assume_requirements }
 import ./choices { narrow_every_if }
 import ./context { Context }
-import ./finding { Example, replay }
+import ./example { Example, replay }
 import ./search { Search }
 import ./splitting { tighten }
 import ./table { Table }

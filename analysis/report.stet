@@ -15,8 +15,10 @@ import ../numbers/ratio { Ratio }
 import ./bounds { Bounds }
 import ./context { Context }
 import ./estimate { is_within }
+import ./example { replay }
 import ./feasibility { Feasibility, investigate_requirements }
-import ./finding { Finding, Findings, investigate_all, investigate_divisions, replay }
+import ./finding { Finding, Findings }
+import ./investigator { Investigator }
 import ./sizing { FieldSize }
 import ./table { Table }
 import ./tipping { Tipping, tipped_nodes }
@@ -367,9 +369,9 @@ pub fn analyze(definition: Definition, effort: Size) -> Report {
   if feasibility is some(:met(example)) { known = example.inputs }
   var findings: List<Findings>? = none
   if feasibility is none | some(:met(_)) {
-    all = investigate_all(context, known, edit table, definition.targets)
-    open = open_nodes(definition.targets, all)
-    investigate_divisions(context, known, edit table, definition.labels, open)
+    investigator = Investigator { context, known }
+    all = investigator.judge_targets(edit table, definition.targets)
+    investigator.clear_flags(edit table, definition, all)
     findings = all
   }
 
@@ -411,15 +413,6 @@ pub fn analyze(definition: Definition, effort: Size) -> Report {
     }),
     feasibility,
   }
-}
-
-fn open_nodes(targets: [parser.Target], findings: [Findings]) -> List<NodeId> {
-  var open = List<NodeId>()
-  for i, target in targets {
-    if findings[i].are_open() { open.push(target.label.node) }
-  }
-
-  open
 }
 
 // `findings` is none if the target wasn't looked into.

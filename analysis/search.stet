@@ -8,9 +8,7 @@ part mending
 
 import random
 
-import ../formulas/hazard { Hazard, occurs }
 import ../formulas/program { NodeId, Outcome, Program }
-import ../numbers/field { Field }
 import ../numbers/number { Number }
 import ../numbers/range { Range }
 import ./bounds { Bounds }
@@ -18,6 +16,7 @@ import ./branch { Fact }
 import ./context { Context }
 import ./effort { cost_of_length }
 import ./fixed { needed_for, varying }
+import ./goal { Goal }
 import ./scope { Scope }
 import ./sections { Section }
 import ./table { Cut, Table }
@@ -33,9 +32,6 @@ const few_inputs = 10
 const trials_per_part = 4
 const cuts_compared = 4
 const parts_per_dive = 200
-
-// That storing a node's result in a field goes wrong in one way.
-pub data Goal { node: NodeId, field: Field, hazard: Hazard }
 
 pub type Search {
   program: read Program,
@@ -135,10 +131,8 @@ pub fn Search.probe(edit self, table: Table) {
   }
 
   for spot in Spot.all { @try_all_at(table, spot) }
-  if @goal is some(goal) and goal.hazard is :overflow and table.rows[goal.node].number is some(x) {
-    field = goal.field
-    if x.extent is not :bounded(range) or field.high.is_below(range.high) { @climb(table, 1) }
-    if x.extent is not :bounded(range) or range.low.is_below(field.low) { @climb(table, -1) }
+  for direction in [1, -1] {
+    if @goal is some(goal) and goal.may_overflow(table, direction) { @climb(table, direction) }
   }
 
   for _ in 0..random_trials { @try_all_at(table, none) }
@@ -235,14 +229,14 @@ fn is_nearer(a: Number?, b: Number?) -> Bool {
 fn Search.doubt_after(self, part: Table, cut: Cut, step: Number) -> Doubt {
   (lower, upper) = part.halves(@program, @scope, cut)
   range = part.input_range(cut.input)
-  distance: Number? = match @goal?.hazard {
-    some(:overflow) => if @excess_in(lower) is some(a) and @excess_in(upper) is some(b) {
+  distance: Number? = match @goal?.failure {
+    some(:overflow(_)) => if @excess_in(lower) is some(a) and @excess_in(upper) is some(b) {
       a.add(b)
     } else {
       none
     }
     // A step only improves when an input is down to one value, so the nearest to that goes first.
-    some(:rounding) => range.high.sub(range.low).mul(step.inverse())
+    some(:rounding(_)) => range.high.sub(range.low).mul(step.inverse())
     some(:division_by_zero) | none => Number.from_int(0)
   }
 
@@ -250,7 +244,7 @@ fn Search.doubt_after(self, part: Table, cut: Cut, step: Number) -> Doubt {
 }
 
 fn Search.is_settled(self, part: Table) -> Bool {
-  @goal is some(goal) and part.rows[goal.node].rules_out(goal.hazard, goal.field)
+  @goal is some(goal) and goal.is_ruled_out_by(part)
 }
 
 fn Search.is_open(self, half: Table?) -> Bool { half is some(part) and not @is_settled(part) }
@@ -264,10 +258,10 @@ fn Search.excess_in(self, half: Table?) -> Number? {
 fn Search.excess(self, part: Table) -> Number? {
   zero = Number.from_int(0)
   goal = @goal else return zero
-  if goal.hazard is not :overflow { return zero }
+  :overflow(field) = goal.failure else return zero
   x = part.rows[goal.node].number else return zero
   :bounded(range) = x.extent else return none
-  range.high.sub(goal.field.high).max(goal.field.low.sub(range.low)).max(zero)
+  range.high.sub(field.high).max(field.low.sub(range.low)).max(zero)
 }
 
 type Spot = high | low | zero | just_above_zero | just_below_zero | anywhere
@@ -337,8 +331,7 @@ fn Search.trial(edit self, table: Table, held: [Size]) -> Number? {
   }
 
   if not (@meet_requirements(table, held) catch _ { false }) { return none }
-  @is_found = (@goal is not some(goal) or occurs(goal.hazard, goal.field, @outcomes[goal.node]))
-    and not @is_refused()
+  @is_found = (@goal is not some(goal) or goal.is_reached_by(@outcomes)) and not @is_refused()
   @outcomes[try @goal?.node].as_number()
 }
 

@@ -5,8 +5,8 @@ import unicode
 import ../formulas/hazard { Hazard, occurs, suffers }
 import ../numbers/field { Field }
 import ../numbers/number { Number }
+import ./example { Example }
 import ./feasibility { Feasibility }
-import ./finding { Example }
 import ./report { Report, Requirement, Target, Value }
 
 // A number with more places than this is rounded, in whichever direction keeps the report true.
