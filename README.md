@@ -165,7 +165,7 @@ feeds a value back into itself, limit each step with `min` and `max`.
 ## What's proved, and what's tested
 
 **Proved,** for every parsed model, effort and valid input (proved.stet, willfit.stet, and `analyze`
-in analysis/report.stet):
+in analysis/analyzer.stet):
 
 - `model.analyze` can't fail, as its type says.
 - A run follows the rules of exact fractions in formulas/meaning.stet, gives every number that it

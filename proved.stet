@@ -2,7 +2,7 @@
 //
 // Each is about any model, any effort, and any inputs that `Model.run` accepts. The rule about
 // rounding errors along the same branches needs the whole run, which no call returns, so it's a
-// claim of `report.analyze`.
+// claim of `analyzer.analyze`.
 
 import big
 

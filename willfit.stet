@@ -2,6 +2,7 @@
 
 pub module
 
+import ./analysis/analyzer
 import ./analysis/example as examples
 import ./analysis/feasibility
 import ./analysis/finding
@@ -59,7 +60,7 @@ pub fn Model.analyze(self, effort: Size = default_effort) -> Report fails nothin
     if digits.is_modest_arithmetic(@definition.program, longest) { result.is_bounded() }
   }
 
-  report.analyze(@definition, effort)
+  analyzer.analyze(@definition, effort)
 }
 
 // Parses a model and analyzes it, with the default limits.

@@ -1,27 +1,15 @@
-// What the analysis tells its user.
+// What the analysis tells its user. analyzer.stet works it out, and promises.stet says what it
+// means.
 
 import big
 
-import ../formulas/digits { is_modest_arithmetic }
 import ../formulas/hazard { Hazard }
-import ../formulas/ideal { ideal_of, starts_from }
-import ../formulas/meaning { at, is_valid_run, unrounded }
-import ../formulas/parser { Definition, Label }
-import ../formulas/program { NodeId, Outcome, Program }
-import ../numbers/extent { Extent }
 import ../numbers/field { Field }
 import ../numbers/number { Number, unit_of }
 import ../numbers/ratio { Ratio }
-import ./bounds { Bounds }
-import ./context { Context }
-import ./estimate { is_within }
-import ./example { replay }
-import ./feasibility { Feasibility, investigate_requirements }
-import ./finding { Finding, Findings }
-import ./investigator { Investigator }
+import ./feasibility { Feasibility }
+import ./finding { Finding }
 import ./sizing { FieldSize }
-import ./table { Table }
-import ./tipping { Tipping, tipped_nodes }
 import ./wording
 
 pub data Report {
@@ -37,6 +25,11 @@ pub data Requirement { name: Text, line: Int, condition: Text }
 
 // Whether valid inputs are known to exist. With no requirements they do, as no field is empty.
 pub spec fn Report.has_valid_inputs(self) -> Bool { @feasibility is none | some(:met(_)) }
+
+pub spec fn Report.is_bounded(self) -> Bool {
+  (every value in @values { not value.is_unbounded() })
+    and every target in @targets { not target.value.is_unbounded() }
+}
 
 pub Report is Shown {
   fn text(self) -> Text { wording.report_text(self) }
@@ -184,289 +177,4 @@ pub fn Report.value(self, name: Str) -> read Value? {
   }
 
   @values.first_where(value => value.name is some(own) and own == name)
-}
-
-// Whether a Value is right about an outcome, whose number with no rounding would be `exact`.
-pub spec fn describes(value: Value, outcome: Outcome, exact: Ratio?) -> Bool {
-  match outcome {
-    :number(x) => value.range is some(range)
-      and range.has(x.value())
-      and is_within(x.value(), exact, value.rounding_error)
-    :divided_by_zero => value.may_divide_by_zero
-    :truth(_) | :skipped => true
-  }
-}
-
-// Whether a Value is right about an outcome, whose number with every `round` taken out of the model
-// would be `ideal`. What a flag warns of is let off.
-pub spec fn is_near_ideal(value: Value, outcome: Outcome, ideal: Ratio?) -> Bool {
-  value.may_change_branch or match outcome {
-    :number(x) => is_within(x.value(), ideal, value.rounding_error)
-    :divided_by_zero => value.may_zero_a_divisor or ideal is none
-    :truth(_) | :skipped => true
-  }
-}
-
-// Whether all that a Target says of every run is true of this one.
-pub spec fn is_true_of(
-  reported: Target,
-  target: parser.Target,
-  program: Program,
-  run: [Outcome],
-) -> Bool {
-  outcome = at(run, target.label.node)
-  describes(reported.value, outcome, unrounded(program, run, target.label.node))
-    and findings_of(reported).allow(target, run)
-    and (outcome is not :number(x) or sizes_suffice(reported, x.value()))
-}
-
-pub spec fn findings_of(reported: Target) -> Findings {
-  Findings {
-    overflow: reported.overflow,
-    rounding: reported.rounding,
-    division_by_zero: reported.division_by_zero,
-  }
-}
-
-pub spec fn sizes_suffice(reported: Target, x: Ratio) -> Bool {
-  (reported.recommended is not some(size) or size.has(x)) and every mode: Round {
-    reported.recommended_if_rounded is not some(size)
-      or size.has(x.rounded(unit_of(reported.field.scale), mode))
-  }
-}
-
-// Whether the recommended sizes can be declared, and keep the places of the target's own field. An
-// unbounded target has neither. Otherwise only the one for the result as it is may be missing, and
-// only if the range doesn't limit the places.
-pub spec fn are_sizes_usable(reported: Target) -> Bool {
-  if reported.value.is_unbounded() {
-    return reported.recommended is none and reported.recommended_if_rounded is none
-  }
-
-  reported.recommended_if_rounded is some(rounded)
-    and rounded.is_well_formed()
-    and rounded.scale == reported.field.scale
-    and match reported.recommended {
-      some(size) => size.is_well_formed() and size.scale >= reported.field.scale
-      none => reported.value.range is some(range) and range.places() is none
-    }
-}
-
-// Whether each hazard that's left open is one that the target's own Value leaves room for.
-pub spec fn are_doubts_grounded(reported: Target) -> Bool {
-  (value, field) = (reported.value, reported.field)
-  may_overflow = value.range is some(range)
-    and not (range.low is some(low)
-      and field.has_in_range(low.value())
-      and range.high is some(high)
-      and field.has_in_range(high.value()))
-  may_need_rounding = value.range is some(range)
-    and not (range.step is some(step) and field.has_on_scale(step.value()))
-
-  (reported.overflow is not :possible or may_overflow)
-    and (reported.rounding is not :possible or may_need_rounding)
-    and (reported.division_by_zero is not :possible or value.may_divide_by_zero)
-}
-
-pub spec fn is_undecided(reported: Target) -> Bool {
-  reported.overflow is :possible
-    and reported.rounding is :possible
-    and reported.division_by_zero is :possible
-}
-
-// Whether a Target is about this target, and each of its examples does what it says.
-pub spec fn is_borne_out(reported: Target, target: parser.Target, program: Program) -> Bool {
-  reported.name == target.name
-    and reported.field == target.field
-    and findings_of(reported).are_borne_out(program, target)
-}
-
-pub spec fn Report.is_bounded(self) -> Bool {
-  (every value in @values { not value.is_unbounded() })
-    and every target in @targets { not target.value.is_unbounded() }
-}
-
-pub fn analyze(definition: Definition, effort: Size) -> Report {
-  claim result.values.size == definition.labels.size
-    and result.targets.size == definition.targets.size
-
-  claim every run: List<Outcome> {
-    if is_valid_run(definition.program, run) {
-      every i, label in definition.labels {
-        describes(
-          result.values[i],
-          at(run, label.node),
-          unrounded(definition.program, run, label.node),
-        )
-      }
-    }
-  }
-
-  claim every run: List<Outcome> {
-    if is_valid_run(definition.program, run) {
-      every i, target in definition.targets {
-        is_true_of(result.targets[i], target, definition.program, run)
-      }
-    }
-  }
-
-  claim every inputs: Map<Text, Number>, run: List<Outcome> {
-    if is_valid_run(definition.program, run) and starts_from(definition.program, inputs, run) {
-      (every i, label in definition.labels {
-        is_near_ideal(
-          result.values[i],
-          at(run, label.node),
-          ideal_of(definition.program, inputs, label.node).number,
-        )
-      })
-        and every i, target in definition.targets {
-          is_near_ideal(
-            result.targets[i].value,
-            at(run, target.label.node),
-            ideal_of(definition.program, inputs, target.label.node).number,
-          )
-        }
-    }
-  }
-
-  claim every i, target in definition.targets {
-    is_borne_out(result.targets[i], target, definition.program)
-  }
-
-  claim (result.feasibility is none) == definition.program.requirements.is_empty()
-  claim if result.feasibility is some(:met(example)) {
-    replay(example, definition.program) returns _
-  }
-
-  claim every run: List<Outcome> {
-    if is_valid_run(definition.program, run) { result.feasibility is not some(:impossible) }
-  }
-
-  claim every target in result.targets { are_sizes_usable(target) }
-  claim every target in result.targets {
-    if result.has_valid_inputs() { are_doubts_grounded(target) } else { is_undecided(target) }
-  }
-
-  claim every target in result.targets {
-    target.overflow is not :ruled_out or not target.value.is_unbounded()
-  }
-
-  claim every longest: Size {
-    if is_modest_arithmetic(definition.program, longest) { result.is_bounded() }
-  }
-
-  program = definition.program
-  var table = Table.of(program)
-  context = Context.of(program, table, effort)
-  var known = Map<Text, Number>()
-  feasibility = if program.requirements.is_empty() {
-    none
-  } else {
-    some(investigate_requirements(context, edit table))
-  }
-
-  // Anything would be true of no inputs at all, so nothing is looked into until some are known.
-  if feasibility is some(:met(example)) { known = example.inputs }
-  var findings: List<Findings>? = none
-  if feasibility is none | some(:met(_)) {
-    investigator = Investigator { context, known }
-    all = investigator.judge_targets(edit table, definition.targets)
-    investigator.clear_flags(edit table, definition, all)
-    findings = all
-  }
-
-  // What was learned about one value carries over to those that read it.
-  for id in 0..program.nodes.size {
-    invariant every run: List<Outcome> {
-      if is_valid_run(program, run) { table.covers(program, run) }
-    }
-
-    // Modest arithmetic started with ends for every row, and keeps them.
-    invariant every longest: Size {
-      if is_modest_arithmetic(program, longest) { table.is_bounded() }
-    }
-
-    // A target whose overflow was ruled out has ends, and keeps them.
-    invariant every i, target in definition.targets {
-      findings is not some(all)
-        or all[i].overflow is not :ruled_out
-        or not table.is_unbounded_at(target.label.node)
-    }
-
-    table.update(program, id)
-  }
-
-  tipped = tipped_nodes(table, program)
-  Report {
-    values: definition.labels.map(
-      label => value_of(label, table.rows[label.node], tipped[label.node])
-    ),
-    targets: List.filled_by(definition.targets.size, i => {
-      target = definition.targets[i]
-      found = findings.map(all => all[i])
-      target_of(target, found, table.rows[target.label.node], tipped[target.label.node])
-    }),
-    requirements: program.requirements.map(own => Requirement {
-      name: own.name,
-      line: own.line,
-      condition: own.condition,
-    }),
-    feasibility,
-  }
-}
-
-// `findings` is none if the target wasn't looked into.
-fn target_of(
-  target: parser.Target,
-  findings: Findings?,
-  bounds: Bounds,
-  tipping: Tipping,
-) -> Target {
-  claim every x: Number, u: Ratio? {
-    if bounds.allows(:number(x), u) { sizes_suffice(result, x.value()) }
-  }
-
-  claim are_sizes_usable(result)
-  claim if findings is none { is_undecided(result) } else { are_doubts_grounded(result) }
-
-  Target {
-    name: target.name,
-    field: target.field,
-    value: value_of(target.label, bounds, tipping),
-    overflow: updated(findings?.overflow, bounds, :overflow, target.field),
-    rounding: updated(findings?.rounding, bounds, :rounding, target.field),
-    division_by_zero: updated(findings?.division_by_zero, bounds, :division_by_zero, target.field),
-    recommended: sizing.exact_size(bounds, target.field.scale),
-    recommended_if_rounded: sizing.rounded_size(bounds, target.field.scale),
-  }
-}
-
-// Bounds go on tightening after a search ends, which may settle what it left open.
-fn updated(found: Finding?, bounds: Bounds, hazard: Hazard, field: Field) -> Finding {
-  finding = found else return :possible
-  if finding is :possible and bounds.rules_out(hazard, field) { :ruled_out } else { finding }
-}
-
-fn value_of(label: Label, bounds: Bounds, tipping: Tipping) -> Value {
-  claim every outcome: Outcome, u: Ratio? {
-    if bounds.allows(outcome, u) { describes(result, outcome, u) }
-  }
-
-  claim result.is_unbounded() == bounds.is_unbounded()
-
-  Value {
-    name: label.name,
-    formula: label.formula,
-    line: label.line,
-    range: bounds.number.map(x => range_of(x.extent)),
-    rounding_error: if bounds.number is some(x) { x.error } else { Number.from_int(0) },
-    may_change_branch: tipping.branch,
-    may_divide_by_zero: bounds.may_divide_by_zero,
-    may_zero_a_divisor: tipping.divisor,
-  }
-}
-
-fn range_of(extent: Extent) -> Range {
-  :bounded(range) = extent else return Range { low: none, high: none, step: extent.step() }
-  Range { low: range.low, high: range.high, step: extent.step() }
 }

@@ -126,6 +126,17 @@ fn Table.limited(self, program: Program, scope: Scope, input: NodeId, bounds: Bo
   if assume_requirements(edit part, program, scope, :quick) { part } else { none }
 }
 
+// Carries what was learned about each value over to those that read it.
+pub fn Table.update_all(edit self, program: Program) {
+  claim every run: List<Outcome> {
+    if (old self).covers(program, run) { @covers(program, run) }
+  }
+
+  claim @keeps_ends_of(old self)
+
+  for id in 0..program.nodes.size { @update(program, id) }
+}
+
 // Updates those of `nodes` that depend on one that has changed.
 pub fn Table.update_readers(
   edit self,
