@@ -75,8 +75,8 @@ fn look_into(
 
   search.probe(table)
   if not search.is_found { tighten(edit table, program, edit search) }
-  for name, value in search.latest_inputs() { found[name] = value }
-  not table.is_void(program, search.scope)
+  for name, value in search.trial.named_values() { found[name] = value }
+  not table.is_void(program, search.trial.scope)
 }
 
 fn is_too_long(program: Program, inputs: Map<Text, Number>) -> Bool {

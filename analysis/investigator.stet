@@ -113,11 +113,11 @@ fn Investigator.inputs_for(self, edit table: Table, own: Scope, goal: Goal) -> M
     var search = Search.new(@context, table, scope, goal, @known, @context.expects_long_runs)
     search.probe(table)
     tighten(edit table, @context.program, edit search)
-    if search.is_found { return search.latest_inputs() }
+    if search.is_found { return search.trial.named_values() }
 
     // The values that were kept for other requirements may be what made those runs too long.
     section = @context.sections.around(goal.node)
-    if not search.was_refused or search.scope.requirements.size >= section.requirements.size {
+    if not search.was_refused or search.trial.scope.requirements.size >= section.requirements.size {
       return none
     }
 

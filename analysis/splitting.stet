@@ -16,8 +16,8 @@ pub fn tighten(edit table: Table, program: Program, edit search: Search) {
 
   claim table.keeps_ends_of(old table)
 
-  nodes = copy search.scope.nodes
-  var pending: List<Table> = [table.within(program, search.scope)]
+  nodes = copy search.trial.scope.nodes
+  var pending: List<Table> = [table.within(program, search.trial.scope)]
   var finished = List.filled(nodes.size, Bounds {})  // each node's bounds over the parts so far
   while not pending.is_empty() {
     invariant every run: List<Outcome> {
@@ -29,7 +29,7 @@ pub fn tighten(edit table: Table, program: Program, edit search: Search) {
 
     part = pending.remove(search.next_part(pending))
     if search.next_cut(part) is some(cut) {
-      (lower, upper) = part.halves(program, search.scope, cut)
+      (lower, upper) = part.halves(program, search.trial.scope, cut)
       if lower is some(half) { pending.push(half) }
       if upper is some(half) { pending.push(half) }
     } else {
