@@ -1,11 +1,12 @@
 // Tightens a table by cutting the inputs' ranges into parts, and analyzing each part by itself.
 //
 // Ranges forget how values are related, so `gross - gross * 0.05` seems able to go below zero. The
-// smaller a part is, the less that matters. A search chooses the cuts, and the result covers every
+// smaller a part is, the less that matters. A Cutter chooses the cuts, and the result covers every
 // run whichever it chooses.
 
 import ../formulas/program { NodeId, Outcome, Program }
 import ./bounds { Bounds }
+import ./cutting { Cutter }
 import ./search { Search }
 import ./table { Table, is_right }
 
@@ -17,6 +18,7 @@ pub fn tighten(edit table: Table, program: Program, edit search: Search) {
   claim table.keeps_ends_of(old table)
 
   nodes = copy search.trial.scope.nodes
+  var cutter = Cutter.new()
   var pending: List<Table> = [table.within(program, search.trial.scope)]
   var finished = List.filled(nodes.size, Bounds {})  // each node's bounds over the parts so far
   while not pending.is_empty() {
@@ -27,8 +29,8 @@ pub fn tighten(edit table: Table, program: Program, edit search: Search) {
       }
     }
 
-    part = pending.remove(search.next_part(pending))
-    if search.next_cut(part) is some(cut) {
+    part = pending.remove(cutter.next_part(search, pending))
+    if cutter.next_cut(edit search, part) is some(cut) {
       (lower, upper) = part.halves(program, search.trial.scope, cut)
       if lower is some(half) { pending.push(half) }
       if upper is some(half) { pending.push(half) }
