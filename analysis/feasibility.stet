@@ -1,14 +1,16 @@
 // Decides whether any inputs meet a model's requirements.
 
-import ../formulas/program { Outcome, Program, TooManyDigits }
+import ../formulas/program { Outcome, Program }
 import ../numbers/number { Number }
-import ./assuming { Pass, assume_requirements }
+import ./assuming { assume_requirements }
 import ./choices { narrow_every_if }
 import ./context { Context }
 import ./example { Example, replay }
+import ./long_runs { is_too_long, retry_in_section }
 import ./search { Search }
-import ./splitting { tighten }
+import ./splitting { pursue }
 import ./table { Table }
+import ./trial { Trial }
 
 pub type Feasibility =
   | met(Example)  // It lists each input that a requirement depends on, and has no result.
@@ -27,61 +29,62 @@ pub fn investigate_requirements(context: Context, edit table: Table) -> Feasibil
   claim table.keeps_ends_of(old table)
 
   var narrowed = copy table
-  for _, section in context.sections.by_first_node {
-    if section.requirements.is_empty() { continue }
-    pass = Pass.thorough(context.effort)
-    if not assume_requirements(edit narrowed, context.program, section.as_scope(), pass) {
-      return :impossible
-    }
-
-    narrow_every_if(edit narrowed, context, section.nodes)
-  }
-
-  var found = Map<Text, Number>()
-  for scope in context.links.requirement_scopes(context.program) {
-    search = Search.new(context, narrowed, scope, none, Map(), checks_length: false)
-    if not look_into(context.program, edit narrowed, search, edit found) { return :impossible }
-  }
-
-  // One scope's inputs may decide whether a run on another's is too long.
-  if is_too_long(context.program, found) {
-    for _, section in context.sections.by_first_node {
-      if section.requirements.is_empty() { continue }
-      scope = context.scope_of(section.conditions(context.program))
-      var search = Search.new(context, narrowed, scope, none, found, checks_length: true)
-      search.try_known(narrowed)
-      if not look_into(context.program, edit narrowed, search, edit found) { return :impossible }
-    }
-  }
-
+  if not narrow_sections(context, edit narrowed) { return :impossible }
+  found = best_inputs(context, edit narrowed) else return :impossible
   table = narrowed
   example = Example { inputs: as_declared(context.program, found), result: none }
   _ = replay(example, context.program) catch _ { return :open }
   :met(example)
 }
 
-// Adds a search's last inputs to `found`. Returns false if none can meet its requirements.
-fn look_into(
-  program: Program,
-  edit table: Table,
-  take search: Search,
-  edit found: Map<Text, Number>,
-) -> Bool {
+// Narrows each section by its requirements. Returns false if no inputs can meet those of one.
+fn narrow_sections(context: Context, edit table: Table) -> Bool {
   claim every run: List<Outcome> {
-    if (old table).covers(program, run) { table.covers(program, run) and result }
+    if (old table).covers(context.program, run) { table.covers(context.program, run) and result }
   }
 
   claim table.keeps_ends_of(old table)
 
-  search.probe(table)
-  if not search.is_found { tighten(edit table, program, edit search) }
-  for name, value in search.trial.named_values() { found[name] = value }
-  not table.is_void(program, search.trial.scope)
+  for section in context.sections.with_requirements() {
+    scope = section.as_scope()
+    if not assume_requirements(edit table, context.program, scope, :thorough(context.effort)) {
+      return false
+    }
+
+    narrow_every_if(edit table, context, scope.nodes)
+  }
+
+  true
 }
 
-fn is_too_long(program: Program, inputs: Map<Text, Number>) -> Bool {
-  _ = program.run_on_some(inputs, Map()) catch e { return e is TooManyDigits(_) }
-  false
+// Returns the values that each requirement's search ended on, which may not meet it. It's none if a
+// search showed that no inputs can.
+fn best_inputs(context: Context, edit table: Table) -> Map<Text, Number>? {
+  claim every run: List<Outcome> {
+    if (old table).covers(context.program, run) {
+      table.covers(context.program, run) and result is not none
+    }
+  }
+
+  claim table.keeps_ends_of(old table)
+
+  var found = Map<Text, Number>()
+  for scope in take context.links.requirement_scopes(context.program) {
+    var search = Search.new(table, Trial.new(context, scope, Map()), none)
+    pursue(edit table, context.program, edit search)
+    if table.is_void(context.program, search.trial.scope) { return none }
+    search.trial.save_values(edit found)
+  }
+
+  // A run's length can only be told once every requirement has its values.
+  if not is_too_long(context.program, found) { return found }
+  for section in context.sections.with_requirements() {
+    search = retry_in_section(context, edit table, section, none, found)
+    if table.is_void(context.program, search.trial.scope) { return none }
+    search.trial.save_values(edit found)
+  }
+
+  found
 }
 
 // Puts values in the order that the model declares their inputs.

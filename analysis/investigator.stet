@@ -13,10 +13,12 @@ import ./example { Example, example_of, shows }
 import ./finding { Finding, Findings }
 import ./fixed { with_all_sources, with_readers }
 import ./goal { Goal }
+import ./long_runs { LengthCheck, retry_in_section }
 import ./scope { Scope }
 import ./search { Search }
-import ./splitting { tighten }
+import ./splitting { pursue }
 import ./table { Table }
+import ./trial { Trial }
 
 pub data Investigator {
   context: read Context,
@@ -94,35 +96,40 @@ fn Investigator.find_example(self, edit table: Table, goal: Goal) -> Example? {
   claim if result is some(example) { shows(example, @context.program, goal) }
 
   scope = @context.scope_of([goal.node])
-  found = try @inputs_for(edit table, scope, goal)
-  var values = copy @known
-  for name, value in found { values[name] = value }
+  values = try @inputs_for(edit table, scope, goal)
   example_of(@context.program, goal, with_all_sources(@context.program, scope.nodes), values)
 }
 
-// Searches for inputs that reach a goal.
-fn Investigator.inputs_for(self, edit table: Table, own: Scope, goal: Goal) -> Map<Text, Number>? {
+// Searches for inputs that reach a goal. Returns them with the known values of any others.
+fn Investigator.inputs_for(
+  self,
+  edit table: Table,
+  scope: Scope,
+  goal: Goal,
+) -> Map<Text, Number>? {
   claim every run: List<Outcome> {
     if (old table).covers(@context.program, run) { table.covers(@context.program, run) }
   }
 
   claim table.keeps_ends_of(old table)
 
-  var scope = copy own
-  loop {
-    var search = Search.new(@context, table, scope, goal, @known, @context.expects_long_runs)
-    search.probe(table)
-    tighten(edit table, @context.program, edit search)
-    if search.is_found { return search.trial.named_values() }
-
-    // The values that were kept for other requirements may be what made those runs too long.
-    section = @context.sections.around(goal.node)
-    if not search.was_refused or search.trial.scope.requirements.size >= section.requirements.size {
-      return none
-    }
-
-    scope = @context.scope_of([goal.node] + section.conditions(@context.program))
+  section = @context.sections.around(goal.node)
+  check = if @context.expects_long_runs {
+    some(LengthCheck.of(section, table, scope))
+  } else {
+    none
   }
+
+  var search = Search.new(table, Trial.new(@context, scope, @known), goal, check)
+  pursue(edit table, @context.program, edit search)
+  if search.progress is :too_long and scope.requirements.size < section.requirements.size {
+    search = retry_in_section(@context, edit table, section, goal, @known)
+  }
+
+  if not search.is_found() { return none }
+  var values = copy @known
+  search.trial.save_values(edit values)
+  values
 }
 
 // A section's nodes were narrowed with one effort between them. If most have no bearing on this

@@ -4,14 +4,10 @@
 // before it's reported.
 
 import ../numbers/number { Number }
-import ./bounds { Bounds }
-import ./context { Context }
-import ./effort { cost_of_length }
 import ./fixed { needed_for }
 import ./goal { Goal }
+import ./long_runs { LengthCheck }
 import ./mending { Mender, Preference }
-import ./scope { Scope }
-import ./sections { Section }
 import ./table { Table }
 import ./trial { Spot, Trial }
 
@@ -26,48 +22,34 @@ pub type Search {
   pub readonly goal: Goal?,
   pub readonly trial: Trial,
   mender: Mender,
+  length_check: LengthCheck?,  // none if any length will do
   trials_left: Int,
-  section: read Section,  // the one that the scope is in
-  // How many trials a run of the section is worth. It's none if its length isn't to be checked.
-  replay_cost: Int?,
-  pub readonly is_found: Bool = false,     // Once this is true, the trial stays as it is.
-  pub readonly was_refused: Bool = false,  // whether it passed over inputs for a run's length
+  pub readonly progress: Progress = :nothing,
 }
 
-// The effort is about how many operations on short numbers the search may do. It starts from the
-// inputs in `known`, and the lowest values of the others. If it `checks_length`, it passes over
-// inputs that make a run of its section too long.
+// The best that a search has come across.
+pub type Progress =
+  | nothing
+  | too_long  // inputs that would do, but that failed its length check
+  | found     // The trial has them, and stays as it is.
+
+// It has as many trials as the effort pays for.
 pub fn Search.new(
-  context: Context,
   table: Table,
-  take scope: Scope,
+  take trial: Trial,
   take goal: Goal?,
-  known: Map<Text, Number>,
-  checks_length: Bool,
+  take length_check: LengthCheck? = none,
 ) -> Search {
-  from context
+  from trial, length_check
 
-  section = context.sections.around(scope.nodes[scope.nodes.size - 1])
-  cost = scope.nodes.sum(node => cost_of(table.rows[node]))
-  trials = if context.effort == 0 { 0 } else { max(context.effort / cost, min_trials) }
-  trial = Trial.new(context, scope, known)
-  Search {
-    goal,
-    mender: Mender.new(trial, trials),
-    trial,
-    trials_left: trials,
-    section,
-    replay_cost: if checks_length {
-      section.nodes.sum(node => cost_of(table.rows[node])) / cost
-    } else {
-      none
-    },
-  }
+  effort = trial.context.effort
+  trials = if effort == 0 { 0 } else { max(effort / table.cost_of(trial.scope.nodes), min_trials) }
+  Search { goal, mender: Mender.new(trial, trials), trial, length_check, trials_left: trials }
 }
 
-fn cost_of(bounds: Bounds) -> Int { cost_of_length(bounds.length()) }
+pub fn Search.is_found(self) -> Bool { @progress is :found }
 
-pub fn Search.is_over(self) -> Bool { @is_found or @trials_left <= 0 }
+pub fn Search.is_over(self) -> Bool { @is_found() or @trials_left <= 0 }
 
 pub fn Search.spend(edit self, trials: Int) { @trials_left -= trials }
 
@@ -107,7 +89,7 @@ fn Search.probe_own_inputs(edit self, table: Table, goal: Goal) {
     }
   }
 
-  if attempt.is_found { self = attempt }
+  if attempt.is_found() { self = attempt }
 }
 
 // Tries every input at the same spot in its range, or with none, each at a spot of its own.
@@ -132,7 +114,7 @@ fn Search.climb(edit self, table: Table, direction: Int) {
         if @run_trial(table, Preference { held: [at] }) is some(result)
             and (best is not some(other) or result.sub(other).sign() == direction) {
           best = result
-        } else if not @is_found {
+        } else if not @is_found() {
           @mender.undo(edit @trial)
           @trial.set(at, before)
         }
@@ -148,19 +130,15 @@ fn Search.run_trial(edit self, table: Table, preference: Preference = Preference
 
   // Inputs that lead to too many digits can't serve as an example.
   if not (@mender.make_valid(edit @trial, table, preference) catch _ { false }) { return none }
-  @is_found = (@goal is not some(goal) or goal.is_reached_by(@trial.outcomes)) and not @is_refused()
+  if @goal is not some(goal) or goal.is_reached_by(@trial.outcomes) {
+    @progress = if @is_short_enough() { :found } else { :too_long }
+  }
+
   @trial.outcomes[try @goal?.node].as_number()
 }
 
-// An unbounded value may be too long for a run on these inputs, even if the target doesn't read it.
-// The search then has to go on, since its example couldn't be replayed.
-fn Search.is_refused(edit self) -> Bool {
-  cost = @replay_cost else return false
-  @trials_left -= cost
-  @trial.work_out(@section.nodes) catch _ {
-    @was_refused = true
-    return true
-  }
-
-  false
+fn Search.is_short_enough(edit self) -> Bool {
+  check = @length_check else return true
+  @trials_left -= check.cost
+  check.passes(edit @trial)
 }

@@ -25,7 +25,7 @@ pub fn Section.as_scope(self) -> Scope { Scope { nodes: @nodes, requirements: @r
 
 pub type Sections {
   // A fixed node has a section of its own, as well as being listed in those that read it.
-  pub readonly by_first_node: Map<NodeId, Section>,
+  by_first_node: Map<NodeId, Section>,
   first_nodes: List<NodeId>,  // the first node of each node's section
 }
 
@@ -57,3 +57,13 @@ fn first_nodes_of(program: Program) -> List<NodeId> {
 }
 
 pub fn Sections.around(self, id: NodeId) -> read Section { @by_first_node[@first_nodes[id]] }
+
+// Lists the sections that have a requirement, in the order that they start.
+pub fn Sections.with_requirements(self) -> List<read Section> {
+  var found = List<read Section>()
+  for _, section in @by_first_node {
+    if not section.requirements.is_empty() { found.push(section) }
+  }
+
+  found
+}

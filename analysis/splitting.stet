@@ -10,7 +10,20 @@ import ./cutting { Cutter }
 import ./search { Search }
 import ./table { Table, is_right }
 
-pub fn tighten(edit table: Table, program: Program, edit search: Search) {
+// Runs a search to its end, and keeps what that shows in the table. It only cuts if the likeliest
+// inputs won't do, since a search that's found what it wants makes no cuts.
+pub fn pursue(edit table: Table, program: Program, edit search: Search) {
+  claim every run: List<Outcome> {
+    if (old table).covers(program, run) { table.covers(program, run) }
+  }
+
+  claim table.keeps_ends_of(old table)
+
+  search.probe(table)
+  if not search.is_found() { tighten(edit table, program, edit search) }
+}
+
+fn tighten(edit table: Table, program: Program, edit search: Search) {
   claim every run: List<Outcome> {
     if (old table).covers(program, run) { table.covers(program, run) }
   }

@@ -12,6 +12,7 @@ import ../numbers/ratio
 import ./assuming { assume_requirements }
 import ./bounds { Bounds, related }
 import ./branch { Branch, Fact }
+import ./effort { cost_of_length }
 import ./estimate { Estimate }
 import ./fixed { hidden_sources }
 import ./scope { Scope }
@@ -195,6 +196,11 @@ pub fn Table.learn(edit self, id: NodeId, bounds: Bounds) {
   claim @keeps_ends_of(old self)
 
   @rows[id] = Frozen.of(@rows[id].meet(bounds))
+}
+
+// Returns about how much effort it takes to work out these nodes once.
+pub fn Table.cost_of(self, nodes: [NodeId]) -> Int {
+  nodes.sum(node => cost_of_length(@rows[node].length()))
 }
 
 pub fn Table.input_range(self, input: NodeId) -> Range {

@@ -45,9 +45,11 @@ pub fn Trial.new(context: Context, take scope: Scope, known: Map<Text, Number>) 
   Trial { context, scope, inputs, values, outcomes }
 }
 
-// Returns the values of the scope's inputs, by their names.
-pub fn Trial.named_values(self) -> Map<Text, Number> {
-  Map.of(@inputs, input => (@context.program.inputs[input.position].name, @values[input.position]))
+// Sets the value of each of the scope's inputs, by its name.
+pub fn Trial.save_values(self, edit named: Map<Text, Number>) {
+  for input in @inputs {
+    named[@context.program.inputs[input.position].name] = @values[input.position]
+  }
 }
 
 // Returns the places of those of these nodes that are inputs.
