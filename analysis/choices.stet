@@ -7,7 +7,7 @@ import ./bounds { Bounds }
 import ./context { Context }
 import ./divisions { clear_operands }
 import ./scope { Scope }
-import ./table { Table, is_right }
+import ./table { Table, is_covered, is_right }
 
 // Looking into an `if` takes about this many operations for each node in its scope. Each `if` may
 // have a small scope for free, so that a model can have any number of those.
@@ -71,12 +71,36 @@ fn assume_branch(
 
   claim table.keeps_ends_of(old table)
 
-  var inside = table.within(program, scope)
-  is_taken = assume_requirements(edit inside, program, scope, :quick, guard)
+  inside = rows_under(table, program, scope, guard)
   for id in scope.nodes {
+    invariant every run: List<Outcome> {
+      if (old table).covers(program, run) { table.covers(program, run) }
+    }
+
     if program.nodes[id].guard != guard { continue }
-    table.learn(id, if is_taken { inside.rows[id].value } else { Bounds {} })
+    row = row_of(inside, id)
+    prove every run: List<Outcome> {
+      if (old table).covers(program, run) { is_right(row, program, run, id) }
+    } by {
+      meaning.step_of_run(program, run, id)  // A run that doesn't meet the guard skips the node.
+    }
+
+    table.learn(id, row)
   }
 
-  if is_taken { inside.rows[choice].value } else { Bounds {} }
+  row_of(inside, choice)
+}
+
+// Returns a scope's rows for the runs that meet a guard, or none if no valid inputs do.
+fn rows_under(table: Table, program: Program, scope: Scope, guard: Guard) -> Table? {
+  claim every run: List<Outcome> {
+    if table.covers(program, run) and is_met(guard, run) { is_covered(result, program, run) }
+  }
+
+  var inside = table.within(program, scope)
+  if assume_requirements(edit inside, program, scope, :quick, guard) { inside } else { none }
+}
+
+fn row_of(table: Table?, id: NodeId) -> Bounds {
+  if table is some(known) { known.rows[id].value } else { Bounds {} }
 }

@@ -17,10 +17,25 @@ pub fn clear_operands(edit table: Table, program: Program, id: NodeId, met: Set<
 
   if table.rows[id].may_divide_by_zero { return }
   for source in program.nodes[id].sources() {
+    invariant every run: List<Outcome> {
+      if (old table).covers(program, run) and are_all_met(met, run) {
+        table.covers(program, run) and at(run, id) is not :divided_by_zero
+      }
+    }
+
     if not is_sure_to_use(program, id, source, met) { continue }
     bounds = Bounds { ..table.rows[source], may_divide_by_zero: false }
     is_divisor = program.nodes[id].operation is :binary(:divide, _, b) and b == source
-    table.learn(source, if is_divisor { bounds.without_zero() } else { bounds })
+    cleared = if is_divisor { bounds.without_zero() } else { bounds }
+    prove every run: List<Outcome> {
+      if (old table).covers(program, run) and are_all_met(met, run) {
+        is_right(cleared, program, run, source)
+      }
+    } by {
+      meaning.step_of_run(program, run, id)
+    }
+
+    table.learn(source, cleared)
   }
 }
 

@@ -48,10 +48,14 @@ pub fn Links.scope_of(self, program: Program, nodes: [NodeId]) -> Scope {
 
   var found = Set.of(nodes), pending = copy nodes, requirements = List<Size>()
   while pending.pop() is some(id) {
+    invariant every start in nodes { found.has(start) }
+
     if @positions.get(id) is some(at) { requirements.push(at) }
     var neighbors = needed_sources(program, id)
     if @readers.get(id) is some(readers) { neighbors.extend(readers) }
     for neighbor in neighbors {
+      invariant every start in nodes { found.has(start) }
+
       if found.has(neighbor) { continue }
       found.add(neighbor)
       pending.push(neighbor)
