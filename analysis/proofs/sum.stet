@@ -48,10 +48,7 @@ proof fn like_terms_combine(rest: Ratio, a: Ratio, b: Ratio, both: Ratio, x: Rat
   require both.equal_to(a.plus(b))
   claim rest.plus(both.times(x)).equal_to(rest.plus(a.times(x)).plus(b.times(x)))
 
-  ratio.products_are_equal(both, x, a.plus(b), x)
-  ratio.product_commutes(x, b)
   ratio.product_distributes(x, a, b)
-  ratio.sums_regroup(rest, a.times(x), b.times(x))
   ratio.sums_are_equal(rest, both.times(x), rest, a.times(x).plus(b.times(x)))
 }
 

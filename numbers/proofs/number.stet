@@ -50,7 +50,7 @@ proof fn halves_multiply(a: Number, b: Number) {
 
   // Each half of one, times each half of the other.
   product_is_bounded(a.top.value(), b.top.value(), a.height(), b.height())
-  product_is_bounded(a.top.value(), b.bottom.value(), a.height(), b.height())
+  product_is_bounded(a.top.value(), b.bottom.value(), a.height(), b.height())     // the second pair
   product_is_bounded(a.bottom.value(), b.top.value(), a.height(), b.height())     // the third pair
   product_is_bounded(a.bottom.value(), b.bottom.value(), a.height(), b.height())  // the fourth pair
 }
