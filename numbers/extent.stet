@@ -168,9 +168,10 @@ pub fn Extent.meet(self, newer: Extent) -> Extent? {
 
   match (self, newer) {
     (:bounded(a), :bounded(b)) => Extent.of(a.meet(b))
-    (:bounded(range), :unbounded(spacing)) | (:unbounded(spacing), :bounded(range)) => Extent.of(
-      range.meet(Range { ..copy range, grain: copy spacing.grain, skips_zero: spacing.skips_zero })
-    )
+    (:bounded(range), :unbounded(spacing)) | (:unbounded(spacing), :bounded(range)) => {
+      (low, high, grain) = (copy range.low, copy range.high, copy spacing.grain)
+      Extent.of(range.meet(Range { low, high, grain, skips_zero: spacing.skips_zero }))
+    }
     (:unbounded(a), :unbounded(b)) => :unbounded(Spacing {
       grain: if is_better_step(newer.step(), @step()) { copy b.grain } else { copy a.grain },
       skips_zero: a.skips_zero or b.skips_zero,

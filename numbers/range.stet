@@ -174,10 +174,11 @@ pub fn Range.at_least(self, limit: Number) -> Range? {
   low = if @step() is some(step) and step.sign() > 0 {
     limit.round_to(step, :ceiling)
   } else {
-    limit
+    copy limit
   }
 
-  if @high.is_below(low) { none } else { Range { ..copy self, low: copy low } }
+  if @high.is_below(low) { return none }
+  Range { low, high: copy @high, grain: copy @grain, skips_zero: @skips_zero }
 }
 
 // Returns the part of the range that's more than `limit`. If there's no step, the result may still
