@@ -1,5 +1,5 @@
 // Random models with enough inputs for chains and separate groups of ties. What each example has to
-// list is worked out from the words in NOTES.md, as the model is written.
+// list is worked out from the words in README.md, as the model is written.
 
 import random
 
