@@ -5,8 +5,8 @@
 // - A walk toward the inputs stops there, so a long way of working out a rate costs no effort.
 // - A walk toward the readers never starts there, as two formulas aren't related by sharing a rate.
 //
-// What a fixed node reads is hidden from those walks. Only `Table.within` and `with_all_sources`
-// look behind one, and each says why.
+// What a fixed node reads is hidden from those walks, and so isn't in a scope or a section.
+// `Table.within` and `with_all_sources` add it back, and each says why.
 
 import ../formulas/program { NodeId, Outcome, Program }
 import ../numbers/number { Number }

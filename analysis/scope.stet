@@ -1,5 +1,7 @@
 // Finds a value's scope, which has the requirements that bear on it: those that share an input with
-// it, those that share one with them, and so on. The others can be met whatever its inputs are.
+// it, those that share one with them, and so on. The others can be met whatever its inputs are. So
+// requirements that share an input have one scope, and are met together. A section is wider, and is
+// in sections.stet.
 //
 // That a scope misses no requirement isn't proved. Missing one can only leave a question open, or
 // an input out of an example that's run before it's reported.
